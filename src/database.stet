@@ -27,7 +27,9 @@ pub Migrations is db.Schema {
         create table food (
           id bigserial primary key,
           name text not null unique,
-          food_group text not null)
+          food_group text not null,
+          servings numeric(7, 2) not null check (servings > 0),
+          keeps_days integer check (keeps_days >= 0))
         """,
     ),
   ]

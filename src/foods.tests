@@ -1,14 +1,44 @@
 import keys
 import server/scenarios
-import ./scenes { add_volunteer, test_keys, with_server }
+import ./scenes { add_volunteer, coordinator, test_keys, with_server }
 
-with scenarios, Keys, keys.KeyChecks = test_keys()
+with scenarios, keys.Keys, keys.KeyChecks = test_keys()
 
-test "a volunteer adds a food, once" {
+const milk: Str = `{"name":"Milk","group":"dairy","package":{"quantity":1,"unit":"gallon"}}`
+
+test "a volunteer adds a food, once, and it's listed with its servings" {
   with_server(() => {
     ann = add_volunteer("ann")
-    beans = `{"name":"Beans","group":"protein"}`
-    expect ann.post("/foods", beans).text_at("group") == "protein"
-    expect ann.post("/foods", beans).text_at("code") == "name_taken"
+    expect ann.post("/foods", milk).status() == 201
+    expect ann.post("/foods", milk).text_at("code") == "name_taken"
+    expect ann.get("/foods").json_at("items")
+      == `[{"id":1,"name":"Milk","group":"dairy","servings":16.00}]`
+  })
+}
+
+test "a food whose servings can't be worked out is refused" {
+  with_server(() => {
+    for unfit in [
+      milk.replace("}}", `},"serving":{"quantity":8,"unit":"oz"}}`),
+      milk.replace(":1,", ":1000,"),
+      milk.replace(":1,", ":0,"),
+      milk.replace("gallon", "jug"),
+    ] {
+      expect coordinator().post("/foods", unfit).status() == 400
+    }
+  })
+}
+
+test "the coordinator corrects a food" {
+  with_server(() => {
+    ann = add_volunteer("ann")
+    _ = ann.post("/foods", milk)
+    _ = ann.post("/foods", milk.replace("Milk", "Kefir"))
+
+    quart = milk.replace("gallon", "quart")
+    expect ann.put("/foods/1", quart).status() == 403
+    expect coordinator().put("/foods/1", quart).json_at("servings") == "4.00"
+    expect coordinator().put("/foods/2", quart).text_at("code") == "name_taken"
+    expect coordinator().put("/foods/3", quart).status() == 404
   })
 }
