@@ -61,3 +61,8 @@ pub Foods is row_ids.Table {
 }
 
 pub fn foods() -> sql.Writable<Foods, sql.Everyone> { Foods.rows() }
+
+pub type Lots {}
+Lots is tables.Shared { name = "lot" }
+
+pub fn lots() -> sql.Writable<Lots, sql.Everyone> { Lots.rows() }

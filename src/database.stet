@@ -32,5 +32,21 @@ pub Migrations is db.Schema {
           keeps_days integer check (keeps_days >= 0))
         """,
     ),
+    db.step(
+      "create_lot",
+      """
+        create table lot (
+          id bigserial primary key,
+          food_id bigint not null references food,
+          source text not null,
+          packages integer not null check (packages > 0),
+          remaining integer not null check (remaining between 0 and packages),
+          received_on date not null,
+          use_by date,
+          cost numeric(8, 2) check (cost >= 0));
+        create index lot_in_stock on lot (food_id) where remaining > 0;
+        create index lot_by_day on lot (received_on)
+        """,
+    ),
   ]
 }

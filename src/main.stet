@@ -5,6 +5,7 @@ import cores
 import keys
 import settings
 import system
+import tzdata
 import server/config
 import server/db { Db, Tx }
 import server/http
@@ -12,10 +13,12 @@ import ./access { Role }
 import ./accounts
 import ./database
 import ./foods
+import ./lots
 
 fn add_routes(edit router: http.Router<Text>) {
   accounts.add_routes(edit router)
   foods.add_routes(edit router)
+  lots.add_routes(edit router)
   router.health("/healthz", () => true)
 }
 
@@ -28,6 +31,10 @@ pub fn main() {
   if not keys.has_min_size(admin_token, 16) {
     fail config.invalid("ADMIN_TOKEN", "it's under 16 bytes, so it could be guessed")
   }
+
+  // There's no default, since the wrong zone would file an evening's visits under the next day.
+  time_zone = settings.parsed("TIME_ZONE", tzdata.load, "a name such as America/Chicago")
+    else fail config.invalid("TIME_ZONE", "it isn't set")
 
   http_config = http.Config { max_body: 65_536, staff_role: Int(Role.coordinator) }
 
@@ -42,7 +49,7 @@ pub fn main() {
   // Up to four cores serve requests. They share what's created above, and the database's
   // connections.
   cores.each(config.core_count(port), _ => {
-    with Db = opened {
+    with Db = opened, settings.Given = settings.give(time_zone) {
       http.serve(
         host,
         port,

@@ -3,7 +3,7 @@
 import json
 import keys { FakeKeys }
 import server/db { Schema }
-import server/scenarios { TestClient, as_user }
+import server/scenarios { Reply, TestClient, as_user }
 import server/test_db
 import ./database
 import ./main
@@ -15,7 +15,9 @@ pub fn test_keys() -> FakeKeys {
   FakeKeys.with_keys([("DATABASE_URL", "".bytes), ("ADMIN_TOKEN", admin_token.bytes)])
 }
 
-pub fn with_server(scene: fn()) { test_db.run(main.main, database.Migrations.steps, scene) }
+pub fn with_server(scene: fn()) {
+  test_db.run(main.main, database.Migrations.steps, settings: ["TIME_ZONE=America/Chicago"], scene)
+}
 
 fn with_token(name: Str, token: Str) -> TestClient {
   as_user(name).with_header("authorization", "Bearer {token}")
@@ -27,4 +29,15 @@ pub fn add_volunteer(name: Str) -> TestClient {
   body = json.object().put("name", name).put("role", "volunteer").finish()
   id = coordinator().post("/accounts", body).int_at("id")
   with_token(name, coordinator().post("/accounts/{id}/token", "").text_at("token"))
+}
+
+pub fn add_food(name: Str, group: Str, servings: Int = 1) -> Int {
+  package = json.object().put("quantity", servings).put("unit", "piece")
+  body = json.object().put("name", name).put("group", group).object("package", package)
+  coordinator().post("/foods", body.finish()).int_at("id")
+}
+
+pub fn donate(food_id: Int, packages: Int, use_by: Str? = none) -> Reply {
+  body = json.object().put("food_id", food_id).put("packages", packages).put("use_by", use_by)
+  coordinator().post("/donations", body.finish())
 }

@@ -1,0 +1,13 @@
+// Days, as they are where the pantry is.
+import settings
+import time { Date }
+import zone { Zone }
+
+// A date that a caller may give. One outside these years is a slip of the keyboard.
+pub type Day = Date where 2000 <= it.year <= 2999
+
+pub fn today() -> Date { settings.Given<Zone>.get().to_local(Clock.now()).date }
+
+pub fn days_after(day: Date, days: Int) -> Date {
+  day.plus_days(days) else panic("the pantry's dates are far from the calendar's ends")
+}
