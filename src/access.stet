@@ -66,3 +66,8 @@ pub type Lots {}
 Lots is tables.Shared { name = "lot" }
 
 pub fn lots() -> sql.Writable<Lots, sql.Everyone> { Lots.rows() }
+
+pub type Losses {}
+Losses is tables.Shared { name = "loss" }
+
+pub fn losses() -> sql.Writable<Losses, sql.Everyone> { Losses.rows() }

@@ -48,5 +48,16 @@ pub Migrations is db.Schema {
         create index lot_by_day on lot (received_on)
         """,
     ),
+    db.step(
+      "create_loss",
+      """
+        create table loss (
+          id bigserial primary key,
+          lot_id bigint not null references lot,
+          packages integer not null check (packages > 0),
+          day date not null);
+        create index loss_by_lot on loss (lot_id)
+        """,
+    ),
   ]
 }

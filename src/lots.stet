@@ -88,3 +88,11 @@ fn remove_lot(_: SignedIn<Text>, edit tx: Tx, id: Int) {
 
   tx.delete(access.lots(), lot)
 }
+
+pub fn take_out(edit tx: Tx, id: Int, packages: Int) {
+  tx.must_change("update {access.lots()} set remaining = remaining - {packages} where id = {id}")
+}
+
+pub fn put_back(edit tx: Tx, id: Int, packages: Int) {
+  tx.must_change("update {access.lots()} set remaining = remaining + {packages} where id = {id}")
+}

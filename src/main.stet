@@ -14,11 +14,13 @@ import ./accounts
 import ./database
 import ./foods
 import ./lots
+import ./spoilage
 
 fn add_routes(edit router: http.Router<Text>) {
   accounts.add_routes(edit router)
   foods.add_routes(edit router)
   lots.add_routes(edit router)
+  spoilage.add_routes(edit router)
   router.health("/healthz", () => true)
 }
 

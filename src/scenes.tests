@@ -41,3 +41,9 @@ pub fn donate(food_id: Int, packages: Int, use_by: Str? = none) -> Reply {
   body = json.object().put("food_id", food_id).put("packages", packages).put("use_by", use_by)
   coordinator().post("/donations", body.finish())
 }
+
+// What's left of each lot, in the order that they were recorded.
+pub fn remaining() -> List<Int> {
+  lots = coordinator().get("/lots?include_empty=true")
+  List.filled_by(Size(lots.int_at("items.size")), at => lots.int_at("items.{at}.remaining"))
+}
