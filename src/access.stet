@@ -71,3 +71,12 @@ pub type Losses {}
 Losses is tables.Shared { name = "loss" }
 
 pub fn losses() -> sql.Writable<Losses, sql.Everyone> { Losses.rows() }
+
+pub type Openings {}
+Openings is tables.Shared { name = "opening" }
+
+pub fn openings() -> sql.Rows<Openings> { Openings.rows().read_only() }
+
+pub fn openings_for_staff(_: Staff<Text>) -> sql.Writable<Openings, sql.Everyone> {
+  Openings.rows()
+}

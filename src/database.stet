@@ -59,5 +59,13 @@ pub Migrations is db.Schema {
         create index loss_by_lot on loss (lot_id)
         """,
     ),
+    db.step(
+      "create_opening",
+      """
+        create table opening (
+          day date primary key,
+          expected_households integer check (expected_households > 0))
+        """,
+    ),
   ]
 }

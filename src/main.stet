@@ -14,6 +14,7 @@ import ./accounts
 import ./database
 import ./foods
 import ./lots
+import ./openings
 import ./spoilage
 
 fn add_routes(edit router: http.Router<Text>) {
@@ -21,6 +22,7 @@ fn add_routes(edit router: http.Router<Text>) {
   foods.add_routes(edit router)
   lots.add_routes(edit router)
   spoilage.add_routes(edit router)
+  openings.add_routes(edit router)
   router.health("/healthz", () => true)
 }
 

@@ -47,3 +47,8 @@ pub fn remaining() -> List<Int> {
   lots = coordinator().get("/lots?include_empty=true")
   List.filled_by(Size(lots.int_at("items.size")), at => lots.int_at("items.{at}.remaining"))
 }
+
+pub fn open_on(days: [Text], households: Int? = none) {
+  body = json.object().put("days", days).put("expected_households", households)
+  expect coordinator().post("/openings", body.finish()).status() == 204
+}
