@@ -80,3 +80,13 @@ pub fn openings() -> sql.Rows<Openings> { Openings.rows().read_only() }
 pub fn openings_for_staff(_: Staff<Text>) -> sql.Writable<Openings, sql.Everyone> {
   Openings.rows()
 }
+
+pub type Visits {}
+Visits is tables.Shared { name = "visit" }
+
+pub fn visits() -> sql.Writable<Visits, sql.Everyone> { Visits.rows() }
+
+pub type Takings {}
+Takings is tables.Shared { name = "taking" }
+
+pub fn takings() -> sql.Writable<Takings, sql.Everyone> { Takings.rows() }

@@ -1,5 +1,6 @@
 // The tables.
 import server/db
+import server/db_rules
 import server/idempotency_sql
 
 pub type Migrations {}
@@ -65,6 +66,32 @@ pub Migrations is db.Schema {
         create table opening (
           day date primary key,
           expected_households integer check (expected_households > 0))
+        """,
+    ),
+    db.step(
+      "create_visit",
+      """
+        create table visit (
+          id bigserial primary key,
+          day date not null references opening,
+          household_size integer not null check (household_size > 0));
+        create index visit_by_day on visit (day, id);
+        create table taking (
+          id bigserial primary key,
+          visit_id bigint not null references visit,
+          lot_id bigint not null references lot,
+          packages integer not null check (packages > 0));
+        create index taking_by_visit on taking (visit_id);
+        create index taking_by_lot on taking (lot_id)
+        """,
+    ),
+    db_rules.always(
+      "every_package_is_accounted_for",
+      "lot",
+      """
+        packages = remaining
+          + (select coalesce(sum(taking.packages), 0) from taking where lot_id = lot.id)
+          + (select coalesce(sum(loss.packages), 0) from loss where lot_id = lot.id)
         """,
     ),
   ]

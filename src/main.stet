@@ -16,6 +16,7 @@ import ./foods
 import ./lots
 import ./openings
 import ./spoilage
+import ./visits
 
 fn add_routes(edit router: http.Router<Text>) {
   accounts.add_routes(edit router)
@@ -23,6 +24,7 @@ fn add_routes(edit router: http.Router<Text>) {
   lots.add_routes(edit router)
   spoilage.add_routes(edit router)
   openings.add_routes(edit router)
+  visits.add_routes(edit router)
   router.health("/healthz", () => true)
 }
 

@@ -1,4 +1,5 @@
 // The days that the pantry opens.
+import error
 import json { Json }
 import sql { Row }
 import time { Date }
@@ -16,10 +17,12 @@ pub fn add_routes(edit router: http.Router<Text>) {
   router.change("DELETE /openings/:day", cancel)
 }
 
-pub data Opening is Json, Row {
+pub data Opening is Json {
   day: Date,
   expected_households: Households?,  // The coordinator's estimate, which overrides the projection.
 }
+
+pub Opening is Row { keyed_by = ["day"] }
 
 type Days = List<Day> where 1 <= it.size <= 366
 data Schedule is Json { days: Days, expected_households: Households? = none }
@@ -43,5 +46,9 @@ fn list_openings(_: SignedIn<Text>, filter: Filter, paging: owned.Wanted<200>) -
 }
 
 fn cancel(staff: Staff<Text>, edit tx: Tx, day: Day) {
+  if tx.one<Int>("select id from {access.visits()} where day = {day} limit 1") is not none {
+    fail error.conflict("households have visited on that day", code: "has_visits")
+  }
+
   tx.must_change("delete from {access.openings_for_staff(staff)} where day = {day}")
 }

@@ -52,3 +52,12 @@ pub fn open_on(days: [Text], households: Int? = none) {
   body = json.object().put("days", days).put("expected_households", households)
   expect coordinator().post("/openings", body.finish()).status() == 204
 }
+
+// Each item is a food's id and a number of packages.
+pub fn visit(household_size: Int, items: [(Int, Int)], day: Str? = none) -> Reply {
+  taken = items.map(((food_id, packages)) => Item { food_id, packages })
+  body = json.object().put("household_size", household_size).put("items", taken).put("day", day)
+  coordinator().post("/visits", body.finish())
+}
+
+data Item is json.Json { food_id: Int, packages: Int }

@@ -1,0 +1,103 @@
+import keys
+import tasks
+import server/db
+import server/scenarios
+import server/test_db
+import ./scenes {
+  add_food, add_volunteer, coordinator, donate, open_on, remaining, test_keys, visit, with_server,
+}
+
+with scenarios, keys.Keys, keys.KeyChecks = test_keys()
+
+// Opens today, with this many packages of food 1.
+fn open_with_beans(packages: Int) {
+  open_on(["2027-03-01"])
+  _ = donate(add_food("Beans", "protein"), packages)
+}
+
+test "a visit takes what expires soonest, and never what has expired" {
+  with_server(() => {
+    open_with_beans(5)
+    for use_by in ["2027-06-01", "2027-02-28", "2027-03-01"] { _ = donate(1, 2, use_by) }
+
+    expect visit(3, [(1, 3)]).status() == 201 and remaining() == [5, 1, 2, 0]
+    expect visit(3, [(1, 7)]).text_at("code") == "not_enough"
+    expect visit(3, [(1, 2), (1, 4)]).status() == 201 and remaining() == [0, 0, 2, 0]
+  })
+}
+
+test "a refused visit takes nothing" {
+  with_server(() => {
+    open_with_beans(5)
+    expect visit(2, [(1, 3), (1, 3)]).status() == 409
+    expect visit(2, [(1, 3), (9, 1)]).status() == 404
+    expect visit(0, [(1, 3)]).status() == 400
+    expect remaining() == [5] and coordinator().get("/visits").int_at("items.size") == 0
+  })
+}
+
+test "a visit is on a day that the pantry has opened, which then stays on the calendar" {
+  with_server(() => {
+    open_on(["2027-02-22", "2027-03-08"])
+    expect visit(2, []).text_at("code") == "not_open"
+    expect visit(2, [], day: "2027-03-08").status() == 400
+    expect visit(2, [], day: "2027-02-22").status() == 201
+    expect coordinator().delete("/openings/2027-02-22").text_at("code") == "has_visits"
+  })
+}
+
+test "a visit holds nothing that could identify a household" {
+  with_server(() => {
+    open_with_beans(5)
+    named = `{"household_size":2,"items":[],"name":"Smith"}`
+    expect coordinator().post("/visits", named).status() == 400
+
+    _ = visit(2, [(1, 1)])
+    expect test_db.rows("select to_json(visit) from visit")
+      == [[`{"id":1,"day":"2027-03-01","household_size":2}`]]
+  })
+}
+
+test "undoing a visit puts its food back, once" {
+  with_server(() => {
+    open_with_beans(5)
+    _ = donate(1, 2, "2027-06-01")
+    id = visit(2, [(1, 4)]).int_at("id")
+    statuses = tasks.map_index(2, _ => coordinator().delete("/visits/{id}").status())
+    expect statuses.sorted() == [204, 404] and remaining() == [5, 2]
+  })
+}
+
+test "when volunteers record the last packages at once, none goes out twice" {
+  with_server(() => {
+    open_with_beans(5)
+    statuses = tasks.map_index(4, at => match at {
+      0 => coordinator().post("/spoilage", `{"lot_id":1,"packages":2}`).status()
+      else => visit(1, [(1, 2)]).status()
+    })
+
+    expect statuses.sorted() == [201, 201, 409, 409] and remaining() == [1]
+  })
+}
+
+test "a retry doesn't record a visit twice, even if a reply is lost" {
+  with_server(() => {
+    open_with_beans(5)
+    ann = add_volunteer("ann").with_header("idempotency-key", "k")
+    body = `{"household_size":2,"items":[{"food_id":1,"packages":2}]}`
+    _ = simulate(only: [:lost_reply], () => ann.post("/visits", body))
+    expect ann.post("/visits", body).status() == 201 and remaining() == [3]
+  })
+}
+
+test "the database refuses to lose track of a package" {
+  with_server(() => {
+    open_with_beans(5)
+    _ = visit(2, [(1, 2)])
+    with db.Pool = db.new_pool(), db.Db = test_db.of_scene() {
+      expect db.execute("update {access.lots()} set remaining = 5") fails _
+      expect db.execute("delete from {access.takings()}") fails _
+      expect db.execute("update {access.lots()} set remaining = 4, packages = 6") == 1
+    }
+  })
+}
