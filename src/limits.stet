@@ -1,0 +1,92 @@
+// Turns the packages on a shelf into a limit for each size of household.
+import arrays
+
+// There's a limit for households of 1 to 7 people, and one for 8 or more. Arrays that go by size
+// start with one person.
+pub const sizes = 8
+const people_by_size: [Int; sizes] = [1, 2, 3, 4, 5, 6, 7, 8]
+type SizeIndex = Int where 0 <= it < sizes
+
+// How many households of each size come to an opening.
+pub data Crowd { by_size: [Size; sizes] } where by_size.sum() > 0
+
+pub fn Crowd.households(self) -> Int { @by_size.sum() }
+
+pub fn Crowd.people(self) -> Int {
+  claim result == range_list(0, sizes).sum(at => (at + 1) * @by_size[at])
+  claim result > 0
+
+  var people = 0
+  for at, households in @by_size { people += (at + 1) * households }
+  people
+}
+
+pub type Limits { pub readonly by_size: [Size; sizes] }
+  // A larger household never gets a lower limit than a smaller one.
+  claim every at in 1..sizes { @by_size[at - 1] <= @by_size[at] }
+
+// The packages that go if every household takes its limit.
+pub spec fn taken(limits: [Size; sizes], crowd: Crowd) -> Int {
+  range_list(0, sizes).sum(at => limits[at] * crowd.by_size[at])
+}
+
+// Gives everyone the same number of packages per person. The rest go one at a time to the size of
+// household that has the fewest per person, until there aren't enough for all of that size.
+pub fn share_out(packages: Size, crowd: Crowd) -> Limits {
+  // The last household of the day can still take its limit.
+  claim taken(result.by_size, crowd) <= packages
+
+  // Less than a package for each household is left over.
+  claim packages - taken(result.by_size, crowd) < crowd.by_size.sum()
+
+  // If there's a package for each household, none is sent away with nothing.
+  claim if packages >= crowd.by_size.sum() { result.by_size[0] >= 1 }
+
+  // Even a size of household that nobody expects isn't promised more than there is.
+  claim every limit in result.by_size { limit <= packages }
+
+  per_person = packages / crowd.people()
+  var limits = arrays.map(people_by_size, people => Size(per_person * people))
+  var spare = packages - per_person * crowd.people()
+  loop {
+    invariant spare >= 0 and taken(limits, crowd) + spare == packages
+    invariant every at in 1..sizes { limits[at - 1] <= limits[at] }
+    invariant limits[0] >= 1 or limits[sizes - 1] <= 1
+
+    next = neediest(limits)
+    if spare < crowd.by_size[next] { break }
+
+    // A size that nobody expects uses up nothing, so it still gets its first package.
+    if spare == 0 and limits[next] > 0 { break }
+
+    limits[next] += 1
+    spare -= crowd.by_size[next]
+  }
+
+  prove spare < crowd.by_size.sum()
+  prove if limits[0] == 0 { packages < crowd.by_size.sum() }
+
+  // This only lowers the limits of sizes that nobody expects.
+  capped = arrays.map(limits, limit => Size(min(limit, packages)))
+  prove every at in 0..sizes {
+    capped[at] * crowd.by_size[at] == limits[at] * crowd.by_size[at]
+  }
+
+  prove taken(capped, crowd) == taken(limits, crowd)
+  Limits { by_size: capped }
+}
+
+// The size with the fewest packages per person. A tie goes to the larger household.
+fn neediest(limits: [Size; sizes]) -> SizeIndex {
+  claim every other in 0..sizes { limits[result] * (other + 1) <= limits[other] * (result + 1) }
+  claim every other in result + 1..sizes {
+    limits[result] * (other + 1) < limits[other] * (result + 1)
+  }
+
+  var best: SizeIndex = 0
+  for at in 1..sizes {
+    if limits[at] * (best + 1) <= limits[best] * (at + 1) { best = at }
+  }
+
+  best
+}

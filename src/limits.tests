@@ -1,0 +1,30 @@
+import arrays
+
+// 20 households, of 50 people.
+const town = Crowd { by_size: [6, 6, 3, 3, 1, 1, 0, 0] }
+
+test "limits follow the size of the household" {
+  expect share_out(100, town).by_size == [2, 4, 6, 8, 10, 12, 14, 16]
+  expect share_out(30, town).by_size == [1, 1, 2, 2, 3, 3, 3, 4]
+}
+
+test "every household gets one before any gets two" {
+  expect share_out(20, town).by_size == [1; sizes]
+}
+
+test "with less than one each, the larger households come first" {
+  expect share_out(19, town).by_size == [0, 1, 1, 1, 1, 1, 1, 1]
+  expect share_out(5, town).by_size == [0, 0, 0, 1, 1, 1, 1, 1]
+  expect share_out(0, town).by_size == [0; sizes]
+}
+
+test "more food never lowers a limit" (packages: u16, counts: [u8; sizes]) {
+  if counts.all(count => count == 0) { return }
+  crowd = Crowd { by_size: arrays.map(counts, count => Size(count)) }
+  (before, after) = (share_out(Size(packages), crowd), share_out(Size(packages) + 1, crowd))
+  for at in 0..sizes { expect before.by_size[at] <= after.by_size[at] }
+}
+
+test "a household of a size that wasn't expected isn't sent away" {
+  expect share_out(1, Crowd { by_size: [0, 1, 0, 0, 0, 0, 0, 0] }).by_size == [1; sizes]
+}
