@@ -1,0 +1,53 @@
+// What a plan is made from: the openings of the month ahead, the food that's here, and the food
+// that's hoped for. Servings are counted in hundredths, so that the arithmetic is exact.
+import time { Date }
+import ./limits { Crowd }
+
+pub data Session { day: Date, reopens_on: Date, crowd: Crowd }
+
+// The opening that's being planned, and then the others within a month of it, in order.
+pub data Outlook { sessions: List<Session> } where sessions.size > 0
+
+pub fn Outlook.first(self) -> read Session { @sessions[0] }
+
+// The people who are expected at the sessions from the first to this one.
+pub fn Outlook.people_through(self, last: Int) -> Int {
+  @sessions[..last + 1].sum(session => session.crowd.people())
+}
+
+pub type PerPackage = Int where 1 <= it <= 1_000_000
+
+// Packages of one food that are in the building, with one use-by date.
+pub data Stock { food_id: Int, packages: Size, per_package: PerPackage, use_by: Date? }
+
+pub fn Stock.is_good_on(self, day: Date) -> Bool {
+  use_by = @use_by else return true
+  day <= use_by
+}
+
+pub fn Stock.servings(self) -> Int { @packages * @per_package }
+
+// The last session at which this food can go out, or none if it outlasts them all.
+pub fn Outlook.last_chance(self, stock: Stock) -> Size? {
+  @sessions.find_where(session => not stock.is_good_on(session.reopens_on))
+}
+
+// A donation that hasn't come yet, already discounted by the chance that it won't.
+pub data Hope { day: Date, servings: Size }
+
+// The hoped-for servings that can go out by this session. None can at the first, and a donation
+// that's due on the day of a session may come too late for it.
+pub fn Outlook.hoped_by(self, at: Int, hopes: [Hope]) -> Int {
+  claim if at == 0 { result == 0 }
+
+  if at == 0 { return 0 }
+  hopes.sum(hope => if hope.day < @sessions[at].day { hope.servings } else { 0 })
+}
+
+// What some of the people get, if these servings are shared evenly among all of them.
+pub fn part_for(people: Size, all_people: Int, servings: Size) -> Size {
+  require people <= all_people and all_people > 0
+  claim result * all_people <= servings * people < (result + 1) * all_people
+
+  servings.mul_div(people, all_people, :floor) else never
+}

@@ -1,0 +1,33 @@
+// Inputs for the tests that plan without a server. Days are counted from Monday 2027-03-01, which
+// is day 1, so day 32 is April 1.
+import time { Date }
+import ./calendar
+import ./limits { Crowd }
+import ./outlook { Hope, Outlook, Session, Stock }
+
+pub fn day(number: Int) -> Date {
+  calendar.days_after(Date { year: 2027, month: 3, day: 1 }, number - 1)
+}
+
+// 10 households, of 20 people.
+pub const regulars = Crowd { by_size: [4, 3, 2, 1, 0, 0, 0, 0] }
+
+// Five weekly openings.
+pub fn weekly_from(first: Int, crowd: Crowd = regulars) -> Outlook {
+  Outlook {
+    sessions: List.filled_by(5, week => {
+      Session { day: day(first + 7 * week), reopens_on: day(first + 7 * week + 7), crowd }
+    }),
+  }
+}
+
+pub fn stock(packages: Size, use_by: Int? = none, servings: Int = 1, food_id: Int = 1) -> Stock {
+  Stock {
+    food_id,
+    packages,
+    per_package: servings * 100,
+    use_by: use_by.map(number => day(number)),
+  }
+}
+
+pub fn hope(servings: Size, on: Int) -> Hope { Hope { day: day(on), servings: servings * 100 } }
