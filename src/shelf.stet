@@ -1,0 +1,132 @@
+// Plans one food group's shelf for the next opening: what's offered freely, what's put out under
+// the limits, and what's held back.
+import time { Date }
+import ./allowance { Earlier }
+import ./limits { Limits }
+import ./outlook { Hope, Outlook, Stock, part_for }
+
+pub type Portion {
+  pub readonly stock: Stock,
+  pub readonly free: Size,
+  pub readonly put_out: Size = 0,
+  pub readonly held_back: Size,
+}
+  claim @free + @put_out + @held_back == @stock.packages
+
+pub data Shelf { portions: List<Portion>, limits: Limits }
+
+spec fn expires_before(stock: Stock, day: Date) -> Bool {
+  stock.use_by is some(last) and last < day
+}
+
+// `full_share` is the most servings that one person needs from a visit.
+pub fn plan(
+  outlook: Outlook,
+  stock: [Stock],
+  hopes: [Hope],
+  earlier: Earlier,
+  full_share: Size,
+) -> Shelf {
+  // The plan divides up exactly the unexpired food that's here, whatever is hoped for.
+  claim is_permutation(
+    result.portions.map(portion => portion.stock),
+    stock.filter(lot => not expires_before(lot, outlook.first().day)),
+  )
+
+  // What's put out is enough for every expected household to take its limit.
+  claim limits.taken(result.limits.by_size, outlook.first().crowd)
+    <= result.portions.sum(portion => portion.put_out)
+
+  // Food that would expire before the pantry opens again is all offered freely.
+  claim every portion in result.portions {
+    if expires_before(portion.stock, outlook.first().reopens_on) {
+      portion.free == portion.stock.packages and portion.held_back == 0
+    }
+  }
+
+  usable = stock.filter(lot => lot.is_good_on(outlook.first().day))
+  soonest_first = usable.sorted_by(lot => (lot.use_by is none, lot.use_by else outlook.first().day))
+  var portions = offer_surplus(outlook, soonest_first, full_share)
+
+  rationed = portions.map(portion => Stock { ..portion.stock, packages: portion.held_back })
+  servings = allowance.for_next_opening(outlook, rationed, hopes, earlier, full_share)
+  put_out(edit portions, even_mix(outlook, rationed, servings), servings)
+
+  packages = portions.sum(portion => portion.put_out)
+  Shelf { portions, limits: limits.share_out(packages, outlook.first().crowd) }
+}
+
+// Offers freely the food that has no later chance, and any that would spoil even if everyone took a
+// full share. The rest is held back for now.
+fn offer_surplus(outlook: Outlook, soonest_first: [Stock], full_share: Size) -> List<Portion> {
+  claim result.map(portion => portion.stock) == soonest_first
+  claim every portion in result {
+    if expires_before(portion.stock, outlook.first().reopens_on) {
+      portion.free == portion.stock.packages
+    }
+  }
+
+  var portions = List<Portion>(), kept_servings = 0
+  for stock in soonest_first {
+    kept = match outlook.last_chance(stock) {
+      none => stock.packages
+      some(0) => 0
+      some(last) => {
+        room = max(full_share * outlook.people_through(last) - kept_servings, 0)
+        min(stock.packages, room.ceil_div(stock.per_package))
+      }
+    }
+
+    kept_servings += kept * stock.per_package
+    portions.push(Portion { stock, free: stock.packages - kept, held_back: kept })
+  }
+
+  portions
+}
+
+// How many of these servings should come from each lot, so that every opening has a similar choice.
+// Food that expires within the month is spread over the openings that it lasts, and food that keeps
+// makes up the rest, in proportion.
+fn even_mix(outlook: Outlook, lots: [Stock], servings: Size) -> List<Size> {
+  people = outlook.first().crowd.people()
+  keeping = lots.sum(lot => if outlook.last_chance(lot) is none { lot.servings() } else { 0 })
+  var mix = List<Size>(), left = servings
+  for lot in lots {
+    if outlook.last_chance(lot) is some(last) {
+      part = min(part_for(people, outlook.people_through(last), lot.servings()), left)
+      left -= part
+      mix.push(part)
+    } else {
+      mix.push(
+        if left >= keeping { lot.servings() } else { part_for(left, keeping, lot.servings()) }
+      )
+    }
+  }
+
+  mix
+}
+
+// Puts out whole packages, of up to `servings` in all. What one lot's part of the mix leaves over
+// goes to the next, and any room at the end is filled with what expires soonest.
+fn put_out(edit portions: List<Portion>, mix: [Size], servings: Size) {
+  claim portions.size == (old portions).size
+  claim every at, portion in portions {
+    portion.stock == (old portions)[at].stock and portion.free == (old portions)[at].free
+  }
+
+  var due = 0, given = 0
+  for at, edit portion in portions {
+    due = min(due + mix[at], servings)
+    given += portion.put_out_up_to(due - given)
+  }
+
+  for edit portion in portions { given += portion.put_out_up_to(servings - given) }
+}
+
+// Returns the servings that it put out.
+fn Portion.put_out_up_to(edit self, servings: Size) -> Size {
+  packages = min(@held_back, servings / @stock.per_package)
+  @held_back -= packages
+  @put_out += packages
+  packages * @stock.per_package
+}
