@@ -11,3 +11,10 @@ pub fn today() -> Date { settings.Given<Zone>.get().to_local(Clock.now()).date }
 pub fn days_after(day: Date, days: Int) -> Date {
   day.plus_days(days) else panic("the pantry's dates are far from the calendar's ends")
 }
+
+pub fn months_after(day: Date, months: Int) -> Date {
+  day.plus_months(months) else panic("the pantry's dates are far from the calendar's ends")
+}
+
+// From 0 to 3. The last week runs from the 22nd to the end of the month.
+pub fn week_of_month(day: Date) -> Int { min((day.day - 1) / 7, 3) }
