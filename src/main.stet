@@ -15,6 +15,7 @@ import ./database
 import ./foods
 import ./lots
 import ./openings
+import ./plans
 import ./spoilage
 import ./visits
 
@@ -25,6 +26,7 @@ fn add_routes(edit router: http.Router<Text>) {
   spoilage.add_routes(edit router)
   openings.add_routes(edit router)
   visits.add_routes(edit router)
+  plans.add_routes(edit router)
   router.health("/healthz", () => true)
 }
 

@@ -1,0 +1,87 @@
+// Reads what a plan is made from. Use one transaction for it, so that it all agrees.
+import error
+import sql { Row }
+import time { Date }
+import server/db { Tx }
+import server/http
+import ./access
+import ./attendance { Turnout }
+import ./calendar
+import ./foods { Food }
+import ./groups { Group }
+import ./openings { Opening }
+import ./outlook { Outlook, Stock }
+import ./servings { PackageServings }
+
+// Today's opening is the next one until midnight, unless the caller asks for the one after.
+pub data WhichOpening is http.Query { after_today: Bool = false }
+
+pub data Situation { today: Date, outlook: Outlook, foods: Map<Int, Food>, stock: List<Stock> }
+
+const history_months = 3
+
+pub fn load(edit tx: Tx, which: WhichOpening) -> Situation {
+  today = calendar.today()
+  outlook =
+    load_outlook(edit tx, if which.after_today { calendar.days_after(today, 1) } else { today })
+  catalog = Map.of(tx.all<Food>("select * from {access.foods()}"), food => (food.id.value, food))
+  Situation { today, outlook, foods: catalog, stock: load_stock(edit tx, outlook.first().day) }
+}
+
+pub fn Situation.food(self, id: Int) -> read Food {
+  @foods.get(id) else panic("every lot's food is in the catalog")
+}
+
+pub fn Situation.stock_of(self, group: Group) -> List<Stock> {
+  @stock.filter(stock => @food(stock.food_id).group == group)
+}
+
+fn load_outlook(edit tx: Tx, from: Date) -> Outlook {
+  // A month has at most 31 openings, and the outlook also needs the one after those.
+  scheduled =
+    tx.all<Opening>("select * from {access.openings()} where day >= {from} order by day limit 32")
+  if scheduled.is_empty() {
+    fail error.conflict("no opening is on the calendar", code: "no_opening")
+  }
+
+  history = tx.all<Turnout>("""
+    select day, household_size, count(*) as households from {access.visits()}
+    where day >= {calendar.months_after(from, -history_months)} and day < {from}
+    group by day, household_size order by day
+    """)
+
+  attendance.project(scheduled, history) catch _ {
+    fail error.conflict(
+      "there are no recent visits to go by, so give the opening an expected_households",
+      code: "no_attendance",
+    )
+  }
+}
+
+data Held is Row { food_id: Int, packages: Size, servings: PackageServings, use_by: Date? }
+
+// What was taken at the opening itself is counted back in. Otherwise its limits would fall as the
+// day went on, and the families at the end of the line would get less.
+fn load_stock(edit tx: Tx, opening: Date) -> List<Stock> {
+  held = tx.all<Held>("""
+    select part.food_id, sum(part.packages) as packages, food.servings, part.use_by
+    from (
+      select food_id, use_by, remaining as packages from {access.lots()} where remaining > 0
+      union all
+      select lot.food_id, lot.use_by, taking.packages
+      from {access.visits()}
+        join {access.takings()} on taking.visit_id = visit.id
+        join {access.lots()} on lot.id = taking.lot_id
+      where visit.day = {opening}
+    ) part join {access.foods()} on food.id = part.food_id
+    group by part.food_id, food.servings, part.use_by
+    order by part.use_by, part.food_id
+    """)
+
+  held.map(row => Stock {
+    food_id: row.food_id,
+    packages: row.packages,
+    per_package: row.servings.units,
+    use_by: row.use_by,
+  })
+}
