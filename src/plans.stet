@@ -44,7 +44,8 @@ fn show_plan(_: SignedIn<Text>, edit tx: Tx, which: WhichOpening) -> Plan {
 pub fn make(known: Situation) -> Plan {
   var shelves = List<ShelfPlan>(), offer_freely = List<Batch>()
   for group in Group.all {
-    planned = shelf.plan(known.outlook, known.stock_of(group), [], Earlier {}, group.full_share())
+    earlier = known.earlier.get(group) else Earlier {}
+    planned = shelf.plan(known.outlook, known.stock_of(group), [], earlier, group.full_share())
     shelves.push(describe_shelf(known, group, planned))
     for portion in planned.portions {
       if portion.free > 0 { offer_freely.push(batch(known, portion.stock, portion.free)) }

@@ -1,5 +1,6 @@
 import keys
-import server/scenarios
+import server/scenarios { kill, start, wait }
+import ./samples
 import ./scenes { add_food, coordinator, donate, open_on, test_keys, visit, with_server }
 
 with scenarios, keys.Keys, keys.KeyChecks = test_keys()
@@ -63,5 +64,63 @@ test "a plan needs an opening, and some idea of who will come" {
     expect plan_at("code") == `"no_opening"`
     open_on(mondays)
     expect plan_at("code") == `"no_attendance"`
+  })
+}
+
+fn skip_days(days: Int) {
+  kill()  // Time passes quickest while the server is off.
+  wait(24h * days)
+  start([])
+}
+
+// A household of one and a household of three come each week, and take their limits of food 1.
+// Returns what the larger one got each time.
+fn serve_weeks(weeks: Int) -> List<Int> {
+  var got = List<Int>()
+  for _ in 0..weeks {
+    plan = coordinator().get("/plan")
+    for size in [1, 3] {
+      limit = plan.int_at("shelves.0.limits.{size - 1}")
+      expect visit(size, if limit > 0 { [(1, limit)] } else { [] }).status() == 201
+    }
+
+    got.push(plan.int_at("shelves.0.limits.2"))
+    skip_days(7)
+  }
+
+  got
+}
+
+fn open_for_regulars() {
+  open_on(List.filled_by(15, week => "{samples.day(7 * week - 6)}"))
+  for size in [1, 3] { _ = visit(size, [], day: "2027-02-22") }
+  _ = add_food("Rice", "grains")
+}
+
+test "after a food drive, the month's last families get as much as its first" {
+  with_server(() => {
+    open_for_regulars()
+    _ = donate(1, 200)
+    expect serve_weeks(5) == [30, 30, 30, 30, 30]
+  })
+}
+
+test "a drive late in the month isn't all gone by its end" {
+  with_server(() => {
+    open_for_regulars()
+    skip_days(21)
+    _ = donate(1, 200)
+    expect serve_weeks(6) == [30, 30, 18, 18, 18, 18]
+  })
+}
+
+test "a feast of free food doesn't set the pace for the rest of the month" {
+  with_server(() => {
+    open_for_regulars()
+    _ = donate(1, 200)
+    _ = donate(add_food("Bread", "grains"), 100, "2027-03-02")
+    _ = visit(1, [(2, 25)])
+    _ = visit(3, [(2, 75)])
+    expect plan_at("shelves.0.foods.0.put_out", "?after_today=true") == "40"
   })
 }

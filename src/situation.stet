@@ -4,28 +4,42 @@ import sql { Row }
 import time { Date }
 import server/db { Tx }
 import server/http
+import server/row
 import ./access
+import ./allowance { Earlier }
 import ./attendance { Turnout }
 import ./calendar
 import ./foods { Food }
 import ./groups { Group }
+import ./limits
 import ./openings { Opening }
 import ./outlook { Outlook, Stock }
-import ./servings { PackageServings }
+import ./servings { PackageServings, Servings }
 
 // Today's opening is the next one until midnight, unless the caller asks for the one after.
 pub data WhichOpening is http.Query { after_today: Bool = false }
 
-pub data Situation { today: Date, outlook: Outlook, foods: Map<Int, Food>, stock: List<Stock> }
+pub data Situation {
+  today: Date,
+  outlook: Outlook,
+  foods: Map<Int, Food>,
+  stock: List<Stock>,
+  earlier: Map<Group, Earlier>,
+}
 
 const history_months = 3
 
 pub fn load(edit tx: Tx, which: WhichOpening) -> Situation {
   today = calendar.today()
-  outlook =
-    load_outlook(edit tx, if which.after_today { calendar.days_after(today, 1) } else { today })
-  catalog = Map.of(tx.all<Food>("select * from {access.foods()}"), food => (food.id.value, food))
-  Situation { today, outlook, foods: catalog, stock: load_stock(edit tx, outlook.first().day) }
+  from = if which.after_today { calendar.days_after(today, 1) } else { today }
+  outlook = load_outlook(edit tx, from)
+  Situation {
+    today,
+    outlook,
+    foods: Map.of(tx.all<Food>("select * from {access.foods()}"), food => (food.id.value, food)),
+    stock: load_stock(edit tx, outlook.first().day),
+    earlier: load_earlier(edit tx, outlook.first().day),
+  }
 }
 
 pub fn Situation.food(self, id: Int) -> read Food {
@@ -84,4 +98,29 @@ fn load_stock(edit tx: Tx, opening: Date) -> List<Stock> {
     per_package: row.servings.units,
     use_by: row.use_by,
   })
+}
+
+data Taken is Row { food_group: Group, servings: Servings }
+
+// Food that was at its last opening is left out, since it was free and on top of the limits.
+fn load_earlier(edit tx: Tx, opening: Date) -> Map<Group, Earlier> {
+  visits = access.visits().where("day >= {opening.with_day(1)} and day < {opening}")
+  people = row.required(
+    tx.one<Size>(
+      "select coalesce(sum(least(household_size, {limits.sizes}::int)), 0) from {visits}"
+    )
+  )
+
+  taken = tx.all<Taken>("""
+    select food.food_group, sum(taking.packages * food.servings) as servings
+    from {visits}
+      join {access.takings()} on taking.visit_id = visit.id
+      join {access.lots()} on lot.id = taking.lot_id
+      join {access.foods()} on food.id = lot.food_id
+    where lot.use_by is null or exists (
+      select from {access.openings()} where opening.day > visit.day and opening.day <= lot.use_by)
+    group by food.food_group
+    """)
+
+  Map.of(taken, each => (each.food_group, Earlier { servings: each.servings.units, people }))
 }
