@@ -90,3 +90,10 @@ pub type Takings {}
 Takings is tables.Shared { name = "taking" }
 
 pub fn takings() -> sql.Writable<Takings, sql.Everyone> { Takings.rows() }
+
+pub type Pledges {}
+Pledges is tables.Shared { name = "pledge" }
+
+pub fn pledges() -> sql.Rows<Pledges> { Pledges.rows().read_only() }
+
+pub fn pledges_for_staff(_: Staff<Text>) -> sql.Writable<Pledges, sql.Everyone> { Pledges.rows() }

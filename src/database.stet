@@ -94,5 +94,17 @@ pub Migrations is db.Schema {
           + (select coalesce(sum(loss.packages), 0) from loss where lot_id = lot.id)
         """,
     ),
+    db.step(
+      "create_pledge",
+      """
+        create table pledge (
+          id bigserial primary key,
+          food_id bigint not null references food,
+          packages integer not null check (packages > 0),
+          due_on date not null,
+          percent_likely integer not null check (percent_likely between 1 and 100));
+        create index pledge_by_day on pledge (due_on, id)
+        """,
+    ),
   ]
 }

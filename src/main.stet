@@ -16,6 +16,7 @@ import ./foods
 import ./lots
 import ./openings
 import ./plans
+import ./pledges
 import ./spoilage
 import ./visits
 
@@ -27,6 +28,7 @@ fn add_routes(edit router: http.Router<Text>) {
   openings.add_routes(edit router)
   visits.add_routes(edit router)
   plans.add_routes(edit router)
+  pledges.add_routes(edit router)
   router.health("/healthz", () => true)
 }
 

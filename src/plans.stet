@@ -31,6 +31,7 @@ pub data ShelfPlan is Json {
   limits: [Size; sizes],
   servings_put_out: Servings,
   servings_held_back: Servings,
+  servings_hoped_for: Servings,  // In time for one of the later openings.
   foods: List<FoodPlan>,
 }
 
@@ -45,7 +46,13 @@ pub fn make(known: Situation) -> Plan {
   var shelves = List<ShelfPlan>(), offer_freely = List<Batch>()
   for group in Group.all {
     earlier = known.earlier.get(group) else Earlier {}
-    planned = shelf.plan(known.outlook, known.stock_of(group), [], earlier, group.full_share())
+    planned = shelf.plan(
+      known.outlook,
+      known.stock_of(group),
+      known.hopes_of(group),
+      earlier,
+      group.full_share(),
+    )
     shelves.push(describe_shelf(known, group, planned))
     for portion in planned.portions {
       if portion.free > 0 { offer_freely.push(batch(known, portion.stock, portion.free)) }
@@ -92,11 +99,13 @@ fn describe_shelf(known: Situation, group: Group, planned: Shelf) -> ShelfPlan {
     held_back += portion.held_back * portion.stock.per_package
   }
 
+  hoped_for = known.outlook.hoped_by(known.outlook.sessions.size - 1, known.hopes_of(group))
   ShelfPlan {
     group,
     limits: planned.limits.by_size,
     servings_put_out: Servings.units(put_out),
     servings_held_back: Servings.units(held_back),
+    servings_hoped_for: Servings.units(hoped_for),
     foods: by_food.values().sorted_by(food => food.name[..]),
   }
 }

@@ -1,7 +1,7 @@
 import keys
-import server/scenarios { kill, start, wait }
+import server/scenarios
 import ./samples
-import ./scenes { add_food, coordinator, donate, open_on, test_keys, visit, with_server }
+import ./scenes { add_food, coordinator, donate, open_on, skip_days, test_keys, visit, with_server }
 
 with scenarios, keys.Keys, keys.KeyChecks = test_keys()
 
@@ -65,12 +65,6 @@ test "a plan needs an opening, and some idea of who will come" {
     open_on(mondays)
     expect plan_at("code") == `"no_attendance"`
   })
-}
-
-fn skip_days(days: Int) {
-  kill()  // Time passes quickest while the server is off.
-  wait(24h * days)
-  start([])
 }
 
 // A household of one and a household of three come each week, and take their limits of food 1.

@@ -3,7 +3,7 @@
 import json
 import keys { FakeKeys }
 import server/db { Schema }
-import server/scenarios { Reply, TestClient, as_user }
+import server/scenarios { Reply, TestClient, as_user, kill, start, wait }
 import server/test_db
 import ./database
 import ./main
@@ -17,6 +17,12 @@ pub fn test_keys() -> FakeKeys {
 
 pub fn with_server(scene: fn()) {
   test_db.run(main.main, database.Migrations.steps, settings: ["TIME_ZONE=America/Chicago"], scene)
+}
+
+pub fn skip_days(days: Int) {
+  kill()  // Time passes quickest while the server is off.
+  wait(24h * days)
+  start([])
 }
 
 fn with_token(name: Str, token: Str) -> TestClient {

@@ -13,7 +13,8 @@ import ./foods { Food }
 import ./groups { Group }
 import ./limits
 import ./openings { Opening }
-import ./outlook { Outlook, Stock }
+import ./outlook { Hope, Outlook, Stock }
+import ./pledges
 import ./servings { PackageServings, Servings }
 
 // Today's opening is the next one until midnight, unless the caller asks for the one after.
@@ -24,6 +25,7 @@ pub data Situation {
   outlook: Outlook,
   foods: Map<Int, Food>,
   stock: List<Stock>,
+  hopes: Map<Group, List<Hope>>,
   earlier: Map<Group, Earlier>,
 }
 
@@ -38,6 +40,7 @@ pub fn load(edit tx: Tx, which: WhichOpening) -> Situation {
     outlook,
     foods: Map.of(tx.all<Food>("select * from {access.foods()}"), food => (food.id.value, food)),
     stock: load_stock(edit tx, outlook.first().day),
+    hopes: load_hopes(edit tx, today),
     earlier: load_earlier(edit tx, outlook.first().day),
   }
 }
@@ -49,6 +52,8 @@ pub fn Situation.food(self, id: Int) -> read Food {
 pub fn Situation.stock_of(self, group: Group) -> List<Stock> {
   @stock.filter(stock => @food(stock.food_id).group == group)
 }
+
+pub fn Situation.hopes_of(self, group: Group) -> List<Hope> { @hopes.get(group) else [] }
 
 fn load_outlook(edit tx: Tx, from: Date) -> Outlook {
   // A month has at most 31 openings, and the outlook also needs the one after those.
@@ -98,6 +103,25 @@ fn load_stock(edit tx: Tx, opening: Date) -> List<Stock> {
     per_package: row.servings.units,
     use_by: row.use_by,
   })
+}
+
+data Delivered is Row { food_group: Group, day: Date, servings: Servings }
+
+fn load_hopes(edit tx: Tx, today: Date) -> Map<Group, List<Hope>> {
+  pledged = tx.all<Delivered>("""
+    select food.food_group, pledge.due_on as day,
+      trunc(sum(pledge.packages * food.servings * pledge.percent_likely) / 100, 2) as servings
+    from {pledges.still_to_come(today)} join {access.foods()} on food.id = pledge.food_id
+    group by food.food_group, pledge.due_on
+    """)
+
+  Map.of(Group.all, group => (group, of_group(pledged, group)))
+}
+
+fn of_group(rows: [Delivered], group: Group) -> List<Hope> {
+  rows
+    .filter(each => each.food_group == group)
+    .map(each => Hope { day: each.day, servings: each.servings.units })
 }
 
 data Taken is Row { food_group: Group, servings: Servings }

@@ -1,0 +1,67 @@
+import json
+import keys
+import server/scenarios { Reply, TestClient }
+import ./scenes {
+  add_food, add_volunteer, coordinator, donate, open_on, skip_days, test_keys, visit, with_server,
+}
+
+with scenarios, keys.Keys, keys.KeyChecks = test_keys()
+
+fn pledge(packages: Int, due_on: Str, percent: Int, by: TestClient = coordinator()) -> Reply {
+  body = json.object().put("food_id", 1).put("packages", packages).put("due_on", due_on)
+  by.post("/pledges", body.put("percent_likely", percent).finish())
+}
+
+fn open_on_wednesdays() {
+  open_on(["2027-03-03", "2027-03-10", "2027-03-17", "2027-03-24", "2027-03-31"], households: 10)
+  _ = add_food("Rice", "grains", servings: 2)
+}
+
+fn rice_put_out() -> Int {
+  coordinator().get("/plan").int_at("shelves.0.foods.0.put_out")
+}
+
+test "a pledge frees stock by as much as it's likely, until it's withdrawn" {
+  with_server(() => {
+    open_on_wednesdays()
+    _ = donate(1, 100)
+    id = pledge(100, "2027-03-20", 50).int_at("id")
+    expect rice_put_out() == 30
+    expect coordinator().get("/plan").json_at("shelves.0.servings_hoped_for") == "100.00"
+
+    expect coordinator().delete("/pledges/{id}").status() == 204
+    expect rice_put_out() == 20
+  })
+}
+
+test "even a sure pledge that's due first puts nothing on the shelf" {
+  with_server(() => {
+    open_on_wednesdays()
+    _ = pledge(5000, "2027-03-02", 100)
+    expect coordinator().get("/plan").json_at("shelves.0.limits") == "[0,0,0,0,0,0,0,0]"
+
+    open_on(["2027-03-01"])
+    expect visit(1, [(1, 1)]).text_at("code") == "not_enough"
+  })
+}
+
+test "a pledge that doesn't come stops counting on its day" {
+  with_server(() => {
+    open_on_wednesdays()
+    _ = donate(1, 100)
+    _ = pledge(100, "2027-03-02", 100)
+    expect rice_put_out() == 40 and coordinator().get("/pledges").int_at("items.size") == 1
+
+    skip_days(1)
+    expect rice_put_out() == 20 and coordinator().get("/pledges").int_at("items.size") == 0
+  })
+}
+
+test "only the coordinator makes pledges, and only for days to come" {
+  with_server(() => {
+    open_on_wednesdays()
+    expect pledge(1, "2027-03-02", 50, by: add_volunteer("ann")).status() == 403
+    expect pledge(1, "2027-03-01", 50).status() == 400
+    expect pledge(1, "2027-03-02", 101).status() == 400
+  })
+}
