@@ -16,5 +16,7 @@ pub fn months_after(day: Date, months: Int) -> Date {
   day.plus_months(months) else panic("the pantry's dates are far from the calendar's ends")
 }
 
-// From 0 to 3. The last week runs from the 22nd to the end of the month.
-pub fn week_of_month(day: Date) -> Int { min((day.day - 1) / 7, 3) }
+pub const weeks_in_month = 4
+
+// Counts from 0. The last week runs from the 22nd to the end of the month.
+pub fn week_of_month(day: Date) -> Int { min((day.day - 1) / 7, weeks_in_month - 1) }

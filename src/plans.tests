@@ -1,3 +1,4 @@
+import json
 import keys
 import server/scenarios
 import ./samples
@@ -116,5 +117,24 @@ test "a feast of free food doesn't set the pace for the rest of the month" {
     _ = visit(1, [(2, 25)])
     _ = visit(3, [(2, 75)])
     expect plan_at("shelves.0.foods.0.put_out", "?after_today=true") == "40"
+  })
+}
+
+test "a regular donor is counted on, but not purchases or food that spoils in days" {
+  with_server(() => {
+    open_on(mondays, households: 10)
+    _ = add_food("Rice", "grains")
+    for month in ["01", "02"] {
+      lot = json.object().put("food_id", 1).put("packages", 100)
+      _ = coordinator()
+        .post("/donations", (copy lot).put("received_on", "2027-{month}-10").finish())
+
+      earlier = lot.put("received_on", "2027-{month}-03")
+      _ = coordinator().post("/purchases", (copy earlier).put("cost", 50).finish())
+      _ = coordinator().post("/donations", earlier.put("use_by", "2027-{month}-06").finish())
+    }
+
+    expect plan_at("shelves.0.servings_hoped_for") == "100.00"
+    expect plan_at("shelves.0.servings_put_out") == "100.00"
   })
 }

@@ -16,6 +16,7 @@ import ./openings { Opening }
 import ./outlook { Hope, Outlook, Stock }
 import ./pledges
 import ./servings { PackageServings, Servings }
+import ./supply { Gift }
 
 // Today's opening is the next one until midnight, unless the caller asks for the one after.
 pub data WhichOpening is http.Query { after_today: Bool = false }
@@ -40,7 +41,7 @@ pub fn load(edit tx: Tx, which: WhichOpening) -> Situation {
     outlook,
     foods: Map.of(tx.all<Food>("select * from {access.foods()}"), food => (food.id.value, food)),
     stock: load_stock(edit tx, outlook.first().day),
-    hopes: load_hopes(edit tx, today),
+    hopes: load_hopes(edit tx, today, outlook.sessions[outlook.sessions.size - 1].day),
     earlier: load_earlier(edit tx, outlook.first().day),
   }
 }
@@ -107,21 +108,36 @@ fn load_stock(edit tx: Tx, opening: Date) -> List<Stock> {
 
 data Delivered is Row { food_group: Group, day: Date, servings: Servings }
 
-fn load_hopes(edit tx: Tx, today: Date) -> Map<Group, List<Hope>> {
+// Food that lasts less than this tends to go out freely, on top of the limits. So the hope of more
+// of it is no reason to hold back less.
+const shortest_useful_days = 14
+
+fn load_hopes(edit tx: Tx, today: Date, until: Date) -> Map<Group, List<Hope>> {
   pledged = tx.all<Delivered>("""
     select food.food_group, pledge.due_on as day,
       trunc(sum(pledge.packages * food.servings * pledge.percent_likely) / 100, 2) as servings
     from {pledges.still_to_come(today)} join {access.foods()} on food.id = pledge.food_id
+    where food.keeps_days is null or food.keeps_days >= {shortest_useful_days}
     group by food.food_group, pledge.due_on
     """)
 
-  Map.of(Group.all, group => (group, of_group(pledged, group)))
-}
+  donated = tx.all<Delivered>("""
+    select food.food_group, lot.received_on as day, sum(lot.packages * food.servings) as servings
+    from {access.lots()} join {access.foods()} on food.id = lot.food_id
+    where lot.source = 'donation' and lot.received_on >= {supply.history_start(today)}
+      and (lot.use_by is null or lot.use_by - lot.received_on >= {shortest_useful_days})
+    group by food.food_group, lot.received_on
+    """)
 
-fn of_group(rows: [Delivered], group: Group) -> List<Hope> {
-  rows
-    .filter(each => each.food_group == group)
-    .map(each => Hope { day: each.day, servings: each.servings.units })
+  Map.of(Group.all, group => {
+    gifts = donated
+      .filter(each => each.food_group == group)
+      .map(each => Gift { day: each.day, servings: each.servings.units })
+    promised = pledged
+      .filter(each => each.food_group == group)
+      .map(each => Hope { day: each.day, servings: each.servings.units })
+    (group, supply.likely(today, until, gifts, promised))
+  })
 }
 
 data Taken is Row { food_group: Group, servings: Servings }

@@ -1,0 +1,59 @@
+// Projects the donations that are still to come, from pledges and from the pantry's history.
+import time { Date }
+import ./calendar
+import ./outlook { Hope }
+
+// Servings that were donated on a day.
+pub data Gift { day: Date, servings: Size }
+
+// A week's usual gift is the middle one of three months', so that a regular donor counts and a
+// single food drive doesn't.
+const months_compared = 3
+
+// The first day of the gifts that `likely` looks at.
+pub fn history_start(today: Date) -> Date {
+  calendar.months_after(today.with_day(1), -months_compared)
+}
+
+// Returns the pledges, and what else usually comes in each week of the months through `until`. That
+// is expected at the week's end, less what the week already has, since a pledge may well be the
+// usual donor's.
+pub fn likely(today: Date, until: Date, gifts: [Gift], pledged: [Hope]) -> List<Hope> {
+  var hopes = copy pledged
+  for month in today.year_month().through(until.year_month()) {
+    for number in 0..calendar.weeks_in_month {
+      week = Week.of(month.first_day(), number)
+      if week.last <= today { continue }
+
+      promised = pledged.sum(pledge => if week.has(pledge.day) { pledge.servings } else { 0 })
+      unpromised = usual(number, today, gifts) - week.total(gifts) - promised
+      if unpromised > 0 { hopes.push(Hope { day: week.last, servings: unpromised }) }
+    }
+  }
+
+  hopes
+}
+
+fn usual(number: Int, today: Date, gifts: [Gift]) -> Int {
+  first_month_back = if Week.of(today, number).last <= today { 0 } else { 1 }
+  totals = List.filled_by(months_compared, back => {
+    Week.of(calendar.months_after(today, -first_month_back - back), number).total(gifts)
+  })
+
+  totals.sorted()[months_compared / 2]
+}
+
+data Week { first: Date, last: Date }
+
+fn Week.of(in_month: Date, number: Int) -> Week {
+  days = in_month.with_day(1)
+    .through(in_month.year_month().last_day())
+    .filter(day => calendar.week_of_month(day) == number)
+  Week { first: days[0], last: days[days.size - 1] }
+}
+
+fn Week.has(self, day: Date) -> Bool { @first <= day and day <= @last }
+
+fn Week.total(self, gifts: [Gift]) -> Int {
+  gifts.sum(gift => if @has(gift.day) { gift.servings } else { 0 })
+}

@@ -1,0 +1,29 @@
+import ./samples { day, hope }
+
+fn gift(servings: Size, on: Int) -> Gift { Gift { day: day(on), servings: servings * 100 } }
+
+// The second week of December, January and February.
+fn monthly_drive() -> List<Gift> { [gift(900, on: -78), gift(100, on: -47), gift(120, on: -16)] }
+
+test "a monthly drive is expected again, at its middle size" {
+  expect likely(day(1), day(31), monthly_drive(), []) == [hope(120, on: 14)]
+}
+
+test "one big drive isn't expected again" {
+  expect likely(day(1), day(31), [gift(5000, on: -16)], []).is_empty()
+}
+
+test "what's already given or pledged for a week isn't counted twice" {
+  expect likely(day(9), day(31), monthly_drive() + [gift(50, on: 8)], []) == [hope(70, on: 14)]
+  expect likely(day(1), day(31), monthly_drive(), [hope(200, on: 10)]) == [hope(200, on: 10)]
+  expect likely(day(1), day(31), monthly_drive(), [hope(20, on: 3)])
+    == [hope(20, on: 3), hope(120, on: 14)]
+}
+
+test "a drive that didn't come is given up, and lowers next month's hope" {
+  expect likely(day(14), day(44), monthly_drive(), []) == [hope(100, on: 45)]
+}
+
+test "the last week runs to the month's end" {
+  expect likely(day(1), day(31), [gift(10, on: -28), gift(10, on: -6)], []) == [hope(10, on: 31)]
+}
