@@ -3,13 +3,13 @@ import json { Json }
 import sql { Row }
 
 // The servings that one person eats in a day are rounded from the USDA's guidance for an adult.
-pub table Group | daily_servings: Size {
-  grains        | 6
-  protein       | 2
-  vegetables    | 5
-  fruit         | 4
-  dairy         | 3
-  other         | 1
+pub table Group | title: Str    | daily_servings: Size {
+  grains        | "Grains"      | 6
+  protein       | "Protein"     | 2
+  vegetables    | "Vegetables"  | 5
+  fruit         | "Fruit"       | 4
+  dairy         | "Dairy"       | 3
+  other         | "Other foods" | 1
 }
 
 pub Group is Json

@@ -17,6 +17,7 @@ import ./lots
 import ./openings
 import ./plans
 import ./pledges
+import ./signs
 import ./spoilage
 import ./visits
 
@@ -29,6 +30,7 @@ fn add_routes(edit router: http.Router<Text>) {
   visits.add_routes(edit router)
   plans.add_routes(edit router)
   pledges.add_routes(edit router)
+  signs.add_routes(edit router)
   router.health("/healthz", () => true)
 }
 

@@ -1,0 +1,29 @@
+import keys
+import server/scenarios
+import ./scenes { add_food, add_volunteer, coordinator, donate, open_on, test_keys, with_server }
+
+with scenarios, keys.Keys, keys.KeyChecks = test_keys()
+
+test "sizes with the same limit share a line" {
+  expect lines([0, 1, 1, 1, 2, 3, 3, 3]) == [
+    ("1 person", "None today"),
+    ("2 to 4 people", "1 package"),
+    ("5 people", "2 packages"),
+    ("6 or more people", "3 packages"),
+  ]
+  expect lines([1; 8]) == [("Any size", "1 package")]
+}
+
+test "there's a sign for each stocked shelf, and one for the free food" {
+  with_server(() => {
+    open_on(["2027-03-06"], households: 10)
+    expect coordinator().get("/signs").contains("nothing to put out on Saturday, March 6")
+
+    _ = donate(add_food("Rice", "grains"), 140)
+    _ = donate(add_food("<Kale>", "vegetables"), 9, "2027-03-07")
+    signs = add_volunteer("ann").get("/signs").body
+    expect signs.count("<section>") == 2 and signs.contains("<h1>Grains</h1>")
+    expect signs.contains("<td>3 people</td><td><b>3 packages</b></td>")
+    expect signs.contains("<b>&lt;Kale&gt;</b>, use by Sunday, March 7")
+  })
+}
