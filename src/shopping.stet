@@ -1,0 +1,179 @@
+// Spends a budget where families would otherwise get least. It raises the leanest opening of the
+// leanest food group first, and the others once that has caught up with them.
+import time { Date }
+import ./outlook { Hope, Outlook, PerPackage, Stock }
+
+// How well a group is supplied, in millionths of a full share.
+const full_level = 1_000_000
+
+pub type Cents = Int where 1 <= it
+
+pub data Offer { food_id: Int, per_package: PerPackage, price: Cents, use_by: Date? }
+pub data Buy { offer: Offer, packages: Size }
+
+pub fn Buy.stock(self) -> Stock {
+  Stock {
+    food_id: @offer.food_id,
+    packages: @packages,
+    per_package: @offer.per_package,
+    use_by: @offer.use_by,
+  }
+}
+
+pub fn cost(basket: [Buy]) -> Int { basket.sum(buy => buy.packages * buy.offer.price) }
+
+// One food group's prospects at each session, and what's for sale.
+pub type Aisle {
+  full_shares: List<Int>,  // The servings that give everyone at a session a full share.
+  still_good: List<Int>,
+  hoped_by: List<Int>,
+  offers: List<(Offer, Size)>,  // Each with the number of sessions that it would last.
+}
+
+pub fn Aisle.new(
+  outlook: Outlook,
+  stock: [Stock],
+  hopes: [Hope],
+  full_share: Size,
+  offers: [Offer],
+) -> Aisle {
+  sessions = outlook.sessions
+  Aisle {
+    full_shares: sessions.map(session => full_share * session.crowd.people()),
+    still_good: sessions.map(session => stock.sum(lot => if lot.is_good_on(session.day) {
+      lot.servings()
+    } else {
+      0
+    })),
+    hoped_by: List.filled_by(sessions.size, at => outlook.hoped_by(at, hopes)),
+    offers: offers.map(offer => {
+      package = Buy { offer, packages: 1 }.stock()
+      (offer, Size(sessions.count(session => package.is_good_on(session.day))))
+    }),
+  }
+}
+
+// The share of a full visit that the leanest opening can give, if the food is shared out well.
+pub fn Aisle.leanest_percent(self) -> Int {
+  var leanest = 100
+  for first in 0..@full_shares.size {
+    for last in first..@full_shares.size {
+      leanest = min(leanest, @supply(first, last) * 100 / @full_shares[first..last + 1].sum())
+    }
+  }
+
+  leanest
+}
+
+// All the food that could reach a run of sessions.
+fn Aisle.supply(self, first: Int, last: Int) -> Int { @still_good[first] + @hoped_by[last] }
+
+spec fn bill(baskets: [List<Buy>]) -> Int {
+  baskets.sum(basket => basket.sum(buy => buy.packages * buy.offer.price))
+}
+
+// Returns a basket for each aisle.
+pub fn spend(budget: Size, aisles: [Aisle]) -> List<List<Buy>> {
+  claim bill(result) <= budget
+
+  var baskets = aisles.map(_ => List<Buy>())
+  var rising = List.filled_by(aisles.size, at => at), level = 0
+  while level < full_level and not rising.is_empty() {
+    invariant bill(baskets) <= budget
+
+    // Raise them together as far as the money goes.
+    var too_high = full_level + 1
+    while too_high - level > 1 {
+      invariant bill(baskets) <= budget
+
+      middle = (level + too_high) / 2
+      if try_level(edit baskets, aisles, rising, middle, budget) {
+        level = middle
+      } else {
+        too_high = middle
+      }
+    }
+
+    // Those that can't take another step drop out, and what's left may still help the others.
+    if level == full_level { break }
+    level += 1
+    var still_rising = List<Int>()
+    for at in rising {
+      invariant bill(baskets) <= budget
+
+      if try_level(edit baskets, aisles, [at], level, budget) { still_rising.push(at) }
+    }
+
+    rising = still_rising
+  }
+
+  baskets
+}
+
+// Refills the chosen aisles' baskets to reach a level, unless that's over the budget.
+fn try_level(
+  edit baskets: List<List<Buy>>,
+  aisles: [Aisle],
+  chosen: [Int],
+  level: Int,
+  budget: Size,
+) -> Bool {
+  claim if bill(old baskets) <= budget { bill(baskets) <= budget }
+
+  var refilled = copy baskets
+  for at in chosen { refilled[at] = aisles[at].basket_for(level) }
+  var total = 0
+  for at, basket in refilled {
+    invariant total == bill(refilled[..at])
+
+    total += cost(basket)
+  }
+
+  if total > budget { return false }
+  baskets = refilled
+  true
+}
+
+// Shops for the last sessions first, since only food that keeps can reach those. Sessions that no
+// offer reaches can't be helped, so nothing is bought on their account.
+fn Aisle.basket_for(self, level: Int) -> List<Buy> {
+  lives = Set.of(@offers.map(((_, life)) => life)).keys().sorted()
+  var basket = List<Buy>()
+  for at, life in reverse lives {
+    var shortfall = 0
+    for first in (if at == 0 { 0 } else { lives[at - 1] })..life {
+      var needed = 0
+      for last in first..lives[lives.size - 1] {
+        needed += @full_shares[last]
+        shortfall = max(shortfall, (needed * level).ceil_div(full_level) - @supply(first, last))
+      }
+    }
+
+    lasting = @offers.filter_map(((offer, lasts)) => if lasts >= life { offer } else { none })
+    basket.append(cover(shortfall - basket.sum(buy => buy.stock().servings()), lasting))
+  }
+
+  basket
+}
+
+// Buys at least this many servings: all of one food, or the best value topped up with another.
+fn cover(servings: Int, offers: [Offer]) -> List<Buy> {
+  if servings <= 0 { return [] }
+
+  best_value =
+    offers.min_by(offer => F64(offer.price) / F64(offer.per_package)) else panic("there's an offer")
+  bulk = Buy { offer: best_value, packages: servings / best_value.per_package }
+  topped_up = [bulk, cheapest_single(servings % best_value.per_package, offers)]
+  single = [cheapest_single(servings, offers)]
+  if cost(topped_up) < cost(single) {
+    topped_up.filter(buy => buy.packages > 0)
+  } else {
+    copy single
+  }
+}
+
+// Of two that cost the same, this takes the one with more food.
+fn cheapest_single(servings: Size, offers: [Offer]) -> Buy {
+  buys = offers.map(offer => Buy { offer, packages: servings.ceil_div(offer.per_package) })
+  buys.min_by(buy => (cost([buy]), -buy.stock().servings())) else panic("there's an offer")
+}

@@ -1,0 +1,82 @@
+import ./samples { day, hope, stock, weekly_from }
+
+fn offer(food_id: Int, servings: Int, cents: Int, use_by: Int? = none) -> Offer {
+  Offer {
+    food_id,
+    per_package: servings * 100,
+    price: cents,
+    use_by: use_by.map(number => day(number)),
+  }
+}
+
+// Five openings of 20 people, whose full share is 10 servings. So a full month is 1,000.
+fn aisle(lots: [Stock], offers: [Offer], hopes: [Hope] = []) -> Aisle {
+  Aisle(weekly_from(1), lots, hopes, 1000, offers)
+}
+
+// Each food's id and its packages.
+fn bought(budget: Size, aisles: [Aisle]) -> List<(Int, Size)> {
+  spend(budget, aisles).flat_map(basket => basket.map(buy => (buy.offer.food_id, buy.packages)))
+}
+
+test "the leanest group comes first, and the two then rise together" {
+  aisles = [aisle([stock(300)], [offer(1, 10, 100)]), aisle([stock(100)], [offer(2, 10, 100)])]
+  expect bought(1500, aisles) == [(2, 15)]
+  expect bought(3000, aisles) == [(1, 5), (2, 25)]
+  expect bought(0, aisles).is_empty()
+}
+
+test "nothing is bought beyond a full share" {
+  expect bought(1_000_000, [aisle([stock(900)], [offer(1, 10, 100)])]) == [(1, 10)]
+}
+
+test "the best value is bought, and topped up with the change" {
+  expect bought(2350, [aisle([], [offer(1, 5, 100), offer(2, 200, 2000)])]) == [(2, 1), (1, 3)]
+}
+
+test "a bargain in bulk doesn't leave another shelf empty" {
+  aisles = [aisle([], [offer(1, 5, 100), offer(2, 200, 2000)]), aisle([], [offer(3, 5, 100)])]
+  expect bought(2000, aisles) == [(1, 10), (3, 10)]
+}
+
+test "money that can't help the leanest group goes to the next" {
+  aisles = [aisle([], [offer(1, 10, 900)]), aisle([], []), aisle([stock(500)], [offer(2, 10, 100)])]
+  expect bought(500, aisles) == [(2, 5)]
+}
+
+test "a likely donation is bridged, and not bought twice" {
+  expect bought(1_000_000, [aisle([], [offer(1, 10, 100)], [hope(9000, on: 10)])]) == [(1, 40)]
+}
+
+test "perishable food is bought only for the openings that it lasts" {
+  milk = offer(1, 10, 100, use_by: 10)
+  expect bought(1_000_000, [aisle([], [milk])]) == [(1, 40)]
+  expect bought(1_000_000, [aisle([], [milk, offer(2, 10, 300)])]) == [(2, 60), (1, 40)]
+}
+
+test "stock that expires soon doesn't hide a bare shelf later" {
+  soon_bare = aisle([stock(9000, use_by: 10)], [offer(1, 10, 100)])
+  expect soon_bare.leanest_percent() == 0
+  expect bought(1_000_000, [soon_bare]) == [(1, 60)]
+}
+
+type Small = Int where 1 <= it <= 40
+
+test "no other split of the budget does more for the leaner of two groups" (
+  budget: u8,
+  stocks: (u8, u8),
+  first: (Small, Small),
+  second: (Small, Small),
+) {
+  aisles = [
+    aisle([stock(Size(stocks.0))], [offer(1, first.0, first.1)]),
+    aisle([stock(Size(stocks.1))], [offer(2, second.0, second.1)]),
+  ]
+
+  chosen = spend(Size(budget), aisles).map(basket => basket.sum(buy => buy.packages))
+  reached = min(chosen[0] * first.0 + stocks.0, chosen[1] * second.0 + stocks.1)
+  for a in 0..=Int(budget) / first.1 {
+    b = (Int(budget) - a * first.1) / second.1
+    expect reached >= min(1000, min(a * first.0 + stocks.0, b * second.0 + stocks.1))
+  }
+}
