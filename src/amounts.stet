@@ -5,3 +5,4 @@ pub type Households = Int where 1 <= it <= 10_000
 
 pub type Money = Decimal(2)
 pub type Cost = Money where 0 <= it <= 100_000
+pub type Price = Money where 0.01 <= it <= 100_000

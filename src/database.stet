@@ -106,5 +106,6 @@ pub Migrations is db.Schema {
         create index pledge_by_day on pledge (due_on, id)
         """,
     ),
+    db.step("add_price", "alter table food add column price numeric(8, 2) check (price > 0)"),
   ]
 }

@@ -9,6 +9,7 @@ import server/row
 import server/row_ids { Id }
 import server/verbs { Verbs }
 import ./access { Foods }
+import ./amounts { Price }
 import ./groups { Group }
 import ./servings { Amount, PackageServings }
 
@@ -27,6 +28,7 @@ data NewFood is Json {
   package: Amount,
   serving: Amount? = none,
   keeps_days: Days? = none,  // How long it lasts from the day that it arrives, if it's perishable.
+  price: Price? = none,      // What a package costs, if it may go on the shopping list.
 }
 
 pub data Food is Json {
@@ -35,6 +37,7 @@ pub data Food is Json {
   group: Group,
   servings: PackageServings,
   keeps_days: Days?,
+  price: Price?,
 }
 
 pub Food is Row { group as "food_group" }
@@ -61,8 +64,8 @@ fn list_foods(_: SignedIn<Text>, paging: owned.Wanted<200>) -> Page<Food> {
 fn add_food(_: SignedIn<Text>, edit tx: Tx, new: NewFood) -> Created<Food> {
   check_name_is_free(edit tx, new.name)
   Created(row.required(tx.execute_one<Food>("""
-    insert into {access.foods()} (name, food_group, servings, keeps_days)
-    values ({new.name}, {new.group}, {new.servings()}, {new.keeps_days})
+    insert into {access.foods()} (name, food_group, servings, keeps_days, price)
+    values ({new.name}, {new.group}, {new.servings()}, {new.keeps_days}, {new.price})
     returning *
     """)))
 }
@@ -73,7 +76,7 @@ fn correct_food(_: Staff<Text>, edit tx: Tx, id: Int, new: NewFood) -> Food {
   row.required(tx.execute_one<Food>("""
     update {access.foods()}
     set name = {new.name}, food_group = {new.group}, servings = {new.servings()},
-      keeps_days = {new.keeps_days}
+      keeps_days = {new.keeps_days}, price = {new.price}
     where id = {id} returning *
     """))
 }

@@ -17,6 +17,7 @@ import ./lots
 import ./openings
 import ./plans
 import ./pledges
+import ./shopping_list
 import ./signs
 import ./spoilage
 import ./visits
@@ -31,6 +32,7 @@ fn add_routes(edit router: http.Router<Text>) {
   plans.add_routes(edit router)
   pledges.add_routes(edit router)
   signs.add_routes(edit router)
+  shopping_list.add_routes(edit router)
   router.health("/healthz", () => true)
 }
 
