@@ -13,6 +13,7 @@ import ./access { Role }
 import ./accounts
 import ./database
 import ./foods
+import ./inventory
 import ./lots
 import ./openings
 import ./plans
@@ -33,6 +34,7 @@ fn add_routes(edit router: http.Router<Text>) {
   pledges.add_routes(edit router)
   signs.add_routes(edit router)
   shopping_list.add_routes(edit router)
+  inventory.add_routes(edit router)
   router.health("/healthz", () => true)
 }
 
