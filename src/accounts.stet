@@ -2,14 +2,17 @@
 import json { Json }
 import sql { Row }
 import server/auth
-import server/db { Tx }
+import server/db { Page, Tx }
 import server/http { Created, Staff }
+import server/owned
 import server/row
 import server/verbs { Verbs }
 import ./access { Role }
 
 pub fn add_routes(edit router: http.Router<Text>) {
+  router.read("GET /accounts", list_accounts)
   router.change("POST /accounts", add_account)
+  router.change("DELETE /accounts/:id/token", revoke_token)
 
   // A token is never stored, so a retry can't be sent the same one. It gets a new one.
   router.change("POST /accounts/:id/token", replace_token, key: :ignored)
@@ -19,6 +22,11 @@ type Name = Text where 1 <= it.char_count() <= 100
 
 data NewAccount is Json { name: Name, role: Role }
 data Added is Json, Row { id: Int }
+data Account is Json, Row { id: Int, name: Text, role: Role }
+
+fn list_accounts(staff: Staff<Text>, paging: owned.Wanted<200>) -> Page<Account> {
+  db.page<Account>(access.accounts_for_staff(staff), "id", paging.page())
+}
 
 fn add_account(staff: Staff<Text>, edit tx: Tx, new: NewAccount) -> Created<Added> {
   Created(row.required(tx.execute_one<Added>("""
@@ -34,4 +42,8 @@ fn replace_token(staff: Staff<Text>, edit tx: Tx, id: Int) -> http.Response {
     "update {access.accounts_for_staff(staff)} set token_hash = {token.hash} where id = {id}"
   )
   http.json_with_token(201, "token", token)
+}
+
+fn revoke_token(staff: Staff<Text>, edit tx: Tx, id: Int) {
+  tx.must_change("update {access.accounts_for_staff(staff)} set token_hash = null where id = {id}")
 }

@@ -13,3 +13,14 @@ test "only the coordinator hands out tokens, and a new token ends the last one" 
     expect ann.post("/accounts/2/token", "").status() == 401
   })
 }
+
+test "a volunteer who has left is found and shut out" {
+  with_server(() => {
+    ann = add_volunteer("ann")
+    expect coordinator().get("/accounts").json_at("items.1")
+      == `{"id":2,"name":"ann","role":"volunteer"}`
+    expect ann.get("/stock").status() == 200
+    expect coordinator().delete("/accounts/2/token").status() == 204
+    expect ann.get("/stock").status() == 401
+  })
+}
