@@ -1,0 +1,54 @@
+// These tests find the routes by themselves, so they cover any that are added later.
+import json
+import keys
+import server/access_test { Customer }
+import server/request_search
+import server/scenarios
+import ./scenes { add_volunteer, coordinator, donate, open_on, test_keys, visit, with_server }
+
+with scenarios, keys.Keys, keys.KeyChecks = test_keys()
+
+// Leaves a row in every table.
+fn stock_pantry(name: Str) {
+  food = json.object().put("name", "{name}'s oats").put("group", "grains").put("price", 2)
+  package = json.object().put("quantity", 1).put("unit", "lb")
+  oats = food.object("package", package).finish()
+  food_id = coordinator().post("/foods", oats).int_at("id")
+  _ = coordinator().put("/foods/{food_id}", oats)
+
+  open_on(["2027-03-01", "2027-03-08"], households: 3)
+  lot_id = donate(food_id, 5, "2027-03-09").int_at("id")
+  _ = donate(food_id, 2)
+  _ = visit(2, [(food_id, 1)])
+  _ = coordinator()
+    .post("/spoilage", json.object().put("lot_id", lot_id).put("packages", 1).finish())
+
+  pledge = json.object().put("food_id", food_id).put("packages", 5).put("due_on", "2027-03-05")
+  _ = coordinator().post("/pledges", pledge.put("percent_likely", 50).finish())
+  _ = coordinator().get("/shopping-list?budget=10")
+}
+
+fn set_up_team(name: Str) -> Customer {
+  volunteer = add_volunteer(name)
+  stock_pantry(name)
+  Customer {
+    people: [coordinator(), copy volunteer],
+    refused: [
+      (copy volunteer, "/accounts/*"),
+      (copy volunteer, "POST DELETE /openings/*"),
+      (copy volunteer, "POST DELETE /pledges/*"),
+      (copy volunteer, "PUT /foods/:id"),
+      (volunteer, "GET /shopping-list"),
+    ],
+  }
+}
+
+test "strangers can do nothing, and volunteers can't do the coordinator's part" {
+  set_time_limit(5m)
+  access_test.run(with_server, set_up_team, [:shared("/*")])
+}
+
+test "no sequence of requests breaks a rule or the server" (seed: request_search.Seed) {
+  set_time_limit(5m)
+  request_search.run(with_server, seed, set_up_team, requests: 250)
+}

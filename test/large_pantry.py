@@ -1,0 +1,126 @@
+#!/usr/bin/env python3
+"""Runs the built server as a very large pantry, with its largest requests and a rush of volunteers."""
+import concurrent.futures
+import datetime
+import json
+import os
+import subprocess
+import time
+import urllib.error
+import urllib.request
+
+TOKEN = "a token for the large pantry's test"
+GROUPS = ["grains", "protein", "vegetables", "fruit", "dairy", "other"]
+FOODS, LOTS, PAST_VISITS = 2_000, 20_000, 30_000
+
+# A zone in which it's about noon, so that the day doesn't change during the test.
+now = datetime.datetime.now(datetime.timezone.utc)
+ZONE = f"Etc/GMT{now.hour - 12:+d}"
+TODAY = now.date()
+
+
+def day(offset):
+    return str(TODAY + datetime.timedelta(days=offset))
+
+
+def call(method, path, body=None):
+    request = urllib.request.Request(
+        os.environ["URL"] + path,
+        method=method,
+        data=None if body is None else json.dumps(body).encode(),
+        headers={"authorization": f"Bearer {TOKEN}", "content-type": "application/json"},
+    )
+    try:
+        with urllib.request.urlopen(request, timeout=60) as reply:
+            return reply.status, reply.read().decode()
+    except urllib.error.HTTPError as refusal:
+        return refusal.code, refusal.read().decode()
+
+
+def succeed(method, path, body=None):
+    started = time.monotonic()
+    status, text = call(method, path, body)
+    print(f"{method} {path}: {status} in {time.monotonic() - started:.2f} s")
+    assert 200 <= status < 300, text
+    return json.loads(text) if text.startswith(("{", "[")) else text
+
+
+def wait_until_up():
+    for _ in range(600):
+        try:
+            if call("GET", "/healthz")[0] == 200:
+                return
+        except OSError:
+            pass
+        time.sleep(0.1)
+    raise AssertionError("the server didn't start")
+
+
+def fill_pantry():
+    """Daily openings for a year, the most households, and lots of up to the largest size."""
+    succeed("POST", "/openings", {"days": [day(-n) for n in range(1, 92)]})
+    succeed("POST", "/openings", {"days": [day(n) for n in range(366)], "expected_households": 10_000})
+    rows = f"""
+        insert into food (name, food_group, servings, keeps_days, price)
+          select 'Food ' || n, (array{GROUPS})[n % 6 + 1],
+            case when n <= 3 then 10000 else 0.01 + n % 23 end, nullif(n % 41, 0), 0.01 + n % 17
+          from generate_series(1, {FOODS}) n;
+        insert into lot (food_id, source, packages, remaining, received_on, use_by)
+          select n % {FOODS} + 1, 'donation', packages, packages, date '{TODAY}' - n % 120,
+            date '{TODAY}' + nullif(n % 59, 0) - 3
+          from generate_series(1, {LOTS}) n,
+            lateral (select case when n % {FOODS} < 3 then 100000 else 20 + n % 200 end) size (packages);
+        insert into visit (day, household_size)
+          select date '{TODAY}' - 1 - n % 91, 1 + n % 9 from generate_series(1, {PAST_VISITS}) n;
+        insert into taking (visit_id, lot_id, packages)
+          select visit.id, (visit.id * 5 + n) % {LOTS} + 1, 1 from visit, generate_series(0, 4) n;
+        update lot set remaining = packages - (select count(*) from taking where lot_id = lot.id);
+        analyze food, lot, visit, taking
+        """
+    subprocess.run(["psql", "-q", os.environ["DATABASE_URL"], "-c", rows], check=True)
+
+
+def check_plan():
+    plan = succeed("GET", "/plan")
+    crowd = plan["attendance"][0]["by_size"]
+    for shelf in plan["shelves"]:
+        limits = shelf["limits"]
+        assert limits == sorted(limits)
+        taken = sum(limit * households for limit, households in zip(limits, crowd))
+        assert 0 < taken <= sum(food["put_out"] for food in shelf["foods"])
+
+    assert succeed("GET", "/signs").count("<section>") == len(GROUPS) + 1
+    assert len(succeed("GET", "/stock")) == len(GROUPS)
+    for budget in [25, 100_000]:
+        assert 0 < succeed("GET", f"/shopping-list?budget={budget}")["total"] <= budget
+
+
+def check_largest_visit():
+    items = [{"food_id": food, "packages": 30} for food in range(1, 201)]
+    visit = succeed("POST", "/visits", {"household_size": 50, "items": items})
+    succeed("DELETE", f"/visits/{visit['id']}")
+
+
+def check_rush():
+    """Twelve volunteers record 120 visits for the last 100 packages."""
+    package = {"quantity": 1, "unit": "dozen"}
+    eggs = succeed("POST", "/foods", {"name": "Eggs", "group": "protein", "package": package})["id"]
+    succeed("POST", "/donations", {"food_id": eggs, "packages": 100})
+    visit = {"household_size": 2, "items": [{"food_id": eggs, "packages": 1}]}
+    with concurrent.futures.ThreadPoolExecutor(12) as volunteers:
+        statuses = list(volunteers.map(lambda _: call("POST", "/visits", visit)[0], range(120)))
+    assert sorted(statuses) == [201] * 100 + [409] * 20, sorted(statuses)
+    assert succeed("GET", f"/lots?food_id={eggs}")["items"] == []
+
+
+settings = {**os.environ, "ADMIN_TOKEN": TOKEN, "TIME_ZONE": ZONE}
+server = subprocess.Popen([os.environ["PROGRAM"]], env=settings)
+try:
+    wait_until_up()
+    fill_pantry()
+    check_plan()
+    check_largest_visit()
+    check_rush()
+finally:
+    server.terminate()
+    server.wait()
