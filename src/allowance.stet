@@ -1,7 +1,7 @@
 // Decides how many servings of one food group go out at the next opening.
 import ./outlook { Hope, Outlook, Stock, part_for }
 
-// What households took under the limits at this month's earlier openings.
+// What households took under the limits, at the most generous of this month's earlier openings.
 pub data Earlier { servings: Size = 0, people: Size = 0 }
 
 // Running totals, from the next opening through one of the sessions ahead.

@@ -100,6 +100,17 @@ test "after a food drive, the month's last families get as much as its first" {
   })
 }
 
+test "one week when families take little doesn't lower the weeks after it" {
+  with_server(() => {
+    open_for_regulars()
+    _ = donate(1, 200)
+    expect serve_weeks(1) == [30]
+    for size in [1, 3] { _ = visit(size, [(1, 1)]) }
+    skip_days(7)
+    expect serve_weeks(3) == [30, 30, 30]
+  })
+}
+
 test "a drive late in the month isn't all gone by its end" {
   with_server(() => {
     open_for_regulars()

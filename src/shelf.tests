@@ -1,3 +1,5 @@
+import arrays
+import ./limits { Crowd }
 import ./samples { hope, stock, weekly_from }
 
 // For 20 people a week, whose full share is 14 servings each.
@@ -59,4 +61,59 @@ test "what's put out fits the allowance, and no other package would" (drawn: Lot
   unused = allowed - portions.sum(portion => portion.put_out * portion.stock.per_package)
   expect unused >= 0
   expect portions.all(portion => portion.held_back == 0 or portion.stock.per_package > unused)
+}
+
+// Plays out March's five openings, at which every household takes its limit and nothing arrives.
+// Returns the hundredths of a serving that each person got at each.
+fn play_month(start: [Stock], crowds: [Crowd; 5]) -> List<Int> {
+  var lots = copy start, earlier = Earlier {}, got = List<Int>()
+  for week, crowd in crowds {
+    var ahead = weekly_from(1 + 7 * week)
+    for later in week..5 { ahead.sessions[later - week].crowd = crowds[later] }
+    planned_shelf = plan(ahead, lots, [], earlier, 1400)
+
+    var wanted = 0, servings = 0
+    for at, households in crowd.by_size { wanted += households * planned_shelf.limits.by_size[at] }
+
+    lots.clear()
+    for portion in planned_shelf.portions {
+      taken = min(wanted, portion.put_out)
+      wanted -= taken
+      servings += taken * portion.stock.per_package
+      lots.push(Stock { ..portion.stock, packages: portion.stock.packages - taken })
+    }
+
+    expect wanted == 0
+    if servings * earlier.people >= earlier.servings * crowd.people() {
+      earlier = Earlier { servings, people: crowd.people() }
+    }
+
+    got.push(servings / crowd.people())
+  }
+
+  got
+}
+
+test "with any stock of one food that keeps, no family gets less than the month's first ones" (
+  packages: u16,
+  servings: u8,
+  counts: [u8; 8],
+) {
+  if counts.all(count => count == 0) { return }
+  crowd = Crowd { by_size: arrays.map(counts, count => Size(count)) }
+  got = play_month([stock(Size(packages), servings: Int(servings % 20) + 1)], [crowd; 5])
+  expect got.all(each => each >= got[0])
+}
+
+test "with assorted food and a rush at the month's end, every week is within a tenth of the best" {
+  lots = [
+    stock(200, use_by: 16, servings: 3),
+    stock(150, use_by: 40, servings: 8),
+    stock(60, servings: 20),
+    stock(400, servings: 4),
+  ]
+  quiet = Crowd { by_size: [10, 8, 5, 4, 2, 1, 0, 0] }
+  busy = Crowd { by_size: [18, 15, 10, 8, 5, 2, 1, 1] }
+  got = play_month(lots, [quiet, quiet, quiet, busy, busy])
+  expect got.all(week => got.all(other => week * 10 >= other * 9))
 }

@@ -4,7 +4,6 @@ import sql { Row }
 import time { Date }
 import server/db { Tx }
 import server/http
-import server/row
 import ./access
 import ./allowance { Earlier }
 import ./attendance { Turnout }
@@ -140,27 +139,32 @@ fn load_hopes(edit tx: Tx, today: Date, until: Date) -> Map<Group, List<Hope>> {
   })
 }
 
-data Taken is Row { food_group: Group, servings: Servings }
+data Taken is Row { food_group: Group, servings: Servings, people: Size }
 
-// Food that was at its last opening is left out, since it was free and on top of the limits.
+// Finds each group's best opening so far this month. An average would sink a little each time that
+// the limits were rounded down. Food at its last opening is left out, since it was free.
 fn load_earlier(edit tx: Tx, opening: Date) -> Map<Group, Earlier> {
   visits = access.visits().where("day >= {opening.with_day(1)} and day < {opening}")
-  people = row.required(
-    tx.one<Size>(
-      "select coalesce(sum(least(household_size, {limits.sizes}::int)), 0) from {visits}"
-    )
-  )
-
-  taken = tx.all<Taken>("""
-    select food.food_group, sum(taking.packages * food.servings) as servings
-    from {visits}
-      join {access.takings()} on taking.visit_id = visit.id
-      join {access.lots()} on lot.id = taking.lot_id
-      join {access.foods()} on food.id = lot.food_id
-    where lot.use_by is null or exists (
-      select from {access.openings()} where opening.day > visit.day and opening.day <= lot.use_by)
-    group by food.food_group
+  best = tx.all<Taken>("""
+    select distinct on (taken.food_group) taken.food_group, taken.servings, came.people
+    from (
+      select visit.day, food.food_group, sum(taking.packages * food.servings) as servings
+      from {visits}
+        join {access.takings()} on taking.visit_id = visit.id
+        join {access.lots()} on lot.id = taking.lot_id
+        join {access.foods()} on food.id = lot.food_id
+      where lot.use_by is null or exists (
+        select from {access.openings()} where opening.day > visit.day and opening.day <= lot.use_by)
+      group by visit.day, food.food_group
+    ) taken join (
+      select day, sum(least(household_size, {limits.sizes}::int)) as people
+      from {visits} group by day
+    ) came on came.day = taken.day
+    order by taken.food_group, taken.servings / came.people desc
     """)
 
-  Map.of(taken, each => (each.food_group, Earlier { servings: each.servings.units, people }))
+  Map.of(
+    best,
+    each => (each.food_group, Earlier { servings: each.servings.units, people: each.people }),
+  )
 }
