@@ -48,7 +48,8 @@ test "strangers can do nothing, and volunteers can't do the coordinator's part" 
   access_test.run(with_server, set_up_team, [:shared("/*")])
 }
 
-test "no sequence of requests breaks a rule or the server" (seed: request_search.Seed) {
-  set_time_limit(5m)
-  request_search.run(with_server, seed, set_up_team, requests: 250)
+// A search takes seconds for each seed, even with few requests, so this runs a few long ones.
+test "no sequence of requests breaks a rule or the server" {
+  set_time_limit(10m)
+  request_search.run(with_server, each(1, 2, 3), set_up_team)
 }

@@ -29,13 +29,11 @@ data Schedule is Json { days: Days, expected_households: Households? = none }
 
 // A day that's already on the calendar gets the new estimate, or loses its old one.
 fn schedule(staff: Staff<Text>, edit tx: Tx, new: Schedule) {
-  for day in new.days {
-    tx.execute("""
-      insert into {access.openings_for_staff(staff)} (day, expected_households)
-      values ({day}, {new.expected_households})
-      on conflict (day) do update set expected_households = excluded.expected_households
-      """)
-  }
+  tx.execute("""
+    insert into {access.openings_for_staff(staff)} (day, expected_households)
+    select distinct unnest({new.days}::date[]), {new.expected_households}::int
+    on conflict (day) do update set expected_households = excluded.expected_households
+    """)
 }
 
 data Filter is http.Query { from: Day? = none }
