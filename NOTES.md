@@ -12,3 +12,31 @@
 5. Every package is accounted for: what came in is on the shelf, taken or spoiled, and none is handed out twice.
 6. The shopping list never costs more than the budget.
 7. Households stay anonymous: a visit is a day, a household size and the food taken.
+
+## Other rules
+Limits
+- There's one pantry. A limit is for a food group's shelf, and not for each food. Households of 8 or more share one limit, and count as 8 people.
+- Stock is paced to last a month from the next opening. The pace rises to match the calendar month's best opening so far, per person, as far as it can and still reach that month's end.
+- A full share is a week's servings for each person: 42 of grains, 14 of protein, 35 of vegetables, 28 of fruit, 21 of dairy and 7 of other foods. Stock beyond that is held back if it keeps, and offered freely if it would spoil.
+- Food that expires within the month ahead goes out fast enough not to spoil, even if that leaves later openings with less.
+- Every household gets one package before any gets two. After that, the size with the fewest per person gets the next.
+- Today's plan counts the stock as it was before today's visits, so its limits don't fall during the opening. A donation or a loss changes it at once.
+
+Projections
+- Attendance is the average of the last three months' openings on the same weekday and in the same week of the month. Failing those, it's the same weekday's, then any opening's, and then the first estimate on the calendar. An opening with no recorded visits is ignored.
+- Household sizes follow those months' visits, or a typical mix while there are fewer visits than expected households.
+- If the calendar ends within the month ahead, the pantry is taken to go on opening at its average interval, or weekly if it has only one date.
+- A month's weeks begin on the 1st, 8th, 15th and 22nd. Each is expected to bring the middle one of its last three months' donations, by its end, less what it has already brought or been pledged.
+- A pledge counts by its likelihood, for openings after its day, and stops counting when that day comes. One that arrives early should be deleted.
+- Donations that last under 14 days, and purchases, are never projected.
+
+Records
+- Food is good through its use-by day. Without a date it lasts its food's `keeps_days`, or else forever.
+- Without a `serving`, one is a piece, half a cup (a cup of dairy), or 4 oz (3 oz of protein, and 1 oz of grains or other foods).
+- A visit is recorded even if it's over the limits, but not if it's more than the unexpired stock, or on a day that isn't on the calendar. It's taken from the lots that expire soonest.
+- A visit or a delivery may be recorded late, but not ahead of time. Food that's passed on between openings is recorded as spoilage.
+- A lot can't be deleted once any of it has gone, nor an opening once it has visits.
+
+Shopping
+- Only foods with a `price` are suggested. The money raises the leanest opening of the leanest group first, as a fraction of a full share, and never aims past a full share.
+- The shopping is taken to be done on the day of the next opening, and perishable food is bought only for the openings that it lasts.
