@@ -37,6 +37,15 @@ pub fn plan(
   claim limits.taken(result.limits.by_size, outlook.first().crowd)
     <= result.portions.sum(portion => portion.put_out)
 
+  // The limits aren't stingy either. They leave less than a package for each household, and if
+  // there's one for each, nobody is sent away.
+  claim result.portions.sum(portion => portion.put_out)
+    < limits.taken(result.limits.by_size, outlook.first().crowd)
+      + outlook.first().crowd.by_size.sum()
+  claim if result.portions.sum(portion => portion.put_out) >= outlook.first().crowd.by_size.sum() {
+    result.limits.by_size[0] >= 1
+  }
+
   // Food that would expire before the pantry opens again is all offered freely.
   claim every portion in result.portions {
     if expires_before(portion.stock, outlook.first().reopens_on) {
