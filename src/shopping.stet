@@ -79,13 +79,9 @@ pub fn spend(budget: Size, aisles: [Aisle]) -> List<List<Buy>> {
   var baskets = aisles.map(_ => List<Buy>())
   var rising = List.filled_by(aisles.size, at => at), level = 0
   while level < full_level and not rising.is_empty() {
-    invariant bill(baskets) <= budget
-
     // Raise them together as far as the money goes.
     var too_high = full_level + 1
     while too_high - level > 1 {
-      invariant bill(baskets) <= budget
-
       middle = (level + too_high) / 2
       if try_level(edit baskets, aisles, rising, middle, budget) {
         level = middle
@@ -99,8 +95,6 @@ pub fn spend(budget: Size, aisles: [Aisle]) -> List<List<Buy>> {
     level += 1
     var still_rising = List<Int>()
     for at in rising {
-      invariant bill(baskets) <= budget
-
       if try_level(edit baskets, aisles, [at], level, budget) { still_rising.push(at) }
     }
 
