@@ -1,10 +1,8 @@
 // Turns the packages on a shelf into a limit for each size of household.
-import arrays
 
 // There's a limit for households of 1 to 7 people, and one for 8 or more. Arrays that go by size
 // start with one person.
 pub const sizes = 8
-const people_by_size: [Int; sizes] = [1, 2, 3, 4, 5, 6, 7, 8]
 type SizeIndex = Int where 0 <= it < sizes
 
 // How many households of each size come to an opening.
@@ -46,7 +44,16 @@ pub fn share_out(packages: Size, crowd: Crowd) -> Limits {
   claim every limit in result.by_size { limit <= packages }
 
   per_person = packages / crowd.people()
-  var limits = arrays.map(people_by_size, people => Size(per_person * people))
+  var limits: [Size; sizes] = [0; sizes]
+  for at in 0..sizes {
+    invariant every done in 0..at { limits[done] == per_person * (done + 1) }
+
+    limits[at] = per_person * (at + 1)
+  }
+
+  // So far, each person is given the same.
+  prove taken(limits, crowd) == per_person * crowd.people()
+
   var spare = packages - per_person * crowd.people()
   loop {
     invariant spare >= 0 and taken(limits, crowd) + spare == packages
@@ -67,7 +74,13 @@ pub fn share_out(packages: Size, crowd: Crowd) -> Limits {
   prove if limits[0] == 0 { packages < crowd.by_size.sum() }
 
   // This only lowers the limits of sizes that nobody expects.
-  capped = arrays.map(limits, limit => Size(min(limit, packages)))
+  var capped: [Size; sizes] = [0; sizes]
+  for at in 0..sizes {
+    invariant every done in 0..at { capped[done] == min(limits[done], packages) }
+
+    capped[at] = min(limits[at], packages)
+  }
+
   prove every at in 0..sizes {
     capped[at] * crowd.by_size[at] == limits[at] * crowd.by_size[at]
   }

@@ -1,4 +1,4 @@
-import arrays
+import ./samples { crowd_of }
 
 // 20 households, of 50 people.
 const town = Crowd { by_size: [6, 6, 3, 3, 1, 1, 0, 0] }
@@ -19,8 +19,7 @@ test "with less than one each, the larger households come first" {
 }
 
 test "more food never lowers a limit" (packages: u16, counts: [u8; sizes]) {
-  if counts.all(count => count == 0) { return }
-  crowd = Crowd { by_size: arrays.map(counts, count => Size(count)) }
+  crowd = crowd_of(counts) else return
   (before, after) = (share_out(Size(packages), crowd), share_out(Size(packages) + 1, crowd))
   for at in 0..sizes { expect before.by_size[at] <= after.by_size[at] }
 }

@@ -2,7 +2,7 @@
 // is day 1, so day 32 is April 1.
 import time { Date }
 import ./calendar
-import ./limits { Crowd }
+import ./limits { Crowd, sizes }
 import ./outlook { Hope, Outlook, Session, Stock }
 
 pub fn day(number: Int) -> Date {
@@ -31,3 +31,10 @@ pub fn stock(packages: Size, use_by: Int? = none, servings: Int = 1, food_id: In
 }
 
 pub fn hope(servings: Size, on: Int) -> Hope { Hope { day: day(on), servings: servings * 100 } }
+
+// Returns none if nobody comes.
+pub fn crowd_of(counts: [u8; sizes]) -> Crowd? {
+  var by_size: [Size; sizes] = [0; sizes]
+  for at, count in counts { by_size[at] = Size(count) }
+  if by_size.sum() > 0 { Crowd { by_size } } else { none }
+}

@@ -1,6 +1,5 @@
-import arrays
 import ./limits { Crowd }
-import ./samples { hope, stock, weekly_from }
+import ./samples { crowd_of, hope, stock, weekly_from }
 
 // For 20 people a week, whose full share is 14 servings each.
 fn planned(lots: [Stock], hopes: [Hope] = []) -> Shelf {
@@ -99,8 +98,7 @@ test "with any stock of one food that keeps, no family gets less than the month'
   servings: u8,
   counts: [u8; 8],
 ) {
-  if counts.all(count => count == 0) { return }
-  crowd = Crowd { by_size: arrays.map(counts, count => Size(count)) }
+  crowd = crowd_of(counts) else return
   got = play_month([stock(Size(packages), servings: Int(servings % 20) + 1)], [crowd; 5])
   expect got.all(each => each >= got[0])
 }
