@@ -1,5 +1,6 @@
 // Decides how many servings of one food group go out at the next opening.
 import ./outlook { Hope, Outlook, Stock, part_for }
+import ./pace
 
 // What households took under the limits, at the most generous of this month's earlier openings.
 pub data Earlier { servings: Size = 0, people: Size = 0 }
@@ -20,29 +21,65 @@ pub fn for_next_opening(
   earlier: Earlier,
   full_share: Size,
 ) -> Size {
-  in_stock = stock.sum(lot => lot.servings())
-  stretches = List.filled_by(outlook.sessions.size, at => {
-    session = outlook.sessions[at]
-    Stretch {
-      people: outlook.people_through(at),
-      supply: in_stock + outlook.hoped_by(at, hopes),
-      expiring: stock.sum(lot => if lot.is_good_on(session.reopens_on) {
-        0
-      } else {
-        lot.servings()
-      }),
-      is_this_month: session.day.year_month() == outlook.first().day.year_month(),
-    }
-  })
+  // It's the most that the rules allow.
+  claim pace.allows(result, outlook, stock, hopes, earlier, full_share)
+  claim not pace.allows(result + 1, outlook, stock, hopes, earlier, full_share)
 
-  people = outlook.first().crowd.people()
-  as_earlier = if earlier.people == 0 {
-    0
-  } else {
-    (earlier.servings * people).ceil_div(earlier.people)
+  stretches =
+    List.filled_by(outlook.sessions.size, at => stretch_through(at, outlook, stock, hopes))
+  people = outlook.people_through(0)
+  as_earlier = earlier.for_crowd(people)
+  servings = balance(stretches, people, as_earlier, full_share * people)
+
+  // Each stretch has the totals that the rules speak of.
+  prove every at in 0..outlook.sessions.size {
+    stretches[at].is_this_month == pace.is_this_month(outlook, at)
+      and stretches[at].people == pace.people_by(outlook, at)
+      and stretches[at].supply == pace.servings_in(stock) + pace.servings_hoped(outlook, hopes, at)
+      and stretches[at].expiring == pace.servings_expiring(stock, outlook.sessions[at].reopens_on)
   }
 
-  balance(stretches, people, as_earlier, full_share * people)
+  prove every at in 0..outlook.sessions.size {
+    not pace.is_urgent(servings + 1, outlook, stock, at)
+  }
+
+  prove if pace.catches_up(servings + 1, outlook, earlier) { servings < as_earlier }
+  prove servings >= full_share * people or any at in 0..outlook.sessions.size {
+    not pace.lasts(servings + 1, outlook, stock, hopes, at)
+  }
+
+  prove servings >= min(as_earlier, full_share * people) or any at in 0..outlook.sessions.size {
+    pace.is_this_month(outlook, at) and not pace.lasts(servings + 1, outlook, stock, hopes, at)
+  }
+
+  servings
+}
+
+// The servings that give these people as much each, rounded up.
+fn Earlier.for_crowd(self, people: Size) -> Size {
+  claim if @people == 0 {
+    result == 0
+  } else {
+    (result - 1) * @people < @servings * people <= result * @people
+  }
+
+  if @people == 0 { 0 } else { (@servings * people).ceil_div(@people) }
+}
+
+fn stretch_through(at: Size, outlook: Outlook, stock: [Stock], hopes: [Hope]) -> Stretch {
+  require at < outlook.sessions.size
+  claim result.people == pace.people_by(outlook, at)
+  claim result.supply == pace.servings_in(stock) + pace.servings_hoped(outlook, hopes, at)
+  claim result.expiring == pace.servings_expiring(stock, outlook.sessions[at].reopens_on)
+  claim result.is_this_month == pace.is_this_month(outlook, at)
+
+  session = outlook.sessions[at]
+  Stretch {
+    people: outlook.people_through(at),
+    supply: stock.sum(lot => lot.servings()) + outlook.hoped_by(at, hopes),
+    expiring: stock.sum(lot => if lot.is_good_on(session.reopens_on) { 0 } else { lot.servings() }),
+    is_this_month: session.day.year_month() == outlook.first().day.year_month(),
+  }
 }
 
 // The stock is paced to last a whole month from now, so that a food drive late in one month also
@@ -63,6 +100,11 @@ fn balance(stretches: [Stretch], people: Size, as_earlier: Size, enough: Size) -
     stretch.is_this_month and stretch.supply * people < (result + 1) * stretch.people
   }
 
+  // It's no slower than the pace that lasts a month, or than the one that wastes nothing.
+  claim result >= enough
+    or any stretch in stretches { stretch.supply * people < (result + 1) * stretch.people }
+  claim every stretch in stretches { stretch.expiring * people < (result + 1) * stretch.people }
+
   lasts_a_month = steady_pace(stretches, people, enough)
   lasts_this_month = steady_pace(stretches.filter(stretch => stretch.is_this_month), people, enough)
   paced = max(lasts_a_month, min(as_earlier, lasts_this_month))
@@ -72,6 +114,7 @@ fn balance(stretches: [Stretch], people: Size, as_earlier: Size, enough: Size) -
 // The most that can go out now, up to `enough`, without any stretch running short.
 fn steady_pace(stretches: [Stretch], people: Size, enough: Size) -> Size {
   claim every stretch in stretches { result * stretch.people <= stretch.supply * people }
+  claim result <= enough
   claim result == enough
     or any stretch in stretches { stretch.supply * people < (result + 1) * stretch.people }
 
@@ -83,6 +126,7 @@ fn steady_pace(stretches: [Stretch], people: Size, enough: Size) -> Size {
 fn pace_without_waste(stretches: [Stretch], people: Size) -> Size {
   claim result == 0
     or any stretch in stretches { result * stretch.people <= stretch.expiring * people }
+  claim every stretch in stretches { stretch.expiring * people < (result + 1) * stretch.people }
 
   stretches.map(stretch => part_for(people, stretch.people, stretch.expiring)).max() else 0
 }

@@ -10,8 +10,14 @@ pub data Crowd { by_size: [Size; sizes] } where by_size.sum() > 0
 
 pub fn Crowd.households(self) -> Int { @by_size.sum() }
 
+pub spec fn people_in(crowd: Crowd) -> Int {
+  claim result > 0
+
+  range_list(0, sizes).sum(at => (at + 1) * crowd.by_size[at])
+}
+
 pub fn Crowd.people(self) -> Int {
-  claim result == range_list(0, sizes).sum(at => (at + 1) * @by_size[at])
+  claim result == people_in(self)
   claim result > 0
 
   var people = 0

@@ -2,6 +2,7 @@
 // that's hoped for. Servings are counted in hundredths, so that the arithmetic is exact.
 import time { Date }
 import ./limits { Crowd }
+import ./pace
 
 pub data Session { day: Date, reopens_on: Date, crowd: Crowd }
 
@@ -11,7 +12,10 @@ pub data Outlook { sessions: List<Session> } where sessions.size > 0
 pub fn Outlook.first(self) -> read Session { @sessions[0] }
 
 // The people who are expected at the sessions from the first to this one.
-pub fn Outlook.people_through(self, last: Int) -> Int {
+pub fn Outlook.people_through(self, last: Size) -> Int {
+  require last < @sessions.size
+  claim result == pace.people_by(self, last)
+
   @sessions[..last + 1].sum(session => session.crowd.people())
 }
 
@@ -37,8 +41,10 @@ pub data Hope { day: Date, servings: Size }
 
 // The hoped-for servings that can go out by this session. None can at the first, and a donation
 // that's due on the day of a session may come too late for it.
-pub fn Outlook.hoped_by(self, at: Int, hopes: [Hope]) -> Int {
+pub fn Outlook.hoped_by(self, at: Size, hopes: [Hope]) -> Int {
+  require at < @sessions.size
   claim if at == 0 { result == 0 }
+  claim result == pace.servings_hoped(self, hopes, at)
 
   if at == 0 { return 0 }
   hopes.sum(hope => if hope.day < @sessions[at].day { hope.servings } else { 0 })

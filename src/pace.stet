@@ -1,0 +1,86 @@
+// The rules for how fast a shelf's food goes out, in the words that claims use. Nothing here runs.
+// It calls none of the planner's helpers, so that a slip in one of them can't change both.
+import time { Date }
+import ./allowance { Earlier }
+import ./limits { people_in }
+import ./outlook { Hope, Outlook, Stock }
+
+pub spec fn expires_before(lot: Stock, day: Date) -> Bool {
+  lot.use_by is some(last) and last < day
+}
+
+pub spec fn servings_in(stock: [Stock]) -> Int { stock.sum(lot => lot.packages * lot.per_package) }
+
+pub spec fn servings_expiring(stock: [Stock], before: Date) -> Int {
+  stock.sum(lot => if expires_before(lot, before) { lot.packages * lot.per_package } else { 0 })
+}
+
+// A session is named by its position in the outlook, so 0 is the opening that's being planned.
+pub spec fn people_by(outlook: Outlook, at: Int) -> Int {
+  opaque
+
+  require 0 <= at < outlook.sessions.size
+  claim result > 0
+
+  outlook.sessions[..at + 1].sum(session => people_in(session.crowd))
+}
+
+pub spec fn servings_hoped(outlook: Outlook, hopes: [Hope], at: Int) -> Int {
+  require 0 <= at < outlook.sessions.size
+
+  day = outlook.sessions[at].day
+  if at == 0 {
+    0
+  } else {
+    hopes.sum(hope => if hope.day < day { hope.servings } else { 0 })
+  }
+}
+
+pub spec fn is_this_month(outlook: Outlook, at: Int) -> Bool {
+  require 0 <= at < outlook.sessions.size
+
+  (day, first) = (outlook.sessions[at].day, outlook.sessions[0].day)
+  day.year == first.year and day.month == first.month
+}
+
+// If these servings go out now, the supply can give as much per person through session `at`.
+pub spec fn lasts(servings: Int, outlook: Outlook, stock: [Stock], hopes: [Hope], at: Int) -> Bool {
+  require 0 <= at < outlook.sessions.size
+
+  supply = servings_in(stock) + servings_hoped(outlook, hopes, at)
+  servings * people_by(outlook, at) <= supply * people_by(outlook, 0)
+}
+
+// At any slower pace, some food would outlive its last chance, which is session `at`.
+pub spec fn is_urgent(servings: Int, outlook: Outlook, stock: [Stock], at: Int) -> Bool {
+  require 0 <= at < outlook.sessions.size
+
+  expiring = servings_expiring(stock, outlook.sessions[at].reopens_on)
+  servings * people_by(outlook, at) <= expiring * people_by(outlook, 0)
+}
+
+// With any fewer, each person would get less than at the month's best opening.
+pub spec fn catches_up(servings: Int, outlook: Outlook, earlier: Earlier) -> Bool {
+  earlier.people > 0 and (servings - 1) * earlier.people < earlier.servings * people_by(outlook, 0)
+}
+
+// There are three reasons for this many servings to go out. The pace is the most that has one.
+pub spec fn allows(
+  servings: Int,
+  outlook: Outlook,
+  stock: [Stock],
+  hopes: [Hope],
+  earlier: Earlier,
+  full_share: Int,
+) -> Bool {
+  count = outlook.sessions.size
+  is_needed = servings <= full_share * people_by(outlook, 0)
+  lasts_a_month = every at in 0..count { lasts(servings, outlook, stock, hopes, at) }
+  lasts_this_month = every at in 0..count {
+    if is_this_month(outlook, at) { lasts(servings, outlook, stock, hopes, at) }
+  }
+
+  (is_needed and lasts_a_month)
+    or (is_needed and lasts_this_month and catches_up(servings, outlook, earlier))
+    or any at in 0..count { is_urgent(servings, outlook, stock, at) }
+}
