@@ -73,6 +73,7 @@ pub spec fn allows(
   earlier: Earlier,
   full_share: Int,
 ) -> Bool {
+  opaque
   count = outlook.sessions.size
   is_needed = servings <= full_share * people_by(outlook, 0)
   lasts_a_month = every at in 0..count { lasts(servings, outlook, stock, hopes, at) }
@@ -83,4 +84,27 @@ pub spec fn allows(
   (is_needed and lasts_a_month)
     or (is_needed and lasts_this_month and catches_up(servings, outlook, earlier))
     or any at in 0..count { is_urgent(servings, outlook, stock, at) }
+}
+
+pub proof fn allows_fewer(
+  fewer: Int,
+  servings: Int,
+  outlook: Outlook,
+  stock: [Stock],
+  hopes: [Hope],
+  earlier: Earlier,
+  full_share: Int,
+) {
+  about allows(fewer, outlook, stock, hopes, earlier, full_share),
+    allows(servings, outlook, stock, hopes, earlier, full_share)
+
+  require fewer <= servings
+
+  claim if allows(servings, outlook, stock, hopes, earlier, full_share) {
+    allows(fewer, outlook, stock, hopes, earlier, full_share)
+  }
+
+  prove every at in 0..outlook.sessions.size {
+    fewer * people_by(outlook, at) <= servings * people_by(outlook, at)
+  }
 }

@@ -1,9 +1,11 @@
 // Plans one food group's shelf for the next opening: what's offered freely, what's put out under
 // the limits, and what's held back.
-import time { Date }
+part fairness
+
 import ./allowance { Earlier }
 import ./limits { Limits }
 import ./outlook { Hope, Outlook, Stock, part_for }
+import ./pace { expires_before }
 
 pub type Portion {
   pub readonly stock: Stock,
@@ -15,8 +17,38 @@ pub type Portion {
 
 pub data Shelf { portions: List<Portion>, limits: Limits }
 
-spec fn expires_before(stock: Stock, day: Date) -> Bool {
-  stock.use_by is some(last) and last < day
+// What's left of a lot for the limits, today or later, once the free food has gone.
+pub fn Portion.rationed(self) -> Stock {
+  claim result.packages == @put_out + @held_back
+  claim result.per_package == @stock.per_package and result.use_by == @stock.use_by
+
+  Stock { ..@stock, packages: @stock.packages - @free }
+}
+
+pub spec fn rationed(portions: [Portion]) -> [Stock] { portions.map(portion => portion.rationed()) }
+
+pub spec fn servings_out(portions: [Portion]) -> Int {
+  portions.sum(portion => portion.put_out * portion.stock.per_package)
+}
+
+pub spec fn servings_held(portions: [Portion]) -> Int {
+  portions.sum(portion => portion.held_back * portion.stock.per_package)
+}
+
+// What's put out is within the pace, and no package is held back that the pace has room for.
+pub spec fn keeps_pace(
+  portions: [Portion],
+  outlook: Outlook,
+  hopes: [Hope],
+  earlier: Earlier,
+  full_share: Int,
+) -> Bool {
+  opaque
+  (out, stock) = (servings_out(portions), rationed(portions))
+  pace.allows(out, outlook, stock, hopes, earlier, full_share) and every portion in portions {
+    more = out + portion.stock.per_package
+    portion.held_back == 0 or not pace.allows(more, outlook, stock, hopes, earlier, full_share)
+  }
 }
 
 // `full_share` is the most servings that one person needs from a visit.
@@ -53,13 +85,17 @@ pub fn plan(
     }
   }
 
+  claim keeps_pace(result.portions, outlook, hopes, earlier, full_share)
+
   usable = stock.filter(lot => lot.is_good_on(outlook.first().day))
   soonest_first = usable.sorted_by(lot => (lot.use_by is none, lot.use_by else outlook.first().day))
   var portions = offer_surplus(outlook, soonest_first, full_share)
 
-  rationed = portions.map(portion => Stock { ..portion.stock, packages: portion.held_back })
-  servings = allowance.for_next_opening(outlook, rationed, hopes, earlier, full_share)
-  put_out(edit portions, even_mix(outlook, rationed, servings), servings)
+  lots = portions.map(portion => portion.rationed())
+  servings = allowance.for_next_opening(outlook, lots, hopes, earlier, full_share)
+  put_out(edit portions, even_mix(outlook, lots, servings), servings)
+  prove rationed(portions) == lots
+  prove keeps_pace(portions, outlook, hopes, earlier, full_share)
 
   packages = portions.sum(portion => portion.put_out)
   Shelf { portions, limits: limits.share_out(packages, outlook.first().crowd) }
@@ -69,6 +105,7 @@ pub fn plan(
 // full share. The rest is held back for now.
 fn offer_surplus(outlook: Outlook, soonest_first: [Stock], full_share: Size) -> List<Portion> {
   claim result.map(portion => portion.stock) == soonest_first
+  claim every portion in result { portion.put_out == 0 }
   claim every portion in result {
     if expires_before(portion.stock, outlook.first().reopens_on) {
       portion.free == portion.stock.packages
@@ -118,6 +155,12 @@ fn even_mix(outlook: Outlook, lots: [Stock], servings: Size) -> List<Size> {
 // Puts out whole packages, of up to `servings` in all. What one lot's part of the mix leaves over
 // goes to the next, and any room at the end is filled with what expires soonest.
 fn put_out(edit portions: List<Portion>, mix: [Size], servings: Size) {
+  require every portion in portions { portion.put_out == 0 }
+  claim servings_out(portions) <= servings
+  claim every portion in portions {
+    portion.held_back == 0 or servings_out(portions) + portion.stock.per_package > servings
+  }
+
   claim portions.size == (old portions).size
   claim every at, portion in portions {
     portion.stock == (old portions)[at].stock and portion.free == (old portions)[at].free
@@ -125,11 +168,20 @@ fn put_out(edit portions: List<Portion>, mix: [Size], servings: Size) {
 
   var due = 0, given = 0
   for at, edit portion in portions {
+    invariant given == servings_out(portions) and given <= due <= servings
+
     due = min(due + mix[at], servings)
     given += portion.put_out_up_to(due - given)
   }
 
-  for edit portion in portions { given += portion.put_out_up_to(servings - given) }
+  for at, edit portion in portions {
+    invariant given == servings_out(portions) and given <= servings
+    invariant every done in portions[..at] {
+      done.held_back == 0 or given + done.stock.per_package > servings
+    }
+
+    given += portion.put_out_up_to(servings - given)
+  }
 }
 
 // Returns the servings that it put out.

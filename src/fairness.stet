@@ -1,0 +1,82 @@
+// What must never happen to a family, whatever the rules for the pace are changed to. Each
+// follows from `keeps_pace`, which is claimed of every shelf's plan.
+part of shelf
+
+// If `out` servings go now, then what's held and hoped for gives less per person to the later
+// sessions through `at`.
+spec fn leaves_less(out: Int, held: Int, outlook: Outlook, hopes: [Hope], at: Int) -> Bool {
+  require 0 <= at < outlook.sessions.size
+
+  today = pace.people_by(outlook, 0)
+  later = pace.people_by(outlook, at) - today
+  (held + pace.servings_hoped(outlook, hopes, at)) * today < out * later
+}
+
+// Early families don't get more at the cost of the month's late ones, unless food would spoil.
+pub proof fn early_families_leave_enough(
+  portions: [Portion],
+  outlook: Outlook,
+  hopes: [Hope],
+  earlier: Earlier,
+  full_share: Size,
+  at: Int,
+) {
+  require 0 <= at < outlook.sessions.size and pace.is_this_month(outlook, at)
+  require keeps_pace(portions, outlook, hopes, earlier, full_share)
+
+  spec out = servings_out(portions)
+  claim not leaves_less(out, servings_held(portions), outlook, hopes, at)
+    or any last in 0..outlook.sessions.size {
+      pace.is_urgent(out, outlook, rationed(portions), last)
+    }
+
+  out_or_held(portions)
+  prove pace.allows(out, outlook, rationed(portions), hopes, earlier, full_share)
+  prove pace.lasts(out, outlook, rationed(portions), hopes, at)
+    == not leaves_less(out, servings_held(portions), outlook, hopes, at)
+}
+
+// Late families don't get less than early ones while a package sits in the back, unless they have a
+// full share or it's needed later in the month.
+pub proof fn late_families_catch_up(
+  portions: [Portion],
+  outlook: Outlook,
+  hopes: [Hope],
+  earlier: Earlier,
+  full_share: Size,
+  spare: Portion,
+) {
+  require keeps_pace(portions, outlook, hopes, earlier, full_share)
+  require portions.has(spare) and spare.held_back > 0 and earlier.people > 0
+
+  spec out = servings_out(portions) + spare.stock.per_package
+  spec held = servings_held(portions) - spare.stock.per_package
+  spec people = pace.people_by(outlook, 0)
+  claim out * earlier.people > earlier.servings * people
+    or out > full_share * people
+    or any at in 0..outlook.sessions.size {
+      pace.is_this_month(outlook, at) and leaves_less(out, held, outlook, hopes, at)
+    }
+
+  out_or_held(portions)
+  prove not pace.allows(out, outlook, rationed(portions), hopes, earlier, full_share)
+  prove if out * earlier.people <= earlier.servings * people {
+    pace.catches_up(out, outlook, earlier)
+  }
+
+  prove every at in 0..outlook.sessions.size {
+    pace.lasts(out, outlook, rationed(portions), hopes, at)
+      == not leaves_less(out, held, outlook, hopes, at)
+  }
+}
+
+proof fn out_or_held(portions: [Portion]) {
+  claim pace.servings_in(rationed(portions)) == servings_out(portions) + servings_held(portions)
+
+  if portions.size > 0 {
+    out_or_held(portions[..portions.size - 1])
+    last = portions[portions.size - 1]
+    prove last.rationed().packages * last.stock.per_package
+      == last.put_out * last.stock.per_package + last.held_back * last.stock.per_package
+  }
+}
