@@ -39,17 +39,9 @@ pub fn for_next_opening(
       and stretches[at].expiring == pace.servings_expiring(stock, outlook.sessions[at].reopens_on)
   }
 
-  prove every at in 0..outlook.sessions.size {
-    not pace.is_urgent(servings + 1, outlook, stock, at)
-  }
-
   prove if pace.catches_up(servings + 1, outlook, earlier) { servings < as_earlier }
   prove servings >= full_share * people or any at in 0..outlook.sessions.size {
     not pace.lasts(servings + 1, outlook, stock, hopes, at)
-  }
-
-  prove servings >= min(as_earlier, full_share * people) or any at in 0..outlook.sessions.size {
-    pace.is_this_month(outlook, at) and not pace.lasts(servings + 1, outlook, stock, hopes, at)
   }
 
   servings

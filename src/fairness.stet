@@ -31,9 +31,6 @@ pub proof fn early_families_leave_enough(
     }
 
   out_or_held(portions)
-  prove pace.allows(out, outlook, rationed(portions), hopes, earlier, full_share)
-  prove pace.lasts(out, outlook, rationed(portions), hopes, at)
-    == not leaves_less(out, servings_held(portions), outlook, hopes, at)
 }
 
 // Late families don't get less than early ones while a package sits in the back, unless they have a
@@ -59,15 +56,6 @@ pub proof fn late_families_catch_up(
     }
 
   out_or_held(portions)
-  prove not pace.allows(out, outlook, rationed(portions), hopes, earlier, full_share)
-  prove if out * earlier.people <= earlier.servings * people {
-    pace.catches_up(out, outlook, earlier)
-  }
-
-  prove every at in 0..outlook.sessions.size {
-    pace.lasts(out, outlook, rationed(portions), hopes, at)
-      == not leaves_less(out, held, outlook, hopes, at)
-  }
 }
 
 proof fn out_or_held(portions: [Portion]) {

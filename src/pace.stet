@@ -103,8 +103,9 @@ pub proof fn allows_fewer(
   claim if allows(servings, outlook, stock, hopes, earlier, full_share) {
     allows(fewer, outlook, stock, hopes, earlier, full_share)
   }
+}
 
-  prove every at in 0..outlook.sessions.size {
-    fewer * people_by(outlook, at) <= servings * people_by(outlook, at)
-  }
+pub proof fn more_people_by(outlook: Outlook, sooner: Int, later: Int) {
+  require 0 <= sooner <= later < outlook.sessions.size
+  claim people_by(outlook, sooner) <= people_by(outlook, later)
 }

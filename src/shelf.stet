@@ -1,6 +1,6 @@
 // Plans one food group's shelf for the next opening: what's offered freely, what's put out under
 // the limits, and what's held back.
-part fairness
+part fairness, proofs/shelf
 
 import ./allowance { Earlier }
 import ./limits { Limits }
@@ -51,6 +51,31 @@ pub spec fn keeps_pace(
   }
 }
 
+// Food is free only if this is its last chance, or if what isn't free already gives everyone a full
+// share until it expires. So food that outlasts the month ahead never is.
+pub spec fn frees_only_surplus(portions: [Portion], outlook: Outlook, full_share: Int) -> Bool {
+  opaque
+  every portion in portions {
+    portion.free == 0 or any at, session in outlook.sessions {
+      kept = pace.servings_expiring(rationed(portions), session.reopens_on)
+      expires_before(portion.stock, session.reopens_on)
+        and (at == 0 or kept >= full_share * pace.people_by(outlook, at))
+    }
+  }
+}
+
+// Of the food that will expire, no whole package is kept beyond what full shares would use in time.
+pub spec fn frees_all_surplus(portions: [Portion], outlook: Outlook, full_share: Int) -> Bool {
+  opaque
+  every at, session in outlook.sessions {
+    kept = pace.servings_expiring(rationed(portions), session.reopens_on)
+    excess = kept - full_share * pace.people_by(outlook, at)
+    excess <= 0 or any portion in portions {
+      expires_before(portion.stock, session.reopens_on) and excess < portion.stock.per_package
+    }
+  }
+}
+
 // `full_share` is the most servings that one person needs from a visit.
 pub fn plan(
   outlook: Outlook,
@@ -85,6 +110,9 @@ pub fn plan(
     }
   }
 
+  // Otherwise, what's free is just what would spoil, and the rest goes out at the month's pace.
+  claim frees_only_surplus(result.portions, outlook, full_share)
+  claim frees_all_surplus(result.portions, outlook, full_share)
   claim keeps_pace(result.portions, outlook, hopes, earlier, full_share)
 
   usable = stock.filter(lot => lot.is_good_on(outlook.first().day))
@@ -104,7 +132,10 @@ pub fn plan(
 // Offers freely the food that has no later chance, and any that would spoil even if everyone took a
 // full share. The rest is held back for now.
 fn offer_surplus(outlook: Outlook, soonest_first: [Stock], full_share: Size) -> List<Portion> {
+  proved require is_soonest_first(soonest_first)
   claim result.map(portion => portion.stock) == soonest_first
+  claim frees_only_surplus(result, outlook, full_share)
+  claim frees_all_surplus(result, outlook, full_share)
   claim every portion in result { portion.put_out == 0 }
   claim every portion in result {
     if expires_before(portion.stock, outlook.first().reopens_on) {
@@ -113,21 +144,38 @@ fn offer_surplus(outlook: Outlook, soonest_first: [Stock], full_share: Size) -> 
   }
 
   var portions = List<Portion>(), kept_servings = 0
-  for stock in soonest_first {
-    kept = match outlook.last_chance(stock) {
-      none => stock.packages
-      some(0) => 0
-      some(last) => {
-        room = max(full_share * outlook.people_through(last) - kept_servings, 0)
-        min(stock.packages, room.ceil_div(stock.per_package))
-      }
-    }
+  for at, stock in soonest_first {
+    invariant portions.map(portion => portion.stock) == soonest_first[..at]
+    invariant kept_servings == pace.servings_in(rationed(portions))
+    invariant frees_only_surplus(portions, outlook, full_share)
+    invariant frees_all_surplus(portions, outlook, full_share)
 
+    kept = worth_keeping(outlook, stock, kept_servings, full_share)
+    portion = Portion { stock, free: stock.packages - kept, held_back: kept }
+    proof one_more_portion(portions, portion, outlook, full_share)
     kept_servings += kept * stock.per_package
-    portions.push(Portion { stock, free: stock.packages - kept, held_back: kept })
+    portions.push(portion)
   }
 
   portions
+}
+
+// The packages of a lot that can go out in time, behind `ahead` servings that expire no later.
+fn worth_keeping(outlook: Outlook, lot: Stock, ahead: Size, full_share: Size) -> Size {
+  claim result <= lot.packages and is_worth_keeping(result, outlook, lot, ahead, full_share)
+  claim if expires_before(lot, outlook.first().reopens_on) { result == 0 }
+
+  last = outlook.last_chance(lot) else return lot.packages
+  if last == 0 { return 0 }
+
+  room = max(full_share * outlook.people_through(last) - ahead, 0)
+  prove every later in last..outlook.sessions.size {
+    pace.people_by(outlook, last) <= pace.people_by(outlook, later)
+  } by {
+    pace.more_people_by(outlook, last, later)
+  }
+
+  min(lot.packages, room.ceil_div(lot.per_package))
 }
 
 // How many of these servings should come from each lot, so that every opening has a similar choice.
