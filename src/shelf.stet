@@ -2,6 +2,7 @@
 // the limits, and what's held back.
 part fairness, proofs/shelf
 
+import time { Date }
 import ./allowance { Earlier }
 import ./limits { Limits }
 import ./outlook { Hope, Outlook, Stock, part_for }
@@ -76,6 +77,23 @@ pub spec fn frees_all_surplus(portions: [Portion], outlook: Outlook, full_share:
   }
 }
 
+// Whatever expires before a session is put out now, to within a package, at a pace that would use
+// it all in time. Food that keeps never takes its place.
+pub spec fn dated_food_goes_out(portions: [Portion], outlook: Outlook) -> Bool {
+  opaque
+  every at, session in outlook.sessions {
+    dated = portions.filter(portion => expires_before(portion.stock, session.reopens_on))
+    dated.size == 0 or any portion in dated {
+      not pace.is_urgent(
+        servings_out(dated) + portion.stock.per_package,
+        outlook,
+        rationed(portions),
+        at,
+      )
+    }
+  }
+}
+
 // `full_share` is the most servings that one person needs from a visit.
 pub fn plan(
   outlook: Outlook,
@@ -114,6 +132,7 @@ pub fn plan(
   claim frees_only_surplus(result.portions, outlook, full_share)
   claim frees_all_surplus(result.portions, outlook, full_share)
   claim keeps_pace(result.portions, outlook, hopes, earlier, full_share)
+  claim dated_food_goes_out(result.portions, outlook)
 
   usable = stock.filter(lot => lot.is_good_on(outlook.first().day))
   soonest_first = usable.sorted_by(lot => (lot.use_by is none, lot.use_by else outlook.first().day))
@@ -121,8 +140,11 @@ pub fn plan(
 
   lots = portions.map(portion => portion.rationed())
   servings = allowance.for_next_opening(outlook, lots, hopes, earlier, full_share)
-  put_out(edit portions, even_mix(outlook, lots, servings), servings)
+  mix = even_mix(outlook, lots, servings)
+  put_out(edit portions, mix, servings)
   prove rationed(portions) == lots
+  prove every at in 0..outlook.sessions.size { not pace.is_urgent(servings + 1, outlook, lots, at) }
+  proof mix_goes_out(portions, outlook, mix, servings)
   prove keeps_pace(portions, outlook, hopes, earlier, full_share)
 
   packages = portions.sum(portion => portion.put_out)
@@ -147,8 +169,6 @@ fn offer_surplus(outlook: Outlook, soonest_first: [Stock], full_share: Size) -> 
   for at, stock in soonest_first {
     invariant portions.map(portion => portion.stock) == soonest_first[..at]
     invariant kept_servings == pace.servings_in(rationed(portions))
-    invariant frees_only_surplus(portions, outlook, full_share)
-    invariant frees_all_surplus(portions, outlook, full_share)
 
     kept = worth_keeping(outlook, stock, kept_servings, full_share)
     portion = Portion { stock, free: stock.packages - kept, held_back: kept }
@@ -171,8 +191,6 @@ fn worth_keeping(outlook: Outlook, lot: Stock, ahead: Size, full_share: Size) ->
   room = max(full_share * outlook.people_through(last) - ahead, 0)
   prove every later in last..outlook.sessions.size {
     pace.people_by(outlook, last) <= pace.people_by(outlook, later)
-  } by {
-    pace.more_people_by(outlook, last, later)
   }
 
   min(lot.packages, room.ceil_div(lot.per_package))
@@ -182,12 +200,23 @@ fn worth_keeping(outlook: Outlook, lot: Stock, ahead: Size, full_share: Size) ->
 // Food that expires within the month is spread over the openings that it lasts, and food that keeps
 // makes up the rest, in proportion.
 fn even_mix(outlook: Outlook, lots: [Stock], servings: Size) -> List<Size> {
-  people = outlook.first().crowd.people()
+  claim result.size == lots.size
+  claim every at, lot in lots { result[at] <= lot.packages * lot.per_package }
+  claim every count in 0..=lots.size {
+    is_in_time(result[..count], lots[..count], outlook, servings)
+  }
+
   keeping = lots.sum(lot => if outlook.last_chance(lot) is none { lot.servings() } else { 0 })
   var mix = List<Size>(), left = servings
-  for lot in lots {
+  for at, lot in lots {
+    invariant mix.size == at and left <= servings
+    invariant every done in 0..at { mix[done] <= lots[done].packages * lots[done].per_package }
+    invariant every count in 0..=at { is_in_time(mix[..count], lots[..count], outlook, servings) }
+    invariant mix.sum() + left >= servings
+
     if outlook.last_chance(lot) is some(last) {
-      part = min(part_for(people, outlook.people_through(last), lot.servings()), left)
+      part = min(part_in_time(outlook, lot, last), left)
+      proof one_more_part(mix, lots[..at], part, lot, outlook, servings)
       left -= part
       mix.push(part)
     } else {
@@ -200,10 +229,35 @@ fn even_mix(outlook: Outlook, lots: [Stock], servings: Size) -> List<Size> {
   mix
 }
 
+// Today's part of a lot that has to be gone by session `last`. It's rounded up, or else the parts
+// of several small lots could fall just short of a package.
+fn part_in_time(outlook: Outlook, lot: Stock, last: Size) -> Size {
+  require last < outlook.sessions.size
+  claim result <= lot.packages * lot.per_package
+  claim every at in last..outlook.sessions.size {
+    result * pace.people_by(outlook, at)
+      >= lot.packages * lot.per_package * pace.people_by(outlook, 0)
+  }
+
+  part = lot.servings().mul_div(outlook.people_through(0), outlook.people_through(last), :ceiling)
+    else panic("a part is no more than the whole")
+  prove every at in last..outlook.sessions.size {
+    pace.people_by(outlook, last) <= pace.people_by(outlook, at)
+  } by {
+    pace.more_people_by(outlook, last, at)
+  }
+
+  part
+}
+
 // Puts out whole packages, of up to `servings` in all. What one lot's part of the mix leaves over
 // goes to the next, and any room at the end is filled with what expires soonest.
 fn put_out(edit portions: List<Portion>, mix: [Size], servings: Size) {
-  require every portion in portions { portion.put_out == 0 }
+  proved require mix.size == portions.size
+  proved require every at, portion in portions {
+    portion.put_out == 0 and mix[at] <= portion.held_back * portion.stock.per_package
+  }
+
   claim servings_out(portions) <= servings
   claim every portion in portions {
     portion.held_back == 0 or servings_out(portions) + portion.stock.per_package > servings
@@ -214,9 +268,12 @@ fn put_out(edit portions: List<Portion>, mix: [Size], servings: Size) {
     portion.stock == (old portions)[at].stock and portion.free == (old portions)[at].free
   }
 
+  claim every count in 1..=portions.size { follows_mix(portions[..count], mix[..count], servings) }
+
   var due = 0, given = 0
   for at, edit portion in portions {
-    invariant given == servings_out(portions) and given <= due <= servings
+    invariant given == servings_out(portions[..at]) and due == min(mix[..at].sum(), servings)
+    invariant every count in 1..=at { follows_mix(portions[..count], mix[..count], servings) }
 
     due = min(due + mix[at], servings)
     given += portion.put_out_up_to(due - given)

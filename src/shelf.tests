@@ -36,6 +36,11 @@ test "dated food goes out in time, without crowding out the rest" {
   expect split([stock(410), stock(90, use_by: 15)]) == [(0, 30, 60), (0, 70, 340)]
 }
 
+test "small dated lots add up to a package, and aren't passed over for food that keeps" {
+  dated = List.filled(3, stock(1, use_by: 15))
+  expect split(dated + [stock(497)]) == [(0, 0, 1), (0, 0, 1), (0, 1, 0), (0, 99, 398)]
+}
+
 test "a glut that would spoil even at full shares is offered freely now" {
   expect split([stock(1000, use_by: 8)]) == [(440, 280, 280)]
 }

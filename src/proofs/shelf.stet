@@ -67,3 +67,82 @@ proof fn one_more_portion(done: [Portion], next: Portion, outlook: Outlook, full
     }
   }
 }
+
+// ## Dated food
+
+// If these lots all expire by some session, their parts would use them up by then, or else they
+// take all of the servings that may go out.
+spec fn is_in_time(mix: [Size], lots: [Stock], outlook: Outlook, servings: Int) -> Bool {
+  opaque
+  mix.sum() >= servings or every at, session in outlook.sessions {
+    if every lot in lots { expires_before(lot, session.reopens_on) } {
+      mix.sum() * pace.people_by(outlook, at) >= pace.servings_in(lots) * pace.people_by(outlook, 0)
+    }
+  }
+}
+
+proof fn one_more_part(
+  mix: [Size],
+  lots: [Stock],
+  part: Size,
+  lot: Stock,
+  outlook: Outlook,
+  servings: Int,
+) {
+  require is_in_time(mix, lots, outlook, servings)
+  require mix.sum() + part >= servings or every at, session in outlook.sessions {
+    if expires_before(lot, session.reopens_on) {
+      part * pace.people_by(outlook, at)
+        >= lot.packages * lot.per_package * pace.people_by(outlook, 0)
+    }
+  }
+
+  claim is_in_time(mix + [part], lots + [lot], outlook, servings)
+}
+
+// These lots are less than a package behind their parts of the mix.
+spec fn follows_mix(portions: [Portion], mix: [Size], servings: Int) -> Bool {
+  any portion in portions {
+    servings_out(portions) + portion.stock.per_package > min(mix.sum(), servings)
+  }
+}
+
+proof fn mix_goes_out(portions: [Portion], outlook: Outlook, mix: [Size], servings: Int) {
+  spec lots = rationed(portions)
+
+  require mix.size == portions.size, is_soonest_first(lots)
+  require every count in 0..=lots.size {
+    is_in_time(mix[..count], lots[..count], outlook, servings)
+  }
+
+  require every count in 1..=lots.size { follows_mix(portions[..count], mix[..count], servings) }
+  require every at in 0..outlook.sessions.size {
+    not pace.is_urgent(servings + 1, outlook, lots, at)
+  }
+
+  claim dated_food_goes_out(portions, outlook)
+
+  prove every at, session in outlook.sessions {
+    dated = portions.filter(portion => expires_before(portion.stock, session.reopens_on))
+    dated.size == 0 or any portion in dated {
+      not pace.is_urgent(servings_out(dated) + portion.stock.per_package, outlook, lots, at)
+    }
+  } by {
+    count = lots.find_where(lot => not expires_before(lot, session.reopens_on)) else lots.size
+    dated_prefix(portions, count, session.reopens_on)
+    if count > 0 {
+      prove is_in_time(mix[..count], lots[..count], outlook, servings)
+      prove not pace.is_urgent(min(mix[..count].sum(), servings) + 1, outlook, lots, at)
+    }
+  }
+}
+
+proof fn dated_prefix(portions: [Portion], count: Int, day: Date) {
+  require 0 <= count <= portions.size
+  require every at, portion in portions { expires_before(portion.stock, day) == (at < count) }
+  claim portions.filter(portion => expires_before(portion.stock, day)) == portions[..count]
+  claim pace.servings_expiring(rationed(portions), day)
+    == pace.servings_in(rationed(portions)[..count])
+
+  if count < portions.size { dated_prefix(portions[..portions.size - 1], count, day) }
+}
