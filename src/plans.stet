@@ -4,12 +4,16 @@ import time { Date }
 import server/db { Tx }
 import server/http { SignedIn }
 import server/verbs { Verbs }
+
+part plan_rules
+
 import ./allowance { Earlier }
 import ./groups { Group }
 import ./limits { sizes }
 import ./outlook { Session, Stock }
+import ./pace { expires_before }
 import ./servings { Servings }
-import ./shelf { Shelf }
+import ./shelf { Portion, Shelf }
 import ./situation { Situation, WhichOpening }
 
 pub fn add_routes(edit router: http.Router<Text>) { router.query("GET /plan", show_plan) }
@@ -39,46 +43,63 @@ pub data FoodPlan is Json { food_id: Int, name: Text, put_out: Int = 0, held_bac
 pub data Batch is Json { food_id: Int, name: Text, packages: Int, use_by: Date? }
 
 fn show_plan(_: SignedIn<Text>, edit tx: Tx, which: WhichOpening) -> Plan {
+  claim if succeeds {
+    any situation.load(_, asked) returned known { asked == which and result == make(known) }
+  }
+
   make(situation.load(edit tx, which))
 }
 
 pub fn make(known: Situation) -> Plan {
-  var shelves = List<ShelfPlan>(), offer_freely = List<Batch>()
-  for group in Group.all {
+  claim shows(result, known, plan_shelves(known))
+
+  describe(known, plan_shelves(known))
+}
+
+// Returns a shelf for each group.
+fn plan_shelves(known: Situation) -> List<Shelf> {
+  claim result.size == Group.all.size
+  claim every at, group in Group.all {
     earlier = known.earlier.get(group) else Earlier {}
-    planned = shelf.plan(
-      known.outlook,
-      known.stock_of(group),
-      known.hopes_of(group),
-      earlier,
-      group.full_share(),
-    )
-    shelves.push(describe_shelf(known, group, planned))
-    for portion in planned.portions {
-      if portion.free > 0 { offer_freely.push(batch(known, portion.stock, portion.free)) }
-    }
+    week = 7 * 100 * group.daily_servings
+    result[at]
+      == shelf.plan(known.outlook, known.stock_of(group), known.hopes_of(group), earlier, week)
   }
+
+  var shelves = List<Shelf>()
+  for group in Group.all {
+    (stock, hopes) = (known.stock_of(group), known.hopes_of(group))
+    earlier = known.earlier.get(group) else Earlier {}
+    shelves.push(shelf.plan(known.outlook, stock, hopes, earlier, group.full_share()))
+  }
+
+  shelves
+}
+
+fn describe(known: Situation, planned: [Shelf]) -> Plan {
+  require planned.size == Group.all.size
+  claim shows(result, known, planned)
 
   opening = known.outlook.first()
-  var give_away_now = List<Batch>(), discard = List<Batch>()
-  for stock in known.stock {
-    if stock.is_good_on(opening.day) { continue }
-    edit list = if stock.is_good_on(known.today) { give_away_now } else { discard }
-    list.push(batch(known, stock, stock.packages))
-  }
-
+  free = planned.flat_map(each => each.portions.filter(portion => portion.free > 0))
+  too_old = known.stock.filter(lot => not lot.is_good_on(opening.day))
   Plan {
     day: opening.day,
     reopens_on: opening.reopens_on,
     attendance: known.outlook.sessions.map(describe_session),
-    shelves,
-    offer_freely,
-    give_away_now,
-    discard,
+    shelves: List.filled_by(planned.size, at => describe_shelf(known, Group.all[at], planned[at])),
+    offer_freely: batches(known, free.map(portion => Stock {
+      ..portion.stock,
+      packages: portion.free,
+    })),
+    give_away_now: batches(known, too_old.filter(lot => lot.is_good_on(known.today))),
+    discard: batches(known, too_old.filter(lot => not lot.is_good_on(known.today))),
   }
 }
 
 fn describe_session(session: Session) -> Attendance {
+  claim shows_session(result, session)
+
   Attendance {
     day: session.day,
     households: session.crowd.households(),
@@ -88,33 +109,71 @@ fn describe_session(session: Session) -> Attendance {
 }
 
 fn describe_shelf(known: Situation, group: Group, planned: Shelf) -> ShelfPlan {
-  var by_food = Map<Int, FoodPlan>(), put_out = 0, held_back = 0
-  for portion in planned.portions {
+  claim shows_shelf(result, known, group, planned)
+
+  portions = planned.portions
+  hoped_for = known.outlook.hoped_by(known.outlook.sessions.size - 1, known.hopes_of(group))
+  ShelfPlan {
+    group,
+    limits: planned.limits.by_size,
+    servings_put_out: Servings.units(portions.sum(each => each.put_out * each.stock.per_package)),
+    servings_held_back: Servings.units(
+      portions.sum(each => each.held_back * each.stock.per_package)
+    ),
+    servings_hoped_for: Servings.units(hoped_for),
+    foods: describe_foods(known, portions),
+  }
+}
+
+fn describe_foods(known: Situation, portions: [Portion]) -> List<FoodPlan> {
+  claim shows_foods(result, known, portions)
+
+  var by_food = Map<Int, FoodPlan>()
+  for at, portion in portions {
+    invariant every id, food in by_food {
+      food.food_id == id and shows_food(food, known, portions[..at])
+    }
+
+    invariant every done in portions[..at] {
+      done.put_out + done.held_back == 0 or by_food.has(done.stock.food_id)
+    }
+
+    invariant by_food.values().sum(food => food.put_out) == portions[..at].sum(done => done.put_out)
+    invariant by_food.values().sum(food => food.held_back)
+      == portions[..at].sum(done => done.held_back)
+
+    prove portions[..at + 1] == portions[..at] + [portion]
+    prove by_food.has(portion.stock.food_id)
+      or portions[..at].sum(each => if each.stock.food_id == portion.stock.food_id {
+        each.put_out
+      } else {
+        0
+      }) == 0
+
+    prove by_food.has(portion.stock.food_id)
+      or portions[..at].sum(each => if each.stock.food_id == portion.stock.food_id {
+        each.held_back
+      } else {
+        0
+      }) == 0
+
     if portion.free == portion.stock.packages { continue }
     food_id = portion.stock.food_id
     edit food = by_food.get_or_insert(food_id, FoodPlan { food_id, name: known.food(food_id).name })
     food.put_out += portion.put_out
     food.held_back += portion.held_back
-    put_out += portion.put_out * portion.stock.per_package
-    held_back += portion.held_back * portion.stock.per_package
   }
 
-  hoped_for = known.outlook.hoped_by(known.outlook.sessions.size - 1, known.hopes_of(group))
-  ShelfPlan {
-    group,
-    limits: planned.limits.by_size,
-    servings_put_out: Servings.units(put_out),
-    servings_held_back: Servings.units(held_back),
-    servings_hoped_for: Servings.units(hoped_for),
-    foods: by_food.values().sorted_by(food => food.name[..]),
-  }
+  by_food.values().sorted_by(food => food.name[..])
 }
 
-fn batch(known: Situation, stock: Stock, packages: Size) -> Batch {
-  Batch {
-    food_id: stock.food_id,
-    name: known.food(stock.food_id).name,
-    packages,
-    use_by: stock.use_by,
-  }
+fn batches(known: Situation, lots: [Stock]) -> List<Batch> {
+  claim shows_lots(result, known, lots)
+
+  lots.map(lot => Batch {
+    food_id: lot.food_id,
+    name: known.food(lot.food_id).name,
+    packages: lot.packages,
+    use_by: lot.use_by,
+  })
 }

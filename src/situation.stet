@@ -50,10 +50,21 @@ pub fn Situation.food(self, id: Int) -> read Food {
 }
 
 pub fn Situation.stock_of(self, group: Group) -> List<Stock> {
+  claim result
+    == @stock.filter(lot => @foods.get(lot.food_id) is some(food) and food.group == group)
+
   @stock.filter(stock => @food(stock.food_id).group == group)
 }
 
-pub fn Situation.hopes_of(self, group: Group) -> List<Hope> { @hopes.get(group) else [] }
+pub fn Situation.hopes_of(self, group: Group) -> List<Hope> {
+  claim if @hopes.get(group) is some(hopes) { result == hopes } else { result.is_empty() }
+
+  @hopes.get(group) else []
+}
+
+pub spec fn Situation.is_named(self, food_id: Int, name: Str) -> Bool {
+  @foods.get(food_id) is some(food) and food.name == name
+}
 
 fn load_outlook(edit tx: Tx, from: Date) -> Outlook {
   // A month has at most 31 openings, and the outlook also needs the one after those.
