@@ -74,3 +74,27 @@ spec fn shows_lots(shown: [Batch], known: Situation, lots: [Stock]) -> Bool {
       and shown[at].use_by == lot.use_by
   }
 }
+
+// What a family can rely on, said of the reply and the stock alone.
+pub spec fn keeps_its_word(shown: ShelfPlan, known: Situation) -> Bool {
+  opaque
+  opening = known.outlook.sessions[0]
+  grows_with_size = every at in 1..sizes { shown.limits[at - 1] <= shown.limits[at] }
+  is_enough = limits.taken(shown.limits, opening.crowd) <= shown.foods.sum(food => food.put_out)
+
+  // So neither a hoped-for donation nor food that's about to expire is put out or held back.
+  is_here_and_lasts = every food in shown.foods {
+    food.put_out + food.held_back
+      <= known.stock.sum(
+        lot => if lot.food_id == food.food_id
+            and not expires_before(lot, opening.day)
+            and not expires_before(lot, opening.reopens_on) {
+          lot.packages
+        } else {
+          0
+        }
+      )
+  }
+
+  grows_with_size and is_enough and is_here_and_lasts
+}

@@ -5,7 +5,7 @@ import server/db { Tx }
 import server/http { SignedIn }
 import server/verbs { Verbs }
 
-part plan_rules
+part plan_rules, proofs/plans
 
 import ./allowance { Earlier }
 import ./groups { Group }
@@ -52,8 +52,31 @@ fn show_plan(_: SignedIn<Text>, edit tx: Tx, which: WhichOpening) -> Plan {
 
 pub fn make(known: Situation) -> Plan {
   claim shows(result, known, plan_shelves(known))
+  claim every shown in result.shelves { keeps_its_word(shown, known) }
 
-  describe(known, plan_shelves(known))
+  // Only food with a date is offered freely, and never once that has passed.
+  claim every batch in result.offer_freely { batch.use_by is some(last) and not last < result.day }
+
+  // Food that's good now, but won't be when the pantry opens again, is all offered freely.
+  claim every lot in known.stock {
+    is_last_chance = not expires_before(lot, result.day) and expires_before(lot, result.reopens_on)
+    if is_last_chance and lot.packages > 0 and known.foods.has(lot.food_id) {
+      any batch in result.offer_freely {
+        batch.food_id == lot.food_id
+          and batch.use_by == lot.use_by
+          and batch.packages == lot.packages
+      }
+    }
+  }
+
+  planned = plan_shelves(known)
+  plan = describe(known, planned)
+  prove every at, shown in plan.shelves { keeps_its_word(shown, known) } by {
+    shelf_keeps_its_word(shown, known, Group.all[at], planned[at])
+  }
+
+  proof free_food_is_listed(plan.offer_freely, known, planned)
+  plan
 }
 
 // Returns a shelf for each group.
@@ -66,11 +89,17 @@ fn plan_shelves(known: Situation) -> List<Shelf> {
       == shelf.plan(known.outlook, known.stock_of(group), known.hopes_of(group), earlier, week)
   }
 
+  claim every at, group in Group.all { is_sound(result[at], known, group) }
+
   var shelves = List<Shelf>()
-  for group in Group.all {
+  for at, group in Group.all {
+    invariant every done in 0..at { is_sound(shelves[done], known, Group.all[done]) }
+
     (stock, hopes) = (known.stock_of(group), known.hopes_of(group))
     earlier = known.earlier.get(group) else Earlier {}
-    shelves.push(shelf.plan(known.outlook, stock, hopes, earlier, group.full_share()))
+    planned = shelf.plan(known.outlook, stock, hopes, earlier, group.full_share())
+    prove is_sound(planned, known, group)
+    shelves.push(planned)
   }
 
   shelves
