@@ -6,6 +6,7 @@ import server/db { Tx }
 import server/http { SignedIn }
 import server/page
 import server/verbs { Verbs }
+import ./groups { Group }
 import ./limits { sizes }
 import ./plans { Batch, Plan, ShelfPlan }
 import ./situation { WhichOpening }
@@ -13,17 +14,91 @@ import ./situation { WhichOpening }
 pub fn add_routes(edit router: http.Router<Text>) { router.query("GET /signs", show_signs) }
 
 fn show_signs(_: SignedIn<Text>, edit tx: Tx, which: WhichOpening) -> http.Response {
+  claim if succeeds {
+    any situation.load(_, asked) returned known {
+      asked == which and identical(result, page.html(200, render(plans.make(known))))
+    }
+  }
+
   page.html(200, render(plans.make(situation.load(edit tx, which))))
 }
+
+// ## What the signs say
+
+data ShelfSign { group: Group, lines: List<Line> }
+
+// The limit for households of `smallest` to `largest` people.
+data Line { smallest: Int, largest: Int, limit: Size }
+
+// Every size of household finds exactly one line, and that has its limit.
+spec fn tells(lines: [Line], limits: [Size; sizes]) -> Bool {
+  every size in 1..=sizes {
+    lines.count(line => line.smallest <= size <= line.largest) == 1 and every line in lines {
+      if line.smallest <= size <= line.largest { line.limit == limits[size - 1] }
+    }
+  }
+}
+
+// There's a sign for each shelf that anyone may take from, and for no other.
+fn shelf_signs(shelves: [ShelfPlan]) -> List<ShelfSign> {
+  spec open = shelves.filter(shelf => any limit in shelf.limits { limit > 0 })
+  claim result.size == open.size
+  claim every at, shelf in open {
+    result[at].group == shelf.group and tells(result[at].lines, shelf.limits)
+  }
+
+  shelves
+    .filter(shelf => shelf.limits.any(limit => limit > 0))
+    .map(shelf => ShelfSign { group: shelf.group, lines: lines(shelf.limits) })
+}
+
+// Sizes of household that have the same limit share a line.
+fn lines(by_size: [Size; sizes]) -> List<Line> {
+  claim tells(result, by_size)
+
+  var found = List<Line>(), smallest = 1
+  for at, limit in by_size {
+    invariant 1 <= smallest <= at + 1 and (at < sizes or smallest == sizes + 1)
+    invariant every size in smallest..at + 1 { at < sizes and by_size[size - 1] == by_size[at] }
+    invariant every size in 1..=sizes {
+      found.count(line => line.smallest <= size <= line.largest)
+        == if size < smallest { 1 } else { 0 }
+    }
+
+    largest = at + 1
+    if largest < sizes and by_size[at + 1] == limit { continue }
+    found.push(Line { smallest, largest, limit })
+    smallest = largest + 1
+  }
+
+  found
+}
+
+fn Line.household(self) -> Text {
+  if @largest == sizes {
+    return if @smallest == 1 { "Any size" } else { "{@smallest} or more people" }
+  }
+
+  if @smallest == @largest { return @smallest.with_noun("person", "people") }
+  "{@smallest} to {@largest} people"
+}
+
+fn Line.packages(self) -> Text {
+  claim if @limit > 0 {
+    (decimal_with_commas(@limit) + " package").is_prefix_of(result)
+  }
+
+  if @limit == 0 { "None today" } else { @limit.with_noun("package", "packages") }
+}
+
+// ## Markup
 
 const style: Html = embed "signs.html"
 
 fn render(plan: Plan) -> Html {
-  var signs = List<Html>()
-  for shelf in plan.shelves {
-    if shelf.limits[sizes - 1] > 0 { signs.push(shelf_sign(shelf, plan.day)) }
-  }
+  proved require every batch in plan.offer_freely { batch.use_by is not none }
 
+  var signs = shelf_signs(plan.shelves).map(sign => shelf_sign(sign, plan.day))
   if not plan.offer_freely.is_empty() { signs.push(free_sign(plan.offer_freely, plan.day)) }
   if signs.is_empty() {
     signs.push("<p>There's nothing to put out on {long_date(plan.day)}.</p>")
@@ -36,46 +111,25 @@ fn render(plan: Plan) -> Html {
     """
 }
 
-fn shelf_sign(shelf: ShelfPlan, day: Date) -> Html {
+fn shelf_sign(sign: ShelfSign, day: Date) -> Html {
   var rows = List<Html>()
-  for (household, limit) in lines(shelf.limits) {
-    rows.push("<tr><td>{household}</td><td><b>{limit}</b></td></tr>")
+  for line in sign.lines {
+    rows.push("<tr><td>{line.household()}</td><td><b>{line.packages()}</b></td></tr>")
   }
 
   """
-    <section><h1>{shelf.group.title}</h1><p>{long_date(day)}</p>
+    <section><h1>{sign.group.title}</h1><p>{long_date(day)}</p>
     <table><tr><th>Your household</th><th>Choose up to</th></tr>{rows}</table></section>
 
     """
 }
 
-// Sizes of household that have the same limit share a line.
-fn lines(by_size: [Size; sizes]) -> List<(Text, Text)> {
-  var found = List<(Text, Text)>(), smallest = 1
-  for at, limit in by_size {
-    largest = at + 1
-    if largest < sizes and by_size[at + 1] == limit { continue }
-    packages = if limit == 0 { "None today" } else { limit.with_noun("package", "packages") }
-    found.push((household(smallest, largest), packages))
-    smallest = largest + 1
-  }
-
-  found
-}
-
-fn household(smallest: Int, largest: Int) -> Text {
-  if largest == sizes {
-    return if smallest == 1 { "Any size" } else { "{smallest} or more people" }
-  }
-
-  if smallest == largest { return smallest.with_noun("person", "people") }
-  "{smallest} to {largest} people"
-}
-
 fn free_sign(batches: [Batch], day: Date) -> Html {
+  proved require every batch in batches { batch.use_by is not none }
+
   var items = List<Html>()
   for batch in batches {
-    use_by = batch.use_by else panic("only food with a date can be about to spoil")
+    use_by = batch.use_by else never
     items.push("<li><b>{batch.name}</b>, use by {long_date(use_by)}</li>")
   }
 

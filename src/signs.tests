@@ -4,14 +4,18 @@ import ./scenes { add_food, add_volunteer, coordinator, donate, open_on, test_ke
 
 with scenarios, keys.Keys, keys.KeyChecks = test_keys()
 
+fn worded(limits: [Size; sizes]) -> List<(Text, Text)> {
+  lines(limits).map(line => (line.household(), line.packages()))
+}
+
 test "sizes with the same limit share a line" {
-  expect lines([0, 1, 1, 1, 2, 3, 3, 3]) == [
+  expect worded([0, 1, 1, 1, 2, 3, 3, 3]) == [
     ("1 person", "None today"),
     ("2 to 4 people", "1 package"),
     ("5 people", "2 packages"),
     ("6 or more people", "3 packages"),
   ]
-  expect lines([1; 8]) == [("Any size", "1 package")]
+  expect worded([1; 8]) == [("Any size", "1 package")]
 }
 
 test "there's a sign for each stocked shelf, and one for the free food" {
