@@ -30,6 +30,10 @@ pub type Aisle {
   offers: List<(Offer, Size)>,  // Each with the number of sessions that it would last.
 }
 
+pub spec fn Aisle.sells(self, offer: Offer) -> Bool {
+  any each in @offers { each.0 == offer }
+}
+
 pub fn Aisle.new(
   outlook: Outlook,
   stock: [Stock],
@@ -37,6 +41,10 @@ pub fn Aisle.new(
   full_share: Size,
   offers: [Offer],
 ) -> Aisle {
+  claim every offer: Offer {
+    if result.sells(offer) { offers.has(offer) }
+  }
+
   sessions = outlook.sessions
   Aisle {
     full_shares: sessions.map(session => full_share * session.crowd.people()),
@@ -68,13 +76,20 @@ pub fn Aisle.leanest_percent(self) -> Int {
 // All the food that could reach a run of sessions.
 fn Aisle.supply(self, first: Int, last: Int) -> Int { @still_good[first] + @hoped_by[last] }
 
-spec fn bill(baskets: [List<Buy>]) -> Int {
+pub spec fn bill(baskets: [List<Buy>]) -> Int {
   baskets.sum(basket => basket.sum(buy => buy.packages * buy.offer.price))
+}
+
+pub spec fn are_for_sale(baskets: [List<Buy>], aisles: [Aisle]) -> Bool {
+  baskets.size == aisles.size and every at, basket in baskets {
+    every buy in basket { aisles[at].sells(buy.offer) }
+  }
 }
 
 // Returns a basket for each aisle.
 pub fn spend(budget: Size, aisles: [Aisle]) -> List<List<Buy>> {
   claim bill(result) <= budget
+  claim are_for_sale(result, aisles)
 
   var baskets = aisles.map(_ => List<Buy>())
   var rising = List.filled_by(aisles.size, at => at), level = 0
@@ -113,6 +128,7 @@ fn try_level(
   budget: Size,
 ) -> Bool {
   claim if bill(old baskets) <= budget { bill(baskets) <= budget }
+  claim if are_for_sale(old baskets, aisles) { are_for_sale(baskets, aisles) }
 
   var refilled = copy baskets
   for at in chosen { refilled[at] = aisles[at].basket_for(level) }
@@ -131,6 +147,8 @@ fn try_level(
 // Shops for the last sessions first, since only food that keeps can reach those. Sessions that no
 // offer reaches can't be helped, so nothing is bought on their account.
 fn Aisle.basket_for(self, level: Int) -> List<Buy> {
+  claim every buy in result { @sells(buy.offer) }
+
   lives = Set.of(@offers.map(((_, life)) => life)).keys().sorted()
   var basket = List<Buy>()
   for at, life in reverse lives {
@@ -152,6 +170,8 @@ fn Aisle.basket_for(self, level: Int) -> List<Buy> {
 
 // Buys at least this many servings: all of one food, or the best value topped up with another.
 fn cover(servings: Int, offers: [Offer]) -> List<Buy> {
+  claim every buy in result { offers.has(buy.offer) }
+
   if servings <= 0 { return [] }
 
   best_value =

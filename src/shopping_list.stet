@@ -18,22 +18,42 @@ data Wanted is http.Query { budget: Cost }
 
 data ShoppingList is Json { total: Money, unspent: Money, buy: List<Line>, groups: List<Effect> }
 
-data Line is Json { food_id: Int, name: Text, packages: Int, servings: Servings, cost: Money }
+data Line is Json {
+  food_id: Int,
+  name: Text,
+  packages: Int = 0,
+  servings: Servings = 0,
+  cost: Money = 0,
+}
 
 // What the leanest opening of the month ahead can give, as a percentage of a full share.
 data Effect is Json { group: Group, percent_before: Int, percent_after: Int }
 
 fn show_list(_: Staff<Text>, edit tx: Tx, wanted: Wanted, which: WhichOpening) -> ShoppingList {
-  known = situation.load(edit tx, which)
+  claim if succeeds {
+    any situation.load(_, asked) returned known {
+      asked == which and result == make(known, wanted.budget)
+    }
+  }
+
+  make(situation.load(edit tx, which), wanted.budget)
+}
+
+fn make(known: Situation, budget: Cost) -> ShoppingList {
+  // Buying what the lines say, at the catalog's prices, costs the total and no more than the
+  // budget.
+  claim every line in result.buy { is_priced(line, known) }
+  claim result.total.units == result.buy.sum(line => line.cost.units)
+  claim result.total <= budget and result.total + result.unspent == budget
+
   aisles = Group.all.map(group => aisle(known, group, known.stock_of(group)))
-  baskets = shopping.spend(wanted.budget.units, aisles)
+  baskets = shopping.spend(budget.units, aisles)
 
   var buy = List<Line>(), effects = List<Effect>()
   for at, group in Group.all {
-    for _, same_food in baskets[at].group_by(each => each.offer.food_id) {
-      buy.push(line(known, same_food))
-    }
+    invariant buy.sum(line => line.cost.units) == shopping.bill(baskets[..at])
 
+    buy.append(lines(known, baskets[at]))
     after = aisle(known, group, known.stock_of(group) + baskets[at].map(each => each.stock()))
     effects.push(Effect {
       group,
@@ -42,12 +62,31 @@ fn show_list(_: Staff<Text>, edit tx: Tx, wanted: Wanted, which: WhichOpening) -
     })
   }
 
-  total = buy.sum(each => each.cost)
-  ShoppingList { total, unspent: wanted.budget - total, buy, groups: effects }
+  total = Money.units(buy.sum(line => line.cost.units))
+  ShoppingList { total, unspent: budget - total, buy, groups: effects }
+}
+
+spec fn is_priced(line: Line, known: Situation) -> Bool {
+  known.foods.get(line.food_id) is some(food)
+    and food.price is some(price)
+    and line.name == food.name
+    and line.cost.units == line.packages * price.units
+    and line.servings.units == line.packages * food.servings.units
+}
+
+spec fn is_in_catalog(offer: Offer, known: Situation) -> Bool {
+  known.foods.get(offer.food_id) is some(food)
+    and food.price is some(price)
+    and offer.price == price.units
+    and offer.per_package == food.servings.units
 }
 
 // The shopping is taken to be done just before the opening.
 fn aisle(known: Situation, group: Group, stock: [Stock]) -> Aisle {
+  claim every offer: Offer {
+    if result.sells(offer) { is_in_catalog(offer, known) }
+  }
+
   var offers = List<Offer>()
   for food_id, food in known.foods {
     if food.group != group { continue }
@@ -59,13 +98,24 @@ fn aisle(known: Situation, group: Group, stock: [Stock]) -> Aisle {
   Aisle(known.outlook, stock, known.hopes_of(group), group.full_share(), offers)
 }
 
-fn line(known: Situation, same_food: [Buy]) -> Line {
-  food_id = same_food[0].offer.food_id
-  Line {
-    food_id,
-    name: known.food(food_id).name,
-    packages: same_food.sum(buy => buy.packages),
-    servings: Servings.units(same_food.sum(buy => buy.stock().servings())),
-    cost: Money.units(shopping.cost(same_food)),
+// A basket may have a food twice, and the list has it once.
+fn lines(known: Situation, basket: [Buy]) -> List<Line> {
+  proved require every buy in basket { is_in_catalog(buy.offer, known) }
+  claim every line in result { is_priced(line, known) }
+  claim result.sum(line => line.cost.units) == basket.sum(buy => buy.packages * buy.offer.price)
+
+  var by_food = Map<Int, Line>()
+  for at, buy in basket {
+    invariant every id, line in by_food { line.food_id == id and is_priced(line, known) }
+    invariant by_food.values().sum(line => line.cost.units)
+      == basket[..at].sum(each => each.packages * each.offer.price)
+
+    food_id = buy.offer.food_id
+    edit line = by_food.get_or_insert(food_id, Line { food_id, name: known.food(food_id).name })
+    line.packages += buy.packages
+    line.servings += Servings.units(buy.stock().servings())
+    line.cost += Money.units(buy.packages * buy.offer.price)
   }
+
+  by_food.values()
 }
