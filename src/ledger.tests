@@ -1,0 +1,218 @@
+// A plain record of a pantry, kept beside the server. Each step is taken on both, and the tests
+// then hold the server's replies to this. Days are numbered as in samples.tests.
+import json
+import server/scenarios { move_clock }
+import ./amounts { Households, Money }
+import ./groups { Group }
+import ./samples { day }
+import ./scenes { coordinator, open_on, remaining, visit }
+import ./servings { Servings }
+
+// ## What's drawn
+
+// Most foods share a shelf. The two that spoil are on either side of the 14 days that a donation
+// has to last to be hoped for.
+pub table Product | group: Group | keeps_days: Int? | cents: Int? {
+  rice            | :grains      | none             | 149
+  pasta           | :grains      | none             | none
+  bread           | :grains      | 13               | 75
+  cheese          | :dairy       | 14               | 310
+}
+
+pub fn Product.id(self) -> Int { Int(self) + 1 }
+
+pub type Hundredths = Int where 25 <= it <= 1200
+type Few = Int where 1 <= it <= 10
+type Armful = Int where 1 <= it <= 30
+type Many = Int where 1 <= it <= 150
+type Percent = Int where 1 <= it <= 100
+type Soon = Int where 1 <= it <= 40
+type Gap = Int where 3 <= it <= 14
+
+pub data Start { sizes: [Hundredths; 4], gap: Gap, households: Few?, day: Soon }
+
+data Delivery { product: Product, packages: Many, lasts: Soon? }
+
+// A u8 picks one of the rows that there are.
+pub type Step =
+  | donate(Delivery)
+  | donate_monthly(Delivery, Soon)
+  | buy(Delivery)
+  | pledge(Product, Many, Soon, Percent)
+  | withdraw_pledge(u8)
+  | spoil(u8, Few)
+  | undo_loss(u8)
+  | come(Few, Product, Armful, u8)
+  | undo_visit(u8)
+  | open_extra(Soon, Few?)
+  | wait(Few)
+
+// ## What's recorded
+
+pub data Lot {
+  id: Int,
+  product: Product,
+  packages: Int,
+  received: Int,
+  use_by: Int?,
+  is_gift: Bool,
+}
+
+pub data Pledge { id: Int, product: Product, packages: Int, due: Int, percent: Int }
+pub data Loss { id: Int, lot: Lot, packages: Int }
+pub data Taking { lot: Lot, packages: Int }
+pub data Visit { id: Int, day: Int, size: Int, takings: List<Taking> }
+
+pub data Ledger {
+  today: Int,
+  sizes: [Hundredths; 4],
+  openings: Map<Int, Households?> = Map(),
+  lots: List<Lot> = [],
+  pledges: List<Pledge> = [],
+  losses: List<Loss> = [],
+  visits: List<Visit> = [],
+}
+
+pub fn Lot.lasts_to(self, number: Int) -> Bool { number <= (@use_by else number) }
+
+pub fn Visit.took(self, lot: Lot) -> Int {
+  @takings.sum(taking => if taking.lot == lot { taking.packages } else { 0 })
+}
+
+pub fn Ledger.left_of(self, lot: Lot) -> Int {
+  lost = @losses.sum(loss => if loss.lot == lot { loss.packages } else { 0 })
+  lot.packages - lost - @visits.sum(each => each.took(lot))
+}
+
+pub fn Ledger.size_of(self, product: Product) -> Int { @sizes[Int(product)] }
+
+pub fn Ledger.openings_from(self, first: Int) -> List<Int> {
+  @openings.keys().filter(number => number >= first).sorted()
+}
+
+// ## Taking steps
+
+// The calendar outlasts any run of steps, and one household came to its first opening.
+pub fn Ledger.new(start: Start) -> Ledger {
+  var ledger = Ledger { today: 1, sizes: start.sizes }
+  for product in Product.all {
+    size = json.object().put("quantity", Servings.units(ledger.size_of(product)))
+    body = json.object()
+      .put("name", product.name)
+      .put("group", product.group)
+      .put("keeps_days", product.keeps_days)
+      .put("price", product.cents.map(cents => Money.units(cents)))
+      .object("package", size.put("unit", "piece"))
+    expect coordinator().post("/foods", body.finish()).int_at("id") == product.id()
+  }
+
+  ledger.open(List.filled_by(Size(400 / start.gap), at => start.gap * at - 13), start.households)
+  ledger.come(3, [], -13)
+  ledger.wait(start.day - 1)
+  ledger
+}
+
+pub fn Ledger.apply(edit self, step: Step) {
+  match step {
+    :donate(delivery) => @receive(delivery, @today, is_gift: true)
+    :donate_monthly(delivery, ago) => for back in [ago, ago + 30] {
+      @receive(delivery, @today - back, is_gift: true)
+    }
+    :buy(delivery) => @receive(delivery, @today, is_gift: false)
+    :pledge(product, packages, days, percent) => @pledge(product, packages, @today + days, percent)
+    :withdraw_pledge(pick) => if not @pledges.is_empty() {
+      undo("/pledges/{@pledges.remove(Int(pick) % @pledges.size).id}")
+    }
+    :spoil(pick, packages) => if not @lots.is_empty() {
+      @spoil(@lots[Int(pick) % @lots.size], packages)
+    }
+    :undo_loss(pick) => if not @losses.is_empty() {
+      undo("/spoilage/{@losses.remove(Int(pick) % @losses.size).id}")
+    }
+    :come(size, product, packages, pick) => {
+      latest_first = @openings_from(-13).filter(number => number <= @today).reversed()
+      @come(size, [(product, packages)], latest_first[Int(pick) % min(latest_first.size, 3)])
+    }
+    :undo_visit(pick) => if not @visits.is_empty() {
+      undo("/visits/{@visits.remove(Int(pick) % @visits.size).id}")
+    }
+    :open_extra(days, households) => @open([@today + days - 1], households)
+    :wait(days) => @wait(days)
+  }
+
+  // Every package is on the shelf, taken or spoiled.
+  expect remaining() == @lots.map(lot => @left_of(lot))
+}
+
+fn undo(path: Str) { expect coordinator().delete(path).status() == 204 }
+
+pub fn Ledger.wait(edit self, days: Int) {
+  move_clock(24h * days)
+  @today += days
+}
+
+fn Ledger.open(edit self, days: [Int], estimate: Few?) {
+  open_on(days.map(number => "{day(number)}"), estimate.map(count => Int(count)))
+  for number in days { @openings[number] = estimate.map(count => Households(count)) }
+}
+
+// A lot that lasts one day had expired the day before it came.
+fn Ledger.receive(edit self, delivery: Delivery, received: Int, is_gift: Bool) {
+  Delivery { product, packages, lasts } = delivery
+  labeled = lasts.map(days => received + days - 2)
+  body = json.object()
+    .put("food_id", product.id())
+    .put("packages", packages)
+    .put("received_on", day(received))
+    .put("use_by", labeled.map(number => day(number)))
+  reply = if is_gift {
+    coordinator().post("/donations", body.finish())
+  } else {
+    coordinator().post("/purchases", body.put("cost", 5).finish())
+  }
+
+  use_by = labeled else product.keeps_days.map(days => received + days)
+  @lots.push(Lot { id: reply.int_at("id"), product, packages, received, use_by, is_gift })
+}
+
+fn Ledger.pledge(edit self, product: Product, packages: Int, due: Int, percent: Int) {
+  body = json.object()
+    .put("food_id", product.id())
+    .put("packages", packages)
+    .put("due_on", day(due))
+    .put("percent_likely", percent)
+  id = coordinator().post("/pledges", body.finish()).int_at("id")
+  @pledges.push(Pledge { id, product, packages, due, percent })
+}
+
+fn Ledger.spoil(edit self, lot: Lot, packages: Int) {
+  body = json.object().put("lot_id", lot.id).put("packages", packages)
+  reply = coordinator().post("/spoilage", body.finish())
+  if packages > @left_of(lot) {
+    expect reply.text_at("code") == "not_enough"
+  } else {
+    @losses.push(Loss { id: reply.int_at("id"), lot, packages })
+  }
+}
+
+// Each product is named at most once.
+pub fn Ledger.come(edit self, size: Int, items: [(Product, Int)], on: Int) {
+  reply = visit(size, items.map(((product, packages)) => (product.id(), packages)), "{day(on)}")
+  var takings = List<Taking>()
+  for (product, packages) in items {
+    usable = @lots.filter(lot => lot.product == product and lot.lasts_to(on))
+    var wanted = packages
+    for lot in usable.sorted_by(lot => (lot.received > on, lot.use_by else Int.max_value())) {
+      taken = min(wanted, @left_of(lot))
+      if taken > 0 { takings.push(Taking { lot, packages: taken }) }
+      wanted -= taken
+    }
+
+    if wanted > 0 {
+      expect reply.text_at("code") == "not_enough"
+      return
+    }
+  }
+
+  @visits.push(Visit { id: reply.int_at("id"), day: on, size, takings })
+}
