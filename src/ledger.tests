@@ -2,11 +2,17 @@
 // then hold the server's replies to this. Days are numbered as in samples.tests.
 import json
 import server/scenarios { move_clock }
+import ./allowance { Earlier }
 import ./amounts { Households, Money }
+import ./attendance { Turnout }
+import ./calendar
 import ./groups { Group }
+import ./openings { Opening }
+import ./outlook { Hope, Outlook }
 import ./samples { day }
 import ./scenes { coordinator, open_on, remaining, visit }
 import ./servings { Servings }
+import ./supply { Gift }
 
 // ## What's drawn
 
@@ -21,17 +27,19 @@ pub table Product | group: Group | keeps_days: Int? | cents: Int? {
 
 pub fn Product.id(self) -> Int { Int(self) + 1 }
 
+fn Product.is_hoped_for(self) -> Bool { (@keeps_days else 14) >= 14 }
+
 pub type Hundredths = Int where 25 <= it <= 1200
 type Few = Int where 1 <= it <= 10
 type Armful = Int where 1 <= it <= 30
 type Many = Int where 1 <= it <= 150
 type Percent = Int where 1 <= it <= 100
 type Soon = Int where 1 <= it <= 40
-type Gap = Int where 3 <= it <= 14
+type Gap = Int where 3 <= it <= 9
 
-pub data Start { sizes: [Hundredths; 4], gap: Gap, households: Few?, day: Soon }
+pub data Start { sizes: [Hundredths; 4], gap: Gap, households: Few?, day: Soon, drive: Delivery }
 
-data Delivery { product: Product, packages: Many, lasts: Soon? }
+pub data Delivery { product: Product, packages: Many, lasts: Soon? }
 
 // A u8 picks one of the rows that there are.
 pub type Step =
@@ -90,6 +98,57 @@ pub fn Ledger.openings_from(self, first: Int) -> List<Int> {
   @openings.keys().filter(number => number >= first).sorted()
 }
 
+// ## What a plan should be made from
+// The projections themselves have tests of their own. These check what the database gives them.
+
+// Returns none if there's nothing to go by.
+pub fn Ledger.outlook(self, from: Int) -> Outlook? {
+  scheduled = @openings_from(from)
+    .map(number => Opening { day: day(number), expected_households: @openings[number] })
+  since = calendar.months_after(day(from), -3)
+  history = @visits
+    .filter(each => day(each.day) >= since and each.day < from)
+    .sorted_by(each => each.day)
+    .map(each => Turnout { day: day(each.day), household_size: each.size, households: 1 })
+  attendance.project(scheduled, history) catch _ { return none }
+}
+
+pub fn Ledger.hopes(self, group: Group, outlook: Outlook) -> List<Hope> {
+  gifts = @lots
+    .filter(lot => lot.product.group == group and lot.is_gift and lot.lasts_to(lot.received + 14))
+    .map(lot => Gift { day: day(lot.received), servings: lot.packages * @size_of(lot.product) })
+  counted = @pledges.filter(
+    each => each.product.group == group and each.product.is_hoped_for() and each.due > @today
+  )
+
+  var pledged = List<Hope>()
+  for due, same_day in counted.group_by(each => each.due) {
+    servings = same_day.sum(each => each.packages * @size_of(each.product) * each.percent) / 100
+    pledged.push(Hope { day: day(due), servings })
+  }
+
+  supply.likely(day(@today), outlook.sessions[outlook.sessions.size - 1].day, gifts, pledged)
+}
+
+// The most per person that was taken at an earlier opening of the same month, apart from food that
+// wouldn't have lasted to the next.
+pub fn Ledger.best_before(self, group: Group, opening: Int) -> Earlier {
+  var best = Earlier {}
+  for number, visits in @visits.group_by(each => each.day) {
+    if number >= opening or day(number).year_month() != day(opening).year_month() { continue }
+
+    next = @openings_from(number + 1)[0]
+    servings = visits
+      .flat_map(each => each.takings)
+      .filter(taking => taking.lot.product.group == group and taking.lot.lasts_to(next))
+      .sum(taking => taking.packages * @size_of(taking.lot.product))
+    people = visits.sum(each => min(each.size, 8))
+    if servings * best.people >= best.servings * people { best = Earlier { servings, people } }
+  }
+
+  best
+}
+
 // ## Taking steps
 
 // The calendar outlasts any run of steps, and one household came to its first opening.
@@ -106,9 +165,10 @@ pub fn Ledger.new(start: Start) -> Ledger {
     expect coordinator().post("/foods", body.finish()).int_at("id") == product.id()
   }
 
-  ledger.open(List.filled_by(Size(400 / start.gap), at => start.gap * at - 13), start.households)
-  ledger.come(3, [], -13)
+  ledger.open(List.filled_by(Size(700 / start.gap), at => start.gap * at - 13), start.households)
+  _ = ledger.come(3, [], -13)
   ledger.wait(start.day - 1)
+  ledger.receive(start.drive, ledger.today, is_gift: true)
   ledger
 }
 
@@ -131,7 +191,7 @@ pub fn Ledger.apply(edit self, step: Step) {
     }
     :come(size, product, packages, pick) => {
       latest_first = @openings_from(-13).filter(number => number <= @today).reversed()
-      @come(size, [(product, packages)], latest_first[Int(pick) % min(latest_first.size, 3)])
+      _ = @come(size, [(product, packages)], latest_first[Int(pick) % min(latest_first.size, 3)])
     }
     :undo_visit(pick) => if not @visits.is_empty() {
       undo("/visits/{@visits.remove(Int(pick) % @visits.size).id}")
@@ -195,8 +255,8 @@ fn Ledger.spoil(edit self, lot: Lot, packages: Int) {
   }
 }
 
-// Each product is named at most once.
-pub fn Ledger.come(edit self, size: Int, items: [(Product, Int)], on: Int) {
+// Returns whether there was enough. Each product is named at most once.
+pub fn Ledger.come(edit self, size: Int, items: [(Product, Int)], on: Int) -> Bool {
   reply = visit(size, items.map(((product, packages)) => (product.id(), packages)), "{day(on)}")
   var takings = List<Taking>()
   for (product, packages) in items {
@@ -210,9 +270,10 @@ pub fn Ledger.come(edit self, size: Int, items: [(Product, Int)], on: Int) {
 
     if wanted > 0 {
       expect reply.text_at("code") == "not_enough"
-      return
+      return false
     }
   }
 
   @visits.push(Visit { id: reply.int_at("id"), day: on, size, takings })
+  true
 }

@@ -111,6 +111,15 @@ test "one week when families take little doesn't lower the weeks after it" {
   })
 }
 
+test "a household of 12 counts as 8 people, when later openings are matched to its own" {
+  with_server(() => {
+    open_on(mondays)
+    _ = donate(add_food("Rice", "grains"), 200)
+    _ = visit(12, [(1, 40)])
+    expect plan_at("shelves.0.limits.7", "?after_today=true") == "40"
+  })
+}
+
 test "a drive late in the month isn't all gone by its end" {
   with_server(() => {
     open_for_regulars()

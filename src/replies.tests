@@ -2,40 +2,86 @@
 import json
 import keys
 import server/scenarios
+import ./groups { Group }
 import ./ledger { Ledger, Lot, Product, Start, Step }
 import ./limits { sizes }
+import ./outlook { Hope }
 import ./plans { Batch, Plan, ShelfPlan }
 import ./samples { day }
 import ./scenes { coordinator, test_keys, with_server }
 
 with scenarios, keys.Keys, keys.KeyChecks = test_keys()
 
+// What follows a step: a look at the replies, or the whole of the next opening.
+type Then = look | look_past_today | open_up
+
 test "every reply keeps the rules, whatever has been recorded" (
   start: Start,
-  steps: [(Step, Bool); 24],
+  steps: [(Step, Then); 24],
 ) {
   set_time_limit(5m)
   with_server(() => {
     var ledger = Ledger(start)
-    for (step, after_today) in steps {
+    for (step, then) in steps {
       ledger.apply(step)
-      check_replies(ledger, after_today)
+      if then is :open_up {
+        ledger.wait(ledger.openings_from(ledger.today + 1)[0] - ledger.today)
+      }
+
+      plan = checked_plan(ledger, after_today: then is :look_past_today) else continue
+      if then is :open_up { serve(edit ledger, plan) }
     }
   })
 }
 
-fn check_replies(ledger: Ledger, after_today: Bool) {
+// Rule 3: every expected household takes its limits, and the food is really there. The first also
+// takes all that's free.
+fn serve(edit ledger: Ledger, plan: Plan) {
+  var foods = plan.shelves.map(shelf => shelf.foods), free = copy plan.offer_freely
+  for at, households in plan.attendance[0].by_size {
+    for _ in 0..households {
+      var bag = [0; 4]
+      while free.pop() is some(batch) { bag[batch.food_id - 1] += batch.packages }
+      for group, shelf in plan.shelves {
+        var wanted: Int = shelf.limits[at]
+        for edit food in foods[group] {
+          taken = min(wanted, food.put_out)
+          food.put_out -= taken
+          bag[food.food_id - 1] += taken
+          wanted -= taken
+        }
+
+        expect wanted == 0
+      }
+
+      items = Product.all.map(product => (product, bag[Int(product)])).filter(item => item.1 > 0)
+      expect ledger.come(if at == sizes - 1 { 11 } else { at + 1 }, items, ledger.today)
+    }
+  }
+}
+
+// Returns none if there are no visits or estimates to go by.
+fn checked_plan(ledger: Ledger, after_today: Bool) -> Plan? {
   reply = coordinator().get("/plan?after_today={after_today}")
-  coming = ledger.openings_from(ledger.today + if after_today { 1 } else { 0 })
-  if reply.status() != 200 {
+  from = ledger.today + if after_today { 1 } else { 0 }
+  outlook = ledger.outlook(from) else {
     expect reply.text_at("code") == "no_attendance"
-    return
+    return none
   }
 
-  plan = json.decode<Plan>(reply.body)
+  (plan, coming) = (json.decode<Plan>(reply.body), ledger.openings_from(from))
   expect plan.day == day(coming[0]) and plan.reopens_on == day(coming[1])
-  for shelf in plan.shelves { check_limits(shelf, plan) }
+  expect plan.attendance.map(each => (each.day, each.by_size))
+    == outlook.sessions.map(each => (each.day, each.crowd.by_size))
+  expect plan.shelves.map(shelf => shelf.group) == Group.all
+
   for product in Product.all { check_packages(product, plan, ledger, coming) }
+  for shelf in plan.shelves {
+    check_limits(shelf, plan)
+    check_pace(shelf, plan, ledger, coming, ledger.hopes(shelf.group, outlook))
+  }
+
+  plan
 }
 
 // Rules 1 and 3.
@@ -85,5 +131,50 @@ fn listed(batches: [Batch], lot: Lot) -> Int {
     batch.packages
   } else {
     0
+  })
+}
+
+// Rule 4: what's put out is within the pace, and one more package wouldn't be.
+fn check_pace(shelf: ShelfPlan, plan: Plan, ledger: Ledger, coming: [Int], hopes: [Hope]) {
+  (out, held) = (shelf.servings_put_out.units, shelf.servings_held_back.units)
+  sized = shelf.foods.map(food => (food, ledger.size_of(Product.all[food.food_id - 1])))
+  expect out == sized.sum(((food, size)) => food.put_out * size)
+  expect held == sized.sum(((food, size)) => food.held_back * size)
+
+  people = plan.attendance[0].people
+  full_share = 700 * shelf.group.daily_servings * people
+  var for_a_month = full_share, for_this_month = full_share, before_it_spoils = 0
+  var all_people = 0, hoped = 0
+  for at, session in plan.attendance {
+    all_people += session.people
+    if at > 0 {
+      hoped = hopes.filter(hope => hope.day < session.day).sum(hope => hope.servings)
+    }
+
+    even = (out + held + hoped) * people / all_people
+    for_a_month = min(for_a_month, even)
+    if session.day.month == plan.day.month { for_this_month = min(for_this_month, even) }
+
+    expiring = rationed_until(coming[at + 1], shelf.group, plan, ledger, coming[0])
+    before_it_spoils = max(before_it_spoils, expiring * people / all_people)
+  }
+
+  expect shelf.servings_hoped_for.units == hoped
+
+  best = ledger.best_before(shelf.group, coming[0])
+  as_earlier = if best.people == 0 { 0 } else { (best.servings * people).ceil_div(best.people) }
+  pace = max(max(for_a_month, before_it_spoils), min(as_earlier, for_this_month))
+  expect out <= pace
+  for (food, size) in sized { expect food.held_back == 0 or out + size > pace }
+}
+
+// The servings on a shelf that aren't free, and that expire before the day numbered `until`.
+fn rationed_until(until: Int, group: Group, plan: Plan, ledger: Ledger, opening: Int) -> Int {
+  lots = ledger.lots.filter(
+    lot => lot.product.group == group and lot.lasts_to(opening) and not lot.lasts_to(until)
+  )
+  lots.group_by(lot => (lot.product.id(), lot.use_by)).values().sum(alike => {
+    here = alike.sum(lot => before_opening(ledger, lot, opening))
+    (here - listed(plan.offer_freely, alike[0])) * ledger.size_of(alike[0].product)
   })
 }
