@@ -1,13 +1,16 @@
 // Holds the server's replies to the rules in NOTES.md, for drawn pantries.
-import json
+import json { Json }
 import keys
+import zone
 import server/scenarios
+import ./amounts { Money }
 import ./groups { Group }
 import ./ledger { Ledger, Lot, Product, Start, Step }
 import ./limits { sizes }
 import ./outlook { Hope }
 import ./plans { Batch, Plan, ShelfPlan }
 import ./samples { day }
+import ./servings { Servings }
 import ./scenes { coordinator, test_keys, with_server }
 
 with scenarios, keys.Keys, keys.KeyChecks = test_keys()
@@ -18,6 +21,7 @@ type Then = look | look_past_today | open_up
 test "every reply keeps the rules, whatever has been recorded" (
   start: Start,
   steps: [(Step, Then); 24],
+  cents: u16,
 ) {
   set_time_limit(5m)
   with_server(() => {
@@ -30,6 +34,11 @@ test "every reply keeps the rules, whatever has been recorded" (
 
       plan = checked_plan(ledger, after_today: then is :look_past_today) else continue
       if then is :open_up { serve(edit ledger, plan) }
+    }
+
+    for after_today in [false, true] {
+      check_signs(checked_plan(ledger, after_today) else continue, after_today)
+      check_shopping_list(ledger, Money.units(cents), after_today)
     }
   })
 }
@@ -177,4 +186,80 @@ fn rationed_until(until: Int, group: Group, plan: Plan, ledger: Ledger, opening:
     here = alike.sum(lot => before_opening(ledger, lot, opening))
     (here - listed(plan.offer_freely, alike[0])) * ledger.size_of(alike[0].product)
   })
+}
+
+// ## The signs
+
+// Reads the signs as a family would, and expects them to say what the plan does.
+fn check_signs(plan: Plan, after_today: Bool) {
+  page = coordinator().get("/signs?after_today={after_today}").body
+  signs = Map.of(
+    between(page, "<section>", "</section>"),
+    sign => (Text(between(sign, "<h1>", "</h1>")[0]), copy sign),
+  )
+  for shelf in plan.shelves {
+    sign = signs.get(shelf.group.title) else ""
+    expect sign.is_empty() == (shelf.limits == [0; sizes])
+    if sign.is_empty() { continue }
+    for size in 1..=10 {
+      expect limits_for(size, sign) == [shelf.limits[min(size, sizes) - 1]]
+    }
+  }
+
+  free = between(signs.get("Take what you can use") else "", "<li>", "</li>")
+  expect free == plan.offer_freely.map(batch => {
+    use_by = batch.use_by else panic("free food has a date")
+    "<b>{batch.name}</b>, use by {zone.format("%A, %B %-d", use_by.start_of_day())}"
+  })
+}
+
+// The limit on each line that a household of this size would take for its own.
+fn limits_for(size: Int, sign: Str) -> List<Int> {
+  between(sign, "<tr><td>", "</td></tr>").filter_map(row => {
+    (household, packages) = row.cut_text("</td><td><b>")
+    is_mine = match numbers_in(household)[..] {
+      [] => household == "Any size"
+      [only] => size == only or (size > only and household.contains("or more"))
+      [smallest, largest] => smallest <= size <= largest
+      else => false
+    }
+
+    if is_mine { numbers_in(try packages).first() else 0 } else { none }
+  })
+}
+
+fn numbers_in(text: Str) -> List<Int> {
+  text.replace(",", "").words().filter_map(word => word.to_int())
+}
+
+fn between(text: Str, open: Str, close: Str) -> List<Text> {
+  text.split_text(open)[1..].map(part => Text(part.cut_text(close).0))
+}
+
+// ## The shopping list
+
+data Line is Json { food_id: Int, name: Text, packages: Int, servings: Servings, cost: Money }
+data Effect is Json { group: Group, percent_before: Int, percent_after: Int }
+data ShoppingList is Json { total: Money, unspent: Money, buy: List<Line>, groups: List<Effect> }
+
+// Rule 6, at the ledger's prices.
+fn check_shopping_list(ledger: Ledger, budget: Money, after_today: Bool) {
+  reply = coordinator().get("/shopping-list?budget={budget}&after_today={after_today}")
+  list = json.decode<ShoppingList>(reply.body)
+  var total = 0
+  for line in list.buy {
+    product = Product.all[line.food_id - 1]
+    cents = product.cents else panic("only food with a price is suggested")
+    expect line.name == product.name and line.packages > 0
+    expect line.servings.units == line.packages * ledger.size_of(product)
+    expect line.cost.units == line.packages * cents
+    total += line.packages * cents
+  }
+
+  expect list.total.units == total and list.total <= budget and list.unspent == budget - list.total
+
+  // Money isn't left over while the grains, which can be bought to keep, are short of a full share.
+  // One step up may need both rice and bread.
+  expect list.groups[0].percent_after >= 99 or list.unspent.units < 149 + 75
+  expect list.groups.all(effect => effect.percent_before <= effect.percent_after)
 }
