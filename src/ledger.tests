@@ -30,12 +30,12 @@ pub fn Product.id(self) -> Int { Int(self) + 1 }
 fn Product.is_hoped_for(self) -> Bool { (@keeps_days else 14) >= 14 }
 
 pub type Hundredths = Int where 25 <= it <= 1200
-type Few = Int where 1 <= it <= 10
+pub type Few = Int where 1 <= it <= 10
 type Armful = Int where 1 <= it <= 30
-type Many = Int where 1 <= it <= 150
+pub type Many = Int where 1 <= it <= 150
 type Percent = Int where 1 <= it <= 100
-type Soon = Int where 1 <= it <= 40
-type Gap = Int where 3 <= it <= 9
+pub type Soon = Int where 1 <= it <= 40
+pub type Gap = Int where 3 <= it <= 9
 
 pub data Start { sizes: [Hundredths; 4], gap: Gap, households: Few?, day: Soon, drive: Delivery }
 

@@ -5,7 +5,7 @@ import zone
 import server/scenarios
 import ./amounts { Money }
 import ./groups { Group }
-import ./ledger { Ledger, Lot, Product, Start, Step }
+import ./ledger { Delivery, Few, Gap, Hundredths, Ledger, Lot, Many, Soon, Product, Start, Step }
 import ./limits { sizes }
 import ./outlook { Hope }
 import ./plans { Batch, Plan, ShelfPlan }
@@ -39,6 +39,47 @@ test "every reply keeps the rules, whatever has been recorded" (
     for after_today in [false, true] {
       check_signs(checked_plan(ledger, after_today) else continue, after_today)
       check_shopping_list(ledger, Money.units(cents), after_today)
+    }
+  })
+}
+
+// Rule 4 from the families' side, with no model of the pace.
+test "if food keeps and pledges come, no household's limit falls during the month" (
+  size: Hundredths,
+  gap: Gap,
+  households: Few,
+  drive: Many,
+  promised: [(Many, Soon); 3],
+) {
+  set_time_limit(5m)
+  with_server(() => {
+    rice = Delivery { product: :rice, packages: drive, lasts: none }
+    var ledger = Ledger(Start { sizes: [size; 4], gap, households, day: 1, drive: rice })
+    for (packages, days) in promised { ledger.apply(:pledge(:rice, packages, days, 100)) }
+
+    // With no history but its own, the same crowd is expected at every opening.
+    ledger.apply(:undo_visit(0))
+    crowd = (checked_plan(ledger, false) else panic("there's an estimate")).attendance[0].by_size
+    var best = [0; sizes]
+    while ledger.today <= 31 {
+      for pledge in copy ledger.pledges {
+        if pledge.due == ledger.today {
+          ledger.apply(:donate(Delivery { ..rice, packages: pledge.packages }))
+        }
+      }
+
+      if ledger.openings.has(ledger.today) {
+        plan = checked_plan(ledger, false) else panic("there's an estimate")
+        expect plan.attendance[0].by_size == crowd
+        for at, limit in plan.shelves[0].limits {
+          expect crowd[at] == 0 or limit >= best[at]
+          best[at] = limit
+        }
+
+        serve(edit ledger, plan)
+      }
+
+      ledger.wait(1)
     }
   })
 }
