@@ -68,6 +68,14 @@ test "a plan needs an opening, and some idea of who will come" {
   })
 }
 
+test "an opening in a mistyped year still has a plan" {
+  with_server(() => {
+    open_on(["2999-12-31"], households: 10)
+    _ = donate(add_food("Rice", "grains"), 100)
+    expect plan_at("day") == `"2999-12-31"` and plan_at("shelves.0.foods.0.put_out") == "20"
+  })
+}
+
 // A household of one and a household of three come each week, and take their limits of food 1.
 // Returns what the larger one got each time.
 fn serve_weeks(weeks: Int) -> List<Int> {

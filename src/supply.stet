@@ -10,6 +10,9 @@ pub data Gift { day: Date, servings: Size }
 // single food drive doesn't.
 const months_compared = 3
 
+// Without a limit, an opening in a mistyped year would have centuries of weeks to project.
+const most_months_projected = 12
+
 // The first day of the gifts that `likely` looks at.
 pub fn history_start(today: Date) -> Date {
   calendar.months_after(today.with_day(1), -months_compared)
@@ -20,7 +23,8 @@ pub fn history_start(today: Date) -> Date {
 // usual donor's.
 pub fn likely(today: Date, until: Date, gifts: [Gift], pledged: [Hope]) -> List<Hope> {
   var hopes = copy pledged
-  for month in today.year_month().through(until.year_month()) {
+  from = max(today, calendar.months_after(until, 1 - most_months_projected))
+  for month in from.year_month().through(until.year_month()) {
     for number in 0..calendar.weeks_in_month {
       week = Week.of(month.first_day(), number)
       if week.last <= today { continue }

@@ -27,3 +27,7 @@ test "a drive that didn't come is given up, and lowers next month's hope" {
 test "the last week runs to the month's end" {
   expect likely(day(1), day(31), [gift(10, on: -28), gift(10, on: -6)], []) == [hope(10, on: 31)]
 }
+
+test "no more than a year of donations is projected, however far off the opening is" {
+  expect likely(day(1), day(5000), monthly_drive(), []).size == 12
+}
