@@ -28,8 +28,9 @@ pub fn for_next_opening(
   stretches =
     List.filled_by(outlook.sessions.size, at => stretch_through(at, outlook, stock, hopes))
   people = outlook.people_through(0)
-  as_earlier = earlier.for_crowd(people)
-  servings = balance(stretches, people, as_earlier, full_share * people)
+  enough = full_share * people
+  as_earlier = earlier.for_crowd(people, enough)
+  servings = balance(stretches, people, as_earlier, enough)
 
   // Each stretch has the totals that the rules speak of.
   prove every at in 0..outlook.sessions.size {
@@ -39,23 +40,27 @@ pub fn for_next_opening(
       and stretches[at].expiring == pace.servings_expiring(stock, outlook.sessions[at].reopens_on)
   }
 
-  prove if pace.catches_up(servings + 1, outlook, earlier) { servings < as_earlier }
-  prove servings >= full_share * people or any at in 0..outlook.sessions.size {
+  prove if servings < enough and pace.catches_up(servings + 1, outlook, earlier) {
+    servings < as_earlier
+  }
+
+  prove servings >= enough or any at in 0..outlook.sessions.size {
     not pace.lasts(servings + 1, outlook, stock, hopes, at)
   }
 
   servings
 }
 
-// The servings that give these people as much each, rounded up.
-fn Earlier.for_crowd(self, people: Size) -> Size {
-  claim if @people == 0 {
-    result == 0
-  } else {
-    (result - 1) * @people < @servings * people <= result * @people
-  }
+// The servings that give these people as much each, rounded up, or `enough` if that's less.
+fn Earlier.for_crowd(self, people: Size, enough: Size) -> Size {
+  claim result <= enough
+  claim result == 0 or (@people > 0 and (result - 1) * @people < @servings * people)
+  claim result == enough or @people == 0 or @servings * people <= result * @people
 
-  if @people == 0 { 0 } else { (@servings * people).ceil_div(@people) }
+  if @people == 0 { return 0 }
+
+  // A number that's too large for an Int is more than enough.
+  min(@servings.mul_div(people, @people, :ceiling) else enough, enough)
 }
 
 fn stretch_through(at: Size, outlook: Outlook, stock: [Stock], hopes: [Hope]) -> Stretch {

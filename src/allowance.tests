@@ -52,3 +52,7 @@ test "late families get what early ones did, as far as the stock reaches the mon
   expect allowed(22, [stock(120)], earlier: five_each) == 60
   expect allowed(22, [stock(1000)], earlier: five_each) == 200
 }
+
+test "however much an earlier family took, later ones get no more than a full share" {
+  expect allowed(22, [stock(1000)], earlier: Earlier { servings: 1 << 56, people: 1 }) == 280
+}

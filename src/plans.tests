@@ -76,6 +76,19 @@ test "an opening in a mistyped year still has a plan" {
   })
 }
 
+test "the largest visit doesn't stop the plan for the largest crowd" {
+  with_server(() => {
+    open_on(["2027-03-01"])
+    open_on(["2027-03-08"], households: 10_000)
+    _ = add_food("Rice", "grains", servings: 10_000)
+    for _ in 0..40 { _ = donate(1, 100_000) }
+    expect visit(1, List.filled(39, (1, 100_000))).status() == 201
+
+    // A full share for each of 28,400 people is 119.28 packages.
+    expect plan_at("shelves.0.foods.0.put_out", "?after_today=true") == "119"
+  })
+}
+
 // A household of one and a household of three come each week, and take their limits of food 1.
 // Returns what the larger one got each time.
 fn serve_weeks(weeks: Int) -> List<Int> {
