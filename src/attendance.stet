@@ -19,6 +19,10 @@ const usual_mix: [Size; sizes] = [28, 25, 15, 14, 9, 5, 2, 2]
 pub fn project(scheduled: [Opening], history: [Turnout]) -> Outlook {
   require scheduled.size > 0
 
+  // What counts as about to expire hangs on these two days.
+  claim if succeeds { result.sessions[0].day == scheduled[0].day }
+  claim if succeeds and scheduled.size > 1 { result.sessions[0].reopens_on == scheduled[1].day }
+
   past = history.chunks_by(turnout => turnout.day).map(same_day => {
     Past { day: same_day[0].day, households: same_day.sum(turnout => turnout.households) }
   })
@@ -27,6 +31,10 @@ pub fn project(scheduled: [Opening], history: [Turnout]) -> Outlook {
   openings = continued(scheduled, past, month_later)
   var sessions = List<Session>()
   for at, opening in openings {
+    invariant sessions.size == at
+    invariant at == 0
+      or (sessions[0].day == openings[0].day and sessions[0].reopens_on == openings[1].day)
+
     if opening.day >= month_later { break }
     households = expected_households(opening, scheduled, past) else fail Unknown {}
     crowd = split_by_size(households, history)
@@ -41,6 +49,8 @@ data Past { day: Date, households: Int }
 // If the calendar stops short, the pantry is taken to go on opening as often as it has. Otherwise a
 // calendar that nobody had extended would empty the shelves at its last opening.
 fn continued(scheduled: [Opening], past: [Past], until: Date) -> List<Opening> {
+  claim scheduled.is_prefix_of(result)
+
   known = past.map(opening => opening.day) + scheduled.map(opening => opening.day)
   var last = known[known.size - 1]
   gap = if known.size == 1 { 7 } else { time.days_between(known[0], last) / (known.size - 1) }
