@@ -1,10 +1,11 @@
 import keys
 import tasks
 import server/db
-import server/scenarios
+import server/scenarios { checkpoint, wait }
 import server/test_db
 import ./scenes {
-  add_food, add_volunteer, coordinator, donate, open_on, remaining, test_keys, visit, with_server,
+  add_food, add_volunteer, coordinator, donate, open_on, remaining, skip_days, test_keys, visit,
+  with_server,
 }
 
 with scenarios, keys.Keys, keys.KeyChecks = test_keys()
@@ -55,6 +56,49 @@ test "a visit holds nothing that could identify a household" {
     _ = visit(2, [(1, 1)])
     expect test_db.rows("select to_json(visit) from visit")
       == [[`{"id":1,"day":"2027-03-01","household_size":2}`]]
+  })
+}
+
+test "the only rows that refer to a visit are its takings, which hold just the food" {
+  with_server(() => {
+    open_with_beans(5)
+    _ = add_volunteer("ann")
+      .post("/visits", `{"household_size":2,"items":[{"food_id":1,"packages":1}]}`)
+    expect test_db.rows(
+      "select conrelid::regclass from pg_constraint where confrelid = 'visit'::regclass"
+    ) == [["taking"]]
+    expect test_db.rows("select to_json(taking) from taking")
+      == [[`{"id":1,"visit_id":1,"lot_id":1,"packages":1}`]]
+  })
+}
+
+const not_digits = ascii_set_where(c => not c.is_digit())
+
+test "nothing about a household is logged, even when its visit is refused" {
+  with_server(() => {
+    open_with_beans(9999)
+    since = checkpoint()
+    expect visit(47, [(1, 7391)]).status() == 201
+    expect coordinator().post("/visits", `{"household_size":2,"items":[],"name":"Smith"}`).status()
+      == 400
+
+    expect since.was_logged("POST /visits")
+    expect since.places_reached("Smith").is_empty()
+    expect not since.was_logged("household_size")
+    expect since.log_lines().all(line => not line.split_in(not_digits).has("7391"))
+  })
+}
+
+test "who recorded a visit, and when, is kept for a retry for only a day" {
+  with_server(() => {
+    open_with_beans(5)
+    ann = add_volunteer("ann").with_header("idempotency-key", "k")
+    _ = ann.post("/visits", `{"household_size":2,"items":[]}`)
+    expect test_db.rows("select who from acted_once") == [["2"]]
+
+    skip_days(1)
+    wait(2h)
+    expect test_db.rows("select who from acted_once").is_empty()
   })
 }
 
