@@ -141,6 +141,13 @@ test "the database refuses to lose track of a package" {
     with db.Pool = db.new_pool(), db.Db = test_db.of_scene() {
       expect db.execute("update {access.lots()} set remaining = 5") fails _
       expect db.execute("delete from {access.takings()}") fails _
+      expect db.execute("update {access.takings()} set packages = 1") fails _
+      expect db.execute(
+        "insert into {access.takings()} (visit_id, lot_id, packages) values (1, 1, 1)"
+      ) fails _
+      expect db.execute(
+        "insert into {access.losses()} (lot_id, packages, day) values (1, 1, '2027-03-01')"
+      ) fails _
       expect db.execute("update {access.lots()} set remaining = 4, packages = 6") == 1
     }
   })
