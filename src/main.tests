@@ -4,7 +4,10 @@ import keys
 import server/access_test { Customer }
 import server/request_search
 import server/scenarios
-import ./scenes { add_volunteer, coordinator, donate, open_on, test_keys, visit, with_server }
+import ./scenes {
+  add_food, add_volunteer, coordinator, donate, open_on, test_keys, visit, with_server,
+}
+import ./servings { Unit }
 
 with scenarios, keys.Keys, keys.KeyChecks = test_keys()
 
@@ -43,9 +46,24 @@ fn set_up_team(name: Str) -> Customer {
   }
 }
 
+// The access test can't guess a package and a serving that agree, so this shows it one of each
+// unit.
+fn set_up_with_every_unit(name: Str) -> Customer {
+  team = set_up_team(name)
+  food_id = add_food("{name}'s soup", "other")
+  for unit in Unit.all {
+    one = json.object().put("quantity", 1).put("unit", unit)
+    soup = json.object().put("name", "{name}'s soup").put("group", "other")
+    body = soup.object("package", copy one).object("serving", one).finish()
+    expect coordinator().put("/foods/{food_id}", body).status() == 200
+  }
+
+  team
+}
+
 test "strangers can do nothing, and volunteers can't do the coordinator's part" {
   set_time_limit(5m)
-  access_test.run(with_server, set_up_team, [:shared("/*")])
+  access_test.run(with_server, set_up_with_every_unit, [:shared("/*")])
 }
 
 // A search takes seconds for each seed, even with few requests, so this runs a few long ones.
