@@ -1,6 +1,8 @@
 # Notes
 
 ## Open questions
+- **Should free food count toward an opening's share?** Here it doesn't, and that can break rule 4 when much of a shelf expires within the month. Take five weekly openings, 400 servings that last through the fourth, and 100 that keep. The openings get 100, 100, 100, 150 and 50, though 100 each was possible: the fourth has 100 free, and its limits still take half of what keeps. Counting free food would even that out, but a family that can't use it would get less that day.
+- **May the log say who recorded a visit, and when?** The visit itself doesn't. But the server's audit log has the volunteer and the time of each write, and so does the record of an `Idempotency-Key`, for a day. Neither shows the household's size or food, but someone who can read one of them and the visits could match them up by their order.
 - **May a likely donation raise today's limits?** SPEC.md sets limits "from stock and likely donations", but says that hoped-for donations never count toward what can be handed out today. Here they only reduce how much of the real stock is held back for later. So they can raise a limit, but never past what the shelf already holds.
 - **What if there isn't a package for every household?** Here the larger households get one and the smaller ones none, so that a sign never promises what isn't there. The owner may prefer "one each, while it lasts".
 

@@ -1,5 +1,5 @@
 import ./limits { Crowd }
-import ./samples { crowd_of, hope, stock, weekly_from }
+import ./samples { crowd_of, hope, regulars, stock, weekly_from }
 
 // For 20 people a week, whose full share is 14 servings each.
 fn planned(lots: [Stock], hopes: [Hope] = []) -> Shelf {
@@ -119,4 +119,11 @@ test "with assorted food and a rush at the month's end, every week is within a t
   busy = Crowd { by_size: [18, 15, 10, 8, 5, 2, 1, 1] }
   got = play_month(lots, [quiet, quiet, quiet, busy, busy])
   expect got.all(week => got.all(other => week * 10 >= other * 9))
+}
+
+// NOTES.md asks the owner about this. The fourth opening also has the last 100 dated servings,
+// free.
+test "food that's free at its last opening doesn't spare the shelf for the openings after it" {
+  got = play_month([stock(400, use_by: 25), stock(100)], [regulars; 5])
+  expect got == [500, 500, 500, 250, 250]
 }
