@@ -17,3 +17,5 @@ pub Group is Row
 
 // The most that one person needs from a visit, which is a week's food, in hundredths of a serving.
 pub fn Group.full_share(self) -> Size { @daily_servings * 7 * 100 }
+
+expect Group.all.map(group => group.full_share()) == [42_00, 14_00, 35_00, 28_00, 21_00, 7_00]
