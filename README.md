@@ -55,15 +55,30 @@ The groups are `grains`, `protein`, `vegetables`, `fruit`, `dairy` and `other`. 
 NOTES.md has the rules behind these numbers.
 
 ## What's proved, and what's tested
-Proved, for any stock, expected crowd and hoped-for donations that the planner is given:
-- Limits are whole packages, and a larger household never gets a lower one.
-- A shelf's plan divides up exactly the unexpired packages that it was given, and what's put out is enough for every expected household to take its limit. So no hoped-for donation is handed out.
-- Less than a package per household is put out beyond the limits. If a package is put out for each household, every size gets at least one.
-- Food that would expire before the pantry opens again is all offered freely.
-- The step that sets a shelf's servings leaves as much per person for the month's later openings, counting likely donations, unless food would spoil. It also matches the month's earlier openings, up to a full share, if the supply can keep that up. Adding up the totals that it works from, and turning its servings into packages, are only tested.
+The proofs start from what has been read and projected: the stock, the openings and their crowds, the hoped-for donations and the month's best opening so far. They hold for any of those, whenever a request gets an answer, and they end at the values of a reply. The rules' numbers are those in NOTES.md.
+
+Proved of `/plan`:
+- **Limits (rule 1)** are whole packages, and a larger household never gets a lower one.
+- **Food that won't last (rule 2)** to the following opening is all offered freely, and none of it is held back. Nothing that has expired by the opening is put out or offered. It's listed to be given away or discarded.
+- **Only real stock goes out (rule 3).** A plan divides up exactly the unexpired packages that are here, and what's put out is enough for every expected household to take its limit. Less than a package per household is left over, and if there's one for each, every size gets at least one.
+- **Each shelf keeps to the month's pace (rule 4),** as NOTES.md gives it, and no package is held back that the pace has room for. So what's held back, with likely donations, is as much per person for the month's later openings, unless food would spoil at that pace. And what's put out matches the month's best opening, to within a package and up to a full share, if the supply can keep that up.
+- **Dated food goes out in time.** To within a package, it's put out at a pace that would use it up before it expires.
+- **Other food is free only if it would spoil** even at full shares, and all such food is, to within a package.
+
+The proof of rule 4 is about one plan, in servings put out. That a whole month comes out even is only tested, and it doesn't always: see the first question in NOTES.md.
+
+Proved of the other advice:
+- `/signs` is made from that same plan. Each shelf with a limit gets a sign, on which every size of household has exactly one line, with its limit. Turning the signs into a page is only tested.
+- Each line of `/shopping-list` costs its packages at the catalog's price, and the total and what's unspent add up. That the list is a good one, or buys anything at all, is only tested, and so are its percentages.
 
 Checked as it runs:
-- The shopping list is never over the budget. Each candidate list is checked, and it's proved that none skips the check.
-- The database refuses any change after which a lot isn't exactly what remains, plus what was taken or spoiled.
+- The shopping list is never over the budget (rule 6). Each candidate list is checked, and it's proved that the reply's total is one that passed, or else nothing.
+- The database refuses any change after which a lot isn't exactly what remains, plus what was taken or spoiled (rule 5).
 
-Only tested: converting to servings, reading the stock and history from the database, projecting attendance and donations, that whole months come out even, that the shopping list is a good one, the replies and signs, who may call what, and that a visit's record is anonymous. The signs' markup is tested, but they haven't been seen in a browser.
+Only tested:
+- Reading the stock, pledges and earlier visits from the database, and writing the replies. For drawn pantries, src/replies.tests takes each step on the server and in a plain ledger, and holds the replies to rules 1 to 6. It also plays drawn months of food that keeps, in which no household's limit may fall.
+- Converting to servings, projecting attendance and donations, and that a shelf has a fair mix of its foods.
+- Who may call what, and that no request crashes the server.
+- That a visit's rows hold only a day, a size and food, and that the log shows neither the size nor the food (rule 7). NOTES.md's second question says what the log does show.
+
+The signs' markup is tested, but they haven't been seen in a browser.
