@@ -21,6 +21,7 @@ Limits
 - Stock is paced to last a month from the next opening. The pace rises to match the calendar month's best opening so far, per person, as far as it can and still reach that month's end.
 - A full share is a week's servings for each person: 42 of grains, 14 of protein, 35 of vegetables, 28 of fruit, 21 of dairy and 7 of other foods. Stock beyond that is held back if it keeps, and offered freely if it would spoil.
 - Food that expires within the month ahead goes out fast enough not to spoil, even if that leaves later openings with less.
+- Only whole packages that fit the pace go out, so a shelf's last few packages that keep can be held back until more arrive.
 - Every household gets one package before any gets two. After that, the size with the fewest per person gets the next.
 - Today's plan counts the stock as it was before today's visits, so its limits don't fall during the opening. A donation or a loss changes it at once.
 

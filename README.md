@@ -61,18 +61,18 @@ Proved of `/plan`:
 - **Limits (rule 1)** are whole packages, and a larger household never gets a lower one.
 - **Food that won't last (rule 2)** to the following opening is all offered freely, and none of it is held back. Nothing that has expired by the opening is put out or offered. It's listed to be given away or discarded.
 - **Only real stock goes out (rule 3).** A plan divides up exactly the unexpired packages that are here, and what's put out is enough for every expected household to take its limit. Less than a package per household is left over, and if there's one for each, every size gets at least one.
-- **Each shelf keeps to the month's pace (rule 4),** as NOTES.md gives it, and no package is held back that the pace has room for. So what's held back, with likely donations, is as much per person for the month's later openings, unless food would spoil at that pace. And what's put out matches the month's best opening, to within a package and up to a full share, if the supply can keep that up.
+- **Each shelf keeps to the month's pace (rule 4),** as NOTES.md gives it, and no package is held back that the pace has room for. So what's held back, with likely donations, is at least as much per person for the month's later openings, unless a slower pace would let food spoil. And what's put out matches the month's best opening, to within a package and up to a full share, if the supply can keep that up.
 - **Dated food goes out in time.** To within a package, it's put out at a pace that would use it up before it expires.
 - **Other food is free only if it would spoil** even at full shares, and all such food is, to within a package.
 
 The proof of rule 4 is about one plan, in servings put out. That a whole month comes out even is only tested, and it doesn't always: see the first question in NOTES.md.
 
 Proved of the other advice:
-- `/signs` is made from that same plan. Each shelf with a limit gets a sign, on which every size of household has exactly one line, with its limit. Turning the signs into a page is only tested.
+- `/signs` is made from that same plan. Each shelf with a limit gets a sign, on which every size of household has exactly one line, with its limit. Wording the signs and putting them on the page is only tested, and so is the sign for free food.
 - Each line of `/shopping-list` costs its packages at the catalog's price, and the total and what's unspent add up. That the list is a good one, or buys anything at all, is only tested, and so are its percentages.
 
 Checked as it runs:
-- The shopping list is never over the budget (rule 6). Each candidate list is checked, and it's proved that the reply's total is one that passed, or else nothing.
+- The shopping list is never over the budget (rule 6). Each candidate list is checked against it, and from there it's proved that the reply's total is within it.
 - The database refuses any change after which a lot isn't exactly what remains, plus what was taken or spoiled (rule 5).
 
 Only tested:
