@@ -124,6 +124,20 @@ test "when volunteers record the last packages at once, none goes out twice" {
   })
 }
 
+// Postgres's code for a deadlock. It takes a second to notice each, and other visits pile up.
+const deadlock: Str = "40P01"
+
+test "two visits that list the same foods in opposite orders don't block each other" {
+  with_server(() => {
+    open_with_beans(5)
+    _ = donate(add_food("Rice", "grains"), 5)
+    since = checkpoint()
+    statuses = tasks.map_index(2, at => visit(2, [(1 + at, 1), (2 - at, 1)]).status())
+    expect statuses == [201, 201] and remaining() == [3, 3]
+    expect not since.was_logged(deadlock)
+  })
+}
+
 test "a retry doesn't record a visit twice, even if a reply is lost" {
   with_server(() => {
     open_with_beans(5)
