@@ -1,3 +1,4 @@
+import json
 import keys
 import tasks
 import server/db
@@ -135,6 +136,48 @@ test "two visits that list the same foods in opposite orders don't block each ot
     statuses = tasks.map_index(2, at => visit(2, [(1 + at, 1), (2 - at, 1)]).status())
     expect statuses == [201, 201] and remaining() == [3, 3]
     expect not since.was_logged(deadlock)
+  })
+}
+
+type OneOfThree = Int where 1 <= it <= 3
+
+// A visit that's recorded late takes a food's lots in another order.
+data Bag { items: [(OneOfThree, OneOfThree); 3], is_late: Bool }
+
+fn Bag.record(self) -> Int {
+  items = @items.map(((food_id, packages)) => (Int(food_id), Int(packages)))
+  visit(2, items, if @is_late { "2027-02-22" } else { "2027-03-01" }).int_at("id")
+}
+
+test "whatever volunteers record and undo at once, it's all done without a deadlock" (
+  bags: [(Bag, Bool); 4],
+) {
+  set_time_limit(5m)
+  with_server(() => {
+    open_on(["2027-02-22", "2027-03-01"])
+    for name in ["Beans", "Lentils", "Tuna"] {
+      food_id = add_food(name, "protein")
+      lot = json.object().put("food_id", food_id).put("packages", 40)
+      _ = coordinator().post("/donations", lot.put("received_on", "2027-02-01").finish())
+      _ = donate(food_id, 2, "2027-06-01")
+    }
+
+    mistakes = bags.map(((bag, is_mistake)) => if is_mistake { some(bag.record()) } else { none })
+    since = checkpoint()
+    _ = tasks.map_index(bags.size, at => if mistakes[at] is some(id) {
+      expect coordinator().delete("/visits/{id}").status() == 204
+    } else {
+      _ = bags[at].0.record()
+    })
+
+    expect not since.was_logged(deadlock)
+    taken = bags.sum(((bag, is_mistake)) => if is_mistake {
+      0
+    } else {
+      bag.items.sum(item => Int(item.1))
+    })
+
+    expect remaining().sum() == 3 * 42 - taken
   })
 }
 

@@ -4,6 +4,7 @@ import concurrent.futures
 import datetime
 import json
 import os
+import random
 import subprocess
 import time
 import urllib.error
@@ -102,15 +103,20 @@ def check_largest_visit():
 
 
 def check_rush():
-    """Twelve volunteers record 120 visits for the last 100 packages."""
+    """Twelve volunteers record 120 visits for the last 100 packages of eight foods, in any order."""
     package = {"quantity": 1, "unit": "dozen"}
-    eggs = succeed("POST", "/foods", {"name": "Eggs", "group": "protein", "package": package})["id"]
-    succeed("POST", "/donations", {"food_id": eggs, "packages": 100})
-    visit = {"household_size": 2, "items": [{"food_id": eggs, "packages": 1}]}
+    items = []
+    for n in range(8):
+        eggs = succeed("POST", "/foods", {"name": f"Eggs {n}", "group": "protein", "package": package})["id"]
+        succeed("POST", "/donations", {"food_id": eggs, "packages": 100})
+        items.append({"food_id": eggs, "packages": 1})
+
+    visits = [{"household_size": 2, "items": random.Random(n).sample(items, len(items))} for n in range(120)]
     with concurrent.futures.ThreadPoolExecutor(12) as volunteers:
-        statuses = list(volunteers.map(lambda _: call("POST", "/visits", visit)[0], range(120)))
+        statuses = list(volunteers.map(lambda visit: call("POST", "/visits", visit)[0], visits))
     assert sorted(statuses) == [201] * 100 + [409] * 20, sorted(statuses)
-    assert succeed("GET", f"/lots?food_id={eggs}")["items"] == []
+    for item in items:
+        assert succeed("GET", f"/lots?food_id={item['food_id']}")["items"] == []
 
 
 settings = {**os.environ, "ADMIN_TOKEN": TOKEN, "TIME_ZONE": ZONE}
