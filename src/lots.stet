@@ -89,10 +89,19 @@ fn remove_lot(_: SignedIn<Text>, edit tx: Tx, id: Int) {
   tx.delete(access.lots(), lot)
 }
 
-pub fn take_out(edit tx: Tx, id: Int, packages: Int) {
-  tx.must_change("update {access.lots()} set remaining = remaining - {packages} where id = {id}")
+// Some of a lot's packages.
+pub data Part is Row { lot_id: Int, packages: Int }
+
+// Pass all of a transaction's parts in one call. They're changed in order of their ids, so that two
+// transactions can't each hold a lot that the other needs.
+pub fn take_out(edit tx: Tx, parts: [Part]) {
+  for Part { lot_id, packages } in parts.sorted_by(each => each.lot_id) {
+    tx.must_change(
+      "update {access.lots()} set remaining = remaining - {packages} where id = {lot_id}"
+    )
+  }
 }
 
-pub fn put_back(edit tx: Tx, id: Int, packages: Int) {
-  tx.must_change("update {access.lots()} set remaining = remaining + {packages} where id = {id}")
+pub fn put_back(edit tx: Tx, parts: [Part]) {
+  take_out(edit tx, parts.map(each => Part { ..each, packages: -each.packages }))
 }

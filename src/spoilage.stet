@@ -11,7 +11,7 @@ import server/verbs { Verbs }
 import ./access
 import ./amounts { Packages }
 import ./calendar
-import ./lots { Lot }
+import ./lots { Lot, Part }
 
 pub fn add_routes(edit router: http.Router<Text>) {
   router.change("POST /spoilage", add_loss)
@@ -28,7 +28,7 @@ fn add_loss(_: SignedIn<Text>, edit tx: Tx, new: NewLoss) -> Created<Loss> {
     fail error.conflict("lot {lot.id} has only {lot.remaining} left", code: "not_enough")
   }
 
-  lots.take_out(edit tx, lot.id, new.packages)
+  lots.take_out(edit tx, [Part { lot_id: lot.id, packages: new.packages }])
   Created(row.required(tx.execute_one<Loss>("""
     insert into {access.losses()} (lot_id, packages, day)
     values ({lot.id}, {new.packages}, {calendar.today()})
@@ -44,5 +44,5 @@ fn list_losses(_: SignedIn<Text>, paging: owned.Wanted<200>) -> Page<Loss> {
 fn remove_loss(_: SignedIn<Text>, edit tx: Tx, id: Int) {
   loss = error.found(tx.find<Loss>(access.losses(), id))
   tx.delete(access.losses(), loss)
-  lots.put_back(edit tx, loss.lot_id, loss.packages)
+  lots.put_back(edit tx, [Part { lot_id: loss.lot_id, packages: loss.packages }])
 }

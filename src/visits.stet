@@ -13,7 +13,7 @@ import ./access
 import ./amounts { Packages }
 import ./calendar { Day }
 import ./foods
-import ./lots { Lot }
+import ./lots { Lot, Part }
 import ./openings { Opening }
 
 pub fn add_routes(edit router: http.Router<Text>) {
@@ -48,34 +48,39 @@ fn add_visit(_: SignedIn<Text>, edit tx: Tx, new: NewVisit) -> Created<Visit> {
     returning *
     """))
 
-  for item in new.items { take_item(edit tx, visit, item) }
+  var parts = List<Part>()
+  for food_id, items in new.items.group_by(item => item.food_id) {
+    parts.append(choose_lots(edit tx, food_id, items.sum(item => item.packages), day))
+  }
+
+  lots.take_out(edit tx, parts)
+  for Part { lot_id, packages } in parts {
+    tx.insert(access.takings(), Taking { visit_id: visit.id, lot_id, packages })
+  }
+
   Created(visit)
 }
 
-// Takes from the lots that expire soonest. One that's dated after the visit comes last, since it
-// can only be the right one if it was recorded late.
-fn take_item(edit tx: Tx, visit: Visit, item: Item) {
-  food = foods.find(edit tx, item.food_id)
+// Chooses the lots that expire soonest. One that's dated after the visit comes last, since it can
+// only be the right one if it was recorded late.
+fn choose_lots(edit tx: Tx, food_id: Int, total: Int, day: Date) -> List<Part> {
+  food = foods.find(edit tx, food_id)
   usable = tx.all<Lot>("""
     select * from {access.lots()}
-    where food_id = {food.id} and remaining > 0 and (use_by is null or use_by >= {visit.day})
-    order by received_on > {visit.day}, use_by nulls last, id
-    limit {item.packages}
+    where food_id = {food.id} and remaining > 0 and (use_by is null or use_by >= {day})
+    order by received_on > {day}, use_by nulls last, id
+    limit {total}
     """)
 
-  var wanted: Int = item.packages
+  var parts = List<Part>(), wanted = total
   for lot in usable {
     packages = min(wanted, lot.remaining)
-    lots.take_out(edit tx, lot.id, packages)
-    tx.insert(access.takings(), Taking { visit_id: visit.id, lot_id: lot.id, packages })
+    parts.push(Part { lot_id: lot.id, packages })
     wanted -= packages
-    if wanted == 0 { return }
+    if wanted == 0 { return parts }
   }
 
-  fail error.conflict(
-    "the unexpired stock of food {item.food_id} is {wanted} short",
-    code: "not_enough",
-  )
+  fail error.conflict("the unexpired stock of food {food_id} is {wanted} short", code: "not_enough")
 }
 
 data Filter is http.Query { day: Day? = none }
@@ -87,8 +92,7 @@ fn list_visits(_: SignedIn<Text>, filter: Filter, paging: owned.Wanted<200>) -> 
 
 // Undoes an entry that was made by mistake.
 fn remove_visit(_: SignedIn<Text>, edit tx: Tx, id: Int) {
-  takings =
-    tx.execute_all<Taking>("delete from {access.takings()} where visit_id = {id} returning *")
-  for taking in takings { lots.put_back(edit tx, taking.lot_id, taking.packages) }
+  taken = tx.execute_all<Part>("delete from {access.takings()} where visit_id = {id} returning *")
+  lots.put_back(edit tx, taken)
   tx.must_change("delete from {access.visits()} where id = {id}")
 }
