@@ -44,6 +44,20 @@ test "food that won't last is offered freely, given away or discarded, and never
   })
 }
 
+test "correcting how long a food keeps redates its stock, unless that has its own date" {
+  with_server(() => {
+    open_on(mondays, households: 10)
+    _ = donate(add_food("Milk", "dairy"), 100)
+    _ = donate(1, 30, "2027-03-08")
+
+    milk = `{"name":"Milk","group":"dairy","package":{"quantity":1,"unit":"piece"},"keeps_days":3}`
+    expect coordinator().put("/foods/1", milk).status() == 200
+    expect plan_at("offer_freely")
+      == `[{"food_id":1,"name":"Milk","packages":100,"use_by":"2027-03-04"}]`
+    expect plan_at("shelves.4.foods.0.held_back") == "15"
+  })
+}
+
 test "today's plan holds still as families come, and the next one starts from what they left" {
   with_server(() => {
     open_on(["2027-03-01"], households: 2)
