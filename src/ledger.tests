@@ -16,7 +16,7 @@ import ./supply { Gift }
 
 // ## What's drawn
 
-// Most foods share a shelf. The two that spoil are on either side of the 14 days that a donation
+// Most foods share a shelf. The two that spoil start on either side of the 14 days that a donation
 // has to last to be hoped for.
 pub table Product | group: Group | keeps_days: Int? | cents: Int? {
   rice            | :grains      | none             | 149
@@ -26,8 +26,6 @@ pub table Product | group: Group | keeps_days: Int? | cents: Int? {
 }
 
 pub fn Product.id(self) -> Int { Int(self) + 1 }
-
-fn Product.is_hoped_for(self) -> Bool { (@keeps_days else 14) >= 14 }
 
 pub type Hundredths = Int where 25 <= it <= 1200
 pub type Few = Int where 1 <= it <= 10
@@ -46,6 +44,7 @@ pub type Step =
   | donate(Delivery)
   | donate_monthly(Delivery, Soon)
   | buy(Delivery)
+  | correct(Product, Hundredths, Soon?)
   | pledge(Product, Many, Soon, Percent)
   | withdraw_pledge(u8)
   | spoil(u8, Few)
@@ -63,17 +62,19 @@ pub data Lot {
   packages: Int,
   received: Int,
   use_by: Int?,
+  is_labeled: Bool,
   is_gift: Bool,
 }
 
 pub data Pledge { id: Int, product: Product, packages: Int, due: Int, percent: Int }
-pub data Loss { id: Int, lot: Lot, packages: Int }
-pub data Taking { lot: Lot, packages: Int }
+pub data Loss { id: Int, lot_id: Int, packages: Int }
+pub data Taking { lot_id: Int, packages: Int }
 pub data Visit { id: Int, day: Int, size: Int, takings: List<Taking> }
 
 pub data Ledger {
   today: Int,
   sizes: [Hundredths; 4],
+  keeps_days: List<Int?> = Product.all.map(product => product.keeps_days),
   openings: Map<Int, Households?> = Map(),
   lots: List<Lot> = [],
   pledges: List<Pledge> = [],
@@ -84,15 +85,22 @@ pub data Ledger {
 pub fn Lot.lasts_to(self, number: Int) -> Bool { number <= (@use_by else number) }
 
 pub fn Visit.took(self, lot: Lot) -> Int {
-  @takings.sum(taking => if taking.lot == lot { taking.packages } else { 0 })
+  @takings.sum(taking => if taking.lot_id == lot.id { taking.packages } else { 0 })
 }
 
 pub fn Ledger.left_of(self, lot: Lot) -> Int {
-  lost = @losses.sum(loss => if loss.lot == lot { loss.packages } else { 0 })
+  lost = @losses.sum(loss => if loss.lot_id == lot.id { loss.packages } else { 0 })
   lot.packages - lost - @visits.sum(each => each.took(lot))
 }
 
 pub fn Ledger.size_of(self, product: Product) -> Int { @sizes[Int(product)] }
+
+// The use-by day of a delivery that has no date of its own.
+fn Ledger.usual_use_by(self, product: Product, received: Int) -> Int? {
+  @keeps_days[Int(product)].map(days => received + days)
+}
+
+fn Ledger.is_hoped_for(self, product: Product) -> Bool { (@keeps_days[Int(product)] else 14) >= 14 }
 
 pub fn Ledger.openings_from(self, first: Int) -> List<Int> {
   @openings.keys().filter(number => number >= first).sorted()
@@ -118,7 +126,7 @@ pub fn Ledger.hopes(self, group: Group, outlook: Outlook) -> List<Hope> {
     .filter(lot => lot.product.group == group and lot.is_gift and lot.lasts_to(lot.received + 14))
     .map(lot => Gift { day: day(lot.received), servings: lot.packages * @size_of(lot.product) })
   counted = @pledges.filter(
-    each => each.product.group == group and each.product.is_hoped_for() and each.due > @today
+    each => each.product.group == group and @is_hoped_for(each.product) and each.due > @today
   )
 
   var pledged = List<Hope>()
@@ -138,10 +146,9 @@ pub fn Ledger.best_before(self, group: Group, opening: Int) -> Earlier {
     if number >= opening or day(number).year_month() != day(opening).year_month() { continue }
 
     next = @openings_from(number + 1)[0]
-    servings = visits
-      .flat_map(each => each.takings)
-      .filter(taking => taking.lot.product.group == group and taking.lot.lasts_to(next))
-      .sum(taking => taking.packages * @size_of(taking.lot.product))
+    servings = @lots
+      .filter(lot => lot.product.group == group and lot.lasts_to(next))
+      .sum(lot => visits.sum(each => each.took(lot)) * @size_of(lot.product))
     people = visits.sum(each => min(each.size, 8))
     if servings * best.people >= best.servings * people { best = Earlier { servings, people } }
   }
@@ -155,14 +162,7 @@ pub fn Ledger.best_before(self, group: Group, opening: Int) -> Earlier {
 pub fn Ledger.new(start: Start) -> Ledger {
   var ledger = Ledger { today: 1, sizes: start.sizes }
   for product in Product.all {
-    size = json.object().put("quantity", Servings.units(ledger.size_of(product)))
-    body = json.object()
-      .put("name", product.name)
-      .put("group", product.group)
-      .put("keeps_days", product.keeps_days)
-      .put("price", product.cents.map(cents => Money.units(cents)))
-      .object("package", size.put("unit", "piece"))
-    expect coordinator().post("/foods", body.finish()).int_at("id") == product.id()
+    expect coordinator().post("/foods", ledger.describe(product)).int_at("id") == product.id()
   }
 
   ledger.open(List.filled_by(Size(700 / start.gap), at => start.gap * at - 13), start.households)
@@ -172,6 +172,17 @@ pub fn Ledger.new(start: Start) -> Ledger {
   ledger
 }
 
+fn Ledger.describe(self, product: Product) -> Text {
+  size = json.object().put("quantity", Servings.units(@size_of(product)))
+  json.object()
+    .put("name", product.name)
+    .put("group", product.group)
+    .put("keeps_days", @keeps_days[Int(product)])
+    .put("price", product.cents.map(cents => Money.units(cents)))
+    .object("package", size.put("unit", "piece"))
+    .finish()
+}
+
 pub fn Ledger.apply(edit self, step: Step) {
   match step {
     :donate(delivery) => @receive(delivery, @today, is_gift: true)
@@ -179,6 +190,7 @@ pub fn Ledger.apply(edit self, step: Step) {
       @receive(delivery, @today - back, is_gift: true)
     }
     :buy(delivery) => @receive(delivery, @today, is_gift: false)
+    :correct(product, size, keeps_days) => @correct(product, size, keeps_days)
     :pledge(product, packages, days, percent) => @pledge(product, packages, @today + days, percent)
     :withdraw_pledge(pick) => if not @pledges.is_empty() {
       undo("/pledges/{@pledges.remove(Int(pick) % @pledges.size).id}")
@@ -231,8 +243,28 @@ fn Ledger.receive(edit self, delivery: Delivery, received: Int, is_gift: Bool) {
     coordinator().post("/purchases", body.put("cost", 5).finish())
   }
 
-  use_by = labeled else product.keeps_days.map(days => received + days)
-  @lots.push(Lot { id: reply.int_at("id"), product, packages, received, use_by, is_gift })
+  (use_by, is_labeled) = (labeled else @usual_use_by(product, received), labeled is not none)
+  @lots.push(Lot {
+    id: reply.int_at("id"),
+    product,
+    packages,
+    received,
+    use_by,
+    is_labeled,
+    is_gift,
+  })
+}
+
+fn Ledger.correct(edit self, product: Product, size: Hundredths, keeps_days: Soon?) {
+  @sizes[Int(product)] = size
+  @keeps_days[Int(product)] = keeps_days.map(days => Int(days))
+  expect coordinator().put("/foods/{product.id()}", @describe(product)).status() == 200
+
+  @lots = @lots.map(lot => if lot.is_labeled {
+    lot
+  } else {
+    Lot { ..lot, use_by: @usual_use_by(lot.product, lot.received) }
+  })
 }
 
 fn Ledger.pledge(edit self, product: Product, packages: Int, due: Int, percent: Int) {
@@ -251,7 +283,7 @@ fn Ledger.spoil(edit self, lot: Lot, packages: Int) {
   if packages > @left_of(lot) {
     expect reply.text_at("code") == "not_enough"
   } else {
-    @losses.push(Loss { id: reply.int_at("id"), lot, packages })
+    @losses.push(Loss { id: reply.int_at("id"), lot_id: lot.id, packages })
   }
 }
 
@@ -264,7 +296,7 @@ pub fn Ledger.come(edit self, size: Int, items: [(Product, Int)], on: Int) -> Bo
     var wanted = packages
     for lot in usable.sorted_by(lot => (lot.received > on, lot.use_by else Int.max_value())) {
       taken = min(wanted, @left_of(lot))
-      if taken > 0 { takings.push(Taking { lot, packages: taken }) }
+      if taken > 0 { takings.push(Taking { lot_id: lot.id, packages: taken }) }
       wanted -= taken
     }
 

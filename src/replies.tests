@@ -144,10 +144,10 @@ fn check_limits(shelf: ShelfPlan, plan: Plan) {
   expect 0 <= unclaimed < crowd.households
 }
 
-// What the lot had before the opening's own visits.
+// What the lot had before the opening's own visits. If it has expired, only what's left matters.
 fn before_opening(ledger: Ledger, lot: Lot, opening: Int) -> Int {
-  ledger.left_of(lot)
-    + ledger.visits.sum(visit => if visit.day == opening { visit.took(lot) } else { 0 })
+  taken = ledger.visits.sum(visit => if visit.day == opening { visit.took(lot) } else { 0 })
+  ledger.left_of(lot) + if lot.lasts_to(opening) { taken } else { 0 }
 }
 
 // Rules 2 and 3: the plan has each package that's here in the right place, and no others.
@@ -299,8 +299,11 @@ fn check_shopping_list(ledger: Ledger, budget: Money, after_today: Bool) {
 
   expect list.total.units == total and list.total <= budget and list.unspent == budget - list.total
 
-  // Money isn't left over while the grains, which can be bought to keep, are short of a full share.
-  // One step up may need both rice and bread.
-  expect list.groups[0].percent_after >= 99 or list.unspent.units < 149 + 75
+  // Money isn't left over while the grains are short of a full share, if they can be bought to
+  // keep. One step up may need both rice and bread.
+  if ledger.keeps_days[Int(Product.rice)] is none {
+    expect list.groups[0].percent_after >= 99 or list.unspent.units < 149 + 75
+  }
+
   expect list.groups.all(effect => effect.percent_before <= effect.percent_after)
 }
