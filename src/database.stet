@@ -107,5 +107,9 @@ pub Migrations is db.Schema {
         """,
     ),
     db.step("add_price", "alter table food add column price numeric(8, 2) check (price > 0)"),
+    db.step(
+      "add_use_by_is_estimate",
+      "alter table lot add column use_by_is_estimate boolean not null default false",
+    ),
   ]
 }

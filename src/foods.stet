@@ -11,6 +11,7 @@ import server/verbs { Verbs }
 import ./access { Foods }
 import ./amounts { Price }
 import ./groups { Group }
+import ./lots
 import ./servings { Amount, PackageServings }
 
 pub fn add_routes(edit router: http.Router<Text>) {
@@ -72,7 +73,9 @@ fn add_food(_: SignedIn<Text>, edit tx: Tx, new: NewFood) -> Created<Food> {
 
 // Everything else counts packages, so a corrected size also corrects the stock and the history.
 fn correct_food(_: Staff<Text>, edit tx: Tx, id: Int, new: NewFood) -> Food {
-  if find(edit tx, id).name != new.name { check_name_is_free(edit tx, new.name) }
+  before = find(edit tx, id)
+  if before.name != new.name { check_name_is_free(edit tx, new.name) }
+  if before.keeps_days != new.keeps_days { lots.redate(edit tx, id, new.keeps_days) }
   row.required(tx.execute_one<Food>("""
     update {access.foods()}
     set name = {new.name}, food_group = {new.group}, servings = {new.servings()},

@@ -12,7 +12,7 @@ import server/verbs { Verbs }
 import ./access
 import ./amounts { Cost, Packages }
 import ./calendar { Day }
-import ./foods
+import ./foods { Days }
 
 pub fn add_routes(edit router: http.Router<Text>) {
   router.change("POST /donations", add_donation)
@@ -63,11 +63,24 @@ fn receive(edit tx: Tx, delivery: Delivery, source: Source, cost: Cost?) -> Lot 
   food = foods.find(edit tx, delivery.food_id)
   use_by = delivery.use_by else food.keeps_days.map(days => calendar.days_after(received_on, days))
   row.required(tx.execute_one<Lot>("""
-    insert into {access.lots()} (food_id, source, packages, remaining, received_on, use_by, cost)
+    insert into {access.lots()}
+      (food_id, source, packages, remaining, received_on, use_by, use_by_is_estimate, cost)
     values ({food.id}, {source}, {delivery.packages}, {delivery.packages}, {received_on}, {use_by},
-      {cost})
+      {delivery.use_by is none}, {cost})
     returning *
     """))
+}
+
+// Dates afresh a food's lots that came with no date of their own. It locks them in the same order
+// as `take_out`.
+pub fn redate(edit tx: Tx, food_id: Int, keeps_days: Days?) {
+  tx.execute("""
+    update {access.lots()} set use_by = received_on + {keeps_days}::int, use_by_is_estimate = true
+    where id in (
+      select id from {access.lots()}
+      where food_id = {food_id} and (use_by is null or use_by_is_estimate)
+      order by id for no key update)
+    """)
 }
 
 data Filter is http.Query { food_id: Int? = none, include_empty: Bool = false }

@@ -44,17 +44,31 @@ test "food that won't last is offered freely, given away or discarded, and never
   })
 }
 
+const fresh_milk: Str =
+  `{"name":"Milk","group":"dairy","package":{"quantity":1,"unit":"piece"},"keeps_days":3}`
+
 test "correcting how long a food keeps redates its stock, unless that has its own date" {
   with_server(() => {
     open_on(mondays, households: 10)
     _ = donate(add_food("Milk", "dairy"), 100)
     _ = donate(1, 30, "2027-03-08")
 
-    milk = `{"name":"Milk","group":"dairy","package":{"quantity":1,"unit":"piece"},"keeps_days":3}`
-    expect coordinator().put("/foods/1", milk).status() == 200
+    expect coordinator().put("/foods/1", fresh_milk).status() == 200
     expect plan_at("offer_freely")
       == `[{"food_id":1,"name":"Milk","packages":100,"use_by":"2027-03-04"}]`
     expect plan_at("shelves.4.foods.0.held_back") == "15"
+  })
+}
+
+test "food that turns out to have expired is discarded, apart from what has gone today" {
+  with_server(() => {
+    open_on(mondays, households: 10)
+    _ = add_food("Milk", "dairy")
+    _ = coordinator().post("/donations", `{"food_id":1,"packages":10,"received_on":"2027-02-01"}`)
+    _ = visit(2, [(1, 4)])
+
+    expect coordinator().put("/foods/1", fresh_milk).status() == 200
+    expect plan_at("discard.0.packages") == "6" and plan_at("shelves.4.foods") == "[]"
   })
 }
 

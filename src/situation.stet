@@ -91,7 +91,8 @@ fn load_outlook(edit tx: Tx, from: Date) -> Outlook {
 data Held is Row { food_id: Int, packages: Size, servings: PackageServings, use_by: Date? }
 
 // What was taken at the opening itself is counted back in. Otherwise its limits would fall as the
-// day went on, and the families at the end of the line would get less.
+// day went on, and the families at the end of the line would get less. A lot that has since
+// been redated as expired isn't, as only what's left of it can be discarded.
 fn load_stock(edit tx: Tx, opening: Date) -> List<Stock> {
   held = tx.all<Held>("""
     select part.food_id, sum(part.packages) as packages, food.servings, part.use_by
@@ -102,7 +103,7 @@ fn load_stock(edit tx: Tx, opening: Date) -> List<Stock> {
       from {access.visits()}
         join {access.takings()} on taking.visit_id = visit.id
         join {access.lots()} on lot.id = taking.lot_id
-      where visit.day = {opening}
+      where visit.day = {opening} and (lot.use_by is null or lot.use_by >= visit.day)
     ) part join {access.foods()} on food.id = part.food_id
     group by part.food_id, food.servings, part.use_by
     order by part.use_by, part.food_id
