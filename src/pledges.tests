@@ -57,6 +57,23 @@ test "a pledge that doesn't come stops counting on its day" {
   })
 }
 
+test "a pledge isn't counted on for the openings that its food won't last to" {
+  with_server(() => {
+    open_on_wednesdays()
+    _ = donate(1, 100)
+    _ = coordinator().post(
+      "/foods",
+      `{"name":"Bread","group":"grains","package":{"quantity":2,"unit":"piece"},"keeps_days":14}`,
+    )
+    bread = `{"food_id":2,"packages":9000,"due_on":"2027-03-02","percent_likely":100}`
+    expect coordinator().post("/pledges", bread).status() == 201
+
+    // The last three openings will have only the rice.
+    expect rice_put_out() == 20
+    expect coordinator().get("/shopping-list?budget=0").int_at("groups.0.percent_before") == 3
+  })
+}
+
 test "only the coordinator makes pledges, and only for days to come" {
   with_server(() => {
     open_on_wednesdays()
