@@ -124,15 +124,22 @@ pub fn Ledger.outlook(self, from: Int) -> Outlook? {
 pub fn Ledger.hopes(self, group: Group, outlook: Outlook) -> List<Hope> {
   gifts = @lots
     .filter(lot => lot.product.group == group and lot.is_gift and lot.lasts_to(lot.received + 14))
-    .map(lot => Gift { day: day(lot.received), servings: lot.packages * @size_of(lot.product) })
+    .map(lot => Gift {
+      day: day(lot.received),
+      servings: lot.packages * @size_of(lot.product),
+      use_by: lot.use_by.map(number => day(number)),
+    })
+
   counted = @pledges.filter(
     each => each.product.group == group and @is_hoped_for(each.product) and each.due > @today
   )
 
   var pledged = List<Hope>()
-  for due, same_day in counted.group_by(each => each.due) {
-    servings = same_day.sum(each => each.packages * @size_of(each.product) * each.percent) / 100
-    pledged.push(Hope { day: day(due), servings })
+  for (due, use_by), alike in counted.group_by(
+    each => (each.due, @usual_use_by(each.product, each.due))
+  ) {
+    servings = alike.sum(each => each.packages * @size_of(each.product) * each.percent) / 100
+    pledged.push(Hope { day: day(due), servings, use_by: use_by.map(number => day(number)) })
   }
 
   supply.likely(day(@today), outlook.sessions[outlook.sessions.size - 1].day, gifts, pledged)

@@ -37,7 +37,7 @@ pub fn Outlook.last_chance(self, stock: Stock) -> Size? {
 }
 
 // A donation that hasn't come yet, already discounted by the chance that it won't.
-pub data Hope { day: Date, servings: Size }
+pub data Hope { day: Date, servings: Size, use_by: Date? }
 
 // The hoped-for servings that can go out by this session. None can at the first, and a donation
 // that's due on the day of a session may come too late for it.

@@ -25,6 +25,7 @@ pub spec fn people_by(outlook: Outlook, at: Int) -> Int {
   outlook.sessions[..at + 1].sum(session => people_in(session.crowd))
 }
 
+// A donation is no help to a session unless it has come by then, and is still good.
 pub spec fn servings_hoped(outlook: Outlook, hopes: [Hope], at: Int) -> Int {
   require 0 <= at < outlook.sessions.size
 
@@ -32,7 +33,11 @@ pub spec fn servings_hoped(outlook: Outlook, hopes: [Hope], at: Int) -> Int {
   if at == 0 {
     0
   } else {
-    hopes.sum(hope => if hope.day < day { hope.servings } else { 0 })
+    hopes.sum(hope => if hope.day < day and not (hope.use_by is some(last) and last < day) {
+      hope.servings
+    } else {
+      0
+    })
   }
 }
 

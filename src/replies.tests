@@ -198,7 +198,9 @@ fn check_pace(shelf: ShelfPlan, plan: Plan, ledger: Ledger, coming: [Int], hopes
   for at, session in plan.attendance {
     all_people += session.people
     if at > 0 {
-      hoped = hopes.filter(hope => hope.day < session.day).sum(hope => hope.servings)
+      hoped = hopes
+        .filter(hope => hope.day < session.day and session.day <= (hope.use_by else session.day))
+        .sum(hope => hope.servings)
     }
 
     even = (out + held + hoped) * people / all_people

@@ -30,7 +30,9 @@ pub fn stock(packages: Size, use_by: Int? = none, servings: Int = 1, food_id: In
   }
 }
 
-pub fn hope(servings: Size, on: Int) -> Hope { Hope { day: day(on), servings: servings * 100 } }
+pub fn hope(servings: Size, on: Int, use_by: Int? = none) -> Hope {
+  Hope { day: day(on), servings: servings * 100, use_by: use_by.map(number => day(number)) }
+}
 
 // Returns none if nobody comes.
 pub fn crowd_of(counts: [u8; sizes]) -> Crowd? {

@@ -143,10 +143,10 @@ fn load_hopes(edit tx: Tx, today: Date, until: Date) -> Map<Group, List<Hope>> {
   Map.of(Group.all, group => {
     gifts = donated
       .filter(each => each.food_group == group)
-      .map(each => Gift { day: each.day, servings: each.servings.units })
+      .map(each => Gift { day: each.day, servings: each.servings.units, use_by: none })
     promised = pledged
       .filter(each => each.food_group == group)
-      .map(each => Hope { day: each.day, servings: each.servings.units })
+      .map(each => Hope { day: each.day, servings: each.servings.units, use_by: none })
     (group, supply.likely(today, until, gifts, promised))
   })
 }

@@ -4,7 +4,7 @@ import ./calendar
 import ./outlook { Hope }
 
 // Servings that were donated on a day.
-pub data Gift { day: Date, servings: Size }
+pub data Gift { day: Date, servings: Size, use_by: Date? }
 
 // A week's usual gift is the middle one of three months', so that a regular donor counts and a
 // single food drive doesn't.
@@ -31,7 +31,9 @@ pub fn likely(today: Date, until: Date, gifts: [Gift], pledged: [Hope]) -> List<
 
       promised = pledged.sum(pledge => if week.has(pledge.day) { pledge.servings } else { 0 })
       unpromised = usual(number, today, gifts) - week.total(gifts) - promised
-      if unpromised > 0 { hopes.push(Hope { day: week.last, servings: unpromised }) }
+      if unpromised > 0 {
+        hopes.push(Hope { day: week.last, servings: unpromised, use_by: none })
+      }
     }
   }
 

@@ -1,6 +1,8 @@
 import ./samples { day, hope }
 
-fn gift(servings: Size, on: Int) -> Gift { Gift { day: day(on), servings: servings * 100 } }
+fn gift(servings: Size, on: Int, use_by: Int? = none) -> Gift {
+  Gift { day: day(on), servings: servings * 100, use_by: use_by.map(number => day(number)) }
+}
 
 // The second week of December, January and February.
 fn monthly_drive() -> List<Gift> { [gift(900, on: -78), gift(100, on: -47), gift(120, on: -16)] }
@@ -30,4 +32,30 @@ test "the last week runs to the month's end" {
 
 test "no more than a year of donations is projected, however far off the opening is" {
   expect likely(day(1), day(5000), monthly_drive(), []).size == 12
+}
+
+type DayOfMonth = Int where 1 <= it <= 28
+type Life = Int where 14 <= it <= 45
+
+data Donor { on: DayOfMonth, servings: u8, lasts: Life? }
+
+test "if donors give the same each month, no day counts on more than will be here and good" (
+  donors: [Donor; 3],
+  today: DayOfMonth,
+) {
+  var gifts = List<Gift>()
+  for month_start in [-90, -59, -28, 0, 31] {  // December to April.
+    for donor in donors {
+      on = month_start + donor.on
+      gifts.push(gift(Size(donor.servings), on, donor.lasts.map(days => on + days)))
+    }
+  }
+
+  to_come = gifts.filter(each => each.day > day(today))
+  hopes = likely(day(today), day(today + 30), gifts.filter(each => each.day <= day(today)), [])
+  for date in day(today).through(day(today + 30)) {
+    hoped = hopes.filter(each => each.day < date and date <= (each.use_by else date))
+    real = to_come.filter(each => each.day < date and date <= (each.use_by else date))
+    expect hoped.sum(each => each.servings) <= real.sum(each => each.servings)
+  }
 }
