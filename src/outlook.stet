@@ -39,7 +39,12 @@ pub fn Outlook.last_chance(self, stock: Stock) -> Size? {
 // A donation that hasn't come yet, already discounted by the chance that it won't.
 pub data Hope { day: Date, servings: Size, use_by: Date? }
 
-// The hoped-for servings that can go out by this session. None can at the first, and a donation
+pub fn Hope.is_good_on(self, day: Date) -> Bool {
+  use_by = @use_by else return true
+  day <= use_by
+}
+
+// The hoped-for servings that can go out at this session. None can at the first, and a donation
 // that's due on the day of a session may come too late for it.
 pub fn Outlook.hoped_by(self, at: Size, hopes: [Hope]) -> Int {
   require at < @sessions.size
@@ -47,7 +52,8 @@ pub fn Outlook.hoped_by(self, at: Size, hopes: [Hope]) -> Int {
   claim result == pace.servings_hoped(self, hopes, at)
 
   if at == 0 { return 0 }
-  hopes.sum(hope => if hope.day < @sessions[at].day { hope.servings } else { 0 })
+  day = @sessions[at].day
+  hopes.sum(hope => if hope.day < day and hope.is_good_on(day) { hope.servings } else { 0 })
 }
 
 // What some of the people get, if these servings are shared evenly among all of them.

@@ -35,7 +35,7 @@ pub data ShelfPlan is Json {
   limits: [Size; sizes],
   servings_put_out: Servings,
   servings_held_back: Servings,
-  servings_hoped_for: Servings,  // In time for one of the later openings.
+  servings_hoped_for: Servings,  // Here by the last of the openings, and still good.
   foods: List<FoodPlan>,
 }
 

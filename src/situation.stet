@@ -117,36 +117,33 @@ fn load_stock(edit tx: Tx, opening: Date) -> List<Stock> {
   })
 }
 
-data Delivered is Row { food_group: Group, day: Date, servings: Servings }
-
-// Food that lasts less than this tends to go out freely, on top of the limits. So the hope of more
-// of it is no reason to hold back less.
-const shortest_useful_days = 14
+data Delivered is Row { food_group: Group, day: Date, servings: Servings, use_by: Date? }
 
 fn load_hopes(edit tx: Tx, today: Date, until: Date) -> Map<Group, List<Hope>> {
   pledged = tx.all<Delivered>("""
-    select food.food_group, pledge.due_on as day,
+    select food.food_group, pledge.due_on as day, pledge.due_on + food.keeps_days as use_by,
       trunc(sum(pledge.packages * food.servings * pledge.percent_likely) / 100, 2) as servings
     from {pledges.still_to_come(today)} join {access.foods()} on food.id = pledge.food_id
-    where food.keeps_days is null or food.keeps_days >= {shortest_useful_days}
-    group by food.food_group, pledge.due_on
+    where food.keeps_days is null or food.keeps_days >= {supply.shortest_useful_days}
+    group by food.food_group, pledge.due_on, food.keeps_days
     """)
 
   donated = tx.all<Delivered>("""
-    select food.food_group, lot.received_on as day, sum(lot.packages * food.servings) as servings
+    select food.food_group, lot.received_on as day, lot.use_by,
+      sum(lot.packages * food.servings) as servings
     from {access.lots()} join {access.foods()} on food.id = lot.food_id
     where lot.source = 'donation' and lot.received_on >= {supply.history_start(today)}
-      and (lot.use_by is null or lot.use_by - lot.received_on >= {shortest_useful_days})
-    group by food.food_group, lot.received_on
+      and (lot.use_by is null or lot.use_by - lot.received_on >= {supply.shortest_useful_days})
+    group by food.food_group, lot.received_on, lot.use_by
     """)
 
   Map.of(Group.all, group => {
     gifts = donated
       .filter(each => each.food_group == group)
-      .map(each => Gift { day: each.day, servings: each.servings.units, use_by: none })
+      .map(each => Gift { day: each.day, servings: each.servings.units, use_by: each.use_by })
     promised = pledged
       .filter(each => each.food_group == group)
-      .map(each => Hope { day: each.day, servings: each.servings.units, use_by: none })
+      .map(each => Hope { day: each.day, servings: each.servings.units, use_by: each.use_by })
     (group, supply.likely(today, until, gifts, promised))
   })
 }

@@ -6,6 +6,15 @@ import ./outlook { Hope }
 // Servings that were donated on a day.
 pub data Gift { day: Date, servings: Size, use_by: Date? }
 
+fn Gift.lasts(self, days: Int) -> Bool {
+  use_by = @use_by else return true
+  time.days_between(@day, use_by) >= days
+}
+
+// Food that lasts less than this tends to go out freely, on top of the limits. So the hope of more
+// of it is no reason to hold back less, and `likely` isn't given any.
+pub const shortest_useful_days = 14
+
 // A week's usual gift is the middle one of three months', so that a regular donor counts and a
 // single food drive doesn't.
 const months_compared = 3
@@ -29,15 +38,35 @@ pub fn likely(today: Date, until: Date, gifts: [Gift], pledged: [Hope]) -> List<
       week = Week.of(month.first_day(), number)
       if week.last <= today { continue }
 
-      promised = pledged.sum(pledge => if week.has(pledge.day) { pledge.servings } else { 0 })
-      unpromised = usual(number, today, gifts) - week.total(gifts) - promised
-      if unpromised > 0 {
-        hopes.push(Hope { day: week.last, servings: unpromised, use_by: none })
+      expected = unpromised(week, today, gifts, pledged)
+      keeping = min(
+        expected,
+        unpromised(
+          week,
+          today,
+          gifts.filter(gift => gift.lasts(time.days_between(week.first, until))),
+          pledged.filter(pledge => pledge.is_good_on(until)),
+        ),
+      )
+
+      if keeping > 0 {
+        hopes.push(Hope { day: week.last, servings: keeping, use_by: none })
+      }
+
+      // The rest could come on the week's first day, and last no longer than it has to.
+      if expected > keeping {
+        use_by = calendar.days_after(week.first, shortest_useful_days)
+        hopes.push(Hope { day: week.last, servings: expected - keeping, use_by })
       }
     }
   }
 
   hopes
+}
+
+fn unpromised(week: Week, today: Date, gifts: [Gift], pledged: [Hope]) -> Int {
+  promised = pledged.sum(pledge => if week.has(pledge.day) { pledge.servings } else { 0 })
+  max(usual(calendar.week_of_month(week.first), today, gifts) - week.total(gifts) - promised, 0)
 }
 
 fn usual(number: Int, today: Date, gifts: [Gift]) -> Int {

@@ -26,6 +26,13 @@ test "a drive that didn't come is given up, and lowers next month's hope" {
   expect likely(day(14), day(44), monthly_drive(), []) == [hope(100, on: 45)]
 }
 
+test "the part of a drive that won't last the month is expected for just two weeks" {
+  cheese = [gift(30, on: -47, use_by: -27), gift(30, on: -16, use_by: 4)]
+  expect likely(day(1), day(31), monthly_drive() + cheese, [])
+    == [hope(120, on: 14), hope(30, on: 14, use_by: 22)]
+  expect likely(day(1), day(28), monthly_drive() + cheese, []) == [hope(150, on: 14)]
+}
+
 test "the last week runs to the month's end" {
   expect likely(day(1), day(31), [gift(10, on: -28), gift(10, on: -6)], []) == [hope(10, on: 31)]
 }
