@@ -67,10 +67,12 @@ test "what's put out fits the allowance, and no other package would" (drawn: Lot
   expect portions.all(portion => portion.held_back == 0 or portion.stock.per_package > unused)
 }
 
+// What went at an opening: the hundredths of a serving for each person, and the packages in all.
+data Served { each: Int, packages: Int }
+
 // Plays out March's five openings, at which every household takes its limit and nothing arrives.
-// Returns the hundredths of a serving that each person got at each.
-fn play_month(start: [Stock], crowds: [Crowd; 5]) -> List<Int> {
-  var lots = copy start, earlier = Earlier {}, got = List<Int>()
+fn play_month(start: [Stock], crowds: [Crowd; 5]) -> List<Served> {
+  var lots = copy start, earlier = Earlier {}, got = List<Served>()
   for week, crowd in crowds {
     var ahead = weekly_from(1 + 7 * week)
     for later in week..5 { ahead.sessions[later - week].crowd = crowds[later] }
@@ -79,6 +81,7 @@ fn play_month(start: [Stock], crowds: [Crowd; 5]) -> List<Int> {
     var wanted = 0, servings = 0
     for at, households in crowd.by_size { wanted += households * planned_shelf.limits.by_size[at] }
 
+    packages = wanted
     lots.clear()
     for portion in planned_shelf.portions {
       taken = min(wanted, portion.put_out)
@@ -92,7 +95,7 @@ fn play_month(start: [Stock], crowds: [Crowd; 5]) -> List<Int> {
       earlier = Earlier { servings, people: crowd.people() }
     }
 
-    got.push(servings / crowd.people())
+    got.push(Served { each: servings / crowd.people(), packages })
   }
 
   got
@@ -105,7 +108,7 @@ test "with any stock of one food that keeps, no family gets less than the month'
 ) {
   crowd = crowd_of(counts) else return
   got = play_month([stock(Size(packages), servings: Int(servings % 20) + 1)], [crowd; 5])
-  expect got.all(each => each >= got[0])
+  expect got.all(week => week.each >= got[0].each)
 }
 
 test "with assorted food and a rush at the month's end, every week is within a tenth of the best" {
@@ -118,12 +121,25 @@ test "with assorted food and a rush at the month's end, every week is within a t
   quiet = Crowd { by_size: [10, 8, 5, 4, 2, 1, 0, 0] }
   busy = Crowd { by_size: [18, 15, 10, 8, 5, 2, 1, 1] }
   got = play_month(lots, [quiet, quiet, quiet, busy, busy])
-  expect got.all(week => got.all(other => week * 10 >= other * 9))
+  expect got.all(week => got.all(other => week.each * 10 >= other.each * 9))
+}
+
+test "a sack that's too large to go out doesn't send all the small packages in its place" {
+  use_by: Int? = each(none, some(8))
+  got = play_month([stock(100), stock(1, use_by, servings: 400)], [regulars; 5])
+  expect got.all(week => 19 <= week.packages <= 21)
+}
+
+test "a drive's odd packages give every week as many, and as much, to within a tenth" {
+  drive = List.filled_by(300, at => stock(1, servings: [2, 16, 3, 8, 4, 12][at % 6], food_id: at))
+  got = play_month(drive, [Crowd { by_size: [8, 6, 4, 2, 0, 0, 0, 0] }; 5])
+  expect got.all(week => 54 <= week.packages <= 66)
+  expect got.all(week => 10_12 <= week.each <= 12_38)
 }
 
 // NOTES.md asks the owner about this. The fourth opening also has the last 100 dated servings,
 // free.
 test "food that's free at its last opening doesn't spare the shelf for the openings after it" {
   got = play_month([stock(400, use_by: 25), stock(100)], [regulars; 5])
-  expect got == [500, 500, 500, 250, 250]
+  expect got.map(week => week.each) == [500, 500, 500, 250, 250]
 }
