@@ -91,6 +91,41 @@ pub spec fn allows(
     or any at in 0..count { is_urgent(servings, outlook, stock, at) }
 }
 
+pub spec fn packages_expiring(stock: [Stock], before: Date) -> Int {
+  stock.sum(lot => if expires_before(lot, before) { lot.packages } else { 0 })
+}
+
+// Apart from those that wouldn't last to session `at`, this many packages are no more than today's
+// part of them, rounded up. Donations are expected in packages of the shelf's average size.
+pub spec fn is_fair_part(
+  packages: Int,
+  outlook: Outlook,
+  stock: [Stock],
+  hopes: [Hope],
+  at: Int,
+) -> Bool {
+  require 0 <= at < outlook.sessions.size
+
+  here = stock.sum(lot => lot.packages)
+  hoped = (servings_hoped(outlook, hopes, at) * here).ceil_div(max(servings_in(stock), 1))
+  expiring = packages_expiring(stock, outlook.sessions[at].day)
+  (packages - 1 - expiring) * people_by(outlook, at)
+    < (here + hoped - expiring) * people_by(outlook, 0)
+}
+
+// Limits are in packages, so the month's later openings need their part of those too.
+pub spec fn leaves_packages(
+  packages: Int,
+  outlook: Outlook,
+  stock: [Stock],
+  hopes: [Hope],
+) -> Bool {
+  opaque
+  every at in 0..outlook.sessions.size {
+    if is_this_month(outlook, at) { is_fair_part(packages, outlook, stock, hopes, at) }
+  }
+}
+
 pub proof fn allows_fewer(
   fewer: Int,
   servings: Int,

@@ -32,6 +32,8 @@ pub spec fn servings_out(portions: [Portion]) -> Int {
   portions.sum(portion => portion.put_out * portion.stock.per_package)
 }
 
+pub spec fn packages_out(portions: [Portion]) -> Int { portions.sum(portion => portion.put_out) }
+
 pub spec fn servings_held(portions: [Portion]) -> Int {
   portions.sum(portion => portion.held_back * portion.stock.per_package)
 }
@@ -133,6 +135,14 @@ pub fn plan(
   claim frees_all_surplus(result.portions, outlook, full_share)
   claim keeps_pace(result.portions, outlook, hopes, earlier, full_share)
   claim dated_food_goes_out(result.portions, outlook)
+
+  // Whatever their sizes, early families don't get the packages that late ones need.
+  claim pace.leaves_packages(
+    packages_out(result.portions),
+    outlook,
+    rationed(result.portions),
+    hopes,
+  )
 
   usable = stock.filter(lot => lot.is_good_on(outlook.first().day))
   soonest_first = usable.sorted_by(lot => (lot.use_by is none, lot.use_by else outlook.first().day))

@@ -137,6 +137,15 @@ test "a drive's odd packages give every week as many, and as much, to within a t
   expect got.all(week => 10_12 <= week.each <= 12_38)
 }
 
+test "with any food that keeps, no opening takes more than its part of the packages" (drawn: Lots) {
+  lots = drawn.map(((packages, servings, _)) => stock(Size(packages), servings: Int(servings) + 1))
+  var left = lots.sum(lot => lot.packages)
+  for week, served in play_month(lots, [regulars; 5]) {
+    expect served.packages <= left.ceil_div(5 - week)
+    left -= served.packages
+  }
+}
+
 // NOTES.md asks the owner about this. The fourth opening also has the last 100 dated servings,
 // free.
 test "food that's free at its last opening doesn't spare the shelf for the openings after it" {
