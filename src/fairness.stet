@@ -34,7 +34,7 @@ pub proof fn early_families_leave_enough(
 }
 
 // Late families don't get less than early ones while a package sits in the back, unless they have a
-// full share or it's needed later in the month.
+// full share or it's needed later in the month, for its servings or as a package.
 pub proof fn late_families_catch_up(
   portions: [Portion],
   outlook: Outlook,
@@ -51,6 +51,7 @@ pub proof fn late_families_catch_up(
   spec people = pace.people_by(outlook, 0)
   claim out * earlier.people > earlier.servings * people
     or out > full_share * people
+    or not pace.leaves_packages(packages_out(portions) + 1, outlook, rationed(portions), hopes)
     or any at in 0..outlook.sessions.size {
       pace.is_this_month(outlook, at) and leaves_less(out, held, outlook, hopes, at)
     }

@@ -19,6 +19,24 @@ pub fn Outlook.people_through(self, last: Size) -> Int {
   @sessions[..last + 1].sum(session => session.crowd.people())
 }
 
+// The first session's part, rounded up, of an amount that's shared with the others through `last`.
+pub fn Outlook.first_part(self, amount: Size, last: Size) -> Size {
+  require last < @sessions.size
+  claim (result - 1) * pace.people_by(self, last)
+    < amount * pace.people_by(self, 0)
+    <= result * pace.people_by(self, last)
+
+  amount.mul_div(@people_through(0), @people_through(last), :ceiling)
+    else panic("a part is no more than the whole")
+}
+
+pub fn Outlook.is_this_month(self, at: Size) -> Bool {
+  require at < @sessions.size
+  claim result == pace.is_this_month(self, at)
+
+  @sessions[at].day.year_month() == @first().day.year_month()
+}
+
 pub type PerPackage = Int where 1 <= it <= 1_000_000
 
 // Packages of one food that are in the building, with one use-by date.

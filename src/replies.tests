@@ -194,7 +194,8 @@ fn check_pace(shelf: ShelfPlan, plan: Plan, ledger: Ledger, coming: [Int], hopes
   people = plan.attendance[0].people
   full_share = 700 * shelf.group.daily_servings * people
   var for_a_month = full_share, for_this_month = full_share, before_it_spoils = 0
-  var all_people = 0, hoped = 0
+  packages = shelf.foods.sum(food => food.put_out + food.held_back)
+  var all_people = 0, hoped = 0, most_packages = packages
   for at, session in plan.attendance {
     all_people += session.people
     if at > 0 {
@@ -205,9 +206,17 @@ fn check_pace(shelf: ShelfPlan, plan: Plan, ledger: Ledger, coming: [Int], hopes
 
     even = (out + held + hoped) * people / all_people
     for_a_month = min(for_a_month, even)
-    if session.day.month == plan.day.month { for_this_month = min(for_this_month, even) }
+    if session.day.month == plan.day.month {
+      for_this_month = min(for_this_month, even)
+
+      gone =
+        rationed_until(coming[at], shelf.group, plan, ledger, coming[0]).sum(((count, _)) => count)
+      shared = packages - gone + (hoped * packages).ceil_div(max(out + held, 1))
+      most_packages = min(most_packages, gone + (shared * people).ceil_div(all_people))
+    }
 
     expiring = rationed_until(coming[at + 1], shelf.group, plan, ledger, coming[0])
+      .sum(((count, size)) => count * size)
     before_it_spoils = max(before_it_spoils, expiring * people / all_people)
   }
 
@@ -216,18 +225,27 @@ fn check_pace(shelf: ShelfPlan, plan: Plan, ledger: Ledger, coming: [Int], hopes
   best = ledger.best_before(shelf.group, coming[0])
   as_earlier = if best.people == 0 { 0 } else { (best.servings * people).ceil_div(best.people) }
   pace = max(max(for_a_month, before_it_spoils), min(as_earlier, for_this_month))
-  expect out <= pace
+  packages_out = shelf.foods.sum(food => food.put_out)
+  expect out <= pace and packages_out <= most_packages
+  if packages_out == most_packages { return }
   for (food, size) in sized { expect food.held_back == 0 or out + size > pace }
 }
 
-// The servings on a shelf that aren't free, and that expire before the day numbered `until`.
-fn rationed_until(until: Int, group: Group, plan: Plan, ledger: Ledger, opening: Int) -> Int {
+// The packages on a shelf that aren't free, and that expire before the day numbered `until`. Each
+// count comes with the size of its packages.
+fn rationed_until(
+  until: Int,
+  group: Group,
+  plan: Plan,
+  ledger: Ledger,
+  opening: Int,
+) -> List<(Int, Int)> {
   lots = ledger.lots.filter(
     lot => lot.product.group == group and lot.lasts_to(opening) and not lot.lasts_to(until)
   )
-  lots.group_by(lot => (lot.product.id(), lot.use_by)).values().sum(alike => {
+  lots.group_by(lot => (lot.product.id(), lot.use_by)).values().map(alike => {
     here = alike.sum(lot => before_opening(ledger, lot, opening))
-    (here - listed(plan.offer_freely, alike[0])) * ledger.size_of(alike[0].product)
+    (here - listed(plan.offer_freely, alike[0]), ledger.size_of(alike[0].product))
   })
 }
 

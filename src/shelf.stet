@@ -5,7 +5,7 @@ part fairness, proofs/shelf
 import time { Date }
 import ./allowance { Earlier }
 import ./limits { Limits }
-import ./outlook { Hope, Outlook, Stock, part_for }
+import ./outlook { Hope, Outlook, Session, Stock, part_for }
 import ./pace { expires_before }
 
 pub type Portion {
@@ -38,7 +38,8 @@ pub spec fn servings_held(portions: [Portion]) -> Int {
   portions.sum(portion => portion.held_back * portion.stock.per_package)
 }
 
-// What's put out is within the pace, and no package is held back that the pace has room for.
+// What's put out is within the pace, and no package is held back that the pace has room for, unless
+// today has had its part of the packages.
 pub spec fn keeps_pace(
   portions: [Portion],
   outlook: Outlook,
@@ -48,9 +49,12 @@ pub spec fn keeps_pace(
 ) -> Bool {
   opaque
   (out, stock) = (servings_out(portions), rationed(portions))
+  may_add = pace.leaves_packages(packages_out(portions) + 1, outlook, stock, hopes)
   pace.allows(out, outlook, stock, hopes, earlier, full_share) and every portion in portions {
     more = out + portion.stock.per_package
-    portion.held_back == 0 or not pace.allows(more, outlook, stock, hopes, earlier, full_share)
+    if may_add and portion.held_back > 0 {
+      not pace.allows(more, outlook, stock, hopes, earlier, full_share)
+    }
   }
 }
 
@@ -80,12 +84,13 @@ pub spec fn frees_all_surplus(portions: [Portion], outlook: Outlook, full_share:
 }
 
 // Whatever expires before a session is put out now, to within a package, at a pace that would use
-// it all in time. Food that keeps never takes its place.
-pub spec fn dated_food_goes_out(portions: [Portion], outlook: Outlook) -> Bool {
+// it all in time, or else it's all of today's packages. Food that keeps never takes its place.
+pub spec fn dated_food_goes_out(portions: [Portion], outlook: Outlook, hopes: [Hope]) -> Bool {
   opaque
   every at, session in outlook.sessions {
     dated = portions.filter(portion => expires_before(portion.stock, session.reopens_on))
-    dated.size == 0 or any portion in dated {
+    may_add = pace.leaves_packages(packages_out(dated) + 1, outlook, rationed(portions), hopes)
+    dated.size == 0 or not may_add or any portion in dated {
       not pace.is_urgent(
         servings_out(dated) + portion.stock.per_package,
         outlook,
@@ -134,7 +139,7 @@ pub fn plan(
   claim frees_only_surplus(result.portions, outlook, full_share)
   claim frees_all_surplus(result.portions, outlook, full_share)
   claim keeps_pace(result.portions, outlook, hopes, earlier, full_share)
-  claim dated_food_goes_out(result.portions, outlook)
+  claim dated_food_goes_out(result.portions, outlook, hopes)
 
   // Whatever their sizes, early families don't get the packages that late ones need.
   claim pace.leaves_packages(
@@ -146,15 +151,18 @@ pub fn plan(
 
   usable = stock.filter(lot => lot.is_good_on(outlook.first().day))
   soonest_first = usable.sorted_by(lot => (lot.use_by is none, lot.use_by else outlook.first().day))
-  var portions = offer_surplus(outlook, soonest_first, full_share)
+  by_date = offer_surplus(outlook, soonest_first, full_share)
+  var portions = in_turn(by_date, outlook)
+  proof same_food_is_free(by_date, portions, outlook, full_share)
 
   lots = portions.map(portion => portion.rationed())
   servings = allowance.for_next_opening(outlook, lots, hopes, earlier, full_share)
   mix = even_mix(outlook, lots, servings)
-  put_out(edit portions, mix, servings)
+  most = allowance.most_packages(outlook, lots, hopes)
+  put_out(edit portions, mix, servings, most)
   prove rationed(portions) == lots
   prove every at in 0..outlook.sessions.size { not pace.is_urgent(servings + 1, outlook, lots, at) }
-  proof mix_goes_out(portions, outlook, mix, servings)
+  proof mix_goes_out(portions, outlook, hopes, mix, servings, most)
   prove keeps_pace(portions, outlook, hopes, earlier, full_share)
 
   packages = portions.sum(portion => portion.put_out)
@@ -206,6 +214,31 @@ fn worth_keeping(outlook: Outlook, lot: Stock, ahead: Size, full_share: Size) ->
   min(lot.packages, room.ceil_div(lot.per_package))
 }
 
+// The order in which lots are put out: those that last the fewest sessions, and then the largest
+// packages. So what a lot can't use of its part goes to packages of much the same size.
+fn in_turn(portions: [Portion], outlook: Outlook) -> List<Portion> {
+  claim is_permutation(result, portions)
+  claim is_in_turn(result, outlook)
+
+  sorted = portions.sorted_by(
+    portion => (reopenings(outlook.sessions, portion.stock), -portion.stock.per_package)
+  )
+  prove every later in 0..sorted.size {
+    every at in 0..later {
+      lasts_no_longer(sorted[at].stock, sorted[later].stock, outlook.sessions)
+    }
+  } by {
+    fewer_reopenings(sorted[at].stock, sorted[later].stock, outlook.sessions)
+  }
+
+  sorted
+}
+
+// How many of the sessions are followed by an opening that this lot lasts to.
+fn reopenings(sessions: [Session], lot: Stock) -> Int {
+  sessions.count(session => lot.is_good_on(session.reopens_on))
+}
+
 // How many of these servings should come from each lot, so that every opening has a similar choice.
 // Food that expires within the month is spread over the openings that it lasts, and food that keeps
 // makes up the rest, in proportion.
@@ -249,8 +282,7 @@ fn part_in_time(outlook: Outlook, lot: Stock, last: Size) -> Size {
       >= lot.packages * lot.per_package * pace.people_by(outlook, 0)
   }
 
-  part = lot.servings().mul_div(outlook.people_through(0), outlook.people_through(last), :ceiling)
-    else panic("a part is no more than the whole")
+  part = outlook.first_part(lot.servings(), last)
   prove every at in last..outlook.sessions.size {
     pace.people_by(outlook, last) <= pace.people_by(outlook, at)
   } by {
@@ -260,16 +292,16 @@ fn part_in_time(outlook: Outlook, lot: Stock, last: Size) -> Size {
   part
 }
 
-// Puts out whole packages, of up to `servings` in all. What one lot's part of the mix leaves over
-// goes to the next, and any room at the end is filled with what expires soonest.
-fn put_out(edit portions: List<Portion>, mix: [Size], servings: Size) {
+// Puts out up to `most` whole packages, of up to `servings` in all. What one lot's part of the mix
+// leaves over rounds up the next, and any room at the end is filled with what expires soonest.
+fn put_out(edit portions: List<Portion>, mix: [Size], servings: Size, most: Size) {
   proved require mix.size == portions.size
   proved require every at, portion in portions {
     portion.put_out == 0 and mix[at] <= portion.held_back * portion.stock.per_package
   }
 
-  claim servings_out(portions) <= servings
-  claim every portion in portions {
+  claim servings_out(portions) <= servings and packages_out(portions) <= most
+  claim packages_out(portions) == most or every portion in portions {
     portion.held_back == 0 or servings_out(portions) + portion.stock.per_package > servings
   }
 
@@ -278,31 +310,40 @@ fn put_out(edit portions: List<Portion>, mix: [Size], servings: Size) {
     portion.stock == (old portions)[at].stock and portion.free == (old portions)[at].free
   }
 
-  claim every count in 1..=portions.size { follows_mix(portions[..count], mix[..count], servings) }
+  claim every count in 1..=portions.size {
+    follows_mix(portions[..count], mix[..count], servings, most)
+  }
 
-  var due = 0, given = 0
+  var due = 0, given = 0, packages = 0
   for at, edit portion in portions {
     invariant given == servings_out(portions[..at]) and due == min(mix[..at].sum(), servings)
-    invariant every count in 1..=at { follows_mix(portions[..count], mix[..count], servings) }
+    invariant packages == packages_out(portions[..at]) and packages <= most
+    invariant every count in 1..=at { follows_mix(portions[..count], mix[..count], servings, most) }
 
     due = min(due + mix[at], servings)
-    given += portion.put_out_up_to(due - given)
+    rounded_up = mix[at].ceil_div(portion.stock.per_package)
+    added = portion.put_out_up_to(due - given, min(rounded_up, most - packages))
+    given += added * portion.stock.per_package
+    packages += added
   }
 
   for at, edit portion in portions {
     invariant given == servings_out(portions) and given <= servings
-    invariant every done in portions[..at] {
+    invariant packages == packages_out(portions) and packages <= most
+    invariant packages == most or every done in portions[..at] {
       done.held_back == 0 or given + done.stock.per_package > servings
     }
 
-    given += portion.put_out_up_to(servings - given)
+    added = portion.put_out_up_to(servings - given, most - packages)
+    given += added * portion.stock.per_package
+    packages += added
   }
 }
 
-// Returns the servings that it put out.
-fn Portion.put_out_up_to(edit self, servings: Size) -> Size {
-  packages = min(@held_back, servings / @stock.per_package)
+// Returns the packages that it put out.
+fn Portion.put_out_up_to(edit self, servings: Size, most: Size) -> Size {
+  packages = min(min(@held_back, most), servings / @stock.per_package)
   @held_back -= packages
   @put_out += packages
-  packages * @stock.per_package
+  packages
 }

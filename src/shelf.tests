@@ -6,14 +6,15 @@ fn planned(lots: [Stock], hopes: [Hope] = []) -> Shelf {
   plan(weekly_from(1), lots, hopes, Earlier {}, 1400)
 }
 
-// Each lot's free, put out and held back packages, with the soonest to expire first.
+// Each lot's free, put out and held back packages, with the soonest to expire first, and then
+// the largest.
 fn split(lots: [Stock]) -> List<(Size, Size, Size)> {
   planned(lots).portions.map(portion => (portion.free, portion.put_out, portion.held_back))
 }
 
 test "assorted packages go out in the same mix as the stock" {
   lots = [stock(150, servings: 3), stock(50, servings: 16)]
-  expect split(lots) == [(0, 30, 120), (0, 10, 40)]
+  expect split(lots) == [(0, 10, 40), (0, 30, 120)]
   expect planned(lots).limits.by_size == [2, 4, 6, 8, 10, 12, 14, 16]
 }
 
@@ -51,9 +52,13 @@ test "an empty shelf has no limits to offer, whatever is hoped for" {
 
 type Lots = List<(u8, u8, u8?)> where it.size <= 12
 
-test "what's put out fits the allowance, and no other package would" (drawn: Lots) {
+test "what's put out fits the allowance, and no other package would" (drawn: Lots, one_size: u8?) {
   lots = drawn.map(((packages, servings, use_by)) => {
-    stock(Size(packages), use_by.map(number => Int(number % 50)), Int(servings % 20) + 1)
+    stock(
+      Size(packages),
+      use_by.map(number => Int(number % 50)),
+      Int((one_size else servings) % 20) + 1,
+    )
   })
 
   portions = planned(lots).portions
@@ -64,11 +69,15 @@ test "what's put out fits the allowance, and no other package would" (drawn: Lot
   allowed = allowance.for_next_opening(weekly_from(1), rationed, [], Earlier {}, 1400)
   unused = allowed - portions.sum(portion => portion.put_out * portion.stock.per_package)
   expect unused >= 0
+
+  // The count of packages never holds back a shelf whose packages are all of one size.
+  most = allowance.most_packages(weekly_from(1), rationed, [])
+  if one_size is none and portions.sum(portion => portion.put_out) == most { return }
   expect portions.all(portion => portion.held_back == 0 or portion.stock.per_package > unused)
 }
 
 // What went at an opening: the hundredths of a serving for each person, and the packages in all.
-data Served { each: Int, packages: Int }
+data Served { each: Int, packages: Int, put_out: Int }
 
 // Plays out March's five openings, at which every household takes its limit and nothing arrives.
 fn play_month(start: [Stock], crowds: [Crowd; 5]) -> List<Served> {
@@ -81,7 +90,7 @@ fn play_month(start: [Stock], crowds: [Crowd; 5]) -> List<Served> {
     var wanted = 0, servings = 0
     for at, households in crowd.by_size { wanted += households * planned_shelf.limits.by_size[at] }
 
-    packages = wanted
+    (packages, put_out) = (wanted, planned_shelf.portions.sum(portion => portion.put_out))
     lots.clear()
     for portion in planned_shelf.portions {
       taken = min(wanted, portion.put_out)
@@ -95,7 +104,7 @@ fn play_month(start: [Stock], crowds: [Crowd; 5]) -> List<Served> {
       earlier = Earlier { servings, people: crowd.people() }
     }
 
-    got.push(Served { each: servings / crowd.people(), packages })
+    got.push(Served { each: servings / crowd.people(), packages, put_out })
   }
 
   got
@@ -133,7 +142,7 @@ test "a sack that's too large to go out doesn't send all the small packages in i
 test "a drive's odd packages give every week as many, and as much, to within a tenth" {
   drive = List.filled_by(300, at => stock(1, servings: [2, 16, 3, 8, 4, 12][at % 6], food_id: at))
   got = play_month(drive, [Crowd { by_size: [8, 6, 4, 2, 0, 0, 0, 0] }; 5])
-  expect got.all(week => 54 <= week.packages <= 66)
+  expect got.all(week => 54 <= week.put_out <= 66)
   expect got.all(week => 10_12 <= week.each <= 12_38)
 }
 
@@ -141,7 +150,7 @@ test "with any food that keeps, no opening takes more than its part of the packa
   lots = drawn.map(((packages, servings, _)) => stock(Size(packages), servings: Int(servings) + 1))
   var left = lots.sum(lot => lot.packages)
   for week, served in play_month(lots, [regulars; 5]) {
-    expect served.packages <= left.ceil_div(5 - week)
+    expect served.put_out <= left.ceil_div(5 - week)
     left -= served.packages
   }
 }

@@ -68,7 +68,53 @@ proof fn one_more_portion(done: [Portion], next: Portion, outlook: Outlook, full
   }
 }
 
+proof fn same_food_is_free(before: [Portion], after: [Portion], outlook: Outlook, full_share: Int) {
+  require is_permutation(after, before)
+  require frees_only_surplus(before, outlook, full_share),
+    frees_all_surplus(before, outlook, full_share)
+  claim frees_only_surplus(after, outlook, full_share)
+  claim frees_all_surplus(after, outlook, full_share)
+
+  prove every session in outlook.sessions {
+    pace.servings_expiring(rationed(after), session.reopens_on)
+      == pace.servings_expiring(rationed(before), session.reopens_on)
+  } by {
+    permutation_sum(
+      rationed(after),
+      rationed(before),
+      lot => if expires_before(lot, session.reopens_on) {
+        lot.packages * lot.per_package
+      } else {
+        0
+      },
+    )
+  }
+}
+
 // ## Dated food
+
+spec fn lasts_no_longer(lot: Stock, other: Stock, sessions: [Session]) -> Bool {
+  every session in sessions {
+    if expires_before(other, session.reopens_on) { expires_before(lot, session.reopens_on) }
+  }
+}
+
+spec fn is_in_turn(portions: [Portion], outlook: Outlook) -> Bool {
+  every later in 0..portions.size {
+    every at in 0..later {
+      lasts_no_longer(portions[at].stock, portions[later].stock, outlook.sessions)
+    }
+  }
+}
+
+proof fn fewer_reopenings(lot: Stock, other: Stock, sessions: [Session]) {
+  spec its = sessions.count(session => lot.is_good_on(session.reopens_on))
+  spec others = sessions.count(session => other.is_good_on(session.reopens_on))
+  claim if its <= others { lasts_no_longer(lot, other, sessions) }
+  claim if lasts_no_longer(other, lot, sessions) { others <= its }
+
+  if sessions.size > 0 { fewer_reopenings(lot, other, sessions[..sessions.size - 1]) }
+}
 
 // If these lots all expire by some session, their parts would use them up by then, or else they
 // take all of the servings that may go out.
@@ -100,37 +146,53 @@ proof fn one_more_part(
   claim is_in_time(mix + [part], lots + [lot], outlook, servings)
 }
 
-// These lots are less than a package behind their parts of the mix.
-spec fn follows_mix(portions: [Portion], mix: [Size], servings: Int) -> Bool {
-  any portion in portions {
+// These lots are less than a package behind their parts of the mix, or have the `most` packages.
+spec fn follows_mix(portions: [Portion], mix: [Size], servings: Int, most: Int) -> Bool {
+  packages_out(portions) >= most or any portion in portions {
     servings_out(portions) + portion.stock.per_package > min(mix.sum(), servings)
   }
 }
 
-proof fn mix_goes_out(portions: [Portion], outlook: Outlook, mix: [Size], servings: Int) {
+proof fn mix_goes_out(
+  portions: [Portion],
+  outlook: Outlook,
+  hopes: [Hope],
+  mix: [Size],
+  servings: Int,
+  most: Int,
+) {
   spec lots = rationed(portions)
 
-  require mix.size == portions.size, is_soonest_first(lots)
+  require mix.size == portions.size, is_in_turn(portions, outlook)
+  require not pace.leaves_packages(most + 1, outlook, lots, hopes)
   require every count in 0..=lots.size {
     is_in_time(mix[..count], lots[..count], outlook, servings)
   }
 
-  require every count in 1..=lots.size { follows_mix(portions[..count], mix[..count], servings) }
+  require every count in 1..=lots.size {
+    follows_mix(portions[..count], mix[..count], servings, most)
+  }
+
   require every at in 0..outlook.sessions.size {
     not pace.is_urgent(servings + 1, outlook, lots, at)
   }
 
-  claim dated_food_goes_out(portions, outlook)
+  claim dated_food_goes_out(portions, outlook, hopes)
 
   prove every at, session in outlook.sessions {
     dated = portions.filter(portion => expires_before(portion.stock, session.reopens_on))
-    dated.size == 0 or any portion in dated {
+    may_add = pace.leaves_packages(packages_out(dated) + 1, outlook, lots, hopes)
+    dated.size == 0 or not may_add or any portion in dated {
       not pace.is_urgent(servings_out(dated) + portion.stock.per_package, outlook, lots, at)
     }
   } by {
     count = lots.find_where(lot => not expires_before(lot, session.reopens_on)) else lots.size
     dated_prefix(portions, count, session.reopens_on)
-    if count > 0 {
+    packages = packages_out(portions[..count])
+    if packages >= most {
+      pace.fewer_leave_packages(most + 1, packages + 1, outlook, lots, hopes)
+    } else if count > 0 {
+      prove follows_mix(portions[..count], mix[..count], servings, most)
       prove is_in_time(mix[..count], lots[..count], outlook, servings)
       prove not pace.is_urgent(min(mix[..count].sum(), servings) + 1, outlook, lots, at)
     }
