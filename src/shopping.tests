@@ -60,6 +60,17 @@ test "stock that expires soon doesn't hide a bare shelf later" {
   expect bought(1_000_000, [soon_bare]) == [(1, 60)]
 }
 
+test "if food that keeps costs too much, the money buys food for the first openings" {
+  (milk, powder) = (offer(1, 10, 100, use_by: 10), offer(2, 30, 2000))
+  expect bought(1000, [aisle([], [milk, powder])]) == [(1, 10)]
+  expect bought(3000, [aisle([], [milk, powder])]) == [(2, 1), (1, 10)]
+}
+
+test "one dear package doesn't leave two other shelves bare" {
+  aisles = [(1, 2000), (2, 1000), (3, 1000)].map(((id, cents)) => aisle([], [offer(id, 10, cents)]))
+  expect bought(2000, aisles) == [(2, 1), (3, 1)]
+}
+
 type Small = Int where 1 <= it <= 40
 
 test "no other split of the budget does more for the leaner of two groups" (
