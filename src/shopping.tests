@@ -91,3 +91,29 @@ test "no other split of the budget does more for the leaner of two groups" (
     expect reached >= min(1000, min(a * first.0 + stocks.0, b * second.0 + stocks.1))
   }
 }
+
+data Drawn { servings: Small, cents: Small, use_by: Small? }
+
+test "while a shelf has less than one opening needs, no money is left that could add to it" (
+  budget: u8,
+  catalog: [[Drawn; 2]; 3],
+) {
+  offers = catalog.map(group => group.map(each => {
+    offer(1, each.servings, each.cents, each.use_by.map(number => Int(number)))
+  }))
+
+  baskets = spend(Size(budget), offers.map(group => aisle([], group)))
+  left = Int(budget) - baskets.sum(basket => cost(basket))
+  for at, basket in baskets {
+    // A full share at the first opening alone is 200 servings.
+    if basket.sum(buy => buy.stock().servings()) < 200_00 {
+      expect offers[at].all(each => each.price > left)
+    }
+  }
+}
+
+test "as many bare shelves get something as the budget allows" (budget: Small, prices: [Small; 4]) {
+  baskets = spend(budget, prices.map(cents => aisle([], [offer(1, 10, cents)])))
+  stocked = baskets.count(basket => not basket.is_empty())
+  expect stocked == prices.size or prices.sorted()[..stocked + 1].sum(cents => Int(cents)) > budget
+}
