@@ -320,9 +320,9 @@ fn check_shopping_list(ledger: Ledger, budget: Money, after_today: Bool) {
   expect list.total.units == total and list.total <= budget and list.unspent == budget - list.total
 
   // Money isn't left over while the grains are short of a full share, if they can be bought to
-  // keep. One step up may need both rice and bread.
+  // keep.
   if ledger.keeps_days[Int(Product.rice)] is none {
-    expect list.groups[0].percent_after >= 99 or list.unspent.units < 149 + 75
+    expect list.groups[0].percent_after >= 99 or list.unspent.units < 149
   }
 
   expect list.groups.all(effect => effect.percent_before <= effect.percent_after)

@@ -24,6 +24,7 @@ pub fn cost(basket: [Buy]) -> Int { basket.sum(buy => buy.packages * buy.offer.p
 
 // One food group's prospects at each session, and what's for sale.
 pub type Aisle {
+  days: List<Date>,
   full_shares: List<Int>,  // The servings that give everyone at a session a full share.
   still_good: List<Int>,
   hoped_by: List<Int>,
@@ -47,18 +48,19 @@ pub fn Aisle.new(
 
   sessions = outlook.sessions
   Aisle {
+    days: sessions.map(session => session.day),
     full_shares: sessions.map(session => full_share * session.crowd.people()),
-    still_good: sessions.map(session => stock.sum(lot => if lot.is_good_on(session.day) {
-      lot.servings()
-    } else {
-      0
-    })),
+    still_good: sessions.map(session => servings_good_on(session.day, stock)),
     hoped_by: List.filled_by(sessions.size, at => outlook.hoped_by(at, hopes)),
     offers: offers.map(offer => {
       package = Buy { offer, packages: 1 }.stock()
       (offer, Size(sessions.count(session => package.is_good_on(session.day))))
     }),
   }
+}
+
+fn servings_good_on(day: Date, stock: [Stock]) -> Int {
+  stock.sum(lot => if lot.is_good_on(day) { lot.servings() } else { 0 })
 }
 
 // The share of a full visit that the leanest opening can give, if the food is shared out well.
@@ -86,31 +88,49 @@ pub spec fn are_for_sale(baskets: [List<Buy>], aisles: [Aisle]) -> Bool {
   }
 }
 
+// A basket's first `buys` won't be changed, and no package that's added costs more than `left`.
+data Settled { buys: Size, left: Int }
+
 // Returns a basket for each aisle.
 pub fn spend(budget: Size, aisles: [Aisle]) -> List<List<Buy>> {
   claim bill(result) <= budget
   claim are_for_sale(result, aisles)
 
   var baskets = aisles.map(_ => List<Buy>())
+  var settled = aisles.map(_ => Settled { buys: 0, left: budget })
   var rising = List.filled_by(aisles.size, at => at), level = 0
   while level < full_level and not rising.is_empty() {
     // Raise them together as far as the money goes.
     var too_high = full_level + 1
     while too_high - level > 1 {
       middle = (level + too_high) / 2
-      if try_level(edit baskets, aisles, rising, middle, budget) {
+      if try_level(edit baskets, aisles, settled, rising, middle, budget) {
         level = middle
       } else {
         too_high = middle
       }
     }
 
-    // Those that can't take another step drop out, and what's left may still help the others.
     if level == full_level { break }
+
+    // They can't all take the next step, so the cheapest steps go first.
     level += 1
+    steps = rising.map(
+      at => (cost(aisles[at].refill(baskets[at], settled[at], level)) - cost(baskets[at]), at)
+    )
     var still_rising = List<Int>()
-    for at in rising {
-      if try_level(edit baskets, aisles, [at], level, budget) { still_rising.push(at) }
+    for (_, at) in steps.sorted() {
+      // One that can't take it keeps what it has, and goes on with what it can still afford.
+      if not try_level(edit baskets, aisles, settled, [at], level, budget) {
+        settled[at] = Settled {
+          buys: baskets[at].size,
+          left: budget - baskets.sum(basket => cost(basket)),
+        }
+
+        if not try_level(edit baskets, aisles, settled, [at], level, budget) { continue }
+      }
+
+      still_rising.push(at)
     }
 
     rising = still_rising
@@ -123,6 +143,7 @@ pub fn spend(budget: Size, aisles: [Aisle]) -> List<List<Buy>> {
 fn try_level(
   edit baskets: List<List<Buy>>,
   aisles: [Aisle],
+  settled: [Settled],
   chosen: [Int],
   level: Int,
   budget: Size,
@@ -131,7 +152,10 @@ fn try_level(
   claim if are_for_sale(old baskets, aisles) { are_for_sale(baskets, aisles) }
 
   var refilled = copy baskets
-  for at in chosen { refilled[at] = aisles[at].basket_for(level) }
+  for at in chosen {
+    refilled[at] = aisles[at].refill(baskets[at], settled[at], level)
+  }
+
   var total = 0
   for at, basket in refilled {
     invariant total == bill(refilled[..at])
@@ -145,24 +169,27 @@ fn try_level(
 }
 
 // Shops for the last sessions first, since only food that keeps can reach those. Sessions that no
-// offer reaches can't be helped, so nothing is bought on their account.
-fn Aisle.basket_for(self, level: Int) -> List<Buy> {
-  claim every buy in result { @sells(buy.offer) }
+// affordable offer reaches can't be helped, so nothing is bought on their account.
+fn Aisle.refill(self, before: [Buy], settled: Settled, level: Int) -> List<Buy> {
+  claim every buy in result { before.has(buy) or @sells(buy.offer) }
 
-  lives = Set.of(@offers.map(((_, life)) => life)).keys().sorted()
-  var basket = List<Buy>()
+  offers = @offers.filter(((offer, _)) => offer.price <= settled.left)
+  lives = Set.of(offers.map(((_, life)) => life)).keys().sorted()
+  var basket = copy before[..settled.buys]
   for at, life in reverse lives {
     var shortfall = 0
     for first in (if at == 0 { 0 } else { lives[at - 1] })..life {
+      bought = servings_good_on(@days[first], basket.map(buy => buy.stock()))
       var needed = 0
       for last in first..lives[lives.size - 1] {
         needed += @full_shares[last]
-        shortfall = max(shortfall, (needed * level).ceil_div(full_level) - @supply(first, last))
+        wanted = (needed * level).ceil_div(full_level)
+        shortfall = max(shortfall, wanted - @supply(first, last) - bought)
       }
     }
 
-    lasting = @offers.filter_map(((offer, lasts)) => if lasts >= life { offer } else { none })
-    basket.append(cover(shortfall - basket.sum(buy => buy.stock().servings()), lasting))
+    lasting = offers.filter_map(((offer, lasts)) => if lasts >= life { offer } else { none })
+    basket.append(cover(shortfall, lasting))
   }
 
   basket

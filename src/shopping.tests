@@ -63,7 +63,7 @@ test "stock that expires soon doesn't hide a bare shelf later" {
 test "if food that keeps costs too much, the money buys food for the first openings" {
   (milk, powder) = (offer(1, 10, 100, use_by: 10), offer(2, 30, 2000))
   expect bought(1000, [aisle([], [milk, powder])]) == [(1, 10)]
-  expect bought(3000, [aisle([], [milk, powder])]) == [(2, 1), (1, 10)]
+  expect bought(3000, [aisle([], [milk, powder])]) == [(2, 1), (1, 2), (1, 8)]
 }
 
 test "one dear package doesn't leave two other shelves bare" {
