@@ -24,3 +24,9 @@ test "a volunteer who has left is found and shut out" {
     expect ann.get("/stock").status() == 401
   })
 }
+
+test "the admin's token is a setting, so a request to revoke it is refused" {
+  with_server(() => {
+    expect coordinator().delete("/accounts/1/token").status() == 409
+  })
+}
