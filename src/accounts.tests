@@ -30,3 +30,13 @@ test "the admin's token is a setting, so a request to revoke it is refused" {
     expect coordinator().delete("/accounts/1/token").status() == 409
   })
 }
+
+test "any account's token stops working just when revoking or replacing it succeeds" {
+  (id, is_replaced) = (each(1, 2), each(false, true))
+  with_server(() => {
+    holders = [coordinator(), add_volunteer("ann")]
+    path = "/accounts/{id}/token"
+    reply = if is_replaced { coordinator().post(path, "") } else { coordinator().delete(path) }
+    expect holders[id - 1].get("/stock").status() == if reply.status() < 300 { 401 } else { 200 }
+  })
+}
