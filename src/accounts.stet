@@ -1,4 +1,5 @@
 // The coordinator adds volunteers' accounts, and hands out their tokens.
+import error
 import json { Json }
 import sql { Row }
 import server/auth
@@ -37,6 +38,7 @@ fn add_account(staff: Staff<Text>, edit tx: Tx, new: NewAccount) -> Created<Adde
 
 // The account's last token stops working. `must_change` fails with 404 if no row matches.
 fn replace_token(staff: Staff<Text>, edit tx: Tx, id: Int) -> http.Response {
+  if id == access.admin_id { fail token_is_a_setting() }
   token = auth.new_token()
   tx.must_change(
     "update {access.accounts_for_staff(staff)} set token_hash = {token.hash} where id = {id}"
@@ -44,6 +46,16 @@ fn replace_token(staff: Staff<Text>, edit tx: Tx, id: Int) -> http.Response {
   http.json_with_token(201, "token", token)
 }
 
-fn revoke_token(staff: Staff<Text>, edit tx: Tx, id: Int) {
+// The admin's account may have a stored token from an older version. That goes, despite the
+// refusal.
+fn revoke_token(staff: Staff<Text>, edit tx: Tx, id: Int) -> http.Attempt<()> {
   tx.must_change("update {access.accounts_for_staff(staff)} set token_hash = null where id = {id}")
+  if id == access.admin_id { :refused(token_is_a_setting()) } else { :passed(()) }
+}
+
+fn token_is_a_setting() -> error.Error {
+  error.conflict(
+    "to end the admin's token, change ADMIN_TOKEN and restart",
+    code: "token_is_a_setting",
+  )
 }

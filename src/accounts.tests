@@ -1,5 +1,7 @@
 import keys
+import server/db
 import server/scenarios { anonymous }
+import server/test_db
 import ./scenes { add_volunteer, coordinator, test_keys, with_server }
 
 with scenarios, Keys, keys.KeyChecks = test_keys()
@@ -27,7 +29,12 @@ test "a volunteer who has left is found and shut out" {
 
 test "the admin's token is a setting, so a request to revoke it is refused" {
   with_server(() => {
+    with db.Pool = db.new_pool(), db.Db = test_db.of_scene() {
+      _ = db.execute("update account set token_hash = 'issued by an older version'")
+    }
+
     expect coordinator().delete("/accounts/1/token").status() == 409
+    expect test_db.rows("select id from account where token_hash is not null").is_empty()
   })
 }
 
