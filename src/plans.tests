@@ -207,3 +207,26 @@ test "a regular donor is counted on, but not purchases or food that spoils in da
     expect plan_at("shelves.0.servings_put_out") == "100.00"
   })
 }
+
+// NOTES.md asks the owner about the next two.
+test "where the calendar ends, food is held back for a day that's only a guess" {
+  with_server(() => {
+    open_on(["2027-03-01"], households: 10)
+    _ = donate(add_food("Bread", "grains"), 100, "2027-03-10")
+    expect plan_at("reopens_on") == `"2027-03-08"`
+      and plan_at("shelves.0.foods.0.held_back") == "50"
+
+    open_on(["2027-03-15"])
+    expect plan_at("offer_freely.0.packages") == "100"
+  })
+}
+
+test "today's plan still counts what has been taken, even once the rest has spoiled" {
+  with_server(() => {
+    open_on(mondays, households: 10)
+    _ = donate(add_food("Rice", "grains"), 100)
+    _ = visit(8, [(1, 10)])
+    _ = coordinator().post("/spoilage", `{"lot_id":1,"packages":90}`)
+    expect plan_at("shelves.0.foods.0") == `{"food_id":1,"name":"Rice","put_out":2,"held_back":8}`
+  })
+}

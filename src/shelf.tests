@@ -161,3 +161,13 @@ test "food that's free at its last opening doesn't spare the shelf for the openi
   got = play_month([stock(400, use_by: 25), stock(100)], [regulars; 5])
   expect got.map(week => week.each) == [500, 500, 500, 250, 250]
 }
+
+// NOTES.md asks the owner about these too.
+test "a shelf's last few packages are held back all month" {
+  expect play_month([stock(4)], [regulars; 5]).all(week => week.put_out == 0)
+}
+
+test "with just under a package for each household, people who live alone get none all month" {
+  expect planned([stock(45)]).limits.by_size[0] == 0
+  expect play_month([stock(45)], [regulars; 5]).all(week => week.packages == 6)
+}
