@@ -9,7 +9,7 @@ Postgres 14 or later has to be installed. This starts the server on a developmen
     stet build
     kit/bin/with-database tmp/main &
 
-To use a database of your own, set `DATABASE_URL`. The server listens on `HOST` and `PORT`, which are 127.0.0.1 and 8080 by default, and `HOSTS` lists any other names that it's called by. `ADMIN_TOKEN` is the first coordinator's token.
+To use a database of your own, set `DATABASE_URL`. The server listens on `HOST` and `PORT`, which are 127.0.0.1 and 8080 by default, and `HOSTS` lists any other names that it's called by. `ADMIN_TOKEN` is the first coordinator's token, and only changing it revokes it.
 
 Once it's up, this opens today, stocks a shelf, records a visit and asks for advice:
 
@@ -48,6 +48,7 @@ The groups are `grains`, `protein`, `vegetables`, `fruit`, `dairy` and `other`. 
 
 ## Reading a plan
 - `shelves` has one entry for each food group. Its `limits` are the packages that a household of 1, 2, … 7, and 8 or more may choose from that shelf. Its `foods` say how many of each to `put_out`, soonest date first, and how many are `held_back`.
+- A shelf's `servings_hoped_for` are likely to have come, and still be good, by the last opening of the month ahead.
 - `offer_freely` is food that would otherwise spoil. It doesn't count toward the limits.
 - `give_away_now` will expire before the opening, and `discard` already has.
 - `attendance` is who is expected at each opening of the month ahead.
@@ -55,17 +56,18 @@ The groups are `grains`, `protein`, `vegetables`, `fruit`, `dairy` and `other`. 
 NOTES.md has the rules behind these numbers.
 
 ## What's proved, and what's tested
-The proofs start from what has been read and projected: the stock, the openings and their crowds, the hoped-for donations and the month's best opening so far. They hold for any of those, whenever a request gets an answer, and they end at the values of a reply. The rules' numbers are those in NOTES.md.
+The proofs start from what has been read and projected: the stock, the openings and their crowds, the hoped-for donations and the month's best opening so far. On an opening's own day, the stock is as it was before that day's visits. The proofs hold for any of those, whenever a request gets an answer, and they end at the values of a reply. The rules' numbers are those in NOTES.md.
 
 Proved of `/plan`:
 - **Limits (rule 1)** are whole packages, and a larger household never gets a lower one.
-- **Food that won't last (rule 2)** to the following opening is all offered freely, and none of it is held back. Nothing that has expired by the opening is put out or offered. It's listed to be given away or discarded.
+- **Food that won't last (rule 2)** to the following opening is all offered freely, and none of it is held back. Nothing that has expired by the opening is put out or offered. It's listed to be given away or discarded. If the following opening isn't on the calendar, its day is a guess.
 - **Only real stock goes out (rule 3).** A plan divides up exactly the unexpired packages that are here, and what's put out is enough for every expected household to take its limit. Less than a package per household is left over, and if there's one for each, every size gets at least one.
-- **Each shelf keeps to the month's pace (rule 4),** as NOTES.md gives it, and no package is held back that the pace has room for. So what's held back, with likely donations, is at least as much per person for the month's later openings, unless a slower pace would let food spoil. And what's put out matches the month's best opening, to within a package and up to a full share, if the supply can keep that up.
+- **Later openings keep their part of the packages (rule 4).** Of those that would last to one of the month's later openings, with likely donations, no more than today's part goes out, rounded up. Once it has, the next two rules put out no more.
+- **Each shelf keeps to the month's pace in servings (rule 4),** as NOTES.md gives it, and no package is held back that the pace has room for. So what's held back, with the likely donations that would still be good, is at least as much per person for the month's later openings taken together, unless a slower pace would let food spoil. And what's put out matches the month's best opening, to within a package and up to a full share, if the supply can keep that up.
 - **Dated food goes out in time.** To within a package, it's put out at a pace that would use it up before it expires.
 - **Other food is free only if it would spoil** even at full shares, and all such food is, to within a package.
 
-The proof of rule 4 is about one plan, in servings put out. That a whole month comes out even is only tested, and it doesn't always: see the first question in NOTES.md.
+The proof of rule 4 is about what one plan puts out. That a whole month comes out even is only tested, and it doesn't always: see the first question in NOTES.md.
 
 Proved of the other advice:
 - `/signs` is made from that same plan. Each shelf with a limit gets a sign, on which every size of household has exactly one line, with its limit. Wording the signs and putting them on the page is only tested, and so is the sign for free food.
@@ -77,8 +79,8 @@ Checked as it runs:
 
 Only tested:
 - Reading the stock, pledges and earlier visits from the database, and writing the replies. For drawn pantries, src/replies.tests takes each step on the server and in a plain ledger, and holds the replies to rules 1 to 6. It also plays drawn months of food that keeps, in which no household's limit may fall.
-- Converting to servings, projecting attendance and donations, and that a shelf has a fair mix of its foods.
-- Who may call what, and that no request crashes the server.
+- Converting to servings, projecting attendance and donations, that a shelf has a fair mix of its foods and sizes, and that limits are in proportion to a household's size.
+- Who may call what, that no request crashes the server, and that volunteers who record visits at once don't block each other.
 - That a visit's rows hold only a day, a size and food, and that the log shows neither the size nor the food (rule 7). NOTES.md's second question says what the log does show.
 
 The signs' markup is tested, but they haven't been seen in a browser.
