@@ -145,19 +145,6 @@ pub proof fn allows_fewer(
   }
 }
 
-pub proof fn fewer_leave_packages(
-  fewer: Int,
-  packages: Int,
-  outlook: Outlook,
-  stock: [Stock],
-  hopes: [Hope],
-) {
-  require fewer <= packages
-  claim if leaves_packages(packages, outlook, stock, hopes) {
-    leaves_packages(fewer, outlook, stock, hopes)
-  }
-}
-
 pub proof fn more_people_by(outlook: Outlook, sooner: Int, later: Int) {
   require 0 <= sooner <= later < outlook.sessions.size
   claim people_by(outlook, sooner) <= people_by(outlook, later)

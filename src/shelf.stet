@@ -227,8 +227,6 @@ fn in_turn(portions: [Portion], outlook: Outlook) -> List<Portion> {
     every at in 0..later {
       lasts_no_longer(sorted[at].stock, sorted[later].stock, outlook.sessions)
     }
-  } by {
-    fewer_reopenings(sorted[at].stock, sorted[later].stock, outlook.sessions)
   }
 
   sorted

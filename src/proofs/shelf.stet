@@ -74,21 +74,6 @@ proof fn same_food_is_free(before: [Portion], after: [Portion], outlook: Outlook
     frees_all_surplus(before, outlook, full_share)
   claim frees_only_surplus(after, outlook, full_share)
   claim frees_all_surplus(after, outlook, full_share)
-
-  prove every session in outlook.sessions {
-    pace.servings_expiring(rationed(after), session.reopens_on)
-      == pace.servings_expiring(rationed(before), session.reopens_on)
-  } by {
-    permutation_sum(
-      rationed(after),
-      rationed(before),
-      lot => if expires_before(lot, session.reopens_on) {
-        lot.packages * lot.per_package
-      } else {
-        0
-      },
-    )
-  }
 }
 
 // ## Dated food
@@ -105,15 +90,6 @@ spec fn is_in_turn(portions: [Portion], outlook: Outlook) -> Bool {
       lasts_no_longer(portions[at].stock, portions[later].stock, outlook.sessions)
     }
   }
-}
-
-proof fn fewer_reopenings(lot: Stock, other: Stock, sessions: [Session]) {
-  spec its = sessions.count(session => lot.is_good_on(session.reopens_on))
-  spec others = sessions.count(session => other.is_good_on(session.reopens_on))
-  claim if its <= others { lasts_no_longer(lot, other, sessions) }
-  claim if lasts_no_longer(other, lot, sessions) { others <= its }
-
-  if sessions.size > 0 { fewer_reopenings(lot, other, sessions[..sessions.size - 1]) }
 }
 
 // If these lots all expire by some session, their parts would use them up by then, or else they
@@ -188,11 +164,7 @@ proof fn mix_goes_out(
   } by {
     count = lots.find_where(lot => not expires_before(lot, session.reopens_on)) else lots.size
     dated_prefix(portions, count, session.reopens_on)
-    packages = packages_out(portions[..count])
-    if packages >= most {
-      pace.fewer_leave_packages(most + 1, packages + 1, outlook, lots, hopes)
-    } else if count > 0 {
-      prove follows_mix(portions[..count], mix[..count], servings, most)
+    if count > 0 and packages_out(portions[..count]) < most {
       prove is_in_time(mix[..count], lots[..count], outlook, servings)
       prove not pace.is_urgent(min(mix[..count].sum(), servings) + 1, outlook, lots, at)
     }
