@@ -55,6 +55,15 @@ The groups are `grains`, `protein`, `vegetables`, `fruit`, `dairy` and `other`. 
 
 NOTES.md has the rules behind these numbers.
 
+## What it doesn't do
+These limits are the owner's choices.
+- **A likely donation may not come.** It lessens what's held back, so it can raise today's limits, though never past the real stock. If it fails, later openings get less.
+- **The log says who recorded a visit, and when.** It never has the household's size or food, but someone who can read both the log and the visits could match them up by their order. For a day, the record of an `Idempotency-Key` also has the caller, the time and a hash of the request.
+- **With under a package for each household, the smaller ones get none,** since a sign never promises what isn't there. With 45 cans for five openings of ten households, people who live alone get none all month.
+- **A package that's more than the pace allows stays held back,** such as a large sack or a shelf's last few cans, until more food comes. The shopping list still counts it as supply.
+- **Today's plan goes on counting what was taken today,** so that its limits hold still. After a large loss or an unexpected crowd, it can list food that has gone. `/stock` says what's really left.
+- **A following opening that isn't on the calendar is guessed.** If the real one is later, food that was held back can expire first.
+
 ## What's proved, and what's tested
 The proofs start from what has been read and projected: the stock, the openings and their crowds, the hoped-for donations and the month's best opening so far. On an opening's own day, the stock is as it was before that day's visits. The proofs hold for any of those, whenever a request gets an answer, and they end at the values of a reply. The rules' numbers are those in NOTES.md.
 
@@ -81,6 +90,6 @@ Only tested:
 - Reading the stock, pledges and earlier visits from the database, and writing the replies. For drawn pantries, src/replies.tests takes each step on the server and in a plain ledger, and holds the replies to rules 1 to 6. It also plays drawn months of food that keeps, in which no household's limit may fall.
 - Converting to servings, projecting attendance and donations, that a shelf has a fair mix of its foods and sizes, and that limits are in proportion to a household's size.
 - Who may call what, that no request crashes the server, and that volunteers who record visits at once don't block each other.
-- That a visit's rows hold only a day, a size and food, and that the log shows neither the size nor the food (rule 7). NOTES.md's second question says what the log does show.
+- That a visit's rows hold only a day, a size and food, and that the log shows neither the size nor the food (rule 7).
 
 The signs' markup is tested, but they haven't been seen in a browser.

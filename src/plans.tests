@@ -208,7 +208,6 @@ test "a regular donor is counted on, but not purchases or food that spoils in da
   })
 }
 
-// NOTES.md asks the owner about the next two.
 test "where the calendar ends, food is held back for a day that's only a guess" {
   with_server(() => {
     open_on(["2027-03-01"], households: 10)

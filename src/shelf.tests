@@ -162,7 +162,6 @@ test "food that's free at its last opening doesn't spare the shelf for the openi
   expect got.map(week => week.each) == [500, 500, 500, 250, 250]
 }
 
-// NOTES.md asks the owner about these too.
 test "a shelf's last few packages are held back all month" {
   expect play_month([stock(4)], [regulars; 5]).all(week => week.put_out == 0)
 }
