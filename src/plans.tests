@@ -60,6 +60,31 @@ test "correcting how long a food keeps redates its stock, unless that has its ow
   })
 }
 
+test "a correction that gives no keeps_days leaves spoiled milk to be discarded" {
+  with_server(() => {
+    open_on(mondays, households: 10)
+    milk = `{"name":"Milk","group":"dairy","package":{"quantity":1,"unit":"gallon"},FIELDS}`
+    _ = coordinator().post("/foods", milk.replace("FIELDS", `"keeps_days":10`))
+    _ = coordinator().post("/donations", `{"food_id":1,"packages":50,"received_on":"2027-02-10"}`)
+
+    for fields in [`"price":3.50`, `"price":3.50,"keeps_days":null`] {
+      corrected = coordinator().put("/foods/1", milk.replace("FIELDS", fields))
+      expect plan_at("discard")
+        == `[{"food_id":1,"name":"Milk","packages":50,"use_by":"2027-02-20"}]`
+      expect plan_at("shelves.4.foods") == "[]"
+      expect corrected.json_at("price") == "3.50" and corrected.int_at("keeps_days") == 10
+    }
+
+    // The price is still replaced, so leaving it out removes it.
+    expect coordinator().put("/foods/1", milk.replace("FIELDS", `"keeps_days":30`)).body
+      == `{"id":1,"name":"Milk","group":"dairy","servings":16.00,"keeps_days":30}`
+    expect coordinator().get("/lots").text_at("items.0.use_by") == "2027-03-12"
+
+    _ = coordinator().put("/foods/1", milk.replace("FIELDS", `"keeps_days":3650`))
+    expect coordinator().get("/lots").text_at("items.0.use_by") == "2037-02-07"
+  })
+}
+
 test "food that turns out to have expired is discarded, apart from what has gone today" {
   with_server(() => {
     open_on(mondays, households: 10)
