@@ -7,6 +7,7 @@ import ./amounts { Households, Money }
 import ./attendance { Turnout }
 import ./calendar
 import ./groups { Group }
+import ./lots
 import ./openings { Opening }
 import ./outlook { Hope, Outlook }
 import ./samples { day }
@@ -169,7 +170,8 @@ pub fn Ledger.best_before(self, group: Group, opening: Int) -> Earlier {
 pub fn Ledger.new(start: Start) -> Ledger {
   var ledger = Ledger { today: 1, sizes: start.sizes }
   for product in Product.all {
-    expect coordinator().post("/foods", ledger.describe(product)).int_at("id") == product.id()
+    body = ledger.describe(product, product.keeps_days)
+    expect coordinator().post("/foods", body).int_at("id") == product.id()
   }
 
   ledger.open(List.filled_by(Size(700 / start.gap), at => start.gap * at - 13), start.households)
@@ -179,12 +181,12 @@ pub fn Ledger.new(start: Start) -> Ledger {
   ledger
 }
 
-fn Ledger.describe(self, product: Product) -> Text {
+fn Ledger.describe(self, product: Product, keeps_days: Int?) -> Text {
   size = json.object().put("quantity", Servings.units(@size_of(product)))
   json.object()
     .put("name", product.name)
     .put("group", product.group)
-    .put("keeps_days", @keeps_days[Int(product)])
+    .put("keeps_days", keeps_days)
     .put("price", product.cents.map(cents => Money.units(cents)))
     .object("package", size.put("unit", "piece"))
     .finish()
@@ -221,7 +223,14 @@ pub fn Ledger.apply(edit self, step: Step) {
 
   // Every package is on the shelf, taken or spoiled.
   expect remaining() == @lots.map(lot => @left_of(lot))
+
+  // No step changes a lot's date, apart from one that gives its food a new `keeps_days`.
+  listed = json.decode<Listing>(coordinator().get("/lots?include_empty=true").body)
+  expect listed.items.map(lot => lot.use_by)
+    == @lots.map(lot => lot.use_by.map(number => day(number)))
 }
+
+data Listing is json.Json { items: List<lots.Lot> }
 
 fn undo(path: Str) { expect coordinator().delete(path).status() == 204 }
 
@@ -264,9 +273,10 @@ fn Ledger.receive(edit self, delivery: Delivery, received: Int, is_gift: Bool) {
 
 fn Ledger.correct(edit self, product: Product, size: Hundredths, keeps_days: Soon?) {
   @sizes[Int(product)] = size
-  @keeps_days[Int(product)] = keeps_days.map(days => Int(days))
-  expect coordinator().put("/foods/{product.id()}", @describe(product)).status() == 200
+  body = @describe(product, keeps_days.map(days => Int(days)))
+  expect coordinator().put("/foods/{product.id()}", body).status() == 200
 
+  @keeps_days[Int(product)] = Int(keeps_days else return)
   @lots = @lots.map(lot => if lot.is_labeled {
     lot
   } else {
