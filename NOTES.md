@@ -11,6 +11,7 @@
 5. Every package is accounted for: what came in is on the shelf, taken or spoiled, and none is handed out twice.
 6. The shopping list never costs more than the budget.
 7. Households stay anonymous: a visit is a day, a household size and the food taken. The log may say who recorded a visit and when, but never the household's size or food.
+8. Stock is redated only when the coordinator gives its food a new `keeps_days`.
 
 ## Other rules
 Limits
@@ -33,7 +34,8 @@ Projections
 - A likely donation counts only toward openings at which it would still be good. A pledge lasts its food's `keeps_days`. Usual donations that wouldn't last the month ahead count for 14 days from the start of their week.
 
 Records
-- Food is good through its use-by day. Without a date it lasts its food's `keeps_days`, or else forever. Correcting `keeps_days`, or leaving it out of a correction, redates such lots, apart from any that an older version dated.
+- Food is good through its use-by day. Without a date it lasts its food's `keeps_days`, or else forever. A new `keeps_days` redates such lots, apart from any that an older version dated.
+- A correction replaces a food's fields, except that a missing or null `keeps_days` stays as it was. A mistaken one can be raised to 3650.
 - Without a `serving`, one is a piece, half a cup (a cup of dairy), or 4 oz (3 oz of protein, and 1 oz of grains or other foods).
 - A visit is recorded even if it's over the limits, but not if it's more than the unexpired stock, or on a day that isn't on the calendar. It's taken from the lots that expire soonest.
 - A visit or a delivery may be recorded late, but not ahead of time. Food that's passed on between openings is recorded as spoilage.

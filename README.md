@@ -34,7 +34,7 @@ Every route but `GET /healthz` needs a bearer token. Those marked * are for a co
 | `GET /signs` | The limits and the free food, as a page to print |
 | `GET /shopping-list?budget=` * | What to buy, and what it does for each food group |
 | `GET /stock` | Unexpired packages and servings, by food group |
-| `POST /foods`, `PUT /foods/:id` *, `GET /foods` | A product in one size: `name`, `group`, `package`, `serving`?, `keeps_days`?, `price`? |
+| `POST /foods`, `PUT /foods/:id` *, `GET /foods` | A product in one size: `name`, `group`, `package`, `serving`?, `keeps_days`?, `price`?. A `PUT` replaces them all, but one without `keeps_days` leaves that as it was |
 | `POST /donations`, `POST /purchases` | A lot of stock: `food_id`, `packages`, `use_by`?, `received_on`?, and a purchase's total `cost` |
 | `GET /lots`, `DELETE /lots/:id` | Lists lots, by `food_id`? and `include_empty`?, or undoes one |
 | `POST /spoilage`, `GET /spoilage`, `DELETE /spoilage/:id` | Food that was thrown away: `lot_id`, `packages` |
@@ -87,7 +87,7 @@ Checked as it runs:
 - The database refuses any change after which a lot isn't exactly what remains, plus what was taken or spoiled (rule 5).
 
 Only tested:
-- Reading the stock, pledges and earlier visits from the database, and writing the replies. For drawn pantries, src/replies.tests takes each step on the server and in a plain ledger, and holds the replies to rules 1 to 6. It also plays drawn months of food that keeps, in which no household's limit may fall.
+- Reading the stock, pledges and earlier visits from the database, and writing the replies. For drawn pantries, src/replies.tests takes each step on the server and in a plain ledger, and holds the replies to rules 1 to 6, and the lots' dates to rule 8. It also plays drawn months of food that keeps, in which no household's limit may fall.
 - Converting to servings, projecting attendance and donations, that a shelf has a fair mix of its foods and sizes, and that limits are in proportion to a household's size.
 - Who may call what, that no request crashes the server, and that volunteers who record visits at once don't block each other.
 - That a visit's rows hold only a day, a size and food, and that the log shows neither the size nor the food (rule 7).

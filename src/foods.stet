@@ -72,14 +72,16 @@ fn add_food(_: SignedIn<Text>, edit tx: Tx, new: NewFood) -> Created<Food> {
 }
 
 // Everything else counts packages, so a corrected size also corrects the stock and the history.
+// `keeps_days` can be changed but not removed, since that would bring expired food back.
 fn correct_food(_: Staff<Text>, edit tx: Tx, id: Int, new: NewFood) -> Food {
   before = find(edit tx, id)
   if before.name != new.name { check_name_is_free(edit tx, new.name) }
-  if before.keeps_days != new.keeps_days { lots.redate(edit tx, id, new.keeps_days) }
+  keeps_days = new.keeps_days else before.keeps_days
+  if keeps_days is some(days) and keeps_days != before.keeps_days { lots.redate(edit tx, id, days) }
   row.required(tx.execute_one<Food>("""
     update {access.foods()}
     set name = {new.name}, food_group = {new.group}, servings = {new.servings()},
-      keeps_days = {new.keeps_days}, price = {new.price}
+      keeps_days = {keeps_days}, price = {new.price}
     where id = {id} returning *
     """))
 }

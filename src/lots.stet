@@ -73,7 +73,7 @@ fn receive(edit tx: Tx, delivery: Delivery, source: Source, cost: Cost?) -> Lot 
 
 // Dates afresh a food's lots that came with no date of their own. It locks them in the same order
 // as `take_out`.
-pub fn redate(edit tx: Tx, food_id: Int, keeps_days: Days?) {
+pub fn redate(edit tx: Tx, food_id: Int, keeps_days: Days) {
   tx.execute("""
     update {access.lots()} set use_by = received_on + {keeps_days}::int, use_by_is_estimate = true
     where id in (
