@@ -2,7 +2,8 @@ import json
 import keys
 import server/scenarios { Reply, TestClient }
 import ./scenes {
-  add_food, add_volunteer, coordinator, donate, open_on, skip_days, test_keys, visit, with_server,
+  add_food, add_volunteer, coordinator, donate, open_on, open_twelve_mondays, skip_days, test_keys,
+  visit, with_server,
 }
 
 with scenarios, keys.Keys, keys.KeyChecks = test_keys()
@@ -31,6 +32,34 @@ test "a pledge frees stock by as much as it's likely, until it's withdrawn" {
 
     expect coordinator().delete("/pledges/{id}").status() == 204
     expect rice_put_out() == 20
+  })
+}
+
+// The protein shelf's servings that are put out, and that are hoped for.
+fn protein_out_and_hoped() -> (Text, Text) {
+  plan = coordinator().get("/plan")
+  (plan.json_at("shelves.1.servings_put_out"), plan.json_at("shelves.1.servings_hoped_for"))
+}
+
+test "a pledge that's under 50% likely is listed, but counts for nothing" {
+  percent = each(20, 49)
+  with_server(() => {
+    open_twelve_mondays()
+    _ = coordinator().post(
+      "/foods",
+      `{"name":"Beans","group":"protein","package":{"quantity":1,"unit":"piece"},"price":1.00}`,
+    )
+    _ = donate(1, 200)
+    shopping_list = coordinator().get("/shopping-list?budget=50").body
+
+    id = pledge(5000, "2027-03-05", percent).int_at("id")
+    expect protein_out_and_hoped() == ("40.00", "0.00")
+    expect coordinator().get("/shopping-list?budget=50").body == shopping_list
+    expect coordinator().get("/pledges").int_at("items.0.percent_likely") == percent
+
+    _ = coordinator().delete("/pledges/{id}")
+    _ = pledge(200, "2027-03-05", 50)
+    expect protein_out_and_hoped() == ("60.00", "100.00")
   })
 }
 

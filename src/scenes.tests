@@ -7,6 +7,7 @@ import server/scenarios { Reply, TestClient, as_user, kill, start, wait }
 import server/test_db
 import ./database
 import ./main
+import ./samples
 
 const admin_token: Str = "the admin's token for tests"
 
@@ -57,6 +58,11 @@ pub fn remaining() -> List<Int> {
 pub fn open_on(days: [Text], households: Int? = none) {
   body = json.object().put("days", days).put("expected_households", households)
   expect coordinator().post("/openings", body.finish()).status() == 204
+}
+
+// From today. Ten households are expected at each, of 28 people in all.
+pub fn open_twelve_mondays() {
+  open_on(List.filled_by(12, week => "{samples.day(1 + 7 * week)}"), households: 10)
 }
 
 // Each item is a food's id and a number of packages.
