@@ -43,6 +43,29 @@ test "every reply keeps the rules, whatever has been recorded" (
   })
 }
 
+type Unlikely = Int where 1 <= it < 50
+
+test "however many unlikely pledges there are, the advice is as it would be without them" (
+  start: Start,
+  steps: [Step; 4],
+  pledges: [(Product, Many, Soon, Unlikely); 4],
+  cents: u16,
+) {
+  set_time_limit(5m)
+  with_server(() => {
+    var ledger = Ledger(start)
+    for step in steps { ledger.apply(step) }
+
+    paths: List<Text> = ["/plan", "/signs", "/shopping-list?budget={Money.units(cents)}"]
+    before = paths.map(path => coordinator().get(path).body)
+    for (product, packages, days, percent) in pledges {
+      ledger.apply(:pledge(product, packages, days, percent))
+    }
+
+    expect paths.map(path => coordinator().get(path).body) == before
+  })
+}
+
 // Rule 4 from the families' side, with no model of the pace.
 test "if food keeps and pledges come, no household's limit falls during the month" (
   size: Hundredths,
