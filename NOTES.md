@@ -29,7 +29,7 @@ Projections
 - Household sizes follow those months' visits, or a typical mix while there are fewer visits than expected households.
 - If the calendar ends within the month ahead, the pantry is taken to go on opening at its average interval, or weekly if it has only one date. So a following opening that isn't on the calendar is guessed.
 - A month's weeks begin on the 1st, 8th, 15th and 22nd. Each is expected to bring the middle one of its last three months' donations, by its end, less what it has already brought or been pledged. At most a year of these is expected, however far off the next opening is.
-- A pledge counts by its likelihood, for openings after its day, and stops counting when that day comes. One that arrives early should be deleted.
+- A pledge that's under 50% likely is recorded and listed, but counts for nothing in a plan or a shopping list. Any other counts by its likelihood, for openings after its day, and stops counting when that day comes. One that arrives early should be deleted.
 - Donations that last under 14 days, and purchases, are never projected.
 - A likely donation counts only toward openings at which it would still be good. A pledge lasts its food's `keeps_days`. Usual donations that wouldn't last the month ahead count for 14 days from the start of their week.
 

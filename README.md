@@ -40,7 +40,7 @@ Every route but `GET /healthz` needs a bearer token. Those marked * are for a co
 | `POST /spoilage`, `GET /spoilage`, `DELETE /spoilage/:id` | Food that was thrown away: `lot_id`, `packages` |
 | `POST /visits`, `GET /visits?day=`, `DELETE /visits/:id` | `household_size`, `items` of `food_id` and `packages`, `day`? |
 | `POST /openings` *, `GET /openings?from=`, `DELETE /openings/:day` * | The calendar: `days`, and `expected_households`? to override the projection. The first opening needs that |
-| `POST /pledges` *, `GET /pledges`, `DELETE /pledges/:id` * | A hoped-for donation: `food_id`, `packages`, `due_on`, `percent_likely` |
+| `POST /pledges` *, `GET /pledges`, `DELETE /pledges/:id` * | A hoped-for donation: `food_id`, `packages`, `due_on`, `percent_likely`. Under 50%, it's listed but not counted on |
 | `POST /accounts` *, `GET /accounts` * | `name`, and a `role` of `volunteer` or `coordinator` |
 | `POST /accounts/:id/token` *, `DELETE /accounts/:id/token` * | Issues or revokes an account's token |
 

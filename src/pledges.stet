@@ -22,6 +22,9 @@ pub fn add_routes(edit router: http.Router<Text>) {
 
 type Percent = Int where 1 <= it <= 100
 
+// A pledge that's less likely than this is listed, but no advice counts on it.
+pub const least_percent_counted = 50
+
 data NewPledge is Json { food_id: Int, packages: Packages, due_on: Day, percent_likely: Percent }
 
 data Pledge is Json, Row {

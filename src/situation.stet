@@ -124,7 +124,8 @@ fn load_hopes(edit tx: Tx, today: Date, until: Date) -> Map<Group, List<Hope>> {
     select food.food_group, pledge.due_on as day, pledge.due_on + food.keeps_days as use_by,
       trunc(sum(pledge.packages * food.servings * pledge.percent_likely) / 100, 2) as servings
     from {pledges.still_to_come(today)} join {access.foods()} on food.id = pledge.food_id
-    where food.keeps_days is null or food.keeps_days >= {supply.shortest_useful_days}
+    where pledge.percent_likely >= {pledges.least_percent_counted}
+      and (food.keeps_days is null or food.keeps_days >= {supply.shortest_useful_days})
     group by food.food_group, pledge.due_on, food.keeps_days
     """)
 
