@@ -1,6 +1,9 @@
 import keys
 import server/scenarios
-import ./scenes { add_food, add_volunteer, coordinator, donate, open_on, test_keys, with_server }
+import ./scenes {
+  add_food, add_volunteer, coordinator, donate, open_on, open_twelve_mondays, test_keys,
+  with_server,
+}
 
 with scenarios, keys.Keys, keys.KeyChecks = test_keys()
 
@@ -29,5 +32,17 @@ test "there's a sign for each stocked shelf, and one for the free food" {
     expect signs.count("<section>") == 2 and signs.contains("<h1>Grains</h1>")
     expect signs.contains("<td>3 people</td><td><b>3 packages</b></td>")
     expect signs.contains("<b>&lt;Kale&gt;</b>, use by Sunday, March 7")
+  })
+}
+
+test "the free sign says how many packages are free, when that's only some of them" {
+  with_server(() => {
+    open_twelve_mondays()
+    _ = donate(add_food("Yogurt", "dairy"), 1500, "2027-03-10")
+    _ = donate(add_food("Kale", "vegetables"), 1, "2027-03-02")
+
+    signs = coordinator().get("/signs").body
+    expect signs.contains("<li><b>Yogurt</b>, use by Wednesday, March 10: 324 packages</li>")
+    expect signs.contains("<li><b>Kale</b>, use by Tuesday, March 2: 1 package</li>")
   })
 }
