@@ -293,7 +293,14 @@ fn check_signs(plan: Plan, after_today: Bool) {
   free = between(signs.get("Take what you can use") else "", "<li>", "</li>")
   expect free == plan.offer_freely.map(batch => {
     use_by = batch.use_by else panic("free food has a date")
-    "<b>{batch.name}</b>, use by {zone.format("%A, %B %-d", use_by.start_of_day())}"
+    date = zone.format("%A, %B %-d", use_by.start_of_day())
+    packages = if batch.packages == 1 {
+      "1 package"
+    } else {
+      "{batch.packages.with_commas()} packages"
+    }
+
+    "<b>{batch.name}</b>, use by {date}: {packages}"
   })
 }
 
