@@ -31,7 +31,7 @@ Every route but `GET /healthz` needs a bearer token. Those marked * are for a co
 | Route | What it does |
 |-|-|
 | `GET /plan` | The next opening's plan (below). Today's opening is the next until midnight, unless you add `?after_today=true`, which the next two routes also take |
-| `GET /signs` | The limits and the free food, as a page to print |
+| `GET /signs` | The limits, and how many packages of each food are free, as a page to print |
 | `GET /shopping-list?budget=` * | What to buy, and what it does for each food group |
 | `GET /stock` | Unexpired packages and servings, by food group |
 | `POST /foods`, `PUT /foods/:id` *, `GET /foods` | A product in one size: `name`, `group`, `package`, `serving`?, `keeps_days`?, `price`?. A `PUT` replaces them all, but one without `keeps_days` leaves that as it was |

@@ -130,7 +130,8 @@ fn free_sign(batches: [Batch], day: Date) -> Html {
   var items = List<Html>()
   for batch in batches {
     use_by = batch.use_by else never
-    items.push("<li><b>{batch.name}</b>, use by {long_date(use_by)}</li>")
+    packages = batch.packages.with_noun("package", "packages")
+    items.push("<li><b>{batch.name}</b>, use by {long_date(use_by)}: {packages}</li>")
   }
 
   """
