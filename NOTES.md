@@ -27,7 +27,7 @@ Limits
 Projections
 - Attendance is the average of the last three months' openings on the same weekday and in the same week of the month. Failing those, it's the same weekday's, then any opening's, and then the first estimate on the calendar. An opening with no recorded visits is ignored.
 - Household sizes follow those months' visits, or a typical mix while there are fewer visits than expected households.
-- If the calendar ends within the month ahead, the pantry is taken to go on opening at its average interval, or weekly if it has only one date. So a following opening that isn't on the calendar is guessed.
+- If the calendar ends within the month ahead, the pantry is taken to go on opening at its average interval, or weekly if it has only one date. So a following opening that isn't on the calendar is guessed, and the plan says so.
 - A month's weeks begin on the 1st, 8th, 15th and 22nd. Each is expected to bring the middle one of its last three months' donations, by its end, less what it has already brought or been pledged. At most a year of these is expected, however far off the next opening is.
 - A pledge that's under 50% likely is recorded and listed, but counts for nothing in a plan or a shopping list. Any other counts by its likelihood, for openings after its day, and stops counting when that day comes. One that arrives early should be deleted.
 - Donations that last under 14 days, and purchases, are never projected.

@@ -51,6 +51,7 @@ The groups are `grains`, `protein`, `vegetables`, `fruit`, `dairy` and `other`. 
 - A shelf's `servings_hoped_for` are likely to have come, and still be good, by the last opening of the month ahead.
 - `offer_freely` is food that would otherwise spoil. It doesn't count toward the limits.
 - `give_away_now` will expire before the opening, and `discard` already has.
+- `reopens_on` is the following opening. `reopens_on_is_guess` is true if that isn't on the calendar, and otherwise false.
 - `attendance` is who is expected at each opening of the month ahead.
 
 NOTES.md has the rules behind these numbers.
@@ -62,7 +63,7 @@ These limits are the owner's choices.
 - **With under a package for each household, the smaller ones get none,** since a sign never promises what isn't there. With 45 cans for five openings of ten households, people who live alone get none all month.
 - **A package that's more than the pace allows stays held back,** such as a large sack or a shelf's last few cans, until more food comes. The shopping list still counts it as supply.
 - **Today's plan goes on counting what was taken today,** so that its limits hold still. After a large loss or an unexpected crowd, it can list food that has gone. `/stock` says what's really left.
-- **A following opening that isn't on the calendar is guessed.** If the real one is later, food that was held back can expire first.
+- **A following opening that isn't on the calendar is guessed,** and the plan's `reopens_on_is_guess` says so. If the real one is later, food that was held back can expire first.
 
 ## What's proved, and what's tested
 The proofs start from what has been read and projected: the stock, the openings and their crowds, the hoped-for donations and the month's best opening so far. On an opening's own day, the stock is as it was before that day's visits. The proofs hold for any of those, whenever a request gets an answer, and they end at the values of a reply. The rules' numbers are those in NOTES.md.

@@ -22,6 +22,7 @@ pub fn project(scheduled: [Opening], history: [Turnout]) -> Outlook {
   // What counts as about to expire hangs on these two days.
   claim if succeeds { result.sessions[0].day == scheduled[0].day }
   claim if succeeds and scheduled.size > 1 { result.sessions[0].reopens_on == scheduled[1].day }
+  claim if succeeds { result.reopens_on_is_guess == (scheduled.size == 1) }
 
   past = history.chunks_by(turnout => turnout.day).map(same_day => {
     Past { day: same_day[0].day, households: same_day.sum(turnout => turnout.households) }
@@ -41,7 +42,7 @@ pub fn project(scheduled: [Opening], history: [Turnout]) -> Outlook {
     sessions.push(Session { day: opening.day, reopens_on: openings[at + 1].day, crowd })
   }
 
-  Outlook { sessions }
+  Outlook { sessions, reopens_on_is_guess: scheduled.size == 1 }
 }
 
 data Past { day: Date, households: Int }

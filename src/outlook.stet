@@ -7,7 +7,10 @@ import ./pace
 pub data Session { day: Date, reopens_on: Date, crowd: Crowd }
 
 // The opening that's being planned, and then the others within a month of it, in order.
-pub data Outlook { sessions: List<Session> } where sessions.size > 0
+pub data Outlook {
+  sessions: List<Session>,
+  reopens_on_is_guess: Bool = false,  // The opening after the first isn't on the calendar.
+} where sessions.size > 0
 
 pub fn Outlook.first(self) -> read Session { @sessions[0] }
 

@@ -9,6 +9,7 @@ spec fn shows(plan: Plan, known: Situation, planned: [Shelf]) -> Bool {
 
   plan.day == opening.day
     and plan.reopens_on == opening.reopens_on
+    and plan.reopens_on_is_guess == known.outlook.reopens_on_is_guess
     and plan.attendance.size == sessions.size
     and (every at, session in sessions { shows_session(plan.attendance[at], session) })
     and plan.shelves.size == Group.all.size

@@ -21,6 +21,7 @@ pub fn add_routes(edit router: http.Router<Text>) { router.query("GET /plan", sh
 pub data Plan is Json {
   day: Date,
   reopens_on: Date,
+  reopens_on_is_guess: Bool,
   attendance: List<Attendance>,
   shelves: List<ShelfPlan>,
   offer_freely: List<Batch>,
@@ -115,6 +116,7 @@ fn describe(known: Situation, planned: [Shelf]) -> Plan {
   Plan {
     day: opening.day,
     reopens_on: opening.reopens_on,
+    reopens_on_is_guess: known.outlook.reopens_on_is_guess,
     attendance: known.outlook.sessions.map(describe_session),
     shelves: List.filled_by(planned.size, at => describe_shelf(known, Group.all[at], planned[at])),
     offer_freely: batches(known, free.map(portion => Stock {

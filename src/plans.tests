@@ -239,9 +239,12 @@ test "where the calendar ends, food is held back for a day that's only a guess" 
     _ = donate(add_food("Bread", "grains"), 100, "2027-03-10")
     expect plan_at("reopens_on") == `"2027-03-08"`
       and plan_at("shelves.0.foods.0.held_back") == "50"
+    expect plan_at("reopens_on_is_guess") == "true"
 
-    open_on(["2027-03-15"])
+    open_on(["2027-03-15"], households: 10)
     expect plan_at("offer_freely.0.packages") == "100"
+    expect plan_at("reopens_on_is_guess") == "false"
+    expect plan_at("reopens_on_is_guess", "?after_today=true") == "true"
   })
 }
 

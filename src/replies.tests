@@ -144,6 +144,7 @@ fn checked_plan(ledger: Ledger, after_today: Bool) -> Plan? {
 
   (plan, coming) = (json.decode<Plan>(reply.body), ledger.openings_from(from))
   expect plan.day == day(coming[0]) and plan.reopens_on == day(coming[1])
+  expect not plan.reopens_on_is_guess
   expect plan.attendance.map(each => (each.day, each.by_size))
     == outlook.sessions.map(each => (each.day, each.crowd.by_size))
   expect plan.shelves.map(shelf => shelf.group) == Group.all
