@@ -2,7 +2,10 @@ import json
 import keys
 import server/scenarios
 import ./samples
-import ./scenes { add_food, coordinator, donate, open_on, skip_days, test_keys, visit, with_server }
+import ./scenes {
+  add_food, coordinator, donate, open_on, open_twelve_mondays, skip_days, test_keys, visit,
+  with_server,
+}
 
 with scenarios, keys.Keys, keys.KeyChecks = test_keys()
 
@@ -255,5 +258,150 @@ test "today's plan still counts what has been taken, even once the rest has spoi
     _ = visit(8, [(1, 10)])
     _ = coordinator().post("/spoilage", `{"lot_id":1,"packages":90}`)
     expect plan_at("shelves.0.foods.0") == `{"food_id":1,"name":"Rice","put_out":2,"held_back":8}`
+  })
+}
+
+// ## Held-over food
+// Food 1 is tofu, which is dated, and food 2 is beans, which keep. A package is a serving of
+// protein.
+
+fn open_with(tofu: Int, use_by: Str, beans: Int) {
+  open_twelve_mondays()
+  _ = donate(add_food("Tofu", "protein"), tofu, use_by)
+  _ = donate(add_food("Beans", "protein"), beans)
+}
+
+fn spoil(lot_id: Int, packages: Int) {
+  body = json.object().put("lot_id", lot_id).put("packages", packages)
+  expect coordinator().post("/spoilage", body.finish()).status() == 201
+}
+
+fn next_plan() -> Plan { json.decode<Plan>(coordinator().get("/plan").body) }
+
+// The packages that are free, put out and held back.
+fn Plan.split(self) -> (Int, Int, Int) {
+  foods = @shelves[1].foods
+  (
+    @offer_freely.sum(batch => batch.packages),
+    foods.sum(food => food.put_out),
+    foods.sum(food => food.held_back),
+  )
+}
+
+// Each expected household takes its limit, the free food all goes, and a week passes. Returns the
+// plan's split, which has to hold still meanwhile.
+fn play_opening() -> (Int, Int, Int) {
+  plan = next_plan()
+  var foods = copy plan.shelves[1].foods
+  var bag = plan.offer_freely.map(batch => (batch.food_id, batch.packages))
+  for size in [1, 1, 1, 2, 2, 3, 3, 4, 5, 6] {
+    var wanted: Int = plan.shelves[1].limits[size - 1]
+    for edit food in foods {
+      taken = min(wanted, food.put_out)
+      if taken > 0 { bag.push((food.food_id, taken)) }
+      food.put_out -= taken
+      wanted -= taken
+    }
+
+    expect visit(size, bag).status() == 201
+    bag.clear()
+  }
+
+  expect next_plan().split() == plan.split()
+  skip_days(7)
+  plan.split()
+}
+
+test "held-over food that feeds everyone closes the shelf, so that the last opening has as much" {
+  with_server(() => {
+    open_with(400, "2027-03-25", beans: 100)
+    for held_back in [400, 300, 200] { expect play_opening() == (0, 100, held_back) }
+
+    expect plan_at("shelves.1.limits") == "[0,0,0,0,0,0,0,0]"
+    expect play_opening() == (100, 0, 100)
+    expect play_opening() == (0, 100, 0)
+  })
+}
+
+test "a shelf with held-over food puts out just what the later openings can spare" {
+  with_server(() => {
+    open_with(100, "2027-03-10", beans: 400)
+    expect next_plan().shelves[1].foods.map(food => food.put_out) == [50, 50]
+    expect play_opening() == (0, 100, 400)
+    expect play_opening() == (50, 50, 300)
+    for held_back in [200, 100, 0] { expect play_opening() == (0, 100, held_back) }
+  })
+}
+
+test "with more in stock, held-over food lowers the limits by less, or not at all" {
+  (more, split) = each((25, (50, 75, 300)), (150, (50, 100, 400)))
+  with_server(() => {
+    open_with(100, "2027-03-10", beans: 400)
+    _ = play_opening()
+    _ = donate(2, more)
+    expect play_opening() == split
+  })
+}
+
+test "if the month's best can't be kept up, today and the later openings get the same" {
+  with_server(() => {
+    open_with(100, "2027-03-10", beans: 400)
+    _ = play_opening()
+    spoil(2, 80)
+    expect play_opening() == (50, 30, 240)
+  })
+}
+
+test "free food that came since the previous opening is a gift on top" {
+  with_server(() => {
+    open_twelve_mondays()
+    _ = donate(add_food("Beans", "protein"), 500)
+    expect play_opening() == (0, 100, 400)
+
+    spoil(1, 80)
+    _ = donate(add_food("Tofu", "protein"), 80, "2027-03-10")
+    expect play_opening() == (80, 80, 240)
+  })
+}
+
+test "of one food with one date, only the packages that were here last time are held over" {
+  with_server(() => {
+    open_with(100, "2027-03-10", beans: 400)
+    _ = play_opening()
+    spoil(2, 80)
+    _ = coordinator().post(
+      "/donations",
+      `{"food_id":1,"packages":20,"received_on":"2027-03-02","use_by":"2027-03-10"}`,
+    )
+
+    expect next_plan().offer_freely.size == 1
+    expect play_opening() == (70, 30, 240)
+  })
+}
+
+test "beside held-over food, dated food still goes out in time, and nothing goes in its place" {
+  (packages, servings, split) = each((40, 1, (100, 20, 80)), (1, 40, (100, 0, 61)))
+  with_server(() => {
+    open_with(400, "2027-03-25", beans: 100)
+    for _ in 0..3 { _ = play_opening() }
+
+    // The last opening will need 100 servings, which is all that there will be.
+    spoil(2, 40)
+    _ = donate(add_food("Ham", "protein", servings), packages, "2027-03-30")
+    expect next_plan().split() == split
+  })
+}
+
+test "sacks that late families need don't go out in place of a dated ham that's too large" {
+  with_server(() => {
+    open_twelve_mondays()
+    _ = donate(add_food("Beans", "protein"), 500)
+    _ = play_opening()
+    spoil(1, 400)
+
+    // The ham sets a pace of 100. But both sacks would leave three openings under 70 each.
+    _ = donate(add_food("Ham", "protein", servings: 200), 1, "2027-03-16")
+    _ = donate(add_food("Lentils", "protein", servings: 45), 2)
+    expect plan_at("shelves.1.servings_put_out") == "45.00"
   })
 }
