@@ -43,7 +43,13 @@ pub fn Outlook.is_this_month(self, at: Size) -> Bool {
 pub type PerPackage = Int where 1 <= it <= 1_000_000
 
 // Packages of one food that are in the building, with one use-by date.
-pub data Stock { food_id: Int, packages: Size, per_package: PerPackage, use_by: Date? }
+pub data Stock {
+  food_id: Int,
+  packages: Size,
+  per_package: PerPackage,
+  use_by: Date?,
+  here_last_time: Size = 0,  // The packages that came by the calendar's previous opening.
+}
 
 pub fn Stock.is_good_on(self, day: Date) -> Bool {
   use_by = @use_by else return true

@@ -91,6 +91,63 @@ pub spec fn allows(
     or any at in 0..count { is_urgent(servings, outlook, stock, at) }
 }
 
+// Held-over food was here at the previous opening, and is now free because this is its last.
+pub spec fn servings_held_over(outlook: Outlook, stock: [Stock]) -> Int {
+  opening = outlook.sessions[0]
+  stock.sum(
+    lot => if not expires_before(lot, opening.day) and expires_before(lot, opening.reopens_on) {
+      lot.here_last_time * lot.per_package
+    } else {
+      0
+    }
+  )
+}
+
+// If these servings go out now, the rest gives the later sessions through `at` as much per person
+// as the month's best opening, or a full share, or what today's families get with held-over food.
+pub spec fn leaves_enough_for(
+  servings: Int,
+  outlook: Outlook,
+  stock: [Stock],
+  hopes: [Hope],
+  earlier: Earlier,
+  full_share: Int,
+  held_over: Int,
+  at: Int,
+) -> Bool {
+  require 0 <= at < outlook.sessions.size
+
+  left = servings_in(stock) - servings + servings_hoped(outlook, hopes, at)
+  (today, later) = (people_by(outlook, 0), people_by(outlook, at) - people_by(outlook, 0))
+  as_the_best =
+    if earlier.people == 0 { left >= 0 } else { left * earlier.people >= earlier.servings * later }
+  as_the_best or left >= full_share * later or left * today >= (servings + held_over) * later
+}
+
+// A package of this lot may be among these servings only if they leave enough for the month's later
+// openings, or if it's part of the dated food that calls for so fast a pace.
+pub spec fn may_go(
+  lot: Stock,
+  servings: Int,
+  outlook: Outlook,
+  stock: [Stock],
+  hopes: [Hope],
+  earlier: Earlier,
+  full_share: Int,
+  held_over: Int,
+) -> Bool {
+  opaque
+  leaves_enough = every at in 0..outlook.sessions.size {
+    if is_this_month(outlook, at) {
+      leaves_enough_for(servings, outlook, stock, hopes, earlier, full_share, held_over, at)
+    }
+  }
+
+  leaves_enough or any at, session in outlook.sessions {
+    expires_before(lot, session.reopens_on) and is_urgent(servings, outlook, stock, at)
+  }
+}
+
 pub spec fn packages_expiring(stock: [Stock], before: Date) -> Int {
   stock.sum(lot => if expires_before(lot, before) { lot.packages } else { 0 })
 }

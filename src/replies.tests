@@ -7,8 +7,8 @@ import ./amounts { Money }
 import ./groups { Group }
 import ./ledger { Delivery, Few, Gap, Hundredths, Ledger, Lot, Many, Soon, Product, Start, Step }
 import ./limits { sizes }
-import ./outlook { Hope }
-import ./plans { Batch, Plan, ShelfPlan }
+import ./outlook { Hope, Stock }
+import ./plans { Batch, FoodPlan, Plan, ShelfPlan }
 import ./samples { day }
 import ./servings { Servings }
 import ./scenes { coordinator, test_keys, with_server }
@@ -39,6 +39,26 @@ test "every reply keeps the rules, whatever has been recorded" (
     for after_today in [false, true] {
       check_signs(checked_plan(ledger, after_today) else continue, after_today)
       check_shopping_list(ledger, Money.units(cents), after_today)
+    }
+  })
+}
+
+// The steps above seldom play several openings of one month, which held-over food needs.
+test "every plan keeps the rules, in a month of dated food" (
+  start: Start,
+  drive: Many,
+  deliveries: [(Many, Soon, Bool); 5],
+) {
+  set_time_limit(5m)
+  with_server(() => {
+    rice = Delivery { product: :rice, packages: drive, lasts: none }
+    var ledger = Ledger(Start { ..start, day: 1, drive: rice })
+    for (packages, life, is_before_opening) in deliveries {
+      pasta = Delivery { product: :pasta, packages, lasts: life / 2 + 2 }
+      if not is_before_opening { ledger.apply(:donate(pasta)) }
+      ledger.wait(ledger.openings_from(ledger.today + 1)[0] - ledger.today)
+      if is_before_opening { ledger.apply(:donate(pasta)) }
+      serve(edit ledger, checked_plan(ledger, false) else panic("there's a past visit"))
     }
   })
 }
@@ -216,10 +236,13 @@ fn check_pace(shelf: ShelfPlan, plan: Plan, ledger: Ledger, coming: [Int], hopes
   expect held == sized.sum(((food, size)) => food.held_back * size)
 
   people = plan.attendance[0].people
-  full_share = 700 * shelf.group.daily_servings * people
-  var for_a_month = full_share, for_this_month = full_share, before_it_spoils = 0
+  full_share = 700 * shelf.group.daily_servings
+  var for_a_month = full_share * people, for_this_month = full_share * people
   packages = shelf.foods.sum(food => food.put_out + food.held_back)
   var all_people = 0, hoped = 0, most_packages = packages
+  best = ledger.best_before(shelf.group, coming[0])
+  held_over = servings_held_over(shelf.group, ledger, coming)
+  var to_spare = out + held, urgent = List<Urgent>()
   for at, session in plan.attendance {
     all_people += session.people
     if at > 0 {
@@ -233,43 +256,74 @@ fn check_pace(shelf: ShelfPlan, plan: Plan, ledger: Ledger, coming: [Int], hopes
     if session.day.month == plan.day.month {
       for_this_month = min(for_this_month, even)
 
+      (supply, later) = (out + held + hoped, all_people - people)
+      as_the_best = min((best.servings * later).ceil_div(max(best.people, 1)), full_share * later)
+      as_today = (supply + held_over) * people / all_people - held_over
+      to_spare = min(to_spare, max(supply - as_the_best, as_today))
+
       gone =
-        rationed_until(coming[at], shelf.group, plan, ledger, coming[0]).sum(((count, _)) => count)
+        rationed_until(coming[at], shelf.group, plan, ledger, coming[0]).sum(lot => lot.packages)
       shared = packages - gone + (hoped * packages).ceil_div(max(out + held, 1))
       most_packages = min(most_packages, gone + (shared * people).ceil_div(all_people))
     }
 
-    expiring = rationed_until(coming[at + 1], shelf.group, plan, ledger, coming[0])
-      .sum(((count, size)) => count * size)
-    before_it_spoils = max(before_it_spoils, expiring * people / all_people)
+    lots = rationed_until(coming[at + 1], shelf.group, plan, ledger, coming[0])
+    urgent.push(Urgent { pace: lots.sum(lot => lot.servings()) * people / all_people, lots })
   }
 
   expect shelf.servings_hoped_for.units == hoped
 
-  best = ledger.best_before(shelf.group, coming[0])
+  before_it_spoils = urgent.map(each => each.pace).max() else 0
   as_earlier = if best.people == 0 { 0 } else { (best.servings * people).ceil_div(best.people) }
   pace = max(max(for_a_month, before_it_spoils), min(as_earlier, for_this_month))
   packages_out = shelf.foods.sum(food => food.put_out)
   expect out <= pace and packages_out <= most_packages
+
+  // Rule 9: only food that would spoil goes out beyond what the later openings can spare.
+  for food in shelf.foods {
+    expect out <= to_spare
+      or food.put_out == 0
+      or urgent.any(each => out <= each.pace and each.packages_of(food) >= food.put_out)
+  }
+
   if packages_out == most_packages { return }
   for (food, size) in sized { expect food.held_back == 0 or out + size > pace }
 }
 
-// The packages on a shelf that aren't free, and that expire before the day numbered `until`. Each
-// count comes with the size of its packages.
+// The lots that have to be gone by some opening, and the pace that they call for.
+data Urgent { pace: Int, lots: List<Stock> }
+
+fn Urgent.packages_of(self, food: FoodPlan) -> Int {
+  @lots.sum(lot => if lot.food_id == food.food_id { lot.packages } else { 0 })
+}
+
+fn servings_held_over(group: Group, ledger: Ledger, coming: [Int]) -> Int {
+  ledger.lots
+    .filter(lot => lot.product.group == group)
+    .filter(lot => lot.lasts_to(coming[0]) and not lot.lasts_to(coming[1]))
+    .filter(lot => ledger.openings.any((number, _) => lot.received <= number < coming[0]))
+    .sum(lot => before_opening(ledger, lot, coming[0]) * ledger.size_of(lot.product))
+}
+
+// The packages on a shelf that aren't free, and that expire before the day numbered `until`.
 fn rationed_until(
   until: Int,
   group: Group,
   plan: Plan,
   ledger: Ledger,
   opening: Int,
-) -> List<(Int, Int)> {
+) -> List<Stock> {
   lots = ledger.lots.filter(
     lot => lot.product.group == group and lot.lasts_to(opening) and not lot.lasts_to(until)
   )
   lots.group_by(lot => (lot.product.id(), lot.use_by)).values().map(alike => {
     here = alike.sum(lot => before_opening(ledger, lot, opening))
-    (here - listed(plan.offer_freely, alike[0]), ledger.size_of(alike[0].product))
+    Stock {
+      food_id: alike[0].product.id(),
+      packages: here - listed(plan.offer_freely, alike[0]),
+      per_package: ledger.size_of(alike[0].product),
+      use_by: alike[0].use_by.map(number => day(number)),
+    }
   })
 }
 

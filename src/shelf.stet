@@ -141,6 +141,14 @@ pub fn plan(
   claim keeps_pace(result.portions, outlook, hopes, earlier, full_share)
   claim dated_food_goes_out(result.portions, outlook, hopes)
 
+  // Unless it would spoil, no package goes out at the cost of the month's later openings.
+  spec held_over = pace.servings_held_over(outlook, stock)
+  claim every portion in result.portions {
+    (out, lots) = (servings_out(result.portions), rationed(result.portions))
+    portion.put_out == 0
+      or pace.may_go(portion.stock, out, outlook, lots, hopes, earlier, full_share, held_over)
+  }
+
   // Whatever their sizes, early families don't get the packages that late ones need.
   claim pace.leaves_packages(
     packages_out(result.portions),
