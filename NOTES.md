@@ -1,7 +1,7 @@
 # Notes
 
 ## Open questions
-- **Should free food count toward an opening's share?** Here it doesn't, and that can break rule 4 when much of a shelf expires within the month. Take five weekly openings, 400 servings that last through the fourth, and 100 that keep. The openings get 100, 100, 100, 150 and 50, though 100 each was possible: the fourth has 100 free, and its limits still take half of what keeps. Counting free food would even that out, but a family that can't use it would get less that day.
+None.
 
 ## Rules that must always hold
 1. Limits are whole packages, and a larger household never gets a lower limit than a smaller one.
@@ -12,6 +12,7 @@
 6. The shopping list never costs more than the budget.
 7. Households stay anonymous: a visit is a day, a household size and the food taken. The log may say who recorded a visit and when, but never the household's size or food.
 8. Stock is redated only when the coordinator gives its food a new `keeps_days`.
+9. Unless dated food would otherwise spoil, no package is put out that leaves the month's later openings with less per person than both of these: the month's best opening so far, up to a full share, and what today's families get, counting held-over food.
 
 ## Other rules
 Limits
@@ -19,6 +20,9 @@ Limits
 - Stock is paced to last a month from the next opening. The pace rises to match the calendar month's best opening so far, per person, as far as it can and still reach that month's end.
 - A full share is a week's servings for each person: 42 of grains, 14 of protein, 35 of vegetables, 28 of fruit, 21 of dairy and 7 of other foods. Stock beyond that is held back if it keeps, and offered freely if it would spoil.
 - Food that expires within the month ahead goes out fast enough not to spoil, even if that leaves later openings with less.
+- Food is "held over" if it came on or before the calendar's previous opening, and is now free because this is its last. A shelf with such food puts out less, but only as far as is needed for what's held back, with the likely donations, to give the calendar month's later openings the lower of rule 9's two amounts. That may close the shelf for the day. Dated food that isn't yet free still goes out in time.
+- For rule 9, the later openings up to each day of the month are taken together, and today's families get all that's put out. Dated food excuses only itself: if its packages are too large for its pace, others don't go in their place at the later openings' cost.
+- Free food that came since the previous opening is a gift on top. No free food counts toward a household's limit, and food at its last opening doesn't count toward the month's best.
 - Packages are paced as well as servings. Of those that would last to a later opening of the calendar month, no more than today's part goes out, rounded up. For this, likely donations are taken to come in the shelf's average size.
 - A package that's more than the pace allows stays held back.
 - Every household gets one package before any gets two. After that, the size with the fewest per person gets the next. With under a package for each household, the larger households come first, so that a sign never promises what isn't there.

@@ -51,6 +51,54 @@ pub fn for_next_opening(
   servings
 }
 
+// For each lot, the most servings that may go out with any of it among them. That's what the month's
+// later openings can spare, unless the lot is dated and needs a faster pace.
+pub fn ceilings(
+  outlook: Outlook,
+  stock: [Stock],
+  hopes: [Hope],
+  earlier: Earlier,
+  full_share: Size,
+  held_over: Size,
+) -> List<Size> {
+  claim result.size == stock.size
+  claim every at, lot in stock {
+    every servings: Int {
+      if servings > 0 {
+        pace.may_go(lot, servings, outlook, stock, hopes, earlier, full_share, held_over)
+          == (servings <= result[at])
+      }
+    }
+  }
+
+  stretches =
+    List.filled_by(outlook.sessions.size, at => stretch_through(at, outlook, stock, hopes))
+  people = outlook.people_through(0)
+  to_spare = stretches
+    .filter(stretch => stretch.is_this_month)
+    .map(stretch => stretch.to_spare(people, earlier, full_share, held_over))
+    .min() else panic("the first session is in its own month")
+  paces = stretches.map(stretch => part_for(people, stretch.people, stretch.expiring))
+
+  stock.map(lot => {
+    var ceiling = to_spare
+    for at, session in outlook.sessions {
+      if not lot.is_good_on(session.reopens_on) { ceiling = max(ceiling, paces[at]) }
+    }
+
+    ceiling
+  })
+}
+
+// The most that today's `people` can have, and leave the rest of the stretch as much each as the
+// month's best opening, or else as much as they get themselves with the held-over food.
+fn Stretch.to_spare(self, people: Size, earlier: Earlier, full_share: Size, held_over: Size) -> Size {
+  later = @people - people
+  after_the_best = @supply - earlier.for_crowd(later, full_share * later)
+  after_an_even_share = part_for(people, @people, @supply + held_over) - held_over
+  max(max(after_the_best, after_an_even_share), 0)
+}
+
 // The most packages that may make up those servings. Without this, small packages would go out in
 // place of large ones that don't fit, and leave later families too few to share.
 pub fn most_packages(outlook: Outlook, stock: [Stock], hopes: [Hope]) -> Size {

@@ -19,10 +19,11 @@ pub proof fn early_families_leave_enough(
   hopes: [Hope],
   earlier: Earlier,
   full_share: Size,
+  held_over: Size,
   at: Int,
 ) {
   require 0 <= at < outlook.sessions.size and pace.is_this_month(outlook, at)
-  require keeps_pace(portions, outlook, hopes, earlier, full_share)
+  require keeps_pace(portions, outlook, hopes, earlier, full_share, held_over)
 
   spec out = servings_out(portions)
   claim not leaves_less(out, servings_held(portions), outlook, hopes, at)
@@ -34,16 +35,18 @@ pub proof fn early_families_leave_enough(
 }
 
 // Late families don't get less than early ones while a package sits in the back, unless they have a
-// full share or it's needed later in the month, for its servings or as a package.
+// full share or it's needed later in the month, for its servings or as a package. Held-over food
+// counts toward what they get.
 pub proof fn late_families_catch_up(
   portions: [Portion],
   outlook: Outlook,
   hopes: [Hope],
   earlier: Earlier,
   full_share: Size,
+  held_over: Size,
   spare: Portion,
 ) {
-  require keeps_pace(portions, outlook, hopes, earlier, full_share)
+  require keeps_pace(portions, outlook, hopes, earlier, full_share, held_over)
   require portions.has(spare) and spare.held_back > 0 and earlier.people > 0
 
   spec out = servings_out(portions) + spare.stock.per_package
@@ -53,7 +56,7 @@ pub proof fn late_families_catch_up(
     or out > full_share * people
     or not pace.leaves_packages(packages_out(portions) + 1, outlook, rationed(portions), hopes)
     or any at in 0..outlook.sessions.size {
-      pace.is_this_month(outlook, at) and leaves_less(out, held, outlook, hopes, at)
+      pace.is_this_month(outlook, at) and leaves_less(out + held_over, held, outlook, hopes, at)
     }
 
   out_or_held(portions)

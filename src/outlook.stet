@@ -63,6 +63,18 @@ pub fn Outlook.last_chance(self, stock: Stock) -> Size? {
   @sessions.find_where(session => not stock.is_good_on(session.reopens_on))
 }
 
+// The servings that were here at the previous opening, and are free because this is their last.
+pub fn Outlook.held_over(self, stock: [Stock]) -> Size {
+  claim result == pace.servings_held_over(self, stock)
+
+  opening = @first()
+  stock.sum(lot => if lot.is_good_on(opening.day) and not lot.is_good_on(opening.reopens_on) {
+    lot.here_last_time * lot.per_package
+  } else {
+    0
+  })
+}
+
 // A donation that hasn't come yet, already discounted by the chance that it won't.
 pub data Hope { day: Date, servings: Size, use_by: Date? }
 

@@ -228,7 +228,8 @@ fn listed(batches: [Batch], lot: Lot) -> Int {
   })
 }
 
-// Rule 4: what's put out is within the pace, and one more package wouldn't be.
+// Rule 4: what's put out is within the pace, and one more package wouldn't be, or would break
+// rule 9.
 fn check_pace(shelf: ShelfPlan, plan: Plan, ledger: Ledger, coming: [Int], hopes: [Hope]) {
   (out, held) = (shelf.servings_put_out.units, shelf.servings_held_back.units)
   sized = shelf.foods.map(food => (food, ledger.size_of(Product.all[food.food_id - 1])))
@@ -287,7 +288,14 @@ fn check_pace(shelf: ShelfPlan, plan: Plan, ledger: Ledger, coming: [Int], hopes
   }
 
   if packages_out == most_packages { return }
-  for (food, size) in sized { expect food.held_back == 0 or out + size > pace }
+  for (food, size) in sized {
+    sharing = shelf.foods.filter(other => other == food or other.put_out > 0)
+    all_in_time = urgent.filter(
+      each => sharing.all(other => each.packages_of(other) == other.put_out + other.held_back)
+    )
+    ceiling = max(to_spare, all_in_time.map(each => each.pace).max() else 0)
+    expect food.held_back == 0 or out + size > min(pace, ceiling)
+  }
 }
 
 // The lots that have to be gone by some opening, and the pace that they call for.

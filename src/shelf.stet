@@ -39,13 +39,14 @@ pub spec fn servings_held(portions: [Portion]) -> Int {
 }
 
 // What's put out is within the pace, and no package is held back that the pace has room for, unless
-// today has had its part of the packages.
+// today has had its part of the packages, or the later openings can't spare that much.
 pub spec fn keeps_pace(
   portions: [Portion],
   outlook: Outlook,
   hopes: [Hope],
   earlier: Earlier,
   full_share: Int,
+  held_over: Int,
 ) -> Bool {
   opaque
   (out, stock) = (servings_out(portions), rationed(portions))
@@ -53,7 +54,12 @@ pub spec fn keeps_pace(
   pace.allows(out, outlook, stock, hopes, earlier, full_share) and every portion in portions {
     more = out + portion.stock.per_package
     if may_add and portion.held_back > 0 {
-      not pace.allows(more, outlook, stock, hopes, earlier, full_share)
+      not pace.allows(more, outlook, stock, hopes, earlier, full_share) or any other in portions {
+        (other == portion or other.put_out > 0)
+          and not pace.may_go(
+            other.stock, more, outlook, stock, hopes, earlier, full_share, held_over,
+          )
+      }
     }
   }
 }
@@ -136,13 +142,13 @@ pub fn plan(
   }
 
   // Otherwise, what's free is just what would spoil, and the rest goes out at the month's pace.
+  spec held_over = pace.servings_held_over(outlook, stock)
   claim frees_only_surplus(result.portions, outlook, full_share)
   claim frees_all_surplus(result.portions, outlook, full_share)
-  claim keeps_pace(result.portions, outlook, hopes, earlier, full_share)
+  claim keeps_pace(result.portions, outlook, hopes, earlier, full_share, held_over)
   claim dated_food_goes_out(result.portions, outlook, hopes)
 
   // Unless it would spoil, no package goes out at the cost of the month's later openings.
-  spec held_over = pace.servings_held_over(outlook, stock)
   claim every portion in result.portions {
     (out, lots) = (servings_out(result.portions), rationed(result.portions))
     portion.put_out == 0
@@ -164,14 +170,16 @@ pub fn plan(
   proof same_food_is_free(by_date, portions, outlook, full_share)
 
   lots = portions.map(portion => portion.rationed())
-  servings = allowance.for_next_opening(outlook, lots, hopes, earlier, full_share)
-  mix = even_mix(outlook, lots, servings)
+  usual = allowance.for_next_opening(outlook, lots, hopes, earlier, full_share)
+  ceilings = allowance.ceilings(outlook, lots, hopes, earlier, full_share, outlook.held_over(stock))
   most = allowance.most_packages(outlook, lots, hopes)
-  put_out(edit portions, mix, servings, most)
+  servings = slowed_to(ceilings.max() else 0, usual, portions, outlook, most)
+  mix = even_mix(outlook, lots, servings)
+  put_out(edit portions, mix, servings, ceilings, most)
   prove rationed(portions) == lots
   prove every at in 0..outlook.sessions.size { not pace.is_urgent(servings + 1, outlook, lots, at) }
   proof mix_goes_out(portions, outlook, hopes, mix, servings, most)
-  prove keeps_pace(portions, outlook, hopes, earlier, full_share)
+  prove keeps_pace(portions, outlook, hopes, earlier, full_share, held_over)
 
   packages = portions.sum(portion => portion.put_out)
   Shelf { portions, limits: limits.share_out(packages, outlook.first().crowd) }
@@ -245,6 +253,26 @@ fn reopenings(sessions: [Session], lot: Stock) -> Int {
   sessions.count(session => lot.is_good_on(session.reopens_on))
 }
 
+// The pace is lowered only if the usual one would really put out more than `ceiling`. Whole
+// packages can fall short of a pace, and a lower one might then choose worse ones for no reason.
+fn slowed_to(
+  ceiling: Size,
+  usual: Size,
+  portions: [Portion],
+  outlook: Outlook,
+  most: Size,
+) -> Size {
+  proved require every portion in portions { portion.put_out == 0 }
+  claim min(ceiling, usual) <= result <= usual
+
+  if usual <= ceiling { return usual }
+
+  var trial = copy portions
+  mix = even_mix(outlook, portions.map(portion => portion.rationed()), usual)
+  put_out(edit trial, mix, usual, List.filled(trial.size, usual), most)
+  if trial.sum(each => each.put_out * each.stock.per_package) > ceiling { ceiling } else { usual }
+}
+
 // How many of these servings should come from each lot, so that every opening has a similar choice.
 // Food that expires within the month is spread over the openings that it lasts, and food that keeps
 // makes up the rest, in proportion.
@@ -298,10 +326,17 @@ fn part_in_time(outlook: Outlook, lot: Stock, last: Size) -> Size {
   part
 }
 
-// Puts out up to `most` whole packages, of up to `servings` in all. What one lot's part of the mix
-// leaves over rounds up the next, and any room at the end is filled with what expires soonest.
-fn put_out(edit portions: List<Portion>, mix: [Size], servings: Size, most: Size) {
-  proved require mix.size == portions.size
+// Puts out up to `most` whole packages, of up to `servings` in all, and within the ceiling of each
+// lot that they come from. What one lot's part of the mix leaves over rounds up the next, and any
+// room at the end is filled with what expires soonest.
+fn put_out(
+  edit portions: List<Portion>,
+  mix: [Size],
+  servings: Size,
+  ceilings: [Size],
+  most: Size,
+) {
+  proved require mix.size == portions.size and ceilings.size == portions.size
   proved require every at, portion in portions {
     portion.put_out == 0 and mix[at] <= portion.held_back * portion.stock.per_package
   }
@@ -320,7 +355,7 @@ fn put_out(edit portions: List<Portion>, mix: [Size], servings: Size, most: Size
     follows_mix(portions[..count], mix[..count], servings, most)
   }
 
-  var due = 0, given = 0, packages = 0
+  var due = 0, given = 0, packages = 0, limit = servings
   for at, edit portion in portions {
     invariant given == servings_out(portions[..at]) and due == min(mix[..at].sum(), servings)
     invariant packages == packages_out(portions[..at]) and packages <= most
@@ -328,7 +363,9 @@ fn put_out(edit portions: List<Portion>, mix: [Size], servings: Size, most: Size
 
     due = min(due + mix[at], servings)
     rounded_up = mix[at].ceil_div(portion.stock.per_package)
-    added = portion.put_out_up_to(due - given, min(rounded_up, most - packages))
+    room = max(min(due, min(limit, ceilings[at])) - given, 0)
+    added = portion.put_out_up_to(room, min(rounded_up, most - packages))
+    if added > 0 { limit = min(limit, ceilings[at]) }
     given += added * portion.stock.per_package
     packages += added
   }
@@ -340,7 +377,8 @@ fn put_out(edit portions: List<Portion>, mix: [Size], servings: Size, most: Size
       done.held_back == 0 or given + done.stock.per_package > servings
     }
 
-    added = portion.put_out_up_to(servings - given, most - packages)
+    added = portion.put_out_up_to(max(min(limit, ceilings[at]) - given, 0), most - packages)
+    if added > 0 { limit = min(limit, ceilings[at]) }
     given += added * portion.stock.per_package
     packages += added
   }

@@ -76,7 +76,8 @@ test "what's put out fits the allowance, and no other package would" (drawn: Lot
   expect portions.all(portion => portion.held_back == 0 or portion.stock.per_package > unused)
 }
 
-// What went at an opening: the hundredths of a serving for each person, and the packages in all.
+// What went at an opening: the hundredths of a serving for each person, with the free food, and the
+// packages in all under the limits.
 data Served { each: Int, packages: Int, put_out: Int }
 
 // Plays out March's five openings, at which every household takes its limit and nothing arrives.
@@ -87,7 +88,7 @@ fn play_month(start: [Stock], crowds: [Crowd; 5]) -> List<Served> {
     for later in week..5 { ahead.sessions[later - week].crowd = crowds[later] }
     planned_shelf = plan(ahead, lots, [], earlier, 1400)
 
-    var wanted = 0, servings = 0
+    var wanted = 0, servings = 0, free = 0
     for at, households in crowd.by_size { wanted += households * planned_shelf.limits.by_size[at] }
 
     (packages, put_out) = (wanted, planned_shelf.portions.sum(portion => portion.put_out))
@@ -96,7 +97,9 @@ fn play_month(start: [Stock], crowds: [Crowd; 5]) -> List<Served> {
       taken = min(wanted, portion.put_out)
       wanted -= taken
       servings += taken * portion.stock.per_package
-      lots.push(Stock { ..portion.stock, packages: portion.stock.packages - taken })
+      free += portion.free * portion.stock.per_package
+      left = portion.stock.packages - portion.free - taken
+      lots.push(Stock { ..portion.stock, packages: left, here_last_time: left })
     }
 
     expect wanted == 0
@@ -104,7 +107,7 @@ fn play_month(start: [Stock], crowds: [Crowd; 5]) -> List<Served> {
       earlier = Earlier { servings, people: crowd.people() }
     }
 
-    got.push(Served { each: servings / crowd.people(), packages, put_out })
+    got.push(Served { each: (servings + free) / crowd.people(), packages, put_out })
   }
 
   got
@@ -134,9 +137,12 @@ test "with assorted food and a rush at the month's end, every week is within a t
 }
 
 test "a sack that's too large to go out doesn't send all the small packages in its place" {
-  use_by: Int? = each(none, some(8))
-  got = play_month([stock(100), stock(1, use_by, servings: 400)], [regulars; 5])
+  got = play_month([stock(100), stock(1, servings: 400)], [regulars; 5])
   expect got.all(week => 19 <= week.packages <= 21)
+
+  // This one is held over to the second week, which then spares the cans for the last three.
+  dated = play_month([stock(100), stock(1, use_by: 8, servings: 400)], [regulars; 5])
+  expect dated.map(week => week.packages) == [21, 14, 21, 21, 21]
 }
 
 test "a drive's odd packages give every week as many, and as much, to within a tenth" {
@@ -155,11 +161,37 @@ test "with any food that keeps, no opening takes more than its part of the packa
   }
 }
 
-// NOTES.md asks the owner about this. The fourth opening also has the last 100 dated servings,
-// free.
-test "food that's free at its last opening doesn't spare the shelf for the openings after it" {
+test "held-over food spares the shelf for the openings after it" {
   got = play_month([stock(400, use_by: 25), stock(100)], [regulars; 5])
-  expect got.map(week => week.each) == [500, 500, 500, 250, 250]
+  expect got.map(week => week.each) == [500, 500, 500, 500, 500]
+  expect got.map(week => week.put_out) == [100, 100, 100, 0, 100]
+}
+
+// A full share is 280 servings, so the last opening can spare 20.
+test "later openings are owed no more than a full share, however generous an earlier one was" {
+  lots = [Stock { ..stock(900, use_by: 25), here_last_time: 900 }, stock(300)]
+  portions = plan(weekly_from(22), lots, [], Earlier { servings: 99_00, people: 1 }, 1400).portions
+  expect portions.map(portion => portion.put_out) == [0, 20]
+}
+
+test "likely donations count toward what later openings are left, beside held-over food" {
+  lots = [Stock { ..stock(100, use_by: 25), here_last_time: 100 }, stock(100)]
+  five_each = Earlier { servings: 100_00, people: 20 }
+  portions = plan(weekly_from(22), lots, [hope(30, on: 24)], five_each, 1400).portions
+  expect portions.map(portion => portion.put_out) == [0, 30]
+}
+
+// The usual pace is 16.93 servings, and the last opening can spare 16.31.
+test "packages that the later openings can spare go out as usual, though the whole pace couldn't" {
+  lots = [
+    Stock { ..stock(90, use_by: 25), here_last_time: 90 },
+    stock(5, servings: 16),
+    stock(1, servings: 3),
+  ]
+  best = Earlier { servings: 17_10, people: 20 }
+  var month = weekly_from(22)
+  month.sessions[1].crowd = Crowd { by_size: [0, 1, 0, 19, 0, 0, 0, 0] }
+  expect plan(month, lots, [], best, 1400).portions.map(portion => portion.put_out) == [0, 1, 0]
 }
 
 test "a shelf's last few packages are held back all month" {

@@ -88,18 +88,28 @@ fn load_outlook(edit tx: Tx, from: Date) -> Outlook {
   }
 }
 
-data Held is Row { food_id: Int, packages: Size, servings: PackageServings, use_by: Date? }
+data Held is Row {
+  food_id: Int,
+  packages: Size,
+  servings: PackageServings,
+  use_by: Date?,
+  here_last_time: Size,
+}
 
 // What was taken at the opening itself is counted back in. Otherwise its limits would fall as the
 // day went on, and the families at the end of the line would get less. A lot that has since
 // been redated as expired isn't, as only what's left of it can be discarded.
 fn load_stock(edit tx: Tx, opening: Date) -> List<Stock> {
   held = tx.all<Held>("""
-    select part.food_id, sum(part.packages) as packages, food.servings, part.use_by
+    select part.food_id, sum(part.packages) as packages, food.servings, part.use_by,
+      coalesce(sum(part.packages) filter (
+        where part.received_on <= (select max(day) from {access.openings()} where day < {opening})
+      ), 0) as here_last_time
     from (
-      select food_id, use_by, remaining as packages from {access.lots()} where remaining > 0
+      select food_id, use_by, received_on, remaining as packages
+      from {access.lots()} where remaining > 0
       union all
-      select lot.food_id, lot.use_by, taking.packages
+      select lot.food_id, lot.use_by, lot.received_on, taking.packages
       from {access.visits()}
         join {access.takings()} on taking.visit_id = visit.id
         join {access.lots()} on lot.id = taking.lot_id
@@ -114,6 +124,7 @@ fn load_stock(edit tx: Tx, opening: Date) -> List<Stock> {
     packages: row.packages,
     per_package: row.servings.units,
     use_by: row.use_by,
+    here_last_time: row.here_last_time,
   })
 }
 
