@@ -51,8 +51,8 @@ pub fn for_next_opening(
   servings
 }
 
-// For each lot, the most servings that may go out with any of it among them. That's what the month's
-// later openings can spare, unless the lot is dated and needs a faster pace.
+// For each lot, the most servings that may go out with any of it among them. That's what the
+// month's later openings can spare, unless the lot is dated and needs a faster pace.
 pub fn ceilings(
   outlook: Outlook,
   stock: [Stock],
@@ -61,42 +61,98 @@ pub fn ceilings(
   full_share: Size,
   held_over: Size,
 ) -> List<Size> {
-  claim result.size == stock.size
-  claim every at, lot in stock {
-    every servings: Int {
+  claim pace.are_ceilings(result, outlook, stock, hopes, earlier, full_share, held_over)
+
+  var spare = to_spare(0, outlook, stock, hopes, earlier, full_share, held_over)
+  for at in 1..outlook.sessions.size {
+    invariant every servings: Int {
       if servings > 0 {
-        pace.may_go(lot, servings, outlook, stock, hopes, earlier, full_share, held_over)
-          == (servings <= result[at])
+        (servings <= spare) == every done in 0..at {
+          if pace.is_this_month(outlook, done) {
+            pace.leaves_enough_for(
+              servings, outlook, stock, hopes, earlier, full_share, held_over, done,
+            )
+          }
+        }
       }
+    }
+
+    if outlook.is_this_month(at) {
+      spare = min(spare, to_spare(at, outlook, stock, hopes, earlier, full_share, held_over))
     }
   }
 
-  stretches =
-    List.filled_by(outlook.sessions.size, at => stretch_through(at, outlook, stock, hopes))
-  people = outlook.people_through(0)
-  to_spare = stretches
-    .filter(stretch => stretch.is_this_month)
-    .map(stretch => stretch.to_spare(people, earlier, full_share, held_over))
-    .min() else panic("the first session is in its own month")
-  paces = stretches.map(stretch => part_for(people, stretch.people, stretch.expiring))
-
-  stock.map(lot => {
-    var ceiling = to_spare
-    for at, session in outlook.sessions {
-      if not lot.is_good_on(session.reopens_on) { ceiling = max(ceiling, paces[at]) }
-    }
-
-    ceiling
-  })
+  urgent = List.filled_by(outlook.sessions.size, at => urgent_pace(at, outlook, stock))
+  stock.map(lot => max(spare, fastest_for(lot, outlook, urgent)))
 }
 
-// The most that today's `people` can have, and leave the rest of the stretch as much each as the
-// month's best opening, or else as much as they get themselves with the held-over food.
-fn Stretch.to_spare(self, people: Size, earlier: Earlier, full_share: Size, held_over: Size) -> Size {
-  later = @people - people
-  after_the_best = @supply - earlier.for_crowd(later, full_share * later)
-  after_an_even_share = part_for(people, @people, @supply + held_over) - held_over
-  max(max(after_the_best, after_an_even_share), 0)
+// The most that can go out now, and leave the later sessions through `at` as much per person as the
+// month's best opening, or else as much as today's families get with the held-over food.
+fn to_spare(
+  at: Size,
+  outlook: Outlook,
+  stock: [Stock],
+  hopes: [Hope],
+  earlier: Earlier,
+  full_share: Size,
+  held_over: Size,
+) -> Size {
+  require at < outlook.sessions.size
+  claim every servings: Int {
+    if servings > 0 {
+      pace.leaves_enough_for(servings, outlook, stock, hopes, earlier, full_share, held_over, at)
+        == (servings <= result)
+    }
+  }
+
+  Stretch { people, supply, .. } = stretch_through(at, outlook, stock, hopes)
+  today = outlook.people_through(0)
+  later = people - today
+  after_the_best = supply - earlier.for_crowd(later, full_share * later)
+  even_with_today = part_for(today, people, supply + held_over) - held_over
+  prove every servings: Int {
+    pace.leaves_enough_for(servings, outlook, stock, hopes, earlier, full_share, held_over, at)
+      == (servings <= after_the_best or servings <= even_with_today)
+  } by {
+    left = supply - servings
+    prove (left * today >= (servings + held_over) * later) == (servings <= even_with_today)
+    prove if earlier.people > 0 {
+      (left * earlier.people >= earlier.servings * later or left >= full_share * later)
+        == (servings <= after_the_best)
+    }
+  }
+
+  max(max(after_the_best, even_with_today), 0)
+}
+
+// The pace that uses up what won't last beyond session `at`.
+fn urgent_pace(at: Size, outlook: Outlook, stock: [Stock]) -> Size {
+  require at < outlook.sessions.size
+  claim every servings: Int {
+    pace.is_urgent(servings, outlook, stock, at) == (servings <= result)
+  }
+
+  stretch = stretch_through(at, outlook, stock, [])
+  part_for(outlook.people_through(0), stretch.people, stretch.expiring)
+}
+
+// The fastest of the sessions' paces that this lot is a reason for.
+fn fastest_for(lot: Stock, outlook: Outlook, urgent: [Size]) -> Size {
+  require urgent.size == outlook.sessions.size
+  claim every at, session in outlook.sessions {
+    if pace.expires_before(lot, session.reopens_on) { urgent[at] <= result }
+  }
+
+  claim result == 0 or any at, session in outlook.sessions {
+    pace.expires_before(lot, session.reopens_on) and urgent[at] == result
+  }
+
+  var fastest: Size = 0
+  for at, session in outlook.sessions {
+    if not lot.is_good_on(session.reopens_on) { fastest = max(fastest, urgent[at]) }
+  }
+
+  fastest
 }
 
 // The most packages that may make up those servings. Without this, small packages would go out in

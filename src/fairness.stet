@@ -60,6 +60,26 @@ pub proof fn late_families_catch_up(
     }
 
   out_or_held(portions)
+  prove every at in 0..outlook.sessions.size {
+    leaves_less(out + held_over, held, outlook, hopes, at)
+      or pace.leaves_enough_for(
+        out,
+        outlook,
+        rationed(portions),
+        hopes,
+        earlier,
+        full_share,
+        held_over,
+        at,
+      )
+  }
+
+  prove every at in 0..outlook.sessions.size {
+    leaves_less(out + held_over, held, outlook, hopes, at)
+      or pace.lasts(out, outlook, rationed(portions), hopes, at)
+  } by {
+    pace.more_people_by(outlook, 0, at)
+  }
 }
 
 proof fn out_or_held(portions: [Portion]) {

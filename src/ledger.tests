@@ -131,9 +131,11 @@ pub fn Ledger.hopes(self, group: Group, outlook: Outlook) -> List<Hope> {
       use_by: lot.use_by.map(number => day(number)),
     })
 
-  counted = @pledges.filter(each => each.percent >= 50).filter(
-    each => each.product.group == group and @is_hoped_for(each.product) and each.due > @today
-  )
+  counted = @pledges
+    .filter(each => each.percent >= 50)
+    .filter(
+      each => each.product.group == group and @is_hoped_for(each.product) and each.due > @today
+    )
 
   var pledged = List<Hope>()
   for (due, use_by), alike in counted.group_by(

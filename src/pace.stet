@@ -119,8 +119,12 @@ pub spec fn leaves_enough_for(
 
   left = servings_in(stock) - servings + servings_hoped(outlook, hopes, at)
   (today, later) = (people_by(outlook, 0), people_by(outlook, at) - people_by(outlook, 0))
-  as_the_best =
-    if earlier.people == 0 { left >= 0 } else { left * earlier.people >= earlier.servings * later }
+  as_the_best = if earlier.people == 0 {
+    left >= 0
+  } else {
+    left * earlier.people >= earlier.servings * later
+  }
+
   as_the_best or left >= full_share * later or left * today >= (servings + held_over) * later
 }
 
@@ -145,6 +149,26 @@ pub spec fn may_go(
 
   leaves_enough or any at, session in outlook.sessions {
     expires_before(lot, session.reopens_on) and is_urgent(servings, outlook, stock, at)
+  }
+}
+
+// Each lot may go with up to its ceiling of servings, and with no more.
+pub spec fn are_ceilings(
+  ceilings: [Size],
+  outlook: Outlook,
+  stock: [Stock],
+  hopes: [Hope],
+  earlier: Earlier,
+  full_share: Int,
+  held_over: Int,
+) -> Bool {
+  ceilings.size == stock.size and every at, lot in stock {
+    every servings: Int {
+      if servings > 0 {
+        may_go(lot, servings, outlook, stock, hopes, earlier, full_share, held_over)
+          == (servings <= ceilings[at])
+      }
+    }
   }
 }
 

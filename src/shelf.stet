@@ -64,6 +64,23 @@ pub spec fn keeps_pace(
   }
 }
 
+// Each package that's put out either leaves the month's later openings enough, or would spoil.
+pub spec fn spares_later_openings(
+  portions: [Portion],
+  outlook: Outlook,
+  hopes: [Hope],
+  earlier: Earlier,
+  full_share: Int,
+  held_over: Int,
+) -> Bool {
+  opaque
+  (out, stock) = (servings_out(portions), rationed(portions))
+  every portion in portions {
+    portion.put_out == 0
+      or pace.may_go(portion.stock, out, outlook, stock, hopes, earlier, full_share, held_over)
+  }
+}
+
 // Food is free only if this is its last chance, or if what isn't free already gives everyone a full
 // share until it expires. So food that outlasts the month ahead never is.
 pub spec fn frees_only_surplus(portions: [Portion], outlook: Outlook, full_share: Int) -> Bool {
@@ -149,11 +166,7 @@ pub fn plan(
   claim dated_food_goes_out(result.portions, outlook, hopes)
 
   // Unless it would spoil, no package goes out at the cost of the month's later openings.
-  claim every portion in result.portions {
-    (out, lots) = (servings_out(result.portions), rationed(result.portions))
-    portion.put_out == 0
-      or pace.may_go(portion.stock, out, outlook, lots, hopes, earlier, full_share, held_over)
-  }
+  claim spares_later_openings(result.portions, outlook, hopes, earlier, full_share, held_over)
 
   // Whatever their sizes, early families don't get the packages that late ones need.
   claim pace.leaves_packages(
@@ -177,9 +190,13 @@ pub fn plan(
   mix = even_mix(outlook, lots, servings)
   put_out(edit portions, mix, servings, ceilings, most)
   prove rationed(portions) == lots
-  prove every at in 0..outlook.sessions.size { not pace.is_urgent(servings + 1, outlook, lots, at) }
-  proof mix_goes_out(portions, outlook, hopes, mix, servings, most)
-  prove keeps_pace(portions, outlook, hopes, earlier, full_share, held_over)
+  proof ceilings_let_food_go(
+    ceilings, servings, outlook, lots, hopes, earlier, full_share, held_over,
+  )
+  proof mix_goes_out(portions, outlook, hopes, mix, servings, ceilings, most)
+  proof within_ceilings(
+    portions, ceilings, servings, most, outlook, hopes, earlier, full_share, held_over,
+  )
 
   packages = portions.sum(portion => portion.put_out)
   Shelf { portions, limits: limits.share_out(packages, outlook.first().crowd) }
@@ -263,7 +280,7 @@ fn slowed_to(
   most: Size,
 ) -> Size {
   proved require every portion in portions { portion.put_out == 0 }
-  claim min(ceiling, usual) <= result <= usual
+  claim result == usual or result == ceiling < usual
 
   if usual <= ceiling { return usual }
 
@@ -342,24 +359,27 @@ fn put_out(
   }
 
   claim servings_out(portions) <= servings and packages_out(portions) <= most
-  claim packages_out(portions) == most or every portion in portions {
-    portion.held_back == 0 or servings_out(portions) + portion.stock.per_package > servings
-  }
-
+  claim is_filled(portions, servings, ceilings, most)
   claim portions.size == (old portions).size
   claim every at, portion in portions {
     portion.stock == (old portions)[at].stock and portion.free == (old portions)[at].free
   }
 
   claim every count in 1..=portions.size {
-    follows_mix(portions[..count], mix[..count], servings, most)
+    follows_mix(portions[..count], mix[..count], servings, ceilings[..count], most)
   }
 
   var due = 0, given = 0, packages = 0, limit = servings
   for at, edit portion in portions {
     invariant given == servings_out(portions[..at]) and due == min(mix[..at].sum(), servings)
     invariant packages == packages_out(portions[..at]) and packages <= most
-    invariant every count in 1..=at { follows_mix(portions[..count], mix[..count], servings, most) }
+    invariant given <= limit <= servings
+    invariant every done in 0..at { portions[done].put_out == 0 or limit <= ceilings[done] }
+    invariant limit == servings
+      or any done in 0..at { portions[done].put_out > 0 and limit == ceilings[done] }
+    invariant every count in 1..=at {
+      follows_mix(portions[..count], mix[..count], servings, ceilings[..count], most)
+    }
 
     due = min(due + mix[at], servings)
     rounded_up = mix[at].ceil_div(portion.stock.per_package)
@@ -371,10 +391,17 @@ fn put_out(
   }
 
   for at, edit portion in portions {
-    invariant given == servings_out(portions) and given <= servings
+    invariant given == servings_out(portions) and given <= limit <= servings
+    invariant every other in 0..portions.size {
+      portions[other].put_out == 0 or limit <= ceilings[other]
+    }
+
+    invariant limit == servings
+      or any other in 0..portions.size { portions[other].put_out > 0 and limit == ceilings[other] }
     invariant packages == packages_out(portions) and packages <= most
-    invariant packages == most or every done in portions[..at] {
-      done.held_back == 0 or given + done.stock.per_package > servings
+    invariant packages == most or every done in 0..at {
+      portions[done].held_back == 0
+        or given + portions[done].stock.per_package > min(limit, ceilings[done])
     }
 
     added = portion.put_out_up_to(max(min(limit, ceilings[at]) - given, 0), most - packages)
