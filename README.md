@@ -49,7 +49,7 @@ The groups are `grains`, `protein`, `vegetables`, `fruit`, `dairy` and `other`. 
 ## Reading a plan
 - `shelves` has one entry for each food group. Its `limits` are the packages that a household of 1, 2, … 7, and 8 or more may choose from that shelf. Its `foods` say how many of each to `put_out`, soonest date first, and how many are `held_back`.
 - A shelf's `servings_hoped_for` are likely to have come, and still be good, by the last opening of the month ahead.
-- `offer_freely` is food that would otherwise spoil. It doesn't count toward the limits.
+- `offer_freely` is food that would otherwise spoil. It doesn't count toward the limits. But if it was held over from the previous opening, its shelf may put out less, or nothing, to leave enough for the month's later openings.
 - `give_away_now` will expire before the opening, and `discard` already has.
 - `reopens_on` is the following opening. `reopens_on_is_guess` is true if that isn't on the calendar, and otherwise false.
 - `attendance` is who is expected at each opening of the month ahead.
@@ -57,7 +57,9 @@ The groups are `grains`, `protein`, `vegetables`, `fruit`, `dairy` and `other`. 
 NOTES.md has the rules behind these numbers.
 
 ## What it doesn't do
-These limits are the owner's choices.
+- **Held-over food can close a shelf for the day.** A family that can't use the free food then gets nothing from that group.
+- **The month's later openings are provided for together.** A dated package that's too large to go out counts toward them all, though it only lasts to some.
+- **A food's `keeps_days` can't be removed.** A mistaken one can be raised to 3650.
 - **A likely donation may not come.** It lessens what's held back, so it can raise today's limits, though never past the real stock. If it fails, later openings get less.
 - **The log says who recorded a visit, and when.** It never has the household's size or food, but someone who can read both the log and the visits could match them up by their order. For a day, the record of an `Idempotency-Key` also has the caller, the time and a hash of the request.
 - **With under a package for each household, the smaller ones get none,** since a sign never promises what isn't there. With 45 cans for five openings of ten households, people who live alone get none all month.
@@ -66,18 +68,19 @@ These limits are the owner's choices.
 - **A following opening that isn't on the calendar is guessed,** and the plan's `reopens_on_is_guess` says so. If the real one is later, food that was held back can expire first.
 
 ## What's proved, and what's tested
-The proofs start from what has been read and projected: the stock, the openings and their crowds, the hoped-for donations and the month's best opening so far. On an opening's own day, the stock is as it was before that day's visits. The proofs hold for any of those, whenever a request gets an answer, and they end at the values of a reply. The rules' numbers are those in NOTES.md.
+The proofs start from what has been read and projected: the stock and how much of it came by the previous opening, the openings and their crowds, the hoped-for donations and the month's best opening so far. On an opening's own day, the stock is as it was before that day's visits. The proofs hold for any of those, whenever a request gets an answer, and they end at the values of a reply. The rules' numbers are those in NOTES.md.
 
 Proved of `/plan`:
 - **Limits (rule 1)** are whole packages, and a larger household never gets a lower one.
-- **Food that won't last (rule 2)** to the following opening is all offered freely, and none of it is held back. Nothing that has expired by the opening is put out or offered. It's listed to be given away or discarded. If the following opening isn't on the calendar, its day is a guess.
+- **Food that won't last (rule 2)** to the following opening is all offered freely, and none of it is held back. Nothing that has expired by the opening is put out or offered. It's listed to be given away or discarded. If the following opening isn't on the calendar, its day is a guess, and the plan says so just then.
 - **Only real stock goes out (rule 3).** A plan divides up exactly the unexpired packages that are here, and what's put out is enough for every expected household to take its limit. Less than a package per household is left over, and if there's one for each, every size gets at least one.
-- **Later openings keep their part of the packages (rule 4).** Of those that would last to one of the month's later openings, with likely donations, no more than today's part goes out, rounded up. Once it has, the next two rules put out no more.
-- **Each shelf keeps to the month's pace in servings (rule 4),** as NOTES.md gives it, and no package is held back that the pace has room for. So what's held back, with the likely donations that would still be good, is at least as much per person for the month's later openings taken together, unless a slower pace would let food spoil. And what's put out matches the month's best opening, to within a package and up to a full share, if the supply can keep that up.
+- **Later openings keep their part of the packages (rule 4).** Of those that would last to one of the month's later openings, with likely donations, no more than today's part goes out, rounded up. Once it has, the next three rules put out no more.
+- **No package goes out at the cost of the month's later openings (rule 9),** unless it's dated and the shelf goes no faster than would use that food up in time. What's held back, with the likely donations that would still be good, gives those openings, taken together, the lower of two amounts per person: the month's best so far, up to a full share, and what's put out today plus the held-over food.
+- **Each shelf keeps to the month's pace in servings (rule 4),** as NOTES.md gives it, and no package is held back that both the pace and rule 9 have room for. So what's held back, with the likely donations that would still be good, is at least as much per person for the month's later openings taken together, unless a slower pace would let food spoil. And what's put out matches the month's best opening, to within a package and up to a full share, if the supply can keep that up, with today's held-over food on top, at each later opening.
 - **Dated food goes out in time.** To within a package, it's put out at a pace that would use it up before it expires.
 - **Other food is free only if it would spoil** even at full shares, and all such food is, to within a package.
 
-The proof of rule 4 is about what one plan puts out. That a whole month comes out even is only tested, and it doesn't always: see the first question in NOTES.md.
+The proofs of rules 4 and 9 are about what one plan puts out. That a whole month comes out even is only tested.
 
 Proved of the other advice:
 - `/signs` is made from that same plan. Each shelf with a limit gets a sign, on which every size of household has exactly one line, with its limit. Wording the signs and putting them on the page is only tested, and so is the sign for free food.
@@ -88,7 +91,7 @@ Checked as it runs:
 - The database refuses any change after which a lot isn't exactly what remains, plus what was taken or spoiled (rule 5).
 
 Only tested:
-- Reading the stock, pledges and earlier visits from the database, and writing the replies. For drawn pantries, src/replies.tests takes each step on the server and in a plain ledger, and holds the replies to rules 1 to 6, and the lots' dates to rule 8. It also plays drawn months of food that keeps, in which no household's limit may fall.
+- Reading the stock, pledges and earlier visits from the database, and writing the replies. For drawn pantries, src/replies.tests takes each step on the server and in a plain ledger, and holds the replies to rules 1 to 6 and 9, and the lots' dates to rule 8. It also plays drawn months of dated food, and of food that keeps, in which no household's limit may fall. It checks that pledges under 50% change no advice.
 - Converting to servings, projecting attendance and donations, that a shelf has a fair mix of its foods and sizes, and that limits are in proportion to a household's size.
 - Who may call what, that no request crashes the server, and that volunteers who record visits at once don't block each other.
 - That a visit's rows hold only a day, a size and food, and that the log shows neither the size nor the food (rule 7).
