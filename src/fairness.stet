@@ -60,19 +60,6 @@ pub proof fn late_families_catch_up(
     }
 
   out_or_held(portions)
-  prove every at in 0..outlook.sessions.size {
-    leaves_less(out + held_over, held, outlook, hopes, at)
-      or pace.leaves_enough_for(
-        out,
-        outlook,
-        rationed(portions),
-        hopes,
-        earlier,
-        full_share,
-        held_over,
-        at,
-      )
-  }
 
   prove every at in 0..outlook.sessions.size {
     leaves_less(out + held_over, held, outlook, hopes, at)

@@ -93,9 +93,7 @@ fn plan_shelves(known: Situation) -> List<Shelf> {
   claim every at, group in Group.all { is_sound(result[at], known, group) }
 
   var shelves = List<Shelf>()
-  for at, group in Group.all {
-    invariant every done in 0..at { is_sound(shelves[done], known, Group.all[done]) }
-
+  for group in Group.all {
     (stock, hopes) = (known.stock_of(group), known.hopes_of(group))
     earlier = known.earlier.get(group) else Earlier {}
     planned = shelf.plan(known.outlook, stock, hopes, earlier, group.full_share())

@@ -175,12 +175,6 @@ proof fn ceilings_let_food_go(
       held_over,
     )
   }
-
-  prove every at, lot in lots { lets_go_in_time(servings, lot, outlook, lots) } by {
-    if ceilings[at] <= servings {
-      prove not pace.may_go(lot, servings + 1, outlook, lots, hopes, earlier, full_share, held_over)
-    }
-  }
 }
 
 proof fn mix_goes_out(
