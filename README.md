@@ -76,11 +76,11 @@ Proved of `/plan`:
 - **Only real stock goes out (rule 3).** A plan divides up exactly the unexpired packages that are here, and what's put out is enough for every expected household to take its limit. Less than a package per household is left over, and if there's one for each, every size gets at least one.
 - **Later openings keep their part of the packages (rule 4).** Of those that would last to one of the month's later openings, with likely donations, no more than today's part goes out, rounded up. Once it has, the next three rules put out no more.
 - **No package goes out at the cost of the month's later openings (rule 9),** unless it's dated and the shelf goes no faster than would use that food up in time. What's held back, with the likely donations that would still be good, gives those openings, taken together, the lower of two amounts per person: the month's best so far, up to a full share, and what's put out today plus the held-over food.
-- **Each shelf keeps to the month's pace in servings (rule 4),** as NOTES.md gives it, and no package is held back that both the pace and rule 9 have room for. So what's held back, with the likely donations that would still be good, is at least as much per person for the month's later openings taken together, unless a slower pace would let food spoil. And what's put out matches the month's best opening, to within a package and up to a full share, if the supply can keep that up, with today's held-over food on top, at each later opening.
+- **Each shelf keeps to the month's pace in servings (rule 4),** as NOTES.md gives it, and no package is held back that both the pace and rule 9 have room for. So what's held back, with the likely donations that would still be good, is at least as much per person for the month's later openings taken together, unless a slower pace would let food spoil. And what's put out matches the month's best opening, to within a package and up to a full share, if the supply can keep that up.
 - **Dated food goes out in time.** To within a package, it's put out at a pace that would use it up before it expires.
 - **Other food is free only if it would spoil** even at full shares, and all such food is, to within a package.
 
-The proofs of rules 4 and 9 are about what one plan puts out. That a whole month comes out even is only tested.
+The proofs of rules 4 and 9 are about what one plan puts out. That a whole month comes out even is only tested, and a loss, or dated food that has to go out early, can still make it uneven.
 
 Proved of the other advice:
 - `/signs` is made from that same plan. Each shelf with a limit gets a sign, on which every size of household has exactly one line, with its limit. Wording the signs and putting them on the page is only tested, and so is the sign for free food.

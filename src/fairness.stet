@@ -12,6 +12,20 @@ spec fn leaves_less(out: Int, held: Int, outlook: Outlook, hopes: [Hope], at: In
   (held + pace.servings_hoped(outlook, hopes, at)) * today < out * later
 }
 
+// What's held and hoped for gives those sessions less per person than the month's best opening did.
+spec fn leaves_less_than(
+  best: Earlier,
+  held: Int,
+  outlook: Outlook,
+  hopes: [Hope],
+  at: Int,
+) -> Bool {
+  require 0 <= at < outlook.sessions.size
+
+  later = pace.people_by(outlook, at) - pace.people_by(outlook, 0)
+  (held + pace.servings_hoped(outlook, hopes, at)) * best.people < best.servings * later
+}
+
 // Early families don't get more at the cost of the month's late ones, unless food would spoil.
 pub proof fn early_families_leave_enough(
   portions: [Portion],
@@ -35,8 +49,9 @@ pub proof fn early_families_leave_enough(
 }
 
 // Late families don't get less than early ones while a package sits in the back, unless they have a
-// full share or it's needed later in the month, for its servings or as a package. Held-over food
-// counts toward what they get.
+// full share or it's needed later in the month, for its servings or as a package. It's needed for
+// its servings only if later families would get less than both the early ones and these, with their
+// held-over food.
 pub proof fn late_families_catch_up(
   portions: [Portion],
   outlook: Outlook,
@@ -56,16 +71,28 @@ pub proof fn late_families_catch_up(
     or out > full_share * people
     or not pace.leaves_packages(packages_out(portions) + 1, outlook, rationed(portions), hopes)
     or any at in 0..outlook.sessions.size {
-      pace.is_this_month(outlook, at) and leaves_less(out + held_over, held, outlook, hopes, at)
+      pace.is_this_month(outlook, at)
+        and leaves_less(out + held_over, held, outlook, hopes, at)
+        and leaves_less_than(earlier, held, outlook, hopes, at)
     }
 
   out_or_held(portions)
-
-  prove every at in 0..outlook.sessions.size {
-    leaves_less(out + held_over, held, outlook, hopes, at)
-      or pace.lasts(out, outlook, rationed(portions), hopes, at)
-  } by {
-    pace.more_people_by(outlook, 0, at)
+  spec stock = rationed(portions)
+  if out * earlier.people <= earlier.servings * people {
+    prove every at in 0..outlook.sessions.size {
+      (leaves_less(out + held_over, held, outlook, hopes, at)
+          and leaves_less_than(earlier, held, outlook, hopes, at))
+        or (pace.lasts(out, outlook, stock, hopes, at)
+          and pace.leaves_enough_for(
+            out, outlook, stock, hopes, earlier, full_share, held_over, at,
+          ))
+    } by {
+      pace.more_people_by(outlook, 0, at)
+      left = held + pace.servings_hoped(outlook, hopes, at)
+      later = pace.people_by(outlook, at) - people
+      prove out * earlier.people * later <= earlier.servings * people * later
+      prove if left * earlier.people >= earlier.servings * later { left * people >= out * later }
+    }
   }
 }
 
