@@ -13,10 +13,14 @@ None.
 7. Households stay anonymous: a visit is a day, a household size and the food taken. The log may say who recorded a visit and when, but never the household's size or food.
 8. Stock is redated only when the coordinator gives its food a new `keeps_days`.
 9. Unless dated food would otherwise spoil, no package is put out that leaves the month's later openings with less per person than both of these: the month's best opening so far, up to a full share, and what today's families get, counting held-over food.
+10. Of two households of one size that take their limits from a split shelf, neither gets more than the spread times the other's servings, unless sections were joined.
+11. In every section, limits are whole packages, a larger household never gets a lower one, and there's enough for every expected household to take its limit.
+12. Splitting never leaves a household with nothing, where the whole shelf would have given it something.
+13. A spread never changes what's put out, held back or free, nor the shopping list.
 
 ## Other rules
 Limits
-- There's one pantry. A limit is for a food group's shelf, and not for each food. Households of 8 or more share one limit, and count as 8 people.
+- There's one pantry. A limit is for a section of a food group's shelf, and not for each food. Households of 8 or more share one limit, and count as 8 people.
 - Stock is paced to last a month from the next opening. The pace rises to match the calendar month's best opening so far, per person, as far as it can and still reach that month's end.
 - A full share is a week's servings for each person: 42 of grains, 14 of protein, 35 of vegetables, 28 of fruit, 21 of dairy and 7 of other foods. Stock beyond that is held back if it keeps, and offered freely if it would spoil.
 - Food that expires within the month ahead goes out fast enough not to spoil, even if that leaves later openings with less.
@@ -25,8 +29,14 @@ Limits
 - Free food that came since the previous opening is a gift on top. No free food counts toward a household's limit, and food at its last opening doesn't count toward the month's best.
 - Packages are paced as well as servings. Of those that would last to a later opening of the calendar month, no more than today's part goes out, rounded up. For this, likely donations are taken to come in the shelf's average size.
 - A package that's more than the pace allows stays held back.
-- Every household gets one package before any gets two. After that, the size with the fewest per person gets the next. With under a package for each household, the larger households come first, so that a sign never promises what isn't there.
-- Today's plan counts the stock as it was before today's visits, so its limits don't fall during the opening. A donation or a loss changes it at once. `/stock` says what's really left.
+- In a shelf's first or only section, every household gets one package before any gets two. After that, the size with the fewest per person gets the next. With under a package for each household, the larger households come first, so that a sign never promises what isn't there.
+- Today's plan counts the stock as it was before today's visits, so its sections and limits hold still during the opening. A donation, a loss or a new spread changes it at once. `/stock` says what's really left.
+
+Sections
+- Sections are made from the foods that are put out. The one with the most servings in a package starts the first, which takes every food whose servings, times the spread, reach that many. The largest food left starts the next. A shelf with no spread has one section, and one with nothing put out has none.
+- Each section after the first makes up for what's uneven so far. All eight sizes of household start at 0 in it. The size with the fewest servings per person from the shelf so far is found, with ties going to the larger, and the largest size that has the same limit in this section gets one more. That repeats until no package is left, or too few for that size's expected households. Then any limit that's over the section's packages is lowered to that.
+- For this, a section's packages count at their average servings, rounded down to a hundredth, and an earlier section counts by the limits on its sign.
+- While there are several sections, the first that gives no expected household a package joins the next, or the one before if it's last. Failing that, the last two join if some size of household, expected or not, gets nothing from the whole shelf. The limits are worked out again after each join.
 
 Projections
 - Attendance is the average of the last three months' openings on the same weekday and in the same week of the month. Failing those, it's the same weekday's, then any opening's, and then the first estimate on the calendar. An opening with no recorded visits is ignored.
