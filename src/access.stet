@@ -97,3 +97,10 @@ Pledges is tables.Shared { name = "pledge" }
 pub fn pledges() -> sql.Rows<Pledges> { Pledges.rows().read_only() }
 
 pub fn pledges_for_staff(_: Staff<Text>) -> sql.Writable<Pledges, sql.Everyone> { Pledges.rows() }
+
+pub type Splits {}
+Splits is tables.Shared { name = "split" }
+
+pub fn splits() -> sql.Rows<Splits> { Splits.rows().read_only() }
+
+pub fn splits_for_staff(_: Staff<Text>) -> sql.Writable<Splits, sql.Everyone> { Splits.rows() }

@@ -111,5 +111,13 @@ pub Migrations is db.Schema {
       "add_use_by_is_estimate",
       "alter table lot add column use_by_is_estimate boolean not null default false",
     ),
+    db.step(
+      "create_split",
+      """
+        create table split (
+          food_group text primary key,
+          spread integer not null check (spread between 2 and 10))
+        """,
+    ),
   ]
 }

@@ -20,6 +20,7 @@ import ./plans
 import ./pledges
 import ./shopping_list
 import ./signs
+import ./splits
 import ./spoilage
 import ./visits
 
@@ -32,6 +33,7 @@ fn add_routes(edit router: http.Router<Text>) {
   visits.add_routes(edit router)
   plans.add_routes(edit router)
   pledges.add_routes(edit router)
+  splits.add_routes(edit router)
   signs.add_routes(edit router)
   shopping_list.add_routes(edit router)
   inventory.add_routes(edit router)

@@ -5,7 +5,7 @@ import server/access_test { Customer }
 import server/request_search
 import server/scenarios
 import ./scenes {
-  add_food, add_volunteer, coordinator, donate, open_on, test_keys, visit, with_server,
+  add_food, add_volunteer, coordinator, donate, open_on, split, test_keys, visit, with_server,
 }
 import ./servings { Unit }
 
@@ -28,6 +28,7 @@ fn stock_pantry(name: Str) {
 
   pledge = json.object().put("food_id", food_id).put("packages", 5).put("due_on", "2027-03-05")
   _ = coordinator().post("/pledges", pledge.put("percent_likely", 50).finish())
+  split("grains", 3)
   _ = coordinator().get("/shopping-list?budget=10")
 }
 
@@ -41,6 +42,7 @@ fn set_up_team(name: Str) -> Customer {
       (copy volunteer, "POST DELETE /openings/*"),
       (copy volunteer, "POST DELETE /pledges/*"),
       (copy volunteer, "PUT /foods/:id"),
+      (copy volunteer, "PUT DELETE /shelves/*"),
       (volunteer, "GET /shopping-list"),
     ],
   }

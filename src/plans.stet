@@ -8,6 +8,7 @@ import server/verbs { Verbs }
 part plan_rules, proofs/plans
 
 import ./allowance { Earlier }
+import ./amounts { Spread }
 import ./groups { Group }
 import ./limits { sizes }
 import ./outlook { Session, Stock }
@@ -33,6 +34,7 @@ pub data Attendance is Json { day: Date, households: Int, people: Int, by_size: 
 
 pub data ShelfPlan is Json {
   group: Group,
+  spread: Spread?,
   limits: [Size; sizes],
   servings_put_out: Servings,
   servings_held_back: Servings,
@@ -144,6 +146,7 @@ fn describe_shelf(known: Situation, group: Group, planned: Shelf) -> ShelfPlan {
   hoped_for = known.outlook.hoped_by(known.outlook.sessions.size - 1, known.hopes_of(group))
   ShelfPlan {
     group,
+    spread: known.spreads.get(group),
     limits: planned.limits.by_size,
     servings_put_out: Servings.units(portions.sum(each => each.put_out * each.stock.per_package)),
     servings_held_back: Servings.units(

@@ -65,6 +65,11 @@ pub fn open_twelve_mondays() {
   open_on(List.filled_by(12, week => "{samples.day(1 + 7 * week)}"), households: 10)
 }
 
+pub fn split(group: Str, spread: Int) {
+  body = json.object().put("spread", spread).finish()
+  expect coordinator().put("/shelves/{group}/split", body).status() == 200
+}
+
 // Each item is a food's id and a number of packages.
 pub fn visit(household_size: Int, items: [(Int, Int)], day: Str? = none) -> Reply {
   taken = items.map(((food_id, packages)) => Item { food_id, packages })

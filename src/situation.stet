@@ -6,6 +6,7 @@ import server/db { Tx }
 import server/http
 import ./access
 import ./allowance { Earlier }
+import ./amounts { Spread }
 import ./attendance { Turnout }
 import ./calendar
 import ./foods { Food }
@@ -15,6 +16,7 @@ import ./openings { Opening }
 import ./outlook { Hope, Outlook, Stock }
 import ./pledges
 import ./servings { PackageServings, Servings }
+import ./splits { Split }
 import ./supply { Gift }
 
 // Today's opening is the next one until midnight, unless the caller asks for the one after.
@@ -27,6 +29,7 @@ pub data Situation {
   stock: List<Stock>,
   hopes: Map<Group, List<Hope>>,
   earlier: Map<Group, Earlier>,
+  spreads: Map<Group, Spread>,
 }
 
 const history_months = 3
@@ -42,6 +45,7 @@ pub fn load(edit tx: Tx, which: WhichOpening) -> Situation {
     stock: load_stock(edit tx, outlook.first().day),
     hopes: load_hopes(edit tx, today, outlook.sessions[outlook.sessions.size - 1].day),
     earlier: load_earlier(edit tx, outlook.first().day),
+    spreads: load_spreads(edit tx),
   }
 }
 
@@ -188,4 +192,8 @@ fn load_earlier(edit tx: Tx, opening: Date) -> Map<Group, Earlier> {
     best,
     each => (each.food_group, Earlier { servings: each.servings.units, people: each.people }),
   )
+}
+
+fn load_spreads(edit tx: Tx) -> Map<Group, Spread> {
+  Map.of(tx.all<Split>("select * from {access.splits()}"), split => (split.group, split.spread))
 }
