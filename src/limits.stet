@@ -78,8 +78,42 @@ pub fn share_out(packages: Size, crowd: Crowd) -> Limits {
 
   prove spare < crowd.by_size.sum()
   prove if limits[0] == 0 { packages < crowd.by_size.sum() }
+  capped_at(packages, limits, crowd)
+}
 
-  // This only lowers the limits of sizes that nobody expects.
+// Shares out a later section of a shelf, so as to even out the servings that each size of household
+// has `so_far`. Each of its packages counts as `per_package` servings.
+pub fn make_up(packages: Size, per_package: Size, so_far: [Size; sizes], crowd: Crowd) -> Limits {
+  require per_package > 0
+  claim taken(result.by_size, crowd) <= packages
+  claim packages - taken(result.by_size, crowd) < crowd.by_size.sum()
+  claim every limit in result.by_size { limit <= packages }
+
+  var limits: [Size; sizes] = [0; sizes], servings = so_far, spare = packages
+  loop {
+    invariant taken(limits, crowd) + spare == packages
+    invariant every at in 1..sizes { limits[at - 1] <= limits[at] }
+
+    // A size can't pass a larger one, so any that it's level with go up first.
+    var next = neediest(servings)
+    while next + 1 < sizes and limits[next + 1] == limits[next] { next += 1 }
+    if spare == 0 or spare < crowd.by_size[next] { break }
+
+    limits[next] += 1
+    servings[next] += per_package
+    spare -= crowd.by_size[next]
+  }
+
+  capped_at(packages, limits, crowd)
+}
+
+// This only lowers the limits of sizes that nobody expects.
+fn capped_at(packages: Size, limits: [Size; sizes], crowd: Crowd) -> Limits {
+  proved require every at in 1..sizes { limits[at - 1] <= limits[at] }
+  proved require taken(limits, crowd) <= packages
+  claim every at in 0..sizes { result.by_size[at] == min(limits[at], packages) }
+  claim taken(result.by_size, crowd) == taken(limits, crowd)
+
   var capped: [Size; sizes] = [0; sizes]
   for at in 0..sizes {
     invariant every done in 0..at { capped[done] == min(limits[done], packages) }
@@ -95,16 +129,19 @@ pub fn share_out(packages: Size, crowd: Crowd) -> Limits {
   Limits { by_size: capped }
 }
 
-// The size with the fewest packages per person. A tie goes to the larger household.
-fn neediest(limits: [Size; sizes]) -> SizeIndex {
-  claim every other in 0..sizes { limits[result] * (other + 1) <= limits[other] * (result + 1) }
+// The size with the fewest packages, or servings, per person. A tie goes to the larger household.
+fn neediest(amounts: [Size; sizes]) -> SizeIndex {
+  claim every other in 0..sizes {
+    amounts[result] * (other + 1) <= amounts[other] * (result + 1)
+  }
+
   claim every other in result + 1..sizes {
-    limits[result] * (other + 1) < limits[other] * (result + 1)
+    amounts[result] * (other + 1) < amounts[other] * (result + 1)
   }
 
   var best: SizeIndex = 0
   for at in 1..sizes {
-    if limits[at] * (best + 1) <= limits[best] * (at + 1) { best = at }
+    if amounts[at] * (best + 1) <= amounts[best] * (at + 1) { best = at }
   }
 
   best

@@ -27,3 +27,21 @@ test "more food never lowers a limit" (packages: u16, counts: [u8; sizes]) {
 test "a household of a size that wasn't expected isn't sent away" {
   expect share_out(1, Crowd { by_size: [0, 1, 0, 0, 0, 0, 0, 0] }).by_size == [1; sizes]
 }
+
+// 10 households, of 28 people.
+const ten = Crowd { by_size: [3, 2, 2, 1, 1, 1, 0, 0] }
+
+test "a later section makes up for the jar that people who live alone didn't get" {
+  jars: [Size; sizes] = [0, 1400, 1400, 1400, 1400, 1400, 1400, 1400]
+  expect make_up(56, 350, jars, ten).by_size == [3, 3, 5, 8, 10, 13, 16, 19]
+}
+
+test "a later section with too few for the neediest size goes to the larger ones" {
+  jars: [Size; sizes] = [0, 1400, 1400, 1400, 1400, 1400, 1400, 1400]
+  expect make_up(9, 350, jars, ten).by_size == [0, 1, 1, 1, 1, 1, 1, 1]
+}
+
+test "a later section doesn't promise an unexpected size more than it has" {
+  alone = Crowd { by_size: [1, 0, 0, 0, 0, 0, 0, 0] }
+  expect make_up(3, 100, [1000; sizes], alone).by_size == [3; sizes]
+}
