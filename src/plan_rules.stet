@@ -39,7 +39,6 @@ spec fn shows_shelf(shown: ShelfPlan, known: Situation, group: Group, planned: S
   hopes = known.hopes.get(group) else []
   shown.group == group
     and shown.spread == known.spreads.get(group)
-    and shown.limits == planned.limits.by_size
     and shown.servings_put_out.units == shelf.servings_out(planned.portions)
     and shown.servings_held_back.units == shelf.servings_held(planned.portions)
     and shown.servings_hoped_for.units

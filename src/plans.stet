@@ -13,6 +13,7 @@ import ./groups { Group }
 import ./limits { sizes }
 import ./outlook { Session, Stock }
 import ./pace { expires_before }
+import ./sections { Section, Stack }
 import ./servings { Servings }
 import ./shelf { Portion, Shelf }
 import ./situation { Situation, WhichOpening }
@@ -35,13 +36,16 @@ pub data Attendance is Json { day: Date, households: Int, people: Int, by_size: 
 pub data ShelfPlan is Json {
   group: Group,
   spread: Spread?,
-  limits: [Size; sizes],
+  limits: [Size; sizes],  // The sums of its sections'.
   servings_put_out: Servings,
   servings_held_back: Servings,
   servings_hoped_for: Servings,  // Here by the last of the openings, and still good.
   foods: List<FoodPlan>,
+  sections: List<SectionPlan>,  // With the largest packages first.
 }
 
+pub data SectionPlan is Json { foods: List<SectionFood>, limits: [Size; sizes], joined: Bool }
+pub data SectionFood is Json { food_id: Int, name: Text, put_out: Int }
 pub data FoodPlan is Json { food_id: Int, name: Text, put_out: Int = 0, held_back: Int = 0 }
 pub data Batch is Json { food_id: Int, name: Text, packages: Int, use_by: Date? }
 
@@ -144,16 +148,41 @@ fn describe_shelf(known: Situation, group: Group, planned: Shelf) -> ShelfPlan {
 
   portions = planned.portions
   hoped_for = known.outlook.hoped_by(known.outlook.sessions.size - 1, known.hopes_of(group))
+  (foods, spread) = (describe_foods(known, portions), known.spreads.get(group))
+  divided = sections.divide(stacks(known, foods), spread, known.outlook.first().crowd)
   ShelfPlan {
     group,
-    spread: known.spreads.get(group),
-    limits: planned.limits.by_size,
+    spread,
+    limits: sections.total_limits(divided),
     servings_put_out: Servings.units(portions.sum(each => each.put_out * each.stock.per_package)),
     servings_held_back: Servings.units(
       portions.sum(each => each.held_back * each.stock.per_package)
     ),
     servings_hoped_for: Servings.units(hoped_for),
-    foods: describe_foods(known, portions),
+    foods,
+    sections: divided.map(section => describe_section(known, section)),
+  }
+}
+
+fn stacks(known: Situation, foods: [FoodPlan]) -> List<Stack> {
+  foods.filter(food => food.put_out > 0).map(food => Stack {
+    food_id: food.food_id,
+    packages: food.put_out,
+    per_package: known.food(food.food_id).servings.units,
+  })
+}
+
+fn describe_section(known: Situation, section: Section) -> SectionPlan {
+  foods = section.bin.stacks.map(stack => SectionFood {
+    food_id: stack.food_id,
+    name: known.food(stack.food_id).name,
+    put_out: stack.packages,
+  })
+
+  SectionPlan {
+    foods: foods.sorted_by(food => food.name[..]),
+    limits: section.limits.by_size,
+    joined: section.bin.is_joined,
   }
 }
 

@@ -387,7 +387,7 @@ test "beside held-over food, dated food still goes out in time, and nothing goes
 
     // The last opening will need 100 servings, which is all that there will be.
     spoil(2, 40)
-    _ = donate(add_food("Ham", "protein", servings), packages, "2027-03-30")
+    _ = donate(add_food("Ham", "protein", Servings(servings)), packages, "2027-03-30")
     expect next_plan().split() == split
   })
 }

@@ -8,6 +8,7 @@ import server/test_db
 import ./database
 import ./main
 import ./samples
+import ./servings { Servings }
 
 const admin_token: Str = "the admin's token for tests"
 
@@ -38,7 +39,7 @@ pub fn add_volunteer(name: Str) -> TestClient {
   with_token(name, coordinator().post("/accounts/{id}/token", "").text_at("token"))
 }
 
-pub fn add_food(name: Str, group: Str, servings: Int = 1) -> Int {
+pub fn add_food(name: Str, group: Str, servings: Servings = 1) -> Int {
   package = json.object().put("quantity", servings).put("unit", "piece")
   body = json.object().put("name", name).put("group", group).object("package", package)
   coordinator().post("/foods", body.finish()).int_at("id")
@@ -60,9 +61,15 @@ pub fn open_on(days: [Text], households: Int? = none) {
   expect coordinator().post("/openings", body.finish()).status() == 204
 }
 
-// From today. Ten households are expected at each, of 28 people in all.
-pub fn open_twelve_mondays() {
-  open_on(List.filled_by(12, week => "{samples.day(1 + 7 * week)}"), households: 10)
+// From today. Ten households have 28 people in all.
+pub fn open_twelve_mondays(households: Int = 10) {
+  open_on(List.filled_by(12, week => "{samples.day(1 + 7 * week)}"), households)
+}
+
+// Foods 1 and 2, of which a fifth is put out at the first of the twelve Mondays.
+pub fn stock_protein(peanut_butter: Int = 35, beans: Int = 280) {
+  _ = donate(add_food("Peanut butter", "protein", servings: 14), peanut_butter)
+  _ = donate(add_food("Beans", "protein", servings: 3.5), beans)
 }
 
 pub fn split(group: Str, spread: Int) {

@@ -4,7 +4,6 @@ part fairness, proofs/shelf
 
 import time { Date }
 import ./allowance { Earlier }
-import ./limits { Limits }
 import ./outlook { Hope, Outlook, Session, Stock, part_for }
 import ./pace { expires_before }
 
@@ -16,7 +15,7 @@ pub type Portion {
 }
   claim @free + @put_out + @held_back == @stock.packages
 
-pub data Shelf { portions: List<Portion>, limits: Limits }
+pub data Shelf { portions: List<Portion> }
 
 // What's left of a lot for the limits, today or later, once the free food has gone.
 pub fn Portion.rationed(self) -> Stock {
@@ -138,19 +137,6 @@ pub fn plan(
     stock.filter(lot => not expires_before(lot, outlook.first().day)),
   )
 
-  // What's put out is enough for every expected household to take its limit.
-  claim limits.taken(result.limits.by_size, outlook.first().crowd)
-    <= result.portions.sum(portion => portion.put_out)
-
-  // The limits aren't stingy either. They leave less than a package for each household, and if
-  // there's one for each, nobody is sent away.
-  claim result.portions.sum(portion => portion.put_out)
-    < limits.taken(result.limits.by_size, outlook.first().crowd)
-      + outlook.first().crowd.by_size.sum()
-  claim if result.portions.sum(portion => portion.put_out) >= outlook.first().crowd.by_size.sum() {
-    result.limits.by_size[0] >= 1
-  }
-
   // Food that would expire before the pantry opens again is all offered freely.
   claim every portion in result.portions {
     if expires_before(portion.stock, outlook.first().reopens_on) {
@@ -198,8 +184,7 @@ pub fn plan(
     portions, ceilings, servings, most, outlook, hopes, earlier, full_share, held_over,
   )
 
-  packages = portions.sum(portion => portion.put_out)
-  Shelf { portions, limits: limits.share_out(packages, outlook.first().crowd) }
+  Shelf { portions }
 }
 
 // Offers freely the food that has no later chance, and any that would spoil even if everyone took a

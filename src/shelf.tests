@@ -1,9 +1,14 @@
-import ./limits { Crowd }
+import ./limits { Crowd, sizes }
 import ./samples { crowd_of, hope, regulars, stock, weekly_from }
 
 // For 20 people a week, whose full share is 14 servings each.
 fn planned(lots: [Stock], hopes: [Hope] = []) -> Shelf {
   plan(weekly_from(1), lots, hopes, Earlier {}, 1400)
+}
+
+// The limits if the shelf isn't split.
+fn Shelf.limits(self, crowd: Crowd = regulars) -> [Size; sizes] {
+  limits.share_out(@portions.sum(portion => portion.put_out), crowd).by_size
 }
 
 // Each lot's free, put out and held back packages, with the soonest to expire first, and then
@@ -15,7 +20,7 @@ fn split(lots: [Stock]) -> List<(Size, Size, Size)> {
 test "assorted packages go out in the same mix as the stock" {
   lots = [stock(150, servings: 3), stock(50, servings: 16)]
   expect split(lots) == [(0, 10, 40), (0, 30, 120)]
-  expect planned(lots).limits.by_size == [2, 4, 6, 8, 10, 12, 14, 16]
+  expect planned(lots).limits() == [2, 4, 6, 8, 10, 12, 14, 16]
 }
 
 test "a drive's odds and ends go out too" {
@@ -47,7 +52,7 @@ test "a glut that would spoil even at full shares is offered freely now" {
 }
 
 test "an empty shelf has no limits to offer, whatever is hoped for" {
-  expect planned([], [hope(9000, on: 1)]).limits.by_size == [0; 8]
+  expect planned([], [hope(9000, on: 1)]).limits() == [0; 8]
 }
 
 type Lots = List<(u8, u8, u8?)> where it.size <= 12
@@ -89,7 +94,7 @@ fn play_month(start: [Stock], crowds: [Crowd; 5]) -> List<Served> {
     planned_shelf = plan(ahead, lots, [], earlier, 1400)
 
     var wanted = 0, servings = 0, free = 0
-    for at, households in crowd.by_size { wanted += households * planned_shelf.limits.by_size[at] }
+    for at, households in crowd.by_size { wanted += households * planned_shelf.limits(crowd)[at] }
 
     (packages, put_out) = (wanted, planned_shelf.portions.sum(portion => portion.put_out))
     lots.clear()
@@ -199,6 +204,6 @@ test "a shelf's last few packages are held back all month" {
 }
 
 test "with just under a package for each household, people who live alone get none all month" {
-  expect planned([stock(45)]).limits.by_size[0] == 0
+  expect planned([stock(45)]).limits()[0] == 0
   expect play_month([stock(45)], [regulars; 5]).all(week => week.packages == 6)
 }

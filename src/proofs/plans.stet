@@ -12,7 +12,6 @@ spec fn is_sound(planned: Shelf, known: Situation, group: Group) -> Bool {
   opaque
   (portions, opening) = (planned.portions, known.outlook.sessions[0])
   is_permutation(portions.map(portion => portion.stock), usable(known, group))
-    and limits.taken(planned.limits.by_size, opening.crowd) <= portions.sum(each => each.put_out)
     and every portion in portions {
       (portion.free == 0 or portion.stock.use_by is not none)
         and (portion.free == portion.stock.packages
