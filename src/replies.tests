@@ -340,20 +340,30 @@ fn rationed_until(
 // Reads the signs as a family would, and expects them to say what the plan does.
 fn check_signs(plan: Plan, after_today: Bool) {
   page = coordinator().get("/signs?after_today={after_today}").body
-  signs = Map.of(
-    between(page, "<section>", "</section>"),
-    sign => (Text(between(sign, "<h1>", "</h1>")[0]), copy sign),
-  )
+  var signs = between(page, "<section>", "</section>").reversed()
   for shelf in plan.shelves {
-    sign = signs.get(shelf.group.title) else ""
-    expect sign.is_empty() == (shelf.limits == [0; sizes])
-    if sign.is_empty() { continue }
-    for size in 1..=10 {
-      expect limits_for(size, sign) == [shelf.limits[min(size, sizes) - 1]]
+    for at, section in shelf.sections {
+      if section.limits == [0; sizes] { continue }
+      sign = signs.pop() else panic("a section has no sign")
+      expect between(sign, "<h1>", "</h1>") == [Text(shelf.group.title)]
+      place: List<Text> = if shelf.sections.size == 1 {
+        []
+      } else {
+        ["Section {at + 1} of {shelf.sections.size}"]
+      }
+
+      expect between(sign, "<h2>", "</h2>") == place
+      expect between(sign, "<li>", "</li>") == section.foods.map(food => food.name)
+      for size in 1..=10 {
+        expect limits_for(size, sign) == [section.limits[min(size, sizes) - 1]]
+      }
     }
   }
 
-  free = between(signs.get("Take what you can use") else "", "<li>", "</li>")
+  free_sign = signs.pop() else ""
+  expect signs.is_empty() and free_sign.is_empty() == plan.offer_freely.is_empty()
+  expect free_sign.is_empty() or free_sign.starts_with("<h1>Take what you can use</h1>")
+  free = between(free_sign, "<li>", "</li>")
   expect free == plan.offer_freely.map(batch => {
     use_by = batch.use_by else panic("free food has a date")
     date = zone.format("%A, %B %-d", use_by.start_of_day())

@@ -8,7 +8,7 @@ import server/page
 import server/verbs { Verbs }
 import ./groups { Group }
 import ./limits { sizes }
-import ./plans { Batch, Plan, ShelfPlan }
+import ./plans { Batch, Plan, SectionPlan, ShelfPlan }
 import ./situation { WhichOpening }
 
 pub fn add_routes(edit router: http.Router<Text>) { router.query("GET /signs", show_signs) }
@@ -25,7 +25,8 @@ fn show_signs(_: SignedIn<Text>, edit tx: Tx, which: WhichOpening) -> http.Respo
 
 // ## What the signs say
 
-data ShelfSign { group: Group, lines: List<Line> }
+// The sign for section `number`, counted from 1, of a shelf that has `sections`.
+data ShelfSign { group: Group, number: Int, sections: Int, foods: List<Text>, lines: List<Line> }
 
 // The limit for households of `smallest` to `largest` people.
 data Line { smallest: Int, largest: Int, limit: Size }
@@ -39,17 +40,46 @@ spec fn tells(lines: [Line], limits: [Size; sizes]) -> Bool {
   }
 }
 
-// There's a sign for each shelf that anyone may take from, and for no other.
-fn shelf_signs(shelves: [ShelfPlan]) -> List<ShelfSign> {
-  spec open = shelves.filter(shelf => any limit in shelf.limits { limit > 0 })
-  claim result.size == open.size
-  claim every at, shelf in open {
-    result[at].group == shelf.group and tells(result[at].lines, shelf.limits)
+spec fn is_sign_of(sign: ShelfSign, shelf: ShelfPlan, at: Int) -> Bool {
+  0 <= at < shelf.sections.size
+    and sign.group == shelf.group
+    and sign.number == at + 1
+    and sign.sections == shelf.sections.size
+    and sign.foods == shelf.sections[at].foods.map(food => food.name)
+    and tells(sign.lines, shelf.sections[at].limits)
+}
+
+// There's a sign for each section that anyone may take from, in order, and for no other.
+fn shelf_signs(shelf: ShelfPlan) -> List<ShelfSign> {
+  claim every sign in result {
+    is_sign_of(sign, shelf, sign.number - 1) and is_open(shelf.sections[sign.number - 1])
   }
 
-  shelves
-    .filter(shelf => shelf.limits.any(limit => limit > 0))
-    .map(shelf => ShelfSign { group: shelf.group, lines: lines(shelf.limits) })
+  claim every at, section in shelf.sections {
+    if is_open(section) {
+      any sign in result { sign.number == at + 1 }
+    }
+  }
+
+  claim every at in 1..result.size { result[at - 1].number < result[at].number }
+
+  var signs = List<ShelfSign>()
+  for at, section in shelf.sections {
+    if section.limits.all(limit => limit == 0) { continue }
+    signs.push(ShelfSign {
+      group: shelf.group,
+      number: at + 1,
+      sections: shelf.sections.size,
+      foods: section.foods.map(food => food.name),
+      lines: lines(section.limits),
+    })
+  }
+
+  signs
+}
+
+spec fn is_open(section: SectionPlan) -> Bool {
+  any limit in section.limits { limit > 0 }
 }
 
 // Sizes of household that have the same limit share a line.
@@ -98,7 +128,7 @@ const style: Html = embed "signs.html"
 fn render(plan: Plan) -> Html {
   proved require every batch in plan.offer_freely { batch.use_by is not none }
 
-  var signs = shelf_signs(plan.shelves).map(sign => shelf_sign(sign, plan.day))
+  var signs = plan.shelves.flat_map(shelf_signs).map(sign => shelf_sign(sign, plan.day))
   if not plan.offer_freely.is_empty() { signs.push(free_sign(plan.offer_freely, plan.day)) }
   if signs.is_empty() {
     signs.push("<p>There's nothing to put out on {long_date(plan.day)}.</p>")
@@ -117,9 +147,19 @@ fn shelf_sign(sign: ShelfSign, day: Date) -> Html {
     rows.push("<tr><td>{line.household()}</td><td><b>{line.packages()}</b></td></tr>")
   }
 
+  var heading: List<Html> = ["<h1>{sign.group.title}</h1>"]
+  if sign.sections > 1 {
+    heading.push("<h2>Section {sign.number} of {sign.sections}</h2>")
+  }
+
+  var foods = List<Html>()
+  for name in sign.foods { foods.push("<li>{name}</li>") }
+
+  // The foods come last, so that a long list can't push the limits onto another sheet.
   """
-    <section><h1>{sign.group.title}</h1><p>{long_date(day)}</p>
-    <table><tr><th>Your household</th><th>Choose up to</th></tr>{rows}</table></section>
+    <section>{heading}<p>{long_date(day)}</p>
+    <table><tr><th>Your household</th><th>Choose up to</th></tr>{rows}</table>
+    <ul class="foods">{foods}</ul></section>
 
     """
 }

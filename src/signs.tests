@@ -1,8 +1,8 @@
 import keys
 import server/scenarios
 import ./scenes {
-  add_food, add_volunteer, coordinator, donate, open_on, open_twelve_mondays, test_keys,
-  with_server,
+  add_food, add_volunteer, coordinator, donate, open_on, open_twelve_mondays, split, stock_protein,
+  test_keys, with_server,
 }
 
 with scenarios, keys.Keys, keys.KeyChecks = test_keys()
@@ -44,5 +44,52 @@ test "the free sign says how many packages are free, when that's only some of th
     signs = coordinator().get("/signs").body
     expect signs.contains("<li><b>Yogurt</b>, use by Wednesday, March 10: 324 packages</li>")
     expect signs.contains("<li><b>Kale</b>, use by Tuesday, March 2: 1 package</li>")
+  })
+}
+
+fn printed() -> List<Text> {
+  coordinator().get("/signs").body.split_text("<section>")[1..].map(sign => Text(sign))
+}
+
+test "a shelf with one section has one sign, which names the foods that are put out" {
+  with_server(() => {
+    open_twelve_mondays()
+    stock_protein()
+    _ = donate(add_food("<Tuna>", "protein", servings: 4), 5)
+    _ = donate(add_food("Turkey", "protein", servings: 500), 1)
+
+    whole = printed()
+    expect whole.size == 1 and not whole[0].contains("Section")
+    expect whole[0].contains("><li>&lt;Tuna&gt;</li><li>Beans</li><li>Peanut butter</li></ul>")
+
+    split("protein", 4)
+    expect printed() == whole
+  })
+}
+
+test "each section of a split shelf has its own sign" {
+  with_server(() => {
+    open_twelve_mondays()
+    stock_protein()
+    split("protein", 3)
+
+    [jars, cans] = printed()[..] else panic("there are two signs")
+    expect jars.starts_with("<h1>Protein</h1><h2>Section 1 of 2</h2>")
+    expect jars.contains("<li>Peanut butter</li>") and not jars.contains("Beans")
+    expect jars.contains("<td>1 person</td><td><b>None today</b></td>")
+
+    expect cans.starts_with("<h1>Protein</h1><h2>Section 2 of 2</h2>")
+    expect cans.contains("<li>Beans</li>") and not cans.contains("Peanut butter")
+    expect cans.contains("<td>1 to 2 people</td><td><b>3 packages</b></td>")
+  })
+}
+
+test "a section with too little for any limit has no sign" {
+  with_server(() => {
+    open_twelve_mondays(households: 100)
+    _ = donate(add_food("Sack", "grains", servings: 100), 5)
+
+    expect coordinator().get("/plan").json_at("shelves.0.sections.0.limits") == "[0,0,0,0,0,0,0,0]"
+    expect printed().is_empty()
   })
 }
