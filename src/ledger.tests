@@ -3,7 +3,7 @@
 import json
 import server/scenarios { move_clock }
 import ./allowance { Earlier }
-import ./amounts { Households, Money }
+import ./amounts { Households, Money, Spread }
 import ./attendance { Turnout }
 import ./calendar
 import ./groups { Group }
@@ -11,7 +11,7 @@ import ./lots
 import ./openings { Opening }
 import ./outlook { Hope, Outlook }
 import ./samples { day }
-import ./scenes { coordinator, open_on, remaining, visit }
+import ./scenes { coordinator, open_on, remaining, split, visit }
 import ./servings { Servings }
 import ./supply { Gift }
 
@@ -53,6 +53,7 @@ pub type Step =
   | come(Few, Product, Armful, u8)
   | undo_visit(u8)
   | open_extra(Soon, Few?)
+  | split(Product, Spread?)
   | wait(Few)
 
 // ## What's recorded
@@ -81,6 +82,7 @@ pub data Ledger {
   pledges: List<Pledge> = [],
   losses: List<Loss> = [],
   visits: List<Visit> = [],
+  spreads: Map<Group, Spread> = Map(),
 }
 
 pub fn Lot.lasts_to(self, number: Int) -> Bool { number <= (@use_by else number) }
@@ -220,6 +222,7 @@ pub fn Ledger.apply(edit self, step: Step) {
       undo("/visits/{@visits.remove(Int(pick) % @visits.size).id}")
     }
     :open_extra(days, households) => @open([@today + days - 1], households)
+    :split(product, spread) => @split(product.group, spread)
     :wait(days) => @wait(days)
   }
 
@@ -244,6 +247,16 @@ pub fn Ledger.wait(edit self, days: Int) {
 fn Ledger.open(edit self, days: [Int], estimate: Few?) {
   open_on(days.map(number => "{day(number)}"), estimate.map(count => Int(count)))
   for number in days { @openings[number] = estimate.map(count => Households(count)) }
+}
+
+fn Ledger.split(edit self, group: Group, spread: Spread?) {
+  if spread is some(times) {
+    split(group.name, times)
+    @spreads[group] = times
+  } else {
+    undo("/shelves/{group.name}/split")
+    _ = @spreads.swap_remove(group)
+  }
 }
 
 // A lot that lasts one day had expired the day before it came.

@@ -3,7 +3,7 @@ import json { Json }
 import keys
 import zone
 import server/scenarios
-import ./amounts { Money }
+import ./amounts { Money, Spread }
 import ./groups { Group }
 import ./ledger { Delivery, Few, Gap, Hundredths, Ledger, Lot, Many, Soon, Product, Start, Step }
 import ./limits { sizes }
@@ -86,6 +86,52 @@ test "however many unlikely pledges there are, the advice is as it would be with
   })
 }
 
+// The steps above seldom split a shelf that has several foods out.
+test "a split shelf keeps the rules all month, and a spread changes nothing but its limits" (
+  start: Start,
+  spread: Spread,
+  drives: [(Many, Soon?); 3],
+  cents: u16,
+) {
+  set_time_limit(5m)
+  with_server(() => {
+    var ledger = Ledger(Start { ..start, day: 1 })
+    for at, (packages, lasts) in drives {
+      ledger.apply(:donate(Delivery { product: Product.all[at], packages, lasts }))
+    }
+
+    shopping = "/shopping-list?budget={Money.units(cents)}"
+    for _ in 0..3 {
+      ledger.wait(ledger.openings_from(ledger.today + 1)[0] - ledger.today)
+      ledger.apply(:split(:rice, none))
+      whole = checked_plan(ledger, false) else panic("there's a past visit")
+      list = coordinator().get(shopping).body
+
+      ledger.apply(:split(:rice, spread))
+      plan = checked_plan(ledger, false) else panic("there's a past visit")
+      check_signs(plan, after_today: false)
+
+      // Rule 13.
+      var rest = copy plan
+      (before, after) = (whole.shelves[0], plan.shelves[0])
+      rest.shelves[0] = ShelfPlan {
+        ..after,
+        spread: none,
+        limits: before.limits,
+        sections: before.sections,
+      }
+
+      expect rest == whole and coordinator().get(shopping).body == list
+
+      // Rule 12.
+      for at, limit in before.limits { expect limit == 0 or after.limits[at] > 0 }
+
+      serve(edit ledger, plan)
+      expect checked_plan(ledger, false)?.shelves == plan.shelves
+    }
+  })
+}
+
 // Rule 4 from the families' side, with no model of the pace.
 test "if food keeps and pledges come, no household's limit falls during the month" (
   size: Hundredths,
@@ -130,14 +176,14 @@ test "if food keeps and pledges come, no household's limit falls during the mont
 // Rule 3: every expected household takes its limits, and the food is really there. The first also
 // takes all that's free.
 fn serve(edit ledger: Ledger, plan: Plan) {
-  var foods = plan.shelves.map(shelf => shelf.foods), free = copy plan.offer_freely
+  var sections = plan.shelves.flat_map(shelf => shelf.sections), free = copy plan.offer_freely
   for at, households in plan.attendance[0].by_size {
     for _ in 0..households {
       var bag = [0; 4]
       while free.pop() is some(batch) { bag[batch.food_id - 1] += batch.packages }
-      for group, shelf in plan.shelves {
-        var wanted: Int = shelf.limits[at]
-        for edit food in foods[group] {
+      for edit section in sections {
+        var wanted: Int = section.limits[at]
+        for edit food in section.foods {
           taken = min(wanted, food.put_out)
           food.put_out -= taken
           bag[food.food_id - 1] += taken
@@ -172,20 +218,50 @@ fn checked_plan(ledger: Ledger, after_today: Bool) -> Plan? {
   for product in Product.all { check_packages(product, plan, ledger, coming) }
   for shelf in plan.shelves {
     check_limits(shelf, plan)
+    check_sections(shelf, ledger)
     check_pace(shelf, plan, ledger, coming, ledger.hopes(shelf.group, outlook))
   }
 
   plan
 }
 
-// Rules 1 and 3.
+// Rules 1, 3 and 11.
 fn check_limits(shelf: ShelfPlan, plan: Plan) {
   expect shelf.limits.is_sorted()
+  for at, limit in shelf.limits {
+    expect limit == shelf.sections.sum(section => section.limits[at])
+  }
 
   crowd = plan.attendance[0]
-  var unclaimed = shelf.foods.sum(food => food.put_out)
-  for at in 0..sizes { unclaimed -= shelf.limits[at] * crowd.by_size[at] }
-  expect 0 <= unclaimed < crowd.households
+  for section in shelf.sections {
+    expect section.limits.is_sorted()
+
+    var unclaimed = section.foods.sum(food => food.put_out)
+    for at in 0..sizes { unclaimed -= section.limits[at] * crowd.by_size[at] }
+    expect 0 <= unclaimed < crowd.households
+  }
+}
+
+// Rule 10, and that each food that's put out is in one section.
+fn check_sections(shelf: ShelfPlan, ledger: Ledger) {
+  expect shelf.spread == ledger.spreads.get(shelf.group)
+  expect shelf.spread is not none or shelf.sections.size <= 1
+
+  placed = shelf.sections.flat_map(section => section.foods)
+  out = shelf.foods.filter(food => food.put_out > 0)
+  expect placed.map(food => (food.name, food.food_id, food.put_out)).sorted()
+    == out.map(food => (food.name, food.food_id, food.put_out))
+
+  var smallest_so_far = Int.max_value()
+  for section in shelf.sections {
+    expect section.foods.map(food => food.name).is_sorted()
+
+    servings = section.foods.map(food => ledger.size_of(Product.all[food.food_id - 1])).sorted()
+    (smallest, largest) = (servings[0], servings[servings.size - 1])
+    expect largest < smallest_so_far
+    if shelf.spread is some(spread) { expect section.joined == (largest > spread * smallest) }
+    smallest_so_far = smallest
+  }
 }
 
 // What the lot had before the opening's own visits. If it has expired, only what's left matters.
