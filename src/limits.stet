@@ -34,6 +34,14 @@ pub spec fn taken(limits: [Size; sizes], crowd: Crowd) -> Int {
   range_list(0, sizes).sum(at => limits[at] * crowd.by_size[at])
 }
 
+pub fn Crowd.takes(self, limits: [Size; sizes]) -> Int {
+  claim result == taken(limits, self)
+
+  var packages = 0
+  for at, households in @by_size { packages += limits[at] * households }
+  packages
+}
+
 // Gives everyone the same number of packages per person. The rest go one at a time to the size of
 // household that has the fewest per person, until there aren't enough for all of that size.
 pub fn share_out(packages: Size, crowd: Crowd) -> Limits {
@@ -89,9 +97,11 @@ pub fn make_up(packages: Size, per_package: Size, so_far: [Size; sizes], crowd: 
   claim packages - taken(result.by_size, crowd) < crowd.by_size.sum()
   claim every limit in result.by_size { limit <= packages }
 
-  var limits: [Size; sizes] = [0; sizes], servings = so_far, spare = packages
+  var limits = head_start(packages, per_package, so_far, crowd)
+  var servings = so_far, spare = packages - crowd.takes(limits)
+  for at, limit in limits { servings[at] += limit * per_package }
   loop {
-    invariant taken(limits, crowd) + spare == packages
+    invariant spare >= 0 and taken(limits, crowd) + spare == packages
     invariant every at in 1..sizes { limits[at - 1] <= limits[at] }
 
     // A size can't pass a larger one, so any that it's level with go up first.
@@ -105,6 +115,49 @@ pub fn make_up(packages: Size, per_package: Size, so_far: [Size; sizes], crowd: 
   }
 
   capped_at(packages, limits, crowd)
+}
+
+// From zero, `make_up` could take millions of turns. It would pass through the limits of each level
+// that leaves a package over, so this searches for the highest such level.
+fn head_start(
+  packages: Size,
+  per_package: Size,
+  so_far: [Size; sizes],
+  crowd: Crowd,
+) -> [Size; sizes] {
+  require per_package > 0
+  claim taken(result, crowd) <= packages
+  claim every at in 1..sizes { result[at - 1] <= result[at] }
+
+  var step = 1
+  while crowd.takes(to_reach(step, per_package, so_far)) < packages { step *= 2 }
+
+  var best: [Size; sizes] = [0; sizes], level = 0
+  while step > 0 {
+    limits = to_reach(level + step, per_package, so_far)
+    if crowd.takes(limits) < packages {
+      best = limits
+      level += step
+    }
+
+    step /= 2
+  }
+
+  best
+}
+
+// The lowest limits that bring every size of household up to `level` servings per person.
+fn to_reach(level: Int, per_package: Size, so_far: [Size; sizes]) -> [Size; sizes] {
+  require per_package > 0
+  claim every at in 1..sizes { result[at - 1] <= result[at] }
+
+  var limits: [Size; sizes] = [0; sizes], limit = 0
+  for at, servings in so_far {
+    limit = max(limit, (level * (at + 1) - servings).ceil_div(per_package))
+    limits[at] = limit
+  }
+
+  limits
 }
 
 // This only lowers the limits of sizes that nobody expects.

@@ -45,3 +45,9 @@ test "a later section doesn't promise an unexpected size more than it has" {
   alone = Crowd { by_size: [1, 0, 0, 0, 0, 0, 0, 0] }
   expect make_up(3, 100, [1000; sizes], alone).by_size == [3; sizes]
 }
+
+test "a later section of very many packages takes no longer than one of a few" {
+  alone = Crowd { by_size: [1, 0, 0, 0, 0, 0, 0, 0] }
+  many = 1_000_000_000_000
+  expect make_up(many, 1, [0; sizes], alone).by_size == [many; sizes]
+}

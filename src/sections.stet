@@ -80,17 +80,9 @@ fn first_of_pair_to_join(sections: [Section], crowd: Crowd) -> Size? {
   if sections.size < 2 { return none }
 
   last_pair = sections.size - 2
-  if sections.find_where(section => not section.serves_any(crowd)) is some(unused) {
+  if sections.find_where(section => crowd.takes(section.limits.by_size) == 0) is some(unused) {
     return min(unused, last_pair)
   }
 
   if total_limits(sections).has(0) { last_pair } else { none }
-}
-
-fn Section.serves_any(self, crowd: Crowd) -> Bool {
-  for at, households in crowd.by_size {
-    if households > 0 and @limits.by_size[at] > 0 { return true }
-  }
-
-  false
 }

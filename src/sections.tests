@@ -159,6 +159,20 @@ test "the sections are the slow model's" (
   expect seen(stacks, spread, crowd) == slow_sections(stacks, spread, crowd)
 }
 
+// Small amounts land exactly on a level, where a head start is likeliest to go too far.
+test "a later section's limits are the slow model's, whatever came before" (
+  packages: u8,
+  per_package: u8,
+  earlier: [u8; sizes],
+  counts: [u8; sizes],
+  most: u8,
+) {
+  crowd = drawn_crowd(counts, most) else return
+  (so_far, average) = (arrays.map(earlier, servings => Size(servings)), Size(per_package % 12) + 1)
+  expect limits.make_up(Size(packages), average, so_far, crowd).by_size
+    == slow_limits(Int(packages), [so_far], [1, average], crowd)
+}
+
 // Rules 10 to 12, from the families' side.
 test "in a line of families who choose the largest, each gets its limits, and a like share" (
   foods: Foods,

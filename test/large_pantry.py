@@ -81,7 +81,7 @@ def fill_pantry():
     subprocess.run(["psql", "-q", os.environ["DATABASE_URL"], "-c", rows], check=True)
 
 
-def check_plan():
+def check_plan(has_several_sections=False):
     plan = succeed("GET", "/plan")
     crowd = plan["attendance"][0]["by_size"]
     for shelf in plan["shelves"]:
@@ -89,11 +89,47 @@ def check_plan():
         assert limits == sorted(limits)
         taken = sum(limit * households for limit, households in zip(limits, crowd))
         assert 0 < taken <= sum(food["put_out"] for food in shelf["foods"])
+        for section in shelf["sections"]:
+            taken = sum(limit * households for limit, households in zip(section["limits"], crowd))
+            assert 0 < taken <= sum(food["put_out"] for food in section["foods"])
 
-    assert succeed("GET", "/signs").count("<section>") == len(GROUPS) + 1
+    sections = [len(shelf["sections"]) for shelf in plan["shelves"]]
+    assert all((count > 1) == has_several_sections for count in sections), sections
+    assert succeed("GET", "/signs").count("<section>") == sum(sections) + 1
     assert len(succeed("GET", "/stock")) == len(GROUPS)
     for budget in [25, 100_000]:
         assert 0 < succeed("GET", f"/shopping-list?budget={budget}")["total"] <= budget
+
+
+def check_split_plans():
+    for group in GROUPS:
+        succeed("PUT", f"/shelves/{group}/split", {"spread": 2})
+
+    # The most households get about a package each, so all the sections join up again.
+    check_plan()
+    succeed("POST", "/openings", {"days": [day(n) for n in range(366)], "expected_households": 1_000})
+    check_plan(has_several_sections=True)
+
+
+def check_most_uneven():
+    """One household gets thousands of servings, which the other sizes match from the smallest packages."""
+    rows = f"""
+        delete from taking; delete from visit; delete from lot; delete from opening;
+        insert into opening select date '{TODAY}' + 7 * n, 1 from generate_series(0, 11) n;
+        insert into food (name, food_group, servings)
+          select 'Extreme ' || shelf || n, shelf, case when n = 15 then 10000 else 0.011 * 2.1 ^ n end
+          from unnest(array{GROUPS}) shelf, generate_series(0, 15) n;
+        insert into lot (food_id, source, packages, remaining, received_on, use_by)
+          select id, 'purchase', packages, packages, date '{TODAY}',
+            case when servings = 10000 then date '{TODAY}' + 8 end
+          from food, generate_series(1, case when servings = 0.01 then 30 else 1 end),
+            lateral (select case servings when 0.01 then 100000 when 10000 then 1 else 10 end) size (packages)
+          where name like 'Extreme %'
+        """
+    subprocess.run(["psql", "-q", os.environ["DATABASE_URL"], "-c", rows], check=True)
+    for shelf in succeed("GET", "/plan")["shelves"]:
+        assert shelf["servings_put_out"] == 5_000 and len(shelf["sections"]) == 10
+    succeed("GET", "/signs")
 
 
 def check_largest_visit():
@@ -125,8 +161,10 @@ try:
     wait_until_up()
     fill_pantry()
     check_plan()
+    check_split_plans()
     check_largest_visit()
     check_rush()
+    check_most_uneven()
 finally:
     server.terminate()
     server.wait()
