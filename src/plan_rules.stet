@@ -44,6 +44,8 @@ spec fn shows_shelf(shown: ShelfPlan, known: Situation, group: Group, planned: S
     and shown.servings_hoped_for.units
       == pace.servings_hoped(known.outlook, hopes, known.outlook.sessions.size - 1)
     and shows_foods(shown.foods, known, planned.portions)
+    and is_divided_fairly(shown, known)
+    and limits_add_up(shown, known)
 }
 
 // Each line is right, and together they count every package once.
@@ -98,4 +100,83 @@ pub spec fn keeps_its_word(shown: ShelfPlan, known: Situation) -> Bool {
   }
 
   grows_with_size and is_enough and is_here_and_lasts
+}
+
+// ## Sections
+
+spec fn shows_section(shown: SectionPlan, known: Situation, section: Section) -> Bool {
+  shown.limits == section.limits.by_size
+    and shown.joined == section.bin.is_joined
+    and (every food in shown.foods { known.is_named(food.food_id, food.name) })
+    and is_permutation(
+      shown.foods.map(food => (food.food_id, food.put_out)),
+      section.bin.stacks.map(stack => (stack.food_id, Int(stack.packages))),
+    )
+}
+
+// Each food that's put out is in one section, and only a shelf with a spread has several. Then
+// every size of household gets something.
+spec fn is_divided_fairly(shown: ShelfPlan, known: Situation) -> Bool {
+  opaque
+  is_permutation(
+    shown.sections.flat_map(section => section.foods.map(food => (food.food_id, food.put_out))),
+    shown.foods.filter(food => food.put_out > 0).map(food => (food.food_id, food.put_out)),
+  )
+    and (every section in shown.sections { is_fair(section, shown.spread, known) })
+    and (shown.sections.size <= 1
+      or (shown.spread is not none and every limit in shown.limits { limit > 0 }))
+}
+
+// Rules 10 and 11, at the catalog's sizes.
+spec fn is_fair(section: SectionPlan, spread: Spread?, known: Situation) -> Bool {
+  opaque
+  packages = section.foods.sum(food => food.put_out)
+  is_alike = if spread is some(times) and not section.joined {
+    every a in section.foods {
+      every b in section.foods {
+        size_of(a.food_id, known) <= times * size_of(b.food_id, known)
+      }
+    }
+  } else {
+    true
+  }
+
+  is_alike
+    and (every food in section.foods { known.is_named(food.food_id, food.name) })
+    and (every at in 1..sizes { section.limits[at - 1] <= section.limits[at] })
+    and sections.is_shared_out(section.limits, packages, known.outlook.sessions[0].crowd)
+}
+
+spec fn size_of(food_id: Int, known: Situation) -> Int {
+  if known.foods.get(food_id) is some(food) { food.servings.units } else { 0 }
+}
+
+// The shelf's own limits are its sections', and keep rules 1 and 3 as well.
+spec fn limits_add_up(shown: ShelfPlan, known: Situation) -> Bool {
+  (crowd, packages) = (known.outlook.sessions[0].crowd, shown.foods.sum(food => food.put_out))
+  (every at in 0..sizes {
+    shown.limits[at] == shown.sections.sum(section => section.limits[at])
+  })
+    and (every at in 1..sizes { shown.limits[at - 1] <= shown.limits[at] })
+    and limits.taken(shown.limits, crowd) <= packages
+    and (packages < crowd.by_size.sum() or shown.limits[0] >= 1)
+}
+
+// `whole` is what the limits would be if the shelf weren't split.
+spec fn is_no_worse(shown: ShelfPlan, whole: [Size; sizes]) -> Bool {
+  (every at in 0..sizes { whole[at] == 0 or shown.limits[at] > 0 })
+    and (shown.sections.size > 1 or shown.limits == whole)
+}
+
+// From each section, a household of this size has taken just its limit of that section's foods.
+spec fn takes_limits(bag: [List<Int>], size: Int, shown: [SectionPlan]) -> Bool {
+  1 <= size <= sizes and bag.size == shown.size and every at, section in shown {
+    bag[at].size == section.limits[size - 1] and every id in bag[at] {
+      any food in section.foods { food.food_id == id }
+    }
+  }
+}
+
+spec fn servings_of(food_ids: [Int], known: Situation) -> Int {
+  food_ids.sum(id => size_of(id, known))
 }

@@ -61,6 +61,16 @@ pub fn make(known: Situation) -> Plan {
   claim shows(result, known, plan_shelves(known))
   claim every shown in result.shelves { keeps_its_word(shown, known) }
 
+  // Nobody is left with nothing who would have had something from the whole shelf, and a shelf with
+  // one section has just the whole shelf's limits.
+  claim every shown in result.shelves {
+    every packages: Size {
+      if limits.share_out(packages, known.outlook.sessions[0].crowd) returns whole {
+        packages != shown.foods.sum(food => food.put_out) or is_no_worse(shown, whole.by_size)
+      }
+    }
+  }
+
   // Only food with a date is offered freely, and never once that has passed.
   claim every batch in result.offer_freely { batch.use_by is some(last) and not last < result.day }
 
@@ -145,12 +155,18 @@ fn describe_session(session: Session) -> Attendance {
 
 fn describe_shelf(known: Situation, group: Group, planned: Shelf) -> ShelfPlan {
   claim shows_shelf(result, known, group, planned)
+  claim every packages: Size {
+    if limits.share_out(packages, known.outlook.sessions[0].crowd) returns whole {
+      packages != result.foods.sum(food => food.put_out) or is_no_worse(result, whole.by_size)
+    }
+  }
 
   portions = planned.portions
   hoped_for = known.outlook.hoped_by(known.outlook.sessions.size - 1, known.hopes_of(group))
   (foods, spread) = (describe_foods(known, portions), known.spreads.get(group))
-  divided = sections.divide(stacks(known, foods), spread, known.outlook.first().crowd)
-  ShelfPlan {
+  out = stacks(known, foods)
+  divided = sections.divide(out, spread, known.outlook.first().crowd)
+  shown = ShelfPlan {
     group,
     spread,
     limits: sections.total_limits(divided),
@@ -162,9 +178,23 @@ fn describe_shelf(known: Situation, group: Group, planned: Shelf) -> ShelfPlan {
     foods,
     sections: divided.map(section => describe_section(known, section)),
   }
+
+  prove every food in shown.foods { food.put_out >= 0 }
+  proof sections_are_fair(shown, known, out, divided)
+  proof sections_add_up(shown, known)
+  prove shown.foods.sum(food => food.put_out) == sections.packages_in(out) by {
+    same_packages(shown.foods, out)
+  }
+
+  prove shown.sections.size == 1 or shown.sections.size > 1 or shown.limits == [0; sizes]
+  shown
 }
 
 fn stacks(known: Situation, foods: [FoodPlan]) -> List<Stack> {
+  claim result.map(stack => (stack.food_id, Int(stack.packages)))
+    == foods.filter(food => food.put_out > 0).map(food => (food.food_id, food.put_out))
+  claim every stack in result { stack.per_package == size_of(stack.food_id, known) }
+
   foods.filter(food => food.put_out > 0).map(food => Stack {
     food_id: food.food_id,
     packages: food.put_out,
@@ -173,6 +203,8 @@ fn stacks(known: Situation, foods: [FoodPlan]) -> List<Stack> {
 }
 
 fn describe_section(known: Situation, section: Section) -> SectionPlan {
+  claim shows_section(result, known, section)
+
   foods = section.bin.stacks.map(stack => SectionFood {
     food_id: stack.food_id,
     name: known.food(stack.food_id).name,

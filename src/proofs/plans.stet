@@ -108,3 +108,182 @@ proof fn free_food_is_listed(shown: [Batch], known: Situation, planned: [Shelf])
     }
   }
 }
+
+proof fn sections_are_fair(shown: ShelfPlan, known: Situation, out: [Stack], divided: [Section]) {
+  spec crowd = known.outlook.sessions[0].crowd
+
+  require out.map(stack => (stack.food_id, Int(stack.packages)))
+    == shown.foods.filter(food => food.put_out > 0).map(food => (food.food_id, food.put_out))
+  require every stack in out { stack.per_package == size_of(stack.food_id, known) }
+  require is_permutation(divided.flat_map(section => section.bin.stacks), out)
+  require shown.sections.size == divided.size
+  require every at, section in divided {
+    shows_section(shown.sections[at], known, section)
+      and sections.is_within(section.bin, shown.spread)
+      and sections.is_shared_out(
+        section.limits.by_size,
+        sections.packages_in(section.bin.stacks),
+        crowd,
+      )
+  }
+
+  require divided.size <= 1
+    or (shown.spread is not none and every limit in shown.limits { limit > 0 })
+
+  claim is_divided_fairly(shown, known)
+
+  prove every at, section in shown.sections { is_fair(section, shown.spread, known) } by {
+    prove every stack in divided[at].bin.stacks { out.has(stack) }
+    section_is_fair(section, known, divided[at], shown.spread)
+  }
+
+  same_foods(shown.sections, known, divided)
+  permutation_map(
+    divided.flat_map(section => section.bin.stacks),
+    out,
+    stack => (stack.food_id, Int(stack.packages)),
+  )
+}
+
+proof fn same_foods(shown: [SectionPlan], known: Situation, divided: [Section]) {
+  require shown.size == divided.size
+  require every at, section in divided { shows_section(shown[at], known, section) }
+  claim is_permutation(
+    shown.flat_map(section => section.foods.map(food => (food.food_id, food.put_out))),
+    divided
+      .flat_map(section => section.bin.stacks)
+      .map(stack => (stack.food_id, Int(stack.packages))),
+  )
+
+  if shown.size > 0 {
+    last = shown.size - 1
+    same_foods(shown[..last], known, divided[..last])
+    prove shown == shown[..last] + [shown[last]] and divided == divided[..last] + [divided[last]]
+  }
+}
+
+proof fn section_is_fair(shown: SectionPlan, known: Situation, section: Section, spread: Spread?) {
+  spec stacks = section.bin.stacks
+
+  require shows_section(shown, known, section), sections.is_within(section.bin, spread)
+  require every stack in stacks { stack.per_package == size_of(stack.food_id, known) }
+  require sections.is_shared_out(
+    section.limits.by_size,
+    sections.packages_in(stacks),
+    known.outlook.sessions[0].crowd,
+  )
+
+  claim is_fair(shown, spread, known)
+
+  listed = shown.foods.map(food => (food.food_id, food.put_out))
+  stacked = stacks.map(stack => (stack.food_id, Int(stack.packages)))
+  permutation_sum(listed, stacked, each => each.1)
+  prove every at, food in shown.foods {
+    any stack in stacks { stack.food_id == food.food_id }
+  } by {
+    prove stacked.has(listed[at])
+  }
+}
+
+proof fn same_packages(foods: [FoodPlan], out: [Stack]) {
+  require every food in foods { food.put_out >= 0 }
+  require out.map(stack => (stack.food_id, Int(stack.packages)))
+    == foods.filter(food => food.put_out > 0).map(food => (food.food_id, food.put_out))
+  claim foods.sum(food => food.put_out) == sections.packages_in(out)
+
+  prove out.map(stack => (stack.food_id, Int(stack.packages))).sum(each => each.1)
+    == sections.packages_in(out)
+  prove foods.filter(food => food.put_out > 0).sum(food => food.put_out)
+    == foods.sum(food => food.put_out)
+}
+
+proof fn sections_add_up(shown: ShelfPlan, known: Situation) {
+  spec crowd = known.outlook.sessions[0].crowd
+
+  require is_divided_fairly(shown, known), every food in shown.foods { food.put_out >= 0 }
+  require every at in 0..sizes {
+    shown.limits[at] == shown.sections.sum(section => section.limits[at])
+  }
+
+  claim every at in 1..sizes { shown.limits[at - 1] <= shown.limits[at] }
+  claim limits.taken(shown.limits, crowd) <= shown.foods.sum(food => food.put_out)
+  claim if shown.sections.size == 0 { shown.foods.sum(food => food.put_out) == 0 }
+
+  placed =
+    shown.sections.flat_map(section => section.foods.map(food => (food.food_id, food.put_out)))
+  out = shown.foods.filter(food => food.put_out > 0).map(food => (food.food_id, food.put_out))
+  permutation_sum(placed, out, each => each.1)
+  prove out.sum(each => each.1) == shown.foods.sum(food => food.put_out)
+  fair_sections_add_up(shown.sections, shown.spread, known)
+}
+
+proof fn fair_sections_add_up(shown: [SectionPlan], spread: Spread?, known: Situation) {
+  spec crowd = known.outlook.sessions[0].crowd
+
+  require every section in shown { is_fair(section, spread, known) }
+
+  claim every at in 1..sizes {
+    shown.sum(section => section.limits[at - 1]) <= shown.sum(section => section.limits[at])
+  }
+
+  claim range_list(0, sizes).sum(at => shown.sum(section => section.limits[at]) * crowd.by_size[at])
+    <= shown
+      .flat_map(section => section.foods.map(food => (food.food_id, food.put_out)))
+      .sum(each => each.1)
+
+  if shown.size > 0 {
+    last = shown.size - 1
+    fair_sections_add_up(shown[..last], spread, known)
+    prove shown == shown[..last] + [shown[last]]
+    prove is_fair(shown[last], spread, known)
+    prove every at in 0..sizes {
+      shown.sum(section => section.limits[at]) * crowd.by_size[at]
+        == shown[..last].sum(section => section.limits[at]) * crowd.by_size[at]
+          + shown[last].limits[at] * crowd.by_size[at]
+    } by {
+      prove shown.sum(section => section.limits[at])
+        == shown[..last].sum(section => section.limits[at]) + shown[last].limits[at]
+    }
+
+    prove limits.taken(shown[last].limits, crowd)
+      <= shown[last].foods.map(food => (food.food_id, food.put_out)).sum(each => each.1)
+  }
+}
+
+// Rule 10, from the families' side. A bag has the ids of the packages taken from each section.
+pub proof fn bags_are_alike(
+  shown: [SectionPlan],
+  spread: Spread,
+  known: Situation,
+  size: Int,
+  first: [List<Int>],
+  second: [List<Int>],
+) {
+  require every section in shown { is_fair(section, spread, known) and not section.joined }
+  require takes_limits(first, size, shown), takes_limits(second, size, shown)
+  claim first.sum(ids => servings_of(ids, known))
+    <= spread * second.sum(ids => servings_of(ids, known))
+
+  if shown.size > 0 {
+    last = shown.size - 1
+    bags_are_alike(shown[..last], spread, known, size, first[..last], second[..last])
+    prove is_fair(shown[last], spread, known)
+    armfuls_are_alike(first[last], second[last], spread, known)
+    prove first == first[..last] + [first[last]] and second == second[..last] + [second[last]]
+  }
+}
+
+proof fn armfuls_are_alike(first: [Int], second: [Int], spread: Spread, known: Situation) {
+  require first.size == second.size
+  require every at in 0..first.size {
+    size_of(first[at], known) <= spread * size_of(second[at], known)
+  }
+
+  claim servings_of(first, known) <= spread * servings_of(second, known)
+
+  if first.size > 0 {
+    last = first.size - 1
+    armfuls_are_alike(first[..last], second[..last], spread, known)
+    prove first == first[..last] + [first[last]] and second == second[..last] + [second[last]]
+  }
+}
