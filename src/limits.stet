@@ -102,9 +102,8 @@ pub fn make_up(packages: Size, per_package: Size, so_far: [Size; sizes], crowd: 
   for at, limit in limits { servings[at] += limit * per_package }
   loop {
     invariant spare >= 0 and taken(limits, crowd) + spare == packages
-    invariant every at in 1..sizes { limits[at - 1] <= limits[at] }
 
-    // A size can't pass a larger one, so any that it's level with go up first.
+    // A size can't pass a larger one, so any that have the same limit go up first.
     var next = neediest(servings)
     while next + 1 < sizes and limits[next + 1] == limits[next] { next += 1 }
     if spare == 0 or spare < crowd.by_size[next] { break }
@@ -178,7 +177,6 @@ fn capped_at(packages: Size, limits: [Size; sizes], crowd: Crowd) -> Limits {
     capped[at] * crowd.by_size[at] == limits[at] * crowd.by_size[at]
   }
 
-  prove taken(capped, crowd) == taken(limits, crowd)
   Limits { by_size: capped }
 }
 

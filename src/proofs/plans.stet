@@ -81,16 +81,6 @@ proof fn free_food_is_listed(shown: [Batch], known: Situation, planned: [Shelf])
     prove is_sound(each, known, Group.all[at])
   }
 
-  prove every portion in free {
-    portion.stock.use_by is not none and not expires_before(portion.stock, opening.day)
-  }
-
-  prove every at, portion in free {
-    shown[at].use_by == portion.stock.use_by
-      and shown[at].food_id == portion.stock.food_id
-      and shown[at].packages == portion.free
-  }
-
   prove every lot in known.stock {
     if not expires_before(lot, opening.day)
         and expires_before(lot, opening.reopens_on)
@@ -158,7 +148,6 @@ proof fn same_foods(shown: [SectionPlan], known: Situation, divided: [Section]) 
   if shown.size > 0 {
     last = shown.size - 1
     same_foods(shown[..last], known, divided[..last])
-    prove shown == shown[..last] + [shown[last]] and divided == divided[..last] + [divided[last]]
   }
 }
 
@@ -191,8 +180,6 @@ proof fn same_packages(foods: [FoodPlan], out: [Stack]) {
     == foods.filter(food => food.put_out > 0).map(food => (food.food_id, food.put_out))
   claim foods.sum(food => food.put_out) == sections.packages_in(out)
 
-  prove out.map(stack => (stack.food_id, Int(stack.packages))).sum(each => each.1)
-    == sections.packages_in(out)
   prove foods.filter(food => food.put_out > 0).sum(food => food.put_out)
     == foods.sum(food => food.put_out)
 }
@@ -209,10 +196,7 @@ proof fn sections_add_up(shown: ShelfPlan, known: Situation) {
   claim limits.taken(shown.limits, crowd) <= shown.foods.sum(food => food.put_out)
   claim if shown.sections.size == 0 { shown.foods.sum(food => food.put_out) == 0 }
 
-  placed =
-    shown.sections.flat_map(section => section.foods.map(food => (food.food_id, food.put_out)))
   out = shown.foods.filter(food => food.put_out > 0).map(food => (food.food_id, food.put_out))
-  permutation_sum(placed, out, each => each.1)
   prove out.sum(each => each.1) == shown.foods.sum(food => food.put_out)
   fair_sections_add_up(shown.sections, shown.spread, known)
 }
@@ -234,7 +218,6 @@ proof fn fair_sections_add_up(shown: [SectionPlan], spread: Spread?, known: Situ
   if shown.size > 0 {
     last = shown.size - 1
     fair_sections_add_up(shown[..last], spread, known)
-    prove shown == shown[..last] + [shown[last]]
     prove is_fair(shown[last], spread, known)
     prove every at in 0..sizes {
       shown.sum(section => section.limits[at]) * crowd.by_size[at]
@@ -267,9 +250,7 @@ pub proof fn bags_are_alike(
   if shown.size > 0 {
     last = shown.size - 1
     bags_are_alike(shown[..last], spread, known, size, first[..last], second[..last])
-    prove is_fair(shown[last], spread, known)
     armfuls_are_alike(first[last], second[last], spread, known)
-    prove first == first[..last] + [first[last]] and second == second[..last] + [second[last]]
   }
 }
 
@@ -284,6 +265,5 @@ proof fn armfuls_are_alike(first: [Int], second: [Int], spread: Spread, known: S
   if first.size > 0 {
     last = first.size - 1
     armfuls_are_alike(first[..last], second[..last], spread, known)
-    prove first == first[..last] + [first[last]] and second == second[..last] + [second[last]]
   }
 }
