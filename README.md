@@ -31,9 +31,10 @@ Every route but `GET /healthz` needs a bearer token. Those marked * are for a co
 | Route | What it does |
 |-|-|
 | `GET /plan` | The next opening's plan (below). Today's opening is the next until midnight, unless you add `?after_today=true`, which the next two routes also take |
-| `GET /signs` | The limits, and how many packages of each food are free, as a page to print |
+| `GET /signs` | Each section's limits and foods, and how many packages of each food are free, as a page to print |
 | `GET /shopping-list?budget=` * | What to buy, and what it does for each food group |
 | `GET /stock` | Unexpired packages and servings, by food group |
+| `PUT /shelves/:group/split` *, `DELETE /shelves/:group/split` * | Gives a shelf a `spread` of 2 to 10 (below), or removes it |
 | `POST /foods`, `PUT /foods/:id` *, `GET /foods` | A product in one size: `name`, `group`, `package`, `serving`?, `keeps_days`?, `price`?. A `PUT` replaces them all, but one without `keeps_days` leaves that as it was |
 | `POST /donations`, `POST /purchases` | A lot of stock: `food_id`, `packages`, `use_by`?, `received_on`?, and a purchase's total `cost` |
 | `GET /lots`, `DELETE /lots/:id` | Lists lots, by `food_id`? and `include_empty`?, or undoes one |
@@ -47,7 +48,8 @@ Every route but `GET /healthz` needs a bearer token. Those marked * are for a co
 The groups are `grains`, `protein`, `vegetables`, `fruit`, `dairy` and `other`. A package or a serving is a `quantity` of `g`, `kg`, `oz`, `lb`, `ml`, `l`, `fl_oz`, `cup`, `quart`, `gallon`, `piece` or `dozen`. A long list has a `next`, to send back as `?after=`. A write that's retried with the same `Idempotency-Key` header is done once.
 
 ## Reading a plan
-- `shelves` has one entry for each food group. Its `limits` are the packages that a household of 1, 2, … 7, and 8 or more may choose from that shelf. Its `foods` say how many of each to `put_out`, soonest date first, and how many are `held_back`.
+- `shelves` has one entry for each food group. Its `foods` say how many of each to `put_out`, soonest date first, and how many are `held_back`. It has a `spread` if one is set.
+- A shelf's `sections` come with the largest packages first. Each has its `foods`, whether it was `joined`, and `limits`, which are the packages that a household of 1, 2, … 7, and 8 or more may choose from it. The shelf's own `limits` are their sums.
 - A shelf's `servings_hoped_for` are likely to have come, and still be good, by the last opening of the month ahead.
 - `offer_freely` is food that would otherwise spoil. It doesn't count toward the limits. But if it was held over from the previous opening, its shelf may put out less, or nothing, to leave enough for the month's later openings.
 - `give_away_now` will expire before the opening, and `discard` already has.
@@ -56,7 +58,20 @@ The groups are `grains`, `protein`, `vegetables`, `fruit`, `dairy` and `other`. 
 
 NOTES.md has the rules behind these numbers.
 
+## Splitting a shelf
+A limit counts packages of any size, so on a shelf with both sacks of rice and ramen, the front of the line can take all the sacks. A spread splits the shelf into sections of like-sized packages, each with its own limits and sign:
+
+    api /shelves/protein/split -X PUT --json '{"spread": 3}'
+
+With a spread of 3, no package in a section holds more than 3 times the servings of another. So of two households of one size that take their limits, neither gets more than 3 times the other's servings. A smaller spread is more even, and makes more sections. No shelf starts with one, and it takes effect at once.
+
+The section with the largest packages is shared out first, and each later one makes up for what's uneven so far. With 7 jars of peanut butter and 56 cans of beans for ten households, someone who lives alone gets no jar, but as many cans as a couple. A spread never changes what's put out, held back or free, nor the shopping list.
+
+If a section would give no expected household a package, or some size of household would get nothing from the whole shelf, sections are joined until that's no longer so, or only one is left. The plan marks those as `joined`.
+
 ## What it doesn't do
+- **A joined section can still favor early arrivals,** as a shelf with no spread can. Its packages differ by more than the spread, and those who come first can choose the largest.
+- **A split shelf can have more left at closing,** since each section may leave almost a package for each household. Its sections can also differ from one opening to the next.
 - **Held-over food can close a shelf for the day.** A family that can't use the free food then gets nothing from that group.
 - **The month's later openings are provided for together.** A dated package that's too large to go out counts toward them all, though it only lasts to some.
 - **A food's `keeps_days` can't be removed.** A mistaken one can be raised to 3650.
@@ -68,12 +83,15 @@ NOTES.md has the rules behind these numbers.
 - **A following opening that isn't on the calendar is guessed,** and the plan's `reopens_on_is_guess` says so. If the real one is later, food that was held back can expire first.
 
 ## What's proved, and what's tested
-The proofs start from what has been read and projected: the stock and how much of it came by the previous opening, the openings and their crowds, the hoped-for donations and the month's best opening so far. On an opening's own day, the stock is as it was before that day's visits. The proofs hold for any of those, whenever a request gets an answer, and they end at the values of a reply. The rules' numbers are those in NOTES.md.
+The proofs start from what has been read and projected: the stock and how much of it came by the previous opening, the catalog and the spreads, the openings and their crowds, the hoped-for donations and the month's best opening so far. On an opening's own day, the stock is as it was before that day's visits. The proofs hold for any of those, whenever a request gets an answer, and they end at the values of a reply. The rules' numbers are those in NOTES.md.
 
 Proved of `/plan`:
-- **Limits (rule 1)** are whole packages, and a larger household never gets a lower one.
+- **Limits (rules 1 and 11)** are whole packages, and a larger household never gets a lower one, in each section and on the whole shelf.
 - **Food that won't last (rule 2)** to the following opening is all offered freely, and none of it is held back. Nothing that has expired by the opening is put out or offered. It's listed to be given away or discarded. If the following opening isn't on the calendar, its day is a guess, and the plan says so just then.
-- **Only real stock goes out (rule 3).** A plan divides up exactly the unexpired packages that are here, and what's put out is enough for every expected household to take its limit. Less than a package per household is left over, and if there's one for each, every size gets at least one.
+- **Only real stock goes out (rule 3).** A plan divides up exactly the unexpired packages that are here, and each food that's put out is in exactly one section. Every section has enough for every expected household to take its limit (rule 11), with less than a package per household left over. If the shelf has one for each, every size gets at least one.
+- **A split shelf is even to within its spread (rule 10).** Of two households of one size that take their limits, neither gets more than the spread times the other's servings, unless a section is marked `joined`. That sections are joined only when they have to be is only tested.
+- **Splitting leaves nobody with nothing (rule 12)** who would have had something from the whole shelf. A shelf with no spread has at most one section, with the whole shelf's limits.
+- **What's put out, held back and free (rule 13)** is worked out without the spreads.
 - **Later openings keep their part of the packages (rule 4).** Of those that would last to one of the month's later openings, with likely donations, no more than today's part goes out, rounded up. Once it has, the next three rules put out no more.
 - **No package goes out at the cost of the month's later openings (rule 9),** unless it's dated and the shelf goes no faster than would use that food up in time. What's held back, with the likely donations that would still be good, gives those openings, taken together, the lower of two amounts per person: the month's best so far, up to a full share, and what's put out today plus the held-over food.
 - **Each shelf keeps to the month's pace in servings (rule 4),** as NOTES.md gives it, and no package is held back that both the pace and rule 9 have room for. So what's held back, with the likely donations that would still be good, is at least as much per person for the month's later openings taken together, unless a slower pace would let food spoil. And what's put out matches the month's best opening, to within a package and up to a full share, if the supply can keep that up.
@@ -83,7 +101,7 @@ Proved of `/plan`:
 The proofs of rules 4 and 9 are about what one plan puts out. That a whole month comes out even is only tested, and a loss, or dated food that has to go out early, can still make it uneven.
 
 Proved of the other advice:
-- `/signs` is made from that same plan. Each shelf with a limit gets a sign, on which every size of household has exactly one line, with its limit. Wording the signs and putting them on the page is only tested, and so is the sign for free food.
+- `/signs` is made from that same plan. Each section with a limit gets one sign, in order, which has its number and its foods' names, and on which every size of household has exactly one line, with its limit. Wording the signs and putting them on the page is only tested, and so is the sign for free food.
 - Each line of `/shopping-list` costs its packages at the catalog's price, and the total and what's unspent add up. That the list is a good one, or buys anything at all, is only tested, and so are its percentages.
 
 Checked as it runs:
@@ -91,8 +109,9 @@ Checked as it runs:
 - The database refuses any change after which a lot isn't exactly what remains, plus what was taken or spoiled (rule 5).
 
 Only tested:
-- Reading the stock, pledges and earlier visits from the database, and writing the replies. For drawn pantries, src/replies.tests takes each step on the server and in a plain ledger, and holds the replies to rules 1 to 6 and 9, and the lots' dates to rule 8. It also plays drawn months of dated food, and of food that keeps, in which no household's limit may fall. It checks that pledges under 50% change no advice.
+- Reading the stock, pledges and earlier visits from the database, and writing the replies. For drawn pantries, src/replies.tests takes each step on the server and in a plain ledger, and holds the replies to rules 1 to 6 and 9 to 13, and the lots' dates to rule 8. It also plays drawn months of dated food, and of food that keeps, in which no household's limit may fall. Those months have no spread. It checks that pledges under 50% change no advice, and that a spread doesn't change the shopping list.
 - Converting to servings, projecting attendance and donations, that a shelf has a fair mix of its foods and sizes, and that limits are in proportion to a household's size.
+- Which foods share a section, when sections join, their order, and how a later one makes up for those before it. src/sections.tests compares these with a slow model, for drawn shelves.
 - Who may call what, that no request crashes the server, and that volunteers who record visits at once don't block each other.
 - That a visit's rows hold only a day, a size and food, and that the log shows neither the size nor the food (rule 7).
 
