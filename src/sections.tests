@@ -1,4 +1,3 @@
-import arrays
 import ./samples { crowd_of }
 
 // 10 households, of 28 people.
@@ -146,7 +145,9 @@ fn drawn_stacks(foods: Foods) -> List<Stack> {
 }
 
 fn drawn_crowd(counts: [u8; sizes], most: u8) -> Crowd? {
-  crowd_of(arrays.map(counts, count => count % (most % 8 + 2)))
+  var few = counts
+  for edit count in few { count %= most % 8 + 2 }
+  crowd_of(few)
 }
 
 test "the sections are the slow model's" (
@@ -168,7 +169,10 @@ test "a later section's limits are the slow model's, whatever came before" (
   most: u8,
 ) {
   crowd = drawn_crowd(counts, most) else return
-  (so_far, average) = (arrays.map(earlier, servings => Size(servings)), Size(per_package % 12) + 1)
+  var so_far: [Size; sizes] = [0; sizes]
+  for at, servings in earlier { so_far[at] = Size(servings) }
+
+  average = Size(per_package % 12) + 1
   expect limits.make_up(Size(packages), average, so_far, crowd).by_size
     == slow_limits(Int(packages), [so_far], [1, average], crowd)
 }
