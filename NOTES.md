@@ -1,7 +1,7 @@
 # Notes
 
 ## Open questions
-None.
+- Should a set-aside lot be kept even if it will spoil in the back room? The ticket keeps every lot until its day, but rule 2 never holds back food that would expire before the pantry opens again. For now rule 2 wins, as "Setting aside" says below.
 
 ## Rules that must always hold
 1. Limits are whole packages, and a larger household never gets a lower limit than a smaller one.
@@ -17,6 +17,8 @@ None.
 11. In every section, limits are whole packages, a larger household never gets a lower one, and there's enough for every expected household to take its limit.
 12. Splitting never leaves a household with nothing, where the whole shelf would have given it something.
 13. A spread never changes what's put out, held back or free, nor the shopping list.
+14. No package of a set-aside lot is put out under the limits before its day.
+15. Setting a lot aside, or undoing that, never changes how many packages the pantry has.
 
 ## Other rules
 Limits
@@ -30,13 +32,17 @@ Limits
 - Packages are paced as well as servings. Of those that would last to a later opening of the calendar month, no more than today's part goes out, rounded up. For this, likely donations are taken to come in the shelf's average size.
 - A package that's more than the pace allows stays held back.
 - In a shelf's first or only section, every household gets one package before any gets two. After that, the size with the fewest per person gets the next. With under a package for each household, the larger households come first, so that a sign never promises what isn't there.
-- Today's plan counts the stock as it was before today's visits, so its sections and limits hold still during the opening. A donation, a loss or a new spread changes it at once. `/stock` says what's really left.
+- Today's plan counts the stock as it was before today's visits, so its sections and limits hold still during the opening. A donation, a loss, a new spread or a lot that's set aside changes it at once. `/stock` says what's really left.
 
 Sections
 - Sections are made from the foods that are put out. The one with the most servings in a package starts the first, which takes every food whose servings, times the spread, reach that many. The largest food left starts the next. A shelf with no spread has one section, and one with nothing put out has none.
 - Each section after the first makes up for what's uneven so far. All eight sizes of household start at 0 in it. The size with the fewest servings per person from the shelf so far is found, with ties going to the larger, and the largest size that has the same limit in this section gets one more. That repeats until no package is left, or too few for that size's expected households. Then any limit that's over the section's packages is lowered to that.
 - For this, a section's packages count at their average servings, rounded down to a hundredth, and an earlier section counts by the limits on its sign.
 - While there are several sections, the first that gives no expected household a package joins the next, or the one before if it's last. Failing that, the last two join if some size of household, expected or not, gets nothing from the whole shelf. The limits are worked out again after each join.
+
+Setting aside
+- For an opening before a lot's day, the shelves and the shopping list are worked out without it, even if its day comes within the month ahead. It still counts in projecting donations, and whatever households took from it counts toward the month's best opening.
+- A set-aside lot that won't last to the following opening isn't kept (rule 2). The plan lists it as free, to give away or to discard, and not in `set_aside`. If it's free, a visit takes from it as from any lot, and it can be held-over food (rule 9). The shopping list still goes without it.
 
 Projections
 - Attendance is the average of the last three months' openings on the same weekday and in the same week of the month. Failing those, it's the same weekday's, then any opening's, and then the first estimate on the calendar. An opening with no recorded visits is ignored.
@@ -51,7 +57,7 @@ Records
 - Food is good through its use-by day. Without a date it lasts its food's `keeps_days`, or else forever. A new `keeps_days` redates such lots, apart from any that an older version dated.
 - A correction replaces a food's fields, except that a missing or null `keeps_days` stays as it was. A mistaken one can be raised to 3650.
 - Without a `serving`, one is a piece, half a cup (a cup of dairy), or 4 oz (3 oz of protein, and 1 oz of grains or other foods).
-- A visit is recorded even if it's over the limits, but not if it's more than the unexpired stock, or on a day that isn't on the calendar. It's taken from the lots that expire soonest.
+- A visit is recorded even if it's over the limits, but not if it's more than the unexpired stock, or on a day that isn't on the calendar. It's taken from the lots that expire soonest, but from one that's set aside past the visit's day only when the food's others have run out.
 - A visit or a delivery may be recorded late, but not ahead of time. Food that's passed on between openings is recorded as spoilage.
 - A lot can't be deleted once any of it has gone, nor an opening once it has visits.
 
