@@ -119,5 +119,6 @@ pub Migrations is db.Schema {
           spread integer not null check (spread between 2 and 10))
         """,
     ),
+    db.step("add_set_aside_until", "alter table lot add column set_aside_until date"),
   ]
 }

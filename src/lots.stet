@@ -5,7 +5,7 @@ import json { Json }
 import sql { Row }
 import time { Date }
 import server/db { Page, Tx }
-import server/http { Created, SignedIn }
+import server/http { Created, SignedIn, Staff }
 import server/owned
 import server/row
 import server/verbs { Verbs }
@@ -19,6 +19,8 @@ pub fn add_routes(edit router: http.Router<Text>) {
   router.change("POST /purchases", add_purchase)
   router.read("GET /lots", list_lots)
   router.change("DELETE /lots/:id", remove_lot)
+  router.change("PUT /lots/:id/set-aside", set_aside)
+  router.change("DELETE /lots/:id/set-aside", undo_set_aside)
 }
 
 type Source = donation | purchase
@@ -34,6 +36,7 @@ pub data Lot is Json, Row {
   received_on: Date,
   use_by: Date?,  // The last day that it may be handed out. Without one, it keeps.
   cost: Cost?,
+  set_aside_until: Date?,  // It's ordinary stock from this day on.
 }
 
 data Delivery is Json {
@@ -100,6 +103,24 @@ fn remove_lot(_: SignedIn<Text>, edit tx: Tx, id: Int) {
   }
 
   tx.delete(access.lots(), lot)
+}
+
+data SetAside is Json { until: Day }
+
+fn set_aside(_: Staff<Text>, edit tx: Tx, id: Int, new: SetAside) -> Lot {
+  if new.until <= calendar.today() {
+    fail error.bad_request("a lot must be set aside until a day after today")
+  }
+
+  error.found(
+    tx.execute_one<Lot>(
+      "update {access.lots()} set set_aside_until = {new.until} where id = {id} returning *"
+    )
+  )
+}
+
+fn undo_set_aside(_: Staff<Text>, edit tx: Tx, id: Int) {
+  tx.must_change("update {access.lots()} set set_aside_until = null where id = {id}")
 }
 
 // Some of a lot's packages.

@@ -5,7 +5,8 @@ import server/access_test { Customer }
 import server/request_search
 import server/scenarios
 import ./scenes {
-  add_food, add_volunteer, coordinator, donate, open_on, split, test_keys, visit, with_server,
+  add_food, add_volunteer, coordinator, donate, open_on, set_aside, split, test_keys, visit,
+  with_server,
 }
 import ./servings { Unit }
 
@@ -21,7 +22,7 @@ fn stock_pantry(name: Str) {
 
   open_on(["2027-03-01", "2027-03-08"], households: 3)
   lot_id = donate(food_id, 5, "2027-03-09").int_at("id")
-  _ = donate(food_id, 2)
+  set_aside(donate(food_id, 2).int_at("id"), "2027-03-22")
   _ = visit(2, [(food_id, 1)])
   _ = coordinator()
     .post("/spoilage", json.object().put("lot_id", lot_id).put("packages", 1).finish())
@@ -42,6 +43,7 @@ fn set_up_team(name: Str) -> Customer {
       (copy volunteer, "POST DELETE /openings/*"),
       (copy volunteer, "POST DELETE /pledges/*"),
       (copy volunteer, "PUT /foods/:id"),
+      (copy volunteer, "PUT DELETE /lots/:id/set-aside"),
       (copy volunteer, "PUT DELETE /shelves/*"),
       (volunteer, "GET /shopping-list"),
     ],

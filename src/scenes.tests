@@ -77,6 +77,11 @@ pub fn split(group: Str, spread: Int) {
   expect coordinator().put("/shelves/{group}/split", body).status() == 200
 }
 
+pub fn set_aside(lot_id: Int, until: Str) {
+  body = json.object().put("until", until).finish()
+  expect coordinator().put("/lots/{lot_id}/set-aside", body).status() == 200
+}
+
 // Each item is a food's id and a number of packages.
 pub fn visit(household_size: Int, items: [(Int, Int)], day: Str? = none) -> Reply {
   taken = items.map(((food_id, packages)) => Item { food_id, packages })
