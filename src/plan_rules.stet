@@ -5,7 +5,7 @@ part of plans
 spec fn shows(plan: Plan, known: Situation, planned: [Shelf]) -> Bool {
   (sessions, opening) = (known.outlook.sessions, known.outlook.sessions[0])
   free = planned.flat_map(each => each.portions.filter(portion => portion.free > 0))
-  too_old = known.stock.filter(lot => expires_before(lot, opening.day))
+  too_old = known.outlook.at_hand(known.stock).filter(lot => expires_before(lot, opening.day))
 
   plan.day == opening.day
     and plan.reopens_on == opening.reopens_on
@@ -85,7 +85,8 @@ pub spec fn keeps_its_word(shown: ShelfPlan, known: Situation) -> Bool {
   grows_with_size = every at in 1..sizes { shown.limits[at - 1] <= shown.limits[at] }
   is_enough = limits.taken(shown.limits, opening.crowd) <= shown.foods.sum(food => food.put_out)
 
-  // So neither a hoped-for donation nor food that's about to expire is put out or held back.
+  // So no hoped-for donation, set-aside package or food that's about to expire is put out or held
+  // back.
   is_here_and_lasts = every food in shown.foods {
     food.put_out + food.held_back
       <= known.stock.sum(

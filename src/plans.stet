@@ -74,14 +74,15 @@ pub fn make(known: Situation) -> Plan {
   // Only food with a date is offered freely, and never once that has passed.
   claim every batch in result.offer_freely { batch.use_by is some(last) and not last < result.day }
 
-  // Food that's good now, but won't be when the pantry opens again, is all offered freely.
+  // Food that's good now, but won't be when the pantry opens again, is all offered freely, even if
+  // it's set aside.
   claim every lot in known.stock {
     is_last_chance = not expires_before(lot, result.day) and expires_before(lot, result.reopens_on)
-    if is_last_chance and lot.packages > 0 and known.foods.has(lot.food_id) {
+    if is_last_chance and lot.packages + lot.set_aside > 0 and known.foods.has(lot.food_id) {
       any batch in result.offer_freely {
         batch.food_id == lot.food_id
           and batch.use_by == lot.use_by
-          and batch.packages == lot.packages
+          and batch.packages == lot.packages + lot.set_aside
       }
     }
   }
@@ -102,15 +103,15 @@ fn plan_shelves(known: Situation) -> List<Shelf> {
   claim every at, group in Group.all {
     earlier = known.earlier.get(group) else Earlier {}
     week = 7 * 100 * group.daily_servings
-    result[at]
-      == shelf.plan(known.outlook, known.stock_of(group), known.hopes_of(group), earlier, week)
+    stock = known.outlook.at_hand(known.stock_of(group))
+    result[at] == shelf.plan(known.outlook, stock, known.hopes_of(group), earlier, week)
   }
 
   claim every at, group in Group.all { is_sound(result[at], known, group) }
 
   var shelves = List<Shelf>()
   for group in Group.all {
-    (stock, hopes) = (known.stock_of(group), known.hopes_of(group))
+    (stock, hopes) = (known.outlook.at_hand(known.stock_of(group)), known.hopes_of(group))
     earlier = known.earlier.get(group) else Earlier {}
     planned = shelf.plan(known.outlook, stock, hopes, earlier, group.full_share())
     prove is_sound(planned, known, group)
@@ -126,7 +127,7 @@ fn describe(known: Situation, planned: [Shelf]) -> Plan {
 
   opening = known.outlook.first()
   free = planned.flat_map(each => each.portions.filter(portion => portion.free > 0))
-  too_old = known.stock.filter(lot => not lot.is_good_on(opening.day))
+  too_old = known.outlook.at_hand(known.stock).filter(lot => not lot.is_good_on(opening.day))
   Plan {
     day: opening.day,
     reopens_on: opening.reopens_on,

@@ -3,7 +3,7 @@ import keys
 import server/scenarios
 import ./samples
 import ./scenes {
-  add_food, coordinator, donate, open_on, open_twelve_mondays, skip_days, test_keys, visit,
+  add_food, coordinator, donate, open_on, open_twelve_mondays, skip_days, spoil, test_keys, visit,
   with_server,
 }
 
@@ -269,11 +269,6 @@ fn open_with(tofu: Int, use_by: Str, beans: Int) {
   open_twelve_mondays()
   _ = donate(add_food("Tofu", "protein"), tofu, use_by)
   _ = donate(add_food("Beans", "protein"), beans)
-}
-
-fn spoil(lot_id: Int, packages: Int) {
-  body = json.object().put("lot_id", lot_id).put("packages", packages)
-  expect coordinator().post("/spoilage", body.finish()).status() == 201
 }
 
 fn next_plan() -> Plan { json.decode<Plan>(coordinator().get("/plan").body) }

@@ -77,6 +77,11 @@ pub fn split(group: Str, spread: Int) {
   expect coordinator().put("/shelves/{group}/split", body).status() == 200
 }
 
+pub fn spoil(lot_id: Int, packages: Int) {
+  body = json.object().put("lot_id", lot_id).put("packages", packages)
+  expect coordinator().post("/spoilage", body.finish()).status() == 201
+}
+
 pub fn set_aside(lot_id: Int, until: Str) {
   body = json.object().put("until", until).finish()
   expect coordinator().put("/lots/{lot_id}/set-aside", body).status() == 200

@@ -2,9 +2,11 @@
 import json
 import keys
 import server/scenarios { kill, start }
+import ./limits { sizes }
+import ./plans { Plan }
 import ./scenes {
   add_food, add_volunteer, coordinator, donate, open_twelve_mondays, remaining, set_aside,
-  skip_days, test_keys, with_server,
+  skip_days, split, spoil, test_keys, visit, with_server,
 }
 import ./lots
 
@@ -80,6 +82,171 @@ test "a lot's day outlasts refused changes and a restart" {
 
     kill()
     start([])
-    expect days() == [(2, "2027-03-22")]
+    expect days() == [(2, "2027-03-22")] and protein() == cans_alone
+    expect ann.get("/plan").body == coordinator().get("/plan").body
+  })
+}
+
+// ## The plan
+
+fn plan(after_today: Bool = false) -> Plan {
+  json.decode<Plan>(coordinator().get("/plan?after_today={after_today}").body)
+}
+
+// Each food has its name, and the packages that are put out and held back.
+data Seen { foods: List<(Text, Int, Int)>, limits: [Size; sizes] }
+
+fn protein(after_today: Bool = false) -> Seen {
+  shelf = plan(after_today).shelves[1]
+  foods = shelf.foods.map(food => (food.name, food.put_out, food.held_back))
+  Seen { foods, limits: shelf.limits }
+}
+
+const cans_alone = Seen { foods: [("Beans", 56, 224)], limits: [2, 4, 6, 8, 10, 12, 14, 16] }
+
+const cans_and_jars = Seen {
+  foods: [("Beans", 56, 224), ("Peanut butter", 7, 28)],
+  limits: [2, 5, 7, 9, 11, 13, 15, 17],
+}
+
+test "a set-aside lot is on no shelf or sign, split or not" {
+  with_server(() => {
+    stock_cans_and_jars()
+    set_aside(2, "2027-03-22")
+    expect protein() == cans_alone
+
+    signs = coordinator().get("/signs")
+    expect signs.contains("Beans") and not signs.contains("Peanut butter")
+
+    split("protein", 3)
+    expect protein() == cans_alone
+    expect plan().shelves[1].sections.map(section => section.foods.map(food => food.name))
+      == [["Beans"]]
+  })
+}
+
+test "undoing it puts the lot out at once" {
+  with_server(() => {
+    stock_cans_and_jars()
+    set_aside(2, "2027-03-22")
+    for _ in 0..2 { expect coordinator().delete(jars).status() == 204 }
+    expect protein() == cans_and_jars
+  })
+}
+
+test "a lot is ordinary stock for an opening on its day, but not for one the day before" {
+  with_server(() => {
+    stock_cans_and_jars()
+    set_aside(2, "2027-03-22")
+    set_aside(2, "2027-03-08")
+    expect protein() == cans_alone and protein(after_today: true) == cans_and_jars
+
+    set_aside(2, "2027-03-09")
+    expect protein(after_today: true) == cans_alone
+  })
+}
+
+test "a set-aside lot still counts in projecting donations" {
+  with_server(() => {
+    stock_cans_and_jars()
+    for day in ["2027-01-10", "2027-02-10"] {
+      gift = json.object().put("food_id", 2).put("packages", 5).put("received_on", day)
+      set_aside(coordinator().post("/donations", gift.finish()).int_at("id"), "2027-06-01")
+    }
+
+    expect plan().shelves[1].servings_hoped_for == 70
+  })
+}
+
+// ## Food that won't last until its day
+
+// The packages that are free, to give away now and to discard.
+fn leaving(after_today: Bool = false) -> List<List<Int>> {
+  shown = plan(after_today)
+  [shown.offer_freely, shown.give_away_now, shown.discard].map(
+    batches => batches.map(batch => batch.packages)
+  )
+}
+
+test "a set-aside lot is kept while it will last to the following opening, and is then free" {
+  with_server(() => {
+    stock_cans_and_jars()
+    _ = donate(2, 12, "2027-03-08")
+    for lot_id in [2, 3] { set_aside(lot_id, "2027-03-22") }
+    expect leaving() == [[], [], []] and protein() == cans_alone
+
+    skip_days(7)
+    expect leaving() == [[12], [], []] and protein() == cans_alone
+    expect coordinator().get("/signs").contains("12 packages")
+  })
+}
+
+test "a set-aside lot that won't last to the opening is given away or discarded" {
+  with_server(() => {
+    stock_cans_and_jars()
+    _ = donate(2, 12, "2027-03-03")
+    _ = donate(2, 5, "2027-02-28")
+    for lot_id in [2, 3, 4] { set_aside(lot_id, "2027-03-22") }
+    expect leaving(after_today: true) == [[], [12], [5]]
+    expect protein(after_today: true) == cans_alone
+  })
+}
+
+test "free food of one kind and date is listed once, though some of it was set aside" {
+  with_server(() => {
+    stock_cans_and_jars()
+    _ = donate(2, 4, "2027-03-07")
+    set_aside(donate(2, 12, "2027-03-07").int_at("id"), "2027-03-22")
+    expect leaving() == [[16], [], []]
+  })
+}
+
+test "a set-aside lot that's free is held-over food, if the month's best can't be kept up" {
+  (lost, put_out) = each((0, 100), (80, 42))
+  with_server(() => {
+    open_twelve_mondays()
+    _ = donate(add_food("Beans", "protein"), 500)
+    set_aside(donate(add_food("Tofu", "protein"), 50, "2027-03-10").int_at("id"), "2027-03-22")
+    for size in [1, 1, 1, 2, 2, 3, 3, 4, 5, 6] { expect visit(size, [(1, 10)]).status() == 201 }
+
+    skip_days(7)
+    if lost > 0 { spoil(1, lost) }
+    expect leaving() == [[50], [], []]
+    expect protein().foods == [("Beans", put_out, 400 - lost - put_out)]
+  })
+}
+
+// ## The shopping list
+
+fn add_priced_beans() {
+  beans = `{"name":"Beans","group":"protein","package":{"quantity":3.5,"unit":"piece"},"price":1}`
+  expect coordinator().post("/foods", beans).status() == 201
+}
+
+test "the shopping list goes without a set-aside lot" {
+  with_server(() => {
+    open_twelve_mondays()
+    add_priced_beans()
+    _ = donate(1, 600)
+    expect coordinator().get("/shopping-list?budget=20").json_at("buy") == "[]"
+
+    set_aside(1, "2027-06-01")
+    expect coordinator().get("/shopping-list?budget=20").json_at("buy")
+      == `[{"food_id":1,"name":"Beans","packages":20,"servings":70.00,"cost":20.00}]`
+    expect plan().shelves[1].sections.is_empty()
+    expect protein() == Seen { foods: [], limits: [0; sizes] }
+  })
+}
+
+test "the shopping list goes without a set-aside lot even when that's free" {
+  with_server(() => {
+    open_twelve_mondays()
+    add_priced_beans()
+    without = coordinator().get("/shopping-list?budget=1000").body
+    _ = donate(1, 100, "2027-03-03")
+    expect coordinator().get("/shopping-list?budget=1000").body != without
+
+    set_aside(1, "2027-06-01")
+    expect coordinator().get("/shopping-list?budget=1000").body == without
   })
 }

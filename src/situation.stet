@@ -95,6 +95,7 @@ fn load_outlook(edit tx: Tx, from: Date) -> Outlook {
 data Held is Row {
   food_id: Int,
   packages: Size,
+  set_aside: Size,
   servings: PackageServings,
   use_by: Date?,
   here_last_time: Size,
@@ -105,15 +106,17 @@ data Held is Row {
 // been redated as expired isn't, as only what's left of it can be discarded.
 fn load_stock(edit tx: Tx, opening: Date) -> List<Stock> {
   held = tx.all<Held>("""
-    select part.food_id, sum(part.packages) as packages, food.servings, part.use_by,
+    select part.food_id, food.servings, part.use_by,
+      sum(case when part.set_aside_until > {opening} then 0 else part.packages end) as packages,
+      sum(case when part.set_aside_until > {opening} then part.packages else 0 end) as set_aside,
       coalesce(sum(part.packages) filter (
         where part.received_on <= (select max(day) from {access.openings()} where day < {opening})
       ), 0) as here_last_time
     from (
-      select food_id, use_by, received_on, remaining as packages
+      select food_id, use_by, received_on, set_aside_until, remaining as packages
       from {access.lots()} where remaining > 0
       union all
-      select lot.food_id, lot.use_by, lot.received_on, taking.packages
+      select lot.food_id, lot.use_by, lot.received_on, lot.set_aside_until, taking.packages
       from {access.visits()}
         join {access.takings()} on taking.visit_id = visit.id
         join {access.lots()} on lot.id = taking.lot_id
@@ -128,6 +131,7 @@ fn load_stock(edit tx: Tx, opening: Date) -> List<Stock> {
     packages: row.packages,
     per_package: row.servings.units,
     use_by: row.use_by,
+    set_aside: row.set_aside,
     here_last_time: row.here_last_time,
   })
 }
