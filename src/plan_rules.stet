@@ -6,6 +6,7 @@ spec fn shows(plan: Plan, known: Situation, planned: [Shelf]) -> Bool {
   (sessions, opening) = (known.outlook.sessions, known.outlook.sessions[0])
   free = planned.flat_map(each => each.portions.filter(portion => portion.free > 0))
   too_old = known.outlook.at_hand(known.stock).filter(lot => expires_before(lot, opening.day))
+  kept = known.set_aside.filter(lot => not (lot.use_by is some(last) and last < opening.reopens_on))
 
   plan.day == opening.day
     and plan.reopens_on == opening.reopens_on
@@ -25,6 +26,7 @@ spec fn shows(plan: Plan, known: Situation, planned: [Shelf]) -> Bool {
       too_old.filter(lot => not expires_before(lot, known.today)),
     )
     and shows_lots(plan.discard, known, too_old.filter(lot => expires_before(lot, known.today)))
+    and shows_kept(plan.set_aside, known, kept)
 }
 
 spec fn shows_session(shown: Attendance, session: Session) -> Bool {
@@ -75,6 +77,17 @@ spec fn shows_lots(shown: [Batch], known: Situation, lots: [Stock]) -> Bool {
       and known.is_named(lot.food_id, shown[at].name)
       and shown[at].packages == lot.packages
       and shown[at].use_by == lot.use_by
+  }
+}
+
+spec fn shows_kept(shown: [KeptLot], known: Situation, lots: [SetAsideLot]) -> Bool {
+  opaque
+  shown.size == lots.size and every at, lot in lots {
+    shown[at].lot_id == lot.id
+      and shown[at].food_id == lot.food_id
+      and known.is_named(lot.food_id, shown[at].name)
+      and shown[at].until == lot.until
+      and shown[at].packages == lot.remaining
   }
 }
 

@@ -16,7 +16,7 @@ import ./pace { expires_before }
 import ./sections { Section, Stack }
 import ./servings { Servings }
 import ./shelf { Portion, Shelf }
-import ./situation { Situation, WhichOpening }
+import ./situation { SetAsideLot, Situation, WhichOpening }
 
 pub fn add_routes(edit router: http.Router<Text>) { router.query("GET /plan", show_plan) }
 
@@ -29,6 +29,7 @@ pub data Plan is Json {
   offer_freely: List<Batch>,
   give_away_now: List<Batch>,  // It's good today, but won't be by the opening.
   discard: List<Batch>,        // It has already expired.
+  set_aside: List<KeptLot>,
 }
 
 pub data Attendance is Json { day: Date, households: Int, people: Int, by_size: [Size; sizes] }
@@ -48,6 +49,7 @@ pub data SectionPlan is Json { foods: List<SectionFood>, limits: [Size; sizes], 
 pub data SectionFood is Json { food_id: Int, name: Text, put_out: Int }
 pub data FoodPlan is Json { food_id: Int, name: Text, put_out: Int = 0, held_back: Int = 0 }
 pub data Batch is Json { food_id: Int, name: Text, packages: Int, use_by: Date? }
+pub data KeptLot is Json { lot_id: Int, food_id: Int, name: Text, until: Date, packages: Int }
 
 fn show_plan(_: SignedIn<Text>, edit tx: Tx, which: WhichOpening) -> Plan {
   claim if succeeds {
@@ -140,6 +142,7 @@ fn describe(known: Situation, planned: [Shelf]) -> Plan {
     })),
     give_away_now: batches(known, too_old.filter(lot => lot.is_good_on(known.today))),
     discard: batches(known, too_old.filter(lot => not lot.is_good_on(known.today))),
+    set_aside: kept_lots(known, known.set_aside.filter(lot => lot.is_good_on(opening.reopens_on))),
   }
 }
 
@@ -269,5 +272,17 @@ fn batches(known: Situation, lots: [Stock]) -> List<Batch> {
     name: known.food(lot.food_id).name,
     packages: lot.packages,
     use_by: lot.use_by,
+  })
+}
+
+fn kept_lots(known: Situation, lots: [SetAsideLot]) -> List<KeptLot> {
+  claim shows_kept(result, known, lots)
+
+  lots.map(lot => KeptLot {
+    lot_id: lot.id,
+    food_id: lot.food_id,
+    name: known.food(lot.food_id).name,
+    until: lot.until,
+    packages: lot.remaining,
   })
 }

@@ -82,7 +82,7 @@ test "a lot's day outlasts refused changes and a restart" {
 
     kill()
     start([])
-    expect days() == [(2, "2027-03-22")] and protein() == cans_alone
+    expect days() == [(2, "2027-03-22")] and protein() == cans_alone and kept() == [(2, 35)]
     expect ann.get("/plan").body == coordinator().get("/plan").body
   })
 }
@@ -102,6 +102,11 @@ fn protein(after_today: Bool = false) -> Seen {
   Seen { foods, limits: shelf.limits }
 }
 
+// The id of each lot that the plan lists as set aside, and its packages.
+fn kept(after_today: Bool = false) -> List<(Int, Int)> {
+  plan(after_today).set_aside.map(lot => (lot.lot_id, lot.packages))
+}
+
 const cans_alone = Seen { foods: [("Beans", 56, 224)], limits: [2, 4, 6, 8, 10, 12, 14, 16] }
 
 const cans_and_jars = Seen {
@@ -114,6 +119,8 @@ test "a set-aside lot is on no shelf or sign, split or not" {
     stock_cans_and_jars()
     set_aside(2, "2027-03-22")
     expect protein() == cans_alone
+    expect coordinator().get("/plan").json_at("set_aside")
+      == `[{"lot_id":2,"food_id":2,"name":"Peanut butter","until":"2027-03-22","packages":35}]`
 
     signs = coordinator().get("/signs")
     expect signs.contains("Beans") and not signs.contains("Peanut butter")
@@ -130,7 +137,7 @@ test "undoing it puts the lot out at once" {
     stock_cans_and_jars()
     set_aside(2, "2027-03-22")
     for _ in 0..2 { expect coordinator().delete(jars).status() == 204 }
-    expect protein() == cans_and_jars
+    expect protein() == cans_and_jars and coordinator().get("/plan").json_at("set_aside") == "[]"
   })
 }
 
@@ -140,9 +147,27 @@ test "a lot is ordinary stock for an opening on its day, but not for one the day
     set_aside(2, "2027-03-22")
     set_aside(2, "2027-03-08")
     expect protein() == cans_alone and protein(after_today: true) == cans_and_jars
+    expect kept() == [(2, 35)] and kept(after_today: true).is_empty()
 
     set_aside(2, "2027-03-09")
-    expect protein(after_today: true) == cans_alone
+    expect protein(after_today: true) == cans_alone and kept(after_today: true) == [(2, 35)]
+  })
+}
+
+test "set-aside lots are listed in order of id, with what's left, until they're empty" {
+  with_server(() => {
+    open_twelve_mondays()
+    _ = donate(add_food("Beans", "protein", servings: 3.5), 600)
+    _ = donate(1, 20)
+    set_aside(2, "2027-03-22")
+    set_aside(1, "2027-06-01")
+
+    spoil(1, 10)
+    expect kept() == [(1, 590), (2, 20)]
+    spoil(1, 590)
+    expect kept() == [(2, 20)]
+    spoil(2, 20)
+    expect kept().is_empty()
   })
 }
 
@@ -173,10 +198,10 @@ test "a set-aside lot is kept while it will last to the following opening, and i
     stock_cans_and_jars()
     _ = donate(2, 12, "2027-03-08")
     for lot_id in [2, 3] { set_aside(lot_id, "2027-03-22") }
-    expect leaving() == [[], [], []] and protein() == cans_alone
+    expect leaving() == [[], [], []] and protein() == cans_alone and kept() == [(2, 35), (3, 12)]
 
     skip_days(7)
-    expect leaving() == [[12], [], []] and protein() == cans_alone
+    expect leaving() == [[12], [], []] and protein() == cans_alone and kept() == [(2, 35)]
     expect coordinator().get("/signs").contains("12 packages")
   })
 }
@@ -188,7 +213,7 @@ test "a set-aside lot that won't last to the opening is given away or discarded"
     _ = donate(2, 5, "2027-02-28")
     for lot_id in [2, 3, 4] { set_aside(lot_id, "2027-03-22") }
     expect leaving(after_today: true) == [[], [12], [5]]
-    expect protein(after_today: true) == cans_alone
+    expect protein(after_today: true) == cans_alone and kept(after_today: true) == [(2, 35)]
   })
 }
 

@@ -27,9 +27,18 @@ pub data Situation {
   outlook: Outlook,
   foods: Map<Int, Food>,
   stock: List<Stock>,
+  set_aside: List<SetAsideLot>,  // In order of id. `stock` counts these packages too.
   hopes: Map<Group, List<Hope>>,
   earlier: Map<Group, Earlier>,
   spreads: Map<Group, Spread>,
+}
+
+// A lot that isn't empty, and whose day is after the opening.
+pub data SetAsideLot is Row { id: Int, food_id: Int, until: Date, remaining: Int, use_by: Date? }
+
+pub fn SetAsideLot.is_good_on(self, day: Date) -> Bool {
+  use_by = @use_by else return true
+  day <= use_by
 }
 
 const history_months = 3
@@ -43,6 +52,7 @@ pub fn load(edit tx: Tx, which: WhichOpening) -> Situation {
     outlook,
     foods: Map.of(tx.all<Food>("select * from {access.foods()}"), food => (food.id.value, food)),
     stock: load_stock(edit tx, outlook.first().day),
+    set_aside: load_set_aside(edit tx, outlook.first().day),
     hopes: load_hopes(edit tx, today, outlook.sessions[outlook.sessions.size - 1].day),
     earlier: load_earlier(edit tx, outlook.first().day),
     spreads: load_spreads(edit tx),
@@ -134,6 +144,13 @@ fn load_stock(edit tx: Tx, opening: Date) -> List<Stock> {
     set_aside: row.set_aside,
     here_last_time: row.here_last_time,
   })
+}
+
+fn load_set_aside(edit tx: Tx, opening: Date) -> List<SetAsideLot> {
+  tx.all<SetAsideLot>("""
+    select id, food_id, set_aside_until as until, remaining, use_by from {access.lots()}
+    where remaining > 0 and set_aside_until > {opening} order by id
+    """)
 }
 
 data Delivered is Row { food_group: Group, day: Date, servings: Servings, use_by: Date? }
