@@ -54,7 +54,7 @@ fn continued(scheduled: [Opening], past: [Past], until: Date) -> List<Opening> {
 
   known = past.map(opening => opening.day) + scheduled.map(opening => opening.day)
   var last = known[known.size - 1]
-  gap = if known.size == 1 { 7 } else { time.days_between(known[0], last) / (known.size - 1) }
+  gap = usual_gap(known)
 
   var openings = copy scheduled
   while last < until {
@@ -63,6 +63,14 @@ fn continued(scheduled: [Opening], past: [Past], until: Date) -> List<Opening> {
   }
 
   openings
+}
+
+// The average number of days between these openings, which are in order.
+pub fn usual_gap(days: [Date]) -> Int {
+  require days.size > 0
+
+  if days.size == 1 { return 7 }
+  time.days_between(days[0], days[days.size - 1]) / (days.size - 1)
 }
 
 // More families come as their money runs low, so the best guide to an opening is those in the same

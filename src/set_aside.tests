@@ -1,11 +1,12 @@
 // Setting a lot aside for a later day, and what that does to the advice and to visits.
 import json
 import keys
+import tasks
 import server/scenarios { kill, start }
 import ./limits { sizes }
 import ./plans { Plan }
 import ./scenes {
-  add_food, add_volunteer, coordinator, donate, open_twelve_mondays, remaining, set_aside,
+  add_food, add_volunteer, coordinator, donate, open_on, open_twelve_mondays, remaining, set_aside,
   skip_days, split, spoil, test_keys, visit, with_server,
 }
 import ./lots
@@ -273,5 +274,68 @@ test "the shopping list goes without a set-aside lot even when that's free" {
 
     set_aside(1, "2027-06-01")
     expect coordinator().get("/shopping-list?budget=1000").body == without
+  })
+}
+
+// ## Visits
+
+test "a visit takes from a set-aside lot only when the others have run out" {
+  with_server(() => {
+    open_twelve_mondays()
+    _ = donate(add_food("Beans", "protein", servings: 3.5), 100, "2027-12-31")
+    set_aside(1, "2027-06-01")
+    _ = donate(1, 140)
+    shelf = Seen { foods: [("Beans", 28, 112)], limits: [1, 2, 3, 4, 5, 6, 7, 8] }
+    expect protein() == shelf
+
+    expect visit(2, [(1, 3)]).status() == 201 and remaining() == [100, 137]
+    expect visit(2, [(1, 140)]).status() == 201 and remaining() == [97, 0]
+    expect protein() == shelf and kept() == [(1, 97)]
+    expect visit(2, [(1, 98)]).status() == 409
+  })
+}
+
+test "a visit goes by its own day, even if it's recorded late" {
+  with_server(() => {
+    open_twelve_mondays()
+    _ = donate(add_food("Beans", "protein"), 10, "2027-12-31")
+    set_aside(1, "2027-03-08")
+    skip_days(7)
+    _ = donate(1, 10)
+
+    expect visit(2, [(1, 1)], day: "2027-03-01").status() == 201 and remaining() == [10, 9]
+    expect visit(2, [(1, 1)]).status() == 201 and remaining() == [9, 9]
+  })
+}
+
+// Without 15 March on the calendar, it's guessed from the one past opening that had a visit.
+test "a visit takes first from a set-aside lot just when the plan offers that freely" {
+  is_guess = each(false, true)
+  (use_by, free, left) = each(("2027-03-14", [10], [7, 10]), ("2027-03-15", [], [10, 7]))
+  with_server(() => {
+    open_on(["2027-02-15", "2027-02-25", "2027-03-01"], households: 10)
+    if not is_guess { open_on(["2027-03-15"]) }
+    _ = visit(2, [], day: "2027-02-15")
+    _ = donate(add_food("Beans", "protein"), 10, use_by)
+    _ = donate(1, 10)
+    set_aside(1, "2027-06-01")
+
+    expect leaving()[0] == free
+    expect visit(2, [(1, 3)]).status() == 201 and remaining() == left
+    expect leaving()[0] == free
+  })
+}
+
+test "while visits are recorded, setting a lot aside and undoing that loses no package" {
+  with_server(() => {
+    stock_cans_and_jars()
+    _ = tasks.map_index(5, at => match at {
+      0 => set_aside(2, "2027-03-22")
+      1 => expect coordinator().delete(jars).status() == 204
+      2 => spoil(2, 5)
+      else => expect visit(2, [(2, 3), (1, 10)]).status() == 201
+    })
+
+    expect remaining() == [260, 24]
   })
 }

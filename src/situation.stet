@@ -102,6 +102,22 @@ fn load_outlook(edit tx: Tx, from: Date) -> Outlook {
   }
 }
 
+// The `reopens_on` of the plan on an opening's own day. It needs no projection of attendance.
+pub fn load_reopening(edit tx: Tx, opening: Date) -> Date {
+  following =
+    tx.one<Date>("select day from {access.openings()} where day > {opening} order by day limit 1")
+  if following is some(day) { return day }
+
+  past = tx.all<Date>("""
+    select day from {access.openings()}
+    where day >= {calendar.months_after(opening, -history_months)} and day < {opening}
+      and exists (select from {access.visits()} where visit.day = opening.day)
+    order by day
+    """)
+
+  calendar.days_after(opening, attendance.usual_gap(past + [opening]))
+}
+
 data Held is Row {
   food_id: Int,
   packages: Size,

@@ -15,6 +15,7 @@ import ./calendar { Day }
 import ./foods
 import ./lots { Lot, Part }
 import ./openings { Opening }
+import ./situation
 
 pub fn add_routes(edit router: http.Router<Text>) {
   router.change("POST /visits", add_visit)
@@ -48,9 +49,10 @@ fn add_visit(_: SignedIn<Text>, edit tx: Tx, new: NewVisit) -> Created<Visit> {
     returning *
     """))
 
+  reopens_on = situation.load_reopening(edit tx, day)
   var parts = List<Part>()
   for food_id, items in new.items.group_by(item => item.food_id) {
-    parts.append(choose_lots(edit tx, food_id, items.sum(item => item.packages), day))
+    parts.append(choose_lots(edit tx, food_id, items.sum(item => item.packages), day, reopens_on))
   }
 
   lots.take_out(edit tx, parts)
@@ -61,14 +63,16 @@ fn add_visit(_: SignedIn<Text>, edit tx: Tx, new: NewVisit) -> Created<Visit> {
   Created(visit)
 }
 
-// Chooses the lots that expire soonest. One that's dated after the visit comes last, since it can
-// only be the right one if it was recorded late.
-fn choose_lots(edit tx: Tx, food_id: Int, total: Int, day: Date) -> List<Part> {
+// Chooses the lots that expire soonest. One that's dated after the visit comes later, since it can
+// only be the right one if it was recorded late. One that's set aside comes last, unless it's free
+// because it won't last until the pantry opens again.
+fn choose_lots(edit tx: Tx, food_id: Int, total: Int, day: Date, reopens_on: Date) -> List<Part> {
   food = foods.find(edit tx, food_id)
   usable = tx.all<Lot>("""
     select * from {access.lots()}
     where food_id = {food.id} and remaining > 0 and (use_by is null or use_by >= {day})
-    order by received_on > {day}, use_by nulls last, id
+    order by (set_aside_until > {day} and (use_by is null or use_by >= {reopens_on})) is true,
+      received_on > {day}, use_by nulls last, id
     limit {total}
     """)
 
