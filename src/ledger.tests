@@ -11,7 +11,7 @@ import ./lots
 import ./openings { Opening }
 import ./outlook { Hope, Outlook }
 import ./samples { day }
-import ./scenes { coordinator, open_on, remaining, split, visit }
+import ./scenes { coordinator, open_on, remaining, set_aside, split, visit }
 import ./servings { Servings }
 import ./supply { Gift }
 
@@ -54,6 +54,7 @@ pub type Step =
   | undo_visit(u8)
   | open_extra(Soon, Few?)
   | split(Product, Spread?)
+  | set_aside(u8, Soon?)
   | wait(Few)
 
 // ## What's recorded
@@ -66,6 +67,7 @@ pub data Lot {
   use_by: Int?,
   is_labeled: Bool,
   is_gift: Bool,
+  set_aside_until: Int? = none,
 }
 
 pub data Pledge { id: Int, product: Product, packages: Int, due: Int, percent: Int }
@@ -107,6 +109,12 @@ fn Ledger.is_hoped_for(self, product: Product) -> Bool { (@keeps_days[Int(produc
 
 pub fn Ledger.openings_from(self, first: Int) -> List<Int> {
   @openings.keys().filter(number => number >= first).sorted()
+}
+
+// Whether a lot stays in the back room at an opening. One that would expire there doesn't (rule 2).
+pub fn Ledger.keeps_aside(self, lot: Lot, opening: Int) -> Bool {
+  until = lot.set_aside_until else return false
+  opening < until and lot.lasts_to(@openings_from(opening + 1)[0])
 }
 
 // ## What a plan should be made from
@@ -223,6 +231,9 @@ pub fn Ledger.apply(edit self, step: Step) {
     }
     :open_extra(days, households) => @open([@today + days - 1], households)
     :split(product, spread) => @split(product.group, spread)
+    :set_aside(pick, days) => if not @lots.is_empty() {
+      @set_aside(Int(pick) % @lots.size, days.map(count => @today + count))
+    }
     :wait(days) => @wait(days)
   }
 
@@ -233,6 +244,9 @@ pub fn Ledger.apply(edit self, step: Step) {
   listed = json.decode<Listing>(coordinator().get("/lots?include_empty=true").body)
   expect listed.items.map(lot => lot.use_by)
     == @lots.map(lot => lot.use_by.map(number => day(number)))
+
+  expect listed.items.map(lot => lot.set_aside_until)
+    == @lots.map(lot => lot.set_aside_until.map(number => day(number)))
 }
 
 data Listing is json.Json { items: List<lots.Lot> }
@@ -256,6 +270,15 @@ fn Ledger.split(edit self, group: Group, spread: Spread?) {
   } else {
     undo("/shelves/{group.name}/split")
     _ = @spreads.swap_remove(group)
+  }
+}
+
+fn Ledger.set_aside(edit self, at: Int, until: Int?) {
+  @lots[at].set_aside_until = until
+  if until is some(number) {
+    set_aside(@lots[at].id, "{day(number)}")
+  } else {
+    undo("/lots/{@lots[at].id}/set-aside")
   }
 }
 
@@ -326,7 +349,10 @@ pub fn Ledger.come(edit self, size: Int, items: [(Product, Int)], on: Int) -> Bo
   for (product, packages) in items {
     usable = @lots.filter(lot => lot.product == product and lot.lasts_to(on))
     var wanted = packages
-    for lot in usable.sorted_by(lot => (lot.received > on, lot.use_by else Int.max_value())) {
+    in_turn = usable.sorted_by(
+      lot => (@keeps_aside(lot, on), lot.received > on, lot.use_by else Int.max_value())
+    )
+    for lot in in_turn {
       taken = min(wanted, @left_of(lot))
       if taken > 0 { takings.push(Taking { lot_id: lot.id, packages: taken }) }
       wanted -= taken

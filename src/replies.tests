@@ -8,7 +8,7 @@ import ./groups { Group }
 import ./ledger { Delivery, Few, Gap, Hundredths, Ledger, Lot, Many, Soon, Product, Start, Step }
 import ./limits { sizes }
 import ./outlook { Hope, Stock }
-import ./plans { Batch, FoodPlan, Plan, ShelfPlan }
+import ./plans { Batch, FoodPlan, KeptLot, Plan, ShelfPlan }
 import ./samples { day }
 import ./servings { Servings }
 import ./scenes { coordinator, test_keys, with_server }
@@ -132,6 +132,52 @@ test "a split shelf keeps the rules all month, and a spread changes nothing but 
   })
 }
 
+// The steps above seldom keep a lot aside until its day comes, or until it would spoil.
+test "every plan keeps the rules, in a month of set-aside lots" (
+  start: Start,
+  drives: [(Delivery, Soon); 4],
+) {
+  set_time_limit(5m)
+  with_server(() => {
+    var ledger = Ledger(Start { ..start, day: 1 })
+    for at, (delivery, days) in drives {
+      ledger.apply(:donate(delivery))
+      ledger.apply(:set_aside(u8(at + 1), days))
+    }
+
+    for _ in 0..4 {
+      ledger.wait(ledger.openings_from(ledger.today + 1)[0] - ledger.today)
+      plan = checked_plan(ledger, false) else panic("there's a past visit")
+      serve(edit ledger, plan)
+      expect checked_plan(ledger, false) == plan
+
+      // Nobody who kept to the limits has had a package of a lot that's still set aside.
+      expect plan.set_aside.all(lot => lot.packages == ledger.lots[lot.lot_id - 1].packages)
+    }
+  })
+}
+
+// A purchase isn't projected, so one that's set aside should leave no trace.
+test "the shelves and the shopping list are as they would be without a set-aside lot" (
+  start: Start,
+  steps: [Step; 4],
+  delivery: Delivery,
+  cents: u16,
+) {
+  set_time_limit(5m)
+  with_server(() => {
+    var ledger = Ledger(start)
+    for step in steps { ledger.apply(step) }
+
+    shopping = "/shopping-list?budget={Money.units(cents)}"
+    (plan, list) = (checked_plan(ledger, false), coordinator().get(shopping).body)
+    ledger.apply(:buy(delivery))
+    ledger.apply(:set_aside(u8(ledger.lots.size - 1), 10))
+    expect checked_plan(ledger, false)?.shelves == plan?.shelves
+    expect plan is none or coordinator().get(shopping).body == list
+  })
+}
+
 // Rule 4 from the families' side, with no model of the pace.
 test "if food keeps and pledges come, no household's limit falls during the month" (
   size: Hundredths,
@@ -216,6 +262,7 @@ fn checked_plan(ledger: Ledger, after_today: Bool) -> Plan? {
   expect plan.shelves.map(shelf => shelf.group) == Group.all
 
   for product in Product.all { check_packages(product, plan, ledger, coming) }
+  check_set_aside(plan, ledger, coming[0])
   for shelf in plan.shelves {
     check_limits(shelf, plan)
     check_sections(shelf, ledger)
@@ -265,12 +312,14 @@ fn check_sections(shelf: ShelfPlan, ledger: Ledger) {
 }
 
 // What the lot had before the opening's own visits. If it has expired, only what's left matters.
+// One that's kept aside counts for nothing.
 fn before_opening(ledger: Ledger, lot: Lot, opening: Int) -> Int {
+  if ledger.keeps_aside(lot, opening) { return 0 }
   taken = ledger.visits.sum(visit => if visit.day == opening { visit.took(lot) } else { 0 })
   ledger.left_of(lot) + if lot.lasts_to(opening) { taken } else { 0 }
 }
 
-// Rules 2 and 3: the plan has each package that's here in the right place, and no others.
+// Rules 2, 3 and 14: the plan has each package that's here in the right place, and no others.
 fn check_packages(product: Product, plan: Plan, ledger: Ledger, coming: [Int]) {
   lots = ledger.lots.filter(lot => lot.product == product)
   var lasting = 0
@@ -293,6 +342,17 @@ fn check_packages(product: Product, plan: Plan, ledger: Ledger, coming: [Int]) {
 
   foods = plan.shelves[Int(product.group)].foods.filter(food => food.food_id == product.id())
   expect foods.sum(food => food.put_out + food.held_back) == lasting
+}
+
+fn check_set_aside(plan: Plan, ledger: Ledger, opening: Int) {
+  kept = ledger.lots.filter(lot => ledger.keeps_aside(lot, opening) and ledger.left_of(lot) > 0)
+  expect plan.set_aside == kept.map(lot => KeptLot {
+    lot_id: lot.id,
+    food_id: lot.product.id(),
+    name: lot.product.name,
+    until: day(lot.set_aside_until else panic("a kept lot has a day")),
+    packages: ledger.left_of(lot),
+  })
 }
 
 fn listed(batches: [Batch], lot: Lot) -> Int {
