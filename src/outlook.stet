@@ -62,10 +62,15 @@ pub fn Stock.servings(self) -> Int { @packages * @per_package }
 // The stock that the opening's plan divides up. What's set aside is left out, unless it won't last
 // until the pantry opens again, since such food is never held back.
 pub fn Outlook.at_hand(self, stock: [Stock]) -> List<Stock> {
+  claim result
+    == stock.map(lot => lot.at_hand(@sessions[0].reopens_on)).filter(lot => lot.packages > 0)
+
   stock.map(lot => lot.at_hand(@first().reopens_on)).filter(lot => lot.packages > 0)
 }
 
 pub fn Stock.at_hand(self, reopens_on: Date) -> Stock {
+  claim pace.is_at_hand(result, self, reopens_on)
+
   released = if @is_good_on(reopens_on) { 0 } else { @set_aside }
   Stock { ..self, packages: @packages + released, set_aside: @set_aside - released }
 }

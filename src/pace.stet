@@ -9,6 +9,19 @@ pub spec fn expires_before(lot: Stock, day: Date) -> Bool {
   lot.use_by is some(last) and last < day
 }
 
+// What's set aside counts only if it won't last until the pantry opens again.
+pub spec fn packages_at_hand(lot: Stock, reopens_on: Date) -> Int {
+  if expires_before(lot, reopens_on) { lot.packages + lot.set_aside } else { lot.packages }
+}
+
+pub spec fn is_at_hand(part: Stock, lot: Stock, reopens_on: Date) -> Bool {
+  part.packages == packages_at_hand(lot, reopens_on)
+    and part.food_id == lot.food_id
+    and part.per_package == lot.per_package
+    and part.use_by == lot.use_by
+    and part.here_last_time == lot.here_last_time
+}
+
 pub spec fn servings_in(stock: [Stock]) -> Int { stock.sum(lot => lot.packages * lot.per_package) }
 
 pub spec fn servings_expiring(stock: [Stock], before: Date) -> Int {

@@ -11,7 +11,7 @@ import ./allowance { Earlier }
 import ./amounts { Spread }
 import ./groups { Group }
 import ./limits { sizes }
-import ./outlook { Session, Stock }
+import ./outlook { Outlook, Session, Stock }
 import ./pace { expires_before }
 import ./sections { Section, Stack }
 import ./servings { Servings }

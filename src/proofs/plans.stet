@@ -1,9 +1,12 @@
 // The steps behind the claims in plans.stet.
 part of plans
 
+spec fn in_group(known: Situation, group: Group) -> [Stock] {
+  known.stock.filter(lot => known.foods.get(lot.food_id) is some(food) and food.group == group)
+}
+
 spec fn usable(known: Situation, group: Group) -> [Stock] {
-  known.stock
-    .filter(lot => known.foods.get(lot.food_id) is some(food) and food.group == group)
+  known.outlook.at_hand(in_group(known, group))
     .filter(lot => not expires_before(lot, known.outlook.sessions[0].day))
 }
 
@@ -12,6 +15,8 @@ spec fn is_sound(planned: Shelf, known: Situation, group: Group) -> Bool {
   opaque
   (portions, opening) = (planned.portions, known.outlook.sessions[0])
   is_permutation(portions.map(portion => portion.stock), usable(known, group))
+    and known.outlook.at_hand(in_group(known, group)) returns _
+    and (every lot in in_group(known, group) { lot.at_hand(opening.reopens_on) returns _ })
     and every portion in portions {
       (portion.free == 0 or portion.stock.use_by is not none)
         and (portion.free == portion.stock.packages
@@ -47,8 +52,36 @@ proof fn shelf_keeps_its_word(shown: ShelfPlan, known: Situation, group: Group, 
       lot => lasting(lot, id, opening),
     )
     prove usable(known, group).sum(lot => lasting(lot, id, opening))
+      <= known.outlook.at_hand(in_group(known, group)).sum(lot => lasting(lot, id, opening))
+    set_aside_stays_out(known.outlook, in_group(known, group), id)
+    prove in_group(known, group).sum(lot => lasting(lot, id, opening))
       <= known.stock.sum(lot => lasting(lot, id, opening))
   }
+}
+
+// What's set aside adds nothing to the food that lasts, which is all that can be put out.
+proof fn set_aside_stays_out(outlook: Outlook, stock: [Stock], food_id: Int) {
+  spec opening = outlook.sessions[0]
+
+  require outlook.at_hand(stock) returns _
+  require every each in stock { each.at_hand(opening.reopens_on) returns _ }
+
+  claim outlook.at_hand(stock).sum(lot => lasting(lot, food_id, opening))
+    <= stock.sum(lot => lasting(lot, food_id, opening))
+
+  lots = stock.map(each => each.at_hand(opening.reopens_on))
+  prove every at, lot in stock {
+    lasting(lots[at], food_id, opening) == lasting(lot, food_id, opening)
+  }
+
+  prove lots.sum(lot => lasting(lot, food_id, opening))
+    == stock.sum(lot => lasting(lot, food_id, opening))
+  prove lots.filter(lot => lot.packages > 0).sum(lot => lasting(lot, food_id, opening))
+    <= lots.sum(lot => lasting(lot, food_id, opening))
+}
+
+spec fn is_all_free(portion: Portion, lot: Stock, opening: Session) -> Bool {
+  pace.is_at_hand(portion.stock, lot, opening.reopens_on) and portion.free == portion.stock.packages
 }
 
 proof fn free_food_is_listed(shown: [Batch], known: Situation, planned: [Shelf]) {
@@ -63,11 +96,11 @@ proof fn free_food_is_listed(shown: [Batch], known: Situation, planned: [Shelf])
   claim every lot in known.stock {
     is_last_chance =
       not expires_before(lot, opening.day) and expires_before(lot, opening.reopens_on)
-    if is_last_chance and lot.packages > 0 and known.foods.has(lot.food_id) {
+    if is_last_chance and lot.packages + lot.set_aside > 0 and known.foods.has(lot.food_id) {
       any batch in shown {
         batch.food_id == lot.food_id
           and batch.use_by == lot.use_by
-          and batch.packages == lot.packages
+          and batch.packages == lot.packages + lot.set_aside
       }
     }
   }
@@ -84,19 +117,41 @@ proof fn free_food_is_listed(shown: [Batch], known: Situation, planned: [Shelf])
   prove every lot in known.stock {
     if not expires_before(lot, opening.day)
         and expires_before(lot, opening.reopens_on)
-        and lot.packages > 0
+        and lot.packages + lot.set_aside > 0
         and known.foods.has(lot.food_id) {
-      any portion in free { portion.stock == lot and portion.free == lot.packages }
+      any portion in free { is_all_free(portion, lot, opening) }
     }
   } by {
     food = known.foods[lot.food_id]
     at = Int(food.group)
-    prove usable(known, food.group).has(lot)
-    prove planned[at].portions.map(each => each.stock).has(lot)
-    prove any portion in planned[at].portions {
-      portion.stock == lot and portion.free == lot.packages
-    }
+    stock = in_group(known, food.group)
+    prove stock.has(lot)
+    prove is_sound(planned[at], known, food.group)
+    released = lot.at_hand(opening.reopens_on)
+    prove known.outlook.at_hand(stock) returns _
+    prove every each in stock { each.at_hand(opening.reopens_on) returns _ }
+    prove lot.at_hand(opening.reopens_on) returns _
+    prove pace.packages_at_hand(lot, opening.reopens_on) > 0
+    lot_is_at_hand(known.outlook, stock, lot)
+    prove usable(known, food.group).has(released)
+    prove planned[at].portions.map(each => each.stock).has(released)
+    prove any portion in planned[at].portions { is_all_free(portion, lot, opening) }
   }
+}
+
+proof fn lot_is_at_hand(outlook: Outlook, stock: [Stock], lot: Stock) {
+  spec reopens_on = outlook.sessions[0].reopens_on
+
+  require every each in stock { each.at_hand(reopens_on) returns _ }
+  require outlook.at_hand(stock) returns _, lot.at_hand(reopens_on) returns _
+  require stock.has(lot), pace.packages_at_hand(lot, reopens_on) > 0
+
+  claim outlook.at_hand(stock).has(lot.at_hand(reopens_on))
+
+  at = stock.find(lot) else never
+  lots = stock.map(each => each.at_hand(reopens_on))
+  prove lots[at] == lot.at_hand(reopens_on)
+  prove lots.filter(each => each.packages > 0).has(lots[at])
 }
 
 proof fn sections_are_fair(shown: ShelfPlan, known: Situation, out: [Stack], divided: [Section]) {
