@@ -68,16 +68,6 @@ proof fn set_aside_stays_out(outlook: Outlook, stock: [Stock], food_id: Int) {
 
   claim outlook.at_hand(stock).sum(lot => lasting(lot, food_id, opening))
     <= stock.sum(lot => lasting(lot, food_id, opening))
-
-  lots = stock.map(each => each.at_hand(opening.reopens_on))
-  prove every at, lot in stock {
-    lasting(lots[at], food_id, opening) == lasting(lot, food_id, opening)
-  }
-
-  prove lots.sum(lot => lasting(lot, food_id, opening))
-    == stock.sum(lot => lasting(lot, food_id, opening))
-  prove lots.filter(lot => lot.packages > 0).sum(lot => lasting(lot, food_id, opening))
-    <= lots.sum(lot => lasting(lot, food_id, opening))
 }
 
 spec fn is_all_free(portion: Portion, lot: Stock, opening: Session) -> Bool {
@@ -131,27 +121,9 @@ proof fn free_food_is_listed(shown: [Batch], known: Situation, planned: [Shelf])
     prove known.outlook.at_hand(stock) returns _
     prove every each in stock { each.at_hand(opening.reopens_on) returns _ }
     prove lot.at_hand(opening.reopens_on) returns _
-    prove pace.packages_at_hand(lot, opening.reopens_on) > 0
-    lot_is_at_hand(known.outlook, stock, lot)
-    prove usable(known, food.group).has(released)
     prove planned[at].portions.map(each => each.stock).has(released)
     prove any portion in planned[at].portions { is_all_free(portion, lot, opening) }
   }
-}
-
-proof fn lot_is_at_hand(outlook: Outlook, stock: [Stock], lot: Stock) {
-  spec reopens_on = outlook.sessions[0].reopens_on
-
-  require every each in stock { each.at_hand(reopens_on) returns _ }
-  require outlook.at_hand(stock) returns _, lot.at_hand(reopens_on) returns _
-  require stock.has(lot), pace.packages_at_hand(lot, reopens_on) > 0
-
-  claim outlook.at_hand(stock).has(lot.at_hand(reopens_on))
-
-  at = stock.find(lot) else never
-  lots = stock.map(each => each.at_hand(reopens_on))
-  prove lots[at] == lot.at_hand(reopens_on)
-  prove lots.filter(each => each.packages > 0).has(lots[at])
 }
 
 proof fn sections_are_fair(shown: ShelfPlan, known: Situation, out: [Stack], divided: [Section]) {
