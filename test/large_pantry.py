@@ -111,6 +111,24 @@ def check_split_plans():
     check_plan(has_several_sections=True)
 
 
+def check_all_set_aside():
+    """Every lot is set aside, so nothing is put out, and the largest visit has only those to take from."""
+    stock = succeed("GET", "/stock")
+    succeed("PUT", "/lots/1/set-aside", {"until": "2999-12-31"})
+    rows = "update lot set set_aside_until = '2999-12-31'"
+    subprocess.run(["psql", "-q", os.environ["DATABASE_URL"], "-c", rows], check=True)
+    assert succeed("GET", "/stock") == stock
+
+    plan = succeed("GET", "/plan")
+    assert all(shelf["foods"] == [] for shelf in plan["shelves"])
+    accounted = sum(each["packages"] for each in plan["set_aside"] + plan["offer_freely"])
+    assert accounted == sum(group["packages"] for group in stock)
+    assert succeed("GET", "/signs").count("<section>") == 1
+    assert 0 < succeed("GET", "/shopping-list?budget=100000")["total"] <= 100_000
+    check_largest_visit()
+    succeed("DELETE", "/lots/1/set-aside")
+
+
 def check_most_uneven():
     """One household gets thousands of servings, which the other sizes match from the smallest packages."""
     rows = f"""
@@ -164,6 +182,7 @@ try:
     check_split_plans()
     check_largest_visit()
     check_rush()
+    check_all_set_aside()
     check_most_uneven()
 finally:
     server.terminate()
