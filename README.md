@@ -38,6 +38,7 @@ Every route but `GET /healthz` needs a bearer token. Those marked * are for a co
 | `POST /foods`, `PUT /foods/:id` *, `GET /foods` | A product in one size: `name`, `group`, `package`, `serving`?, `keeps_days`?, `price`?. A `PUT` replaces them all, but one without `keeps_days` leaves that as it was |
 | `POST /donations`, `POST /purchases` | A lot of stock: `food_id`, `packages`, `use_by`?, `received_on`?, and a purchase's total `cost` |
 | `GET /lots`, `DELETE /lots/:id` | Lists lots, by `food_id`? and `include_empty`?, or undoes one |
+| `PUT /lots/:id/set-aside` *, `DELETE /lots/:id/set-aside` * | Keeps a lot in the back room `until` a day after today (below), or undoes that |
 | `POST /spoilage`, `GET /spoilage`, `DELETE /spoilage/:id` | Food that was thrown away: `lot_id`, `packages` |
 | `POST /visits`, `GET /visits?day=`, `DELETE /visits/:id` | `household_size`, `items` of `food_id` and `packages`, `day`? |
 | `POST /openings` *, `GET /openings?from=`, `DELETE /openings/:day` * | The calendar: `days`, and `expected_households`? to override the projection. The first opening needs that |
@@ -53,6 +54,7 @@ The groups are `grains`, `protein`, `vegetables`, `fruit`, `dairy` and `other`. 
 - A shelf's `servings_hoped_for` are likely to have come, and still be good, by the last opening of the month ahead.
 - `offer_freely` is food that would otherwise spoil. It doesn't count toward the limits. But if it was held over from the previous opening, its shelf may put out less, or nothing, to leave enough for the month's later openings.
 - `give_away_now` will expire before the opening, and `discard` already has.
+- `set_aside` lists the lots that stay in the back room, with the `packages` that are left of each. They aren't counted as `held_back`.
 - `reopens_on` is the following opening. `reopens_on_is_guess` is true if that isn't on the calendar, and otherwise false.
 - `attendance` is who is expected at each opening of the month ahead.
 
@@ -69,7 +71,20 @@ The section with the largest packages is shared out first, and each later one ma
 
 If a section would give no expected household a package, or some size of household would get nothing from the whole shelf, sections are joined until that's no longer so, or only one is left. The plan marks those as `joined`.
 
+## Setting food aside
+Food that was given for Easter, or for the lean summer weeks, can wait in the back room until a day that you choose:
+
+    api /lots/2/set-aside -X PUT --json '{"until": "2027-03-22"}'
+
+That sets the whole lot aside at once. The day has to be after today, and needn't be on the calendar. Another `PUT` changes it, and a `DELETE` undoes it. The lot shows the day as `set_aside_until`, even once that has passed.
+
+For an opening before that day, the shelves and the shopping list are worked out without the lot, and a visit takes from it only when the food's other lots have run out. From that day on it's ordinary stock. All along, `/stock` counts it, its spoilage is recorded as usual, and it counts in projecting donations.
+
+**Food isn't kept aside to spoil.** If a lot won't last to the following opening, the plan leaves it out of `set_aside`, and lists it to be offered freely, given away or discarded. It's never put out under the limits. If it's free, visits take from it like any other lot, and it can be held-over food.
+
 ## What it doesn't do
+- **Setting a lot aside can make a month uneven.** No opening before its day counts on it, so those get less than the ones after.
+- **A lot can be set aside past its use-by day,** with no warning. It's then all free at the last opening that it lasts to.
 - **A joined section can still favor early arrivals,** as a shelf with no spread can. Its packages differ by more than the spread, and those who come first can choose the largest.
 - **A split shelf can have more left at closing,** since each section may leave almost a package for each household. Its sections can also differ from one opening to the next.
 - **Held-over food can close a shelf for the day.** A family that can't use the free food then gets nothing from that group.
@@ -83,12 +98,13 @@ If a section would give no expected household a package, or some size of househo
 - **A following opening that isn't on the calendar is guessed,** and the plan's `reopens_on_is_guess` says so. If the real one is later, food that was held back can expire first.
 
 ## What's proved, and what's tested
-The proofs start from what has been read and projected: the stock and how much of it came by the previous opening, the catalog and the spreads, the openings and their crowds, the hoped-for donations and the month's best opening so far. On an opening's own day, the stock is as it was before that day's visits. The proofs hold for any of those, whenever a request gets an answer, and they end at the values of a reply. The rules' numbers are those in NOTES.md.
+The proofs start from what has been read and projected: the stock, how much of it is set aside and how much came by the previous opening, the catalog and the spreads, the openings and their crowds, the hoped-for donations and the month's best opening so far. On an opening's own day, the stock is as it was before that day's visits. The proofs hold for any of those, whenever a request gets an answer, and they end at the values of a reply. The rules' numbers are those in NOTES.md.
 
 Proved of `/plan`:
 - **Limits (rules 1 and 11)** are whole packages, and a larger household never gets a lower one, in each section and on the whole shelf.
-- **Food that won't last (rule 2)** to the following opening is all offered freely, and none of it is held back. Nothing that has expired by the opening is put out or offered. It's listed to be given away or discarded. If the following opening isn't on the calendar, its day is a guess, and the plan says so just then.
-- **Only real stock goes out (rule 3).** A plan divides up exactly the unexpired packages that are here, and each food that's put out is in exactly one section. Every section has enough for every expected household to take its limit (rule 11), with less than a package per household left over. If the shelf has one for each, every size gets at least one.
+- **Food that won't last (rule 2)** to the following opening is all offered freely, even if it's set aside, and none of it is held back. Nothing that has expired by the opening is put out or offered. It's listed to be given away or discarded. If the following opening isn't on the calendar, its day is a guess, and the plan says so just then.
+- **Only real stock goes out (rule 3).** A plan divides up exactly the unexpired packages that are here and aren't kept aside, and each food that's put out is in exactly one section. Every section has enough for every expected household to take its limit (rule 11), with less than a package per household left over. If the shelf has one for each, every size gets at least one.
+- **No set-aside package is put out (rule 14).** Of each food, no more is put out and held back than the packages that aren't set aside. `set_aside` lists just those set-aside lots that last to the following opening. Finding which lots are set aside for an opening is only tested.
 - **A split shelf is even to within its spread (rule 10).** Of two households of one size that take their limits, neither gets more than the spread times the other's servings, unless a section is marked `joined`. That sections are joined only when they have to be is only tested.
 - **Splitting leaves nobody with nothing (rule 12)** who would have had something from the whole shelf. A shelf with no spread has at most one section, with the whole shelf's limits.
 - **What's put out, held back and free (rule 13)** is worked out without the spreads.
@@ -109,7 +125,8 @@ Checked as it runs:
 - The database refuses any change after which a lot isn't exactly what remains, plus what was taken or spoiled (rule 5).
 
 Only tested:
-- Reading the stock, pledges and earlier visits from the database, and writing the replies. For drawn pantries, src/replies.tests takes each step on the server and in a plain ledger, and holds the replies to rules 1 to 6 and 9 to 13, and the lots' dates to rule 8. It also plays drawn months of dated food, and of food that keeps, in which no household's limit may fall. Those months have no spread. It checks that pledges under 50% change no advice, and that a spread doesn't change the shopping list.
+- Reading the stock, pledges and earlier visits from the database, and writing the replies. For drawn pantries, src/replies.tests takes each step on the server and in a plain ledger, and holds the replies to rules 1 to 6 and 9 to 15, and the lots' dates to rule 8. It also plays drawn months of dated food, and of food that keeps, in which no household's limit may fall. Those months have no spread. It checks that pledges under 50% change no advice, that a spread doesn't change the shopping list, and that the shelves and the shopping list are as they would be without a set-aside lot.
+- Which lots a visit takes from, and that setting a lot aside changes no count of packages (rule 15).
 - Converting to servings, projecting attendance and donations, that a shelf has a fair mix of its foods and sizes, and that limits are in proportion to a household's size.
 - Which foods share a section, when sections join, their order, and how a later one makes up for those before it. src/sections.tests compares these with a slow model, for drawn shelves.
 - Who may call what, that no request crashes the server, and that volunteers who record visits at once don't block each other.
