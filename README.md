@@ -98,23 +98,26 @@ For an opening before that day, the shelves and the shopping list are worked out
 - **A following opening that isn't on the calendar is guessed,** and the plan's `reopens_on_is_guess` says so. If the real one is later, food that was held back can expire first.
 
 ## What's proved, and what's tested
-The proofs start from what has been read and projected: the stock, how much of it is set aside and how much came by the previous opening, the catalog and the spreads, the openings and their crowds, the hoped-for donations and the month's best opening so far. On an opening's own day, the stock is as it was before that day's visits. The proofs hold for any of those, whenever a request gets an answer, and they end at the values of a reply. The rules' numbers are those in NOTES.md.
+The proofs start from what has been read and projected, and end at the values of a reply. So they take these as given: the stock, which of it is set aside, which came by the previous opening, the catalog, the spreads, the openings and their crowds, the likely donations, and the month's best opening so far. On an opening's own day, the stock is as it was before that day's visits. The proofs don't promise that a request gets an answer. The rules' numbers are those in NOTES.md.
 
 Proved of `/plan`:
 - **Limits (rules 1 and 11)** are whole packages, and a larger household never gets a lower one, in each section and on the whole shelf.
-- **Food that won't last (rule 2)** to the following opening is all offered freely, even if it's set aside, and none of it is held back. Nothing that has expired by the opening is put out or offered. It's listed to be given away or discarded. If the following opening isn't on the calendar, its day is a guess, and the plan says so just then.
-- **Only real stock goes out (rule 3).** A plan divides up exactly the unexpired packages that are here and aren't kept aside, and each food that's put out is in exactly one section. Every section has enough for every expected household to take its limit (rule 11), with less than a package per household left over. If the shelf has one for each, every size gets at least one.
-- **No set-aside package is put out (rule 14).** Of each food, no more is put out and held back than the packages that aren't set aside. `set_aside` lists just those set-aside lots that last to the following opening. Finding which lots are set aside for an opening is only tested.
+- **Food that won't last (rule 2)** to the following opening is all offered freely, even if it's set aside, and none of it is held back. Food that has expired by the opening is never put out or offered, and is listed to be given away or discarded. The plan says whether the following opening's day is a guess.
+- **Only real stock goes out (rule 3).** A plan divides up exactly the unexpired packages that are here and aren't kept aside, and each food that's put out is in exactly one section. Every section has enough for every expected household to take its limit (rule 11), with less than a package per household left over. If a package is put out for each household, every size gets at least one.
+- **No set-aside package is put out (rule 14).** Of each food, what's put out and held back is no more than the packages that aren't set aside. `set_aside` lists just those set-aside lots that last to the following opening. Finding which lots are set aside for an opening is only tested.
 - **A split shelf is even to within its spread (rule 10).** Of two households of one size that take their limits, neither gets more than the spread times the other's servings, unless a section is marked `joined`. That sections are joined only when they have to be is only tested.
 - **Splitting leaves nobody with nothing (rule 12)** who would have had something from the whole shelf. A shelf with no spread has at most one section, with the whole shelf's limits.
-- **What's put out, held back and free (rule 13)** is worked out without the spreads.
-- **Later openings keep their part of the packages (rule 4).** Of those that would last to one of the month's later openings, with likely donations, no more than today's part goes out, rounded up. Once it has, the next three rules put out no more.
-- **No package goes out at the cost of the month's later openings (rule 9),** unless it's dated and the shelf goes no faster than would use that food up in time. What's held back, with the likely donations that would still be good, gives those openings, taken together, the lower of two amounts per person: the month's best so far, up to a full share, and what's put out today plus the held-over food.
-- **Each shelf keeps to the month's pace in servings (rule 4),** as NOTES.md gives it, and no package is held back that both the pace and rule 9 have room for. So what's held back, with the likely donations that would still be good, is at least as much per person for the month's later openings taken together, unless a slower pace would let food spoil. And what's put out matches the month's best opening, to within a package and up to a full share, if the supply can keep that up.
-- **Dated food goes out in time.** To within a package, it's put out at a pace that would use it up before it expires.
-- **Other food is free only if it would spoil** even at full shares, and all such food is, to within a package.
+- **A spread doesn't change what's put out, held back or free (rule 13).**
 
-The proofs of rules 4 and 9 are about what one plan puts out. That a whole month comes out even is only tested, and a loss, or dated food that has to go out early, can still make it uneven.
+**That late families get a comparable choice (rule 4) is proved only in part.** The proofs below are about one plan, and not a whole month. They leave out the lots that are kept aside, and "dated" means food that expires within the month ahead. What's left for later openings is what's held back plus the likely donations that would still be good, and those openings are taken together.
+- **A shelf has a cap on packages.** For each later opening of the month, no more packages go out than the number that won't last to it, plus today's part of the rest and of the likely donations, rounded up. The cap is on the total, and doesn't say which packages go. It can keep a shelf below the paces that follow.
+- **A shelf keeps to the month's pace in servings,** as NOTES.md gives it. That leaves the month's later openings at least as much per person, unless dated food calls for a faster pace. Other food may then go out at that pace too.
+- **A shelf isn't stingy.** No package is held back that the pace and rule 9 have room for. So today matches the month's best opening, to within a package and up to a full share, if the supply can keep that up.
+- **No package goes out at the cost of the month's later openings (rule 9).** They're left the lower of two amounts per person: the month's best so far, up to a full share, and what's put out today plus the held-over food. The exception is dated food, at a pace no faster than would use it up in time. At the month's first opening there's no best so far, so this promises nothing.
+- **Dated food goes out in time,** at a pace that would use it up before it expires, to within its largest package.
+- **Food that lasts to the following opening is free only if it would spoil** even at full shares. All such dated food is free, to within a package.
+
+A month can meet all of these and still be uneven, after a loss, with dated food, or with packages of very different sizes. Then the small ones can run out early, and leave late families nothing while large ones are held back. REVIEWS.md has three such months.
 
 Proved of the other advice:
 - `/signs` is made from that same plan. Each section with a limit gets one sign, in order, which has its number and its foods' names, and on which every size of household has exactly one line, with its limit. Wording the signs and putting them on the page is only tested, and so is the sign for free food.
@@ -125,7 +128,7 @@ Checked as it runs:
 - The database refuses any change after which a lot isn't exactly what remains, plus what was taken or spoiled (rule 5).
 
 Only tested:
-- Reading the stock, pledges and earlier visits from the database, and writing the replies. For drawn pantries, src/replies.tests takes each step on the server and in a plain ledger, and holds the replies to rules 1 to 6 and 9 to 15, and the lots' dates to rule 8. It also plays drawn months of dated food, and of food that keeps, in which no household's limit may fall. Those months have no spread. It checks that pledges under 50% change no advice, that a spread doesn't change the shopping list, and that the shelves and the shopping list are as they would be without a set-aside lot.
+- Reading the stock, pledges and earlier visits from the database, and writing the replies. For drawn pantries, src/replies.tests takes each step on the server and in a plain ledger, and holds the replies to rules 1 to 6 and 9 to 15, and the lots' dates to rule 8. It also plays drawn months of dated food. In other drawn months, of one food that keeps and with no spread, no household's limit may fall. It checks that pledges under 50% change no advice, that a spread doesn't change the shopping list, and that the shelves and the shopping list are as they would be without a set-aside lot.
 - Which lots a visit takes from, and that setting a lot aside changes no count of packages (rule 15).
 - Converting to servings, projecting attendance and donations, that a shelf has a fair mix of its foods and sizes, and that limits are in proportion to a household's size.
 - Which foods share a section, when sections join, their order, and how a later one makes up for those before it. src/sections.tests compares these with a slow model, for drawn shelves.
