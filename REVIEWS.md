@@ -41,3 +41,40 @@ These follow README.md, NOTES.md or the code's comments, but could hurt someone.
 - **Should a joined section warn on its sign?** With a spread of 2, a sack of 100 servings shares a section with 4 cans of 1, so the first household can get 100 times what the next does.
 
 You've already accepted these, which work as described: a 50% pledge of 2,000 puts out all 200 cans at once, 45 cans leave out people who live alone, today's plan lists food that has gone, held-over food can close a shelf, and a guessed opening can hold back food that expires first.
+
+## 9 January 2027, of 8d0a54c
+
+Two more bugs, in the shopping list and in projecting attendance. The three above are still open.
+
+### What I tried
+- 300 small shopping lists with dated stock and perishable food for sale, against a search of every choice. In the 200 without pledges, every percentage was right and the leanest opening got the best that the money allowed. Of the 100 with pledges of perishable food, 26 had a wrong percentage (bug 1).
+- Three pantries for 170 days each, over a new year and a leap day, with attendance and donations projected from their own history. All 510 plans agreed with a model of NOTES.md on households and hoped-for servings, and held still through visits.
+- 190 months of like-sized packages, with changing crowds, pledges, and openings twice a week, weekly or fortnightly. These and the three pantries ran on a copy whose date I could set. Every example below was seen in the program as it's committed.
+- A first opening, a calendar that stops short, correcting a food, misspelled fields, and cutting the database's connections between visits, which lost none.
+- The signs still haven't been seen in a browser, since the screenshot tool found none here.
+
+### Bugs
+Each starts with an empty pantry on Saturday 9 January 2027, and twelve Saturdays on the calendar from that day.
+
+**1. The shopping list overlooks a pledge that won't last to the last opening of the month ahead, and spends the money on the wrong group.**
+- Input: 10 households (28 people) are expected at each opening. The stock is 196 Beans of 4 servings (protein) and 441 Pasta of 8 (grains), which both keep and cost $1. There's a 100% pledge, due on 10 January, of 98 Eggs of 12 servings (protein) with a `keeps_days` of 21. Ask for `/shopping-list?budget=50`.
+- Right: 50 Pasta, with protein at 100% and grains at 60%. A full share of protein is 392 servings an opening. The eggs give that on 16, 23 and 30 January, and the beans on 9 January and 6 February. NOTES.md counts a pledge toward the openings at which it's still good, raises the leanest group first, and "never aims past a full share".
+- Got: 50 Beans and no Pasta, with protein at 40%, just as with no pledge. With $1,000, it buys 294 Beans that aren't needed. With a `keeps_days` of 27, the list is right.
+- Weekly pledges show it too. Take 147 Yogurt of 4 servings with a `keeps_days` of 14, and 100% pledges of 147 more for 10, 17, 24 and 31 January. That's a full share of dairy at all five openings. The list says 60%, and with $1,000 it buys $294 of dry milk (8 servings for $2).
+
+**2. The first opening's estimate is forgotten once that opening isn't the next, and there's then no plan until a visit is recorded.**
+- Input: only the first opening has an `expected_households`, of 30, as README.md allows. Before any visit, ask for `/plan?after_today=true`.
+- Right: a plan for 16 January with 30 households. With no history, NOTES.md goes by "the first estimate on the calendar", and today's `/plan` does expect 30 on that day.
+- Got: a 409, `no_attendance`, and the same from `/signs` and `/shopping-list`. Plain `/plan` gets it too if the first opening has passed and its visits are still on paper. The message does say how to get around it.
+
+### For the owner to decide
+These follow README.md, NOTES.md or the code's comments, but could hurt someone. Unless it says otherwise, the calendar is weekly, with 10 households.
+- **Should a pledge of large packages release all the small ones?** Likely donations are taken to come in the shelf's average size. With 50 boxes of pasta of 8 servings, and a sure pledge of 4 sacks of rice of 400, all the pasta goes out on 1 March. The sacks come as promised, and nine of ten households get no grains at the month's other four openings.
+- **Should limits fall when early families take less than theirs?** The month's best opening goes by what was taken. With 560 packages, and everyone taking half their limit, a household of four may take 16, 14, 13, 12 and 11 through March, while 302 are still held back at its end.
+- **Should a visit be able to say which lot it took?** Of one yogurt, 30 are free and 140 keep for two months. Families take their 28 from the shelf and leave the free ones, but the visits are booked to the free lot. Recording its 30 as spoiled is then a 409, and the next plan counts on 140 where there are 112.
+- **Should a weekly donor of dated food count at the month's end?** Someone has given over a full share of yogurt that keeps 21 days, on the 1st, 8th, 15th and 22nd of each month since October. None is counted on for 30 January, so the list puts dairy at 0%, and spends all $50 on it while protein is at 40%.
+- **Should a full share cap a shelf that has plenty?** With 500 four-pound bags of sugar in "other", 3 go out, and no household of under four people gets one. More stock doesn't help.
+- **Should one far-off date stop the calendar from being continued?** With 9, 16 and 23 January on it, 100 of 500 cans go out. Adding a Thanksgiving opening on 20 November makes that 166, so nothing is kept for 30 January, and the plan gives no warning.
+- **Should a one-off visit set a weekday's attendance?** A visit needs an opening, so one family's emergency on a Tuesday is put on the calendar. When a Saturday of 30 households later moves to a Tuesday, the plan expects 1, and puts out 3 of 399 cans.
+- **Should openings with no recorded visits count toward the calendar's interval?** A calendar of six fortnightly dates ends today, with no visits recorded. The following opening is guessed at a week away, so half of the milk that lasts 10 days is held back.
+- **Should a correction keep a food's serving?** `GET /foods` shows neither the package nor the serving. A `PUT` that adds a price to 16 oz of peanut butter, and leaves out its 32 g serving, takes it from 14.17 servings to 5.33.
