@@ -3,8 +3,8 @@ import keys
 import server/scenarios
 import ./samples
 import ./scenes {
-  add_food, coordinator, donate, open_on, open_twelve_mondays, skip_days, spoil, test_keys, visit,
-  with_server,
+  add_food, coordinator, donate, open_on, open_twelve_mondays, skip_days, spoil, stock_protein,
+  test_keys, visit, with_server,
 }
 
 with scenarios, keys.Keys, keys.KeyChecks = test_keys()
@@ -274,8 +274,8 @@ fn open_with(tofu: Int, use_by: Str, beans: Int) {
 fn next_plan() -> Plan { json.decode<Plan>(coordinator().get("/plan").body) }
 
 // The packages that are free, put out and held back.
-fn Plan.split(self) -> (Int, Int, Int) {
-  foods = @shelves[1].foods
+fn Plan.split(self, group: Group = :protein) -> (Int, Int, Int) {
+  foods = @shelves[Int(group)].foods
   (
     @offer_freely.sum(batch => batch.packages),
     foods.sum(food => food.put_out),
@@ -285,12 +285,12 @@ fn Plan.split(self) -> (Int, Int, Int) {
 
 // Each expected household takes its limit, the free food all goes, and a week passes. Returns the
 // plan's split, which has to hold still meanwhile.
-fn play_opening() -> (Int, Int, Int) {
+fn play_opening(group: Group = :protein) -> (Int, Int, Int) {
   plan = next_plan()
-  var foods = copy plan.shelves[1].foods
+  var foods = copy plan.shelves[Int(group)].foods
   var bag = plan.offer_freely.map(batch => (batch.food_id, batch.packages))
   for size in [1, 1, 1, 2, 2, 3, 3, 4, 5, 6] {
-    var wanted: Int = plan.shelves[1].limits[size - 1]
+    var wanted: Int = plan.shelves[Int(group)].limits[size - 1]
     for edit food in foods {
       taken = min(wanted, food.put_out)
       if taken > 0 { bag.push((food.food_id, taken)) }
@@ -302,9 +302,9 @@ fn play_opening() -> (Int, Int, Int) {
     bag.clear()
   }
 
-  expect next_plan().split() == plan.split()
+  expect next_plan().split(group) == plan.split(group)
   skip_days(7)
-  plan.split()
+  plan.split(group)
 }
 
 test "held-over food that feeds everyone closes the shelf, so that the last opening has as much" {
@@ -398,5 +398,67 @@ test "sacks that late families need don't go out in place of a dated ham that's 
     _ = donate(add_food("Ham", "protein", servings: 200), 1, "2027-03-16")
     _ = donate(add_food("Lentils", "protein", servings: 45), 2)
     expect plan_at("shelves.1.servings_put_out") == "45.00"
+  })
+}
+
+// ## Late families' part
+
+// What the protein shelf puts out of each food, in order of their names.
+fn protein_out() -> List<Int> { next_plan().shelves[1].foods.map(food => food.put_out) }
+
+test "with plenty of sacks, the small boxes still last to the month's end" {
+  (sacks, boxes, limits) =
+    each((20, 50, [1, 1, 1, 1, 2, 2, 2, 2]), (100, 100, [1, 2, 2, 3, 4, 4, 5, 5]))
+  with_server(() => {
+    open_twelve_mondays()
+    _ = donate(add_food("Rice", "grains", servings: 400), sacks)
+    _ = donate(add_food("Pasta", "grains", servings: 8), boxes)
+    for _ in 0..5 {
+      grains = next_plan().shelves[0]
+      expect grains.foods.map(food => food.put_out) == [boxes / 5, 2]
+      expect grains.limits.map(limit => Int(limit)) == limits
+      _ = play_opening(:grains)
+    }
+  })
+}
+
+fn stock_jars_and_cans() {
+  open_twelve_mondays()
+  _ = donate(add_food("Peanut butter", "protein", servings: 14), 7)
+  _ = donate(add_food("Tuna", "protein"), 50)
+}
+
+fn donate_turkey() {
+  _ = donate(add_food("Turkey", "protein", servings: 200), 1, "2027-03-10")
+}
+
+test "beside a turkey that's too large to go out, only a fifth of the food that keeps does" {
+  with_server(() => {
+    stock_jars_and_cans()
+    donate_turkey()
+    expect next_plan().shelves[1].servings_put_out <= 29.6
+  })
+}
+
+test "beside dated hams, the cans that have to cover five openings do" {
+  with_server(() => {
+    open_twelve_mondays()
+    _ = donate(add_food("Ham", "protein", servings: 20), 31, "2027-03-10")
+    _ = donate(add_food("Tuna", "protein"), 20)
+    expect protein_out() == [15, 4] and plan_at("shelves.1.limits") == "[1,1,2,3,3,4,4,5]"
+    _ = play_opening()
+    for split in [(16, 0, 16), (0, 5, 11), (0, 5, 6), (0, 6, 0)] { expect play_opening() == split }
+  })
+}
+
+test "a likely donation is taken to come in the shelf's mix of sizes" {
+  with_server(() => {
+    open_twelve_mondays()
+    stock_protein(peanut_butter: 35, beans: 280)
+    expect protein_out() == [56, 7]
+
+    beans = `{"food_id":2,"packages":70,"due_on":"2027-03-02","percent_likely":100}`
+    expect coordinator().post("/pledges", beans).status() == 201
+    expect protein_out() == [66, 8]
   })
 }
