@@ -185,6 +185,41 @@ pub spec fn are_ceilings(
   }
 }
 
+pub spec fn servings_lasting(stock: [Stock], day: Date) -> Int {
+  stock.sum(lot => if expires_before(lot, day) { 0 } else { lot.packages * lot.per_package })
+}
+
+pub spec fn packages_up_to(stock: [Stock], size: Int) -> Int {
+  stock.sum(lot => if lot.per_package <= size { lot.packages } else { 0 })
+}
+
+// Today's part of the servings that would last to session `at`, with the likely donations.
+pub spec fn cap_on_servings(outlook: Outlook, stock: [Stock], hopes: [Hope], at: Int) -> Int {
+  opaque
+  require 0 <= at < outlook.sessions.size
+
+  supply = servings_lasting(stock, outlook.sessions[at].day) + servings_hoped(outlook, hopes, at)
+  supply * people_by(outlook, 0) / people_by(outlook, at)
+}
+
+// Today's part, rounded up, of the packages of this size or smaller that would last to session
+// `at`. Donations are expected in the shelf's mix of sizes.
+pub spec fn cap_on_packages(
+  outlook: Outlook,
+  stock: [Stock],
+  hopes: [Hope],
+  at: Int,
+  size: Int,
+) -> Int {
+  opaque
+  require 0 <= at < outlook.sessions.size
+
+  lasting = stock.filter(lot => not expires_before(lot, outlook.sessions[at].day))
+  hoped = (servings_hoped(outlook, hopes, at) * packages_up_to(stock, size))
+    .ceil_div(max(servings_in(stock), 1))
+  ((packages_up_to(lasting, size) + hoped) * people_by(outlook, 0)).ceil_div(people_by(outlook, at))
+}
+
 pub spec fn packages_expiring(stock: [Stock], before: Date) -> Int {
   stock.sum(lot => if expires_before(lot, before) { lot.packages } else { 0 })
 }

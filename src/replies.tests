@@ -379,7 +379,7 @@ fn check_pace(shelf: ShelfPlan, plan: Plan, ledger: Ledger, coming: [Int], hopes
   var all_people = 0, hoped = 0, most_packages = packages
   best = ledger.best_before(shelf.group, coming[0])
   held_over = servings_held_over(shelf.group, ledger, coming)
-  var to_spare = out + held, urgent = List<Urgent>()
+  var to_spare = out + held, urgent = List<Urgent>(), later_openings = List<Later>()
   for at, session in plan.attendance {
     all_people += session.people
     if at > 0 {
@@ -398,8 +398,16 @@ fn check_pace(shelf: ShelfPlan, plan: Plan, ledger: Ledger, coming: [Int], hopes
       as_today = (supply + held_over) * people / all_people - held_over
       to_spare = min(to_spare, max(supply - as_the_best, as_today))
 
-      gone =
-        rationed_until(coming[at], shelf.group, plan, ledger, coming[0]).sum(lot => lot.packages)
+      expiring = rationed_until(coming[at], shelf.group, plan, ledger, coming[0])
+      lines = sized.map(((food, size)) => {
+        Stocked { food, size, expiring: packages_of(food, expiring) }
+      })
+
+      if at > 0 {
+        later_openings.push(Later { lines, hoped, people, all_people })
+      }
+
+      gone = expiring.sum(lot => lot.packages)
       shared = packages - gone + (hoped * packages).ceil_div(max(out + held, 1))
       most_packages = min(most_packages, gone + (shared * people).ceil_div(all_people))
     }
@@ -415,6 +423,11 @@ fn check_pace(shelf: ShelfPlan, plan: Plan, ledger: Ledger, coming: [Int], hopes
   pace = max(max(for_a_month, before_it_spoils), min(as_earlier, for_this_month))
   packages_out = shelf.foods.sum(food => food.put_out)
   expect out <= pace and packages_out <= most_packages
+
+  // Rule 16. Of each food, the soonest date goes out first.
+  for opening in later_openings {
+    expect opening.allows(line => max(line.food.put_out - line.expiring, 0))
+  }
 
   // Rule 9: only food that would spoil goes out beyond what the later openings can spare.
   for food in shelf.foods {
@@ -437,8 +450,31 @@ fn check_pace(shelf: ShelfPlan, plan: Plan, ledger: Ledger, coming: [Int], hopes
 // The lots that have to be gone by some opening, and the pace that they call for.
 data Urgent { pace: Int, lots: List<Stock> }
 
-fn Urgent.packages_of(self, food: FoodPlan) -> Int {
-  @lots.sum(lot => if lot.food_id == food.food_id { lot.packages } else { 0 })
+fn Urgent.packages_of(self, food: FoodPlan) -> Int { packages_of(food, @lots) }
+
+fn packages_of(food: FoodPlan, lots: [Stock]) -> Int {
+  lots.sum(lot => if lot.food_id == food.food_id { lot.packages } else { 0 })
+}
+
+// A shelf's foods, as they stand to a later opening of the month.
+data Later { lines: List<Stocked>, hoped: Int, people: Int, all_people: Int }
+data Stocked { food: FoodPlan, size: Int, expiring: Int }
+
+fn Stocked.here(self) -> Int { @food.put_out + @food.held_back }
+fn Stocked.lasting(self) -> Int { @here() - @expiring }
+
+// Whether it's left its part, if this many go out of each food's packages that would last to it.
+fn Later.allows(self, going: fn(Stocked) -> Int) -> Bool {
+  on_shelf = @lines.sum(line => line.here() * line.size)
+  supply = @lines.sum(line => line.lasting() * line.size) + @hoped
+  if @lines.sum(line => going(line) * line.size) * @all_people > supply * @people { return false }
+
+  @lines.all(largest => {
+    small = @lines.filter(line => line.size <= largest.size)
+    hoped = (@hoped * small.sum(line => line.here())).ceil_div(on_shelf)
+    packages = small.sum(line => line.lasting()) + hoped
+    small.sum(line => going(line)) <= (packages * @people).ceil_div(@all_people)
+  })
 }
 
 fn servings_held_over(group: Group, ledger: Ledger, coming: [Int]) -> Int {

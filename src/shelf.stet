@@ -37,6 +37,41 @@ pub spec fn servings_held(portions: [Portion]) -> Int {
   portions.sum(portion => portion.held_back * portion.stock.per_package)
 }
 
+// What's put out of the food that would last to this day.
+pub spec fn lasting_servings_out(portions: [Portion], day: Date) -> Int {
+  portions.sum(each => if expires_before(each.stock, day) {
+    0
+  } else {
+    each.put_out * each.stock.per_package
+  })
+}
+
+// The packages of that food, of this size or smaller.
+pub spec fn lasting_packages_out(portions: [Portion], day: Date, size: Int) -> Int {
+  portions.sum(each => if expires_before(each.stock, day) or each.stock.per_package > size {
+    0
+  } else {
+    each.put_out
+  })
+}
+
+// Of the food that would last to a later opening of the month, no more than today's part is put
+// out, in servings, or in packages of any size and smaller.
+pub spec fn is_within_caps(portions: [Portion], outlook: Outlook, hopes: [Hope]) -> Bool {
+  opaque
+  stock = rationed(portions)
+  every at in 1..outlook.sessions.size {
+    day = outlook.sessions[at].day
+    if pace.is_this_month(outlook, at) {
+      lasting_servings_out(portions, day) <= pace.cap_on_servings(outlook, stock, hopes, at)
+        and every lot in stock {
+          lasting_packages_out(portions, day, lot.per_package)
+            <= pace.cap_on_packages(outlook, stock, hopes, at, lot.per_package)
+        }
+    }
+  }
+}
+
 // What's put out is within the pace, and no package is held back that the pace has room for, unless
 // today has had its part of the packages, or the later openings can't spare that much.
 pub spec fn keeps_pace(
@@ -155,6 +190,7 @@ pub fn plan(
   claim spares_later_openings(result.portions, outlook, hopes, earlier, full_share, held_over)
 
   // Whatever their sizes, early families don't get the packages that late ones need.
+  claim is_within_caps(result.portions, outlook, hopes)
   claim pace.leaves_packages(
     packages_out(result.portions),
     outlook,

@@ -166,6 +166,45 @@ test "with any food that keeps, no opening takes more than its part of the packa
   }
 }
 
+type Day = Int where 1 <= it <= 45
+type Servings = Int where 1 <= it <= 400
+
+data Drawn { packages: u8, servings: Servings, use_by: Day? }
+
+fn Drawn.stock(self) -> Stock {
+  stock(Size(@packages), @use_by.map(day => Int(day)), @servings)
+}
+
+// From the late families' side, with no model of the pace or the caps.
+test "each later opening is left its part of the food that lasts to it, small packages and all" (
+  drawn: [Drawn; 5],
+  week: u8,
+  households: [u8; 5],
+  best: u16,
+) {
+  var month = weekly_from(1 + 7 * Int(week % 5))
+  for at, count in households {
+    month.sessions[at].crowd = Crowd { by_size: [1, Size(count), 0, 0, 0, 0, 0, 0] }
+  }
+
+  earlier = Earlier { servings: Size(best), people: 20 }
+  portions = plan(month, drawn.map(lot => lot.stock()), [], earlier, 1400).portions
+  var later = 0
+  for session in month.sessions[1..].filter(each => each.day.month == 3) {
+    later += session.crowd.people()
+    all = month.first().crowd.people() + later
+    lasting = portions.filter(each => each.stock.is_good_on(session.day))
+    expect lasting.sum(each => each.held_back * each.stock.per_package) * all
+      >= lasting.sum(each => each.rationed().servings()) * later
+
+    for portion in lasting {
+      small = lasting.filter(each => each.stock.per_package <= portion.stock.per_package)
+      expect small.sum(each => each.held_back)
+        >= small.sum(each => each.rationed().packages) * later / all
+    }
+  }
+}
+
 test "held-over food spares the shelf for the openings after it" {
   got = play_month([stock(400, use_by: 25), stock(100)], [regulars; 5])
   expect got.map(week => week.each) == [500, 500, 500, 500, 500]
