@@ -155,46 +155,6 @@ fn fastest_for(lot: Stock, outlook: Outlook, urgent: [Size]) -> Size {
   fastest
 }
 
-// The most packages that may make up those servings. Without this, small packages would go out in
-// place of large ones that don't fit, and leave later families too few to share.
-pub fn most_packages(outlook: Outlook, stock: [Stock], hopes: [Hope]) -> Size {
-  claim every packages: Int {
-    pace.leaves_packages(packages, outlook, stock, hopes) == (packages <= result)
-  }
-
-  var most = fair_part(0, outlook, stock, hopes)
-  for at in 1..outlook.sessions.size {
-    invariant every packages: Int {
-      (packages <= most) == every done in 0..at {
-        if pace.is_this_month(outlook, done) {
-          pace.is_fair_part(packages, outlook, stock, hopes, done)
-        }
-      }
-    }
-
-    if outlook.is_this_month(at) { most = min(most, fair_part(at, outlook, stock, hopes)) }
-  }
-
-  most
-}
-
-// Today's part of the packages that can reach a session, and all of those that can't.
-fn fair_part(at: Size, outlook: Outlook, stock: [Stock], hopes: [Hope]) -> Size {
-  require at < outlook.sessions.size
-  claim every packages: Int {
-    pace.is_fair_part(packages, outlook, stock, hopes, at) == (packages <= result)
-  }
-
-  (here, servings) = (stock.sum(lot => lot.packages), stock.sum(lot => lot.servings()))
-  hoped = outlook.hoped_by(at, hopes).mul_div(here, max(servings, 1), :ceiling)
-    else panic("a package holds at least a hundredth of a serving")
-  day = outlook.sessions[at].day
-  expiring = stock.sum(lot => if lot.is_good_on(day) { 0 } else { lot.packages })
-  prove servings == pace.servings_in(stock) and expiring == pace.packages_expiring(stock, day)
-  prove hoped == (pace.servings_hoped(outlook, hopes, at) * here).ceil_div(max(servings, 1))
-  expiring + outlook.first_part(here + hoped - expiring, at)
-}
-
 // The servings that give these people as much each, rounded up, or `enough` if that's less.
 fn Earlier.for_crowd(self, people: Size, enough: Size) -> Size {
   claim result <= enough

@@ -49,8 +49,8 @@ pub proof fn early_families_leave_enough(
 }
 
 // Late families don't get less than early ones while a package sits in the back, unless they have a
-// full share or it's needed later in the month, for its servings or as a package. It's needed for
-// its servings only if later families would get less than both the early ones and these, with their
+// full share or it's needed later in the month, under a cap or by rule 9. It's needed by rule 9
+// only if later families would get less than both the early ones and these, with their
 // held-over food.
 pub proof fn late_families_catch_up(
   portions: [Portion],
@@ -69,7 +69,7 @@ pub proof fn late_families_catch_up(
   spec people = pace.people_by(outlook, 0)
   claim out * earlier.people > earlier.servings * people
     or out > full_share * people
-    or not pace.leaves_packages(packages_out(portions) + 1, outlook, rationed(portions), hopes)
+    or is_capped(spare.stock, portions, outlook, rationed(portions), hopes)
     or any at in 0..outlook.sessions.size {
       pace.is_this_month(outlook, at)
         and leaves_less(out + held_over, held, outlook, hopes, at)

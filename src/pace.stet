@@ -196,6 +196,7 @@ pub spec fn packages_up_to(stock: [Stock], size: Int) -> Int {
 // Today's part of the servings that would last to session `at`, with the likely donations.
 pub spec fn cap_on_servings(outlook: Outlook, stock: [Stock], hopes: [Hope], at: Int) -> Int {
   opaque
+
   require 0 <= at < outlook.sessions.size
 
   supply = servings_lasting(stock, outlook.sessions[at].day) + servings_hoped(outlook, hopes, at)
@@ -212,47 +213,14 @@ pub spec fn cap_on_packages(
   size: Int,
 ) -> Int {
   opaque
+
   require 0 <= at < outlook.sessions.size
 
   lasting = stock.filter(lot => not expires_before(lot, outlook.sessions[at].day))
-  hoped = (servings_hoped(outlook, hopes, at) * packages_up_to(stock, size))
-    .ceil_div(max(servings_in(stock), 1))
+  hoped = (servings_hoped(outlook, hopes, at) * packages_up_to(stock, size)).ceil_div(
+    max(servings_in(stock), 1)
+  )
   ((packages_up_to(lasting, size) + hoped) * people_by(outlook, 0)).ceil_div(people_by(outlook, at))
-}
-
-pub spec fn packages_expiring(stock: [Stock], before: Date) -> Int {
-  stock.sum(lot => if expires_before(lot, before) { lot.packages } else { 0 })
-}
-
-// Apart from those that wouldn't last to session `at`, this many packages are no more than today's
-// part of them, rounded up. Donations are expected in packages of the shelf's average size.
-pub spec fn is_fair_part(
-  packages: Int,
-  outlook: Outlook,
-  stock: [Stock],
-  hopes: [Hope],
-  at: Int,
-) -> Bool {
-  require 0 <= at < outlook.sessions.size
-
-  here = stock.sum(lot => lot.packages)
-  hoped = (servings_hoped(outlook, hopes, at) * here).ceil_div(max(servings_in(stock), 1))
-  expiring = packages_expiring(stock, outlook.sessions[at].day)
-  (packages - 1 - expiring) * people_by(outlook, at)
-    < (here + hoped - expiring) * people_by(outlook, 0)
-}
-
-// Limits are in packages, so the month's later openings need their part of those too.
-pub spec fn leaves_packages(
-  packages: Int,
-  outlook: Outlook,
-  stock: [Stock],
-  hopes: [Hope],
-) -> Bool {
-  opaque
-  every at in 0..outlook.sessions.size {
-    if is_this_month(outlook, at) { is_fair_part(packages, outlook, stock, hopes, at) }
-  }
 }
 
 pub proof fn allows_fewer(

@@ -394,10 +394,10 @@ test "sacks that late families need don't go out in place of a dated ham that's 
     _ = play_opening()
     spoil(1, 400)
 
-    // The ham sets a pace of 100. But both sacks would leave three openings under 70 each.
+    // The ham sets a pace of 100. But today's part of the sacks is only half of one.
     _ = donate(add_food("Ham", "protein", servings: 200), 1, "2027-03-16")
     _ = donate(add_food("Lentils", "protein", servings: 45), 2)
-    expect plan_at("shelves.1.servings_put_out") == "45.00"
+    expect plan_at("shelves.1.servings_put_out") == "0.00"
   })
 }
 

@@ -365,7 +365,7 @@ fn listed(batches: [Batch], lot: Lot) -> Int {
 }
 
 // Rule 4: what's put out is within the pace, and one more package wouldn't be, or would break
-// rule 9.
+// rule 9 or 16.
 fn check_pace(shelf: ShelfPlan, plan: Plan, ledger: Ledger, coming: [Int], hopes: [Hope]) {
   (out, held) = (shelf.servings_put_out.units, shelf.servings_held_back.units)
   sized = shelf.foods.map(food => (food, ledger.size_of(Product.all[food.food_id - 1])))
@@ -375,8 +375,7 @@ fn check_pace(shelf: ShelfPlan, plan: Plan, ledger: Ledger, coming: [Int], hopes
   people = plan.attendance[0].people
   full_share = 700 * shelf.group.daily_servings
   var for_a_month = full_share * people, for_this_month = full_share * people
-  packages = shelf.foods.sum(food => food.put_out + food.held_back)
-  var all_people = 0, hoped = 0, most_packages = packages
+  var all_people = 0, hoped = 0
   best = ledger.best_before(shelf.group, coming[0])
   held_over = servings_held_over(shelf.group, ledger, coming)
   var to_spare = out + held, urgent = List<Urgent>(), later_openings = List<Later>()
@@ -406,10 +405,6 @@ fn check_pace(shelf: ShelfPlan, plan: Plan, ledger: Ledger, coming: [Int], hopes
       if at > 0 {
         later_openings.push(Later { lines, hoped, people, all_people })
       }
-
-      gone = expiring.sum(lot => lot.packages)
-      shared = packages - gone + (hoped * packages).ceil_div(max(out + held, 1))
-      most_packages = min(most_packages, gone + (shared * people).ceil_div(all_people))
     }
 
     lots = rationed_until(coming[at + 1], shelf.group, plan, ledger, coming[0])
@@ -421,8 +416,7 @@ fn check_pace(shelf: ShelfPlan, plan: Plan, ledger: Ledger, coming: [Int], hopes
   before_it_spoils = urgent.map(each => each.pace).max() else 0
   as_earlier = if best.people == 0 { 0 } else { (best.servings * people).ceil_div(best.people) }
   pace = max(max(for_a_month, before_it_spoils), min(as_earlier, for_this_month))
-  packages_out = shelf.foods.sum(food => food.put_out)
-  expect out <= pace and packages_out <= most_packages
+  expect out <= pace
 
   // Rule 16. Of each food, the soonest date goes out first.
   for opening in later_openings {
@@ -436,8 +430,9 @@ fn check_pace(shelf: ShelfPlan, plan: Plan, ledger: Ledger, coming: [Int], hopes
       or urgent.any(each => out <= each.pace and each.packages_of(food) >= food.put_out)
   }
 
-  if packages_out == most_packages { return }
   for (food, size) in sized {
+    if later_openings.any(opening => opening.may_hold_back(food)) { continue }
+
     sharing = shelf.foods.filter(other => other == food or other.put_out > 0)
     all_in_time = urgent.filter(
       each => sharing.all(other => each.packages_of(other) == other.put_out + other.held_back)
@@ -474,6 +469,14 @@ fn Later.allows(self, going: fn(Stocked) -> Int) -> Bool {
     hoped = (@hoped * small.sum(line => line.here())).ceil_div(on_shelf)
     packages = small.sum(line => line.lasting()) + hoped
     small.sum(line => going(line)) <= (packages * @people).ceil_div(@all_people)
+  })
+}
+
+// Whether one more of a food could be over its caps. The reply doesn't say which of a food's lots
+// the planner counted, so this supposes those that last.
+fn Later.may_hold_back(self, food: FoodPlan) -> Bool {
+  @lines.any(line => line.food == food and line.expiring <= food.put_out) and not @allows(line => {
+    min(line.food.put_out + if line.food == food { 1 } else { 0 }, line.lasting())
   })
 }
 

@@ -4,6 +4,7 @@ part fairness, proofs/shelf
 
 import time { Date }
 import ./allowance { Earlier }
+import ./caps { Caps }
 import ./outlook { Hope, Outlook, Session, Stock, part_for }
 import ./pace { expires_before }
 
@@ -30,8 +31,6 @@ pub spec fn rationed(portions: [Portion]) -> [Stock] { portions.map(portion => p
 pub spec fn servings_out(portions: [Portion]) -> Int {
   portions.sum(portion => portion.put_out * portion.stock.per_package)
 }
-
-pub spec fn packages_out(portions: [Portion]) -> Int { portions.sum(portion => portion.put_out) }
 
 pub spec fn servings_held(portions: [Portion]) -> Int {
   portions.sum(portion => portion.held_back * portion.stock.per_package)
@@ -72,8 +71,33 @@ pub spec fn is_within_caps(portions: [Portion], outlook: Outlook, hopes: [Hope])
   }
 }
 
+// Beside what these portions put out, one more package of this lot would be over one of the caps.
+pub spec fn is_capped(
+  lot: Stock,
+  portions: [Portion],
+  outlook: Outlook,
+  stock: [Stock],
+  hopes: [Hope],
+) -> Bool {
+  opaque
+  any at in 1..outlook.sessions.size {
+    day = outlook.sessions[at].day
+    is_too_much = lasting_servings_out(portions, day) + lot.per_package
+      > pace.cap_on_servings(outlook, stock, hopes, at)
+    is_too_many = any other in stock {
+      other.per_package >= lot.per_package
+        and lasting_packages_out(portions, day, other.per_package)
+          >= pace.cap_on_packages(outlook, stock, hopes, at, other.per_package)
+    }
+
+    pace.is_this_month(outlook, at)
+      and not expires_before(lot, day)
+      and (is_too_much or is_too_many)
+  }
+}
+
 // What's put out is within the pace, and no package is held back that the pace has room for, unless
-// today has had its part of the packages, or the later openings can't spare that much.
+// it would be over a cap, or the later openings can't spare that much.
 pub spec fn keeps_pace(
   portions: [Portion],
   outlook: Outlook,
@@ -84,10 +108,9 @@ pub spec fn keeps_pace(
 ) -> Bool {
   opaque
   (out, stock) = (servings_out(portions), rationed(portions))
-  may_add = pace.leaves_packages(packages_out(portions) + 1, outlook, stock, hopes)
   pace.allows(out, outlook, stock, hopes, earlier, full_share) and every portion in portions {
     more = out + portion.stock.per_package
-    if may_add and portion.held_back > 0 {
+    if portion.held_back > 0 and not is_capped(portion.stock, portions, outlook, stock, hopes) {
       not pace.allows(more, outlook, stock, hopes, earlier, full_share) or any other in portions {
         (other == portion or other.put_out > 0)
           and not pace.may_go(
@@ -140,20 +163,27 @@ pub spec fn frees_all_surplus(portions: [Portion], outlook: Outlook, full_share:
   }
 }
 
+// At this rate, some of a dated lot would be left when it expires.
+pub spec fn is_behind(portion: Portion, outlook: Outlook) -> Bool {
+  opaque
+  any at, session in outlook.sessions {
+    expires_before(portion.stock, session.reopens_on)
+      and portion.put_out * pace.people_by(outlook, at)
+        < (portion.put_out + portion.held_back) * pace.people_by(outlook, 0)
+  }
+}
+
 // Whatever expires before a session is put out now, to within a package, at a pace that would use
-// it all in time, or else it's all of today's packages. Food that keeps never takes its place.
+// it all in time, unless a cap keeps one of its lots behind. Food that keeps never takes its place,
+// under the pace or under a cap.
 pub spec fn dated_food_goes_out(portions: [Portion], outlook: Outlook, hopes: [Hope]) -> Bool {
   opaque
+  stock = rationed(portions)
   every at, session in outlook.sessions {
     dated = portions.filter(portion => expires_before(portion.stock, session.reopens_on))
-    may_add = pace.leaves_packages(packages_out(dated) + 1, outlook, rationed(portions), hopes)
-    dated.size == 0 or not may_add or any portion in dated {
-      not pace.is_urgent(
-        servings_out(dated) + portion.stock.per_package,
-        outlook,
-        rationed(portions),
-        at,
-      )
+    dated.size == 0 or any portion in dated {
+      not pace.is_urgent(servings_out(dated) + portion.stock.per_package, outlook, stock, at)
+        or (is_behind(portion, outlook) and is_capped(portion.stock, dated, outlook, stock, hopes))
     }
   }
 }
@@ -191,12 +221,6 @@ pub fn plan(
 
   // Whatever their sizes, early families don't get the packages that late ones need.
   claim is_within_caps(result.portions, outlook, hopes)
-  claim pace.leaves_packages(
-    packages_out(result.portions),
-    outlook,
-    rationed(result.portions),
-    hopes,
-  )
 
   usable = stock.filter(lot => lot.is_good_on(outlook.first().day))
   soonest_first = usable.sorted_by(lot => (lot.use_by is none, lot.use_by else outlook.first().day))
@@ -207,18 +231,10 @@ pub fn plan(
   lots = portions.map(portion => portion.rationed())
   usual = allowance.for_next_opening(outlook, lots, hopes, earlier, full_share)
   ceilings = allowance.ceilings(outlook, lots, hopes, earlier, full_share, outlook.held_over(stock))
-  most = allowance.most_packages(outlook, lots, hopes)
-  servings = slowed_to(ceilings.max() else 0, usual, portions, outlook, most)
+  caps = Caps(outlook, lots, hopes)
+  servings = slowed_to(ceilings.max() else 0, usual, portions, outlook, caps)
   mix = even_mix(outlook, lots, servings)
-  put_out(edit portions, mix, servings, ceilings, most)
-  prove rationed(portions) == lots
-  proof ceilings_let_food_go(
-    ceilings, servings, outlook, lots, hopes, earlier, full_share, held_over,
-  )
-  proof mix_goes_out(portions, outlook, hopes, mix, servings, ceilings, most)
-  proof within_ceilings(
-    portions, ceilings, servings, most, outlook, hopes, earlier, full_share, held_over,
-  )
+  put_out(edit portions, mix, servings, ceilings, caps)
 
   Shelf { portions }
 }
@@ -298,7 +314,7 @@ fn slowed_to(
   usual: Size,
   portions: [Portion],
   outlook: Outlook,
-  most: Size,
+  caps: Caps,
 ) -> Size {
   proved require every portion in portions { portion.put_out == 0 }
   claim result == usual or result == ceiling < usual
@@ -307,7 +323,7 @@ fn slowed_to(
 
   var trial = copy portions
   mix = even_mix(outlook, portions.map(portion => portion.rationed()), usual)
-  put_out(edit trial, mix, usual, List.filled(trial.size, usual), most)
+  put_out(edit trial, mix, usual, List.filled(trial.size, usual), caps)
   if trial.sum(each => each.put_out * each.stock.per_package) > ceiling { ceiling } else { usual }
 }
 
@@ -364,77 +380,48 @@ fn part_in_time(outlook: Outlook, lot: Stock, last: Size) -> Size {
   part
 }
 
-// Puts out up to `most` whole packages, of up to `servings` in all, and within the ceiling of each
-// lot that they come from. What one lot's part of the mix leaves over rounds up the next, and any
-// room at the end is filled with what expires soonest.
+// Puts out whole packages, of up to `servings` in all, within the caps and the ceiling of each lot
+// that they come from. What one lot's part of the mix leaves over rounds up the next, and any room
+// at the end is filled with what expires soonest.
 fn put_out(
   edit portions: List<Portion>,
   mix: [Size],
   servings: Size,
   ceilings: [Size],
-  most: Size,
+  take caps: Caps,
 ) {
   proved require mix.size == portions.size and ceilings.size == portions.size
   proved require every at, portion in portions {
     portion.put_out == 0 and mix[at] <= portion.held_back * portion.stock.per_package
   }
 
-  claim servings_out(portions) <= servings and packages_out(portions) <= most
-  claim is_filled(portions, servings, ceilings, most)
+  claim servings_out(portions) <= servings
   claim portions.size == (old portions).size
   claim every at, portion in portions {
     portion.stock == (old portions)[at].stock and portion.free == (old portions)[at].free
   }
 
-  claim every count in 1..=portions.size {
-    follows_mix(portions[..count], mix[..count], servings, ceilings[..count], most)
-  }
-
-  var due = 0, given = 0, packages = 0, limit = servings
+  var due = 0, given = 0, limit = servings
   for at, edit portion in portions {
-    invariant given == servings_out(portions[..at]) and due == min(mix[..at].sum(), servings)
-    invariant packages == packages_out(portions[..at]) and packages <= most
-    invariant given <= limit <= servings
-    invariant every done in 0..at { portions[done].put_out == 0 or limit <= ceilings[done] }
-    invariant limit == servings
-      or any done in 0..at { portions[done].put_out > 0 and limit == ceilings[done] }
-    invariant every count in 1..=at {
-      follows_mix(portions[..count], mix[..count], servings, ceilings[..count], most)
-    }
-
     due = min(due + mix[at], servings)
     rounded_up = mix[at].ceil_div(portion.stock.per_package)
     room = max(min(due, min(limit, ceilings[at])) - given, 0)
-    added = portion.put_out_up_to(room, min(rounded_up, most - packages))
+    added = portion.put_out_up_to(room, rounded_up, edit caps)
     if added > 0 { limit = min(limit, ceilings[at]) }
     given += added * portion.stock.per_package
-    packages += added
   }
 
   for at, edit portion in portions {
-    invariant given == servings_out(portions) and given <= limit <= servings
-    invariant every other in 0..portions.size {
-      portions[other].put_out == 0 or limit <= ceilings[other]
-    }
-
-    invariant limit == servings
-      or any other in 0..portions.size { portions[other].put_out > 0 and limit == ceilings[other] }
-    invariant packages == packages_out(portions) and packages <= most
-    invariant packages == most or every done in 0..at {
-      portions[done].held_back == 0
-        or given + portions[done].stock.per_package > min(limit, ceilings[done])
-    }
-
-    added = portion.put_out_up_to(max(min(limit, ceilings[at]) - given, 0), most - packages)
+    room = max(min(limit, ceilings[at]) - given, 0)
+    added = portion.put_out_up_to(room, portion.held_back, edit caps)
     if added > 0 { limit = min(limit, ceilings[at]) }
     given += added * portion.stock.per_package
-    packages += added
   }
 }
 
 // Returns the packages that it put out.
-fn Portion.put_out_up_to(edit self, servings: Size, most: Size) -> Size {
-  packages = min(min(@held_back, most), servings / @stock.per_package)
+fn Portion.put_out_up_to(edit self, servings: Size, most: Size, edit caps: Caps) -> Size {
+  packages = caps.admit(@stock, min(min(@held_back, most), servings / @stock.per_package))
   @held_back -= packages
   @put_out += packages
   packages

@@ -75,10 +75,15 @@ test "what's put out fits the allowance, and no other package would" (drawn: Lot
   unused = allowed - portions.sum(portion => portion.put_out * portion.stock.per_package)
   expect unused >= 0
 
-  // The count of packages never holds back a shelf whose packages are all of one size.
-  most = allowance.most_packages(weekly_from(1), rationed, [])
-  if one_size is none and portions.sum(portion => portion.put_out) == most { return }
-  expect portions.all(portion => portion.held_back == 0 or portion.stock.per_package > unused)
+  // The caps never hold back a shelf whose packages are all of one size.
+  var caps = Caps(weekly_from(1), rationed, [])
+  for portion in portions {
+    expect caps.admit(portion.stock, portion.put_out) == portion.put_out
+  }
+
+  for portion in portions.filter(each => each.held_back > 0 and each.stock.per_package <= unused) {
+    expect one_size is none and caps.admit(portion.stock, 1) == 0
+  }
 }
 
 // What went at an opening: the hundredths of a serving for each person, with the free food, and the
@@ -145,9 +150,8 @@ test "a sack that's too large to go out doesn't send all the small packages in i
   got = play_month([stock(100), stock(1, servings: 400)], [regulars; 5])
   expect got.all(week => 19 <= week.packages <= 21)
 
-  // This one is held over to the second week, which then spares the cans for the last three.
   dated = play_month([stock(100), stock(1, use_by: 8, servings: 400)], [regulars; 5])
-  expect dated.map(week => week.packages) == [21, 14, 21, 21, 21]
+  expect dated.map(week => week.packages) == [20, 20, 20, 20, 20]
 }
 
 test "a drive's odd packages give every week as many, and as much, to within a tenth" {
