@@ -422,21 +422,22 @@ test "with plenty of sacks, the small boxes still last to the month's end" {
   })
 }
 
-fn stock_jars_and_cans() {
-  open_twelve_mondays()
-  _ = donate(add_food("Peanut butter", "protein", servings: 14), 7)
-  _ = donate(add_food("Tuna", "protein"), 50)
-}
-
-fn donate_turkey() {
-  _ = donate(add_food("Turkey", "protein", servings: 200), 1, "2027-03-10")
-}
-
-test "beside a turkey that's too large to go out, only a fifth of the food that keeps does" {
+test "a turkey that's too large to go out changes neither how much else does, nor the mix" {
+  turkeys = each(1, 0)
   with_server(() => {
-    stock_jars_and_cans()
-    donate_turkey()
-    expect next_plan().shelves[1].servings_put_out <= 29.6
+    open_twelve_mondays()
+    _ = donate(add_food("Peanut butter", "protein", servings: 14), 7)
+    _ = donate(add_food("Tuna", "protein"), 50)
+    if turkeys > 0 {
+      _ = donate(add_food("Turkey", "protein", servings: 200), 1, "2027-03-10")
+    }
+
+    for week in 0..5 {
+      expect protein_out()[..2] == [1, 10] and plan_at("shelves.1.limits") == "[1,1,1,1,1,2,2,2]"
+      free = if week == 1 { turkeys } else { 0 }
+      held_back = 46 - 11 * week + if week == 0 { turkeys } else { 0 }
+      expect play_opening() == (free, 11, held_back)
+    }
   })
 }
 
