@@ -209,6 +209,31 @@ test "each later opening is left its part of the food that lasts to it, small pa
   }
 }
 
+type Ordinary = Int where 1 <= it <= 20
+
+// The rest either keeps or shares one date, and the weeks include the month's last, with no caps.
+test "whatever dated package stays in the back, the other foods go out in their stock's mix" (
+  drawn: [(u8, Ordinary); 3],
+  is_dated: Bool,
+  turkey: Servings,
+  week: u8,
+  hoped: u8,
+) {
+  today = 1 + 7 * Int(week % 5)
+  use_by = if is_dated { today + 30 } else { none }
+  rest = drawn.map(((packages, servings)) => stock(Size(packages), use_by, servings))
+  lots = rest + [stock(1, today + 9, turkey, food_id: 2)]
+  hopes = [hope(Size(hoped), on: today + 1)]
+  portions = plan(weekly_from(today), lots, hopes, Earlier {}, 1400).portions
+  if portions[0].put_out > 0 { return }
+
+  out = portions.sum(portion => portion.put_out * portion.stock.per_package)
+  here = max(portions[1..].sum(portion => portion.rationed().servings()), 1)
+  for portion in portions[1..] {
+    expect portion.put_out + 1 >= portion.rationed().packages * out / here
+  }
+}
+
 test "held-over food spares the shelf for the openings after it" {
   got = play_month([stock(400, use_by: 25), stock(100)], [regulars; 5])
   expect got.map(week => week.each) == [500, 500, 500, 500, 500]
