@@ -31,7 +31,7 @@ Limits
 - For rule 9, the later openings up to each day of the month are taken together, and today's families get all that's put out. Dated food excuses only itself: if its packages are too large for its pace, others don't go in their place at the later openings' cost.
 - Free food that came since the previous opening is a gift on top. No free food counts toward a household's limit, and food at its last opening doesn't count toward the month's best.
 - Rule 16's caps hold for each later opening of the calendar month, even at its first, and come before the pace. Today's part goes by the people expected from today through that opening, and is rounded up for packages. Free food is left out. Likely donations add to the amounts, and are taken to come in the shelf's present mix of sizes.
-- A package that's more than the pace allows stays held back.
+- A package that's more than the pace allows stays held back. What a dated one leaves of the pace goes to the foods that last longer, in proportion.
 - In a shelf's first or only section, every household gets one package before any gets two. After that, the size with the fewest per person gets the next. With under a package for each household, the larger households come first, so that a sign never promises what isn't there.
 - Today's plan counts the stock as it was before today's visits, so its sections and limits hold still during the opening. A donation, a loss, a new spread or a lot that's set aside changes it at once. `/stock` says what's really left.
 

@@ -83,6 +83,25 @@ pub fn Caps.packages_left(self, cap: Cap, at: Size) -> Size {
   cap.packages[at] - if cap.is_current { @taken[at] } else { 0 }
 }
 
+// How many of these servings the caps have room for, if they come from the lots in proportion. No
+// lot expires before the first.
+pub fn Caps.room_in_proportion(self, lots: [Stock], servings: Size) -> Size {
+  require lots.size > 0
+
+  (packages, all) = (lots.sum(lot => lot.packages), lots.sum(lot => lot.servings()))
+  largest = lots.map(lot => lot.per_package).max() else never
+  at = @sizes.find(largest) else panic("the lots are the shelf's")
+  var room = servings
+  for cap in @each {
+    if not lots[0].is_good_on(cap.day) { continue }
+    room = min(room, cap.servings)
+    left = @packages_left(cap, at)
+    if left < packages { room = min(room, part_for(left, packages, all)) }
+  }
+
+  room
+}
+
 // Lets out as many of the `wanted` packages of a lot as the caps have room for, and returns that.
 pub fn Caps.admit(edit self, lot: Stock, wanted: Size) -> Size {
   if wanted == 0 { return 0 }

@@ -1,10 +1,11 @@
 // Plans one food group's shelf for the next opening: what's offered freely, what's put out under
 // the limits, and what's held back.
-part fairness, proofs/shelf
+part fairness, filling, proofs/shelf
 
 import time { Date }
 import ./allowance { Earlier }
 import ./caps { Caps }
+import ./mix { Mix }
 import ./outlook { Hope, Outlook, Session, Stock, part_for }
 import ./pace { expires_before }
 
@@ -163,28 +164,25 @@ pub spec fn frees_all_surplus(portions: [Portion], outlook: Outlook, full_share:
   }
 }
 
-// At this rate, some of a dated lot would be left when it expires.
-pub spec fn is_behind(portion: Portion, outlook: Outlook) -> Bool {
-  opaque
-  any at, session in outlook.sessions {
-    expires_before(portion.stock, session.reopens_on)
-      and portion.put_out * pace.people_by(outlook, at)
-        < (portion.put_out + portion.held_back) * pace.people_by(outlook, 0)
-  }
+// Whatever expires before a session is put out now, to within a package, at a pace that would use
+// it all in time, or else as far as the caps allow. Food that keeps never takes its place.
+pub spec fn dated_food_goes_out(portions: [Portion], outlook: Outlook, hopes: [Hope]) -> Bool {
+  every at in 0..outlook.sessions.size { is_in_time(portions, outlook, hopes, at) }
 }
 
-// Whatever expires before a session is put out now, to within a package, at a pace that would use
-// it all in time, unless a cap keeps one of its lots behind. Food that keeps never takes its place,
-// under the pace or under a cap.
-pub spec fn dated_food_goes_out(portions: [Portion], outlook: Outlook, hopes: [Hope]) -> Bool {
+pub spec fn is_in_time(portions: [Portion], outlook: Outlook, hopes: [Hope], at: Int) -> Bool {
   opaque
+
+  require 0 <= at < outlook.sessions.size
+
   stock = rationed(portions)
-  every at, session in outlook.sessions {
-    dated = portions.filter(portion => expires_before(portion.stock, session.reopens_on))
-    dated.size == 0 or any portion in dated {
-      not pace.is_urgent(servings_out(dated) + portion.stock.per_package, outlook, stock, at)
-        or (is_behind(portion, outlook) and is_capped(portion.stock, dated, outlook, stock, hopes))
-    }
+  dated = portions.filter(each => expires_before(each.stock, outlook.sessions[at].reopens_on))
+  is_all_that_may_go = every portion in dated {
+    portion.held_back == 0 or is_capped(portion.stock, dated, outlook, stock, hopes)
+  }
+
+  is_all_that_may_go or any portion in dated {
+    not pace.is_urgent(servings_out(dated) + portion.stock.per_package, outlook, stock, at)
   }
 }
 
@@ -225,18 +223,14 @@ pub fn plan(
   usable = stock.filter(lot => lot.is_good_on(outlook.first().day))
   soonest_first = usable.sorted_by(lot => (lot.use_by is none, lot.use_by else outlook.first().day))
   by_date = offer_surplus(outlook, soonest_first, full_share)
-  var portions = in_turn(by_date, outlook)
+  portions = in_turn(by_date, outlook)
   proof same_food_is_free(by_date, portions, outlook, full_share)
 
   lots = portions.map(portion => portion.rationed())
-  usual = allowance.for_next_opening(outlook, lots, hopes, earlier, full_share)
+  servings = allowance.for_next_opening(outlook, lots, hopes, earlier, full_share)
   ceilings = allowance.ceilings(outlook, lots, hopes, earlier, full_share, outlook.held_over(stock))
-  caps = Caps(outlook, lots, hopes)
-  servings = slowed_to(ceilings.max() else 0, usual, portions, outlook, caps)
-  mix = even_mix(outlook, lots, servings)
-  put_out(edit portions, mix, servings, ceilings, caps)
-
-  Shelf { portions }
+  aims = aims_under(ceilings, servings, portions, outlook, hopes)
+  Shelf { portions: put_out(portions, outlook, hopes, servings, ceilings, aims) }
 }
 
 // Offers freely the food that has no later chance, and any that would spoil even if everyone took a
@@ -307,122 +301,21 @@ fn reopenings(sessions: [Session], lot: Stock) -> Int {
   sessions.count(session => lot.is_good_on(session.reopens_on))
 }
 
-// The pace is lowered only if the usual one would really put out more than `ceiling`. Whole
-// packages can fall short of a pace, and a lower one might then choose worse ones for no reason.
-fn slowed_to(
-  ceiling: Size,
+// For each lot, the servings that its part of the mix is worked out from. Those are its ceiling
+// only if the usual pace would really put out more than one allows. Whole packages can fall short
+// of a pace, and a lower one might then choose worse ones for no reason.
+fn aims_under(
+  ceilings: [Size],
   usual: Size,
   portions: [Portion],
   outlook: Outlook,
-  caps: Caps,
-) -> Size {
-  proved require every portion in portions { portion.put_out == 0 }
-  claim result == usual or result == ceiling < usual
+  hopes: [Hope],
+) -> List<Size> {
+  unlimited = List.filled(portions.size, usual)
+  lowest = ceilings.min() else usual
+  if usual <= lowest { return unlimited }
 
-  if usual <= ceiling { return usual }
-
-  var trial = copy portions
-  mix = even_mix(outlook, portions.map(portion => portion.rationed()), usual)
-  put_out(edit trial, mix, usual, List.filled(trial.size, usual), caps)
-  if trial.sum(each => each.put_out * each.stock.per_package) > ceiling { ceiling } else { usual }
-}
-
-// How many of these servings should come from each lot, so that every opening has a similar choice.
-// Food that expires within the month is spread over the openings that it lasts, and food that keeps
-// makes up the rest, in proportion.
-fn even_mix(outlook: Outlook, lots: [Stock], servings: Size) -> List<Size> {
-  claim result.size == lots.size
-  claim every at, lot in lots { result[at] <= lot.packages * lot.per_package }
-  claim every count in 0..=lots.size {
-    is_in_time(result[..count], lots[..count], outlook, servings)
-  }
-
-  keeping = lots.sum(lot => if outlook.last_chance(lot) is none { lot.servings() } else { 0 })
-  var mix = List<Size>(), left = servings
-  for at, lot in lots {
-    invariant mix.size == at and left <= servings
-    invariant every done in 0..at { mix[done] <= lots[done].packages * lots[done].per_package }
-    invariant every count in 0..=at { is_in_time(mix[..count], lots[..count], outlook, servings) }
-    invariant mix.sum() + left >= servings
-
-    if outlook.last_chance(lot) is some(last) {
-      part = min(part_in_time(outlook, lot, last), left)
-      proof one_more_part(mix, lots[..at], part, lot, outlook, servings)
-      left -= part
-      mix.push(part)
-    } else {
-      mix.push(
-        if left >= keeping { lot.servings() } else { part_for(left, keeping, lot.servings()) }
-      )
-    }
-  }
-
-  mix
-}
-
-// Today's part of a lot that has to be gone by session `last`. It's rounded up, or else the parts
-// of several small lots could fall just short of a package.
-fn part_in_time(outlook: Outlook, lot: Stock, last: Size) -> Size {
-  require last < outlook.sessions.size
-  claim result <= lot.packages * lot.per_package
-  claim every at in last..outlook.sessions.size {
-    result * pace.people_by(outlook, at)
-      >= lot.packages * lot.per_package * pace.people_by(outlook, 0)
-  }
-
-  part = outlook.first_part(lot.servings(), last)
-  prove every at in last..outlook.sessions.size {
-    pace.people_by(outlook, last) <= pace.people_by(outlook, at)
-  } by {
-    pace.more_people_by(outlook, last, at)
-  }
-
-  part
-}
-
-// Puts out whole packages, of up to `servings` in all, within the caps and the ceiling of each lot
-// that they come from. What one lot's part of the mix leaves over rounds up the next, and any room
-// at the end is filled with what expires soonest.
-fn put_out(
-  edit portions: List<Portion>,
-  mix: [Size],
-  servings: Size,
-  ceilings: [Size],
-  take caps: Caps,
-) {
-  proved require mix.size == portions.size and ceilings.size == portions.size
-  proved require every at, portion in portions {
-    portion.put_out == 0 and mix[at] <= portion.held_back * portion.stock.per_package
-  }
-
-  claim servings_out(portions) <= servings
-  claim portions.size == (old portions).size
-  claim every at, portion in portions {
-    portion.stock == (old portions)[at].stock and portion.free == (old portions)[at].free
-  }
-
-  var due = 0, given = 0, limit = servings
-  for at, edit portion in portions {
-    due = min(due + mix[at], servings)
-    rounded_up = mix[at].ceil_div(portion.stock.per_package)
-    room = max(min(due, min(limit, ceilings[at])) - given, 0)
-    added = portion.put_out_up_to(room, rounded_up, edit caps)
-    if added > 0 { limit = min(limit, ceilings[at]) }
-    given += added * portion.stock.per_package
-  }
-
-  for at, edit portion in portions {
-    room = max(min(limit, ceilings[at]) - given, 0)
-    added = portion.put_out_up_to(room, portion.held_back, edit caps)
-    if added > 0 { limit = min(limit, ceilings[at]) }
-    given += added * portion.stock.per_package
-  }
-}
-
-// Returns the packages that it put out.
-fn Portion.put_out_up_to(edit self, servings: Size, most: Size, edit caps: Caps) -> Size {
-  packages = caps.admit(@stock, min(min(@held_back, most), servings / @stock.per_package))
-  @held_back -= packages
-  @put_out += packages
-  packages
+  trial = put_out(portions, outlook, hopes, usual, unlimited, unlimited)
+  if trial.sum(each => each.put_out * each.stock.per_package) <= lowest { return unlimited }
+  ceilings.map(ceiling => min(ceiling, usual))
 }

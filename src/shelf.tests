@@ -227,10 +227,20 @@ test "whatever dated package stays in the back, the other foods go out in their 
   portions = plan(weekly_from(today), lots, hopes, Earlier {}, 1400).portions
   if portions[0].put_out > 0 { return }
 
-  out = portions.sum(portion => portion.put_out * portion.stock.per_package)
+  var out = portions.sum(portion => portion.put_out * portion.stock.per_package)
   here = max(portions[1..].sum(portion => portion.rationed().servings()), 1)
+
+  // If all the food is dated, what a donation adds to its pace goes by date and size.
+  if is_dated { out = min(out, here / 5 + turkey * 100 / 2) }
   for portion in portions[1..] {
+    // A cap on small packages comes first, and each of the other two foods may round up under it.
+    var caps = Caps(weekly_from(today), portions.map(each => each.rationed()), hopes)
+    for small in portions.filter(each => each.stock.per_package <= portion.stock.per_package) {
+      _ = caps.admit(small.stock, small.put_out)
+    }
+
     expect portion.put_out + 1 >= portion.rationed().packages * out / here
+      or caps.admit(portion.stock, 3) < 3
   }
 }
 

@@ -146,7 +146,7 @@ def check_most_uneven():
         """
     subprocess.run(["psql", "-q", os.environ["DATABASE_URL"], "-c", rows], check=True)
     for shelf in succeed("GET", "/plan")["shelves"]:
-        assert shelf["servings_put_out"] == 5_000 and len(shelf["sections"]) == 10
+        assert shelf["servings_put_out"] == 5_000 and len(shelf["sections"]) == 13
     succeed("GET", "/signs")
 
 

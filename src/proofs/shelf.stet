@@ -91,33 +91,3 @@ spec fn is_in_turn(portions: [Portion], outlook: Outlook) -> Bool {
     }
   }
 }
-
-// If these lots all expire by some session, their parts would use them up by then, or else they
-// take all of the servings that may go out.
-spec fn is_in_time(mix: [Size], lots: [Stock], outlook: Outlook, servings: Int) -> Bool {
-  opaque
-  mix.sum() >= servings or every at, session in outlook.sessions {
-    if every lot in lots { expires_before(lot, session.reopens_on) } {
-      mix.sum() * pace.people_by(outlook, at) >= pace.servings_in(lots) * pace.people_by(outlook, 0)
-    }
-  }
-}
-
-proof fn one_more_part(
-  mix: [Size],
-  lots: [Stock],
-  part: Size,
-  lot: Stock,
-  outlook: Outlook,
-  servings: Int,
-) {
-  require is_in_time(mix, lots, outlook, servings)
-  require mix.sum() + part >= servings or every at, session in outlook.sessions {
-    if expires_before(lot, session.reopens_on) {
-      part * pace.people_by(outlook, at)
-        >= lot.packages * lot.per_package * pace.people_by(outlook, 0)
-    }
-  }
-
-  claim is_in_time(mix + [part], lots + [lot], outlook, servings)
-}
