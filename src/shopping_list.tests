@@ -1,6 +1,10 @@
+import json
 import keys
 import server/scenarios
-import ./scenes { add_food, add_volunteer, coordinator, donate, open_on, test_keys, with_server }
+import ./scenes {
+  add_food, add_volunteer, coordinator, donate, open_on, open_twelve_mondays, test_keys,
+  with_server,
+}
 
 with scenarios, keys.Keys, keys.KeyChecks = test_keys()
 
@@ -37,5 +41,84 @@ test "the list is for the coordinator, with a budget in whole cents" {
     for query in ["", "budget=-1", "budget=1.005"] {
       expect coordinator().get("/shopping-list?{query}").status() == 400
     }
+  })
+}
+
+// ## Perishable pledges
+
+fn add_to_catalog(name: Str, group: Str, servings: Int, price: Money?, keeps_days: Int?) -> Int {
+  package = json.object().put("quantity", servings).put("unit", "piece")
+  body = json.object().put("name", name).put("group", group).object("package", package)
+  coordinator()
+    .post("/foods", body.put("price", price).put("keeps_days", keeps_days).finish())
+    .int_at("id")
+}
+
+fn pledge(food_id: Int, packages: Int, due_on: Str, percent: Int = 100) {
+  body = json.object().put("food_id", food_id).put("packages", packages).put("due_on", due_on)
+  expect coordinator().post("/pledges", body.put("percent_likely", percent).finish()).status()
+    == 201
+}
+
+fn list_for(budget: Int, after_today: Bool = false) -> ShoppingList {
+  reply = coordinator().get("/shopping-list?budget={budget}&after_today={after_today}")
+  json.decode<ShoppingList>(reply.body)
+}
+
+// The packages of each food, in order of their names.
+fn ShoppingList.packages(self) -> Text {
+  @buy.map(line => "{line.name} {line.packages}").sorted().join(", ")
+}
+
+fn ShoppingList.percents(self, group: Group) -> (Int, Int) {
+  (@groups[Int(group)].percent_before, @groups[Int(group)].percent_after)
+}
+
+// The beans are a full share for two openings, the pasta for three, and the eggs for three.
+fn open_with_eggs_pledged(keeps_days: Int, percent: Int = 100) {
+  open_twelve_mondays()
+  _ = donate(add_to_catalog("Beans", "protein", 4, 1.00, none), 196)
+  _ = donate(add_to_catalog("Pasta", "grains", 8, 1.00, none), 441)
+  pledge(add_to_catalog("Eggs", "protein", 12, none, keeps_days), 98, "2027-03-02", percent)
+}
+
+test "a pledge that won't last the month still counts, so the money goes to the leaner group" {
+  with_server(() => {
+    open_with_eggs_pledged(keeps_days: 21)
+    list = list_for(50)
+    expect list.packages() == "Pasta 50"
+    expect list.percents(:protein) == (100, 100) and list.percents(:grains) == (60, 66)
+    expect list_for(1000).packages() == "Pasta 294"
+    expect coordinator().get("/plan").int_at("shelves.1.foods.0.put_out") == 39
+  })
+}
+
+test "a pledge counts only for the openings that it reaches, and only if it's likely" {
+  (keeps_days, percent, before, beans) = each((14, 100, 66, 98), (21, 49, 40, 294))
+  with_server(() => {
+    open_with_eggs_pledged(keeps_days, percent)
+    list = list_for(1000)
+    expect list.packages() == "Beans {beans}, Pasta 294" and list.total == Money(beans + 294)
+    expect list.percents(:protein) == (before, 100)
+  })
+}
+
+test "a pledge that's due before the next opening counts toward that one too" {
+  with_server(() => {
+    open_with_eggs_pledged(keeps_days: 21)
+    expect list_for(0, after_today: true).percents(:protein) == (100, 100)
+  })
+}
+
+test "weekly pledges of yogurt make a full month of dairy" {
+  with_server(() => {
+    open_twelve_mondays()
+    yogurt = add_to_catalog("Yogurt", "dairy", 4, none, 14)
+    _ = add_to_catalog("Dry milk", "dairy", 8, 2.00, none)
+    _ = donate(yogurt, 147)
+    for day in ["02", "09", "16", "23"] { pledge(yogurt, 147, "2027-03-{day}") }
+
+    list = list_for(1000)
+    expect list.buy.is_empty() and list.percents(:dairy) == (100, 100)
   })
 }
