@@ -20,6 +20,7 @@
 14. No package of a set-aside lot is put out under the limits before its day.
 15. Setting a lot aside, or undoing that, never changes how many packages the pantry has.
 16. Of the food that would last to a later opening of the month, no more than today's part goes out, in servings, or in packages of any size and smaller.
+17. The shopping list counts a likely donation once, and only toward openings at which it would be here and good.
 
 ## Other rules
 Limits

@@ -117,3 +117,47 @@ test "as many bare shelves get something as the budget allows" (budget: Small, p
   stocked = baskets.count(basket => not basket.is_empty())
   expect stocked == prices.size or prices.sorted()[..stocked + 1].sum(cents => Int(cents)) > budget
 }
+
+type Day = Int where 0 <= it <= 35
+
+data Supply { servings: u8, comes: Day, lasts: Day? }
+
+// The fewest whole servings that, if they kept, would bring every opening to this percentage. Any
+// choice of openings has to be fed by the food that's here and good at one of them, counted once.
+fn missing(percent: Int, lots: [Stock], hopes: [Hope]) -> Int {
+  var most = 0
+  for choice in 1..32 {
+    days = [0, 1, 2, 3, 4].filter(week => (choice >> week) % 2 == 1).map(week => day(1 + 7 * week))
+    here = lots.filter(lot => days.any(date => date <= (lot.use_by else date)))
+    likely = hopes.filter(each => days.any(date => each.day < date <= (each.use_by else date)))
+    supply = here.sum(lot => lot.servings()) + likely.sum(each => each.servings)
+    most = max(most, (200 * percent * days.size - supply).ceil_div(100))
+  }
+
+  most
+}
+
+test "every donation counts once, at the openings that it reaches, and just the rest is bought" (
+  stocked: [Supply; 2],
+  pledged: [Supply; 4],
+  budget: u8,
+) {
+  lots = stocked.map(each => stock(2 * Size(each.servings), each.lasts.map(days => Int(days))))
+  hopes = pledged.map(each => {
+    hope(2 * Size(each.servings), each.comes, each.lasts.map(days => each.comes + days))
+  })
+
+  shelf = aisle(lots, [offer(1, 1, 1)], hopes)
+  percent = shelf.leanest_percent()
+  expect missing(percent, lots, hopes) == 0
+  expect percent == 100 or missing(percent + 1, lots, hopes) > 0
+
+  needed = missing(100, lots, hopes)
+  expect cost(spend(1000, [shelf])[0]) == needed
+  expect cost(spend(Size(budget), [shelf])[0]) == min(needed, budget)
+
+  // Milk is cheaper, but lasts just two openings.
+  basket = spend(2000, [aisle(lots, [offer(1, 1, 2), offer(2, 1, 1, use_by: 10)], hopes)])[0]
+  expect missing(100, lots + basket.map(buy => buy.stock()), hopes) == 0
+  expect basket.sum(buy => buy.packages) == needed
+}
