@@ -65,4 +65,5 @@ Records
 
 Shopping
 - Only foods with a `price` are suggested. The money raises the leanest opening of the leanest group first, as a fraction of a full share, and never aims past a full share. Among equally lean groups, the cheapest step comes first. If nothing affordable lasts to a group's leanest opening, the money goes to the openings that it can reach.
+- The shopping list counts a likely donation toward any opening after its day at which it's still good, even if it won't last the month, and even if that opening is the next. It supposes that the food goes where it's needed most.
 - The shopping is taken to be done on the day of the next opening, and perishable food is bought only for the openings that it lasts.

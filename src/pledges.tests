@@ -97,9 +97,10 @@ test "a pledge isn't counted on for the openings that its food won't last to" {
     bread = `{"food_id":2,"packages":9000,"due_on":"2027-03-02","percent_likely":100}`
     expect coordinator().post("/pledges", bread).status() == 201
 
-    // The last three openings will have only the rice.
+    // The last three openings will have only the rice, which is 200 of the 3,528 servings they
+    // need.
     expect rice_put_out() == 20
-    expect coordinator().get("/shopping-list?budget=0").int_at("groups.0.percent_before") == 3
+    expect coordinator().get("/shopping-list?budget=0").int_at("groups.0.percent_before") == 5
   })
 }
 

@@ -22,12 +22,15 @@ pub fn Buy.stock(self) -> Stock {
 
 pub fn cost(basket: [Buy]) -> Int { basket.sum(buy => buy.packages * buy.offer.price) }
 
+// The likely donations that would be here and good at just the sessions in `first..end`.
+data Likely { first: Size, end: Size, servings: Size }
+
 // One food group's prospects at each session, and what's for sale.
 pub type Aisle {
   days: List<Date>,
   full_shares: List<Int>,  // The servings that give everyone at a session a full share.
   still_good: List<Int>,
-  hoped_by: List<Int>,
+  likely: List<Likely>,         // With the last to come first.
   offers: List<(Offer, Size)>,  // Each with the number of sessions that it would last.
 }
 
@@ -51,7 +54,7 @@ pub fn Aisle.new(
     days: sessions.map(session => session.day),
     full_shares: sessions.map(session => full_share * session.crowd.people()),
     still_good: sessions.map(session => servings_good_on(session.day, stock)),
-    hoped_by: List.filled_by(sessions.size, at => outlook.hoped_by(at, hopes)),
+    likely: by_reach(outlook, hopes),
     offers: offers.map(offer => {
       package = Buy { offer, packages: 1 }.stock()
       (offer, Size(sessions.count(session => package.is_good_on(session.day))))
@@ -63,20 +66,45 @@ fn servings_good_on(day: Date, stock: [Stock]) -> Int {
   stock.sum(lot => if lot.is_good_on(day) { lot.servings() } else { 0 })
 }
 
+// A donation that's due on the day of a session may come too late for it.
+fn by_reach(outlook: Outlook, hopes: [Hope]) -> List<Likely> {
+  var totals = Map<(Size, Size), Size>()
+  for hope in hopes {
+    first = outlook.sessions.count(session => session.day <= hope.day)
+    end = outlook.sessions.count(session => hope.is_good_on(session.day))
+    if first < end { totals.get_or_insert((first, end), 0) += hope.servings }
+  }
+
+  totals
+    .map(((first, end), servings) => Likely { first, end, servings })
+    .sorted_by(each => -each.first)
+}
+
 // The share of a full visit that the leanest opening can give, if the food is shared out well.
 pub fn Aisle.leanest_percent(self) -> Int {
-  var leanest = 100
-  for first in 0..@full_shares.size {
-    for last in first..@full_shares.size {
-      leanest = min(leanest, @supply(first, last) * 100 / @full_shares[first..last + 1].sum())
+  List.filled_by(100, at => at + 1).partition_point(percent => {
+    needs = @needs(percent * full_level / 100, @days.size)
+    every at, servings in needs { servings <= @still_good[at] }
+  })
+}
+
+// For each of the first `count` sessions, the servings that it and the rest of them need to reach a
+// level, besides the likely donations. Each donation goes to the latest sessions that it reaches,
+// since whatever else could feed those has come no later, and so could feed the earlier ones.
+fn Aisle.needs(self, level: Int, count: Size) -> List<Int> {
+  var short = @full_shares[..count].map(share => i128(share) * level)
+  for likely in @likely {
+    var left = i128(likely.servings) * full_level
+    for at in reverse likely.first..min(likely.end, count) {
+      used = min(left, short[at])
+      short[at] -= used
+      left -= used
     }
   }
 
-  leanest
+  for at in reverse 1..count { short[at - 1] += short[at] }
+  short.map(total => Int(total).ceil_div(full_level))
 }
-
-// All the food that could reach a run of sessions.
-fn Aisle.supply(self, first: Int, last: Int) -> Int { @still_good[first] + @hoped_by[last] }
 
 pub spec fn bill(baskets: [List<Buy>]) -> Int {
   baskets.sum(basket => basket.sum(buy => buy.packages * buy.offer.price))
@@ -175,17 +203,13 @@ fn Aisle.refill(self, before: [Buy], settled: Settled, level: Int) -> List<Buy> 
 
   offers = @offers.filter(((offer, _)) => offer.price <= settled.left)
   lives = Set.of(offers.map(((_, life)) => life)).keys().sorted()
+  needs = @needs(level, lives.last() else 0)
   var basket = copy before[..settled.buys]
   for at, life in reverse lives {
     var shortfall = 0
     for first in (if at == 0 { 0 } else { lives[at - 1] })..life {
       bought = servings_good_on(@days[first], basket.map(buy => buy.stock()))
-      var needed = 0
-      for last in first..lives[lives.size - 1] {
-        needed += @full_shares[last]
-        wanted = (needed * level).ceil_div(full_level)
-        shortfall = max(shortfall, wanted - @supply(first, last) - bought)
-      }
+      shortfall = max(shortfall, needs[first] - @still_good[first] - bought)
     }
 
     lasting = offers.filter_map(((offer, lasts)) => if lasts >= life { offer } else { none })
