@@ -124,6 +124,26 @@ test "a plan needs an opening, and some idea of who will come" {
   })
 }
 
+fn households_expected(query: Str) -> List<Int> {
+  json.decode<Plan>(coordinator().get("/plan{query}").body).attendance.map(each => each.households)
+}
+
+test "until a visit is recorded, the first opening's estimate stands for the later ones" {
+  (days, query) = each((0, "after_today=true"), (2, "after_today=false"))
+  with_server(() => {
+    open_on(List.filled_by(12, week => "{samples.day(1 + 7 * week)}"))
+    open_on(["2027-03-01"], households: 30)
+    skip_days(days)
+    expect coordinator().get("/signs?{query}").status() == 200
+    expect coordinator().get("/shopping-list?budget=50&{query}").status() == 200
+    expect plan_at("day", "?{query}") == `"2027-03-08"`
+    expect households_expected("?{query}") == [30; 5]
+
+    open_on(["2027-03-22"], households: 12)
+    expect households_expected("?{query}") == [12; 5]
+  })
+}
+
 test "an opening in a mistyped year still has a plan" {
   with_server(() => {
     open_on(["2999-12-31"], households: 10)
