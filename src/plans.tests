@@ -1,6 +1,7 @@
 import json
 import keys
 import server/scenarios
+import ./amounts { Households }
 import ./samples
 import ./scenes {
   add_food, coordinator, donate, open_on, open_twelve_mondays, skip_days, spoil, stock_protein,
@@ -141,6 +142,26 @@ test "until a visit is recorded, the first opening's estimate stands for the lat
 
     open_on(["2027-03-22"], households: 12)
     expect households_expected("?{query}") == [12; 5]
+  })
+}
+
+type Daily = Int where -50 <= it <= 80
+
+test "with no visits, a plan goes by the calendar's nearest estimate, however far off that is" (
+  estimates: [(Daily, Households?); 3],
+) {
+  with_server(() => {
+    open_on(List.filled_by(131, at => "{samples.day(at - 50)}"))
+    given = Map.of_pairs(estimates.filter_map(((number, count)) => (number, Int(try count))))
+    for number, count in given { open_on(["{samples.day(number)}"], count) }
+
+    days = given.keys().sorted()
+    if (days.first_where(number => number >= 1) else days.last()) is some(nearest) {
+      expect households_expected("")
+        == List.filled_by(31, at => given.get(at + 1) else given[nearest])
+    } else {
+      expect plan_at("code") == `"no_attendance"`
+    }
   })
 }
 
