@@ -47,7 +47,7 @@ Setting aside
 - A set-aside lot that won't last to the following opening isn't kept (rule 2). The plan lists it as free, to give away or to discard, and not in `set_aside`. If it's free, a visit takes from it as from any lot, and it can be held-over food (rule 9). The shopping list still goes without it.
 
 Projections
-- Attendance is the average of the last three months' openings on the same weekday and in the same week of the month. Failing those, it's the same weekday's, then any opening's, and then the first estimate on the calendar. An opening with no recorded visits is ignored.
+- Attendance is the average of the last three months' openings on the same weekday and in the same week of the month. Failing those, it's the same weekday's, and then any opening's. With no visits in those months, it's the first estimate from the planned opening on, or else the latest before it, and a 409 if the calendar has none. An opening with no recorded visits is ignored.
 - Household sizes follow those months' visits, or a typical mix while there are fewer visits than expected households.
 - If the calendar ends within the month ahead, the pantry is taken to go on opening at its average interval, or weekly if it has only one date. So a following opening that isn't on the calendar is guessed, and the plan says so.
 - A month's weeks begin on the 1st, 8th, 15th and 22nd. Each is expected to bring the middle one of its last three months' donations, by its end, less what it has already brought or been pledged. At most a year of these is expected, however far off the next opening is.

@@ -1,6 +1,7 @@
 // Projects the openings of the month ahead, and who will come to each.
 import sql { Row }
 import time { Date }
+import ./amounts { Households }
 import ./calendar
 import ./limits { Crowd, sizes }
 import ./openings { Opening }
@@ -16,7 +17,8 @@ pub data Unknown {}
 const usual_mix: [Size; sizes] = [28, 25, 15, 14, 9, 5, 2, 2]
 
 // `scheduled` starts with the opening to plan. It and `history` are in order of their days.
-pub fn project(scheduled: [Opening], history: [Turnout]) -> Outlook {
+// With no history, `stand_in` is expected at the openings that have no estimate of their own.
+pub fn project(scheduled: [Opening], history: [Turnout], stand_in: Households?) -> Outlook {
   require scheduled.size > 0
 
   // What counts as about to expire hangs on these two days.
@@ -37,7 +39,7 @@ pub fn project(scheduled: [Opening], history: [Turnout]) -> Outlook {
       or (sessions[0].day == openings[0].day and sessions[0].reopens_on == openings[1].day)
 
     if opening.day >= month_later { break }
-    households = expected_households(opening, scheduled, past) else fail Unknown {}
+    households = expected_households(opening, past, stand_in) else fail Unknown {}
     crowd = split_by_size(households, history)
     sessions.push(Session { day: opening.day, reopens_on: openings[at + 1].day, crowd })
   }
@@ -75,7 +77,7 @@ pub fn usual_gap(days: [Date]) -> Int {
 
 // More families come as their money runs low, so the best guide to an opening is those in the same
 // week of earlier months.
-fn expected_households(opening: Opening, scheduled: [Opening], past: [Past]) -> Int? {
+fn expected_households(opening: Opening, past: [Past], stand_in: Households?) -> Int? {
   if opening.expected_households is some(estimate) { return estimate }
 
   same_weekday = past.filter(other => other.day.weekday() == opening.day.weekday())
@@ -87,7 +89,7 @@ fn expected_households(opening: Opening, scheduled: [Opening], past: [Past]) -> 
     }
   }
 
-  Int(try scheduled.filter_map(other => other.expected_households).first())
+  Int(try stand_in)
 }
 
 fn split_by_size(households: Int, history: [Turnout]) -> Crowd {

@@ -9,12 +9,12 @@ fn came(number: Int, households: Size, household_size: Int = 2) -> Turnout {
   Turnout { day: day(number), household_size, households }
 }
 
-fn households(scheduled: [Opening], history: [Turnout]) -> List<Int> {
-  project(scheduled, history).sessions.map(session => session.crowd.households())
+fn households(scheduled: [Opening], history: [Turnout], stand_in: Households? = none) -> List<Int> {
+  project(scheduled, history, stand_in).sessions.map(session => session.crowd.households())
 }
 
 fn days(scheduled: [Opening], history: [Turnout] = []) -> List<Int> {
-  project(scheduled, history).sessions.map(session => time.days_between(day(0), session.day))
+  project(scheduled, history, 5).sessions.map(session => time.days_between(day(0), session.day))
 }
 
 test "the rush at the end of past months is expected again" {
@@ -30,15 +30,15 @@ test "an opening is compared with its own weekday, if that has a history" {
 }
 
 test "the coordinator's estimate comes first, and stands in for a missing history" {
-  expect households([opening(1, 80), opening(15), opening(40)], [came(-6, 10)]) == [80, 10]
-  expect households([opening(1), opening(15, 80), opening(40)], []) == [80, 80]
-  expect project([opening(1)], []) fails Unknown {}
+  expect households([opening(1, 80), opening(15), opening(40)], [came(-6, 10)], 80) == [80, 10]
+  expect households([opening(1), opening(15, 80), opening(40)], [], 80) == [80, 80]
+  expect project([opening(1)], [], none) fails Unknown {}
 }
 
 test "the outlook is a month long, and knows the opening after it" {
-  outlook = project([opening(1, 5), opening(31), opening(32)], [])
+  outlook = project([opening(1, 5), opening(31), opening(32)], [], 5)
   expect outlook.sessions.map(session => session.reopens_on) == [day(31), day(32)]
-  expect project([opening(1, 5), opening(400)], []).first().reopens_on == day(400)
+  expect project([opening(1, 5), opening(400)], [], 5).first().reopens_on == day(400)
 }
 
 test "a calendar that stops short is continued" {

@@ -129,7 +129,9 @@ pub fn Ledger.outlook(self, from: Int) -> Outlook? {
     .filter(each => day(each.day) >= since and each.day < from)
     .sorted_by(each => each.day)
     .map(each => Turnout { day: day(each.day), household_size: each.size, households: 1 })
-  attendance.project(scheduled, history) catch _ { return none }
+  earlier = @openings.keys().filter(number => number < from).sorted().reversed()
+  stand_in = (@openings_from(from) + earlier).filter_map(number => @openings[number]).first()
+  attendance.project(scheduled, history, stand_in) catch _ { return none }
 }
 
 pub fn Ledger.hopes(self, group: Group, outlook: Outlook) -> List<Hope> {

@@ -6,7 +6,7 @@ import server/db { Tx }
 import server/http
 import ./access
 import ./allowance { Earlier }
-import ./amounts { Spread }
+import ./amounts { Households, Spread }
 import ./attendance { Turnout }
 import ./calendar
 import ./foods { Food }
@@ -94,7 +94,13 @@ fn load_outlook(edit tx: Tx, from: Date) -> Outlook {
     group by day, household_size order by day
     """)
 
-  attendance.project(scheduled, history) catch _ {
+  // The first estimate from this opening on, however far off it is, or else the latest before it.
+  stand_in = tx.one<Households>("""
+    select expected_households from {access.openings()} where expected_households is not null
+    order by day < {from}, abs(day - {from}) limit 1
+    """)
+
+  attendance.project(scheduled, history, stand_in) catch _ {
     fail error.conflict(
       "there are no recent visits to go by, so give the opening an expected_households",
       code: "no_attendance",
