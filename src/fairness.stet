@@ -1,5 +1,5 @@
 // What must never happen to a family, whatever the rules for the pace are changed to. Each
-// follows from `keeps_pace`, which is claimed of every shelf's plan.
+// follows from `keeps_pace` or `is_within_caps`, which are claimed of every shelf's plan.
 part of shelf
 
 // If `out` servings go now, then what's held and hoped for gives less per person to the later
@@ -93,6 +93,61 @@ pub proof fn late_families_catch_up(
       prove out * earlier.people * later <= earlier.servings * people * later
       prove if left * earlier.people >= earlier.servings * later { left * people >= out * later }
     }
+  }
+}
+
+// With no donation to count on, the late families' part of the food that would last to them is held
+// back for them. So is their part of its small packages, to within one, whatever else is on the
+// shelf.
+pub proof fn late_families_keep_their_part(
+  portions: [Portion],
+  outlook: Outlook,
+  hopes: [Hope],
+  at: Int,
+  like: Stock,
+) {
+  require 1 <= at < outlook.sessions.size and pace.is_this_month(outlook, at)
+  require is_within_caps(portions, outlook, hopes) and pace.servings_hoped(outlook, hopes, at) == 0
+  require rationed(portions).has(like)
+
+  spec day = outlook.sessions[at].day
+  spec lasting = portions.filter(each => not expires_before(each.stock, day))
+  spec small = lasting.filter(each => each.stock.per_package <= like.per_package)
+  spec (held, out) = (small.sum(each => each.held_back), small.sum(each => each.put_out))
+  spec all = pace.people_by(outlook, at)
+  spec later = all - pace.people_by(outlook, 0)
+
+  claim servings_held(lasting) * all >= (servings_held(lasting) + servings_out(lasting)) * later
+  claim (held + 1) * all > (held + out) * later
+
+  lasting_food_adds_up(portions, day, like.per_package)
+  prove servings_out(lasting)
+    <= (servings_held(lasting) + servings_out(lasting)) * (all - later) / all
+  spec cap = pace.cap_on_packages(outlook, rationed(portions), hopes, at, like.per_package)
+  prove out <= cap
+  prove (0 * pace.packages_up_to(rationed(portions), like.per_package)).ceil_div(
+    max(pace.servings_in(rationed(portions)), 1)
+  ) == 0
+  prove cap == ((held + out) * pace.people_by(outlook, 0)).ceil_div(all)
+  prove out <= ((held + out) * (all - later)).ceil_div(all)
+}
+
+proof fn lasting_food_adds_up(portions: [Portion], day: Date, size: Int) {
+  spec lasting = portions.filter(each => not expires_before(each.stock, day))
+  spec small = lasting.filter(each => each.stock.per_package <= size)
+
+  claim lasting_servings_out(portions, day) == servings_out(lasting)
+  claim pace.servings_lasting(rationed(portions), day)
+    == servings_held(lasting) + servings_out(lasting)
+  claim lasting_packages_out(portions, day, size) == small.sum(each => each.put_out)
+  claim pace.packages_up_to(rationed(portions).filter(lot => not expires_before(lot, day)), size)
+    == small.sum(each => each.held_back) + small.sum(each => each.put_out)
+
+  if portions.size > 0 {
+    lasting_food_adds_up(portions[..portions.size - 1], day, size)
+    last = portions[portions.size - 1]
+    prove last.rationed().packages * last.stock.per_package
+      == last.put_out * last.stock.per_package + last.held_back * last.stock.per_package
   }
 }
 

@@ -4,7 +4,7 @@ part fairness, filling, proofs/shelf
 
 import time { Date }
 import ./allowance { Earlier }
-import ./caps { Caps }
+import ./caps { Caps, is_whole }
 import ./mix { Mix }
 import ./outlook { Hope, Outlook, Session, Stock, part_for }
 import ./pace { expires_before }
@@ -221,16 +221,29 @@ pub fn plan(
   claim is_within_caps(result.portions, outlook, hopes)
 
   usable = stock.filter(lot => lot.is_good_on(outlook.first().day))
+  prove usable == stock.filter(lot => not expires_before(lot, outlook.first().day))
   soonest_first = usable.sorted_by(lot => (lot.use_by is none, lot.use_by else outlook.first().day))
   by_date = offer_surplus(outlook, soonest_first, full_share)
   portions = in_turn(by_date, outlook)
+  prove is_permutation(portions.map(portion => portion.stock), soonest_first) by {
+    permutation_map(portions, by_date, portion => portion.stock)
+  }
+
   proof same_food_is_free(by_date, portions, outlook, full_share)
 
   lots = portions.map(portion => portion.rationed())
   servings = allowance.for_next_opening(outlook, lots, hopes, earlier, full_share)
   ceilings = allowance.ceilings(outlook, lots, hopes, earlier, full_share, outlook.held_over(stock))
   aims = aims_under(ceilings, servings, portions, outlook, hopes)
-  Shelf { portions: put_out(portions, outlook, hopes, servings, ceilings, aims) }
+  filled = put_out(portions, outlook, hopes, servings, ceilings, aims)
+  prove rationed(filled) == lots
+  prove frees_all_surplus(filled, outlook, full_share)
+  proof ceilings_let_food_go(
+    ceilings, servings, outlook, lots, hopes, earlier, full_share, held_over,
+  )
+  proof within_ceilings(filled, ceilings, servings, outlook, hopes, earlier, full_share, held_over)
+
+  Shelf { portions: filled }
 }
 
 // Offers freely the food that has no later chance, and any that would spoil even if everyone took a
@@ -311,6 +324,9 @@ fn aims_under(
   outlook: Outlook,
   hopes: [Hope],
 ) -> List<Size> {
+  proved require is_in_turn(portions, outlook)
+    and every portion in portions { portion.put_out == 0 }
+
   unlimited = List.filled(portions.size, usual)
   lowest = ceilings.min() else usual
   if usual <= lowest { return unlimited }

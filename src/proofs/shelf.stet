@@ -91,3 +91,441 @@ spec fn is_in_turn(portions: [Portion], outlook: Outlook) -> Bool {
     }
   }
 }
+
+// ## Filling a shelf
+
+// What a shelf's plan is made from.
+spec data Terms { outlook: Outlook, lots: List<Stock>, hopes: List<Hope>, servings: Int }
+
+spec fn grows(before: [Portion], after: [Portion]) -> Bool {
+  after.size == before.size and every at, portion in after {
+    portion.stock == before[at].stock
+      and portion.free == before[at].free
+      and portion.put_out >= before[at].put_out
+  }
+}
+
+spec fn Filling.follows(self, before: Filling) -> Bool {
+  identical(@terms, before.terms)
+    and @ceilings == before.ceilings
+    and grows(before.portions, @portions)
+}
+
+spec fn is_untouched(portions: [Portion], first: Int) -> Bool {
+  every at, portion in portions { at < first or portion.put_out == 0 }
+}
+
+spec fn is_lowest(limit: Int, servings: Int, portions: [Portion], ceilings: [Size]) -> Bool {
+  require ceilings.size == portions.size
+
+  limit <= servings
+    and (every at, portion in portions { portion.put_out == 0 or limit <= ceilings[at] })
+    and (limit == servings
+      or any at, portion in portions { portion.put_out > 0 and limit == ceilings[at] })
+}
+
+// No more of this lot can go out.
+spec fn Filling.is_done(self, at: Int) -> Bool {
+  require 0 <= at < @portions.size
+
+  portion = @portions[at]
+  portion.held_back == 0
+    or @given + portion.stock.per_package > min(@limit, @ceilings[at])
+    or is_capped(portion.stock, @portions, @terms.outlook, @terms.lots, @terms.hopes)
+}
+
+spec fn Filling.has_caught_up(self, count: Int, urgent: Int) -> Bool {
+  require 0 <= count <= @portions.size
+
+  (any at in 0..count { @given + @portions[at].stock.per_package > urgent })
+    or every at in 0..count { @is_done(at) }
+}
+
+// ## The caps
+
+// What's left of each cap is what these portions haven't used.
+spec fn keeps_count(
+  caps: Caps,
+  portions: [Portion],
+  outlook: Outlook,
+  lots: [Stock],
+  hopes: [Hope],
+) -> Bool {
+  opaque
+  caps.is_for(outlook, lots) and every cap in caps.each {
+    cap.servings + lasting_servings_out(portions, cap.day)
+        == pace.cap_on_servings(outlook, lots, hopes, cap.session)
+      and every at, size in caps.sizes {
+        caps.left(cap, at) + lasting_packages_out(portions, cap.day, size)
+          == pace.cap_on_packages(outlook, lots, hopes, cap.session, size)
+      }
+  }
+}
+
+proof fn nothing_is_counted(
+  whole: Caps,
+  portions: [Portion],
+  outlook: Outlook,
+  lots: [Stock],
+  hopes: [Hope],
+) {
+  require whole.is_for(outlook, lots), is_untouched(portions, 0)
+  require every cap in whole.each { is_whole(cap, outlook, lots, hopes, whole.sizes) }
+  claim keeps_count(whole, portions, outlook, lots, hopes)
+}
+
+proof fn count_is_kept(
+  was: Caps,
+  caps: Caps,
+  before: [Portion],
+  after: [Portion],
+  at: Int,
+  packages: Int,
+  terms: Terms,
+) {
+  require 0 <= at < before.size and after == before.with_item_at(at, after[at])
+  require after[at].stock == before[at].stock and after[at].put_out == before[at].put_out + packages
+  require keeps_count(was, before, terms.outlook, terms.lots, terms.hopes)
+
+  spec lot = before[at].stock
+
+  require caps.is_after(was, lot, packages)
+
+  claim keeps_count(caps, after, terms.outlook, terms.lots, terms.hopes)
+  claim if caps.refuses(lot, 1) {
+    is_capped(lot, after, terms.outlook, terms.lots, terms.hopes)
+  }
+
+  prove every day: Date {
+    lasting_servings_out(after, day)
+      == lasting_servings_out(before, day)
+        + if expires_before(lot, day) { 0 } else { packages * lot.per_package }
+  }
+
+  prove every day: Date {
+    every size: Int {
+      lasting_packages_out(after, day, size)
+        == lasting_packages_out(before, day, size)
+          + if expires_before(lot, day) or lot.per_package > size { 0 } else { packages }
+    }
+  }
+
+  prove caps.is_for(terms.outlook, terms.lots)
+  prove keeps_count(caps, after, terms.outlook, terms.lots, terms.hopes)
+}
+
+proof fn counted_is_within_caps(caps: Caps, portions: [Portion], outlook: Outlook, hopes: [Hope]) {
+  require keeps_count(caps, portions, outlook, rationed(portions), hopes)
+  claim is_within_caps(portions, outlook, hopes)
+}
+
+proof fn stays_capped(
+  before: [Portion],
+  after: [Portion],
+  outlook: Outlook,
+  lots: [Stock],
+  hopes: [Hope],
+) {
+  require grows(before, after)
+  claim every lot: Stock {
+    if is_capped(lot, before, outlook, lots, hopes) { is_capped(lot, after, outlook, lots, hopes) }
+  }
+
+  prove every day: Date {
+    lasting_servings_out(before, day) <= lasting_servings_out(after, day)
+  } by {
+    more_is_out(before, after, day, 0)
+  }
+
+  prove every day: Date {
+    every size: Int {
+      lasting_packages_out(before, day, size) <= lasting_packages_out(after, day, size)
+    }
+  } by {
+    more_is_out(before, after, day, size)
+  }
+}
+
+proof fn more_is_out(before: [Portion], after: [Portion], day: Date, size: Int) {
+  require grows(before, after)
+  claim servings_out(before) <= servings_out(after)
+  claim lasting_servings_out(before, day) <= lasting_servings_out(after, day)
+  claim lasting_packages_out(before, day, size) <= lasting_packages_out(after, day, size)
+
+  if before.size > 0 {
+    more_is_out(before[..before.size - 1], after[..after.size - 1], day, size)
+  }
+}
+
+// ## Dated food in time
+
+// Nothing that's dated like this lot calls for a faster pace than this.
+spec fn lets_go_in_time(servings: Int, lot: Stock, outlook: Outlook, lots: [Stock]) -> Bool {
+  every at, session in outlook.sessions {
+    if expires_before(lot, session.reopens_on) {
+      not pace.is_urgent(servings + 1, outlook, lots, at)
+    }
+  }
+}
+
+spec fn let_food_go(ceilings: [Size], servings: Int, outlook: Outlook, lots: [Stock]) -> Bool {
+  opaque
+  ceilings.size == lots.size and every at, lot in lots {
+    lets_go_in_time(ceilings[at], lot, outlook, lots)
+      and lets_go_in_time(servings, lot, outlook, lots)
+  }
+}
+
+proof fn ceilings_let_food_go(
+  ceilings: [Size],
+  servings: Int,
+  outlook: Outlook,
+  lots: [Stock],
+  hopes: [Hope],
+  earlier: Earlier,
+  full_share: Int,
+  held_over: Int,
+) {
+  require pace.are_ceilings(ceilings, outlook, lots, hopes, earlier, full_share, held_over)
+  require not pace.allows(servings + 1, outlook, lots, hopes, earlier, full_share)
+
+  claim let_food_go(ceilings, servings, outlook, lots)
+
+  prove every at, lot in lots { lets_go_in_time(ceilings[at], lot, outlook, lots) } by {
+    prove not pace.may_go(
+      lot,
+      ceilings[at] + 1,
+      outlook,
+      lots,
+      hopes,
+      earlier,
+      full_share,
+      held_over,
+    )
+  }
+}
+
+// The sessions have been seen to, apart from those that the lot at `next` is dated for.
+spec fn is_in_time_before(next: Int, portions: [Portion], outlook: Outlook, hopes: [Hope]) -> Bool {
+  every at, session in outlook.sessions {
+    (0 <= next < portions.size and expires_before(portions[next].stock, session.reopens_on))
+      or is_in_time(portions, outlook, hopes, at)
+  }
+}
+
+proof fn nothing_is_due(portions: [Portion], outlook: Outlook, hopes: [Hope]) {
+  require is_in_turn(portions, outlook)
+  claim is_in_time_before(0, portions, outlook, hopes)
+}
+
+proof fn keeping_is_in_time(
+  portions: [Portion],
+  outlook: Outlook,
+  hopes: [Hope],
+  first: Int,
+  end: Int,
+) {
+  require 0 <= first < portions.size, is_in_time_before(first, portions, outlook, hopes)
+  require every session in outlook.sessions {
+    not expires_before(portions[first].stock, session.reopens_on)
+  }
+
+  claim is_in_time_before(end, portions, outlook, hopes)
+}
+
+proof fn stays_in_time(
+  next: Int,
+  before: [Portion],
+  after: [Portion],
+  outlook: Outlook,
+  hopes: [Hope],
+) {
+  require grows(before, after), rationed(after) == rationed(before)
+  require is_in_time_before(next, before, outlook, hopes)
+  claim is_in_time_before(next, after, outlook, hopes)
+
+  prove every at, session in outlook.sessions {
+    if is_in_time(before, outlook, hopes, at) { is_in_time(after, outlook, hopes, at) }
+  } by {
+    was = before.filter(each => expires_before(each.stock, session.reopens_on))
+    dated = after.filter(each => expires_before(each.stock, session.reopens_on))
+    dated_food_grows(before, after, session.reopens_on)
+    more_is_out(was, dated, session.day, 0)
+    stays_capped(was, dated, outlook, rationed(after), hopes)
+    prove every number, portion in was {
+      if not pace.is_urgent(
+        servings_out(was) + portion.stock.per_package,
+        outlook,
+        rationed(after),
+        at,
+      ) {
+        not pace.is_urgent(
+          servings_out(dated) + dated[number].stock.per_package,
+          outlook,
+          rationed(after),
+          at,
+        )
+      }
+    }
+
+    prove every number, portion in dated { portion.held_back <= was[number].held_back }
+  }
+}
+
+proof fn dated_food_grows(before: [Portion], after: [Portion], day: Date) {
+  require grows(before, after)
+  claim grows(
+    before.filter(each => expires_before(each.stock, day)),
+    after.filter(each => expires_before(each.stock, day)),
+  )
+
+  if before.size > 0 {
+    dated_food_grows(before[..before.size - 1], after[..after.size - 1], day)
+  }
+}
+
+proof fn turn_is_in_time(shelf: Filling, first: Int, end: Int, last: Int, urgent: Int) {
+  spec (portions, outlook, lots, hopes) =
+    (shelf.portions, shelf.terms.outlook, shelf.terms.lots, shelf.terms.hopes)
+
+  require 0 <= first < end <= portions.size,
+    is_in_turn(portions, outlook),
+    is_untouched(portions, end)
+  require every at in first..end { lasts_no_longer(lots[at], lots[first], outlook.sessions) }
+  require 0 <= last < outlook.sessions.size
+  require every at in 0..last {
+    not expires_before(lots[first], outlook.sessions[at].reopens_on)
+  }
+
+  require pace.servings_in(lots[..end]) * pace.people_by(outlook, 0)
+    < (urgent + 1) * pace.people_by(outlook, last)
+  require urgent >= 0, shelf.has_caught_up(end, urgent)
+  require let_food_go(shelf.ceilings, shelf.terms.servings, outlook, lots)
+  require is_in_time_before(first, portions, outlook, hopes)
+
+  claim is_in_time_before(end, portions, outlook, hopes)
+
+  prove every at, session in outlook.sessions {
+    if expires_before(lots[first], session.reopens_on)
+        and not (end < portions.size and expires_before(portions[end].stock, session.reopens_on)) {
+      is_in_time(portions, outlook, hopes, at)
+    }
+  } by {
+    prove every number, portion in portions {
+      expires_before(portion.stock, session.reopens_on) == (number < end)
+    }
+
+    dated_prefix(portions, end, session.reopens_on)
+    pace.more_people_by(outlook, last, at)
+    prove not pace.is_urgent(urgent + 1, outlook, lots, at)
+    prove every number in 0..end {
+      not pace.is_urgent(shelf.ceilings[number] + 1, outlook, lots, at)
+    }
+
+    prove not pace.is_urgent(shelf.terms.servings + 1, outlook, lots, at)
+    prove not pace.is_urgent(shelf.limit + 1, outlook, lots, at)
+    only_prefix_is_out(portions, end, outlook, lots, hopes)
+    prove every number in 0..end {
+      more = shelf.given + portions[number].stock.per_package
+      if more > urgent or more > min(shelf.limit, shelf.ceilings[number]) {
+        not pace.is_urgent(more, outlook, lots, at)
+      }
+    }
+  }
+}
+
+proof fn only_prefix_is_out(
+  portions: [Portion],
+  end: Int,
+  outlook: Outlook,
+  lots: [Stock],
+  hopes: [Hope],
+) {
+  require 0 <= end <= portions.size, is_untouched(portions, end)
+  claim servings_out(portions[..end]) == servings_out(portions)
+  claim every lot: Stock {
+    if is_capped(lot, portions, outlook, lots, hopes) {
+      is_capped(lot, portions[..end], outlook, lots, hopes)
+    }
+  }
+
+  prove every day: Date {
+    lasting_servings_out(portions[..end], day) == lasting_servings_out(portions, day)
+  }
+
+  prove every day: Date {
+    every size: Int {
+      lasting_packages_out(portions[..end], day, size) == lasting_packages_out(portions, day, size)
+    }
+  }
+}
+
+proof fn dated_prefix(portions: [Portion], count: Int, day: Date) {
+  require 0 <= count <= portions.size
+  require every at, portion in portions { expires_before(portion.stock, day) == (at < count) }
+  claim portions.filter(portion => expires_before(portion.stock, day)) == portions[..count]
+  claim pace.servings_expiring(rationed(portions), day)
+    == pace.servings_in(rationed(portions)[..count])
+
+  if count < portions.size { dated_prefix(portions[..portions.size - 1], count, day) }
+}
+
+// ## The later openings
+
+// What's out is within its lots' ceilings, and one more package would pass a limit of some kind.
+spec fn is_filled(
+  portions: [Portion],
+  outlook: Outlook,
+  hopes: [Hope],
+  servings: Int,
+  ceilings: [Size],
+) -> Bool {
+  require ceilings.size == portions.size
+
+  out = servings_out(portions)
+  is_within = every at, portion in portions { portion.put_out == 0 or out <= ceilings[at] }
+  is_within and every at, portion in portions {
+    more = out + portion.stock.per_package
+    portion.held_back == 0
+      or is_capped(portion.stock, portions, outlook, rationed(portions), hopes)
+      or more > min(servings, ceilings[at])
+      or any other in 0..portions.size { portions[other].put_out > 0 and more > ceilings[other] }
+  }
+}
+
+proof fn within_ceilings(
+  portions: [Portion],
+  ceilings: [Size],
+  servings: Int,
+  outlook: Outlook,
+  hopes: [Hope],
+  earlier: Earlier,
+  full_share: Int,
+  held_over: Int,
+) {
+  spec (out, lots) = (servings_out(portions), rationed(portions))
+
+  require pace.are_ceilings(ceilings, outlook, lots, hopes, earlier, full_share, held_over)
+  require is_filled(portions, outlook, hopes, servings, ceilings)
+  require pace.allows(out, outlook, lots, hopes, earlier, full_share)
+  require not pace.allows(servings + 1, outlook, lots, hopes, earlier, full_share)
+
+  claim keeps_pace(portions, outlook, hopes, earlier, full_share, held_over)
+  claim spares_later_openings(portions, outlook, hopes, earlier, full_share, held_over)
+
+  prove every at, portion in portions {
+    every total: Int {
+      if total > 0 {
+        pace.may_go(portion.stock, total, outlook, lots, hopes, earlier, full_share, held_over)
+          == (total <= ceilings[at])
+      }
+    }
+  } by {
+    prove lots[at].use_by == portion.stock.use_by
+    prove pace.may_go(portion.stock, total, outlook, lots, hopes, earlier, full_share, held_over)
+      == pace.may_go(lots[at], total, outlook, lots, hopes, earlier, full_share, held_over)
+  }
+
+  prove out >= 0
+  prove every portion in portions { portion.put_out == 0 or out > 0 }
+}
