@@ -184,17 +184,10 @@ fn packages_up_to(sizes: [PerPackage], smallest_first: [Stock]) -> List<Size> {
 
   var totals = List<Size>(), total: Size = 0, counted: Size = 0
   for at, size in sizes {
-    invariant totals.size == at and counted <= smallest_first.size
     invariant total == smallest_first[..counted].sum(lot => lot.packages)
     invariant every lot in smallest_first[..counted] { at > 0 and lot.per_package <= sizes[at - 1] }
-    invariant every done in 0..at {
-      totals[done] == pace.packages_up_to(smallest_first, sizes[done])
-    }
 
     while counted < smallest_first.size and smallest_first[counted].per_package <= size {
-      invariant total == smallest_first[..counted].sum(lot => lot.packages)
-      invariant every lot in smallest_first[..counted] { lot.per_package <= size }
-
       total += smallest_first[counted].packages
       counted += 1
     }
@@ -266,27 +259,14 @@ fn Caps.room_for(self, lot: Stock, wanted: Size) -> Size {
 
   var packages = wanted
   for number, cap in @each {
-    invariant packages <= wanted
     invariant every done in @each[..number] {
       not done.is_current or packages * lot.per_package <= done.servings
     }
 
-    invariant packages == wanted or @refuses(lot, packages + 1)
-
     if cap.is_current { packages = min(packages, cap.servings / lot.per_package) }
   }
 
-  spec by_servings = packages
   for at, size in @sizes {
-    invariant packages <= by_servings
-    invariant every done in 0..at {
-      if @sizes[done] >= lot.per_package and @tightest[done] is some(most) {
-        packages <= most - @taken[done]
-      }
-    }
-
-    invariant packages == wanted or @refuses(lot, packages + 1)
-
     if size >= lot.per_package and @tightest[at] is some(most) {
       packages = min(packages, most - @taken[at])
     }

@@ -99,11 +99,7 @@ fn end_of_turn(lots: [Stock], first: Size, outlook: Outlook) -> Size {
 
   turn = reopenings(outlook.sessions, lots[first])
   var end = first + 1
-  while end < lots.size and reopenings(outlook.sessions, lots[end]) == turn {
-    invariant every at in first..end { lasts_no_longer(lots[at], lots[first], outlook.sessions) }
-
-    end += 1
-  }
+  while end < lots.size and reopenings(outlook.sessions, lots[end]) == turn { end += 1 }
 
   end
 }

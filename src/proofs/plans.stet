@@ -223,8 +223,6 @@ proof fn sections_add_up(shown: ShelfPlan, known: Situation) {
   claim limits.taken(shown.limits, crowd) <= shown.foods.sum(food => food.put_out)
   claim if shown.sections.size == 0 { shown.foods.sum(food => food.put_out) == 0 }
 
-  out = shown.foods.filter(food => food.put_out > 0).map(food => (food.food_id, food.put_out))
-  prove out.sum(each => each.1) == shown.foods.sum(food => food.put_out)
   fair_sections_add_up(shown.sections, shown.spread, known)
 }
 
@@ -245,16 +243,6 @@ proof fn fair_sections_add_up(shown: [SectionPlan], spread: Spread?, known: Situ
   if shown.size > 0 {
     last = shown.size - 1
     fair_sections_add_up(shown[..last], spread, known)
-    prove is_fair(shown[last], spread, known)
-    prove every at in 0..sizes {
-      shown.sum(section => section.limits[at]) * crowd.by_size[at]
-        == shown[..last].sum(section => section.limits[at]) * crowd.by_size[at]
-          + shown[last].limits[at] * crowd.by_size[at]
-    } by {
-      prove shown.sum(section => section.limits[at])
-        == shown[..last].sum(section => section.limits[at]) + shown[last].limits[at]
-    }
-
     prove limits.taken(shown[last].limits, crowd)
       <= shown[last].foods.map(food => (food.food_id, food.put_out)).sum(each => each.1)
   }

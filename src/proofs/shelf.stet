@@ -211,7 +211,6 @@ proof fn count_is_kept(
   }
 
   prove caps.is_for(terms.outlook, terms.lots)
-  prove keeps_count(caps, after, terms.outlook, terms.lots, terms.hopes)
 }
 
 proof fn counted_is_within_caps(caps: Caps, portions: [Portion], outlook: Outlook, hopes: [Hope]) {
@@ -235,14 +234,6 @@ proof fn stays_capped(
     lasting_servings_out(before, day) <= lasting_servings_out(after, day)
   } by {
     more_is_out(before, after, day, 0)
-  }
-
-  prove every day: Date {
-    every size: Int {
-      lasting_packages_out(before, day, size) <= lasting_packages_out(after, day, size)
-    }
-  } by {
-    more_is_out(before, after, day, size)
   }
 }
 
@@ -450,10 +441,6 @@ proof fn only_prefix_is_out(
   }
 
   prove every day: Date {
-    lasting_servings_out(portions[..end], day) == lasting_servings_out(portions, day)
-  }
-
-  prove every day: Date {
     every size: Int {
       lasting_packages_out(portions[..end], day, size) == lasting_packages_out(portions, day, size)
     }
@@ -521,11 +508,7 @@ proof fn within_ceilings(
       }
     }
   } by {
-    prove lots[at].use_by == portion.stock.use_by
     prove pace.may_go(portion.stock, total, outlook, lots, hopes, earlier, full_share, held_over)
       == pace.may_go(lots[at], total, outlook, lots, hopes, earlier, full_share, held_over)
   }
-
-  prove out >= 0
-  prove every portion in portions { portion.put_out == 0 or out > 0 }
 }
