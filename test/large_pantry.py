@@ -111,6 +111,21 @@ def check_split_plans():
     check_plan(has_several_sections=True)
 
 
+def check_most_sizes_and_pledges():
+    """Every food has a size of its own, and so a cap at each opening, and is pledged on five days."""
+    rows = f"""
+        update food set servings = 0.01 * id where id between 4 and {FOODS};
+        insert into pledge (food_id, packages, due_on, percent_likely)
+          select n % {FOODS} + 1, 5, date '{TODAY}' + 1 + n % 31, 80 from generate_series(1, {5 * FOODS}) n
+        """
+    subprocess.run(["psql", "-q", os.environ["DATABASE_URL"], "-c", rows], check=True)
+    for shelf in succeed("GET", "/plan")["shelves"]:
+        assert shelf["servings_put_out"] > 0 and shelf["servings_hoped_for"] > 0
+    succeed("GET", "/signs")
+    assert succeed("GET", "/shopping-list?budget=100000")["total"] <= 100_000
+    subprocess.run(["psql", "-q", os.environ["DATABASE_URL"], "-c", "delete from pledge"], check=True)
+
+
 def check_all_set_aside():
     """Every lot is set aside, so nothing is put out, and the largest visit has only those to take from."""
     stock = succeed("GET", "/stock")
@@ -182,6 +197,7 @@ try:
     check_split_plans()
     check_largest_visit()
     check_rush()
+    check_most_sizes_and_pledges()
     check_all_set_aside()
     check_most_uneven()
 finally:
