@@ -113,6 +113,7 @@ For an opening before that day, the shelves and the shopping list are worked out
 - **One far-off date stops the calendar from being continued.** The pantry is taken to be closed until then, so nothing is kept for the weeks between, and the plan gives no warning.
 - **Scheduling a day again replaces its estimate.** Without `expected_households`, it loses the old one, with no warning.
 - **A one-off visit can set a weekday's attendance.** If one family's emergency is the only Tuesday on record, a later Tuesday expects one household, unless it has an estimate.
+- **The shopping list counts a pledge that's due before the next opening toward that opening,** though the plan doesn't. If the pledge fails, nothing will have been bought in its place.
 - **A regular donor of dated food may not be counted on at the month's end.** Such a gift is counted from its week's end until 14 days after its start, so the shopping list may buy for an opening that the donor would cover.
 
 ### Records
@@ -125,16 +126,16 @@ For an opening before that day, the shelves and the shopping list are worked out
 The proofs start from what has been read and projected, and end at the values of a reply. So they take these as given: the stock, which of it is set aside, which came by the previous opening, the catalog, the spreads, the openings and their crowds, the likely donations, and the month's best opening so far. On an opening's own day, the stock is as it was before that day's visits. The proofs don't promise that a request gets an answer. The rules' numbers are those in NOTES.md.
 
 Proved of `/plan`:
-- **Limits (rules 1 and 11)** are whole packages, and a larger household never gets a lower one, in each section and on the whole shelf.
-- **Food that won't last (rules 2 and 18)** to the following opening is all offered freely, even if it's set aside, and none of it is held back. Food that has expired by the opening is never put out or offered, and is listed to be given away or discarded. The plan says whether the following opening's day is a guess.
-- **Only real stock goes out (rule 3).** A plan divides up exactly the unexpired packages that are here and aren't kept aside, and each food that's put out is in exactly one section. Every section has enough for every expected household to take its limit (rule 11), with less than a package per household left over. If a package is put out for each household, every size gets at least one.
-- **No set-aside package is put out (rule 14).** Of each food, what's put out and held back is no more than the packages that aren't set aside. `set_aside` lists just those set-aside lots that last to the following opening. Finding which lots are set aside for an opening is only tested.
+- **Limits (rule 1)** are whole packages, and a larger household never gets a lower one, in each section and on the whole shelf.
+- **Food that won't last (rule 2)** to the following opening is all offered freely, even if it's set aside, and none of it is held back. Food that has expired by the opening is never put out or offered, and is listed to be given away or discarded. The plan says whether the following opening's day is a guess.
+- **Only real stock goes out (rule 3).** A plan divides up exactly the unexpired packages that are here and aren't kept aside, and each food that's put out is in exactly one section. Every section has enough for every expected household to take its limit, with less than a package per household left over. If a package is put out for each household, every size gets at least one.
+- **No set-aside package is put out (rule 13).** Of each food, what's put out and held back is no more than the packages that aren't set aside. `set_aside` lists just those set-aside lots that last to the following opening. Finding which lots are set aside for an opening is only tested.
 - **A split shelf is even to within its spread (rule 10).** Of two households of one size that take their limits, neither gets more than the spread times the other's servings, unless a section is marked `joined`. That sections are joined only when they have to be is only tested.
-- **Splitting leaves nobody with nothing (rule 12)** who would have had something from the whole shelf. A shelf with no spread has at most one section, with the whole shelf's limits.
-- **A spread doesn't change what's put out, held back or free (rule 13).**
+- **Splitting leaves nobody with nothing (rule 11)** who would have had something from the whole shelf. A shelf with no spread has at most one section, with the whole shelf's limits.
+- **A spread doesn't change what's put out, held back or free (rule 12).**
 
 **That late families get a comparable choice (rule 4) is proved only in part.** The proofs below are about one plan, and not a whole month. They leave out the lots that are kept aside, and "dated" means food that expires within the month ahead. What's left for later openings is what's held back plus the likely donations that would still be good.
-- **Each later opening of the month is saved its part (rule 16).** Of the food that isn't free and would last to it, with the likely donations, no more than today's part goes out: in servings, and rounded up in packages of each size and smaller. With no donation to count on, the later families' part of that food is held back, and so is their part of its small packages, to within one. These caps can keep a shelf below the paces that follow.
+- **Each later opening of the month is saved its part (rule 14).** Of the food that isn't free and would last to it, with the likely donations, no more than today's part goes out: in servings, and rounded up in packages of each size and smaller. With no donation to count on, the later families' part of that food is held back, and so is their part of its small packages, to within one. These caps can keep a shelf below the paces that follow.
 - **A shelf keeps to the month's pace in servings,** as NOTES.md gives it. That leaves the month's later openings at least as much per person, unless dated food calls for a faster pace. Other food may then go out at that pace too, within its caps.
 - **A shelf isn't stingy.** No package is held back that the pace, the caps and rule 9 have room for. So today matches the month's best opening, to within a package and up to a full share, if the supply can keep that up and the caps allow it.
 - **No package goes out at the cost of the month's later openings (rule 9).** Taken together, they're left the lower of two amounts per person: the month's best so far, up to a full share, and what's put out today plus the held-over food. The exception is dated food, at a pace no faster than would use it up in time. At the month's first opening there's no best so far, so this adds nothing to the caps.
@@ -145,16 +146,16 @@ A month can meet all of these and still be uneven, as "Uneven months" says above
 
 Proved of the other advice:
 - `/signs` is made from that same plan. Each section with a limit gets one sign, in order, which has its number and its foods' names, and on which every size of household has exactly one line, with its limit. Wording the signs and putting them on the page is only tested, and so is the sign for free food.
-- Each line of `/shopping-list` costs its packages at the catalog's price, and the total and what's unspent add up. That the list is a good one, or buys anything at all, is only tested, and so are its percentages and how it counts donations (rule 17).
+- Each line of `/shopping-list` costs its packages at the catalog's price, and the total and what's unspent add up. That the list is a good one, or buys anything at all, is only tested, and so are its percentages and how it counts donations (rule 15).
 
 Checked as it runs:
 - The shopping list is never over the budget (rule 6). Each candidate list is checked against it, and from there it's proved that the reply's total is within it.
 - The database refuses any change after which a lot isn't exactly what remains, plus what was taken or spoiled (rule 5).
 
 Only tested:
-- Reading the stock, pledges and earlier visits from the database, and writing the replies. For drawn pantries, src/replies.tests takes each step on the server and in a plain ledger, and holds the replies to rules 1 to 6, 9 to 16 and 18, and the lots' dates to rule 8. It also plays drawn months of dated food. In other drawn months, of one food that keeps and with no spread, no household's limit may fall. It checks that pledges under 50% change no advice, that a spread doesn't change the shopping list, and that the shelves and the shopping list are as they would be without a set-aside lot.
-- That the shopping list counts a likely donation once, and only where it would be here and good (rule 17). src/shopping.tests compares its percentages and what it buys with a count of every choice of openings, for drawn stock and donations.
-- Which lots a visit takes from, and that setting a lot aside changes no count of packages (rule 15).
+- Reading the stock, pledges and earlier visits from the database, and writing the replies. For drawn pantries, src/replies.tests takes each step on the server and in a plain ledger, and holds the replies to rules 1 to 6 and 9 to 14, and the lots' dates to rule 8. It also plays drawn months of dated food. In other drawn months, of one food that keeps and with no spread, no household's limit may fall. It checks that pledges under 50% change no advice, that a spread doesn't change the shopping list, and that the shelves and the shopping list are as they would be without a set-aside lot.
+- That the shopping list counts a likely donation once, and only where it would be here and good (rule 15). src/shopping.tests compares its percentages and what it buys with a count of every choice of openings, for drawn stock and donations.
+- Which lots a visit takes from, and that setting a lot aside changes no count of packages (rule 5).
 - Converting to servings, projecting attendance and donations, that a shelf has a fair mix of its foods and sizes, even beside a dated package that stays in the back, and that limits are in proportion to a household's size.
 - Which foods share a section, when sections join, their order, and how a later one makes up for those before it. src/sections.tests compares these with a slow model, for drawn shelves.
 - Who may call what, that no request crashes the server, and that volunteers who record visits at once don't block each other.

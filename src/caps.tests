@@ -30,7 +30,7 @@ test "a likely donation raises the caps of just the openings that it reaches" {
 type Day = Int where 1 <= it <= 35
 type Servings = Int where 1 <= it <= 6
 
-// Rule 16, word for word, for like crowds from day 1.
+// Rule 14, word for word, for like crowds from day 1.
 fn is_within_parts(lots: [Stock], out: [Int], hoped: Int) -> Bool {
   on_shelf = max(lots.sum(lot => lot.servings()), 1)
   for openings in 2..=5 {

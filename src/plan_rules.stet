@@ -141,7 +141,7 @@ spec fn is_divided_fairly(shown: ShelfPlan, known: Situation) -> Bool {
       or (shown.spread is not none and every limit in shown.limits { limit > 0 }))
 }
 
-// Rules 10 and 11, at the catalog's sizes.
+// Rules 1, 3 and 10, at the catalog's sizes.
 spec fn is_fair(section: SectionPlan, spread: Spread?, known: Situation) -> Bool {
   opaque
   packages = section.foods.sum(food => food.put_out)

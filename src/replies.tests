@@ -111,7 +111,7 @@ test "a split shelf keeps the rules all month, and a spread changes nothing but 
       plan = checked_plan(ledger, false) else panic("there's a past visit")
       check_signs(plan, after_today: false)
 
-      // Rule 13.
+      // Rule 12.
       var rest = copy plan
       (before, after) = (whole.shelves[0], plan.shelves[0])
       rest.shelves[0] = ShelfPlan {
@@ -123,7 +123,7 @@ test "a split shelf keeps the rules all month, and a spread changes nothing but 
 
       expect rest == whole and coordinator().get(shopping).body == list
 
-      // Rule 12.
+      // Rule 11.
       for at, limit in before.limits { expect limit == 0 or after.limits[at] > 0 }
 
       serve(edit ledger, plan)
@@ -272,7 +272,7 @@ fn checked_plan(ledger: Ledger, after_today: Bool) -> Plan? {
   plan
 }
 
-// Rules 1, 3 and 11.
+// Rules 1 and 3.
 fn check_limits(shelf: ShelfPlan, plan: Plan) {
   expect shelf.limits.is_sorted()
   for at, limit in shelf.limits {
@@ -319,7 +319,7 @@ fn before_opening(ledger: Ledger, lot: Lot, opening: Int) -> Int {
   ledger.left_of(lot) + if lot.lasts_to(opening) { taken } else { 0 }
 }
 
-// Rules 2, 3 and 14: the plan has each package that's here in the right place, and no others.
+// Rules 2, 3 and 13: the plan has each package that's here in the right place, and no others.
 fn check_packages(product: Product, plan: Plan, ledger: Ledger, coming: [Int]) {
   lots = ledger.lots.filter(lot => lot.product == product)
   var lasting = 0
@@ -365,7 +365,7 @@ fn listed(batches: [Batch], lot: Lot) -> Int {
 }
 
 // Rule 4: what's put out is within the pace, and one more package wouldn't be, or would break
-// rule 9 or 16.
+// rule 9 or 14.
 fn check_pace(shelf: ShelfPlan, plan: Plan, ledger: Ledger, coming: [Int], hopes: [Hope]) {
   (out, held) = (shelf.servings_put_out.units, shelf.servings_held_back.units)
   sized = shelf.foods.map(food => (food, ledger.size_of(Product.all[food.food_id - 1])))
@@ -418,7 +418,7 @@ fn check_pace(shelf: ShelfPlan, plan: Plan, ledger: Ledger, coming: [Int], hopes
   pace = max(max(for_a_month, before_it_spoils), min(as_earlier, for_this_month))
   expect out <= pace
 
-  // Rule 16. Of each food, the soonest date goes out first.
+  // Rule 14. Of each food, the soonest date goes out first.
   for opening in later_openings {
     expect opening.allows(line => max(line.food.put_out - line.expiring, 0))
   }

@@ -177,7 +177,7 @@ test "a later section's limits are the slow model's, whatever came before" (
     == slow_limits(Int(packages), [so_far], [1, average], crowd)
 }
 
-// Rules 10 to 12, from the families' side.
+// Rules 1, 3, 10 and 11, from the families' side.
 test "in a line of families who choose the largest, each gets its limits, and a like share" (
   foods: Foods,
   spread: Spread,
