@@ -7,11 +7,12 @@ import ./amounts { Households, Money, Spread }
 import ./attendance { Turnout }
 import ./calendar
 import ./groups { Group }
-import ./lots
 import ./openings { Opening }
 import ./outlook { Hope, Outlook }
 import ./samples { day }
-import ./scenes { coordinator, open_on, remaining, set_aside, split, visit }
+import ./scenes {
+  all_lots, coordinator, food_body, open_on, pledge, set_aside, split, spoil, visit,
+}
 import ./servings { Servings }
 import ./supply { Gift }
 
@@ -196,14 +197,8 @@ pub fn Ledger.new(start: Start) -> Ledger {
 }
 
 fn Ledger.describe(self, product: Product, keeps_days: Int?) -> Text {
-  size = json.object().put("quantity", Servings.units(@size_of(product)))
-  json.object()
-    .put("name", product.name)
-    .put("group", product.group)
-    .put("keeps_days", keeps_days)
-    .put("price", product.cents.map(cents => Money.units(cents)))
-    .object("package", size.put("unit", "piece"))
-    .finish()
+  price = product.cents.map(cents => Money.units(cents))
+  food_body(product.name, product.group.name, Servings.units(@size_of(product)), price, keeps_days)
 }
 
 pub fn Ledger.apply(edit self, step: Step) {
@@ -240,18 +235,15 @@ pub fn Ledger.apply(edit self, step: Step) {
   }
 
   // Every package is on the shelf, taken or spoiled.
-  expect remaining() == @lots.map(lot => @left_of(lot))
+  listed = all_lots()
+  expect listed.map(lot => lot.remaining) == @lots.map(lot => @left_of(lot))
 
   // No step changes a lot's date, apart from one that gives its food a new `keeps_days`.
-  listed = json.decode<Listing>(coordinator().get("/lots?include_empty=true").body)
-  expect listed.items.map(lot => lot.use_by)
-    == @lots.map(lot => lot.use_by.map(number => day(number)))
+  expect listed.map(lot => lot.use_by) == @lots.map(lot => lot.use_by.map(number => day(number)))
 
-  expect listed.items.map(lot => lot.set_aside_until)
+  expect listed.map(lot => lot.set_aside_until)
     == @lots.map(lot => lot.set_aside_until.map(number => day(number)))
 }
-
-data Listing is json.Json { items: List<lots.Lot> }
 
 fn undo(path: Str) { expect coordinator().delete(path).status() == 204 }
 
@@ -325,18 +317,12 @@ fn Ledger.correct(edit self, product: Product, size: Hundredths, keeps_days: Soo
 }
 
 fn Ledger.pledge(edit self, product: Product, packages: Int, due: Int, percent: Int) {
-  body = json.object()
-    .put("food_id", product.id())
-    .put("packages", packages)
-    .put("due_on", day(due))
-    .put("percent_likely", percent)
-  id = coordinator().post("/pledges", body.finish()).int_at("id")
+  id = pledge(product.id(), packages, "{day(due)}", percent).int_at("id")
   @pledges.push(Pledge { id, product, packages, due, percent })
 }
 
 fn Ledger.spoil(edit self, lot: Lot, packages: Int) {
-  body = json.object().put("lot_id", lot.id).put("packages", packages)
-  reply = coordinator().post("/spoilage", body.finish())
+  reply = spoil(lot.id, packages)
   if packages > @left_of(lot) {
     expect reply.text_at("code") == "not_enough"
   } else {

@@ -5,8 +5,8 @@ import server/access_test { Customer }
 import server/request_search
 import server/scenarios
 import ./scenes {
-  add_food, add_volunteer, coordinator, donate, open_on, set_aside, split, test_keys, visit,
-  with_server,
+  add_food, add_volunteer, coordinator, donate, open_on, pledge, set_aside, split, spoil, test_keys,
+  visit, with_server,
 }
 import ./servings { Unit }
 
@@ -24,11 +24,8 @@ fn stock_pantry(name: Str) {
   lot_id = donate(food_id, 5, "2027-03-09").int_at("id")
   set_aside(donate(food_id, 2).int_at("id"), "2027-03-22")
   _ = visit(2, [(food_id, 1)])
-  _ = coordinator()
-    .post("/spoilage", json.object().put("lot_id", lot_id).put("packages", 1).finish())
-
-  pledge = json.object().put("food_id", food_id).put("packages", 5).put("due_on", "2027-03-05")
-  _ = coordinator().post("/pledges", pledge.put("percent_likely", 50).finish())
+  _ = spoil(lot_id, 1)
+  _ = pledge(food_id, 5, "2027-03-05", percent: 50)
   split("grains", 3)
   _ = coordinator().get("/shopping-list?budget=10")
 }

@@ -4,8 +4,8 @@ import server/scenarios
 import ./amounts { Households }
 import ./samples
 import ./scenes {
-  add_food, coordinator, donate, open_on, open_twelve_mondays, skip_days, spoil, stock_protein,
-  test_keys, visit, with_server,
+  add_food, coordinator, donate, next_plan, open_on, open_twelve_mondays, pledge, shelf_of,
+  skip_days, spoil, stock_protein, test_keys, visit, with_server,
 }
 
 with scenarios, keys.Keys, keys.KeyChecks = test_keys()
@@ -125,12 +125,13 @@ test "a plan needs an opening, and some idea of who will come" {
   })
 }
 
-fn households_expected(query: Str) -> List<Int> {
-  json.decode<Plan>(coordinator().get("/plan{query}").body).attendance.map(each => each.households)
+fn households_expected(after_today: Bool = false) -> List<Int> {
+  next_plan(after_today).attendance.map(each => each.households)
 }
 
 test "until a visit is recorded, the first opening's estimate stands for the later ones" {
-  (days, query) = each((0, "after_today=true"), (2, "after_today=false"))
+  (days, after_today) = each((0, true), (2, false))
+  query = "after_today={after_today}"
   with_server(() => {
     open_on(List.filled_by(12, week => "{samples.day(1 + 7 * week)}"))
     open_on(["2027-03-01"], households: 30)
@@ -138,10 +139,10 @@ test "until a visit is recorded, the first opening's estimate stands for the lat
     expect coordinator().get("/signs?{query}").status() == 200
     expect coordinator().get("/shopping-list?budget=50&{query}").status() == 200
     expect plan_at("day", "?{query}") == `"2027-03-08"`
-    expect households_expected("?{query}") == [30; 5]
+    expect households_expected(after_today) == [30; 5]
 
     open_on(["2027-03-22"], households: 12)
-    expect households_expected("?{query}") == [12; 5]
+    expect households_expected(after_today) == [12; 5]
   })
 }
 
@@ -157,7 +158,7 @@ test "with no visits, a plan goes by the calendar's nearest estimate, however fa
 
     days = given.keys().sorted()
     if (days.first_where(number => number >= 1) else days.last()) is some(nearest) {
-      expect households_expected("")
+      expect households_expected()
         == List.filled_by(31, at => given.get(at + 1) else given[nearest])
     } else {
       expect plan_at("code") == `"no_attendance"`
@@ -297,7 +298,7 @@ test "today's plan still counts what has been taken, even once the rest has spoi
     open_on(mondays, households: 10)
     _ = donate(add_food("Rice", "grains"), 100)
     _ = visit(8, [(1, 10)])
-    _ = coordinator().post("/spoilage", `{"lot_id":1,"packages":90}`)
+    _ = spoil(1, 90)
     expect plan_at("shelves.0.foods.0") == `{"food_id":1,"name":"Rice","put_out":2,"held_back":8}`
   })
 }
@@ -312,10 +313,8 @@ fn open_with(tofu: Int, use_by: Str, beans: Int) {
   _ = donate(add_food("Beans", "protein"), beans)
 }
 
-fn next_plan() -> Plan { json.decode<Plan>(coordinator().get("/plan").body) }
-
 // The packages that are free, put out and held back.
-fn Plan.split(self, group: Group = :protein) -> (Int, Int, Int) {
+fn Plan.counts(self, group: Group = :protein) -> (Int, Int, Int) {
   foods = @shelves[Int(group)].foods
   (
     @offer_freely.sum(batch => batch.packages),
@@ -325,7 +324,7 @@ fn Plan.split(self, group: Group = :protein) -> (Int, Int, Int) {
 }
 
 // Each expected household takes its limit, the free food all goes, and a week passes. Returns the
-// plan's split, which has to hold still meanwhile.
+// plan's counts, which has to hold still meanwhile.
 fn play_opening(group: Group = :protein) -> (Int, Int, Int) {
   plan = next_plan()
   var foods = copy plan.shelves[Int(group)].foods
@@ -343,9 +342,9 @@ fn play_opening(group: Group = :protein) -> (Int, Int, Int) {
     bag.clear()
   }
 
-  expect next_plan().split(group) == plan.split(group)
+  expect next_plan().counts(group) == plan.counts(group)
   skip_days(7)
-  plan.split(group)
+  plan.counts(group)
 }
 
 test "held-over food that feeds everyone closes the shelf, so that the last opening has as much" {
@@ -362,7 +361,7 @@ test "held-over food that feeds everyone closes the shelf, so that the last open
 test "a shelf with held-over food puts out just what the later openings can spare" {
   with_server(() => {
     open_with(100, "2027-03-10", beans: 400)
-    expect next_plan().shelves[1].foods.map(food => food.put_out) == [50, 50]
+    expect shelf_of(:protein).foods.map(food => food.put_out) == [50, 50]
     expect play_opening() == (0, 100, 400)
     expect play_opening() == (50, 50, 300)
     for held_back in [200, 100, 0] { expect play_opening() == (0, 100, held_back) }
@@ -370,12 +369,12 @@ test "a shelf with held-over food puts out just what the later openings can spar
 }
 
 test "with more in stock, held-over food lowers the limits by less, or not at all" {
-  (more, split) = each((25, (50, 75, 300)), (150, (50, 100, 400)))
+  (more, counts) = each((25, (50, 75, 300)), (150, (50, 100, 400)))
   with_server(() => {
     open_with(100, "2027-03-10", beans: 400)
     _ = play_opening()
     _ = donate(2, more)
-    expect play_opening() == split
+    expect play_opening() == counts
   })
 }
 
@@ -383,7 +382,7 @@ test "if the month's best can't be kept up, today and the later openings get the
   with_server(() => {
     open_with(100, "2027-03-10", beans: 400)
     _ = play_opening()
-    spoil(2, 80)
+    expect spoil(2, 80).status() == 201
     expect play_opening() == (50, 30, 240)
   })
 }
@@ -394,7 +393,7 @@ test "free food that came since the previous opening is a gift on top" {
     _ = donate(add_food("Beans", "protein"), 500)
     expect play_opening() == (0, 100, 400)
 
-    spoil(1, 80)
+    expect spoil(1, 80).status() == 201
     _ = donate(add_food("Tofu", "protein"), 80, "2027-03-10")
     expect play_opening() == (80, 80, 240)
   })
@@ -404,7 +403,7 @@ test "of one food with one date, only the packages that were here last time are 
   with_server(() => {
     open_with(100, "2027-03-10", beans: 400)
     _ = play_opening()
-    spoil(2, 80)
+    expect spoil(2, 80).status() == 201
     _ = coordinator().post(
       "/donations",
       `{"food_id":1,"packages":20,"received_on":"2027-03-02","use_by":"2027-03-10"}`,
@@ -416,15 +415,15 @@ test "of one food with one date, only the packages that were here last time are 
 }
 
 test "beside held-over food, dated food still goes out in time, and nothing goes in its place" {
-  (packages, servings, split) = each((40, 1, (100, 20, 80)), (1, 40, (100, 0, 61)))
+  (packages, servings, counts) = each((40, 1, (100, 20, 80)), (1, 40, (100, 0, 61)))
   with_server(() => {
     open_with(400, "2027-03-25", beans: 100)
     for _ in 0..3 { _ = play_opening() }
 
     // The last opening will need 100 servings, which is all that there will be.
-    spoil(2, 40)
+    expect spoil(2, 40).status() == 201
     _ = donate(add_food("Ham", "protein", Servings(servings)), packages, "2027-03-30")
-    expect next_plan().split() == split
+    expect next_plan().counts() == counts
   })
 }
 
@@ -433,7 +432,7 @@ test "sacks that late families need don't go out in place of a dated ham that's 
     open_twelve_mondays()
     _ = donate(add_food("Beans", "protein"), 500)
     _ = play_opening()
-    spoil(1, 400)
+    expect spoil(1, 400).status() == 201
 
     // The ham sets a pace of 100. But today's part of the sacks is only half of one.
     _ = donate(add_food("Ham", "protein", servings: 200), 1, "2027-03-16")
@@ -445,7 +444,7 @@ test "sacks that late families need don't go out in place of a dated ham that's 
 // ## Late families' part
 
 // What the protein shelf puts out of each food, in order of their names.
-fn protein_out() -> List<Int> { next_plan().shelves[1].foods.map(food => food.put_out) }
+fn protein_out() -> List<Int> { shelf_of(:protein).foods.map(food => food.put_out) }
 
 test "with plenty of sacks, the small boxes still last to the month's end" {
   (sacks, boxes, limits) =
@@ -455,7 +454,7 @@ test "with plenty of sacks, the small boxes still last to the month's end" {
     _ = donate(add_food("Rice", "grains", servings: 400), sacks)
     _ = donate(add_food("Pasta", "grains", servings: 8), boxes)
     for _ in 0..5 {
-      grains = next_plan().shelves[0]
+      grains = shelf_of(:grains)
       expect grains.foods.map(food => food.put_out) == [boxes / 5, 2]
       expect grains.limits.map(limit => Int(limit)) == limits
       _ = play_opening(:grains)
@@ -489,7 +488,9 @@ test "beside dated hams, the cans that have to cover five openings do" {
     _ = donate(add_food("Tuna", "protein"), 20)
     expect protein_out() == [15, 4] and plan_at("shelves.1.limits") == "[1,1,2,3,3,4,4,5]"
     _ = play_opening()
-    for split in [(16, 0, 16), (0, 5, 11), (0, 5, 6), (0, 6, 0)] { expect play_opening() == split }
+    for counts in [(16, 0, 16), (0, 5, 11), (0, 5, 6), (0, 6, 0)] {
+      expect play_opening() == counts
+    }
   })
 }
 
@@ -499,8 +500,7 @@ test "a likely donation is taken to come in the shelf's mix of sizes" {
     stock_protein(peanut_butter: 35, beans: 280)
     expect protein_out() == [56, 7]
 
-    beans = `{"food_id":2,"packages":70,"due_on":"2027-03-02","percent_likely":100}`
-    expect coordinator().post("/pledges", beans).status() == 201
+    expect pledge(2, 70, "2027-03-02").status() == 201
     expect protein_out() == [66, 8]
   })
 }

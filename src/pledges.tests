@@ -1,17 +1,11 @@
-import json
 import keys
-import server/scenarios { Reply, TestClient }
+import server/scenarios
 import ./scenes {
-  add_food, add_volunteer, coordinator, donate, open_on, open_twelve_mondays, skip_days, test_keys,
-  visit, with_server,
+  add_food, add_volunteer, coordinator, donate, open_on, open_twelve_mondays, pledge, skip_days,
+  test_keys, visit, with_server,
 }
 
 with scenarios, keys.Keys, keys.KeyChecks = test_keys()
-
-fn pledge(packages: Int, due_on: Str, percent: Int, by: TestClient = coordinator()) -> Reply {
-  body = json.object().put("food_id", 1).put("packages", packages).put("due_on", due_on)
-  by.post("/pledges", body.put("percent_likely", percent).finish())
-}
 
 fn open_on_wednesdays() {
   open_on(["2027-03-03", "2027-03-10", "2027-03-17", "2027-03-24", "2027-03-31"], households: 10)
@@ -26,7 +20,7 @@ test "a pledge frees stock by as much as it's likely, until it's withdrawn" {
   with_server(() => {
     open_on_wednesdays()
     _ = donate(1, 100)
-    id = pledge(100, "2027-03-20", 50).int_at("id")
+    id = pledge(1, 100, "2027-03-20", 50).int_at("id")
     expect rice_put_out() == 30
     expect coordinator().get("/plan").json_at("shelves.0.servings_hoped_for") == "100.00"
 
@@ -45,20 +39,16 @@ test "a pledge that's under 50% likely is listed, but counts for nothing" {
   percent = each(20, 49)
   with_server(() => {
     open_twelve_mondays()
-    _ = coordinator().post(
-      "/foods",
-      `{"name":"Beans","group":"protein","package":{"quantity":1,"unit":"piece"},"price":1.00}`,
-    )
-    _ = donate(1, 200)
+    _ = donate(add_food("Beans", "protein", price: 1.00), 200)
     shopping_list = coordinator().get("/shopping-list?budget=50").body
 
-    id = pledge(5000, "2027-03-05", percent).int_at("id")
+    id = pledge(1, 5000, "2027-03-05", percent).int_at("id")
     expect protein_out_and_hoped() == ("40.00", "0.00")
     expect coordinator().get("/shopping-list?budget=50").body == shopping_list
     expect coordinator().get("/pledges").int_at("items.0.percent_likely") == percent
 
     _ = coordinator().delete("/pledges/{id}")
-    _ = pledge(200, "2027-03-05", 50)
+    _ = pledge(1, 200, "2027-03-05", 50)
     expect protein_out_and_hoped() == ("60.00", "100.00")
   })
 }
@@ -66,7 +56,7 @@ test "a pledge that's under 50% likely is listed, but counts for nothing" {
 test "even a sure pledge that's due first puts nothing on the shelf" {
   with_server(() => {
     open_on_wednesdays()
-    _ = pledge(5000, "2027-03-02", 100)
+    _ = pledge(1, 5000, "2027-03-02", 100)
     expect coordinator().get("/plan").json_at("shelves.0.limits") == "[0,0,0,0,0,0,0,0]"
 
     open_on(["2027-03-01"])
@@ -78,7 +68,7 @@ test "a pledge that doesn't come stops counting on its day" {
   with_server(() => {
     open_on_wednesdays()
     _ = donate(1, 100)
-    _ = pledge(100, "2027-03-02", 100)
+    _ = pledge(1, 100, "2027-03-02", 100)
     expect rice_put_out() == 40 and coordinator().get("/pledges").int_at("items.size") == 1
 
     skip_days(1)
@@ -90,12 +80,8 @@ test "a pledge isn't counted on for the openings that its food won't last to" {
   with_server(() => {
     open_on_wednesdays()
     _ = donate(1, 100)
-    _ = coordinator().post(
-      "/foods",
-      `{"name":"Bread","group":"grains","package":{"quantity":2,"unit":"piece"},"keeps_days":14}`,
-    )
-    bread = `{"food_id":2,"packages":9000,"due_on":"2027-03-02","percent_likely":100}`
-    expect coordinator().post("/pledges", bread).status() == 201
+    bread = add_food("Bread", "grains", servings: 2, keeps_days: 14)
+    expect pledge(bread, 9000, "2027-03-02").status() == 201
 
     // The last three openings will have only the rice, which is 200 of the 3,528 servings they
     // need.
@@ -107,8 +93,8 @@ test "a pledge isn't counted on for the openings that its food won't last to" {
 test "only the coordinator makes pledges, and only for days to come" {
   with_server(() => {
     open_on_wednesdays()
-    expect pledge(1, "2027-03-02", 50, by: add_volunteer("ann")).status() == 403
-    expect pledge(1, "2027-03-01", 50).status() == 400
-    expect pledge(1, "2027-03-02", 101).status() == 400
+    expect pledge(1, 1, "2027-03-02", 50, by: add_volunteer("ann")).status() == 403
+    expect pledge(1, 1, "2027-03-01", 50).status() == 400
+    expect pledge(1, 1, "2027-03-02", 101).status() == 400
   })
 }

@@ -5,8 +5,12 @@ import keys { FakeKeys }
 import server/db { Schema }
 import server/scenarios { Reply, TestClient, as_user, kill, start, wait }
 import server/test_db
+import ./amounts { Money }
 import ./database
+import ./groups { Group }
+import ./lots { Lot }
 import ./main
+import ./plans { Plan, ShelfPlan }
 import ./samples
 import ./servings { Servings }
 
@@ -39,10 +43,34 @@ pub fn add_volunteer(name: Str) -> TestClient {
   with_token(name, coordinator().post("/accounts/{id}/token", "").text_at("token"))
 }
 
-pub fn add_food(name: Str, group: Str, servings: Servings = 1) -> Int {
-  package = json.object().put("quantity", servings).put("unit", "piece")
-  body = json.object().put("name", name).put("group", group).object("package", package)
-  coordinator().post("/foods", body.finish()).int_at("id")
+// ## Recording
+
+pub fn add_food(
+  name: Str,
+  group: Str,
+  servings: Servings = 1,
+  price: Money? = none,
+  keeps_days: Int? = none,
+) -> Int {
+  body = food_body(name, group, servings, price, keeps_days)
+  coordinator().post("/foods", body).int_at("id")
+}
+
+// The body that adds a food, or corrects one.
+pub fn food_body(
+  name: Str,
+  group: Str,
+  servings: Servings = 1,
+  price: Money? = none,
+  keeps_days: Int? = none,
+) -> Text {
+  json.object()
+    .put("name", name)
+    .put("group", group)
+    .object("package", json.object().put("quantity", servings).put("unit", "piece"))
+    .put("price", price)
+    .put("keeps_days", keeps_days)
+    .finish()
 }
 
 pub fn donate(food_id: Int, packages: Int, use_by: Str? = none) -> Reply {
@@ -50,10 +78,15 @@ pub fn donate(food_id: Int, packages: Int, use_by: Str? = none) -> Reply {
   coordinator().post("/donations", body.finish())
 }
 
-// What's left of each lot, in the order that they were recorded.
-pub fn remaining() -> List<Int> {
-  lots = coordinator().get("/lots?include_empty=true")
-  List.filled_by(Size(lots.int_at("items.size")), at => lots.int_at("items.{at}.remaining"))
+pub fn pledge(
+  food_id: Int,
+  packages: Int,
+  due_on: Str,
+  percent: Int = 100,
+  by: TestClient = coordinator(),
+) -> Reply {
+  body = json.object().put("food_id", food_id).put("packages", packages).put("due_on", due_on)
+  by.post("/pledges", body.put("percent_likely", percent).finish())
 }
 
 pub fn open_on(days: [Text], households: Int? = none) {
@@ -66,7 +99,8 @@ pub fn open_twelve_mondays(households: Int = 10) {
   open_on(List.filled_by(12, week => "{samples.day(1 + 7 * week)}"), households)
 }
 
-// Foods 1 and 2, of which a fifth is put out at the first of the twelve Mondays.
+// Peanut butter is food 1 and lot 1, and Beans are 2. A fifth of each is put out at the first of
+// the twelve Mondays.
 pub fn stock_protein(peanut_butter: Int = 35, beans: Int = 280) {
   _ = donate(add_food("Peanut butter", "protein", servings: 14), peanut_butter)
   _ = donate(add_food("Beans", "protein", servings: 3.5), beans)
@@ -77,9 +111,9 @@ pub fn split(group: Str, spread: Int) {
   expect coordinator().put("/shelves/{group}/split", body).status() == 200
 }
 
-pub fn spoil(lot_id: Int, packages: Int) {
+pub fn spoil(lot_id: Int, packages: Int) -> Reply {
   body = json.object().put("lot_id", lot_id).put("packages", packages)
-  expect coordinator().post("/spoilage", body.finish()).status() == 201
+  coordinator().post("/spoilage", body.finish())
 }
 
 pub fn set_aside(lot_id: Int, until: Str) {
@@ -95,3 +129,22 @@ pub fn visit(household_size: Int, items: [(Int, Int)], day: Str? = none) -> Repl
 }
 
 data Item is json.Json { food_id: Int, packages: Int }
+
+// ## Reading back
+
+// Even the empty ones, in the order that they were recorded.
+pub fn all_lots() -> List<Lot> {
+  json.decode<Listing>(coordinator().get("/lots?include_empty=true").body).items
+}
+
+data Listing is json.Json { items: List<Lot> }
+
+pub fn remaining() -> List<Int> { all_lots().map(lot => lot.remaining) }
+
+pub fn next_plan(after_today: Bool = false) -> Plan {
+  json.decode<Plan>(coordinator().get("/plan?after_today={after_today}").body)
+}
+
+pub fn shelf_of(group: Group, after_today: Bool = false) -> ShelfPlan {
+  next_plan(after_today).shelves[Int(group)]
+}

@@ -4,48 +4,38 @@ import keys
 import tasks
 import server/scenarios { kill, start }
 import ./limits { sizes }
-import ./plans { Plan }
 import ./scenes {
-  add_food, add_volunteer, coordinator, donate, open_on, open_twelve_mondays, remaining, set_aside,
-  skip_days, split, spoil, test_keys, visit, with_server,
+  add_food, add_volunteer, all_lots, coordinator, donate, next_plan, open_on, open_twelve_mondays,
+  remaining, set_aside, split, shelf_of, skip_days, spoil, stock_protein, test_keys, visit,
+  with_server,
 }
-import ./lots
 
 with scenarios, keys.Keys, keys.KeyChecks = test_keys()
 
-const jars: Str = "/lots/2/set-aside"
-
-// Lot 1 is Beans, and lot 2 is Peanut butter.
-fn stock_cans_and_jars() {
-  open_twelve_mondays()
-  _ = donate(add_food("Beans", "protein", servings: 3.5), 280)
-  _ = donate(add_food("Peanut butter", "protein", servings: 14), 35)
-}
+const jars: Str = "/lots/1/set-aside"
 
 // ## The setting
 
 // The day of each lot that has one.
 fn days() -> List<(Int, Text)> {
-  listed = json.decode<Listing>(coordinator().get("/lots?include_empty=true").body)
-  listed.items.filter_map(lot => (lot.id, "{try lot.set_aside_until}"))
+  all_lots().filter_map(lot => (lot.id, "{try lot.set_aside_until}"))
 }
-
-data Listing is json.Json { items: List<lots.Lot> }
 
 test "a lot's day is set, moved and removed, and the pantry has as much throughout" {
   with_server(() => {
-    stock_cans_and_jars()
+    open_twelve_mondays()
+    stock_protein()
     (lots_before, stock) = (coordinator().get("/lots").body, coordinator().get("/stock"))
     expect stock.json_at("1") == `{"group":"protein","packages":315,"servings":1470.00}`
 
     reply = coordinator().put(jars, `{"until":"2027-03-22"}`)
     expect reply.status() == 200 and reply.text_at("set_aside_until") == "2027-03-22"
-    expect reply.body == coordinator().get("/lots").json_at("items.1")
-    expect days() == [(2, "2027-03-22")]
-    expect coordinator().get("/stock").body == stock.body and remaining() == [280, 35]
+    expect reply.body == coordinator().get("/lots").json_at("items.0")
+    expect days() == [(1, "2027-03-22")]
+    expect coordinator().get("/stock").body == stock.body and remaining() == [35, 280]
 
-    set_aside(2, "2027-03-02")
-    expect days() == [(2, "2027-03-02")]
+    set_aside(1, "2027-03-02")
+    expect days() == [(1, "2027-03-02")]
 
     for _ in 0..2 { expect coordinator().delete(jars).status() == 204 }
     expect coordinator().get("/lots").body == lots_before
@@ -56,17 +46,19 @@ test "a lot's day is set, moved and removed, and the pantry has as much througho
 
 test "a lot shows its day even when that has passed" {
   with_server(() => {
-    stock_cans_and_jars()
-    set_aside(2, "2027-03-02")
+    open_twelve_mondays()
+    stock_protein()
+    set_aside(1, "2027-03-02")
     skip_days(3)
-    expect days() == [(2, "2027-03-02")]
+    expect days() == [(1, "2027-03-02")]
   })
 }
 
 test "a lot's day outlasts refused changes and a restart" {
   with_server(() => {
-    stock_cans_and_jars()
-    set_aside(2, "2027-03-22")
+    open_twelve_mondays()
+    stock_protein()
+    set_aside(1, "2027-03-22")
 
     for until in [`"2027-03-01"`, `"2027-02-28"`, `"2027-02-30"`, "null"] {
       expect coordinator().put(jars, `{"until":DAY}`.replace("DAY", until)).status() == 400
@@ -83,29 +75,25 @@ test "a lot's day outlasts refused changes and a restart" {
 
     kill()
     start([])
-    expect days() == [(2, "2027-03-22")] and protein() == cans_alone and kept() == [(2, 35)]
+    expect days() == [(1, "2027-03-22")] and protein() == cans_alone and kept() == [(1, 35)]
     expect ann.get("/plan").body == coordinator().get("/plan").body
   })
 }
 
 // ## The plan
 
-fn plan(after_today: Bool = false) -> Plan {
-  json.decode<Plan>(coordinator().get("/plan?after_today={after_today}").body)
-}
-
 // Each food has its name, and the packages that are put out and held back.
 data Seen { foods: List<(Text, Int, Int)>, limits: [Size; sizes] }
 
 fn protein(after_today: Bool = false) -> Seen {
-  shelf = plan(after_today).shelves[1]
+  shelf = shelf_of(:protein, after_today)
   foods = shelf.foods.map(food => (food.name, food.put_out, food.held_back))
   Seen { foods, limits: shelf.limits }
 }
 
 // The id of each lot that the plan lists as set aside, and its packages.
 fn kept(after_today: Bool = false) -> List<(Int, Int)> {
-  plan(after_today).set_aside.map(lot => (lot.lot_id, lot.packages))
+  next_plan(after_today).set_aside.map(lot => (lot.lot_id, lot.packages))
 }
 
 const cans_alone = Seen { foods: [("Beans", 56, 224)], limits: [2, 4, 6, 8, 10, 12, 14, 16] }
@@ -117,26 +105,28 @@ const cans_and_jars = Seen {
 
 test "a set-aside lot is on no shelf or sign, split or not" {
   with_server(() => {
-    stock_cans_and_jars()
-    set_aside(2, "2027-03-22")
+    open_twelve_mondays()
+    stock_protein()
+    set_aside(1, "2027-03-22")
     expect protein() == cans_alone
     expect coordinator().get("/plan").json_at("set_aside")
-      == `[{"lot_id":2,"food_id":2,"name":"Peanut butter","until":"2027-03-22","packages":35}]`
+      == `[{"lot_id":1,"food_id":1,"name":"Peanut butter","until":"2027-03-22","packages":35}]`
 
     signs = coordinator().get("/signs")
     expect signs.contains("Beans") and not signs.contains("Peanut butter")
 
     split("protein", 3)
     expect protein() == cans_alone
-    expect plan().shelves[1].sections.map(section => section.foods.map(food => food.name))
+    expect shelf_of(:protein).sections.map(section => section.foods.map(food => food.name))
       == [["Beans"]]
   })
 }
 
 test "undoing it puts the lot out at once" {
   with_server(() => {
-    stock_cans_and_jars()
-    set_aside(2, "2027-03-22")
+    open_twelve_mondays()
+    stock_protein()
+    set_aside(1, "2027-03-22")
     for _ in 0..2 { expect coordinator().delete(jars).status() == 204 }
     expect protein() == cans_and_jars and coordinator().get("/plan").json_at("set_aside") == "[]"
   })
@@ -144,14 +134,15 @@ test "undoing it puts the lot out at once" {
 
 test "a lot is ordinary stock for an opening on its day, but not for one the day before" {
   with_server(() => {
-    stock_cans_and_jars()
-    set_aside(2, "2027-03-22")
-    set_aside(2, "2027-03-08")
+    open_twelve_mondays()
+    stock_protein()
+    set_aside(1, "2027-03-22")
+    set_aside(1, "2027-03-08")
     expect protein() == cans_alone and protein(after_today: true) == cans_and_jars
-    expect kept() == [(2, 35)] and kept(after_today: true).is_empty()
+    expect kept() == [(1, 35)] and kept(after_today: true).is_empty()
 
-    set_aside(2, "2027-03-09")
-    expect protein(after_today: true) == cans_alone and kept(after_today: true) == [(2, 35)]
+    set_aside(1, "2027-03-09")
+    expect protein(after_today: true) == cans_alone and kept(after_today: true) == [(1, 35)]
   })
 }
 
@@ -163,24 +154,25 @@ test "set-aside lots are listed in order of id, with what's left, until they're 
     set_aside(2, "2027-03-22")
     set_aside(1, "2027-06-01")
 
-    spoil(1, 10)
+    expect spoil(1, 10).status() == 201
     expect kept() == [(1, 590), (2, 20)]
-    spoil(1, 590)
+    expect spoil(1, 590).status() == 201
     expect kept() == [(2, 20)]
-    spoil(2, 20)
+    expect spoil(2, 20).status() == 201
     expect kept().is_empty()
   })
 }
 
 test "a set-aside lot still counts in projecting donations" {
   with_server(() => {
-    stock_cans_and_jars()
+    open_twelve_mondays()
+    stock_protein()
     for day in ["2027-01-10", "2027-02-10"] {
-      gift = json.object().put("food_id", 2).put("packages", 5).put("received_on", day)
+      gift = json.object().put("food_id", 1).put("packages", 5).put("received_on", day)
       set_aside(coordinator().post("/donations", gift.finish()).int_at("id"), "2027-06-01")
     }
 
-    expect plan().shelves[1].servings_hoped_for == 70
+    expect shelf_of(:protein).servings_hoped_for == 70
   })
 }
 
@@ -188,7 +180,7 @@ test "a set-aside lot still counts in projecting donations" {
 
 // The packages that are free, to give away now and to discard.
 fn leaving(after_today: Bool = false) -> List<List<Int>> {
-  shown = plan(after_today)
+  shown = next_plan(after_today)
   [shown.offer_freely, shown.give_away_now, shown.discard].map(
     batches => batches.map(batch => batch.packages)
   )
@@ -196,33 +188,36 @@ fn leaving(after_today: Bool = false) -> List<List<Int>> {
 
 test "a set-aside lot is kept while it will last to the following opening, and is then free" {
   with_server(() => {
-    stock_cans_and_jars()
-    _ = donate(2, 12, "2027-03-08")
-    for lot_id in [2, 3] { set_aside(lot_id, "2027-03-22") }
-    expect leaving() == [[], [], []] and protein() == cans_alone and kept() == [(2, 35), (3, 12)]
+    open_twelve_mondays()
+    stock_protein()
+    _ = donate(1, 12, "2027-03-08")
+    for lot_id in [1, 3] { set_aside(lot_id, "2027-03-22") }
+    expect leaving() == [[], [], []] and protein() == cans_alone and kept() == [(1, 35), (3, 12)]
 
     skip_days(7)
-    expect leaving() == [[12], [], []] and protein() == cans_alone and kept() == [(2, 35)]
+    expect leaving() == [[12], [], []] and protein() == cans_alone and kept() == [(1, 35)]
     expect coordinator().get("/signs").contains("12 packages")
   })
 }
 
 test "a set-aside lot that won't last to the opening is given away or discarded" {
   with_server(() => {
-    stock_cans_and_jars()
-    _ = donate(2, 12, "2027-03-03")
-    _ = donate(2, 5, "2027-02-28")
-    for lot_id in [2, 3, 4] { set_aside(lot_id, "2027-03-22") }
+    open_twelve_mondays()
+    stock_protein()
+    _ = donate(1, 12, "2027-03-03")
+    _ = donate(1, 5, "2027-02-28")
+    for lot_id in [1, 3, 4] { set_aside(lot_id, "2027-03-22") }
     expect leaving(after_today: true) == [[], [12], [5]]
-    expect protein(after_today: true) == cans_alone and kept(after_today: true) == [(2, 35)]
+    expect protein(after_today: true) == cans_alone and kept(after_today: true) == [(1, 35)]
   })
 }
 
 test "free food of one kind and date is listed once, though some of it was set aside" {
   with_server(() => {
-    stock_cans_and_jars()
-    _ = donate(2, 4, "2027-03-07")
-    set_aside(donate(2, 12, "2027-03-07").int_at("id"), "2027-03-22")
+    open_twelve_mondays()
+    stock_protein()
+    _ = donate(1, 4, "2027-03-07")
+    set_aside(donate(1, 12, "2027-03-07").int_at("id"), "2027-03-22")
     expect leaving() == [[16], [], []]
   })
 }
@@ -236,7 +231,7 @@ test "a set-aside lot that's free is held-over food, if the month's best can't b
     for size in [1, 1, 1, 2, 2, 3, 3, 4, 5, 6] { expect visit(size, [(1, 10)]).status() == 201 }
 
     skip_days(7)
-    if lost > 0 { spoil(1, lost) }
+    if lost > 0 { expect spoil(1, lost).status() == 201 }
     expect leaving() == [[50], [], []]
     expect protein().foods == [("Beans", put_out, 400 - lost - put_out)]
   })
@@ -244,22 +239,17 @@ test "a set-aside lot that's free is held-over food, if the month's best can't b
 
 // ## The shopping list
 
-fn add_priced_beans() {
-  beans = `{"name":"Beans","group":"protein","package":{"quantity":3.5,"unit":"piece"},"price":1}`
-  expect coordinator().post("/foods", beans).status() == 201
-}
-
 test "the shopping list goes without a set-aside lot" {
   with_server(() => {
     open_twelve_mondays()
-    add_priced_beans()
+    _ = add_food("Beans", "protein", servings: 3.5, price: 1.00)
     _ = donate(1, 600)
     expect coordinator().get("/shopping-list?budget=20").json_at("buy") == "[]"
 
     set_aside(1, "2027-06-01")
     expect coordinator().get("/shopping-list?budget=20").json_at("buy")
       == `[{"food_id":1,"name":"Beans","packages":20,"servings":70.00,"cost":20.00}]`
-    expect plan().shelves[1].sections.is_empty()
+    expect shelf_of(:protein).sections.is_empty()
     expect protein() == Seen { foods: [], limits: [0; sizes] }
   })
 }
@@ -267,7 +257,7 @@ test "the shopping list goes without a set-aside lot" {
 test "the shopping list goes without a set-aside lot even when that's free" {
   with_server(() => {
     open_twelve_mondays()
-    add_priced_beans()
+    _ = add_food("Beans", "protein", servings: 3.5, price: 1.00)
     without = coordinator().get("/shopping-list?budget=1000").body
     _ = donate(1, 100, "2027-03-03")
     expect coordinator().get("/shopping-list?budget=1000").body != without
@@ -328,14 +318,15 @@ test "a visit takes first from a set-aside lot just when the plan offers that fr
 
 test "while visits are recorded, setting a lot aside and undoing that loses no package" {
   with_server(() => {
-    stock_cans_and_jars()
+    open_twelve_mondays()
+    stock_protein()
     _ = tasks.map_index(5, at => match at {
-      0 => set_aside(2, "2027-03-22")
+      0 => set_aside(1, "2027-03-22")
       1 => expect coordinator().delete(jars).status() == 204
-      2 => spoil(2, 5)
-      else => expect visit(2, [(2, 3), (1, 10)]).status() == 201
+      2 => expect spoil(1, 5).status() == 201
+      else => expect visit(2, [(2, 10), (1, 3)]).status() == 201
     })
 
-    expect remaining() == [260, 24]
+    expect remaining() == [24, 260]
   })
 }

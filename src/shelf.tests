@@ -13,13 +13,13 @@ fn Shelf.limits(self, crowd: Crowd = regulars) -> [Size; sizes] {
 
 // Each lot's free, put out and held back packages, with the soonest to expire first, and then
 // the largest.
-fn split(lots: [Stock]) -> List<(Size, Size, Size)> {
+fn counts(lots: [Stock]) -> List<(Size, Size, Size)> {
   planned(lots).portions.map(portion => (portion.free, portion.put_out, portion.held_back))
 }
 
 test "assorted packages go out in the same mix as the stock" {
   lots = [stock(150, servings: 3), stock(50, servings: 16)]
-  expect split(lots) == [(0, 10, 40), (0, 30, 120)]
+  expect counts(lots) == [(0, 10, 40), (0, 30, 120)]
   expect planned(lots).limits() == [2, 4, 6, 8, 10, 12, 14, 16]
 }
 
@@ -28,27 +28,27 @@ test "a drive's odds and ends go out too" {
 }
 
 test "food that won't last to the following opening is free, on top of the limits" {
-  expect split([stock(100), stock(30, use_by: 7), stock(5, use_by: 1)])
+  expect counts([stock(100), stock(30, use_by: 7), stock(5, use_by: 1)])
     == [(5, 0, 0), (30, 0, 0), (0, 20, 80)]
 }
 
 test "food that lasts just to the following opening is shared with it" {
-  expect split([stock(30, use_by: 8)]) == [(0, 15, 15)]
+  expect counts([stock(30, use_by: 8)]) == [(0, 15, 15)]
 }
 
-test "expired food is left out" { expect split([stock(30, use_by: 0)]).is_empty() }
+test "expired food is left out" { expect counts([stock(30, use_by: 0)]).is_empty() }
 
 test "dated food goes out in time, without crowding out the rest" {
-  expect split([stock(410), stock(90, use_by: 15)]) == [(0, 30, 60), (0, 70, 340)]
+  expect counts([stock(410), stock(90, use_by: 15)]) == [(0, 30, 60), (0, 70, 340)]
 }
 
 test "small dated lots add up to a package, and aren't passed over for food that keeps" {
   dated = List.filled(3, stock(1, use_by: 15))
-  expect split(dated + [stock(497)]) == [(0, 0, 1), (0, 0, 1), (0, 1, 0), (0, 99, 398)]
+  expect counts(dated + [stock(497)]) == [(0, 0, 1), (0, 0, 1), (0, 1, 0), (0, 99, 398)]
 }
 
 test "a glut that would spoil even at full shares is offered freely now" {
-  expect split([stock(1000, use_by: 8)]) == [(440, 280, 280)]
+  expect counts([stock(1000, use_by: 8)]) == [(440, 280, 280)]
 }
 
 test "an empty shelf has no limits to offer, whatever is hoped for" {

@@ -2,7 +2,7 @@ import json
 import keys
 import server/scenarios
 import ./scenes {
-  add_food, add_volunteer, coordinator, donate, open_on, open_twelve_mondays, test_keys,
+  add_food, add_volunteer, coordinator, donate, open_on, open_twelve_mondays, pledge, test_keys,
   with_server,
 }
 
@@ -46,20 +46,6 @@ test "the list is for the coordinator, with a budget in whole cents" {
 
 // ## Perishable pledges
 
-fn add_to_catalog(name: Str, group: Str, servings: Int, price: Money?, keeps_days: Int?) -> Int {
-  package = json.object().put("quantity", servings).put("unit", "piece")
-  body = json.object().put("name", name).put("group", group).object("package", package)
-  coordinator()
-    .post("/foods", body.put("price", price).put("keeps_days", keeps_days).finish())
-    .int_at("id")
-}
-
-fn pledge(food_id: Int, packages: Int, due_on: Str, percent: Int = 100) {
-  body = json.object().put("food_id", food_id).put("packages", packages).put("due_on", due_on)
-  expect coordinator().post("/pledges", body.put("percent_likely", percent).finish()).status()
-    == 201
-}
-
 fn list_for(budget: Int, after_today: Bool = false) -> ShoppingList {
   reply = coordinator().get("/shopping-list?budget={budget}&after_today={after_today}")
   json.decode<ShoppingList>(reply.body)
@@ -77,9 +63,10 @@ fn ShoppingList.percents(self, group: Group) -> (Int, Int) {
 // The beans are a full share for two openings, the pasta for three, and the eggs for three.
 fn open_with_eggs_pledged(keeps_days: Int, percent: Int = 100) {
   open_twelve_mondays()
-  _ = donate(add_to_catalog("Beans", "protein", 4, 1.00, none), 196)
-  _ = donate(add_to_catalog("Pasta", "grains", 8, 1.00, none), 441)
-  pledge(add_to_catalog("Eggs", "protein", 12, none, keeps_days), 98, "2027-03-02", percent)
+  _ = donate(add_food("Beans", "protein", servings: 4, price: 1.00), 196)
+  _ = donate(add_food("Pasta", "grains", servings: 8, price: 1.00), 441)
+  eggs = add_food("Eggs", "protein", servings: 12, keeps_days: keeps_days)
+  expect pledge(eggs, 98, "2027-03-02", percent).status() == 201
 }
 
 test "a pledge that won't last the month still counts, so the money goes to the leaner group" {
@@ -113,10 +100,12 @@ test "a pledge that's due before the next opening counts toward that one too" {
 test "weekly pledges of yogurt make a full month of dairy" {
   with_server(() => {
     open_twelve_mondays()
-    yogurt = add_to_catalog("Yogurt", "dairy", 4, none, 14)
-    _ = add_to_catalog("Dry milk", "dairy", 8, 2.00, none)
+    yogurt = add_food("Yogurt", "dairy", servings: 4, keeps_days: 14)
+    _ = add_food("Dry milk", "dairy", servings: 8, price: 2.00)
     _ = donate(yogurt, 147)
-    for day in ["02", "09", "16", "23"] { pledge(yogurt, 147, "2027-03-{day}") }
+    for day in ["02", "09", "16", "23"] {
+      expect pledge(yogurt, 147, "2027-03-{day}").status() == 201
+    }
 
     list = list_for(1000)
     expect list.buy.is_empty() and list.percents(:dairy) == (100, 100)

@@ -2,10 +2,9 @@ import keys
 import tasks
 import server/scenarios { Reply, kill, start }
 import ./limits { sizes }
-import ./plans { Plan, ShelfPlan }
 import ./scenes {
-  add_food, add_volunteer, coordinator, donate, open_twelve_mondays, split, stock_protein,
-  test_keys, visit, with_server,
+  add_food, add_volunteer, coordinator, donate, next_plan, open_twelve_mondays, split, shelf_of,
+  stock_protein, test_keys, visit, with_server,
 }
 
 with scenarios, keys.Keys, keys.KeyChecks = test_keys()
@@ -16,8 +15,7 @@ const protein: Str = "/shelves/protein/split"
 
 // The spread of each shelf that has one, as the plan gives it.
 fn spreads() -> List<(Group, Int)> {
-  plan = json.decode<Plan>(coordinator().get("/plan").body)
-  plan.shelves.filter_map(shelf => (shelf.group, Int(try shelf.spread)))
+  next_plan().shelves.filter_map(shelf => (shelf.group, Int(try shelf.spread)))
 }
 
 test "a shelf's spread is set, replaced and removed, and the others keep theirs" {
@@ -77,10 +75,6 @@ test "if several spreads are given at once, each is accepted and one is kept" {
 }
 
 // ## The plan
-
-fn shelf_of(group: Group) -> ShelfPlan {
-  json.decode<Plan>(coordinator().get("/plan").body).shelves[Int(group)]
-}
 
 data Seen { foods: List<Text>, limits: [Size; sizes], joined: Bool = false }
 

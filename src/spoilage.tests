@@ -1,14 +1,8 @@
-import json
 import keys
-import server/scenarios { Reply }
-import ./scenes { add_food, coordinator, donate, remaining, test_keys, with_server }
+import server/scenarios
+import ./scenes { add_food, coordinator, donate, remaining, spoil, test_keys, with_server }
 
 with scenarios, keys.Keys, keys.KeyChecks = test_keys()
-
-fn spoil(lot_id: Int, packages: Int) -> Reply {
-  body = json.object().put("lot_id", lot_id).put("packages", packages)
-  coordinator().post("/spoilage", body.finish())
-}
 
 test "spoiled food leaves the stock, and no more can spoil than there is" {
   with_server(() => {

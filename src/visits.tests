@@ -5,8 +5,8 @@ import server/db
 import server/scenarios { checkpoint, wait }
 import server/test_db
 import ./scenes {
-  add_food, add_volunteer, coordinator, donate, open_on, remaining, skip_days, test_keys, visit,
-  with_server,
+  add_food, add_volunteer, coordinator, donate, open_on, remaining, skip_days, spoil, test_keys,
+  visit, with_server,
 }
 
 with scenarios, keys.Keys, keys.KeyChecks = test_keys()
@@ -117,7 +117,7 @@ test "when volunteers record the last packages at once, none goes out twice" {
   with_server(() => {
     open_with_beans(5)
     statuses = tasks.map_index(4, at => match at {
-      0 => coordinator().post("/spoilage", `{"lot_id":1,"packages":2}`).status()
+      0 => spoil(1, 2).status()
       else => visit(1, [(1, 2)]).status()
     })
 
