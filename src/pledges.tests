@@ -1,8 +1,9 @@
+import json
 import keys
 import server/scenarios
 import ./scenes {
-  add_food, add_volunteer, coordinator, donate, open_on, open_twelve_mondays, pledge, skip_days,
-  test_keys, visit, with_server,
+  add_food, add_volunteer, coordinator, donate, mondays, open_on, open_twelve_mondays, plan_at,
+  pledge, skip_days, test_keys, visit, with_server,
 }
 
 with scenarios, keys.Keys, keys.KeyChecks = test_keys()
@@ -96,5 +97,24 @@ test "only the coordinator makes pledges, and only for days to come" {
     expect pledge(1, 1, "2027-03-02", 50, by: add_volunteer("ann")).status() == 403
     expect pledge(1, 1, "2027-03-01", 50).status() == 400
     expect pledge(1, 1, "2027-03-02", 101).status() == 400
+  })
+}
+
+test "a regular donor is counted on, but not purchases or food that spoils in days" {
+  with_server(() => {
+    open_on(mondays, households: 10)
+    _ = add_food("Rice", "grains")
+    for month in ["01", "02"] {
+      lot = json.object().put("food_id", 1).put("packages", 100)
+      _ = coordinator()
+        .post("/donations", (copy lot).put("received_on", "2027-{month}-10").finish())
+
+      earlier = lot.put("received_on", "2027-{month}-03")
+      _ = coordinator().post("/purchases", (copy earlier).put("cost", 50).finish())
+      _ = coordinator().post("/donations", earlier.put("use_by", "2027-{month}-06").finish())
+    }
+
+    expect plan_at("shelves.0.servings_hoped_for") == "100.00"
+    expect plan_at("shelves.0.servings_put_out") == "100.00"
   })
 }

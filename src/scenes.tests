@@ -94,6 +94,9 @@ pub fn open_on(days: [Text], households: Int? = none) {
   expect coordinator().post("/openings", body.finish()).status() == 204
 }
 
+// March's, from today.
+pub const mondays: [Text] = ["2027-03-01", "2027-03-08", "2027-03-15", "2027-03-22", "2027-03-29"]
+
 // From today. Ten households have 28 people in all.
 pub fn open_twelve_mondays(households: Int = 10) {
   open_on(List.filled_by(12, week => "{samples.day(1 + 7 * week)}"), households)
@@ -147,4 +150,45 @@ pub fn next_plan(after_today: Bool = false) -> Plan {
 
 pub fn shelf_of(group: Group, after_today: Bool = false) -> ShelfPlan {
   next_plan(after_today).shelves[Int(group)]
+}
+
+// One part of the plan, as JSON.
+pub fn plan_at(path: Str, query: Str = "") -> Text {
+  coordinator().get("/plan{query}").json_at(path)
+}
+
+// The packages that are free, and those of one shelf that are put out and held back.
+pub fn package_counts(plan: Plan, group: Group = :protein) -> (Int, Int, Int) {
+  foods = plan.shelves[Int(group)].foods
+  (
+    plan.offer_freely.sum(batch => batch.packages),
+    foods.sum(food => food.put_out),
+    foods.sum(food => food.held_back),
+  )
+}
+
+// ## Playing a month
+
+// Each of the ten households takes its limit, the free food all goes, and a week passes. Returns
+// the plan's package counts, which have to hold still meanwhile.
+pub fn play_opening(group: Group = :protein) -> (Int, Int, Int) {
+  plan = next_plan()
+  var foods = copy plan.shelves[Int(group)].foods
+  var bag = plan.offer_freely.map(batch => (batch.food_id, batch.packages))
+  for size in [1, 1, 1, 2, 2, 3, 3, 4, 5, 6] {
+    var wanted: Int = plan.shelves[Int(group)].limits[size - 1]
+    for edit food in foods {
+      taken = min(wanted, food.put_out)
+      if taken > 0 { bag.push((food.food_id, taken)) }
+      food.put_out -= taken
+      wanted -= taken
+    }
+
+    expect visit(size, bag).status() == 201
+    bag.clear()
+  }
+
+  expect package_counts(next_plan(), group) == package_counts(plan, group)
+  skip_days(7)
+  package_counts(plan, group)
 }
