@@ -2,7 +2,8 @@
 import keys
 import server/scenarios
 import ./scenes {
-  add_food, coordinator, donate, mondays, open_on, plan_at, test_keys, visit, with_server,
+  add_food, coordinator, donate, food_body, mondays, open_on, open_twelve_mondays, plan_at,
+  shelf_of, test_keys, visit, with_server,
 }
 
 with scenarios, keys.Keys, keys.KeyChecks = test_keys()
@@ -57,5 +58,33 @@ test "food that turns out to have expired is discarded, apart from what has gone
 
     expect coordinator().put("/foods/1", fresh_milk).status() == 200
     expect plan_at("discard.0.packages") == "6" and plan_at("shelves.4.foods") == "[]"
+  })
+}
+
+test "a food that's corrected to another group takes its stock to that shelf" {
+  with_server(() => {
+    open_twelve_mondays()
+    _ = donate(add_food("Beans", "grains", servings: 3.5), 140)
+    corrected = food_body("Beans", "protein", servings: 3.5)
+    expect coordinator().put("/foods/1", corrected).status() == 200
+
+    stock = coordinator().get("/stock")
+    expect stock.json_at("0") == `{"group":"grains","packages":0,"servings":0.00}`
+    expect stock.json_at("1") == `{"group":"protein","packages":140,"servings":490.00}`
+    expect shelf_of(:grains).foods.is_empty()
+    expect shelf_of(:protein).foods.map(food => food.put_out) == [28]
+    expect shelf_of(:protein).limits == [1, 2, 3, 4, 5, 6, 7, 8]
+  })
+}
+
+test "a correction that leaves out the serving goes back to the usual one" {
+  with_server(() => {
+    jar = `{"name":"Peanut butter","group":"protein","package":{"quantity":16,"unit":"oz"}}`
+    with_serving = jar.replace("}}", `},"serving":{"quantity":2,"unit":"oz"}}`)
+    _ = donate(coordinator().post("/foods", with_serving).int_at("id"), 30)
+    expect coordinator().get("/stock").json_at("1.servings") == "240.00"
+
+    expect coordinator().put("/foods/1", jar).json_at("servings") == "5.33"
+    expect coordinator().get("/stock").json_at("1.servings") == "159.90"
   })
 }

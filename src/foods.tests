@@ -42,3 +42,19 @@ test "the coordinator corrects a food" {
     expect coordinator().put("/foods/3", quart).status() == 404
   })
 }
+
+data FoodPage is Json { items: List<Food>, next: Text? }
+
+test "a long catalog is listed by name, 200 foods at a time" {
+  with_server(() => {
+    names = List.filled_by(250, at => "Food {at.zero_pad(3)}")
+    for name in reverse names { _ = scenes.add_food(name, "other") }
+
+    first = json.decode<FoodPage>(coordinator().get("/foods").body)
+    expect first.items.map(food => food.name) == names[..200]
+
+    next = first.next else panic("there's another page")
+    rest = json.decode<FoodPage>(coordinator().get("/foods?after={next}").body)
+    expect rest.items.map(food => food.name) == names[200..] and rest.next is none
+  })
+}

@@ -102,3 +102,15 @@ test "where the calendar ends, food is held back for a day that's only a guess" 
     expect plan_at("reopens_on_is_guess", "?after_today=true") == "true"
   })
 }
+
+test "one far-off date stops the calendar from being continued" {
+  with_server(() => {
+    open_on(mondays[..3], households: 10)
+    _ = donate(add_food("Cans", "protein"), 500)
+    expect plan_at("shelves.1.foods.0.put_out") == "100"
+
+    open_on(["2027-11-22"], households: 10)
+    expect next_plan().attendance.map(each => "{each.day}") == mondays[..3]
+    expect plan_at("shelves.1.foods.0.put_out") == "166"
+  })
+}

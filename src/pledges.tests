@@ -3,7 +3,7 @@ import keys
 import server/scenarios
 import ./scenes {
   add_food, add_volunteer, coordinator, donate, mondays, open_on, open_twelve_mondays, plan_at,
-  pledge, skip_days, test_keys, visit, with_server,
+  pledge, shelf_of, skip_days, test_keys, visit, with_server,
 }
 
 with scenarios, keys.Keys, keys.KeyChecks = test_keys()
@@ -88,6 +88,18 @@ test "a pledge isn't counted on for the openings that its food won't last to" {
     // need.
     expect rice_put_out() == 20
     expect coordinator().get("/shopping-list?budget=0").int_at("groups.0.percent_before") == 5
+  })
+}
+
+test "a pledge of large packages can send out all the small ones" {
+  with_server(() => {
+    open_twelve_mondays()
+    _ = donate(add_food("Pasta", "grains", servings: 8), 50)
+    expect plan_at("shelves.0.foods.0.put_out") == "10"
+
+    expect pledge(add_food("Rice", "grains", servings: 400), 4, "2027-03-02").status() == 201
+    expect plan_at("shelves.0.foods.0.put_out") == "50"
+    expect shelf_of(:grains).limits == [2, 4, 5, 7, 9, 10, 12, 13]
   })
 }
 

@@ -2,8 +2,8 @@ import json
 import keys
 import server/scenarios
 import ./scenes {
-  add_food, add_volunteer, coordinator, donate, open_on, open_twelve_mondays, pledge, test_keys,
-  with_server,
+  add_food, add_volunteer, coordinator, donate, open_on, open_twelve_mondays, plan_at, pledge,
+  shelf_of, skip_days, test_keys, with_server,
 }
 
 with scenarios, keys.Keys, keys.KeyChecks = test_keys()
@@ -44,7 +44,7 @@ test "the list is for the coordinator, with a budget in whole cents" {
   })
 }
 
-// ## Perishable pledges
+// ## Perishable food
 
 fn list_for(budget: Int, after_today: Bool = false) -> ShoppingList {
   reply = coordinator().get("/shopping-list?budget={budget}&after_today={after_today}")
@@ -58,6 +58,37 @@ fn ShoppingList.packages(self) -> Text {
 
 fn ShoppingList.percents(self, group: Group) -> (Int, Int) {
   (@groups[Int(group)].percent_before, @groups[Int(group)].percent_after)
+}
+
+test "bread that keeps no days is bought for one opening, and is free only at that one" {
+  with_server(() => {
+    open_twelve_mondays()
+    bread = add_food("Bread", "grains", servings: 12, price: 1.00, keeps_days: 0)
+    expect list_for(1000).packages() == "Bread 98"
+
+    _ = donate(bread, 30)
+    all_thirty = `[{"food_id":1,"name":"Bread","packages":30,"use_by":"2027-03-01"}]`
+    expect plan_at("offer_freely") == all_thirty and shelf_of(:grains).foods.is_empty()
+    expect list_for(1000).packages() == "Bread 68"
+    expect plan_at("give_away_now", "?after_today=true") == all_thirty
+
+    skip_days(1)
+    expect plan_at("discard") == all_thirty
+  })
+}
+
+test "a pledge counts only if its food keeps 14 days, and not on the day that it's due" {
+  (keeps_days, due_on, before, beans) =
+    each((13, "2027-03-02", 40, 294), (14, "2027-03-08", 66, 98))
+  with_server(() => {
+    open_twelve_mondays()
+    _ = donate(add_food("Beans", "protein", servings: 4, price: 1.00), 196)
+    eggs = add_food("Eggs", "protein", servings: 12, keeps_days: keeps_days)
+    expect pledge(eggs, 98, due_on).status() == 201
+
+    list = list_for(1000)
+    expect list.percents(:protein) == (before, 100) and list.packages() == "Beans {beans}"
+  })
 }
 
 // The beans are a full share for two openings, the pasta for three, and the eggs for three.

@@ -5,8 +5,8 @@ import server/db
 import server/scenarios { checkpoint, wait }
 import server/test_db
 import ./scenes {
-  add_food, add_volunteer, coordinator, donate, open_on, remaining, skip_days, spoil, test_keys,
-  visit, with_server,
+  add_food, add_volunteer, coordinator, donate, open_on, open_twelve_mondays, remaining, skip_days,
+  spoil, test_keys, visit, with_server,
 }
 
 with scenarios, keys.Keys, keys.KeyChecks = test_keys()
@@ -45,6 +45,20 @@ test "a visit is on a day that the pantry has opened, which then stays on the ca
     expect visit(2, [], day: "2027-03-08").status() == 400
     expect visit(2, [], day: "2027-02-22").status() == 201
     expect coordinator().delete("/openings/2027-02-22").text_at("code") == "has_visits"
+  })
+}
+
+test "the visits of one day are listed, which is today unless another is asked for" {
+  with_server(() => {
+    open_twelve_mondays()
+    _ = visit(2, [])
+    skip_days(7)
+    _ = visit(5, [])
+
+    expect coordinator().get("/visits").json_at("items")
+      == `[{"id":2,"day":"2027-03-08","household_size":5}]`
+    expect coordinator().get("/visits?day=2027-03-01").json_at("items")
+      == `[{"id":1,"day":"2027-03-01","household_size":2}]`
   })
 }
 
