@@ -3,12 +3,13 @@ import json { Json }
 import keys
 import zone
 import server/scenarios
+import ./allowance { Earlier }
 import ./amounts { Money, Spread }
 import ./groups { Group }
 import ./ledger { Delivery, Few, Gap, Hundredths, Ledger, Lot, Many, Soon, Product, Start, Step }
 import ./limits { sizes }
 import ./outlook { Hope, Stock }
-import ./plans { Batch, FoodPlan, KeptLot, Plan, ShelfPlan }
+import ./plans { Batch, KeptLot, Plan, ShelfPlan }
 import ./samples { day }
 import ./servings { Servings }
 import ./scenes { coordinator, test_keys, with_server }
@@ -266,7 +267,13 @@ fn checked_plan(ledger: Ledger, after_today: Bool) -> Plan? {
   for shelf in plan.shelves {
     check_limits(shelf, plan)
     check_sections(shelf, ledger)
-    check_pace(shelf, plan, ledger, coming, ledger.hopes(shelf.group, outlook))
+
+    month = Month(shelf, plan, ledger, coming, ledger.hopes(shelf.group, outlook))
+    check_servings(shelf, month)
+    check_pace(month)
+    check_later_openings_are_spared(month)
+    check_caps(month)
+    check_no_more_would_fit(month)
   }
 
   plan
@@ -364,120 +371,169 @@ fn listed(batches: [Batch], lot: Lot) -> Int {
   })
 }
 
-// Rule 4: what's put out is within the pace, and one more package wouldn't be, or would break
-// rule 9 or 14.
-fn check_pace(shelf: ShelfPlan, plan: Plan, ledger: Ledger, coming: [Int], hopes: [Hope]) {
-  (out, held) = (shelf.servings_put_out.units, shelf.servings_held_back.units)
-  sized = shelf.foods.map(food => (food, ledger.size_of(Product.all[food.food_id - 1])))
-  expect out == sized.sum(((food, size)) => food.put_out * size)
-  expect held == sized.sum(((food, size)) => food.held_back * size)
+// ## How much a shelf puts out
 
-  people = plan.attendance[0].people
-  full_share = 700 * shelf.group.daily_servings
-  var for_a_month = full_share * people, for_this_month = full_share * people
-  var all_people = 0, hoped = 0
-  best = ledger.best_before(shelf.group, coming[0])
-  held_over = servings_held_over(shelf.group, ledger, coming)
-  var to_spare = out + held, urgent = List<Urgent>(), later_openings = List<Later>()
-  for at, session in plan.attendance {
-    all_people += session.people
-    if at > 0 {
-      hoped = hopes
-        .filter(hope => hope.day < session.day and session.day <= (hope.use_by else session.day))
-        .sum(hope => hope.servings)
-    }
+fn check_servings(shelf: ShelfPlan, month: Month) {
+  expect month.out == month.foods.sum(food => food.put_out * food.size)
+  expect month.held == month.foods.sum(food => food.held_back * food.size)
+  expect shelf.servings_hoped_for.units == month.ahead[month.ahead.size - 1].hoped
+}
 
-    even = (out + held + hoped) * people / all_people
-    for_a_month = min(for_a_month, even)
-    if session.day.month == plan.day.month {
-      for_this_month = min(for_this_month, even)
+// Rule 4.
+fn check_pace(month: Month) { expect month.out <= month.pace() }
 
-      (supply, later) = (out + held + hoped, all_people - people)
-      as_the_best = min((best.servings * later).ceil_div(max(best.people, 1)), full_share * later)
-      as_today = (supply + held_over) * people / all_people - held_over
-      to_spare = min(to_spare, max(supply - as_the_best, as_today))
+// Stock is paced to last the month ahead. That rises to match the best opening, as far as lasts the
+// calendar month, and to whatever uses up dated food in time.
+fn Month.pace(self) -> Int {
+  as_the_best = min(@as_the_best(@people), @even_pace(@this_month()))
+  max(max(@even_pace(@ahead), as_the_best), @fastest_urgent_pace(@ahead))
+}
 
-      expiring = rationed_until(coming[at], shelf.group, plan, ledger, coming[0])
-      lines = sized.map(((food, size)) => {
-        Stocked { food, size, expiring: packages_of(food, expiring) }
-      })
+// The most, up to a full share, that leaves as much per person for each of these openings.
+fn Month.even_pace(self, openings: [Ahead]) -> Int {
+  parts = openings.map(each => @todays_part(@supply(each), each))
+  min(parts.min() else panic("today is among them"), @full_share * @people)
+}
 
-      if at > 0 {
-        later_openings.push(Later { lines, hoped, people, all_people })
-      }
-    }
+// The pace that uses up the dated food by each of these openings.
+fn Month.fastest_urgent_pace(self, openings: [Ahead]) -> Int {
+  openings.map(each => @todays_part(each.used_up.sum(lot => lot.servings()), each)).max() else 0
+}
 
-    lots = rationed_until(coming[at + 1], shelf.group, plan, ledger, coming[0])
-    urgent.push(Urgent { pace: lots.sum(lot => lot.servings()) * people / all_people, lots })
+// Rule 9: only food that would spoil goes out beyond what the later openings can spare.
+fn check_later_openings_are_spared(month: Month) {
+  for food in month.foods.filter(each => each.put_out > 0) {
+    needs_it_gone = month.ahead.filter(each => food.packages_in(each.used_up) >= food.put_out)
+    expect month.out <= max(month.to_spare(), month.fastest_urgent_pace(needs_it_gone))
   }
+}
 
-  expect shelf.servings_hoped_for.units == hoped
+// What can go, and leave the later openings as much as the best one, or as today's families get.
+fn Month.to_spare(self) -> Int {
+  spare = @this_month().map(opening => {
+    later = opening.people - @people
+    after_the_best = @supply(opening) - min(@as_the_best(later), @full_share * later)
+    as_today = @todays_part(@supply(opening) + @held_over, opening) - @held_over
+    max(after_the_best, as_today)
+  })
 
-  before_it_spoils = urgent.map(each => each.pace).max() else 0
-  as_earlier = if best.people == 0 { 0 } else { (best.servings * people).ceil_div(best.people) }
-  pace = max(max(for_a_month, before_it_spoils), min(as_earlier, for_this_month))
-  expect out <= pace
+  min(spare.min() else panic("today is in this month"), @out + @held)
+}
 
-  // Rule 14. Of each food, the soonest date goes out first.
-  for opening in later_openings {
-    expect opening.allows(line => max(line.food.put_out - line.expiring, 0))
+// Rule 14. Of each food, the soonest date goes out first.
+fn check_caps(month: Month) {
+  for opening in month.this_month()[1..] {
+    expect month.is_within_caps(opening, food => max(food.put_out - food.expired_by(opening), 0))
   }
+}
 
-  // Rule 9: only food that would spoil goes out beyond what the later openings can spare.
-  for food in shelf.foods {
-    expect out <= to_spare
-      or food.put_out == 0
-      or urgent.any(each => out <= each.pace and each.packages_of(food) >= food.put_out)
-  }
+// Whether an opening is left its part, if this many go of each food's packages that last to it.
+fn Month.is_within_caps(self, opening: Ahead, going: fn(Stocked) -> Int) -> Bool {
+  servings = @foods.sum(food => food.lasting_to(opening) * food.size) + opening.hoped
+  if @foods.sum(food => going(food) * food.size) > @todays_part(servings, opening) { return false }
 
-  for (food, size) in sized {
-    if later_openings.any(opening => opening.may_hold_back(food)) { continue }
+  @foods.all(largest => {
+    small = @foods.filter(food => food.size <= largest.size)
+    hoped = (opening.hoped * small.sum(food => food.here())).ceil_div(@out + @held)
+    packages = small.sum(food => food.lasting_to(opening)) + hoped
+    small.sum(food => going(food)) <= (packages * @people).ceil_div(opening.people)
+  })
+}
 
-    sharing = shelf.foods.filter(other => other == food or other.put_out > 0)
-    all_in_time = urgent.filter(
-      each => sharing.all(other => each.packages_of(other) == other.put_out + other.held_back)
+// One more of a food that's held back would pass the pace, or break rule 9 or 14.
+fn check_no_more_would_fit(month: Month) {
+  for food in month.foods.filter(each => each.held_back > 0) {
+    sharing = month.foods.filter(other => other == food or other.put_out > 0)
+    needs_all_gone = month.ahead.filter(
+      each => sharing.all(other => other.packages_in(each.used_up) == other.here())
     )
-    ceiling = max(to_spare, all_in_time.map(each => each.pace).max() else 0)
-    expect food.held_back == 0 or out + size > min(pace, ceiling)
+    ceiling = max(month.to_spare(), month.fastest_urgent_pace(needs_all_gone))
+    expect month.out + food.size > min(month.pace(), ceiling) or month.may_be_capped(food)
   }
 }
 
-// The lots that have to be gone by some opening, and the pace that they call for.
-data Urgent { pace: Int, lots: List<Stock> }
-
-fn Urgent.packages_of(self, food: FoodPlan) -> Int { packages_of(food, @lots) }
-
-fn packages_of(food: FoodPlan, lots: [Stock]) -> Int {
-  lots.sum(lot => if lot.food_id == food.food_id { lot.packages } else { 0 })
-}
-
-// A shelf's foods, as they stand to a later opening of the month.
-data Later { lines: List<Stocked>, hoped: Int, people: Int, all_people: Int }
-data Stocked { food: FoodPlan, size: Int, expiring: Int }
-
-fn Stocked.here(self) -> Int { @food.put_out + @food.held_back }
-fn Stocked.lasting(self) -> Int { @here() - @expiring }
-
-// Whether it's left its part, if this many go out of each food's packages that would last to it.
-fn Later.allows(self, going: fn(Stocked) -> Int) -> Bool {
-  on_shelf = @lines.sum(line => line.here() * line.size)
-  supply = @lines.sum(line => line.lasting() * line.size) + @hoped
-  if @lines.sum(line => going(line) * line.size) * @all_people > supply * @people { return false }
-
-  @lines.all(largest => {
-    small = @lines.filter(line => line.size <= largest.size)
-    hoped = (@hoped * small.sum(line => line.here())).ceil_div(on_shelf)
-    packages = small.sum(line => line.lasting()) + hoped
-    small.sum(line => going(line)) <= (packages * @people).ceil_div(@all_people)
+// Whether one more of a food could be over a cap. The reply doesn't say which of a food's lots the
+// planner counted, so this supposes those that last.
+fn Month.may_be_capped(self, food: Stocked) -> Bool {
+  @this_month()[1..].any(opening => {
+    food.expired_by(opening) <= food.put_out and not @is_within_caps(opening, each => {
+      min(each.put_out + if each == food { 1 } else { 0 }, each.lasting_to(opening))
+    })
   })
 }
 
-// Whether one more of a food could be over its caps. The reply doesn't say which of a food's lots
-// the planner counted, so this supposes those that last.
-fn Later.may_hold_back(self, food: FoodPlan) -> Bool {
-  @lines.any(line => line.food == food and line.expiring <= food.put_out) and not @allows(line => {
-    min(line.food.put_out + if line.food == food { 1 } else { 0 }, line.lasting())
+// ## What those checks go by
+
+// One shelf of a reply, and its month ahead by the ledger.
+data Month {
+  foods: List<Stocked>,
+  out: Int,
+  held: Int,
+  people: Int,  // Today's.
+  full_share: Int,
+  best: Earlier,
+  held_over: Int,
+  ahead: List<Ahead>,  // From today's opening on.
+}
+
+data Stocked { id: Int, size: Int, put_out: Int, held_back: Int }
+
+data Ahead {
+  is_this_month: Bool,
+  people: Int,           // From today through this opening.
+  hoped: Int,            // The servings that are likely to be here and good at it.
+  expired: List<Stock>,  // The lots that won't last to it.
+  used_up: List<Stock>,  // Those that won't last to the opening after it.
+}
+
+fn Month.new(shelf: ShelfPlan, plan: Plan, ledger: Ledger, coming: [Int], hopes: [Hope]) -> Month {
+  ahead = List.filled_by(plan.attendance.size, at => {
+    date = plan.attendance[at].day
+    in_time = hopes.filter(hope => at > 0 and hope.day < date <= (hope.use_by else date))
+    Ahead {
+      is_this_month: date.month == plan.day.month,
+      people: plan.attendance[..at + 1].sum(each => each.people),
+      hoped: in_time.sum(hope => hope.servings),
+      expired: rationed_until(coming[at], shelf.group, plan, ledger, coming[0]),
+      used_up: rationed_until(coming[at + 1], shelf.group, plan, ledger, coming[0]),
+    }
   })
+
+  Month {
+    foods: shelf.foods.map(food => Stocked {
+      id: food.food_id,
+      size: ledger.size_of(Product.all[food.food_id - 1]),
+      put_out: food.put_out,
+      held_back: food.held_back,
+    }),
+    out: shelf.servings_put_out.units,
+    held: shelf.servings_held_back.units,
+    people: plan.attendance[0].people,
+    full_share: 700 * shelf.group.daily_servings,
+    best: ledger.best_before(shelf.group, coming[0]),
+    held_over: servings_held_over(shelf.group, ledger, coming),
+    ahead,
+  }
+}
+
+fn Month.this_month(self) -> List<Ahead> { @ahead.filter(each => each.is_this_month) }
+fn Month.supply(self, opening: Ahead) -> Int { @out + @held + opening.hoped }
+
+fn Month.todays_part(self, servings: Int, through: Ahead) -> Int {
+  servings * @people / through.people
+}
+
+// The servings that give these people as much each as the month's best opening did.
+fn Month.as_the_best(self, people: Int) -> Int {
+  if @best.people == 0 { 0 } else { (@best.servings * people).ceil_div(@best.people) }
+}
+
+fn Stocked.here(self) -> Int { @put_out + @held_back }
+fn Stocked.expired_by(self, opening: Ahead) -> Int { @packages_in(opening.expired) }
+fn Stocked.lasting_to(self, opening: Ahead) -> Int { @here() - @expired_by(opening) }
+
+fn Stocked.packages_in(self, lots: [Stock]) -> Int {
+  lots.sum(lot => if lot.food_id == @id { lot.packages } else { 0 })
 }
 
 fn servings_held_over(group: Group, ledger: Ledger, coming: [Int]) -> Int {
