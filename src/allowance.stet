@@ -3,7 +3,7 @@ import ./outlook { Hope, Outlook, Stock, part_for }
 import ./pace
 
 // What households took under the limits, at the most generous of this month's earlier openings.
-pub data Earlier { servings: Size = 0, people: Size = 0 }
+pub data BestOpening { servings: Size = 0, people: Size = 0 }
 
 // Running totals, from the next opening through one of the sessions ahead.
 data Stretch {
@@ -18,19 +18,19 @@ pub fn for_next_opening(
   outlook: Outlook,
   stock: [Stock],
   hopes: [Hope],
-  earlier: Earlier,
+  best: BestOpening,
   full_share: Size,
 ) -> Size {
   // It's the most that the rules allow.
-  claim pace.allows(result, outlook, stock, hopes, earlier, full_share)
-  claim not pace.allows(result + 1, outlook, stock, hopes, earlier, full_share)
+  claim pace.allows(result, outlook, stock, hopes, best, full_share)
+  claim not pace.allows(result + 1, outlook, stock, hopes, best, full_share)
 
   stretches =
     List.filled_by(outlook.sessions.size, at => stretch_through(at, outlook, stock, hopes))
   people = outlook.people_through(0)
   enough = full_share * people
-  as_earlier = earlier.for_crowd(people, enough)
-  servings = balance(stretches, people, as_earlier, enough)
+  as_the_best = best.for_crowd(people, enough)
+  servings = balance(stretches, people, as_the_best, enough)
 
   // Each stretch has the totals that the rules speak of.
   prove every at in 0..outlook.sessions.size {
@@ -40,8 +40,8 @@ pub fn for_next_opening(
       and stretches[at].expiring == pace.servings_expiring(stock, outlook.sessions[at].reopens_on)
   }
 
-  prove if servings < enough and pace.catches_up(servings + 1, outlook, earlier) {
-    servings < as_earlier
+  prove if servings < enough and pace.catches_up(servings + 1, outlook, best) {
+    servings < as_the_best
   }
 
   prove servings >= enough or any at in 0..outlook.sessions.size {
@@ -57,20 +57,20 @@ pub fn ceilings(
   outlook: Outlook,
   stock: [Stock],
   hopes: [Hope],
-  earlier: Earlier,
+  best: BestOpening,
   full_share: Size,
   held_over: Size,
 ) -> List<Size> {
-  claim pace.are_ceilings(result, outlook, stock, hopes, earlier, full_share, held_over)
+  claim pace.are_ceilings(result, outlook, stock, hopes, best, full_share, held_over)
 
-  var spare = to_spare(0, outlook, stock, hopes, earlier, full_share, held_over)
+  var spare = to_spare(0, outlook, stock, hopes, best, full_share, held_over)
   for at in 1..outlook.sessions.size {
     invariant every servings: Int {
       if servings > 0 {
         (servings <= spare) == every done in 0..at {
           if pace.is_this_month(outlook, done) {
             pace.leaves_enough_for(
-              servings, outlook, stock, hopes, earlier, full_share, held_over, done,
+              servings, outlook, stock, hopes, best, full_share, held_over, done,
             )
           }
         }
@@ -78,7 +78,7 @@ pub fn ceilings(
     }
 
     if outlook.is_this_month(at) {
-      spare = min(spare, to_spare(at, outlook, stock, hopes, earlier, full_share, held_over))
+      spare = min(spare, to_spare(at, outlook, stock, hopes, best, full_share, held_over))
     }
   }
 
@@ -93,14 +93,14 @@ fn to_spare(
   outlook: Outlook,
   stock: [Stock],
   hopes: [Hope],
-  earlier: Earlier,
+  best: BestOpening,
   full_share: Size,
   held_over: Size,
 ) -> Size {
   require at < outlook.sessions.size
   claim every servings: Int {
     if servings > 0 {
-      pace.leaves_enough_for(servings, outlook, stock, hopes, earlier, full_share, held_over, at)
+      pace.leaves_enough_for(servings, outlook, stock, hopes, best, full_share, held_over, at)
         == (servings <= result)
     }
   }
@@ -108,16 +108,16 @@ fn to_spare(
   Stretch { people, supply, .. } = stretch_through(at, outlook, stock, hopes)
   today = outlook.people_through(0)
   later = people - today
-  after_the_best = supply - earlier.for_crowd(later, full_share * later)
+  after_the_best = supply - best.for_crowd(later, full_share * later)
   even_with_today = part_for(today, people, supply + held_over) - held_over
   prove every servings: Int {
-    pace.leaves_enough_for(servings, outlook, stock, hopes, earlier, full_share, held_over, at)
+    pace.leaves_enough_for(servings, outlook, stock, hopes, best, full_share, held_over, at)
       == (servings <= after_the_best or servings <= even_with_today)
   } by {
     left = supply - servings
     prove (left * today >= (servings + held_over) * later) == (servings <= even_with_today)
-    prove if earlier.people > 0 {
-      (left * earlier.people >= earlier.servings * later or left >= full_share * later)
+    prove if best.people > 0 {
+      (left * best.people >= best.servings * later or left >= full_share * later)
         == (servings <= after_the_best)
     }
   }
@@ -156,7 +156,7 @@ fn fastest_for(lot: Stock, outlook: Outlook, urgent: [Size]) -> Size {
 }
 
 // The servings that give these people as much each, rounded up, or `enough` if that's less.
-fn Earlier.for_crowd(self, people: Size, enough: Size) -> Size {
+fn BestOpening.for_crowd(self, people: Size, enough: Size) -> Size {
   claim result <= enough
   claim result == 0 or (@people > 0 and (result - 1) * @people < @servings * people)
   claim result == enough or @people == 0 or @servings * people <= result * @people
@@ -186,7 +186,7 @@ fn stretch_through(at: Size, outlook: Outlook, stock: [Stock], hopes: [Hope]) ->
 // The stock is paced to last a whole month from now, so that a food drive late in one month also
 // feeds the next. But on its own that gives a little less at each opening, so the pace rises to
 // match this month's earlier openings, as far as it can and still reach the month's end.
-fn balance(stretches: [Stretch], people: Size, as_earlier: Size, enough: Size) -> Size {
+fn balance(stretches: [Stretch], people: Size, as_the_best: Size, enough: Size) -> Size {
   // Unless it would spoil, no more goes out than leaves as much per person for each later opening
   // of the month.
   claim every stretch in stretches {
@@ -197,7 +197,7 @@ fn balance(stretches: [Stretch], people: Size, as_earlier: Size, enough: Size) -
   }
 
   // If there's enough to keep it up, these families get as much as the earlier ones did.
-  claim result >= min(as_earlier, enough) or any stretch in stretches {
+  claim result >= min(as_the_best, enough) or any stretch in stretches {
     stretch.is_this_month and stretch.supply * people < (result + 1) * stretch.people
   }
 
@@ -208,7 +208,7 @@ fn balance(stretches: [Stretch], people: Size, as_earlier: Size, enough: Size) -
 
   lasts_a_month = steady_pace(stretches, people, enough)
   lasts_this_month = steady_pace(stretches.filter(stretch => stretch.is_this_month), people, enough)
-  paced = max(lasts_a_month, min(as_earlier, lasts_this_month))
+  paced = max(lasts_a_month, min(as_the_best, lasts_this_month))
   max(paced, pace_without_waste(stretches, people))
 }
 

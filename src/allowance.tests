@@ -6,9 +6,9 @@ fn allowed(
   first_day: Int,
   lots: [Stock],
   hopes: [Hope] = [],
-  earlier: Earlier = Earlier {},
+  best: BestOpening = BestOpening {},
 ) -> Int {
-  for_next_opening(weekly_from(first_day), lots, hopes, earlier, 1400) / 100
+  for_next_opening(weekly_from(first_day), lots, hopes, best, 1400) / 100
 }
 
 test "the stock is spread over the month ahead, even after a drive late in the month" {
@@ -20,7 +20,7 @@ test "the stock is spread over the month ahead, even after a drive late in the m
 test "more is held back for a busier opening" {
   var month = weekly_from(1)
   month.sessions[4].crowd = Crowd { by_size: [0, 60, 0, 0, 0, 0, 0, 0] }
-  expect for_next_opening(month, [stock(500)], [], Earlier {}, 1400) == 5000
+  expect for_next_opening(month, [stock(500)], [], BestOpening {}, 1400) == 5000
 }
 
 test "nobody is given more than a full share of food that keeps" {
@@ -46,13 +46,13 @@ test "food with a near date is spread over just the openings that it lasts" {
 }
 
 test "late families get what early ones did, as far as the stock reaches the month's end" {
-  five_each = Earlier { servings: 300_00, people: 60 }
+  five_each = BestOpening { servings: 300_00, people: 60 }
   expect allowed(22, [stock(200)]) == 40
-  expect allowed(22, [stock(250)], earlier: five_each) == 100
-  expect allowed(22, [stock(120)], earlier: five_each) == 60
-  expect allowed(22, [stock(1000)], earlier: five_each) == 200
+  expect allowed(22, [stock(250)], best: five_each) == 100
+  expect allowed(22, [stock(120)], best: five_each) == 60
+  expect allowed(22, [stock(1000)], best: five_each) == 200
 }
 
 test "however much an earlier family took, later ones get no more than a full share" {
-  expect allowed(22, [stock(1000)], earlier: Earlier { servings: 1 << 56, people: 1 }) == 280
+  expect allowed(22, [stock(1000)], best: BestOpening { servings: 1 << 56, people: 1 }) == 280
 }

@@ -14,7 +14,7 @@ spec fn leaves_less(out: Int, held: Int, outlook: Outlook, hopes: [Hope], at: In
 
 // What's held and hoped for gives those sessions less per person than the month's best opening did.
 spec fn leaves_less_than(
-  best: Earlier,
+  best: BestOpening,
   held: Int,
   outlook: Outlook,
   hopes: [Hope],
@@ -31,13 +31,13 @@ pub proof fn early_families_leave_enough(
   portions: [Portion],
   outlook: Outlook,
   hopes: [Hope],
-  earlier: Earlier,
+  best: BestOpening,
   full_share: Size,
   held_over: Size,
   at: Int,
 ) {
   require 0 <= at < outlook.sessions.size and pace.is_this_month(outlook, at)
-  require keeps_pace(portions, outlook, hopes, earlier, full_share, held_over)
+  require keeps_pace(portions, outlook, hopes, best, full_share, held_over)
 
   spec out = servings_out(portions)
   claim not leaves_less(out, servings_held(portions), outlook, hopes, at)
@@ -56,42 +56,40 @@ pub proof fn late_families_catch_up(
   portions: [Portion],
   outlook: Outlook,
   hopes: [Hope],
-  earlier: Earlier,
+  best: BestOpening,
   full_share: Size,
   held_over: Size,
   spare: Portion,
 ) {
-  require keeps_pace(portions, outlook, hopes, earlier, full_share, held_over)
-  require portions.has(spare) and spare.held_back > 0 and earlier.people > 0
+  require keeps_pace(portions, outlook, hopes, best, full_share, held_over)
+  require portions.has(spare) and spare.held_back > 0 and best.people > 0
 
   spec out = servings_out(portions) + spare.stock.per_package
   spec held = servings_held(portions) - spare.stock.per_package
   spec people = pace.people_by(outlook, 0)
-  claim out * earlier.people > earlier.servings * people
+  claim out * best.people > best.servings * people
     or out > full_share * people
     or is_capped(spare.stock, portions, outlook, rationed(portions), hopes)
     or any at in 0..outlook.sessions.size {
       pace.is_this_month(outlook, at)
         and leaves_less(out + held_over, held, outlook, hopes, at)
-        and leaves_less_than(earlier, held, outlook, hopes, at)
+        and leaves_less_than(best, held, outlook, hopes, at)
     }
 
   out_or_held(portions)
   spec stock = rationed(portions)
-  if out * earlier.people <= earlier.servings * people {
+  if out * best.people <= best.servings * people {
     prove every at in 0..outlook.sessions.size {
       (leaves_less(out + held_over, held, outlook, hopes, at)
-          and leaves_less_than(earlier, held, outlook, hopes, at))
+          and leaves_less_than(best, held, outlook, hopes, at))
         or (pace.lasts(out, outlook, stock, hopes, at)
-          and pace.leaves_enough_for(
-            out, outlook, stock, hopes, earlier, full_share, held_over, at,
-          ))
+          and pace.leaves_enough_for(out, outlook, stock, hopes, best, full_share, held_over, at))
     } by {
       pace.more_people_by(outlook, 0, at)
       left = held + pace.servings_hoped(outlook, hopes, at)
       later = pace.people_by(outlook, at) - people
-      prove out * earlier.people * later <= earlier.servings * people * later
-      prove if left * earlier.people >= earlier.servings * later { left * people >= out * later }
+      prove out * best.people * later <= best.servings * people * later
+      prove if left * best.people >= best.servings * later { left * people >= out * later }
     }
   }
 }

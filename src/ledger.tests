@@ -2,7 +2,7 @@
 // then hold the server's replies to this. Days are numbered as in samples.tests.
 import json
 import server/scenarios { move_clock }
-import ./allowance { Earlier }
+import ./allowance { BestOpening }
 import ./amounts { Households, Money, Spread }
 import ./attendance { Turnout }
 import ./calendar
@@ -158,13 +158,13 @@ pub fn Ledger.hopes(self, group: Group, outlook: Outlook) -> List<Hope> {
     pledged.push(Hope { day: day(due), servings, use_by: use_by.map(number => day(number)) })
   }
 
-  supply.likely(day(@today), outlook.sessions[outlook.sessions.size - 1].day, gifts, pledged)
+  supply.project(day(@today), outlook.sessions[outlook.sessions.size - 1].day, gifts, pledged)
 }
 
 // The most per person that was taken at an earlier opening of the same month, apart from food that
 // wouldn't have lasted to the next.
-pub fn Ledger.best_before(self, group: Group, opening: Int) -> Earlier {
-  var best = Earlier {}
+pub fn Ledger.best_before(self, group: Group, opening: Int) -> BestOpening {
+  var best = BestOpening {}
   for number, visits in @visits.group_by(each => each.day) {
     if number >= opening or day(number).year_month() != day(opening).year_month() { continue }
 
@@ -173,7 +173,7 @@ pub fn Ledger.best_before(self, group: Group, opening: Int) -> Earlier {
       .filter(lot => lot.product.group == group and lot.lasts_to(next))
       .sum(lot => visits.sum(each => each.took(lot)) * @size_of(lot.product))
     people = visits.sum(each => min(each.size, 8))
-    if servings * best.people >= best.servings * people { best = Earlier { servings, people } }
+    if servings * best.people >= best.servings * people { best = BestOpening { servings, people } }
   }
 
   best

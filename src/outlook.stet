@@ -92,7 +92,7 @@ pub fn Outlook.held_over(self, stock: [Stock]) -> Size {
   })
 }
 
-// A donation that hasn't come yet, already discounted by the chance that it won't.
+// A likely donation. It hasn't come yet, and is already discounted by the chance that it won't.
 pub data Hope { day: Date, servings: Size, use_by: Date? }
 
 pub fn Hope.is_good_on(self, day: Date) -> Bool {
@@ -100,8 +100,9 @@ pub fn Hope.is_good_on(self, day: Date) -> Bool {
   day <= use_by
 }
 
-// The hoped-for servings that can go out at this session. None can at the first, and a donation
-// that's due on the day of a session may come too late for it.
+// The hoped-for servings that the plan counts on at this session. There are none at the first (rule
+// 3), and a donation that's due on the day of a session may come too late for it. The shopping list
+// counts more of them, on purpose: see `pool_hopes` in shopping.stet.
 pub fn Outlook.hoped_by(self, at: Size, hopes: [Hope]) -> Int {
   require at < @sessions.size
   claim if at == 0 { result == 0 }

@@ -1,7 +1,7 @@
 // The rules for how fast a shelf's food goes out, in the words that claims use. Nothing here runs.
 // It calls none of the planner's helpers, so that a slip in one of them can't change both.
 import time { Date }
-import ./allowance { Earlier }
+import ./allowance { BestOpening }
 import ./limits { people_in }
 import ./outlook { Hope, Outlook, Stock }
 
@@ -78,8 +78,8 @@ pub spec fn is_urgent(servings: Int, outlook: Outlook, stock: [Stock], at: Int) 
 }
 
 // With any fewer, each person would get less than at the month's best opening.
-pub spec fn catches_up(servings: Int, outlook: Outlook, earlier: Earlier) -> Bool {
-  earlier.people > 0 and (servings - 1) * earlier.people < earlier.servings * people_by(outlook, 0)
+pub spec fn catches_up(servings: Int, outlook: Outlook, best: BestOpening) -> Bool {
+  best.people > 0 and (servings - 1) * best.people < best.servings * people_by(outlook, 0)
 }
 
 // There are three reasons for this many servings to go out. The pace is the most that has one.
@@ -88,7 +88,7 @@ pub spec fn allows(
   outlook: Outlook,
   stock: [Stock],
   hopes: [Hope],
-  earlier: Earlier,
+  best: BestOpening,
   full_share: Int,
 ) -> Bool {
   opaque
@@ -100,7 +100,7 @@ pub spec fn allows(
   }
 
   (is_needed and lasts_a_month)
-    or (is_needed and lasts_this_month and catches_up(servings, outlook, earlier))
+    or (is_needed and lasts_this_month and catches_up(servings, outlook, best))
     or any at in 0..count { is_urgent(servings, outlook, stock, at) }
 }
 
@@ -123,7 +123,7 @@ pub spec fn leaves_enough_for(
   outlook: Outlook,
   stock: [Stock],
   hopes: [Hope],
-  earlier: Earlier,
+  best: BestOpening,
   full_share: Int,
   held_over: Int,
   at: Int,
@@ -132,10 +132,10 @@ pub spec fn leaves_enough_for(
 
   left = servings_in(stock) - servings + servings_hoped(outlook, hopes, at)
   (today, later) = (people_by(outlook, 0), people_by(outlook, at) - people_by(outlook, 0))
-  as_the_best = if earlier.people == 0 {
+  as_the_best = if best.people == 0 {
     left >= 0
   } else {
-    left * earlier.people >= earlier.servings * later
+    left * best.people >= best.servings * later
   }
 
   as_the_best or left >= full_share * later or left * today >= (servings + held_over) * later
@@ -149,14 +149,14 @@ pub spec fn may_go(
   outlook: Outlook,
   stock: [Stock],
   hopes: [Hope],
-  earlier: Earlier,
+  best: BestOpening,
   full_share: Int,
   held_over: Int,
 ) -> Bool {
   opaque
   leaves_enough = every at in 0..outlook.sessions.size {
     if is_this_month(outlook, at) {
-      leaves_enough_for(servings, outlook, stock, hopes, earlier, full_share, held_over, at)
+      leaves_enough_for(servings, outlook, stock, hopes, best, full_share, held_over, at)
     }
   }
 
@@ -171,14 +171,14 @@ pub spec fn are_ceilings(
   outlook: Outlook,
   stock: [Stock],
   hopes: [Hope],
-  earlier: Earlier,
+  best: BestOpening,
   full_share: Int,
   held_over: Int,
 ) -> Bool {
   ceilings.size == stock.size and every at, lot in stock {
     every servings: Int {
       if servings > 0 {
-        may_go(lot, servings, outlook, stock, hopes, earlier, full_share, held_over)
+        may_go(lot, servings, outlook, stock, hopes, best, full_share, held_over)
           == (servings <= ceilings[at])
       }
     }
@@ -229,16 +229,16 @@ pub proof fn allows_fewer(
   outlook: Outlook,
   stock: [Stock],
   hopes: [Hope],
-  earlier: Earlier,
+  best: BestOpening,
   full_share: Int,
 ) {
-  about allows(fewer, outlook, stock, hopes, earlier, full_share),
-    allows(servings, outlook, stock, hopes, earlier, full_share)
+  about allows(fewer, outlook, stock, hopes, best, full_share),
+    allows(servings, outlook, stock, hopes, best, full_share)
 
   require fewer <= servings
 
-  claim if allows(servings, outlook, stock, hopes, earlier, full_share) {
-    allows(fewer, outlook, stock, hopes, earlier, full_share)
+  claim if allows(servings, outlook, stock, hopes, best, full_share) {
+    allows(fewer, outlook, stock, hopes, best, full_share)
   }
 }
 

@@ -7,7 +7,7 @@ import server/verbs { Verbs }
 
 part plan_rules, proofs/plans
 
-import ./allowance { Earlier }
+import ./allowance { BestOpening }
 import ./amounts { Spread }
 import ./groups { Group }
 import ./limits { sizes }
@@ -103,10 +103,10 @@ pub fn make(known: Situation) -> Plan {
 fn plan_shelves(known: Situation) -> List<Shelf> {
   claim result.size == Group.all.size
   claim every at, group in Group.all {
-    earlier = known.earlier.get(group) else Earlier {}
+    best = known.best_openings.get(group) else BestOpening {}
     week = 7 * 100 * group.daily_servings
     stock = known.outlook.at_hand(known.stock_of(group))
-    result[at] == shelf.plan(known.outlook, stock, known.hopes_of(group), earlier, week)
+    result[at] == shelf.plan(known.outlook, stock, known.hopes_of(group), best, week)
   }
 
   claim every at, group in Group.all { is_sound(result[at], known, group) }
@@ -114,8 +114,8 @@ fn plan_shelves(known: Situation) -> List<Shelf> {
   var shelves = List<Shelf>()
   for group in Group.all {
     (stock, hopes) = (known.outlook.at_hand(known.stock_of(group)), known.hopes_of(group))
-    earlier = known.earlier.get(group) else Earlier {}
-    planned = shelf.plan(known.outlook, stock, hopes, earlier, group.full_share())
+    best = known.best_openings.get(group) else BestOpening {}
+    planned = shelf.plan(known.outlook, stock, hopes, best, group.full_share())
     prove is_sound(planned, known, group)
     shelves.push(planned)
   }

@@ -3,7 +3,7 @@ import json { Json }
 import keys
 import zone
 import server/scenarios
-import ./allowance { Earlier }
+import ./allowance { BestOpening }
 import ./amounts { Money, Spread }
 import ./groups { Group }
 import ./ledger { Delivery, Few, Gap, Hundredths, Ledger, Lot, Many, Soon, Product, Start, Step }
@@ -471,7 +471,7 @@ data Month {
   held: Int,
   people: Int,  // Today's.
   full_share: Int,
-  best: Earlier,
+  best: BestOpening,
   held_over: Int,
   ahead: List<Ahead>,  // From today's opening on.
 }

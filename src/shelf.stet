@@ -3,7 +3,7 @@
 part fairness, filling, proofs/shelf
 
 import time { Date }
-import ./allowance { Earlier }
+import ./allowance { BestOpening }
 import ./caps { Caps, is_whole }
 import ./mix { Mix }
 import ./outlook { Hope, Outlook, Session, Stock, part_for }
@@ -103,20 +103,18 @@ pub spec fn keeps_pace(
   portions: [Portion],
   outlook: Outlook,
   hopes: [Hope],
-  earlier: Earlier,
+  best: BestOpening,
   full_share: Int,
   held_over: Int,
 ) -> Bool {
   opaque
   (out, stock) = (servings_out(portions), rationed(portions))
-  pace.allows(out, outlook, stock, hopes, earlier, full_share) and every portion in portions {
+  pace.allows(out, outlook, stock, hopes, best, full_share) and every portion in portions {
     more = out + portion.stock.per_package
     if portion.held_back > 0 and not is_capped(portion.stock, portions, outlook, stock, hopes) {
-      not pace.allows(more, outlook, stock, hopes, earlier, full_share) or any other in portions {
+      not pace.allows(more, outlook, stock, hopes, best, full_share) or any other in portions {
         (other == portion or other.put_out > 0)
-          and not pace.may_go(
-            other.stock, more, outlook, stock, hopes, earlier, full_share, held_over,
-          )
+          and not pace.may_go(other.stock, more, outlook, stock, hopes, best, full_share, held_over)
       }
     }
   }
@@ -127,7 +125,7 @@ pub spec fn spares_later_openings(
   portions: [Portion],
   outlook: Outlook,
   hopes: [Hope],
-  earlier: Earlier,
+  best: BestOpening,
   full_share: Int,
   held_over: Int,
 ) -> Bool {
@@ -135,7 +133,7 @@ pub spec fn spares_later_openings(
   (out, stock) = (servings_out(portions), rationed(portions))
   every portion in portions {
     portion.put_out == 0
-      or pace.may_go(portion.stock, out, outlook, stock, hopes, earlier, full_share, held_over)
+      or pace.may_go(portion.stock, out, outlook, stock, hopes, best, full_share, held_over)
   }
 }
 
@@ -191,7 +189,7 @@ pub fn plan(
   outlook: Outlook,
   stock: [Stock],
   hopes: [Hope],
-  earlier: Earlier,
+  best: BestOpening,
   full_share: Size,
 ) -> Shelf {
   // The plan divides up exactly the unexpired food that's here, whatever is hoped for.
@@ -211,11 +209,11 @@ pub fn plan(
   spec held_over = pace.servings_held_over(outlook, stock)
   claim frees_only_surplus(result.portions, outlook, full_share)
   claim frees_all_surplus(result.portions, outlook, full_share)
-  claim keeps_pace(result.portions, outlook, hopes, earlier, full_share, held_over)
+  claim keeps_pace(result.portions, outlook, hopes, best, full_share, held_over)
   claim dated_food_goes_out(result.portions, outlook, hopes)
 
   // Unless it would spoil, no package goes out at the cost of the month's later openings.
-  claim spares_later_openings(result.portions, outlook, hopes, earlier, full_share, held_over)
+  claim spares_later_openings(result.portions, outlook, hopes, best, full_share, held_over)
 
   // Whatever their sizes, early families don't get the packages that late ones need.
   claim is_within_caps(result.portions, outlook, hopes)
@@ -232,16 +230,14 @@ pub fn plan(
   proof same_food_is_free(by_date, portions, outlook, full_share)
 
   lots = portions.map(portion => portion.rationed())
-  servings = allowance.for_next_opening(outlook, lots, hopes, earlier, full_share)
-  ceilings = allowance.ceilings(outlook, lots, hopes, earlier, full_share, outlook.held_over(stock))
+  servings = allowance.for_next_opening(outlook, lots, hopes, best, full_share)
+  ceilings = allowance.ceilings(outlook, lots, hopes, best, full_share, outlook.held_over(stock))
   aims = aims_under(ceilings, servings, portions, outlook, hopes)
   filled = put_out(portions, outlook, hopes, servings, ceilings, aims)
   prove rationed(filled) == lots
   prove frees_all_surplus(filled, outlook, full_share)
-  proof ceilings_let_food_go(
-    ceilings, servings, outlook, lots, hopes, earlier, full_share, held_over,
-  )
-  proof within_ceilings(filled, ceilings, servings, outlook, hopes, earlier, full_share, held_over)
+  proof ceilings_let_food_go(ceilings, servings, outlook, lots, hopes, best, full_share, held_over)
+  proof within_ceilings(filled, ceilings, servings, outlook, hopes, best, full_share, held_over)
 
   Shelf { portions: filled }
 }

@@ -3,7 +3,7 @@ import ./samples { crowd_of, hope, regulars, stock, weekly_from }
 
 // For 20 people a week, whose full share is 14 servings each.
 fn planned(lots: [Stock], hopes: [Hope] = []) -> Shelf {
-  plan(weekly_from(1), lots, hopes, Earlier {}, 1400)
+  plan(weekly_from(1), lots, hopes, BestOpening {}, 1400)
 }
 
 // The limits if the shelf isn't split.
@@ -71,7 +71,7 @@ test "what's put out fits the allowance, and no other package would" (drawn: Lot
     Stock { ..portion.stock, packages: portion.put_out + portion.held_back }
   })
 
-  allowed = allowance.for_next_opening(weekly_from(1), rationed, [], Earlier {}, 1400)
+  allowed = allowance.for_next_opening(weekly_from(1), rationed, [], BestOpening {}, 1400)
   unused = allowed - portions.sum(portion => portion.put_out * portion.stock.per_package)
   expect unused >= 0
 
@@ -92,11 +92,11 @@ data Served { each: Int, packages: Int, put_out: Int }
 
 // Plays out March's five openings, at which every household takes its limit and nothing arrives.
 fn play_month(start: [Stock], crowds: [Crowd; 5]) -> List<Served> {
-  var lots = copy start, earlier = Earlier {}, got = List<Served>()
+  var lots = copy start, best = BestOpening {}, got = List<Served>()
   for week, crowd in crowds {
     var ahead = weekly_from(1 + 7 * week)
     for later in week..5 { ahead.sessions[later - week].crowd = crowds[later] }
-    planned_shelf = plan(ahead, lots, [], earlier, 1400)
+    planned_shelf = plan(ahead, lots, [], best, 1400)
 
     var wanted = 0, servings = 0, free = 0
     for at, households in crowd.by_size { wanted += households * planned_shelf.limits(crowd)[at] }
@@ -113,8 +113,8 @@ fn play_month(start: [Stock], crowds: [Crowd; 5]) -> List<Served> {
     }
 
     expect wanted == 0
-    if servings * earlier.people >= earlier.servings * crowd.people() {
-      earlier = Earlier { servings, people: crowd.people() }
+    if servings * best.people >= best.servings * crowd.people() {
+      best = BestOpening { servings, people: crowd.people() }
     }
 
     got.push(Served { each: (servings + free) / crowd.people(), packages, put_out })
@@ -184,15 +184,15 @@ test "each later opening is left its part of the food that lasts to it, small pa
   drawn: [Drawn; 5],
   week: u8,
   households: [u8; 5],
-  best: u16,
+  best_servings: u16,
 ) {
   var month = weekly_from(1 + 7 * Int(week % 5))
   for at, count in households {
     month.sessions[at].crowd = Crowd { by_size: [1, Size(count), 0, 0, 0, 0, 0, 0] }
   }
 
-  earlier = Earlier { servings: Size(best), people: 20 }
-  portions = plan(month, drawn.map(lot => lot.stock()), [], earlier, 1400).portions
+  best = BestOpening { servings: Size(best_servings), people: 20 }
+  portions = plan(month, drawn.map(lot => lot.stock()), [], best, 1400).portions
   var later = 0
   for session in month.sessions[1..].filter(each => each.day.month == 3) {
     later += session.crowd.people()
@@ -224,7 +224,7 @@ test "whatever dated package stays in the back, the other foods go out in their 
   rest = drawn.map(((packages, servings)) => stock(Size(packages), use_by, servings))
   lots = rest + [stock(1, today + 9, turkey, food_id: 2)]
   hopes = [hope(Size(hoped), on: today + 1)]
-  portions = plan(weekly_from(today), lots, hopes, Earlier {}, 1400).portions
+  portions = plan(weekly_from(today), lots, hopes, BestOpening {}, 1400).portions
   if portions[0].put_out > 0 { return }
 
   var out = portions.sum(portion => portion.put_out * portion.stock.per_package)
@@ -253,13 +253,14 @@ test "held-over food spares the shelf for the openings after it" {
 // A full share is 280 servings, so the last opening can spare 20.
 test "later openings are owed no more than a full share, however generous an earlier one was" {
   lots = [Stock { ..stock(900, use_by: 25), here_last_time: 900 }, stock(300)]
-  portions = plan(weekly_from(22), lots, [], Earlier { servings: 99_00, people: 1 }, 1400).portions
+  portions =
+    plan(weekly_from(22), lots, [], BestOpening { servings: 99_00, people: 1 }, 1400).portions
   expect portions.map(portion => portion.put_out) == [0, 20]
 }
 
 test "likely donations count toward what later openings are left, beside held-over food" {
   lots = [Stock { ..stock(100, use_by: 25), here_last_time: 100 }, stock(100)]
-  five_each = Earlier { servings: 100_00, people: 20 }
+  five_each = BestOpening { servings: 100_00, people: 20 }
   portions = plan(weekly_from(22), lots, [hope(30, on: 24)], five_each, 1400).portions
   expect portions.map(portion => portion.put_out) == [0, 30]
 }
@@ -271,7 +272,7 @@ test "packages that the later openings can spare go out as usual, though the who
     stock(5, servings: 16),
     stock(1, servings: 3),
   ]
-  best = Earlier { servings: 17_10, people: 20 }
+  best = BestOpening { servings: 17_10, people: 20 }
   var month = weekly_from(22)
   month.sessions[1].crowd = Crowd { by_size: [0, 1, 0, 19, 0, 0, 0, 0] }
   expect plan(month, lots, [], best, 1400).portions.map(portion => portion.put_out) == [0, 1, 0]

@@ -22,15 +22,15 @@ pub fn Buy.stock(self) -> Stock {
 
 pub fn cost(basket: [Buy]) -> Int { basket.sum(buy => buy.packages * buy.offer.price) }
 
-// The likely donations that would be here and good at just the sessions in `first..end`.
-data Likely { first: Size, end: Size, servings: Size }
+// All the hopes that would be here and good at just the sessions in `first..end`.
+data PooledHopes { first: Size, end: Size, servings: Size }
 
 // One food group's prospects at each session, and what's for sale.
 pub type Aisle {
   days: List<Date>,
   full_shares: List<Int>,  // The servings that give everyone at a session a full share.
   still_good: List<Int>,
-  likely: List<Likely>,         // With the last to come first.
+  pools: List<PooledHopes>,     // With the last to come first.
   offers: List<(Offer, Size)>,  // Each with the number of sessions that it would last.
 }
 
@@ -54,7 +54,7 @@ pub fn Aisle.new(
     days: sessions.map(session => session.day),
     full_shares: sessions.map(session => full_share * session.crowd.people()),
     still_good: sessions.map(session => servings_good_on(session.day, stock)),
-    likely: by_reach(outlook, hopes),
+    pools: pool_hopes(outlook, hopes),
     offers: offers.map(offer => {
       package = Buy { offer, packages: 1 }.stock()
       (offer, Size(sessions.count(session => package.is_good_on(session.day))))
@@ -66,8 +66,12 @@ fn servings_good_on(day: Date, stock: [Stock]) -> Int {
   stock.sum(lot => if lot.is_good_on(day) { lot.servings() } else { 0 })
 }
 
-// A donation that's due on the day of a session may come too late for it.
-fn by_reach(outlook: Outlook, hopes: [Hope]) -> List<Likely> {
+// This differs from the plan's `Outlook.hoped_by` on purpose. The plan sets today's limits, so it
+// counts on no donation for its own opening, and through a later one only on those that are still
+// good then. The shopping list mustn't buy what a donor will bring, so it counts each one toward
+// every session that it reaches, even the first (rule 15). For both, a donation that's due on the
+// day of a session may come too late for it.
+fn pool_hopes(outlook: Outlook, hopes: [Hope]) -> List<PooledHopes> {
   var totals = Map<(Size, Size), Size>()
   for hope in hopes {
     first = outlook.sessions.count(session => session.day <= hope.day)
@@ -76,7 +80,7 @@ fn by_reach(outlook: Outlook, hopes: [Hope]) -> List<Likely> {
   }
 
   totals
-    .map(((first, end), servings) => Likely { first, end, servings })
+    .map(((first, end), servings) => PooledHopes { first, end, servings })
     .sorted_by(each => -each.first)
 }
 
@@ -93,9 +97,9 @@ pub fn Aisle.leanest_percent(self) -> Int {
 // since whatever else could feed those has come no later, and so could feed the earlier ones.
 fn Aisle.needs(self, level: Int, count: Size) -> List<Int> {
   var short = @full_shares[..count].map(share => i128(share) * level)
-  for likely in @likely {
-    var left = i128(likely.servings) * full_level
-    for at in reverse likely.first..min(likely.end, count) {
+  for pool in @pools {
+    var left = i128(pool.servings) * full_level
+    for at in reverse pool.first..min(pool.end, count) {
       used = min(left, short[at])
       short[at] -= used
       left -= used

@@ -5,7 +5,7 @@ import time { Date }
 import server/db { Tx }
 import server/http
 import ./access
-import ./allowance { Earlier }
+import ./allowance { BestOpening }
 import ./amounts { Households, Spread }
 import ./attendance { Turnout }
 import ./calendar
@@ -29,7 +29,7 @@ pub data Situation {
   stock: List<Stock>,
   set_aside: List<SetAsideLot>,  // In order of id. `stock` counts these packages too.
   hopes: Map<Group, List<Hope>>,
-  earlier: Map<Group, Earlier>,
+  best_openings: Map<Group, BestOpening>,
   spreads: Map<Group, Spread>,
 }
 
@@ -54,7 +54,7 @@ pub fn load(edit tx: Tx, which: WhichOpening) -> Situation {
     stock: load_stock(edit tx, outlook.first().day),
     set_aside: load_set_aside(edit tx, outlook.first().day),
     hopes: load_hopes(edit tx, today, outlook.sessions[outlook.sessions.size - 1].day),
-    earlier: load_earlier(edit tx, outlook.first().day),
+    best_openings: load_best_openings(edit tx, outlook.first().day),
     spreads: load_spreads(edit tx),
   }
 }
@@ -124,7 +124,7 @@ pub fn load_reopening(edit tx: Tx, opening: Date) -> Date {
   calendar.days_after(opening, attendance.usual_gap(past + [opening]))
 }
 
-data Held is Row {
+data StockRow is Row {
   food_id: Int,
   packages: Size,
   set_aside: Size,
@@ -137,7 +137,7 @@ data Held is Row {
 // day went on, and the families at the end of the line would get less. A lot that has since
 // been redated as expired isn't, as only what's left of it can be discarded.
 fn load_stock(edit tx: Tx, opening: Date) -> List<Stock> {
-  held = tx.all<Held>("""
+  rows = tx.all<StockRow>("""
     select part.food_id, food.servings, part.use_by,
       sum(case when part.set_aside_until > {opening} then 0 else part.packages end) as packages,
       sum(case when part.set_aside_until > {opening} then part.packages else 0 end) as set_aside,
@@ -158,7 +158,7 @@ fn load_stock(edit tx: Tx, opening: Date) -> List<Stock> {
     order by part.use_by, part.food_id
     """)
 
-  held.map(row => Stock {
+  rows.map(row => Stock {
     food_id: row.food_id,
     packages: row.packages,
     per_package: row.servings.units,
@@ -203,7 +203,7 @@ fn load_hopes(edit tx: Tx, today: Date, until: Date) -> Map<Group, List<Hope>> {
     promised = pledged
       .filter(each => each.food_group == group)
       .map(each => Hope { day: each.day, servings: each.servings.units, use_by: each.use_by })
-    (group, supply.likely(today, until, gifts, promised))
+    (group, supply.project(today, until, gifts, promised))
   })
 }
 
@@ -211,7 +211,7 @@ data Taken is Row { food_group: Group, servings: Servings, people: Size }
 
 // Finds each group's best opening so far this month. An average would sink a little each time that
 // the limits were rounded down. Food at its last opening is left out, since it was free.
-fn load_earlier(edit tx: Tx, opening: Date) -> Map<Group, Earlier> {
+fn load_best_openings(edit tx: Tx, opening: Date) -> Map<Group, BestOpening> {
   visits = access.visits().where("day >= {opening.with_day(1)} and day < {opening}")
   best = tx.all<Taken>("""
     select distinct on (taken.food_group) taken.food_group, taken.servings, came.people
@@ -233,7 +233,7 @@ fn load_earlier(edit tx: Tx, opening: Date) -> Map<Group, Earlier> {
 
   Map.of(
     best,
-    each => (each.food_group, Earlier { servings: each.servings.units, people: each.people }),
+    each => (each.food_group, BestOpening { servings: each.servings.units, people: each.people }),
   )
 }
 

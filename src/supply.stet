@@ -1,4 +1,5 @@
-// Projects the donations that are still to come, from pledges and from the pantry's history.
+// Projects the donations that are still to come, from pledges and from the pantry's history. Each
+// is a Hope, which the plan and the shopping list then count in their own ways.
 import time { Date }
 import ./calendar
 import ./outlook { Hope }
@@ -12,7 +13,7 @@ fn Gift.lasts(self, days: Int) -> Bool {
 }
 
 // Food that lasts less than this tends to go out freely, on top of the limits. So the hope of more
-// of it is no reason to hold back less, and `likely` isn't given any.
+// of it is no reason to hold back less, and `project` isn't given any.
 pub const shortest_useful_days = 14
 
 // A week's usual gift is the middle one of three months', so that a regular donor counts and a
@@ -22,7 +23,7 @@ const months_compared = 3
 // Without a limit, an opening in a mistyped year would have centuries of weeks to project.
 const most_months_projected = 12
 
-// The first day of the gifts that `likely` looks at.
+// The first day of the gifts that `project` looks at.
 pub fn history_start(today: Date) -> Date {
   calendar.months_after(today.with_day(1), -months_compared)
 }
@@ -30,7 +31,7 @@ pub fn history_start(today: Date) -> Date {
 // Returns the pledges, and what else usually comes in each week of the months through `until`. That
 // is expected at the week's end, less what the week already has, since a pledge may well be the
 // usual donor's.
-pub fn likely(today: Date, until: Date, gifts: [Gift], pledged: [Hope]) -> List<Hope> {
+pub fn project(today: Date, until: Date, gifts: [Gift], pledged: [Hope]) -> List<Hope> {
   var hopes = copy pledged
   from = max(today, calendar.months_after(until, 1 - most_months_projected))
   for month in from.year_month().through(until.year_month()) {

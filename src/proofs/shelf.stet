@@ -273,26 +273,17 @@ proof fn ceilings_let_food_go(
   outlook: Outlook,
   lots: [Stock],
   hopes: [Hope],
-  earlier: Earlier,
+  best: BestOpening,
   full_share: Int,
   held_over: Int,
 ) {
-  require pace.are_ceilings(ceilings, outlook, lots, hopes, earlier, full_share, held_over)
-  require not pace.allows(servings + 1, outlook, lots, hopes, earlier, full_share)
+  require pace.are_ceilings(ceilings, outlook, lots, hopes, best, full_share, held_over)
+  require not pace.allows(servings + 1, outlook, lots, hopes, best, full_share)
 
   claim let_food_go(ceilings, servings, outlook, lots)
 
   prove every at, lot in lots { lets_go_in_time(ceilings[at], lot, outlook, lots) } by {
-    prove not pace.may_go(
-      lot,
-      ceilings[at] + 1,
-      outlook,
-      lots,
-      hopes,
-      earlier,
-      full_share,
-      held_over,
-    )
+    prove not pace.may_go(lot, ceilings[at] + 1, outlook, lots, hopes, best, full_share, held_over)
   }
 }
 
@@ -486,29 +477,29 @@ proof fn within_ceilings(
   servings: Int,
   outlook: Outlook,
   hopes: [Hope],
-  earlier: Earlier,
+  best: BestOpening,
   full_share: Int,
   held_over: Int,
 ) {
   spec (out, lots) = (servings_out(portions), rationed(portions))
 
-  require pace.are_ceilings(ceilings, outlook, lots, hopes, earlier, full_share, held_over)
+  require pace.are_ceilings(ceilings, outlook, lots, hopes, best, full_share, held_over)
   require is_filled(portions, outlook, hopes, servings, ceilings)
-  require pace.allows(out, outlook, lots, hopes, earlier, full_share)
-  require not pace.allows(servings + 1, outlook, lots, hopes, earlier, full_share)
+  require pace.allows(out, outlook, lots, hopes, best, full_share)
+  require not pace.allows(servings + 1, outlook, lots, hopes, best, full_share)
 
-  claim keeps_pace(portions, outlook, hopes, earlier, full_share, held_over)
-  claim spares_later_openings(portions, outlook, hopes, earlier, full_share, held_over)
+  claim keeps_pace(portions, outlook, hopes, best, full_share, held_over)
+  claim spares_later_openings(portions, outlook, hopes, best, full_share, held_over)
 
   prove every at, portion in portions {
     every total: Int {
       if total > 0 {
-        pace.may_go(portion.stock, total, outlook, lots, hopes, earlier, full_share, held_over)
+        pace.may_go(portion.stock, total, outlook, lots, hopes, best, full_share, held_over)
           == (total <= ceilings[at])
       }
     }
   } by {
-    prove pace.may_go(portion.stock, total, outlook, lots, hopes, earlier, full_share, held_over)
-      == pace.may_go(lots[at], total, outlook, lots, hopes, earlier, full_share, held_over)
+    prove pace.may_go(portion.stock, total, outlook, lots, hopes, best, full_share, held_over)
+      == pace.may_go(lots[at], total, outlook, lots, hopes, best, full_share, held_over)
   }
 }
