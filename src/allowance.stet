@@ -1,6 +1,6 @@
 // Decides how many servings of one food group go out at the next opening.
 import ./outlook { Hope, Outlook, Stock, part_for }
-import ./pace
+import ./rules
 
 // What households took under the limits, at the most generous of this month's earlier openings.
 pub data BestOpening { servings: Size = 0, people: Size = 0 }
@@ -22,8 +22,8 @@ pub fn for_next_opening(
   full_share: Size,
 ) -> Size {
   // It's the most that the rules allow.
-  claim pace.allows(result, outlook, stock, hopes, best, full_share)
-  claim not pace.allows(result + 1, outlook, stock, hopes, best, full_share)
+  claim rules.allows(result, outlook, stock, hopes, best, full_share)
+  claim not rules.allows(result + 1, outlook, stock, hopes, best, full_share)
 
   stretches =
     List.filled_by(outlook.sessions.size, at => stretch_through(at, outlook, stock, hopes))
@@ -34,18 +34,19 @@ pub fn for_next_opening(
 
   // Each stretch has the totals that the rules speak of.
   prove every at in 0..outlook.sessions.size {
-    stretches[at].is_this_month == pace.is_this_month(outlook, at)
-      and stretches[at].people == pace.people_by(outlook, at)
-      and stretches[at].supply == pace.servings_in(stock) + pace.servings_hoped(outlook, hopes, at)
-      and stretches[at].expiring == pace.servings_expiring(stock, outlook.sessions[at].reopens_on)
+    stretches[at].is_this_month == rules.is_this_month(outlook, at)
+      and stretches[at].people == rules.people_by(outlook, at)
+      and stretches[at].supply
+        == rules.servings_in(stock) + rules.servings_hoped(outlook, hopes, at)
+      and stretches[at].expiring == rules.servings_expiring(stock, outlook.sessions[at].reopens_on)
   }
 
-  prove if servings < enough and pace.catches_up(servings + 1, outlook, best) {
+  prove if servings < enough and rules.catches_up(servings + 1, outlook, best) {
     servings < as_the_best
   }
 
   prove servings >= enough or any at in 0..outlook.sessions.size {
-    not pace.lasts(servings + 1, outlook, stock, hopes, at)
+    not rules.lasts(servings + 1, outlook, stock, hopes, at)
   }
 
   servings
@@ -61,15 +62,15 @@ pub fn ceilings(
   full_share: Size,
   held_over: Size,
 ) -> List<Size> {
-  claim pace.are_ceilings(result, outlook, stock, hopes, best, full_share, held_over)
+  claim rules.are_ceilings(result, outlook, stock, hopes, best, full_share, held_over)
 
   var spare = to_spare(0, outlook, stock, hopes, best, full_share, held_over)
   for at in 1..outlook.sessions.size {
     invariant every servings: Int {
       if servings > 0 {
         (servings <= spare) == every done in 0..at {
-          if pace.is_this_month(outlook, done) {
-            pace.leaves_enough_for(
+          if rules.is_this_month(outlook, done) {
+            rules.leaves_enough_for(
               servings, outlook, stock, hopes, best, full_share, held_over, done,
             )
           }
@@ -100,7 +101,7 @@ fn to_spare(
   require at < outlook.sessions.size
   claim every servings: Int {
     if servings > 0 {
-      pace.leaves_enough_for(servings, outlook, stock, hopes, best, full_share, held_over, at)
+      rules.leaves_enough_for(servings, outlook, stock, hopes, best, full_share, held_over, at)
         == (servings <= result)
     }
   }
@@ -111,7 +112,7 @@ fn to_spare(
   after_the_best = supply - best.for_crowd(later, full_share * later)
   even_with_today = part_for(today, people, supply + held_over) - held_over
   prove every servings: Int {
-    pace.leaves_enough_for(servings, outlook, stock, hopes, best, full_share, held_over, at)
+    rules.leaves_enough_for(servings, outlook, stock, hopes, best, full_share, held_over, at)
       == (servings <= after_the_best or servings <= even_with_today)
   } by {
     left = supply - servings
@@ -129,7 +130,7 @@ fn to_spare(
 fn urgent_pace(at: Size, outlook: Outlook, stock: [Stock]) -> Size {
   require at < outlook.sessions.size
   claim every servings: Int {
-    pace.is_urgent(servings, outlook, stock, at) == (servings <= result)
+    rules.is_urgent(servings, outlook, stock, at) == (servings <= result)
   }
 
   stretch = stretch_through(at, outlook, stock, [])
@@ -140,11 +141,11 @@ fn urgent_pace(at: Size, outlook: Outlook, stock: [Stock]) -> Size {
 fn fastest_for(lot: Stock, outlook: Outlook, urgent: [Size]) -> Size {
   require urgent.size == outlook.sessions.size
   claim every at, session in outlook.sessions {
-    if pace.expires_before(lot, session.reopens_on) { urgent[at] <= result }
+    if rules.expires_before(lot, session.reopens_on) { urgent[at] <= result }
   }
 
   claim result == 0 or any at, session in outlook.sessions {
-    pace.expires_before(lot, session.reopens_on) and urgent[at] == result
+    rules.expires_before(lot, session.reopens_on) and urgent[at] == result
   }
 
   var fastest: Size = 0
@@ -169,10 +170,10 @@ fn BestOpening.for_crowd(self, people: Size, enough: Size) -> Size {
 
 fn stretch_through(at: Size, outlook: Outlook, stock: [Stock], hopes: [Hope]) -> Stretch {
   require at < outlook.sessions.size
-  claim result.people == pace.people_by(outlook, at)
-  claim result.supply == pace.servings_in(stock) + pace.servings_hoped(outlook, hopes, at)
-  claim result.expiring == pace.servings_expiring(stock, outlook.sessions[at].reopens_on)
-  claim result.is_this_month == pace.is_this_month(outlook, at)
+  claim result.people == rules.people_by(outlook, at)
+  claim result.supply == rules.servings_in(stock) + rules.servings_hoped(outlook, hopes, at)
+  claim result.expiring == rules.servings_expiring(stock, outlook.sessions[at].reopens_on)
+  claim result.is_this_month == rules.is_this_month(outlook, at)
 
   session = outlook.sessions[at]
   Stretch {

@@ -4,7 +4,7 @@ part proofs/caps
 
 import time { Date }
 import ./outlook { Hope, Outlook, PerPackage, Stock, part_for }
-import ./pace { expires_before }
+import ./rules { expires_before }
 
 // What may still go out, of the food that would last to one opening.
 pub data Cap {
@@ -50,11 +50,11 @@ pub spec fn Caps.left(self, cap: Cap, at: Int) -> Int {
 pub spec fn Caps.is_for(self, outlook: Outlook, stock: [Stock]) -> Bool {
   (every cap in @each {
     1 <= cap.session < outlook.sessions.size
-      and pace.is_this_month(outlook, cap.session)
+      and rules.is_this_month(outlook, cap.session)
       and cap.day == outlook.sessions[cap.session].day
   })
     and (every at in 1..outlook.sessions.size {
-      if pace.is_this_month(outlook, at) {
+      if rules.is_this_month(outlook, at) {
         any cap in @each { cap.session == at }
       }
     })
@@ -75,10 +75,10 @@ pub spec fn is_whole(
   1 <= cap.session < outlook.sessions.size
     and cap.day == outlook.sessions[cap.session].day
     and not cap.is_current
-    and cap.servings == pace.cap_on_servings(outlook, stock, hopes, cap.session)
+    and cap.servings == rules.cap_on_servings(outlook, stock, hopes, cap.session)
     and cap.packages.size == sizes.size
     and every at, size in sizes {
-      cap.packages[at] == pace.cap_on_packages(outlook, stock, hopes, cap.session, size)
+      cap.packages[at] == rules.cap_on_packages(outlook, stock, hopes, cap.session, size)
     }
 }
 
@@ -116,11 +116,11 @@ pub fn Caps.new(outlook: Outlook, stock: [Stock], hopes: [Hope]) -> Caps {
   var each = List<Cap>()
   for at in 1..outlook.sessions.size {
     invariant every cap in each {
-      is_whole(cap, outlook, stock, hopes, sizes) and pace.is_this_month(outlook, cap.session)
+      is_whole(cap, outlook, stock, hopes, sizes) and rules.is_this_month(outlook, cap.session)
     }
 
     invariant every done in 1..at {
-      if pace.is_this_month(outlook, done) {
+      if rules.is_this_month(outlook, done) {
         any cap in each { cap.session == done }
       }
     }
@@ -150,29 +150,29 @@ fn cap_for(
   lasting = smallest_first.filter(lot => lot.is_good_on(day))
   (hoped, on_shelf) = (outlook.hoped_by(at, hopes), smallest_first.sum(lot => lot.servings()))
   (here, will_last) = (packages_up_to(sizes, smallest_first), packages_up_to(sizes, lasting))
-  prove on_shelf == pace.servings_in(smallest_first)
+  prove on_shelf == rules.servings_in(smallest_first)
   prove lasting == smallest_first.filter(lot => not expires_before(lot, day))
   var packages = List<Size>()
   for size in 0..sizes.size {
     invariant packages.size == size
     invariant every done in 0..size {
-      packages[done] == pace.cap_on_packages(outlook, smallest_first, hopes, at, sizes[done])
+      packages[done] == rules.cap_on_packages(outlook, smallest_first, hopes, at, sizes[done])
     }
 
     to_come = hoped.mul_div(here[size], max(on_shelf, 1), :ceiling)
       else panic("a package holds at least a hundredth of a serving")
     part = outlook.first_part(will_last[size] + to_come, at)
     prove to_come == (hoped * here[size]).ceil_div(max(on_shelf, 1))
-    prove part == ((will_last[size] + to_come) * pace.people_by(outlook, 0)).ceil_div(
-      pace.people_by(outlook, at)
+    prove part == ((will_last[size] + to_come) * rules.people_by(outlook, 0)).ceil_div(
+      rules.people_by(outlook, at)
     )
     packages.push(part)
   }
 
   supply = lasting.sum(lot => lot.servings()) + hoped
   servings = part_for(outlook.people_through(0), outlook.people_through(at), supply)
-  prove supply == pace.servings_lasting(smallest_first, day) + hoped
-  prove servings == supply * pace.people_by(outlook, 0) / pace.people_by(outlook, at)
+  prove supply == rules.servings_lasting(smallest_first, day) + hoped
+  prove servings == supply * rules.people_by(outlook, 0) / rules.people_by(outlook, at)
   Cap { session: at, day, servings, packages }
 }
 
@@ -180,7 +180,7 @@ fn cap_for(
 fn packages_up_to(sizes: [PerPackage], smallest_first: [Stock]) -> List<Size> {
   proved require sizes.is_sorted() and is_smallest_first(smallest_first)
   claim result.size == sizes.size
-  claim every at, size in sizes { result[at] == pace.packages_up_to(smallest_first, size) }
+  claim every at, size in sizes { result[at] == rules.packages_up_to(smallest_first, size) }
 
   var totals = List<Size>(), total: Size = 0, counted: Size = 0
   for at, size in sizes {
@@ -192,8 +192,8 @@ fn packages_up_to(sizes: [PerPackage], smallest_first: [Stock]) -> List<Size> {
       counted += 1
     }
 
-    prove pace.packages_up_to(smallest_first[..counted], size) == total
-    prove pace.packages_up_to(smallest_first[counted..], size) == 0
+    prove rules.packages_up_to(smallest_first[..counted], size) == total
+    prove rules.packages_up_to(smallest_first[counted..], size) == 0
     totals.push(total)
   }
 

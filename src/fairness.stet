@@ -1,15 +1,30 @@
-// What must never happen to a family, whatever the rules for the pace are changed to. Each
-// follows from `keeps_pace` or `is_within_caps`, which are claimed of every shelf's plan.
-part of shelf
+// What must never happen to a family, whatever the rules for the pace are changed to. Each follows
+// from rules that are claimed of every plan.
+part proofs/fairness
+
+import time { Date }
+import ./allowance { BestOpening }
+import ./amounts { Spread }
+import ./limits { sizes }
+import ./outlook { Hope, Outlook, Stock }
+import ./plans { SectionPlan }
+import ./rules {
+  expires_before, is_capped, is_fair, is_within_caps, keeps_pace, lasting_packages_out,
+  lasting_servings_out, rationed, servings_held, servings_out, size_of,
+}
+import ./shelf { Portion }
+import ./situation { Situation }
+
+// ## Early families and late ones
 
 // If `out` servings go now, then what's held and hoped for gives less per person to the later
 // sessions through `at`.
 spec fn leaves_less(out: Int, held: Int, outlook: Outlook, hopes: [Hope], at: Int) -> Bool {
   require 0 <= at < outlook.sessions.size
 
-  today = pace.people_by(outlook, 0)
-  later = pace.people_by(outlook, at) - today
-  (held + pace.servings_hoped(outlook, hopes, at)) * today < out * later
+  today = rules.people_by(outlook, 0)
+  later = rules.people_by(outlook, at) - today
+  (held + rules.servings_hoped(outlook, hopes, at)) * today < out * later
 }
 
 // What's held and hoped for gives those sessions less per person than the month's best opening did.
@@ -22,8 +37,8 @@ spec fn leaves_less_than(
 ) -> Bool {
   require 0 <= at < outlook.sessions.size
 
-  later = pace.people_by(outlook, at) - pace.people_by(outlook, 0)
-  (held + pace.servings_hoped(outlook, hopes, at)) * best.people < best.servings * later
+  later = rules.people_by(outlook, at) - rules.people_by(outlook, 0)
+  (held + rules.servings_hoped(outlook, hopes, at)) * best.people < best.servings * later
 }
 
 // Early families don't get more at the cost of the month's late ones, unless food would spoil.
@@ -36,13 +51,13 @@ pub proof fn early_families_leave_enough(
   held_over: Size,
   at: Int,
 ) {
-  require 0 <= at < outlook.sessions.size and pace.is_this_month(outlook, at)
+  require 0 <= at < outlook.sessions.size and rules.is_this_month(outlook, at)
   require keeps_pace(portions, outlook, hopes, best, full_share, held_over)
 
   spec out = servings_out(portions)
   claim not leaves_less(out, servings_held(portions), outlook, hopes, at)
     or any last in 0..outlook.sessions.size {
-      pace.is_urgent(out, outlook, rationed(portions), last)
+      rules.is_urgent(out, outlook, rationed(portions), last)
     }
 
   out_or_held(portions)
@@ -66,12 +81,12 @@ pub proof fn late_families_catch_up(
 
   spec out = servings_out(portions) + spare.stock.per_package
   spec held = servings_held(portions) - spare.stock.per_package
-  spec people = pace.people_by(outlook, 0)
+  spec people = rules.people_by(outlook, 0)
   claim out * best.people > best.servings * people
     or out > full_share * people
     or is_capped(spare.stock, portions, outlook, rationed(portions), hopes)
     or any at in 0..outlook.sessions.size {
-      pace.is_this_month(outlook, at)
+      rules.is_this_month(outlook, at)
         and leaves_less(out + held_over, held, outlook, hopes, at)
         and leaves_less_than(best, held, outlook, hopes, at)
     }
@@ -82,12 +97,12 @@ pub proof fn late_families_catch_up(
     prove every at in 0..outlook.sessions.size {
       (leaves_less(out + held_over, held, outlook, hopes, at)
           and leaves_less_than(best, held, outlook, hopes, at))
-        or (pace.lasts(out, outlook, stock, hopes, at)
-          and pace.leaves_enough_for(out, outlook, stock, hopes, best, full_share, held_over, at))
+        or (rules.lasts(out, outlook, stock, hopes, at)
+          and rules.leaves_enough_for(out, outlook, stock, hopes, best, full_share, held_over, at))
     } by {
-      pace.more_people_by(outlook, 0, at)
-      left = held + pace.servings_hoped(outlook, hopes, at)
-      later = pace.people_by(outlook, at) - people
+      rules.more_people_by(outlook, 0, at)
+      left = held + rules.servings_hoped(outlook, hopes, at)
+      later = rules.people_by(outlook, at) - people
       prove out * best.people * later <= best.servings * people * later
       prove if left * best.people >= best.servings * later { left * people >= out * later }
     }
@@ -104,16 +119,16 @@ pub proof fn late_families_keep_their_part(
   at: Int,
   like: Stock,
 ) {
-  require 1 <= at < outlook.sessions.size and pace.is_this_month(outlook, at)
-  require is_within_caps(portions, outlook, hopes) and pace.servings_hoped(outlook, hopes, at) == 0
+  require 1 <= at < outlook.sessions.size and rules.is_this_month(outlook, at)
+  require is_within_caps(portions, outlook, hopes) and rules.servings_hoped(outlook, hopes, at) == 0
   require rationed(portions).has(like)
 
   spec day = outlook.sessions[at].day
   spec lasting = portions.filter(each => not expires_before(each.stock, day))
   spec small = lasting.filter(each => each.stock.per_package <= like.per_package)
   spec (held, out) = (small.sum(each => each.held_back), small.sum(each => each.put_out))
-  spec all = pace.people_by(outlook, at)
-  spec later = all - pace.people_by(outlook, 0)
+  spec all = rules.people_by(outlook, at)
+  spec later = all - rules.people_by(outlook, 0)
 
   claim servings_held(lasting) * all >= (servings_held(lasting) + servings_out(lasting)) * later
   claim (held + 1) * all > (held + out) * later
@@ -121,41 +136,47 @@ pub proof fn late_families_keep_their_part(
   lasting_food_adds_up(portions, day, like.per_package)
   prove servings_out(lasting)
     <= (servings_held(lasting) + servings_out(lasting)) * (all - later) / all
-  spec cap = pace.cap_on_packages(outlook, rationed(portions), hopes, at, like.per_package)
+  spec cap = rules.cap_on_packages(outlook, rationed(portions), hopes, at, like.per_package)
   prove out <= cap
-  prove (0 * pace.packages_up_to(rationed(portions), like.per_package)).ceil_div(
-    max(pace.servings_in(rationed(portions)), 1)
+  prove (0 * rules.packages_up_to(rationed(portions), like.per_package)).ceil_div(
+    max(rules.servings_in(rationed(portions)), 1)
   ) == 0
-  prove cap == ((held + out) * pace.people_by(outlook, 0)).ceil_div(all)
+  prove cap == ((held + out) * rules.people_by(outlook, 0)).ceil_div(all)
   prove out <= ((held + out) * (all - later)).ceil_div(all)
 }
 
-proof fn lasting_food_adds_up(portions: [Portion], day: Date, size: Int) {
-  spec lasting = portions.filter(each => not expires_before(each.stock, day))
-  spec small = lasting.filter(each => each.stock.per_package <= size)
+// ## The front of the line and the back
 
-  claim lasting_servings_out(portions, day) == servings_out(lasting)
-  claim pace.servings_lasting(rationed(portions), day)
-    == servings_held(lasting) + servings_out(lasting)
-  claim lasting_packages_out(portions, day, size) == small.sum(each => each.put_out)
-  claim pace.packages_up_to(rationed(portions).filter(lot => not expires_before(lot, day)), size)
-    == small.sum(each => each.held_back) + small.sum(each => each.put_out)
-
-  if portions.size > 0 {
-    lasting_food_adds_up(portions[..portions.size - 1], day, size)
-    last = portions[portions.size - 1]
-    prove last.rationed().packages * last.stock.per_package
-      == last.put_out * last.stock.per_package + last.held_back * last.stock.per_package
+// From each section, a household of this size has taken just its limit of that section's foods.
+spec fn takes_limits(bag: [List<Int>], size: Int, shown: [SectionPlan]) -> Bool {
+  1 <= size <= sizes and bag.size == shown.size and every at, section in shown {
+    bag[at].size == section.limits[size - 1] and every id in bag[at] {
+      any food in section.foods { food.food_id == id }
+    }
   }
 }
 
-proof fn out_or_held(portions: [Portion]) {
-  claim pace.servings_in(rationed(portions)) == servings_out(portions) + servings_held(portions)
+spec fn servings_of(food_ids: [Int], known: Situation) -> Int {
+  food_ids.sum(id => size_of(id, known))
+}
 
-  if portions.size > 0 {
-    out_or_held(portions[..portions.size - 1])
-    last = portions[portions.size - 1]
-    prove last.rationed().packages * last.stock.per_package
-      == last.put_out * last.stock.per_package + last.held_back * last.stock.per_package
+// Rule 10, from the families' side. A bag has the ids of the packages taken from each section.
+pub proof fn bags_are_alike(
+  shown: [SectionPlan],
+  spread: Spread,
+  known: Situation,
+  size: Int,
+  first: [List<Int>],
+  second: [List<Int>],
+) {
+  require every section in shown { is_fair(section, spread, known) and not section.joined }
+  require takes_limits(first, size, shown), takes_limits(second, size, shown)
+  claim first.sum(ids => servings_of(ids, known))
+    <= spread * second.sum(ids => servings_of(ids, known))
+
+  if shown.size > 0 {
+    last = shown.size - 1
+    bags_are_alike(shown[..last], spread, known, size, first[..last], second[..last])
+    armfuls_are_alike(first[last], second[last], spread, known)
   }
 }

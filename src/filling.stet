@@ -61,7 +61,7 @@ fn put_out(
       dated = lots[..end].sum(lot => lot.servings())
       urgent = part_for(outlook.people_through(0), outlook.people_through(last), dated)
       shelf.catch_up(end, urgent)
-      prove dated == pace.servings_in(lots[..end])
+      prove dated == rules.servings_in(lots[..end])
       prove if is_unhindered { is_in_time_before(end, shelf.portions, outlook, hopes) } by {
         stays_in_time(first, before.portions, shelf.portions, outlook, hopes)
         turn_is_in_time(shelf, first, end, last, urgent)

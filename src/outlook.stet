@@ -2,7 +2,7 @@
 // that's hoped for. Servings are counted in hundredths, so that the arithmetic is exact.
 import time { Date }
 import ./limits { Crowd }
-import ./pace
+import ./rules
 
 pub data Session { day: Date, reopens_on: Date, crowd: Crowd }
 
@@ -17,7 +17,7 @@ pub fn Outlook.first(self) -> read Session { @sessions[0] }
 // The people who are expected at the sessions from the first to this one.
 pub fn Outlook.people_through(self, last: Size) -> Int {
   require last < @sessions.size
-  claim result == pace.people_by(self, last)
+  claim result == rules.people_by(self, last)
 
   @sessions[..last + 1].sum(session => session.crowd.people())
 }
@@ -25,9 +25,9 @@ pub fn Outlook.people_through(self, last: Size) -> Int {
 // The first session's part, rounded up, of an amount that's shared with the others through `last`.
 pub fn Outlook.first_part(self, amount: Size, last: Size) -> Size {
   require last < @sessions.size
-  claim (result - 1) * pace.people_by(self, last)
-    < amount * pace.people_by(self, 0)
-    <= result * pace.people_by(self, last)
+  claim (result - 1) * rules.people_by(self, last)
+    < amount * rules.people_by(self, 0)
+    <= result * rules.people_by(self, last)
 
   amount.mul_div(@people_through(0), @people_through(last), :ceiling)
     else panic("a part is no more than the whole")
@@ -35,7 +35,7 @@ pub fn Outlook.first_part(self, amount: Size, last: Size) -> Size {
 
 pub fn Outlook.is_this_month(self, at: Size) -> Bool {
   require at < @sessions.size
-  claim result == pace.is_this_month(self, at)
+  claim result == rules.is_this_month(self, at)
 
   @sessions[at].day.year_month() == @first().day.year_month()
 }
@@ -69,7 +69,7 @@ pub fn Outlook.at_hand(self, stock: [Stock]) -> List<Stock> {
 }
 
 pub fn Stock.at_hand(self, reopens_on: Date) -> Stock {
-  claim pace.is_at_hand(result, self, reopens_on)
+  claim rules.is_at_hand(result, self, reopens_on)
 
   released = if @is_good_on(reopens_on) { 0 } else { @set_aside }
   Stock { ..self, packages: @packages + released, set_aside: @set_aside - released }
@@ -82,7 +82,7 @@ pub fn Outlook.last_chance(self, stock: Stock) -> Size? {
 
 // The servings that were here at the previous opening, and are free because this is their last.
 pub fn Outlook.held_over(self, stock: [Stock]) -> Size {
-  claim result == pace.servings_held_over(self, stock)
+  claim result == rules.servings_held_over(self, stock)
 
   opening = @first()
   stock.sum(lot => if lot.is_good_on(opening.day) and not lot.is_good_on(opening.reopens_on) {
@@ -106,7 +106,7 @@ pub fn Hope.is_good_on(self, day: Date) -> Bool {
 pub fn Outlook.hoped_by(self, at: Size, hopes: [Hope]) -> Int {
   require at < @sessions.size
   claim if at == 0 { result == 0 }
-  claim result == pace.servings_hoped(self, hopes, at)
+  claim result == rules.servings_hoped(self, hopes, at)
 
   if at == 0 { return 0 }
   day = @sessions[at].day

@@ -5,14 +5,17 @@ import server/db { Tx }
 import server/http { SignedIn }
 import server/verbs { Verbs }
 
-part plan_rules, proofs/plans
+part proofs/plans
 
 import ./allowance { BestOpening }
 import ./amounts { Spread }
 import ./groups { Group }
 import ./limits { sizes }
 import ./outlook { Outlook, Session, Stock }
-import ./pace { expires_before }
+import ./rules {
+  expires_before, is_divided_fairly, is_fair, is_no_worse, keeps_its_word, shows, shows_food,
+  shows_foods, shows_kept, shows_lots, shows_section, shows_session, shows_shelf, size_of,
+}
 import ./sections { Section, Stack }
 import ./servings { Servings }
 import ./shelf { Portion, Shelf }

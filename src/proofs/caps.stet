@@ -13,9 +13,9 @@ spec fn Caps.is_turned_to(self, lot: Stock) -> Bool {
 
 proof fn order_is_ignored(a: [Stock], b: [Stock], outlook: Outlook, hopes: [Hope], at: Int) {
   require is_permutation(a, b), 0 <= at < outlook.sessions.size
-  claim pace.cap_on_servings(outlook, a, hopes, at) == pace.cap_on_servings(outlook, b, hopes, at)
+  claim rules.cap_on_servings(outlook, a, hopes, at) == rules.cap_on_servings(outlook, b, hopes, at)
   claim every size: Int {
-    pace.cap_on_packages(outlook, a, hopes, at, size)
-      == pace.cap_on_packages(outlook, b, hopes, at, size)
+    rules.cap_on_packages(outlook, a, hopes, at, size)
+      == rules.cap_on_packages(outlook, b, hopes, at, size)
   }
 }

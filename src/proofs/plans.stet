@@ -71,7 +71,8 @@ proof fn set_aside_stays_out(outlook: Outlook, stock: [Stock], food_id: Int) {
 }
 
 spec fn is_all_free(portion: Portion, lot: Stock, opening: Session) -> Bool {
-  pace.is_at_hand(portion.stock, lot, opening.reopens_on) and portion.free == portion.stock.packages
+  rules.is_at_hand(portion.stock, lot, opening.reopens_on)
+    and portion.free == portion.stock.packages
 }
 
 proof fn free_food_is_listed(shown: [Batch], known: Situation, planned: [Shelf]) {
@@ -245,40 +246,5 @@ proof fn fair_sections_add_up(shown: [SectionPlan], spread: Spread?, known: Situ
     fair_sections_add_up(shown[..last], spread, known)
     prove limits.taken(shown[last].limits, crowd)
       <= shown[last].foods.map(food => (food.food_id, food.put_out)).sum(each => each.1)
-  }
-}
-
-// Rule 10, from the families' side. A bag has the ids of the packages taken from each section.
-pub proof fn bags_are_alike(
-  shown: [SectionPlan],
-  spread: Spread,
-  known: Situation,
-  size: Int,
-  first: [List<Int>],
-  second: [List<Int>],
-) {
-  require every section in shown { is_fair(section, spread, known) and not section.joined }
-  require takes_limits(first, size, shown), takes_limits(second, size, shown)
-  claim first.sum(ids => servings_of(ids, known))
-    <= spread * second.sum(ids => servings_of(ids, known))
-
-  if shown.size > 0 {
-    last = shown.size - 1
-    bags_are_alike(shown[..last], spread, known, size, first[..last], second[..last])
-    armfuls_are_alike(first[last], second[last], spread, known)
-  }
-}
-
-proof fn armfuls_are_alike(first: [Int], second: [Int], spread: Spread, known: Situation) {
-  require first.size == second.size
-  require every at in 0..first.size {
-    size_of(first[at], known) <= spread * size_of(second[at], known)
-  }
-
-  claim servings_of(first, known) <= spread * servings_of(second, known)
-
-  if first.size > 0 {
-    last = first.size - 1
-    armfuls_are_alike(first[..last], second[..last], spread, known)
   }
 }

@@ -22,12 +22,12 @@ spec fn is_worth_keeping(
   total = ahead + kept * lot.per_package
   is_enough = kept == lot.packages or any at, session in outlook.sessions {
     expires_before(lot, session.reopens_on)
-      and (at == 0 or total >= full_share * pace.people_by(outlook, at))
+      and (at == 0 or total >= full_share * rules.people_by(outlook, at))
   }
 
   is_enough and every at, session in outlook.sessions {
     if kept > 0 and expires_before(lot, session.reopens_on) {
-      total - lot.per_package < full_share * pace.people_by(outlook, at)
+      total - lot.per_package < full_share * rules.people_by(outlook, at)
     }
   }
 }
@@ -40,30 +40,30 @@ proof fn one_more_portion(done: [Portion], next: Portion, outlook: Outlook, full
     if next.stock.use_by is some(last) { portion.stock.use_by is some(sooner) and sooner <= last }
   }
 
-  require is_worth_keeping(kept, outlook, next.stock, pace.servings_in(before), full_share)
+  require is_worth_keeping(kept, outlook, next.stock, rules.servings_in(before), full_share)
   require frees_only_surplus(done, outlook, full_share),
     frees_all_surplus(done, outlook, full_share)
 
   claim frees_only_surplus(done + [next], outlook, full_share)
   claim frees_all_surplus(done + [next], outlook, full_share)
-  claim pace.servings_in(after) == pace.servings_in(before) + kept * next.stock.per_package
+  claim rules.servings_in(after) == rules.servings_in(before) + kept * next.stock.per_package
 
   prove after == before + [next.rationed()]
-  prove pace.servings_in(after) == pace.servings_in(before) + kept * next.stock.per_package
+  prove rules.servings_in(after) == rules.servings_in(before) + kept * next.stock.per_package
 
   // Whenever the new lot has expired, so have all the others.
   prove every session in outlook.sessions {
-    pace.servings_expiring(after, session.reopens_on)
+    rules.servings_expiring(after, session.reopens_on)
       == if expires_before(next.stock, session.reopens_on) {
-        pace.servings_in(after)
+        rules.servings_in(after)
       } else {
-        pace.servings_expiring(before, session.reopens_on)
+        rules.servings_expiring(before, session.reopens_on)
       }
   }
 
   prove every session in outlook.sessions {
     if expires_before(next.stock, session.reopens_on) {
-      pace.servings_expiring(before, session.reopens_on) == pace.servings_in(before)
+      rules.servings_expiring(before, session.reopens_on) == rules.servings_in(before)
     }
   }
 }
@@ -154,10 +154,10 @@ spec fn keeps_count(
   opaque
   caps.is_for(outlook, lots) and every cap in caps.each {
     cap.servings + lasting_servings_out(portions, cap.day)
-        == pace.cap_on_servings(outlook, lots, hopes, cap.session)
+        == rules.cap_on_servings(outlook, lots, hopes, cap.session)
       and every at, size in caps.sizes {
         caps.left(cap, at) + lasting_packages_out(portions, cap.day, size)
-          == pace.cap_on_packages(outlook, lots, hopes, cap.session, size)
+          == rules.cap_on_packages(outlook, lots, hopes, cap.session, size)
       }
   }
 }
@@ -254,7 +254,7 @@ proof fn more_is_out(before: [Portion], after: [Portion], day: Date, size: Int) 
 spec fn lets_go_in_time(servings: Int, lot: Stock, outlook: Outlook, lots: [Stock]) -> Bool {
   every at, session in outlook.sessions {
     if expires_before(lot, session.reopens_on) {
-      not pace.is_urgent(servings + 1, outlook, lots, at)
+      not rules.is_urgent(servings + 1, outlook, lots, at)
     }
   }
 }
@@ -277,13 +277,13 @@ proof fn ceilings_let_food_go(
   full_share: Int,
   held_over: Int,
 ) {
-  require pace.are_ceilings(ceilings, outlook, lots, hopes, best, full_share, held_over)
-  require not pace.allows(servings + 1, outlook, lots, hopes, best, full_share)
+  require rules.are_ceilings(ceilings, outlook, lots, hopes, best, full_share, held_over)
+  require not rules.allows(servings + 1, outlook, lots, hopes, best, full_share)
 
   claim let_food_go(ceilings, servings, outlook, lots)
 
   prove every at, lot in lots { lets_go_in_time(ceilings[at], lot, outlook, lots) } by {
-    prove not pace.may_go(lot, ceilings[at] + 1, outlook, lots, hopes, best, full_share, held_over)
+    prove not rules.may_go(lot, ceilings[at] + 1, outlook, lots, hopes, best, full_share, held_over)
   }
 }
 
@@ -335,13 +335,13 @@ proof fn stays_in_time(
     more_is_out(was, dated, session.day, 0)
     stays_capped(was, dated, outlook, rationed(after), hopes)
     prove every number, portion in was {
-      if not pace.is_urgent(
+      if not rules.is_urgent(
         servings_out(was) + portion.stock.per_package,
         outlook,
         rationed(after),
         at,
       ) {
-        not pace.is_urgent(
+        not rules.is_urgent(
           servings_out(dated) + dated[number].stock.per_package,
           outlook,
           rationed(after),
@@ -379,8 +379,8 @@ proof fn turn_is_in_time(shelf: Filling, first: Int, end: Int, last: Int, urgent
     not expires_before(lots[first], outlook.sessions[at].reopens_on)
   }
 
-  require pace.servings_in(lots[..end]) * pace.people_by(outlook, 0)
-    < (urgent + 1) * pace.people_by(outlook, last)
+  require rules.servings_in(lots[..end]) * rules.people_by(outlook, 0)
+    < (urgent + 1) * rules.people_by(outlook, last)
   require urgent >= 0, shelf.has_caught_up(end, urgent)
   require let_food_go(shelf.ceilings, shelf.terms.servings, outlook, lots)
   require is_in_time_before(first, portions, outlook, hopes)
@@ -398,19 +398,19 @@ proof fn turn_is_in_time(shelf: Filling, first: Int, end: Int, last: Int, urgent
     }
 
     dated_prefix(portions, end, session.reopens_on)
-    pace.more_people_by(outlook, last, at)
-    prove not pace.is_urgent(urgent + 1, outlook, lots, at)
+    rules.more_people_by(outlook, last, at)
+    prove not rules.is_urgent(urgent + 1, outlook, lots, at)
     prove every number in 0..end {
-      not pace.is_urgent(shelf.ceilings[number] + 1, outlook, lots, at)
+      not rules.is_urgent(shelf.ceilings[number] + 1, outlook, lots, at)
     }
 
-    prove not pace.is_urgent(shelf.terms.servings + 1, outlook, lots, at)
-    prove not pace.is_urgent(shelf.limit + 1, outlook, lots, at)
+    prove not rules.is_urgent(shelf.terms.servings + 1, outlook, lots, at)
+    prove not rules.is_urgent(shelf.limit + 1, outlook, lots, at)
     only_prefix_is_out(portions, end, outlook, lots, hopes)
     prove every number in 0..end {
       more = shelf.given + portions[number].stock.per_package
       if more > urgent or more > min(shelf.limit, shelf.ceilings[number]) {
-        not pace.is_urgent(more, outlook, lots, at)
+        not rules.is_urgent(more, outlook, lots, at)
       }
     }
   }
@@ -442,8 +442,8 @@ proof fn dated_prefix(portions: [Portion], count: Int, day: Date) {
   require 0 <= count <= portions.size
   require every at, portion in portions { expires_before(portion.stock, day) == (at < count) }
   claim portions.filter(portion => expires_before(portion.stock, day)) == portions[..count]
-  claim pace.servings_expiring(rationed(portions), day)
-    == pace.servings_in(rationed(portions)[..count])
+  claim rules.servings_expiring(rationed(portions), day)
+    == rules.servings_in(rationed(portions)[..count])
 
   if count < portions.size { dated_prefix(portions[..portions.size - 1], count, day) }
 }
@@ -483,10 +483,10 @@ proof fn within_ceilings(
 ) {
   spec (out, lots) = (servings_out(portions), rationed(portions))
 
-  require pace.are_ceilings(ceilings, outlook, lots, hopes, best, full_share, held_over)
+  require rules.are_ceilings(ceilings, outlook, lots, hopes, best, full_share, held_over)
   require is_filled(portions, outlook, hopes, servings, ceilings)
-  require pace.allows(out, outlook, lots, hopes, best, full_share)
-  require not pace.allows(servings + 1, outlook, lots, hopes, best, full_share)
+  require rules.allows(out, outlook, lots, hopes, best, full_share)
+  require not rules.allows(servings + 1, outlook, lots, hopes, best, full_share)
 
   claim keeps_pace(portions, outlook, hopes, best, full_share, held_over)
   claim spares_later_openings(portions, outlook, hopes, best, full_share, held_over)
@@ -494,12 +494,12 @@ proof fn within_ceilings(
   prove every at, portion in portions {
     every total: Int {
       if total > 0 {
-        pace.may_go(portion.stock, total, outlook, lots, hopes, best, full_share, held_over)
+        rules.may_go(portion.stock, total, outlook, lots, hopes, best, full_share, held_over)
           == (total <= ceilings[at])
       }
     }
   } by {
-    prove pace.may_go(portion.stock, total, outlook, lots, hopes, best, full_share, held_over)
-      == pace.may_go(lots[at], total, outlook, lots, hopes, best, full_share, held_over)
+    prove rules.may_go(portion.stock, total, outlook, lots, hopes, best, full_share, held_over)
+      == rules.may_go(lots[at], total, outlook, lots, hopes, best, full_share, held_over)
   }
 }

@@ -1,8 +1,8 @@
-// What the reply has to say, in the words that claims use. Nothing here runs.
-part of plans
+// What the plan's reply has to say.
+part of rules
 
 // `planned` has a shelf for each group.
-spec fn shows(plan: Plan, known: Situation, planned: [Shelf]) -> Bool {
+pub spec fn shows(plan: Plan, known: Situation, planned: [Shelf]) -> Bool {
   (sessions, opening) = (known.outlook.sessions, known.outlook.sessions[0])
   free = planned.flat_map(each => each.portions.filter(portion => portion.free > 0))
   too_old = known.outlook.at_hand(known.stock).filter(lot => expires_before(lot, opening.day))
@@ -29,29 +29,29 @@ spec fn shows(plan: Plan, known: Situation, planned: [Shelf]) -> Bool {
     and shows_kept(plan.set_aside, known, kept)
 }
 
-spec fn shows_session(shown: Attendance, session: Session) -> Bool {
+pub spec fn shows_session(shown: Attendance, session: Session) -> Bool {
   shown.day == session.day
     and shown.by_size == session.crowd.by_size
     and shown.households == shown.by_size.sum()
-    and shown.people == limits.people_in(session.crowd)
+    and shown.people == people_in(session.crowd)
 }
 
-spec fn shows_shelf(shown: ShelfPlan, known: Situation, group: Group, planned: Shelf) -> Bool {
+pub spec fn shows_shelf(shown: ShelfPlan, known: Situation, group: Group, planned: Shelf) -> Bool {
   opaque
   hopes = known.hopes.get(group) else []
   shown.group == group
     and shown.spread == known.spreads.get(group)
-    and shown.servings_put_out.units == shelf.servings_out(planned.portions)
-    and shown.servings_held_back.units == shelf.servings_held(planned.portions)
+    and shown.servings_put_out.units == servings_out(planned.portions)
+    and shown.servings_held_back.units == servings_held(planned.portions)
     and shown.servings_hoped_for.units
-      == pace.servings_hoped(known.outlook, hopes, known.outlook.sessions.size - 1)
+      == servings_hoped(known.outlook, hopes, known.outlook.sessions.size - 1)
     and shows_foods(shown.foods, known, planned.portions)
     and is_divided_fairly(shown, known)
     and limits_add_up(shown, known)
 }
 
 // Each line is right, and together they count every package once.
-spec fn shows_foods(shown: [FoodPlan], known: Situation, portions: [Portion]) -> Bool {
+pub spec fn shows_foods(shown: [FoodPlan], known: Situation, portions: [Portion]) -> Bool {
   opaque
   (every food in shown { shows_food(food, known, portions) })
     and (every portion in portions {
@@ -62,7 +62,7 @@ spec fn shows_foods(shown: [FoodPlan], known: Situation, portions: [Portion]) ->
     and shown.sum(food => food.held_back) == portions.sum(portion => portion.held_back)
 }
 
-spec fn shows_food(shown: FoodPlan, known: Situation, portions: [Portion]) -> Bool {
+pub spec fn shows_food(shown: FoodPlan, known: Situation, portions: [Portion]) -> Bool {
   known.is_named(shown.food_id, shown.name)
     and shown.put_out
       == portions.sum(each => if each.stock.food_id == shown.food_id { each.put_out } else { 0 })
@@ -70,7 +70,7 @@ spec fn shows_food(shown: FoodPlan, known: Situation, portions: [Portion]) -> Bo
       == portions.sum(each => if each.stock.food_id == shown.food_id { each.held_back } else { 0 })
 }
 
-spec fn shows_lots(shown: [Batch], known: Situation, lots: [Stock]) -> Bool {
+pub spec fn shows_lots(shown: [Batch], known: Situation, lots: [Stock]) -> Bool {
   opaque
   shown.size == lots.size and every at, lot in lots {
     shown[at].food_id == lot.food_id
@@ -80,7 +80,7 @@ spec fn shows_lots(shown: [Batch], known: Situation, lots: [Stock]) -> Bool {
   }
 }
 
-spec fn shows_kept(shown: [KeptLot], known: Situation, lots: [SetAsideLot]) -> Bool {
+pub spec fn shows_kept(shown: [KeptLot], known: Situation, lots: [SetAsideLot]) -> Bool {
   opaque
   shown.size == lots.size and every at, lot in lots {
     shown[at].lot_id == lot.id
@@ -118,7 +118,7 @@ pub spec fn keeps_its_word(shown: ShelfPlan, known: Situation) -> Bool {
 
 // ## Sections
 
-spec fn shows_section(shown: SectionPlan, known: Situation, section: Section) -> Bool {
+pub spec fn shows_section(shown: SectionPlan, known: Situation, section: Section) -> Bool {
   shown.limits == section.limits.by_size
     and shown.joined == section.bin.is_joined
     and (every food in shown.foods { known.is_named(food.food_id, food.name) })
@@ -130,7 +130,7 @@ spec fn shows_section(shown: SectionPlan, known: Situation, section: Section) ->
 
 // Each food that's put out is in one section, and only a shelf with a spread has several. Then
 // every size of household gets something.
-spec fn is_divided_fairly(shown: ShelfPlan, known: Situation) -> Bool {
+pub spec fn is_divided_fairly(shown: ShelfPlan, known: Situation) -> Bool {
   opaque
   is_permutation(
     shown.sections.flat_map(section => section.foods.map(food => (food.food_id, food.put_out))),
@@ -142,7 +142,7 @@ spec fn is_divided_fairly(shown: ShelfPlan, known: Situation) -> Bool {
 }
 
 // Rules 1, 3 and 10, at the catalog's sizes.
-spec fn is_fair(section: SectionPlan, spread: Spread?, known: Situation) -> Bool {
+pub spec fn is_fair(section: SectionPlan, spread: Spread?, known: Situation) -> Bool {
   opaque
   packages = section.foods.sum(food => food.put_out)
   is_alike = if spread is some(times) and not section.joined {
@@ -161,12 +161,12 @@ spec fn is_fair(section: SectionPlan, spread: Spread?, known: Situation) -> Bool
     and sections.is_shared_out(section.limits, packages, known.outlook.sessions[0].crowd)
 }
 
-spec fn size_of(food_id: Int, known: Situation) -> Int {
+pub spec fn size_of(food_id: Int, known: Situation) -> Int {
   if known.foods.get(food_id) is some(food) { food.servings.units } else { 0 }
 }
 
 // The shelf's own limits are its sections', and keep rules 1 and 3 as well.
-spec fn limits_add_up(shown: ShelfPlan, known: Situation) -> Bool {
+pub spec fn limits_add_up(shown: ShelfPlan, known: Situation) -> Bool {
   (crowd, packages) = (known.outlook.sessions[0].crowd, shown.foods.sum(food => food.put_out))
   (every at in 0..sizes {
     shown.limits[at] == shown.sections.sum(section => section.limits[at])
@@ -177,20 +177,7 @@ spec fn limits_add_up(shown: ShelfPlan, known: Situation) -> Bool {
 }
 
 // `whole` is what the limits would be if the shelf weren't split.
-spec fn is_no_worse(shown: ShelfPlan, whole: [Size; sizes]) -> Bool {
+pub spec fn is_no_worse(shown: ShelfPlan, whole: [Size; sizes]) -> Bool {
   (every at in 0..sizes { whole[at] == 0 or shown.limits[at] > 0 })
     and (shown.sections.size > 1 or shown.limits == whole)
-}
-
-// From each section, a household of this size has taken just its limit of that section's foods.
-spec fn takes_limits(bag: [List<Int>], size: Int, shown: [SectionPlan]) -> Bool {
-  1 <= size <= sizes and bag.size == shown.size and every at, section in shown {
-    bag[at].size == section.limits[size - 1] and every id in bag[at] {
-      any food in section.foods { food.food_id == id }
-    }
-  }
-}
-
-spec fn servings_of(food_ids: [Int], known: Situation) -> Int {
-  food_ids.sum(id => size_of(id, known))
 }
