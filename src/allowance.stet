@@ -1,9 +1,7 @@
 // Decides how many servings of one food group go out at the next opening.
-import ./outlook { Hope, Outlook, Stock, part_for }
+import ./outlook { Outlook, Stock, part_for }
+import ./rationing { Rationing }
 import ./rules
-
-// What households took under the limits, at the most generous of this month's earlier openings.
-pub data BestOpening { servings: Size = 0, people: Size = 0 }
 
 // Running totals, from the next opening through one of the sessions ahead.
 data Stretch {
@@ -13,20 +11,13 @@ data Stretch {
   is_this_month: Bool,
 } where people > 0
 
-// `full_share` is the most servings that one person needs from a visit.
-pub fn for_next_opening(
-  outlook: Outlook,
-  stock: [Stock],
-  hopes: [Hope],
-  best: BestOpening,
-  full_share: Size,
-) -> Size {
+pub fn for_next_opening(rationing: Rationing) -> Size {
   // It's the most that the rules allow.
-  claim rules.allows(result, outlook, stock, hopes, best, full_share)
-  claim not rules.allows(result + 1, outlook, stock, hopes, best, full_share)
+  claim rules.allows(result, rationing)
+  claim not rules.allows(result + 1, rationing)
 
-  stretches =
-    List.filled_by(outlook.sessions.size, at => stretch_through(at, outlook, stock, hopes))
+  Rationing { outlook, best, full_share, .. } = rationing
+  stretches = List.filled_by(outlook.sessions.size, at => stretch_through(at, rationing))
   people = outlook.people_through(0)
   enough = full_share * people
   as_the_best = best.for_crowd(people, enough)
@@ -36,83 +27,64 @@ pub fn for_next_opening(
   prove every at in 0..outlook.sessions.size {
     stretches[at].is_this_month == rules.is_this_month(outlook, at)
       and stretches[at].people == rules.people_by(outlook, at)
-      and stretches[at].supply
-        == rules.servings_in(stock) + rules.servings_hoped(outlook, hopes, at)
-      and stretches[at].expiring == rules.servings_expiring(stock, outlook.sessions[at].reopens_on)
+      and stretches[at].supply == rules.supply_by(rationing, at)
+      and stretches[at].expiring
+        == rules.servings_expiring(rationing.lots, outlook.sessions[at].reopens_on)
   }
 
   prove if servings < enough and rules.catches_up(servings + 1, outlook, best) {
     servings < as_the_best
   }
 
-  prove servings >= enough or any at in 0..outlook.sessions.size {
-    not rules.lasts(servings + 1, outlook, stock, hopes, at)
-  }
+  prove servings >= enough
+    or any at in 0..outlook.sessions.size { not rules.lasts(servings + 1, rationing, at) }
 
   servings
 }
 
 // For each lot, the most servings that may go out with any of it among them. That's what the
 // month's later openings can spare, unless the lot is dated and needs a faster pace.
-pub fn ceilings(
-  outlook: Outlook,
-  stock: [Stock],
-  hopes: [Hope],
-  best: BestOpening,
-  full_share: Size,
-  held_over: Size,
-) -> List<Size> {
-  claim rules.are_ceilings(result, outlook, stock, hopes, best, full_share, held_over)
+pub fn ceilings(rationing: Rationing) -> List<Size> {
+  claim rules.are_ceilings(result, rationing)
 
-  var spare = to_spare(0, outlook, stock, hopes, best, full_share, held_over)
+  outlook = rationing.outlook
+  var spare = to_spare(0, rationing)
   for at in 1..outlook.sessions.size {
     invariant every servings: Int {
       if servings > 0 {
         (servings <= spare) == every done in 0..at {
           if rules.is_this_month(outlook, done) {
-            rules.leaves_enough_for(
-              servings, outlook, stock, hopes, best, full_share, held_over, done,
-            )
+            rules.leaves_enough_for(servings, rationing, done)
           }
         }
       }
     }
 
-    if outlook.is_this_month(at) {
-      spare = min(spare, to_spare(at, outlook, stock, hopes, best, full_share, held_over))
-    }
+    if outlook.is_this_month(at) { spare = min(spare, to_spare(at, rationing)) }
   }
 
-  urgent = List.filled_by(outlook.sessions.size, at => urgent_pace(at, outlook, stock))
-  stock.map(lot => max(spare, fastest_for(lot, outlook, urgent)))
+  urgent = List.filled_by(outlook.sessions.size, at => urgent_pace(at, rationing))
+  rationing.lots.map(lot => max(spare, fastest_for(lot, outlook, urgent)))
 }
 
 // The most that can go out now, and leave the later sessions through `at` as much per person as the
 // month's best opening, or else as much as today's families get with the held-over food.
-fn to_spare(
-  at: Size,
-  outlook: Outlook,
-  stock: [Stock],
-  hopes: [Hope],
-  best: BestOpening,
-  full_share: Size,
-  held_over: Size,
-) -> Size {
-  require at < outlook.sessions.size
+fn to_spare(at: Size, rationing: Rationing) -> Size {
+  require at < rationing.outlook.sessions.size
   claim every servings: Int {
     if servings > 0 {
-      rules.leaves_enough_for(servings, outlook, stock, hopes, best, full_share, held_over, at)
-        == (servings <= result)
+      rules.leaves_enough_for(servings, rationing, at) == (servings <= result)
     }
   }
 
-  Stretch { people, supply, .. } = stretch_through(at, outlook, stock, hopes)
+  Rationing { outlook, best, full_share, held_over, .. } = rationing
+  Stretch { people, supply, .. } = stretch_through(at, rationing)
   today = outlook.people_through(0)
   later = people - today
   after_the_best = supply - best.for_crowd(later, full_share * later)
   even_with_today = part_for(today, people, supply + held_over) - held_over
   prove every servings: Int {
-    rules.leaves_enough_for(servings, outlook, stock, hopes, best, full_share, held_over, at)
+    rules.leaves_enough_for(servings, rationing, at)
       == (servings <= after_the_best or servings <= even_with_today)
   } by {
     left = supply - servings
@@ -127,14 +99,14 @@ fn to_spare(
 }
 
 // The pace that uses up what won't last beyond session `at`.
-fn urgent_pace(at: Size, outlook: Outlook, stock: [Stock]) -> Size {
-  require at < outlook.sessions.size
+fn urgent_pace(at: Size, rationing: Rationing) -> Size {
+  require at < rationing.outlook.sessions.size
   claim every servings: Int {
-    rules.is_urgent(servings, outlook, stock, at) == (servings <= result)
+    rules.is_urgent(servings, rationing, at) == (servings <= result)
   }
 
-  stretch = stretch_through(at, outlook, stock, [])
-  part_for(outlook.people_through(0), stretch.people, stretch.expiring)
+  outlook = rationing.outlook
+  part_for(outlook.people_through(0), outlook.people_through(at), expiring_after(at, rationing))
 }
 
 // The fastest of the sessions' paces that this lot is a reason for.
@@ -156,32 +128,27 @@ fn fastest_for(lot: Stock, outlook: Outlook, urgent: [Size]) -> Size {
   fastest
 }
 
-// The servings that give these people as much each, rounded up, or `enough` if that's less.
-fn BestOpening.for_crowd(self, people: Size, enough: Size) -> Size {
-  claim result <= enough
-  claim result == 0 or (@people > 0 and (result - 1) * @people < @servings * people)
-  claim result == enough or @people == 0 or @servings * people <= result * @people
+fn stretch_through(at: Size, rationing: Rationing) -> Stretch {
+  require at < rationing.outlook.sessions.size
+  claim result.people == rules.people_by(rationing.outlook, at)
+  claim result.supply == rules.supply_by(rationing, at)
+  claim result.expiring
+    == rules.servings_expiring(rationing.lots, rationing.outlook.sessions[at].reopens_on)
+  claim result.is_this_month == rules.is_this_month(rationing.outlook, at)
 
-  if @people == 0 { return 0 }
-
-  // A number that's too large for an Int is more than enough.
-  min(@servings.mul_div(people, @people, :ceiling) else enough, enough)
-}
-
-fn stretch_through(at: Size, outlook: Outlook, stock: [Stock], hopes: [Hope]) -> Stretch {
-  require at < outlook.sessions.size
-  claim result.people == rules.people_by(outlook, at)
-  claim result.supply == rules.servings_in(stock) + rules.servings_hoped(outlook, hopes, at)
-  claim result.expiring == rules.servings_expiring(stock, outlook.sessions[at].reopens_on)
-  claim result.is_this_month == rules.is_this_month(outlook, at)
-
-  session = outlook.sessions[at]
+  Rationing { outlook, lots, hopes, .. } = rationing
   Stretch {
     people: outlook.people_through(at),
-    supply: stock.sum(lot => lot.servings()) + outlook.hoped_by(at, hopes),
-    expiring: stock.sum(lot => if lot.is_good_on(session.reopens_on) { 0 } else { lot.servings() }),
+    supply: lots.sum(lot => lot.servings()) + outlook.hoped_by(at, hopes),
+    expiring: expiring_after(at, rationing),
     is_this_month: outlook.is_this_month(at),
   }
+}
+
+// The servings that won't last beyond session `at`.
+fn expiring_after(at: Size, rationing: Rationing) -> Size {
+  reopens_on = rationing.outlook.sessions[at].reopens_on
+  rationing.lots.sum(lot => if lot.is_good_on(reopens_on) { 0 } else { lot.servings() })
 }
 
 // The stock is paced to last a whole month from now, so that a food drive late in one month also

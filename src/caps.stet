@@ -3,7 +3,8 @@
 part proofs/caps
 
 import time { Date }
-import ./outlook { Hope, Outlook, PerPackage, Stock, part_for }
+import ./outlook { PerPackage, Stock, part_for }
+import ./rationing { Rationing }
 import ./rules { expires_before }
 
 // What may still go out, of the food that would last to one opening.
@@ -47,7 +48,8 @@ pub spec fn Caps.left(self, cap: Cap, at: Int) -> Int {
 }
 
 // It has a cap for each later session of the month, and just the stock's sizes.
-pub spec fn Caps.is_for(self, outlook: Outlook, stock: [Stock]) -> Bool {
+pub spec fn Caps.is_for(self, rationing: Rationing) -> Bool {
+  outlook = rationing.outlook
   (every cap in @each {
     1 <= cap.session < outlook.sessions.size
       and rules.is_this_month(outlook, cap.session)
@@ -58,27 +60,21 @@ pub spec fn Caps.is_for(self, outlook: Outlook, stock: [Stock]) -> Bool {
         any cap in @each { cap.session == at }
       }
     })
-    and (every lot in stock { @sizes.has(lot.per_package) })
+    and (every lot in rationing.lots { @sizes.has(lot.per_package) })
     and every size in @sizes {
-      any lot in stock { lot.per_package == size }
+      any lot in rationing.lots { lot.per_package == size }
     }
 }
 
 // Nothing has come off this cap yet.
-pub spec fn is_whole(
-  cap: Cap,
-  outlook: Outlook,
-  stock: [Stock],
-  hopes: [Hope],
-  sizes: [PerPackage],
-) -> Bool {
-  1 <= cap.session < outlook.sessions.size
-    and cap.day == outlook.sessions[cap.session].day
+pub spec fn is_whole(cap: Cap, rationing: Rationing, sizes: [PerPackage]) -> Bool {
+  1 <= cap.session < rationing.outlook.sessions.size
+    and cap.day == rationing.outlook.sessions[cap.session].day
     and not cap.is_current
-    and cap.servings == rules.cap_on_servings(outlook, stock, hopes, cap.session)
+    and cap.servings == rules.cap_on_servings(rationing, cap.session)
     and cap.packages.size == sizes.size
     and every at, size in sizes {
-      cap.packages[at] == rules.cap_on_packages(outlook, stock, hopes, cap.session, size)
+      cap.packages[at] == rules.cap_on_packages(rationing, cap.session, size)
     }
 }
 
@@ -105,18 +101,19 @@ pub spec fn Caps.refuses(self, lot: Stock, packages: Int) -> Bool {
   }
 }
 
-pub fn Caps.new(outlook: Outlook, stock: [Stock], hopes: [Hope]) -> Caps {
-  claim result.is_for(outlook, stock)
-  claim every cap in result.each { is_whole(cap, outlook, stock, hopes, result.sizes) }
+pub fn Caps.new(rationing: Rationing) -> Caps {
+  claim result.is_for(rationing)
+  claim every cap in result.each { is_whole(cap, rationing, result.sizes) }
 
-  smallest_first = stock.sorted_by(lot => lot.per_package)
+  outlook = rationing.outlook
+  smallest_first = rationing.lots.sorted_by(lot => lot.per_package)
   var sizes = smallest_first.map(lot => lot.per_package)
   sizes.dedup()
 
   var each = List<Cap>()
   for at in 1..outlook.sessions.size {
     invariant every cap in each {
-      is_whole(cap, outlook, stock, hopes, sizes) and rules.is_this_month(outlook, cap.session)
+      is_whole(cap, rationing, sizes) and rules.is_this_month(outlook, cap.session)
     }
 
     invariant every done in 1..at {
@@ -125,38 +122,32 @@ pub fn Caps.new(outlook: Outlook, stock: [Stock], hopes: [Hope]) -> Caps {
       }
     }
 
-    proof order_is_ignored(smallest_first, stock, outlook, hopes, at)
-    if outlook.is_this_month(at) {
-      each.push(cap_for(at, outlook, smallest_first, hopes, sizes))
-    }
+    if outlook.is_this_month(at) { each.push(cap_for(at, rationing, smallest_first, sizes)) }
   }
 
   Caps { sizes, each, taken: List.filled(sizes.size, 0), tightest: List.filled(sizes.size, none) }
 }
 
 // Today's part of what would last to a session. Donations are expected in the shelf's mix of sizes.
-fn cap_for(
-  at: Size,
-  outlook: Outlook,
-  smallest_first: [Stock],
-  hopes: [Hope],
-  sizes: [PerPackage],
-) -> Cap {
-  require 1 <= at < outlook.sessions.size
+fn cap_for(at: Size, rationing: Rationing, smallest_first: [Stock], sizes: [PerPackage]) -> Cap {
+  require 1 <= at < rationing.outlook.sessions.size
   proved require sizes.is_sorted() and is_smallest_first(smallest_first)
-  claim result.session == at and is_whole(result, outlook, smallest_first, hopes, sizes)
+  proved require is_permutation(smallest_first, rationing.lots)
+  claim result.session == at and is_whole(result, rationing, sizes)
 
+  Rationing { outlook, hopes, .. } = rationing
   day = outlook.sessions[at].day
   lasting = smallest_first.filter(lot => lot.is_good_on(day))
   (hoped, on_shelf) = (outlook.hoped_by(at, hopes), smallest_first.sum(lot => lot.servings()))
   (here, will_last) = (packages_up_to(sizes, smallest_first), packages_up_to(sizes, lasting))
+  proof order_is_ignored(smallest_first, rationing.lots, day)
   prove on_shelf == rules.servings_in(smallest_first)
   prove lasting == smallest_first.filter(lot => not expires_before(lot, day))
   var packages = List<Size>()
   for size in 0..sizes.size {
     invariant packages.size == size
     invariant every done in 0..size {
-      packages[done] == rules.cap_on_packages(outlook, smallest_first, hopes, at, sizes[done])
+      packages[done] == rules.cap_on_packages(rationing, at, sizes[done])
     }
 
     to_come = hoped.mul_div(here[size], max(on_shelf, 1), :ceiling)

@@ -1,8 +1,9 @@
-import ./samples { hope, stock, weekly_from }
+import ./outlook { Hope }
+import ./samples { hope, rationing_of, stock, weekly_from }
 
 // Asks for all of each lot, in turn.
 fn admitted(first_day: Int, lots: [Stock], hopes: [Hope] = []) -> List<Size> {
-  var caps = Caps(weekly_from(first_day), lots, hopes), got = List<Size>()
+  var caps = Caps(rationing_of(weekly_from(first_day), lots, hopes)), got = List<Size>()
   for lot in lots { got.push(caps.admit(lot, lot.packages)) }
   got
 }
@@ -60,7 +61,7 @@ test "in any order, as many are let out as would be if each package were checked
     stock(Size(packages), use_by.map(day => Int(day)), servings)
   })
 
-  var caps = Caps(weekly_from(1), lots, [hope(Size(hoped), on: 2)]), out = [0; 4]
+  var caps = Caps(rationing_of(weekly_from(1), lots, [hope(Size(hoped), on: 2)])), out = [0; 4]
   for (pick, wanted) in asks {
     at = Int(pick % 4)
     var expected = 0

@@ -4,52 +4,53 @@ part of shelf
 // A shelf that's being filled.
 type Filling {
   portions: List<Portion>,
+  rationing: read Rationing,
+  pace: Size,
   ceilings: [Size],
   caps: Caps,
   limit: Size,  // The pace, or the lowest ceiling of a lot that's out.
   given: Size = 0,
-  terms: ProofOnly<Terms>,
 }
-  claim @ceilings.size == @portions.size and rationed(@portions) == @terms.lots
+  claim @ceilings.size == @portions.size and rationed(@portions) == @rationing.lots
   claim @given == servings_out(@portions) and @given <= @limit
-  claim is_lowest(@limit, @terms.servings, @portions, @ceilings)
-  claim keeps_count(@caps, @portions, @terms.outlook, @terms.lots, @terms.hopes)
+  claim is_lowest(@limit, @pace, @portions, @ceilings)
+  claim keeps_count(@caps, @portions, @rationing)
 
 // Each lot is asked for its part of the mix, which aims for the servings in `aims`. Any room at the
 // end is filled with what expires soonest.
 fn put_out(
   portions: [Portion],
-  outlook: Outlook,
-  hopes: [Hope],
+  rationing: Rationing,
   servings: Size,
   ceilings: [Size],
   aims: [Size],
 ) -> List<Portion> {
-  proved require ceilings.size == portions.size and is_in_turn(portions, outlook)
+  proved require ceilings.size == portions.size and is_in_turn(portions, rationing.outlook)
+  proved require rationing.lots == rationed(portions)
   proved require every portion in portions { portion.put_out == 0 }
 
   claim grows(portions, result) and rationed(result) == rationed(portions)
   claim result.map(portion => portion.stock) == portions.map(portion => portion.stock)
-  claim servings_out(result) <= servings and is_within_caps(result, outlook, hopes)
-  claim is_filled(result, outlook, hopes, servings, ceilings)
+  claim servings_out(result) <= servings and is_within_caps(result, rationing)
+  claim is_filled(result, rationing, servings, ceilings)
 
-  spec is_unhindered = let_food_go(ceilings, servings, outlook, rationed(portions))
-  claim if is_unhindered { dated_food_goes_out(result, outlook, hopes) }
+  spec is_unhindered = let_food_go(ceilings, servings, rationing)
+  claim if is_unhindered { dated_food_goes_out(result, rationing) }
 
-  lots = portions.map(portion => portion.rationed())
-  caps = Caps(outlook, lots, hopes)
-  proof nothing_is_counted(caps, portions, outlook, lots, hopes)
-  spec terms = Terms { outlook, lots, hopes, servings }
-  var shelf = Filling { portions, ceilings, caps, limit: servings, terms: proof_only(terms) }
-  var mix = Mix(outlook, lots), first: Size = 0
+  caps = Caps(rationing)
+  proof nothing_is_counted(caps, portions, rationing)
+  var shelf = Filling { portions, ceilings, caps, limit: servings, pace: servings, rationing }
+  var mix = Mix(rationing.outlook, rationing.lots), first: Size = 0
   spec start = shelf
-  proof nothing_is_due(portions, outlook, hopes)
-  while first < lots.size {
-    invariant first <= lots.size and shelf.follows(start) and is_untouched(shelf.portions, first)
-    invariant if is_unhindered { is_in_time_before(first, shelf.portions, outlook, hopes) }
+  proof nothing_is_due(portions, rationing)
+  while first < rationing.lots.size {
+    invariant first <= rationing.lots.size
+      and shelf.follows(start)
+      and is_untouched(shelf.portions, first)
+    invariant if is_unhindered { is_in_time_before(first, shelf.portions, rationing) }
 
     spec before = shelf
-    end = end_of_turn(lots, first, outlook)
+    end = end_of_turn(rationing.lots, first, rationing.outlook)
     mix.start_turn(first, aims[first], shelf.given, shelf.caps)
     for at in first..end {
       invariant shelf.follows(before) and is_untouched(shelf.portions, end)
@@ -57,19 +58,20 @@ fn put_out(
       shelf.add(at, mix.packages_of(at, shelf.given))
     }
 
-    if outlook.last_chance(lots[first]) is some(last) {
-      dated = lots[..end].sum(lot => lot.servings())
-      urgent = part_for(outlook.people_through(0), outlook.people_through(last), dated)
+    if rationing.outlook.last_chance(rationing.lots[first]) is some(last) {
+      dated = rationing.lots[..end].sum(lot => lot.servings())
+      urgent =
+        part_for(rationing.outlook.people_through(0), rationing.outlook.people_through(last), dated)
       shelf.catch_up(end, urgent)
-      prove dated == rules.servings_in(lots[..end])
-      prove if is_unhindered { is_in_time_before(end, shelf.portions, outlook, hopes) } by {
-        stays_in_time(first, before.portions, shelf.portions, outlook, hopes)
+      prove dated == rules.servings_in(rationing.lots[..end])
+      prove if is_unhindered { is_in_time_before(end, shelf.portions, rationing) } by {
+        stays_in_time(first, before.portions, shelf.portions, rationing)
         turn_is_in_time(shelf, first, end, last, urgent)
       }
     } else {
-      prove if is_unhindered { is_in_time_before(end, shelf.portions, outlook, hopes) } by {
-        stays_in_time(first, before.portions, shelf.portions, outlook, hopes)
-        keeping_is_in_time(shelf.portions, outlook, hopes, first, end)
+      prove if is_unhindered { is_in_time_before(end, shelf.portions, rationing) } by {
+        stays_in_time(first, before.portions, shelf.portions, rationing)
+        keeping_is_in_time(shelf.portions, rationing, first, end)
       }
     }
 
@@ -77,17 +79,17 @@ fn put_out(
   }
 
   spec mixed = shelf
-  for at in 0..lots.size {
+  for at in 0..rationing.lots.size {
     invariant shelf.follows(mixed) and every done in 0..at { shelf.is_done(done) }
 
-    shelf.add(at, lots[at].packages)
+    shelf.add(at, rationing.lots[at].packages)
   }
 
-  prove if is_unhindered { dated_food_goes_out(shelf.portions, outlook, hopes) } by {
-    stays_in_time(first, mixed.portions, shelf.portions, outlook, hopes)
+  prove if is_unhindered { dated_food_goes_out(shelf.portions, rationing) } by {
+    stays_in_time(first, mixed.portions, shelf.portions, rationing)
   }
 
-  proof counted_is_within_caps(shelf.caps, shelf.portions, outlook, hopes)
+  proof counted_is_within_caps(shelf.caps, shelf.portions, rationing)
   shelf.portions
 }
 
@@ -128,7 +130,7 @@ fn Filling.add(edit self, at: Size, wanted: Size) {
   claim @follows(old self)
   claim every other, portion in @portions { other == at or portion == (old @portions)[other] }
   claim @given == old @given + wanted * @portions[at].stock.per_package or @is_done(at)
-  claim if wanted >= @terms.lots[at].packages { @is_done(at) }
+  claim if wanted >= @rationing.lots[at].packages { @is_done(at) }
   claim every other in 0..@portions.size {
     if (old self).is_done(other) { @is_done(other) }
   }
@@ -141,6 +143,6 @@ fn Filling.add(edit self, at: Size, wanted: Size) {
   portion.put_out += packages
   @given += packages * portion.stock.per_package
   if packages > 0 { @limit = limit }
-  proof count_is_kept((old self).caps, @caps, old @portions, @portions, at, packages, @terms)
-  proof stays_capped(old @portions, @portions, @terms.outlook, @terms.lots, @terms.hopes)
+  proof count_is_kept((old self).caps, @caps, old @portions, @portions, at, packages, @rationing)
+  proof stays_capped(old @portions, @portions, @rationing)
 }

@@ -2,13 +2,13 @@
 // then hold the server's replies to this. Days are numbered as in samples.tests.
 import json
 import server/scenarios { move_clock }
-import ./allowance { BestOpening }
 import ./amounts { Households, Money, Spread }
 import ./attendance { Turnout }
 import ./calendar
 import ./groups { Group }
 import ./openings { Opening }
 import ./outlook { Hope, Outlook }
+import ./rationing { BestOpening }
 import ./samples { day }
 import ./scenes {
   all_lots, coordinator, food_body, open_on, pledge, set_aside, split, spoil, visit,

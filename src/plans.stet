@@ -7,11 +7,11 @@ import server/verbs { Verbs }
 
 part proofs/plans
 
-import ./allowance { BestOpening }
 import ./amounts { Spread }
 import ./groups { Group }
 import ./limits { sizes }
 import ./outlook { Outlook, Session, Stock }
+import ./rationing { BestOpening }
 import ./rules {
   expires_before, is_divided_fairly, is_fair, is_no_worse, keeps_its_word, shows, shows_food,
   shows_foods, shows_kept, shows_lots, shows_section, shows_session, shows_shelf, size_of,

@@ -3,16 +3,16 @@ import json { Json }
 import keys
 import zone
 import server/scenarios
-import ./allowance { BestOpening }
 import ./amounts { Money, Spread }
 import ./groups { Group }
 import ./ledger { Delivery, Few, Gap, Hundredths, Ledger, Lot, Many, Soon, Product, Start, Step }
 import ./limits { sizes }
 import ./outlook { Hope, Stock }
 import ./plans { Batch, KeptLot, Plan, ShelfPlan }
+import ./rationing { BestOpening }
 import ./samples { day }
-import ./servings { Servings }
 import ./scenes { coordinator, test_keys, with_server }
+import ./servings { Servings }
 
 with scenarios, keys.Keys, keys.KeyChecks = test_keys()
 

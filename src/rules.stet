@@ -3,12 +3,12 @@
 part rules/pace, rules/caps, rules/shelf, rules/plans
 
 import time { Date }
-import ./allowance { BestOpening }
 import ./amounts { Spread }
 import ./groups { Group }
 import ./limits { people_in, sizes }
 import ./outlook { Hope, Outlook, Session, Stock }
 import ./plans { Attendance, Batch, FoodPlan, KeptLot, Plan, SectionPlan, ShelfPlan }
+import ./rationing { BestOpening, Rationing }
 import ./sections { Section }
 import ./shelf { Portion, Shelf }
 import ./situation { SetAsideLot, Situation }

@@ -4,6 +4,7 @@ import time { Date }
 import ./calendar
 import ./limits { Crowd, sizes }
 import ./outlook { Hope, Outlook, Session, Stock }
+import ./rationing { BestOpening, Rationing }
 
 pub fn day(number: Int) -> Date {
   calendar.days_after(Date { year: 2027, month: 3, day: 1 }, number - 1)
@@ -32,6 +33,16 @@ pub fn stock(packages: Size, use_by: Int? = none, servings: Int = 1, food_id: In
 
 pub fn hope(servings: Size, on: Int, use_by: Int? = none) -> Hope {
   Hope { day: day(on), servings: servings * 100, use_by: use_by.map(number => day(number)) }
+}
+
+// A full share is 14 servings, and no food is held over.
+pub fn rationing_of(
+  outlook: Outlook,
+  lots: [Stock],
+  hopes: [Hope] = [],
+  best: BestOpening = BestOpening {},
+) -> Rationing {
+  Rationing { outlook, lots, hopes, best, full_share: 1400, held_over: 0 }
 }
 
 // Returns none if nobody comes.

@@ -3,10 +3,11 @@
 part filling, proofs/shelf
 
 import time { Date }
-import ./allowance { BestOpening }
+import ./allowance
 import ./caps { Caps, is_whole }
 import ./mix { Mix }
 import ./outlook { Hope, Outlook, Session, Stock, part_for }
+import ./rationing { BestOpening, Rationing }
 import ./rules {
   dated_food_goes_out, expires_before, frees_all_surplus, frees_only_surplus, is_capped, is_in_time,
   is_within_caps, keeps_pace, lasting_packages_out, lasting_servings_out, rationed, servings_out,
@@ -21,7 +22,8 @@ pub type Portion {
 }
   claim @free + @put_out + @held_back == @stock.packages
 
-pub data Shelf { portions: List<Portion> }
+pub type Shelf { pub readonly portions: List<Portion>, pub readonly rationing: Rationing }
+  claim @rationing.lots == rationed(@portions)
 
 // What's left of a lot for the limits, today or later, once the free food has gone.
 pub fn Portion.rationed(self) -> Stock {
@@ -52,18 +54,22 @@ pub fn plan(
     }
   }
 
-  // Otherwise, what's free is just what would spoil, and the rest goes out at the month's pace.
-  spec held_over = rules.servings_held_over(outlook, stock)
+  // The rest is rationed on the terms that were given.
+  claim result.rationing.outlook == outlook and result.rationing.hopes == hopes
+  claim result.rationing.best == best and result.rationing.full_share == full_share
+  claim result.rationing.held_over == rules.servings_held_over(outlook, stock)
+
+  // What's free is just what would spoil, and the rest goes out at the month's pace.
   claim frees_only_surplus(result.portions, outlook, full_share)
   claim frees_all_surplus(result.portions, outlook, full_share)
-  claim keeps_pace(result.portions, outlook, hopes, best, full_share, held_over)
-  claim dated_food_goes_out(result.portions, outlook, hopes)
+  claim keeps_pace(result.portions, result.rationing)
+  claim dated_food_goes_out(result.portions, result.rationing)
 
   // Unless it would spoil, no package goes out at the cost of the month's later openings.
-  claim spares_later_openings(result.portions, outlook, hopes, best, full_share, held_over)
+  claim spares_later_openings(result.portions, result.rationing)
 
   // Whatever their sizes, early families don't get the packages that late ones need.
-  claim is_within_caps(result.portions, outlook, hopes)
+  claim is_within_caps(result.portions, result.rationing)
 
   usable = stock.filter(lot => lot.is_good_on(outlook.first().day))
   prove usable == stock.filter(lot => not expires_before(lot, outlook.first().day))
@@ -76,17 +82,25 @@ pub fn plan(
 
   proof same_food_is_free(by_date, portions, outlook, full_share)
 
-  lots = portions.map(portion => portion.rationed())
-  servings = allowance.for_next_opening(outlook, lots, hopes, best, full_share)
-  ceilings = allowance.ceilings(outlook, lots, hopes, best, full_share, outlook.held_over(stock))
-  aims = aims_under(ceilings, servings, portions, outlook, hopes)
-  filled = put_out(portions, outlook, hopes, servings, ceilings, aims)
-  prove rationed(filled) == lots
-  prove frees_all_surplus(filled, outlook, full_share)
-  proof ceilings_let_food_go(ceilings, servings, outlook, lots, hopes, best, full_share, held_over)
-  proof within_ceilings(filled, ceilings, servings, outlook, hopes, best, full_share, held_over)
+  rationing = Rationing {
+    outlook,
+    lots: portions.map(portion => portion.rationed()),
+    hopes,
+    best,
+    full_share,
+    held_over: outlook.held_over(stock),
+  }
 
-  Shelf { portions: filled }
+  servings = allowance.for_next_opening(rationing)
+  ceilings = allowance.ceilings(rationing)
+  aims = aims_under(ceilings, servings, portions, rationing)
+  filled = put_out(portions, rationing, servings, ceilings, aims)
+  prove rationed(filled) == rationing.lots
+  prove frees_all_surplus(filled, outlook, full_share)
+  proof ceilings_let_food_go(ceilings, servings, rationing)
+  proof within_ceilings(filled, ceilings, servings, rationing)
+
+  Shelf { portions: filled, rationing }
 }
 
 // Offers freely the food that has no later chance, and any that would spoil even if everyone took a
@@ -164,17 +178,17 @@ fn aims_under(
   ceilings: [Size],
   usual: Size,
   portions: [Portion],
-  outlook: Outlook,
-  hopes: [Hope],
+  rationing: Rationing,
 ) -> List<Size> {
-  proved require is_in_turn(portions, outlook)
+  proved require rationing.lots == rationed(portions)
+    and is_in_turn(portions, rationing.outlook)
     and every portion in portions { portion.put_out == 0 }
 
   unlimited = List.filled(portions.size, usual)
   lowest = ceilings.min() else usual
   if usual <= lowest { return unlimited }
 
-  trial = put_out(portions, outlook, hopes, usual, unlimited, unlimited)
+  trial = put_out(portions, rationing, usual, unlimited, unlimited)
   if trial.sum(each => each.put_out * each.stock.per_package) <= lowest { return unlimited }
   ceilings.map(ceiling => min(ceiling, usual))
 }

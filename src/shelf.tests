@@ -1,5 +1,5 @@
 import ./limits { Crowd, sizes }
-import ./samples { crowd_of, hope, regulars, stock, weekly_from }
+import ./samples { crowd_of, hope, rationing_of, regulars, stock, weekly_from }
 
 // For 20 people a week, whose full share is 14 servings each.
 fn planned(lots: [Stock], hopes: [Hope] = []) -> Shelf {
@@ -71,12 +71,12 @@ test "what's put out fits the allowance, and no other package would" (drawn: Lot
     Stock { ..portion.stock, packages: portion.put_out + portion.held_back }
   })
 
-  allowed = allowance.for_next_opening(weekly_from(1), rationed, [], BestOpening {}, 1400)
+  allowed = allowance.for_next_opening(rationing_of(weekly_from(1), rationed))
   unused = allowed - portions.sum(portion => portion.put_out * portion.stock.per_package)
   expect unused >= 0
 
   // The caps never hold back a shelf whose packages are all of one size.
-  var caps = Caps(weekly_from(1), rationed, [])
+  var caps = Caps(rationing_of(weekly_from(1), rationed))
   for portion in portions {
     expect caps.admit(portion.stock, portion.put_out) == portion.put_out
   }
@@ -234,7 +234,7 @@ test "whatever dated package stays in the back, the other foods go out in their 
   if is_dated { out = min(out, here / 5 + turkey * 100 / 2) }
   for portion in portions[1..] {
     // A cap on small packages comes first, and each of the other two foods may round up under it.
-    var caps = Caps(weekly_from(today), portions.map(each => each.rationed()), hopes)
+    var caps = Caps(rationing_of(weekly_from(today), portions.map(each => each.rationed()), hopes))
     for small in portions.filter(each => each.stock.per_package <= portion.stock.per_package) {
       _ = caps.admit(small.stock, small.put_out)
     }

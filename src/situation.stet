@@ -5,7 +5,6 @@ import time { Date }
 import server/db { Tx }
 import server/http
 import ./access
-import ./allowance { BestOpening }
 import ./amounts { Households, Spread }
 import ./attendance { Turnout }
 import ./calendar
@@ -15,6 +14,7 @@ import ./limits
 import ./openings { Opening }
 import ./outlook { Hope, Outlook, Stock }
 import ./pledges
+import ./rationing { BestOpening }
 import ./servings { PackageServings, Servings }
 import ./splits { Split }
 import ./supply { Gift }

@@ -11,11 +11,13 @@ spec fn Caps.is_turned_to(self, lot: Stock) -> Bool {
   every cap in @each { cap.is_current == not expires_before(lot, cap.day) }
 }
 
-proof fn order_is_ignored(a: [Stock], b: [Stock], outlook: Outlook, hopes: [Hope], at: Int) {
-  require is_permutation(a, b), 0 <= at < outlook.sessions.size
-  claim rules.cap_on_servings(outlook, a, hopes, at) == rules.cap_on_servings(outlook, b, hopes, at)
+proof fn order_is_ignored(a: [Stock], b: [Stock], day: Date) {
+  require is_permutation(a, b)
+  claim rules.servings_in(a) == rules.servings_in(b)
+  claim rules.servings_lasting(a, day) == rules.servings_lasting(b, day)
   claim every size: Int {
-    rules.cap_on_packages(outlook, a, hopes, at, size)
-      == rules.cap_on_packages(outlook, b, hopes, at, size)
+    rules.packages_up_to(a, size) == rules.packages_up_to(b, size)
+      and rules.packages_up_to(a.filter(lot => not expires_before(lot, day)), size)
+        == rules.packages_up_to(b.filter(lot => not expires_before(lot, day)), size)
   }
 }

@@ -94,9 +94,6 @@ spec fn is_in_turn(portions: [Portion], outlook: Outlook) -> Bool {
 
 // ## Filling a shelf
 
-// What a shelf's plan is made from.
-spec data Terms { outlook: Outlook, lots: List<Stock>, hopes: List<Hope>, servings: Int }
-
 spec fn grows(before: [Portion], after: [Portion]) -> Bool {
   after.size == before.size and every at, portion in after {
     portion.stock == before[at].stock
@@ -106,7 +103,8 @@ spec fn grows(before: [Portion], after: [Portion]) -> Bool {
 }
 
 spec fn Filling.follows(self, before: Filling) -> Bool {
-  identical(@terms, before.terms)
+  @rationing == before.rationing
+    and @pace == before.pace
     and @ceilings == before.ceilings
     and grows(before.portions, @portions)
 }
@@ -131,7 +129,7 @@ spec fn Filling.is_done(self, at: Int) -> Bool {
   portion = @portions[at]
   portion.held_back == 0
     or @given + portion.stock.per_package > min(@limit, @ceilings[at])
-    or is_capped(portion.stock, @portions, @terms.outlook, @terms.lots, @terms.hopes)
+    or is_capped(portion.stock, @portions, @rationing)
 }
 
 spec fn Filling.has_caught_up(self, count: Int, urgent: Int) -> Bool {
@@ -144,34 +142,22 @@ spec fn Filling.has_caught_up(self, count: Int, urgent: Int) -> Bool {
 // ## The caps
 
 // What's left of each cap is what these portions haven't used.
-spec fn keeps_count(
-  caps: Caps,
-  portions: [Portion],
-  outlook: Outlook,
-  lots: [Stock],
-  hopes: [Hope],
-) -> Bool {
+spec fn keeps_count(caps: Caps, portions: [Portion], rationing: Rationing) -> Bool {
   opaque
-  caps.is_for(outlook, lots) and every cap in caps.each {
+  caps.is_for(rationing) and every cap in caps.each {
     cap.servings + lasting_servings_out(portions, cap.day)
-        == rules.cap_on_servings(outlook, lots, hopes, cap.session)
+        == rules.cap_on_servings(rationing, cap.session)
       and every at, size in caps.sizes {
         caps.left(cap, at) + lasting_packages_out(portions, cap.day, size)
-          == rules.cap_on_packages(outlook, lots, hopes, cap.session, size)
+          == rules.cap_on_packages(rationing, cap.session, size)
       }
   }
 }
 
-proof fn nothing_is_counted(
-  whole: Caps,
-  portions: [Portion],
-  outlook: Outlook,
-  lots: [Stock],
-  hopes: [Hope],
-) {
-  require whole.is_for(outlook, lots), is_untouched(portions, 0)
-  require every cap in whole.each { is_whole(cap, outlook, lots, hopes, whole.sizes) }
-  claim keeps_count(whole, portions, outlook, lots, hopes)
+proof fn nothing_is_counted(whole: Caps, portions: [Portion], rationing: Rationing) {
+  require whole.is_for(rationing), is_untouched(portions, 0)
+  require every cap in whole.each { is_whole(cap, rationing, whole.sizes) }
+  claim keeps_count(whole, portions, rationing)
 }
 
 proof fn count_is_kept(
@@ -181,20 +167,18 @@ proof fn count_is_kept(
   after: [Portion],
   at: Int,
   packages: Int,
-  terms: Terms,
+  rationing: Rationing,
 ) {
   require 0 <= at < before.size and after == before.with_item_at(at, after[at])
   require after[at].stock == before[at].stock and after[at].put_out == before[at].put_out + packages
-  require keeps_count(was, before, terms.outlook, terms.lots, terms.hopes)
+  require keeps_count(was, before, rationing)
 
   spec lot = before[at].stock
 
   require caps.is_after(was, lot, packages)
 
-  claim keeps_count(caps, after, terms.outlook, terms.lots, terms.hopes)
-  claim if caps.refuses(lot, 1) {
-    is_capped(lot, after, terms.outlook, terms.lots, terms.hopes)
-  }
+  claim keeps_count(caps, after, rationing)
+  claim if caps.refuses(lot, 1) { is_capped(lot, after, rationing) }
 
   prove every day: Date {
     lasting_servings_out(after, day)
@@ -210,24 +194,18 @@ proof fn count_is_kept(
     }
   }
 
-  prove caps.is_for(terms.outlook, terms.lots)
+  prove caps.is_for(rationing)
 }
 
-proof fn counted_is_within_caps(caps: Caps, portions: [Portion], outlook: Outlook, hopes: [Hope]) {
-  require keeps_count(caps, portions, outlook, rationed(portions), hopes)
-  claim is_within_caps(portions, outlook, hopes)
+proof fn counted_is_within_caps(caps: Caps, portions: [Portion], rationing: Rationing) {
+  require keeps_count(caps, portions, rationing)
+  claim is_within_caps(portions, rationing)
 }
 
-proof fn stays_capped(
-  before: [Portion],
-  after: [Portion],
-  outlook: Outlook,
-  lots: [Stock],
-  hopes: [Hope],
-) {
+proof fn stays_capped(before: [Portion], after: [Portion], rationing: Rationing) {
   require grows(before, after)
   claim every lot: Stock {
-    if is_capped(lot, before, outlook, lots, hopes) { is_capped(lot, after, outlook, lots, hopes) }
+    if is_capped(lot, before, rationing) { is_capped(lot, after, rationing) }
   }
 
   prove every day: Date {
@@ -251,102 +229,68 @@ proof fn more_is_out(before: [Portion], after: [Portion], day: Date, size: Int) 
 // ## Dated food in time
 
 // Nothing that's dated like this lot calls for a faster pace than this.
-spec fn lets_go_in_time(servings: Int, lot: Stock, outlook: Outlook, lots: [Stock]) -> Bool {
-  every at, session in outlook.sessions {
-    if expires_before(lot, session.reopens_on) {
-      not rules.is_urgent(servings + 1, outlook, lots, at)
-    }
+spec fn lets_go_in_time(servings: Int, lot: Stock, rationing: Rationing) -> Bool {
+  every at, session in rationing.outlook.sessions {
+    if expires_before(lot, session.reopens_on) { not rules.is_urgent(servings + 1, rationing, at) }
   }
 }
 
-spec fn let_food_go(ceilings: [Size], servings: Int, outlook: Outlook, lots: [Stock]) -> Bool {
+spec fn let_food_go(ceilings: [Size], servings: Int, rationing: Rationing) -> Bool {
   opaque
-  ceilings.size == lots.size and every at, lot in lots {
-    lets_go_in_time(ceilings[at], lot, outlook, lots)
-      and lets_go_in_time(servings, lot, outlook, lots)
+  ceilings.size == rationing.lots.size and every at, lot in rationing.lots {
+    lets_go_in_time(ceilings[at], lot, rationing) and lets_go_in_time(servings, lot, rationing)
   }
 }
 
-proof fn ceilings_let_food_go(
-  ceilings: [Size],
-  servings: Int,
-  outlook: Outlook,
-  lots: [Stock],
-  hopes: [Hope],
-  best: BestOpening,
-  full_share: Int,
-  held_over: Int,
-) {
-  require rules.are_ceilings(ceilings, outlook, lots, hopes, best, full_share, held_over)
-  require not rules.allows(servings + 1, outlook, lots, hopes, best, full_share)
+proof fn ceilings_let_food_go(ceilings: [Size], servings: Int, rationing: Rationing) {
+  require rules.are_ceilings(ceilings, rationing)
+  require not rules.allows(servings + 1, rationing)
 
-  claim let_food_go(ceilings, servings, outlook, lots)
+  claim let_food_go(ceilings, servings, rationing)
 
-  prove every at, lot in lots { lets_go_in_time(ceilings[at], lot, outlook, lots) } by {
-    prove not rules.may_go(lot, ceilings[at] + 1, outlook, lots, hopes, best, full_share, held_over)
+  prove every at, lot in rationing.lots { lets_go_in_time(ceilings[at], lot, rationing) } by {
+    prove not rules.may_go(lot, ceilings[at] + 1, rationing)
   }
 }
 
 // The sessions have been seen to, apart from those that the lot at `next` is dated for.
-spec fn is_in_time_before(next: Int, portions: [Portion], outlook: Outlook, hopes: [Hope]) -> Bool {
-  every at, session in outlook.sessions {
+spec fn is_in_time_before(next: Int, portions: [Portion], rationing: Rationing) -> Bool {
+  every at, session in rationing.outlook.sessions {
     (0 <= next < portions.size and expires_before(portions[next].stock, session.reopens_on))
-      or is_in_time(portions, outlook, hopes, at)
+      or is_in_time(portions, rationing, at)
   }
 }
 
-proof fn nothing_is_due(portions: [Portion], outlook: Outlook, hopes: [Hope]) {
-  require is_in_turn(portions, outlook)
-  claim is_in_time_before(0, portions, outlook, hopes)
+proof fn nothing_is_due(portions: [Portion], rationing: Rationing) {
+  require is_in_turn(portions, rationing.outlook)
+  claim is_in_time_before(0, portions, rationing)
 }
 
-proof fn keeping_is_in_time(
-  portions: [Portion],
-  outlook: Outlook,
-  hopes: [Hope],
-  first: Int,
-  end: Int,
-) {
-  require 0 <= first < portions.size, is_in_time_before(first, portions, outlook, hopes)
-  require every session in outlook.sessions {
+proof fn keeping_is_in_time(portions: [Portion], rationing: Rationing, first: Int, end: Int) {
+  require 0 <= first < portions.size, is_in_time_before(first, portions, rationing)
+  require every session in rationing.outlook.sessions {
     not expires_before(portions[first].stock, session.reopens_on)
   }
 
-  claim is_in_time_before(end, portions, outlook, hopes)
+  claim is_in_time_before(end, portions, rationing)
 }
 
-proof fn stays_in_time(
-  next: Int,
-  before: [Portion],
-  after: [Portion],
-  outlook: Outlook,
-  hopes: [Hope],
-) {
-  require grows(before, after), rationed(after) == rationed(before)
-  require is_in_time_before(next, before, outlook, hopes)
-  claim is_in_time_before(next, after, outlook, hopes)
+proof fn stays_in_time(next: Int, before: [Portion], after: [Portion], rationing: Rationing) {
+  require grows(before, after)
+  require is_in_time_before(next, before, rationing)
+  claim is_in_time_before(next, after, rationing)
 
-  prove every at, session in outlook.sessions {
-    if is_in_time(before, outlook, hopes, at) { is_in_time(after, outlook, hopes, at) }
+  prove every at, session in rationing.outlook.sessions {
+    if is_in_time(before, rationing, at) { is_in_time(after, rationing, at) }
   } by {
     was = before.filter(each => expires_before(each.stock, session.reopens_on))
     dated = after.filter(each => expires_before(each.stock, session.reopens_on))
     dated_food_grows(before, after, session.reopens_on)
     more_is_out(was, dated, session.day, 0)
-    stays_capped(was, dated, outlook, rationed(after), hopes)
+    stays_capped(was, dated, rationing)
     prove every number, portion in was {
-      if not rules.is_urgent(
-        servings_out(was) + portion.stock.per_package,
-        outlook,
-        rationed(after),
-        at,
-      ) {
-        not rules.is_urgent(
-          servings_out(dated) + dated[number].stock.per_package,
-          outlook,
-          rationed(after),
-          at,
-        )
+      if not rules.is_urgent(servings_out(was) + portion.stock.per_package, rationing, at) {
+        not rules.is_urgent(servings_out(dated) + dated[number].stock.per_package, rationing, at)
       }
     }
 
@@ -367,8 +311,8 @@ proof fn dated_food_grows(before: [Portion], after: [Portion], day: Date) {
 }
 
 proof fn turn_is_in_time(shelf: Filling, first: Int, end: Int, last: Int, urgent: Int) {
-  spec (portions, outlook, lots, hopes) =
-    (shelf.portions, shelf.terms.outlook, shelf.terms.lots, shelf.terms.hopes)
+  spec (portions, rationing) = (shelf.portions, shelf.rationing)
+  spec (outlook, lots) = (rationing.outlook, rationing.lots)
 
   require 0 <= first < end <= portions.size,
     is_in_turn(portions, outlook),
@@ -382,15 +326,15 @@ proof fn turn_is_in_time(shelf: Filling, first: Int, end: Int, last: Int, urgent
   require rules.servings_in(lots[..end]) * rules.people_by(outlook, 0)
     < (urgent + 1) * rules.people_by(outlook, last)
   require urgent >= 0, shelf.has_caught_up(end, urgent)
-  require let_food_go(shelf.ceilings, shelf.terms.servings, outlook, lots)
-  require is_in_time_before(first, portions, outlook, hopes)
+  require let_food_go(shelf.ceilings, shelf.pace, rationing)
+  require is_in_time_before(first, portions, rationing)
 
-  claim is_in_time_before(end, portions, outlook, hopes)
+  claim is_in_time_before(end, portions, rationing)
 
   prove every at, session in outlook.sessions {
     if expires_before(lots[first], session.reopens_on)
         and not (end < portions.size and expires_before(portions[end].stock, session.reopens_on)) {
-      is_in_time(portions, outlook, hopes, at)
+      is_in_time(portions, rationing, at)
     }
   } by {
     prove every number, portion in portions {
@@ -399,36 +343,28 @@ proof fn turn_is_in_time(shelf: Filling, first: Int, end: Int, last: Int, urgent
 
     dated_prefix(portions, end, session.reopens_on)
     rules.more_people_by(outlook, last, at)
-    prove not rules.is_urgent(urgent + 1, outlook, lots, at)
+    prove not rules.is_urgent(urgent + 1, rationing, at)
     prove every number in 0..end {
-      not rules.is_urgent(shelf.ceilings[number] + 1, outlook, lots, at)
+      not rules.is_urgent(shelf.ceilings[number] + 1, rationing, at)
     }
 
-    prove not rules.is_urgent(shelf.terms.servings + 1, outlook, lots, at)
-    prove not rules.is_urgent(shelf.limit + 1, outlook, lots, at)
-    only_prefix_is_out(portions, end, outlook, lots, hopes)
+    prove not rules.is_urgent(shelf.pace + 1, rationing, at)
+    prove not rules.is_urgent(shelf.limit + 1, rationing, at)
+    only_prefix_is_out(portions, end, rationing)
     prove every number in 0..end {
       more = shelf.given + portions[number].stock.per_package
       if more > urgent or more > min(shelf.limit, shelf.ceilings[number]) {
-        not rules.is_urgent(more, outlook, lots, at)
+        not rules.is_urgent(more, rationing, at)
       }
     }
   }
 }
 
-proof fn only_prefix_is_out(
-  portions: [Portion],
-  end: Int,
-  outlook: Outlook,
-  lots: [Stock],
-  hopes: [Hope],
-) {
+proof fn only_prefix_is_out(portions: [Portion], end: Int, rationing: Rationing) {
   require 0 <= end <= portions.size, is_untouched(portions, end)
   claim servings_out(portions[..end]) == servings_out(portions)
   claim every lot: Stock {
-    if is_capped(lot, portions, outlook, lots, hopes) {
-      is_capped(lot, portions[..end], outlook, lots, hopes)
-    }
+    if is_capped(lot, portions, rationing) { is_capped(lot, portions[..end], rationing) }
   }
 
   prove every day: Date {
@@ -453,8 +389,7 @@ proof fn dated_prefix(portions: [Portion], count: Int, day: Date) {
 // What's out is within its lots' ceilings, and one more package would pass a limit of some kind.
 spec fn is_filled(
   portions: [Portion],
-  outlook: Outlook,
-  hopes: [Hope],
+  rationing: Rationing,
   servings: Int,
   ceilings: [Size],
 ) -> Bool {
@@ -465,7 +400,7 @@ spec fn is_filled(
   is_within and every at, portion in portions {
     more = out + portion.stock.per_package
     portion.held_back == 0
-      or is_capped(portion.stock, portions, outlook, rationed(portions), hopes)
+      or is_capped(portion.stock, portions, rationing)
       or more > min(servings, ceilings[at])
       or any other in 0..portions.size { portions[other].put_out > 0 and more > ceilings[other] }
   }
@@ -475,31 +410,26 @@ proof fn within_ceilings(
   portions: [Portion],
   ceilings: [Size],
   servings: Int,
-  outlook: Outlook,
-  hopes: [Hope],
-  best: BestOpening,
-  full_share: Int,
-  held_over: Int,
+  rationing: Rationing,
 ) {
-  spec (out, lots) = (servings_out(portions), rationed(portions))
+  spec out = servings_out(portions)
 
-  require rules.are_ceilings(ceilings, outlook, lots, hopes, best, full_share, held_over)
-  require is_filled(portions, outlook, hopes, servings, ceilings)
-  require rules.allows(out, outlook, lots, hopes, best, full_share)
-  require not rules.allows(servings + 1, outlook, lots, hopes, best, full_share)
+  require rationing.lots == rationed(portions), rules.are_ceilings(ceilings, rationing)
+  require is_filled(portions, rationing, servings, ceilings)
+  require rules.allows(out, rationing)
+  require not rules.allows(servings + 1, rationing)
 
-  claim keeps_pace(portions, outlook, hopes, best, full_share, held_over)
-  claim spares_later_openings(portions, outlook, hopes, best, full_share, held_over)
+  claim keeps_pace(portions, rationing)
+  claim spares_later_openings(portions, rationing)
 
   prove every at, portion in portions {
     every total: Int {
       if total > 0 {
-        rules.may_go(portion.stock, total, outlook, lots, hopes, best, full_share, held_over)
-          == (total <= ceilings[at])
+        rules.may_go(portion.stock, total, rationing) == (total <= ceilings[at])
       }
     }
   } by {
-    prove rules.may_go(portion.stock, total, outlook, lots, hopes, best, full_share, held_over)
-      == rules.may_go(lots[at], total, outlook, lots, hopes, best, full_share, held_over)
+    prove rules.may_go(portion.stock, total, rationing)
+      == rules.may_go(rationing.lots[at], total, rationing)
   }
 }

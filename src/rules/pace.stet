@@ -1,21 +1,29 @@
 // How many servings may go out: the pace (rule 4), and each lot's ceiling (rule 9).
 part of rules
 
+// The servings that are here, and those that are likely to be by session `at`.
+pub spec fn supply_by(rationing: Rationing, at: Int) -> Int {
+  require 0 <= at < rationing.outlook.sessions.size
+
+  servings_in(rationing.lots) + servings_hoped(rationing.outlook, rationing.hopes, at)
+}
+
 // ## The pace
 
 // If these servings go out now, the supply can give as much per person through session `at`.
-pub spec fn lasts(servings: Int, outlook: Outlook, stock: [Stock], hopes: [Hope], at: Int) -> Bool {
-  require 0 <= at < outlook.sessions.size
+pub spec fn lasts(servings: Int, rationing: Rationing, at: Int) -> Bool {
+  require 0 <= at < rationing.outlook.sessions.size
 
-  supply = servings_in(stock) + servings_hoped(outlook, hopes, at)
-  servings * people_by(outlook, at) <= supply * people_by(outlook, 0)
+  outlook = rationing.outlook
+  servings * people_by(outlook, at) <= supply_by(rationing, at) * people_by(outlook, 0)
 }
 
 // At any slower pace, some food would outlive its last chance, which is session `at`.
-pub spec fn is_urgent(servings: Int, outlook: Outlook, stock: [Stock], at: Int) -> Bool {
-  require 0 <= at < outlook.sessions.size
+pub spec fn is_urgent(servings: Int, rationing: Rationing, at: Int) -> Bool {
+  require 0 <= at < rationing.outlook.sessions.size
 
-  expiring = servings_expiring(stock, outlook.sessions[at].reopens_on)
+  outlook = rationing.outlook
+  expiring = servings_expiring(rationing.lots, outlook.sessions[at].reopens_on)
   servings * people_by(outlook, at) <= expiring * people_by(outlook, 0)
 }
 
@@ -25,63 +33,38 @@ pub spec fn catches_up(servings: Int, outlook: Outlook, best: BestOpening) -> Bo
 }
 
 // There are three reasons for this many servings to go out. The pace is the most that has one.
-pub spec fn allows(
-  servings: Int,
-  outlook: Outlook,
-  stock: [Stock],
-  hopes: [Hope],
-  best: BestOpening,
-  full_share: Int,
-) -> Bool {
+pub spec fn allows(servings: Int, rationing: Rationing) -> Bool {
   opaque
+  outlook = rationing.outlook
   count = outlook.sessions.size
-  is_needed = servings <= full_share * people_by(outlook, 0)
-  lasts_a_month = every at in 0..count { lasts(servings, outlook, stock, hopes, at) }
+  is_needed = servings <= rationing.full_share * people_by(outlook, 0)
+  lasts_a_month = every at in 0..count { lasts(servings, rationing, at) }
   lasts_this_month = every at in 0..count {
-    if is_this_month(outlook, at) { lasts(servings, outlook, stock, hopes, at) }
+    if is_this_month(outlook, at) { lasts(servings, rationing, at) }
   }
 
   (is_needed and lasts_a_month)
-    or (is_needed and lasts_this_month and catches_up(servings, outlook, best))
-    or any at in 0..count { is_urgent(servings, outlook, stock, at) }
+    or (is_needed and lasts_this_month and catches_up(servings, outlook, rationing.best))
+    or any at in 0..count { is_urgent(servings, rationing, at) }
 }
 
-pub proof fn allows_fewer(
-  fewer: Int,
-  servings: Int,
-  outlook: Outlook,
-  stock: [Stock],
-  hopes: [Hope],
-  best: BestOpening,
-  full_share: Int,
-) {
-  about allows(fewer, outlook, stock, hopes, best, full_share),
-    allows(servings, outlook, stock, hopes, best, full_share)
+pub proof fn allows_fewer(fewer: Int, servings: Int, rationing: Rationing) {
+  about allows(fewer, rationing), allows(servings, rationing)
 
   require fewer <= servings
 
-  claim if allows(servings, outlook, stock, hopes, best, full_share) {
-    allows(fewer, outlook, stock, hopes, best, full_share)
-  }
+  claim if allows(servings, rationing) { allows(fewer, rationing) }
 }
 
 // ## The ceilings
 
 // If these servings go out now, the rest gives the later sessions through `at` as much per person
 // as the month's best opening, or a full share, or what today's families get with held-over food.
-pub spec fn leaves_enough_for(
-  servings: Int,
-  outlook: Outlook,
-  stock: [Stock],
-  hopes: [Hope],
-  best: BestOpening,
-  full_share: Int,
-  held_over: Int,
-  at: Int,
-) -> Bool {
-  require 0 <= at < outlook.sessions.size
+pub spec fn leaves_enough_for(servings: Int, rationing: Rationing, at: Int) -> Bool {
+  require 0 <= at < rationing.outlook.sessions.size
 
-  left = servings_in(stock) - servings + servings_hoped(outlook, hopes, at)
+  Rationing { outlook, best, full_share, held_over, .. } = rationing
+  left = supply_by(rationing, at) - servings
   (today, later) = (people_by(outlook, 0), people_by(outlook, at) - people_by(outlook, 0))
   as_the_best = if best.people == 0 {
     left >= 0
@@ -94,43 +77,24 @@ pub spec fn leaves_enough_for(
 
 // A package of this lot may be among these servings only if they leave enough for the month's later
 // openings, or if it's part of the dated food that calls for so fast a pace.
-pub spec fn may_go(
-  lot: Stock,
-  servings: Int,
-  outlook: Outlook,
-  stock: [Stock],
-  hopes: [Hope],
-  best: BestOpening,
-  full_share: Int,
-  held_over: Int,
-) -> Bool {
+pub spec fn may_go(lot: Stock, servings: Int, rationing: Rationing) -> Bool {
   opaque
+  outlook = rationing.outlook
   leaves_enough = every at in 0..outlook.sessions.size {
-    if is_this_month(outlook, at) {
-      leaves_enough_for(servings, outlook, stock, hopes, best, full_share, held_over, at)
-    }
+    if is_this_month(outlook, at) { leaves_enough_for(servings, rationing, at) }
   }
 
   leaves_enough or any at, session in outlook.sessions {
-    expires_before(lot, session.reopens_on) and is_urgent(servings, outlook, stock, at)
+    expires_before(lot, session.reopens_on) and is_urgent(servings, rationing, at)
   }
 }
 
 // Each lot may go with up to its ceiling of servings, and with no more.
-pub spec fn are_ceilings(
-  ceilings: [Size],
-  outlook: Outlook,
-  stock: [Stock],
-  hopes: [Hope],
-  best: BestOpening,
-  full_share: Int,
-  held_over: Int,
-) -> Bool {
-  ceilings.size == stock.size and every at, lot in stock {
+pub spec fn are_ceilings(ceilings: [Size], rationing: Rationing) -> Bool {
+  ceilings.size == rationing.lots.size and every at, lot in rationing.lots {
     every servings: Int {
       if servings > 0 {
-        may_go(lot, servings, outlook, stock, hopes, best, full_share, held_over)
-          == (servings <= ceilings[at])
+        may_go(lot, servings, rationing) == (servings <= ceilings[at])
       }
     }
   }

@@ -1,4 +1,4 @@
-// What a shelf's plan has to do.
+// What a shelf's plan has to do. Where a rule takes a Rationing, that's of the same portions.
 part of rules
 
 pub spec fn rationed(portions: [Portion]) -> [Stock] { portions.map(portion => portion.rationed()) }
@@ -13,41 +13,25 @@ pub spec fn servings_held(portions: [Portion]) -> Int {
 
 // What's put out is within the pace, and no package is held back that the pace has room for, unless
 // it would be over a cap, or the later openings can't spare that much.
-pub spec fn keeps_pace(
-  portions: [Portion],
-  outlook: Outlook,
-  hopes: [Hope],
-  best: BestOpening,
-  full_share: Int,
-  held_over: Int,
-) -> Bool {
+pub spec fn keeps_pace(portions: [Portion], rationing: Rationing) -> Bool {
   opaque
-  (out, stock) = (servings_out(portions), rationed(portions))
-  allows(out, outlook, stock, hopes, best, full_share) and every portion in portions {
+  out = servings_out(portions)
+  allows(out, rationing) and every portion in portions {
     more = out + portion.stock.per_package
-    if portion.held_back > 0 and not is_capped(portion.stock, portions, outlook, stock, hopes) {
-      not allows(more, outlook, stock, hopes, best, full_share) or any other in portions {
-        (other == portion or other.put_out > 0)
-          and not may_go(other.stock, more, outlook, stock, hopes, best, full_share, held_over)
+    if portion.held_back > 0 and not is_capped(portion.stock, portions, rationing) {
+      not allows(more, rationing) or any other in portions {
+        (other == portion or other.put_out > 0) and not may_go(other.stock, more, rationing)
       }
     }
   }
 }
 
 // Each package that's put out either leaves the month's later openings enough, or would spoil.
-pub spec fn spares_later_openings(
-  portions: [Portion],
-  outlook: Outlook,
-  hopes: [Hope],
-  best: BestOpening,
-  full_share: Int,
-  held_over: Int,
-) -> Bool {
+pub spec fn spares_later_openings(portions: [Portion], rationing: Rationing) -> Bool {
   opaque
-  (out, stock) = (servings_out(portions), rationed(portions))
+  out = servings_out(portions)
   every portion in portions {
-    portion.put_out == 0
-      or may_go(portion.stock, out, outlook, stock, hopes, best, full_share, held_over)
+    portion.put_out == 0 or may_go(portion.stock, out, rationing)
   }
 }
 
@@ -78,22 +62,22 @@ pub spec fn frees_all_surplus(portions: [Portion], outlook: Outlook, full_share:
 
 // Whatever expires before a session is put out now, to within a package, at a pace that would use
 // it all in time, or else as far as the caps allow. Food that keeps never takes its place.
-pub spec fn dated_food_goes_out(portions: [Portion], outlook: Outlook, hopes: [Hope]) -> Bool {
-  every at in 0..outlook.sessions.size { is_in_time(portions, outlook, hopes, at) }
+pub spec fn dated_food_goes_out(portions: [Portion], rationing: Rationing) -> Bool {
+  every at in 0..rationing.outlook.sessions.size { is_in_time(portions, rationing, at) }
 }
 
-pub spec fn is_in_time(portions: [Portion], outlook: Outlook, hopes: [Hope], at: Int) -> Bool {
+pub spec fn is_in_time(portions: [Portion], rationing: Rationing, at: Int) -> Bool {
   opaque
 
-  require 0 <= at < outlook.sessions.size
+  require 0 <= at < rationing.outlook.sessions.size
 
-  stock = rationed(portions)
-  dated = portions.filter(each => expires_before(each.stock, outlook.sessions[at].reopens_on))
+  dated =
+    portions.filter(each => expires_before(each.stock, rationing.outlook.sessions[at].reopens_on))
   is_all_that_may_go = every portion in dated {
-    portion.held_back == 0 or is_capped(portion.stock, dated, outlook, stock, hopes)
+    portion.held_back == 0 or is_capped(portion.stock, dated, rationing)
   }
 
   is_all_that_may_go or any portion in dated {
-    not is_urgent(servings_out(dated) + portion.stock.per_package, outlook, stock, at)
+    not is_urgent(servings_out(dated) + portion.stock.per_package, rationing, at)
   }
 }
