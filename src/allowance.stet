@@ -3,6 +3,25 @@ import ./outlook { Outlook, Stock, part_for }
 import ./rationing { Rationing }
 import ./rules
 
+// Both are in servings of the whole shelf. shelf.stet says how they're used.
+pub data Allowance {
+  pace: Size,
+  ceilings: List<Size>,  // One for each lot.
+}
+
+pub fn Allowance.new(rationing: Rationing) -> Allowance {
+  claim rules.is_allowance(result, rationing)
+
+  Allowance { pace: pace(rationing), ceilings: ceilings(rationing) }
+}
+
+// The most servings that may go out with any of this lot among them.
+pub fn Allowance.with_lot(self, at: Size) -> Size { min(@pace, @ceilings[at]) }
+
+pub fn Allowance.without_ceilings(self) -> Allowance {
+  Allowance { pace: @pace, ceilings: List.filled(@ceilings.size, @pace) }
+}
+
 // Running totals, from the next opening through one of the sessions ahead.
 data Stretch {
   people: Int,
@@ -11,7 +30,8 @@ data Stretch {
   is_this_month: Bool,
 } where people > 0
 
-pub fn for_next_opening(rationing: Rationing) -> Size {
+// The servings that should go out today, if whole packages and the later openings allow.
+pub fn pace(rationing: Rationing) -> Size {
   // It's the most that the rules allow.
   claim rules.allows(result, rationing)
   claim not rules.allows(result + 1, rationing)
@@ -44,7 +64,7 @@ pub fn for_next_opening(rationing: Rationing) -> Size {
 
 // For each lot, the most servings that may go out with any of it among them. That's what the
 // month's later openings can spare, unless the lot is dated and needs a faster pace.
-pub fn ceilings(rationing: Rationing) -> List<Size> {
+fn ceilings(rationing: Rationing) -> List<Size> {
   claim rules.are_ceilings(result, rationing)
 
   outlook = rationing.outlook
@@ -63,8 +83,8 @@ pub fn ceilings(rationing: Rationing) -> List<Size> {
     if outlook.is_this_month(at) { spare = min(spare, to_spare(at, rationing)) }
   }
 
-  urgent = List.filled_by(outlook.sessions.size, at => urgent_pace(at, rationing))
-  rationing.lots.map(lot => max(spare, fastest_for(lot, outlook, urgent)))
+  urgent_paces = List.filled_by(outlook.sessions.size, at => urgent_pace(at, rationing))
+  rationing.lots.map(lot => max(spare, fastest_for(lot, outlook, urgent_paces)))
 }
 
 // The most that can go out now, and leave the later sessions through `at` as much per person as the
@@ -99,7 +119,7 @@ fn to_spare(at: Size, rationing: Rationing) -> Size {
 }
 
 // The pace that uses up what won't last beyond session `at`.
-fn urgent_pace(at: Size, rationing: Rationing) -> Size {
+pub fn urgent_pace(at: Size, rationing: Rationing) -> Size {
   require at < rationing.outlook.sessions.size
   claim every servings: Int {
     rules.is_urgent(servings, rationing, at) == (servings <= result)
@@ -109,20 +129,20 @@ fn urgent_pace(at: Size, rationing: Rationing) -> Size {
   part_for(outlook.people_through(0), outlook.people_through(at), expiring_after(at, rationing))
 }
 
-// The fastest of the sessions' paces that this lot is a reason for.
-fn fastest_for(lot: Stock, outlook: Outlook, urgent: [Size]) -> Size {
-  require urgent.size == outlook.sessions.size
+// The fastest of the sessions' urgent paces that this lot is a reason for.
+fn fastest_for(lot: Stock, outlook: Outlook, urgent_paces: [Size]) -> Size {
+  require urgent_paces.size == outlook.sessions.size
   claim every at, session in outlook.sessions {
-    if rules.expires_before(lot, session.reopens_on) { urgent[at] <= result }
+    if rules.expires_before(lot, session.reopens_on) { urgent_paces[at] <= result }
   }
 
   claim result == 0 or any at, session in outlook.sessions {
-    rules.expires_before(lot, session.reopens_on) and urgent[at] == result
+    rules.expires_before(lot, session.reopens_on) and urgent_paces[at] == result
   }
 
   var fastest: Size = 0
   for at, session in outlook.sessions {
-    if not lot.is_good_on(session.reopens_on) { fastest = max(fastest, urgent[at]) }
+    if not lot.is_good_on(session.reopens_on) { fastest = max(fastest, urgent_paces[at]) }
   }
 
   fastest

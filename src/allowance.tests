@@ -10,7 +10,7 @@ fn allowed(
   hopes: [Hope] = [],
   best: BestOpening = BestOpening {},
 ) -> Int {
-  for_next_opening(rationing_of(weekly_from(first_day), lots, hopes, best)) / 100
+  pace(rationing_of(weekly_from(first_day), lots, hopes, best)) / 100
 }
 
 test "the stock is spread over the month ahead, even after a drive late in the month" {
@@ -22,7 +22,7 @@ test "the stock is spread over the month ahead, even after a drive late in the m
 test "more is held back for a busier opening" {
   var month = weekly_from(1)
   month.sessions[4].crowd = Crowd { by_size: [0, 60, 0, 0, 0, 0, 0, 0] }
-  expect for_next_opening(rationing_of(month, [stock(500)])) == 5000
+  expect pace(rationing_of(month, [stock(500)])) == 5000
 }
 
 test "nobody is given more than a full share of food that keeps" {

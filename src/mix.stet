@@ -20,18 +20,19 @@ pub fn Mix.new(outlook: Outlook, lots: [Stock]) -> Mix {
   Mix { lots, in_time }
 }
 
-// Starts the turn of the lot at `first`, once `given` of the shelf's `servings` are out.
-pub fn Mix.start_turn(edit self, first: Size, servings: Size, given: Size, caps: Caps) {
+// Starts the turn of the lot at `first`, once `given` of the `allowed` servings are out.
+pub fn Mix.start_turn(edit self, first: Size, allowed: Size, given: Size, caps: Caps) {
   later = @lots[first..]
 
   // What earlier turns couldn't use is shared out afresh, if it would make up a package. Otherwise
   // the largest would have it, and might leave the small ones no room under a cap.
   if given > @due or later.any(lot => lot.per_package <= @due - given) { @due = given }
 
+  // Dated lots ask only for what uses them up in time, so that they don't crowd out the rest.
   aim = if @in_time[first] is none {
-    servings
+    allowed
   } else {
-    min(servings, @in_time.sum(part => part else 0))
+    min(allowed, @in_time.sum(part => part else 0))
   }
 
   @share = caps.room_in_proportion(later, max(aim - @due, 0))

@@ -3,6 +3,7 @@
 part rules/pace, rules/caps, rules/shelf, rules/plans
 
 import time { Date }
+import ./allowance { Allowance }
 import ./amounts { Spread }
 import ./groups { Group }
 import ./limits { people_in, sizes }

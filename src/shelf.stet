@@ -1,12 +1,22 @@
 // Plans one food group's shelf for the next opening: what's offered freely, what's put out under
 // the limits, and what's held back.
+//
+// Once the free food is taken out, three things bound what goes, and the tightest wins:
+// - The pace is the servings that should go out today (allowance.stet).
+// - A lot's ceiling is the most servings that may go out with any of that lot among them, so that
+//   the month's later openings have enough (rule 9, allowance.stet).
+// - The caps save each of those openings its part of what lasts to it (rule 14, caps.stet).
+//
+// An urgent pace is one that uses up dated food in time. Neither the pace nor a dated lot's ceiling
+// is ever below it, so only a cap holds such food back. The mix bounds nothing, and just chooses
+// which packages are asked for first (mix.stet).
 part filling, proofs/shelf
 
 import time { Date }
-import ./allowance
+import ./allowance { Allowance }
 import ./caps { Caps, is_whole }
 import ./mix { Mix }
-import ./outlook { Hope, Outlook, Session, Stock, part_for }
+import ./outlook { Hope, Outlook, Session, Stock }
 import ./rationing { BestOpening, Rationing }
 import ./rules {
   dated_food_goes_out, expires_before, frees_all_surplus, frees_only_surplus, is_capped, is_in_time,
@@ -71,17 +81,7 @@ pub fn plan(
   // Whatever their sizes, early families don't get the packages that late ones need.
   claim is_within_caps(result.portions, result.rationing)
 
-  usable = stock.filter(lot => lot.is_good_on(outlook.first().day))
-  prove usable == stock.filter(lot => not expires_before(lot, outlook.first().day))
-  soonest_first = usable.sorted_by(lot => (lot.use_by is none, lot.use_by else outlook.first().day))
-  by_date = offer_surplus(outlook, soonest_first, full_share)
-  portions = in_turn(by_date, outlook)
-  prove is_permutation(portions.map(portion => portion.stock), soonest_first) by {
-    permutation_map(portions, by_date, portion => portion.stock)
-  }
-
-  proof same_food_is_free(by_date, portions, outlook, full_share)
-
+  portions = take_out_free_food(outlook, stock, full_share)
   rationing = Rationing {
     outlook,
     lots: portions.map(portion => portion.rationed()),
@@ -91,16 +91,34 @@ pub fn plan(
     held_over: outlook.held_over(stock),
   }
 
-  servings = allowance.for_next_opening(rationing)
-  ceilings = allowance.ceilings(rationing)
-  aims = aims_under(ceilings, servings, portions, rationing)
-  filled = put_out(portions, rationing, servings, ceilings, aims)
-  prove rationed(filled) == rationing.lots
-  prove frees_all_surplus(filled, outlook, full_share)
-  proof ceilings_let_food_go(ceilings, servings, rationing)
-  proof within_ceilings(filled, ceilings, servings, rationing)
+  Shelf { portions: put_out(portions, rationing), rationing }
+}
 
-  Shelf { portions: filled, rationing }
+// Returns the unexpired lots in turn, with all that isn't free held back for now.
+fn take_out_free_food(outlook: Outlook, stock: [Stock], full_share: Size) -> List<Portion> {
+  claim is_permutation(
+    result.map(portion => portion.stock),
+    stock.filter(lot => not expires_before(lot, outlook.first().day)),
+  )
+
+  claim is_in_turn(result, outlook) and is_untouched(result, 0)
+  claim frees_only_surplus(result, outlook, full_share)
+  claim frees_all_surplus(result, outlook, full_share)
+  claim every portion in result {
+    if expires_before(portion.stock, outlook.first().reopens_on) {
+      portion.free == portion.stock.packages
+    }
+  }
+
+  usable = stock.filter(lot => lot.is_good_on(outlook.first().day))
+  prove usable == stock.filter(lot => not expires_before(lot, outlook.first().day))
+  soonest_first = usable.sorted_by(lot => (lot.use_by is none, lot.use_by else outlook.first().day))
+  by_date = offer_surplus(outlook, soonest_first, full_share)
+  portions = in_turn(by_date, outlook)
+
+  proof permutation_map(portions, by_date, portion => portion.stock)
+  proof same_food_is_free(by_date, portions, outlook, full_share)
+  portions
 }
 
 // Offers freely the food that has no later chance, and any that would spoil even if everyone took a
@@ -169,26 +187,4 @@ fn in_turn(portions: [Portion], outlook: Outlook) -> List<Portion> {
 // How many of the sessions are followed by an opening that this lot lasts to.
 fn reopenings(sessions: [Session], lot: Stock) -> Int {
   sessions.count(session => lot.is_good_on(session.reopens_on))
-}
-
-// For each lot, the servings that its part of the mix is worked out from. Those are its ceiling
-// only if the usual pace would really put out more than one allows. Whole packages can fall short
-// of a pace, and a lower one might then choose worse ones for no reason.
-fn aims_under(
-  ceilings: [Size],
-  usual: Size,
-  portions: [Portion],
-  rationing: Rationing,
-) -> List<Size> {
-  proved require rationing.lots == rationed(portions)
-    and is_in_turn(portions, rationing.outlook)
-    and every portion in portions { portion.put_out == 0 }
-
-  unlimited = List.filled(portions.size, usual)
-  lowest = ceilings.min() else usual
-  if usual <= lowest { return unlimited }
-
-  trial = put_out(portions, rationing, usual, unlimited, unlimited)
-  if trial.sum(each => each.put_out * each.stock.per_package) <= lowest { return unlimited }
-  ceilings.map(ceiling => min(ceiling, usual))
 }

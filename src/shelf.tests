@@ -71,7 +71,7 @@ test "what's put out fits the allowance, and no other package would" (drawn: Lot
     Stock { ..portion.stock, packages: portion.put_out + portion.held_back }
   })
 
-  allowed = allowance.for_next_opening(rationing_of(weekly_from(1), rationed))
+  allowed = allowance.pace(rationing_of(weekly_from(1), rationed))
   unused = allowed - portions.sum(portion => portion.put_out * portion.stock.per_package)
   expect unused >= 0
 

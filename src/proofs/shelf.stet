@@ -1,4 +1,4 @@
-// The steps behind the claims in shelf.stet.
+// The steps behind the claims in shelf.stet and filling.stet.
 part of shelf
 
 // Whatever the day, the lots that expire before it come first.
@@ -92,7 +92,25 @@ spec fn is_in_turn(portions: [Portion], outlook: Outlook) -> Bool {
   }
 }
 
+spec fn is_turn(first: Int, end: Int, lots: [Stock], outlook: Outlook) -> Bool {
+  0 <= first < end <= lots.size
+    and every at in first..end { lasts_no_longer(lots[at], lots[first], outlook.sessions) }
+}
+
 // ## Filling a shelf
+
+// Nothing is out yet.
+spec fn is_ready(portions: [Portion], rationing: Rationing) -> Bool {
+  rationing.lots == rationed(portions)
+    and is_in_turn(portions, rationing.outlook)
+    and is_untouched(portions, 0)
+}
+
+spec fn has_same_food(before: [Portion], after: [Portion]) -> Bool {
+  grows(before, after)
+    and rationed(after) == rationed(before)
+    and after.map(portion => portion.stock) == before.map(portion => portion.stock)
+}
 
 spec fn grows(before: [Portion], after: [Portion]) -> Bool {
   after.size == before.size and every at, portion in after {
@@ -104,8 +122,7 @@ spec fn grows(before: [Portion], after: [Portion]) -> Bool {
 
 spec fn Filling.follows(self, before: Filling) -> Bool {
   @rationing == before.rationing
-    and @pace == before.pace
-    and @ceilings == before.ceilings
+    and @allowed == before.allowed
     and grows(before.portions, @portions)
 }
 
@@ -113,13 +130,19 @@ spec fn is_untouched(portions: [Portion], first: Int) -> Bool {
   every at, portion in portions { at < first or portion.put_out == 0 }
 }
 
-spec fn is_lowest(limit: Int, servings: Int, portions: [Portion], ceilings: [Size]) -> Bool {
-  require ceilings.size == portions.size
+// The lots before `next` have had their turns, and the others haven't.
+spec fn Filling.is_up_to(self, next: Int) -> Bool {
+  is_untouched(@portions, next) and is_in_time_before(next, @portions, @rationing)
+}
 
-  limit <= servings
-    and (every at, portion in portions { portion.put_out == 0 or limit <= ceilings[at] })
-    and (limit == servings
-      or any at, portion in portions { portion.put_out > 0 and limit == ceilings[at] })
+spec fn is_lowest(most: Int, allowed: Allowance, portions: [Portion]) -> Bool {
+  require allowed.ceilings.size == portions.size
+
+  Allowance { pace, ceilings } = allowed
+  most <= pace
+    and (every at, portion in portions { portion.put_out == 0 or most <= ceilings[at] })
+    and (most == pace
+      or any at, portion in portions { portion.put_out > 0 and most == ceilings[at] })
 }
 
 // No more of this lot can go out.
@@ -128,14 +151,14 @@ spec fn Filling.is_done(self, at: Int) -> Bool {
 
   portion = @portions[at]
   portion.held_back == 0
-    or @given + portion.stock.per_package > min(@limit, @ceilings[at])
+    or @given + portion.stock.per_package > min(@most, @allowed.ceilings[at])
     or is_capped(portion.stock, @portions, @rationing)
 }
 
-spec fn Filling.has_caught_up(self, count: Int, urgent: Int) -> Bool {
+spec fn Filling.has_caught_up(self, count: Int, urgent_pace: Int) -> Bool {
   require 0 <= count <= @portions.size
 
-  (any at in 0..count { @given + @portions[at].stock.per_package > urgent })
+  (any at in 0..count { @given + @portions[at].stock.per_package > urgent_pace })
     or every at in 0..count { @is_done(at) }
 }
 
@@ -235,21 +258,22 @@ spec fn lets_go_in_time(servings: Int, lot: Stock, rationing: Rationing) -> Bool
   }
 }
 
-spec fn let_food_go(ceilings: [Size], servings: Int, rationing: Rationing) -> Bool {
+spec fn let_food_go(allowed: Allowance, rationing: Rationing) -> Bool {
   opaque
-  ceilings.size == rationing.lots.size and every at, lot in rationing.lots {
-    lets_go_in_time(ceilings[at], lot, rationing) and lets_go_in_time(servings, lot, rationing)
+  allowed.ceilings.size == rationing.lots.size and every at, lot in rationing.lots {
+    lets_go_in_time(allowed.ceilings[at], lot, rationing)
+      and lets_go_in_time(allowed.pace, lot, rationing)
   }
 }
 
-proof fn ceilings_let_food_go(ceilings: [Size], servings: Int, rationing: Rationing) {
-  require rules.are_ceilings(ceilings, rationing)
-  require not rules.allows(servings + 1, rationing)
+proof fn ceilings_let_food_go(allowed: Allowance, rationing: Rationing) {
+  require rules.is_allowance(allowed, rationing)
+  claim let_food_go(allowed, rationing)
 
-  claim let_food_go(ceilings, servings, rationing)
-
-  prove every at, lot in rationing.lots { lets_go_in_time(ceilings[at], lot, rationing) } by {
-    prove not rules.may_go(lot, ceilings[at] + 1, rationing)
+  prove every at, lot in rationing.lots {
+    lets_go_in_time(allowed.ceilings[at], lot, rationing)
+  } by {
+    prove not rules.may_go(lot, allowed.ceilings[at] + 1, rationing)
   }
 }
 
@@ -310,23 +334,19 @@ proof fn dated_food_grows(before: [Portion], after: [Portion], day: Date) {
   }
 }
 
-proof fn turn_is_in_time(shelf: Filling, first: Int, end: Int, last: Int, urgent: Int) {
+proof fn turn_is_in_time(shelf: Filling, first: Int, end: Int, last: Int, urgent_pace: Int) {
   spec (portions, rationing) = (shelf.portions, shelf.rationing)
   spec (outlook, lots) = (rationing.outlook, rationing.lots)
 
-  require 0 <= first < end <= portions.size,
-    is_in_turn(portions, outlook),
-    is_untouched(portions, end)
-  require every at in first..end { lasts_no_longer(lots[at], lots[first], outlook.sessions) }
+  require is_turn(first, end, lots, outlook), is_untouched(portions, end)
   require 0 <= last < outlook.sessions.size
+  require expires_before(lots[first], outlook.sessions[last].reopens_on)
   require every at in 0..last {
     not expires_before(lots[first], outlook.sessions[at].reopens_on)
   }
 
-  require rules.servings_in(lots[..end]) * rules.people_by(outlook, 0)
-    < (urgent + 1) * rules.people_by(outlook, last)
-  require urgent >= 0, shelf.has_caught_up(end, urgent)
-  require let_food_go(shelf.ceilings, shelf.pace, rationing)
+  require not rules.is_urgent(urgent_pace + 1, rationing, last)
+  require urgent_pace >= 0, shelf.has_caught_up(end, urgent_pace)
   require is_in_time_before(first, portions, rationing)
 
   claim is_in_time_before(end, portions, rationing)
@@ -343,17 +363,25 @@ proof fn turn_is_in_time(shelf: Filling, first: Int, end: Int, last: Int, urgent
 
     dated_prefix(portions, end, session.reopens_on)
     rules.more_people_by(outlook, last, at)
-    prove not rules.is_urgent(urgent + 1, rationing, at)
-    prove every number in 0..end {
-      not rules.is_urgent(shelf.ceilings[number] + 1, rationing, at)
+    prove every number, lot in lots {
+      if expires_before(lot, session.reopens_on) {
+        expires_before(lot, outlook.sessions[last].reopens_on)
+      }
     }
 
-    prove not rules.is_urgent(shelf.pace + 1, rationing, at)
-    prove not rules.is_urgent(shelf.limit + 1, rationing, at)
+    prove rules.servings_expiring(lots, session.reopens_on)
+      <= rules.servings_expiring(lots, outlook.sessions[last].reopens_on)
+    prove not rules.is_urgent(urgent_pace + 1, rationing, at)
+    prove every number in 0..end {
+      not rules.is_urgent(shelf.allowed.ceilings[number] + 1, rationing, at)
+    }
+
+    prove not rules.is_urgent(shelf.allowed.pace + 1, rationing, at)
+    prove not rules.is_urgent(shelf.most + 1, rationing, at)
     only_prefix_is_out(portions, end, rationing)
     prove every number in 0..end {
       more = shelf.given + portions[number].stock.per_package
-      if more > urgent or more > min(shelf.limit, shelf.ceilings[number]) {
+      if more > urgent_pace or more > min(shelf.most, shelf.allowed.ceilings[number]) {
         not rules.is_urgent(more, rationing, at)
       }
     }
@@ -386,46 +414,34 @@ proof fn dated_prefix(portions: [Portion], count: Int, day: Date) {
 
 // ## The later openings
 
-// What's out is within its lots' ceilings, and one more package would pass a limit of some kind.
-spec fn is_filled(
-  portions: [Portion],
-  rationing: Rationing,
-  servings: Int,
-  ceilings: [Size],
-) -> Bool {
-  require ceilings.size == portions.size
+// What's out is within the pace and its lots' ceilings. One more package wouldn't be, or is capped.
+spec fn is_filled(portions: [Portion], allowed: Allowance, rationing: Rationing) -> Bool {
+  require allowed.ceilings.size == portions.size
 
+  Allowance { pace, ceilings } = allowed
   out = servings_out(portions)
   is_within = every at, portion in portions { portion.put_out == 0 or out <= ceilings[at] }
-  is_within and every at, portion in portions {
+  out <= pace and is_within and every at, portion in portions {
     more = out + portion.stock.per_package
     portion.held_back == 0
       or is_capped(portion.stock, portions, rationing)
-      or more > min(servings, ceilings[at])
+      or more > min(pace, ceilings[at])
       or any other in 0..portions.size { portions[other].put_out > 0 and more > ceilings[other] }
   }
 }
 
-proof fn within_ceilings(
-  portions: [Portion],
-  ceilings: [Size],
-  servings: Int,
-  rationing: Rationing,
-) {
-  spec out = servings_out(portions)
-
-  require rationing.lots == rationed(portions), rules.are_ceilings(ceilings, rationing)
-  require is_filled(portions, rationing, servings, ceilings)
-  require rules.allows(out, rationing)
-  require not rules.allows(servings + 1, rationing)
+proof fn within_ceilings(portions: [Portion], allowed: Allowance, rationing: Rationing) {
+  require rationing.lots == rationed(portions), rules.is_allowance(allowed, rationing)
+  require is_filled(portions, allowed, rationing)
 
   claim keeps_pace(portions, rationing)
   claim spares_later_openings(portions, rationing)
 
+  prove rules.allows(servings_out(portions), rationing)
   prove every at, portion in portions {
     every total: Int {
       if total > 0 {
-        rules.may_go(portion.stock, total, rationing) == (total <= ceilings[at])
+        rules.may_go(portion.stock, total, rationing) == (total <= allowed.ceilings[at])
       }
     }
   } by {

@@ -99,3 +99,10 @@ pub spec fn are_ceilings(ceilings: [Size], rationing: Rationing) -> Bool {
     }
   }
 }
+
+// It has the most servings that the rules allow, and each lot's ceiling.
+pub spec fn is_allowance(allowed: Allowance, rationing: Rationing) -> Bool {
+  allows(allowed.pace, rationing)
+    and not allows(allowed.pace + 1, rationing)
+    and are_ceilings(allowed.ceilings, rationing)
+}
