@@ -25,17 +25,20 @@ pub fn cost(basket: [Buy]) -> Int { basket.sum(buy => buy.packages * buy.offer.p
 // All the hopes that would be here and good at just the sessions in `first..end`.
 data PooledHopes { first: Size, end: Size, servings: Size }
 
+// An offer, and the number of sessions that its food would last.
+data ForSale { offer: Offer, life: Size }
+
 // One food group's prospects at each session, and what's for sale.
 pub type Aisle {
   days: List<Date>,
   full_shares: List<Int>,  // The servings that give everyone at a session a full share.
   still_good: List<Int>,
-  pools: List<PooledHopes>,     // With the last to come first.
-  offers: List<(Offer, Size)>,  // Each with the number of sessions that it would last.
+  pools: List<PooledHopes>,  // With the last to come first.
+  for_sale: List<ForSale>,
 }
 
 pub spec fn Aisle.sells(self, offer: Offer) -> Bool {
-  any each in @offers { each.0 == offer }
+  any each in @for_sale { each.offer == offer }
 }
 
 pub fn Aisle.new(
@@ -55,9 +58,9 @@ pub fn Aisle.new(
     full_shares: sessions.map(session => full_share * session.crowd.people()),
     still_good: sessions.map(session => servings_good_on(session.day, stock)),
     pools: pool_hopes(outlook, hopes),
-    offers: offers.map(offer => {
+    for_sale: offers.map(offer => {
       package = Buy { offer, packages: 1 }.stock()
-      (offer, Size(sessions.count(session => package.is_good_on(session.day))))
+      ForSale { offer, life: sessions.count(session => package.is_good_on(session.day)) }
     }),
   }
 }
@@ -128,65 +131,65 @@ pub fn spend(budget: Size, aisles: [Aisle]) -> List<List<Buy>> {
   claim bill(result) <= budget
   claim are_for_sale(result, aisles)
 
-  var baskets = aisles.map(_ => List<Buy>())
-  var settled = aisles.map(_ => Settled { buys: 0, left: budget })
+  var trip = Trip {
+    aisles,
+    budget,
+    baskets: aisles.map(_ => List<Buy>()),
+    settled: aisles.map(_ => Settled { buys: 0, left: budget }),
+  }
+
   var rising = List.filled_by(aisles.size, at => at), level = 0
   while level < full_level and not rising.is_empty() {
-    // Raise them together as far as the money goes.
-    var too_high = full_level + 1
-    while too_high - level > 1 {
-      middle = (level + too_high) / 2
-      if try_level(edit baskets, aisles, settled, rising, middle, budget) {
-        level = middle
-      } else {
-        too_high = middle
-      }
-    }
-
+    level = trip.raise_together(rising, level)
     if level == full_level { break }
 
-    // They can't all take the next step, so the cheapest steps go first.
+    // They can't all take the next step, so some drop out.
     level += 1
-    steps = rising.map(
-      at => (cost(aisles[at].refill(baskets[at], settled[at], level)) - cost(baskets[at]), at)
-    )
     var still_rising = List<Int>()
-    for (_, at) in steps.sorted() {
-      // One that can't take it keeps what it has, and goes on with what it can still afford.
-      if not try_level(edit baskets, aisles, settled, [at], level, budget) {
-        settled[at] = Settled {
-          buys: baskets[at].size,
-          left: budget - baskets.sum(basket => cost(basket)),
-        }
-
-        if not try_level(edit baskets, aisles, settled, [at], level, budget) { continue }
-      }
-
-      still_rising.push(at)
+    for at in trip.cheapest_step_first(rising, level) {
+      if trip.raise_alone(at, level) { still_rising.push(at) }
     }
 
     rising = still_rising
   }
 
-  baskets
+  trip.baskets
+}
+
+// The shopping so far, with a basket for each aisle.
+type Trip { aisles: [Aisle], budget: Size, baskets: List<List<Buy>>, settled: List<Settled> }
+  claim bill(@baskets) <= @budget and are_for_sale(@baskets, @aisles)
+
+// Raises the chosen aisles as far as the money goes, and returns the level that they reach.
+fn Trip.raise_together(edit self, chosen: [Int], from: Int) -> Int {
+  var level = from, too_high = full_level + 1
+  while too_high - level > 1 {
+    middle = (level + too_high) / 2
+    if @try_level(chosen, middle) { level = middle } else { too_high = middle }
+  }
+
+  level
+}
+
+fn Trip.cheapest_step_first(self, chosen: [Int], level: Int) -> List<Int> {
+  steps = chosen.map(at => (cost(@refilled(at, level)) - cost(@baskets[at]), at))
+  steps.sorted().map(((_, at)) => at)
+}
+
+// Returns whether the aisle reached the level. One that can't at first keeps what it has, and tries
+// again with what it can still afford.
+fn Trip.raise_alone(edit self, at: Int, level: Int) -> Bool {
+  if @try_level([at], level) { return true }
+
+  left = @budget - @baskets.sum(basket => cost(basket))
+  @settled[at] = Settled { buys: @baskets[at].size, left }
+  @try_level([at], level)
 }
 
 // Refills the chosen aisles' baskets to reach a level, unless that's over the budget.
-fn try_level(
-  edit baskets: List<List<Buy>>,
-  aisles: [Aisle],
-  settled: [Settled],
-  chosen: [Int],
-  level: Int,
-  budget: Size,
-) -> Bool {
-  claim if bill(old baskets) <= budget { bill(baskets) <= budget }
-  claim if are_for_sale(old baskets, aisles) { are_for_sale(baskets, aisles) }
-
-  var refilled = copy baskets
-  for at in chosen {
-    refilled[at] = aisles[at].refill(baskets[at], settled[at], level)
-  }
+fn Trip.try_level(edit self, chosen: [Int], level: Int) -> Bool {
+  var refilled = copy @baskets
+  for at in chosen { refilled[at] = @refilled(at, level) }
 
   var total = 0
   for at, basket in refilled {
@@ -195,9 +198,13 @@ fn try_level(
     total += cost(basket)
   }
 
-  if total > budget { return false }
-  baskets = refilled
+  if total > @budget { return false }
+  @baskets = refilled
   true
+}
+
+fn Trip.refilled(self, at: Int, level: Int) -> List<Buy> {
+  @aisles[at].refill(@baskets[at], @settled[at], level)
 }
 
 // Shops for the last sessions first, since only food that keeps can reach those. Sessions that no
@@ -205,8 +212,8 @@ fn try_level(
 fn Aisle.refill(self, before: [Buy], settled: Settled, level: Int) -> List<Buy> {
   claim every buy in result { before.has(buy) or @sells(buy.offer) }
 
-  offers = @offers.filter(((offer, _)) => offer.price <= settled.left)
-  lives = Set.of(offers.map(((_, life)) => life)).keys().sorted()
+  affordable = @for_sale.filter(each => each.offer.price <= settled.left)
+  lives = Set.of(affordable.map(each => each.life)).keys().sorted()
   needs = @needs(level, lives.last() else 0)
   var basket = copy before[..settled.buys]
   for at, life in reverse lives {
@@ -216,7 +223,7 @@ fn Aisle.refill(self, before: [Buy], settled: Settled, level: Int) -> List<Buy> 
       shortfall = max(shortfall, needs[first] - @still_good[first] - bought)
     }
 
-    lasting = offers.filter_map(((offer, lasts)) => if lasts >= life { offer } else { none })
+    lasting = affordable.filter_map(each => if each.life >= life { each.offer } else { none })
     basket.append(cover(shortfall, lasting))
   }
 
