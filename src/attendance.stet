@@ -54,25 +54,24 @@ data Past { day: Date, households: Int }
 fn continued(scheduled: [Opening], past: [Past], until: Date) -> List<Opening> {
   claim scheduled.is_prefix_of(result)
 
-  known = past.map(opening => opening.day) + scheduled.map(opening => opening.day)
-  var last = known[known.size - 1]
-  gap = usual_gap(known)
-
+  var known = past.map(opening => opening.day) + scheduled.map(opening => opening.day)
   var openings = copy scheduled
-  while last < until {
-    last = calendar.days_after(last, gap)
-    openings.push(Opening { day: last, expected_households: none })
+  while known[known.size - 1] < until {
+    day = guess_next(known)
+    known.push(day)
+    openings.push(Opening { day, expected_households: none })
   }
 
   openings
 }
 
-// The average number of days between these openings, which are in order.
-pub fn usual_gap(days: [Date]) -> Int {
+// The opening after these, which are in order, at their average interval or else a week later.
+pub fn guess_next(days: [Date]) -> Date {
   require days.size > 0
 
-  if days.size == 1 { return 7 }
-  time.days_between(days[0], days[days.size - 1]) / (days.size - 1)
+  last = days[days.size - 1]
+  gap = if days.size == 1 { 7 } else { time.days_between(days[0], last) / (days.size - 1) }
+  calendar.days_after(last, gap)
 }
 
 // More families come as their money runs low, so the best guide to an opening is those in the same

@@ -16,6 +16,12 @@ pub fn months_after(day: Date, months: Int) -> Date {
   day.plus_months(months) else panic("the pantry's dates are far from the calendar's ends")
 }
 
+// Food is good through its use-by day. Without one, it keeps.
+pub fn is_good_on(use_by: Date?, day: Date) -> Bool {
+  last = use_by else return true
+  day <= last
+}
+
 pub const weeks_in_month = 4
 
 // Counts from 0. The last week runs from the 22nd to the end of the month.

@@ -1,6 +1,7 @@
 // What a plan is made from: the openings of the month ahead, the food that's here, and the food
 // that's hoped for. Servings are counted in hundredths, so that the arithmetic is exact.
 import time { Date }
+import ./calendar
 import ./limits { Crowd }
 import ./rules
 
@@ -52,10 +53,7 @@ pub data Stock {
   here_last_time: Size = 0,  // Those of either kind that came by the calendar's previous opening.
 }
 
-pub fn Stock.is_good_on(self, day: Date) -> Bool {
-  use_by = @use_by else return true
-  day <= use_by
-}
+pub fn Stock.is_good_on(self, day: Date) -> Bool { calendar.is_good_on(@use_by, day) }
 
 pub fn Stock.servings(self) -> Int { @packages * @per_package }
 
@@ -95,10 +93,7 @@ pub fn Outlook.held_over(self, stock: [Stock]) -> Size {
 // A likely donation. It hasn't come yet, and is already discounted by the chance that it won't.
 pub data Hope { day: Date, servings: Size, use_by: Date? }
 
-pub fn Hope.is_good_on(self, day: Date) -> Bool {
-  use_by = @use_by else return true
-  day <= use_by
-}
+pub fn Hope.is_good_on(self, day: Date) -> Bool { calendar.is_good_on(@use_by, day) }
 
 // The hoped-for servings that the plan counts on at this session. There are none at the first (rule
 // 3), and a donation that's due on the day of a session may come too late for it. The shopping list

@@ -4,7 +4,7 @@ import sql { Row }
 import time { Date }
 import server/db { Tx }
 import server/http
-import ./access
+import ./access { Visits }
 import ./amounts { Households, Spread }
 import ./attendance { Turnout }
 import ./calendar
@@ -36,12 +36,7 @@ pub data Situation {
 // A lot that isn't empty, and whose day is after the opening.
 pub data SetAsideLot is Row { id: Int, food_id: Int, until: Date, remaining: Int, use_by: Date? }
 
-pub fn SetAsideLot.is_good_on(self, day: Date) -> Bool {
-  use_by = @use_by else return true
-  day <= use_by
-}
-
-const history_months = 3
+pub fn SetAsideLot.is_good_on(self, day: Date) -> Bool { calendar.is_good_on(@use_by, day) }
 
 pub fn load(edit tx: Tx, which: WhichOpening) -> Situation {
   today = calendar.today()
@@ -80,6 +75,14 @@ pub spec fn Situation.is_named(self, food_id: Int, name: Str) -> Bool {
   @foods.get(food_id) is some(food) and food.name == name
 }
 
+const history_months = 3
+
+// The history that a plan for this day goes by, both for its crowds and for guessing its calendar.
+fn recent_visits(day: Date) -> sql.Rows<Visits> {
+  since = calendar.months_after(day, -history_months)
+  access.visits().where("day >= {since} and day < {day}").read_only()
+}
+
 fn load_outlook(edit tx: Tx, from: Date) -> Outlook {
   // A month has at most 31 openings, and the outlook also needs the one after those.
   scheduled =
@@ -89,8 +92,7 @@ fn load_outlook(edit tx: Tx, from: Date) -> Outlook {
   }
 
   history = tx.all<Turnout>("""
-    select day, household_size, count(*) as households from {access.visits()}
-    where day >= {calendar.months_after(from, -history_months)} and day < {from}
+    select day, household_size, count(*) as households from {recent_visits(from)}
     group by day, household_size order by day
     """)
 
@@ -116,12 +118,11 @@ pub fn load_reopening(edit tx: Tx, opening: Date) -> Date {
 
   past = tx.all<Date>("""
     select day from {access.openings()}
-    where day >= {calendar.months_after(opening, -history_months)} and day < {opening}
-      and exists (select from {access.visits()} where visit.day = opening.day)
+    where exists (select from {recent_visits(opening)} where visit.day = opening.day)
     order by day
     """)
 
-  calendar.days_after(opening, attendance.usual_gap(past + [opening]))
+  attendance.guess_next(past + [opening])
 }
 
 data StockRow is Row {
