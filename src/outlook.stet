@@ -49,29 +49,12 @@ pub data Stock {
   packages: Size,
   per_package: PerPackage,
   use_by: Date?,
-  set_aside: Size = 0,       // More of them, besides `packages`, whose day is after the opening.
-  here_last_time: Size = 0,  // Those of either kind that came by the calendar's previous opening.
+  here_last_time: Size = 0,  // How many had come by the calendar's previous opening.
 }
 
 pub fn Stock.is_good_on(self, day: Date) -> Bool { calendar.is_good_on(@use_by, day) }
 
 pub fn Stock.servings(self) -> Int { @packages * @per_package }
-
-// The stock that the opening's plan divides up. What's set aside is left out, unless it won't last
-// until the pantry opens again, since such food is never held back.
-pub fn Outlook.at_hand(self, stock: [Stock]) -> List<Stock> {
-  claim result
-    == stock.map(lot => lot.at_hand(@sessions[0].reopens_on)).filter(lot => lot.packages > 0)
-
-  stock.map(lot => lot.at_hand(@first().reopens_on)).filter(lot => lot.packages > 0)
-}
-
-pub fn Stock.at_hand(self, reopens_on: Date) -> Stock {
-  claim rules.is_at_hand(result, self, reopens_on)
-
-  released = if @is_good_on(reopens_on) { 0 } else { @set_aside }
-  Stock { ..self, packages: @packages + released, set_aside: @set_aside - released }
-}
 
 // The last session at which this food can go out, or none if it outlasts them all.
 pub fn Outlook.last_chance(self, stock: Stock) -> Size? {

@@ -9,17 +9,19 @@ part proofs/plans
 
 import ./amounts { Spread }
 import ./groups { Group }
+import ./holdings { Holding }
 import ./limits { sizes }
 import ./outlook { Outlook, Session, Stock }
 import ./rationing { BestOpening }
 import ./rules {
-  expires_before, is_divided_fairly, is_fair, is_no_worse, keeps_its_word, shows, shows_food,
-  shows_foods, shows_kept, shows_lots, shows_section, shows_session, shows_shelf, size_of,
+  expires_before, is_divided_fairly, is_fair, is_no_worse, keeps_its_word, lasting, shows,
+  shows_food, shows_foods, shows_kept, shows_lots, shows_section, shows_session, shows_shelf,
+  size_of,
 }
 import ./sections { Section, Stack }
 import ./servings { Servings }
 import ./shelf { Portion, Shelf }
-import ./situation { SetAsideLot, Situation, WhichOpening }
+import ./situation { Situation, WhichOpening }
 
 pub fn add_routes(edit router: http.Router<Text>) { router.query("GET /plan", show_plan) }
 
@@ -81,13 +83,14 @@ pub fn make(known: Situation) -> Plan {
 
   // Food that's good now, but won't be when the pantry opens again, is all offered freely, even if
   // it's set aside.
-  claim every lot in known.stock {
+  claim every holding in known.holdings {
+    lot = holding.stock
     is_last_chance = not expires_before(lot, result.day) and expires_before(lot, result.reopens_on)
-    if is_last_chance and lot.packages + lot.set_aside > 0 and known.foods.has(lot.food_id) {
+    if is_last_chance and rules.packages_in(holding) > 0 and known.foods.has(lot.food_id) {
       any batch in result.offer_freely {
         batch.food_id == lot.food_id
           and batch.use_by == lot.use_by
-          and batch.packages == lot.packages + lot.set_aside
+          and batch.packages == rules.packages_in(holding)
       }
     }
   }
@@ -108,7 +111,7 @@ fn plan_shelves(known: Situation) -> List<Shelf> {
   claim every at, group in Group.all {
     best = known.best_openings.get(group) else BestOpening {}
     week = 7 * 100 * group.daily_servings
-    stock = known.outlook.at_hand(known.stock_of(group))
+    stock = holdings.at_hand(known.holdings_of(group), known.outlook.sessions[0].reopens_on)
     result[at] == shelf.plan(known.outlook, stock, known.hopes_of(group), best, week)
   }
 
@@ -116,9 +119,9 @@ fn plan_shelves(known: Situation) -> List<Shelf> {
 
   var shelves = List<Shelf>()
   for group in Group.all {
-    (stock, hopes) = (known.outlook.at_hand(known.stock_of(group)), known.hopes_of(group))
+    stock = holdings.at_hand(known.holdings_of(group), known.outlook.first().reopens_on)
     best = known.best_openings.get(group) else BestOpening {}
-    planned = shelf.plan(known.outlook, stock, hopes, best, group.full_share())
+    planned = shelf.plan(known.outlook, stock, known.hopes_of(group), best, group.full_share())
     prove is_sound(planned, known, group)
     shelves.push(planned)
   }
@@ -132,7 +135,8 @@ fn describe(known: Situation, planned: [Shelf]) -> Plan {
 
   opening = known.outlook.first()
   free = planned.flat_map(each => each.portions.filter(portion => portion.free > 0))
-  too_old = known.outlook.at_hand(known.stock).filter(lot => not lot.is_good_on(opening.day))
+  too_old = holdings.at_hand(known.holdings, opening.reopens_on)
+    .filter(lot => not lot.is_good_on(opening.day))
   Plan {
     day: opening.day,
     reopens_on: opening.reopens_on,
@@ -145,7 +149,7 @@ fn describe(known: Situation, planned: [Shelf]) -> Plan {
     })),
     give_away_now: batches(known, too_old.filter(lot => lot.is_good_on(known.today))),
     discard: batches(known, too_old.filter(lot => not lot.is_good_on(known.today))),
-    set_aside: kept_lots(known, known.set_aside.filter(lot => lot.is_good_on(opening.reopens_on))),
+    set_aside: kept_lots(known, opening.reopens_on),
   }
 }
 
@@ -278,13 +282,36 @@ fn batches(known: Situation, lots: [Stock]) -> List<Batch> {
   })
 }
 
-fn kept_lots(known: Situation, lots: [SetAsideLot]) -> List<KeptLot> {
-  claim shows_kept(result, known, lots)
+fn kept_lots(known: Situation, reopens_on: Date) -> List<KeptLot> {
+  claim shows_kept(result, known, reopens_on)
 
-  lots.map(lot => KeptLot {
+  var kept = List<KeptLot>()
+  for at, holding in known.holdings {
+    invariant every lot in kept { known.is_named(lot.food_id, lot.name) }
+    invariant kept.map(lot => (lot.lot_id, lot.food_id, lot.until, lot.packages))
+      == known.holdings[..at]
+        .filter(each => not expires_before(each.stock, reopens_on))
+        .flat_map(each => rules.lots_left(each))
+
+    if holding.is_kept(reopens_on) { kept.append(describe_lots(known, holding)) }
+  }
+
+  spec unsorted = kept
+  kept.sort_by(lot => lot.lot_id)
+  proof permutation_map(kept, unsorted, lot => (lot.lot_id, lot.food_id, lot.until, lot.packages))
+  kept
+}
+
+fn describe_lots(known: Situation, holding: Holding) -> List<KeptLot> {
+  claim result.map(lot => (lot.lot_id, lot.food_id, lot.until, lot.packages))
+    == rules.lots_left(holding)
+  claim every lot in result { known.is_named(lot.food_id, lot.name) }
+
+  food_id = holding.stock.food_id
+  holding.set_aside.filter(lot => lot.remaining > 0).map(lot => KeptLot {
     lot_id: lot.id,
-    food_id: lot.food_id,
-    name: known.food(lot.food_id).name,
+    food_id,
+    name: known.food(food_id).name,
     until: lot.until,
     packages: lot.remaining,
   })

@@ -6,25 +6,28 @@ import time { Date }
 import ./allowance { Allowance }
 import ./amounts { Spread }
 import ./groups { Group }
+import ./holdings { Holding }
 import ./limits { people_in, sizes }
 import ./outlook { Hope, Outlook, Session, Stock }
 import ./plans { Attendance, Batch, FoodPlan, KeptLot, Plan, SectionPlan, ShelfPlan }
 import ./rationing { BestOpening, Rationing }
 import ./sections { Section }
 import ./shelf { Portion, Shelf }
-import ./situation { SetAsideLot, Situation }
+import ./situation { Situation }
 
 pub spec fn expires_before(lot: Stock, day: Date) -> Bool {
   lot.use_by is some(last) and last < day
 }
 
-// What's set aside counts only if it won't last until the pantry opens again.
-pub spec fn packages_at_hand(lot: Stock, reopens_on: Date) -> Int {
-  if expires_before(lot, reopens_on) { lot.packages + lot.set_aside } else { lot.packages }
+pub spec fn packages_in(holding: Holding) -> Int {
+  holding.stock.packages + holding.set_aside.sum(lot => lot.packages)
 }
 
-pub spec fn is_at_hand(part: Stock, lot: Stock, reopens_on: Date) -> Bool {
-  part.packages == packages_at_hand(lot, reopens_on)
+// What's set aside counts only if it won't last until the pantry opens again.
+pub spec fn is_at_hand(part: Stock, holding: Holding, reopens_on: Date) -> Bool {
+  lot = holding.stock
+  part.packages
+      == (if expires_before(lot, reopens_on) { packages_in(holding) } else { lot.packages })
     and part.food_id == lot.food_id
     and part.per_package == lot.per_package
     and part.use_by == lot.use_by

@@ -46,7 +46,7 @@ fn make(known: Situation, budget: Cost) -> ShoppingList {
   claim result.total.units == result.buy.sum(line => line.cost.units)
   claim result.total <= budget and result.total + result.unspent == budget
 
-  aisles = Group.all.map(group => aisle(known, group, known.stock_of(group)))
+  aisles = Group.all.map(group => aisle(known, group, ordinary_stock(known, group)))
   baskets = shopping.spend(budget.units, aisles)
 
   var buy = List<Line>(), effects = List<Effect>()
@@ -54,7 +54,8 @@ fn make(known: Situation, budget: Cost) -> ShoppingList {
     invariant buy.sum(line => line.cost.units) == shopping.bill(baskets[..at])
 
     buy.append(lines(known, baskets[at]))
-    after = aisle(known, group, known.stock_of(group) + baskets[at].map(each => each.stock()))
+    after =
+      aisle(known, group, ordinary_stock(known, group) + baskets[at].map(each => each.stock()))
     effects.push(Effect {
       group,
       percent_before: aisles[at].leanest_percent(),
@@ -79,6 +80,11 @@ spec fn is_in_catalog(offer: Offer, known: Situation) -> Bool {
     and food.price is some(price)
     and offer.price == price.units
     and offer.per_package == food.servings.units
+}
+
+// The list goes without what's set aside, even if the plan offers that freely.
+fn ordinary_stock(known: Situation, group: Group) -> List<Stock> {
+  known.holdings_of(group).map(each => each.stock)
 }
 
 // The shopping is taken to be done just before the opening.

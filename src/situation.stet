@@ -10,12 +10,13 @@ import ./attendance { Turnout }
 import ./calendar
 import ./foods { Food }
 import ./groups { Group }
+import ./holdings { Holding }
 import ./limits
 import ./openings { Opening }
-import ./outlook { Hope, Outlook, Stock }
+import ./outlook { Hope, Outlook }
 import ./pledges
 import ./rationing { BestOpening }
-import ./servings { PackageServings, Servings }
+import ./servings { Servings }
 import ./splits { Split }
 import ./supply { Gift }
 
@@ -26,17 +27,11 @@ pub data Situation {
   today: Date,
   outlook: Outlook,
   foods: Map<Int, Food>,
-  stock: List<Stock>,
-  set_aside: List<SetAsideLot>,  // In order of id. `stock` counts these packages too.
+  holdings: List<Holding>,
   hopes: Map<Group, List<Hope>>,
   best_openings: Map<Group, BestOpening>,
   spreads: Map<Group, Spread>,
 }
-
-// A lot that isn't empty, and whose day is after the opening.
-pub data SetAsideLot is Row { id: Int, food_id: Int, until: Date, remaining: Int, use_by: Date? }
-
-pub fn SetAsideLot.is_good_on(self, day: Date) -> Bool { calendar.is_good_on(@use_by, day) }
 
 pub fn load(edit tx: Tx, which: WhichOpening) -> Situation {
   today = calendar.today()
@@ -46,8 +41,7 @@ pub fn load(edit tx: Tx, which: WhichOpening) -> Situation {
     today,
     outlook,
     foods: Map.of(tx.all<Food>("select * from {access.foods()}"), food => (food.id.value, food)),
-    stock: load_stock(edit tx, outlook.first().day),
-    set_aside: load_set_aside(edit tx, outlook.first().day),
+    holdings: holdings.load(edit tx, outlook.first().day),
     hopes: load_hopes(edit tx, today, outlook.sessions[outlook.sessions.size - 1].day),
     best_openings: load_best_openings(edit tx, outlook.first().day),
     spreads: load_spreads(edit tx),
@@ -58,11 +52,12 @@ pub fn Situation.food(self, id: Int) -> read Food {
   @foods.get(id) else panic("every lot's food is in the catalog")
 }
 
-pub fn Situation.stock_of(self, group: Group) -> List<Stock> {
-  claim result
-    == @stock.filter(lot => @foods.get(lot.food_id) is some(food) and food.group == group)
+pub fn Situation.holdings_of(self, group: Group) -> List<Holding> {
+  claim result == @holdings.filter(
+    each => @foods.get(each.stock.food_id) is some(food) and food.group == group
+  )
 
-  @stock.filter(stock => @food(stock.food_id).group == group)
+  @holdings.filter(each => @food(each.stock.food_id).group == group)
 }
 
 pub fn Situation.hopes_of(self, group: Group) -> List<Hope> {
@@ -123,57 +118,6 @@ pub fn load_reopening(edit tx: Tx, opening: Date) -> Date {
     """)
 
   attendance.guess_next(past + [opening])
-}
-
-data StockRow is Row {
-  food_id: Int,
-  packages: Size,
-  set_aside: Size,
-  servings: PackageServings,
-  use_by: Date?,
-  here_last_time: Size,
-}
-
-// What was taken at the opening itself is counted back in. Otherwise its limits would fall as the
-// day went on, and the families at the end of the line would get less. A lot that has since
-// been redated as expired isn't, as only what's left of it can be discarded.
-fn load_stock(edit tx: Tx, opening: Date) -> List<Stock> {
-  rows = tx.all<StockRow>("""
-    select part.food_id, food.servings, part.use_by,
-      sum(case when part.set_aside_until > {opening} then 0 else part.packages end) as packages,
-      sum(case when part.set_aside_until > {opening} then part.packages else 0 end) as set_aside,
-      coalesce(sum(part.packages) filter (
-        where part.received_on <= (select max(day) from {access.openings()} where day < {opening})
-      ), 0) as here_last_time
-    from (
-      select food_id, use_by, received_on, set_aside_until, remaining as packages
-      from {access.lots()} where remaining > 0
-      union all
-      select lot.food_id, lot.use_by, lot.received_on, lot.set_aside_until, taking.packages
-      from {access.visits()}
-        join {access.takings()} on taking.visit_id = visit.id
-        join {access.lots()} on lot.id = taking.lot_id
-      where visit.day = {opening} and (lot.use_by is null or lot.use_by >= visit.day)
-    ) part join {access.foods()} on food.id = part.food_id
-    group by part.food_id, food.servings, part.use_by
-    order by part.use_by, part.food_id
-    """)
-
-  rows.map(row => Stock {
-    food_id: row.food_id,
-    packages: row.packages,
-    per_package: row.servings.units,
-    use_by: row.use_by,
-    set_aside: row.set_aside,
-    here_last_time: row.here_last_time,
-  })
-}
-
-fn load_set_aside(edit tx: Tx, opening: Date) -> List<SetAsideLot> {
-  tx.all<SetAsideLot>("""
-    select id, food_id, set_aside_until as until, remaining, use_by from {access.lots()}
-    where remaining > 0 and set_aside_until > {opening} order by id
-    """)
 }
 
 data Delivered is Row { food_group: Group, day: Date, servings: Servings, use_by: Date? }

@@ -13,6 +13,7 @@ import ./access
 import ./amounts { Packages }
 import ./calendar { Day }
 import ./foods
+import ./holdings
 import ./lots { Lot, Part }
 import ./openings { Opening }
 import ./situation
@@ -64,15 +65,13 @@ fn add_visit(_: SignedIn<Text>, edit tx: Tx, new: NewVisit) -> Created<Visit> {
 }
 
 // Chooses the lots that expire soonest. One that's dated after the visit comes later, since it can
-// only be the right one if it was recorded late. One that's set aside comes last, unless it's free
-// because it won't last until the pantry opens again.
+// only be the right one if it was recorded late. One that's kept aside comes last.
 fn choose_lots(edit tx: Tx, food_id: Int, total: Int, day: Date, reopens_on: Date) -> List<Part> {
   food = foods.find(edit tx, food_id)
   usable = tx.all<Lot>("""
     select * from {access.lots()}
     where food_id = {food.id} and remaining > 0 and (use_by is null or use_by >= {day})
-    order by (set_aside_until > {day} and (use_by is null or use_by >= {reopens_on})) is true,
-      received_on > {day}, use_by nulls last, id
+    order by {holdings.is_kept_lot(day, reopens_on)}, received_on > {day}, use_by nulls last, id
     limit {total}
     """)
 

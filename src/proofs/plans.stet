@@ -1,13 +1,16 @@
 // The steps behind the claims in plans.stet.
 part of plans
 
-spec fn in_group(known: Situation, group: Group) -> [Stock] {
-  known.stock.filter(lot => known.foods.get(lot.food_id) is some(food) and food.group == group)
+spec fn in_group(known: Situation, group: Group) -> [Holding] {
+  known.holdings.filter(
+    each => known.foods.get(each.stock.food_id) is some(food) and food.group == group
+  )
 }
 
 spec fn usable(known: Situation, group: Group) -> [Stock] {
-  known.outlook.at_hand(in_group(known, group))
-    .filter(lot => not expires_before(lot, known.outlook.sessions[0].day))
+  opening = known.outlook.sessions[0]
+  holdings.at_hand(in_group(known, group), opening.reopens_on)
+    .filter(lot => not expires_before(lot, opening.day))
 }
 
 // What these proofs use of the claims of `shelf.plan`.
@@ -15,23 +18,13 @@ spec fn is_sound(planned: Shelf, known: Situation, group: Group) -> Bool {
   opaque
   (portions, opening) = (planned.portions, known.outlook.sessions[0])
   is_permutation(portions.map(portion => portion.stock), usable(known, group))
-    and known.outlook.at_hand(in_group(known, group)) returns _
-    and (every lot in in_group(known, group) { lot.at_hand(opening.reopens_on) returns _ })
+    and holdings.at_hand(in_group(known, group), opening.reopens_on) returns _
+    and (every each in in_group(known, group) { each.at_hand(opening.reopens_on) returns _ })
     and every portion in portions {
       (portion.free == 0 or portion.stock.use_by is not none)
         and (portion.free == portion.stock.packages
           or not expires_before(portion.stock, opening.reopens_on))
     }
-}
-
-spec fn lasting(lot: Stock, food_id: Int, opening: Session) -> Int {
-  if lot.food_id == food_id
-      and not expires_before(lot, opening.day)
-      and not expires_before(lot, opening.reopens_on) {
-    lot.packages
-  } else {
-    0
-  }
 }
 
 proof fn shelf_keeps_its_word(shown: ShelfPlan, known: Situation, group: Group, planned: Shelf) {
@@ -41,7 +34,8 @@ proof fn shelf_keeps_its_word(shown: ShelfPlan, known: Situation, group: Group, 
   (portions, opening) = (planned.portions, known.outlook.sessions[0])
   prove every portion in portions { not expires_before(portion.stock, opening.day) }
   prove every food in shown.foods {
-    food.put_out + food.held_back <= known.stock.sum(lot => lasting(lot, food.food_id, opening))
+    food.put_out + food.held_back
+      <= known.holdings.sum(each => lasting(each.stock, food.food_id, opening))
   } by {
     id = food.food_id
     prove shows_food(food, known, portions)
@@ -52,26 +46,25 @@ proof fn shelf_keeps_its_word(shown: ShelfPlan, known: Situation, group: Group, 
       lot => lasting(lot, id, opening),
     )
     prove usable(known, group).sum(lot => lasting(lot, id, opening))
-      <= known.outlook.at_hand(in_group(known, group)).sum(lot => lasting(lot, id, opening))
-    set_aside_stays_out(known.outlook, in_group(known, group), id)
-    prove in_group(known, group).sum(lot => lasting(lot, id, opening))
-      <= known.stock.sum(lot => lasting(lot, id, opening))
+      <= holdings.at_hand(in_group(known, group), opening.reopens_on)
+        .sum(lot => lasting(lot, id, opening))
+    set_aside_stays_out(in_group(known, group), id, opening)
+    prove in_group(known, group).sum(each => lasting(each.stock, id, opening))
+      <= known.holdings.sum(each => lasting(each.stock, id, opening))
   }
 }
 
 // What's set aside adds nothing to the food that lasts, which is all that can be put out.
-proof fn set_aside_stays_out(outlook: Outlook, stock: [Stock], food_id: Int) {
-  spec opening = outlook.sessions[0]
+proof fn set_aside_stays_out(here: [Holding], food_id: Int, opening: Session) {
+  require holdings.at_hand(here, opening.reopens_on) returns _
+  require every each in here { each.at_hand(opening.reopens_on) returns _ }
 
-  require outlook.at_hand(stock) returns _
-  require every each in stock { each.at_hand(opening.reopens_on) returns _ }
-
-  claim outlook.at_hand(stock).sum(lot => lasting(lot, food_id, opening))
-    <= stock.sum(lot => lasting(lot, food_id, opening))
+  claim holdings.at_hand(here, opening.reopens_on).sum(lot => lasting(lot, food_id, opening))
+    <= here.sum(each => lasting(each.stock, food_id, opening))
 }
 
-spec fn is_all_free(portion: Portion, lot: Stock, opening: Session) -> Bool {
-  rules.is_at_hand(portion.stock, lot, opening.reopens_on)
+spec fn is_all_free(portion: Portion, holding: Holding, opening: Session) -> Bool {
+  rules.is_at_hand(portion.stock, holding, opening.reopens_on)
     and portion.free == portion.stock.packages
 }
 
@@ -84,14 +77,15 @@ proof fn free_food_is_listed(shown: [Batch], known: Situation, planned: [Shelf])
   require shows_lots(shown, known, free.map(each => Stock { ..each.stock, packages: each.free }))
 
   claim every batch in shown { batch.use_by is some(last) and not last < opening.day }
-  claim every lot in known.stock {
+  claim every holding in known.holdings {
+    lot = holding.stock
     is_last_chance =
       not expires_before(lot, opening.day) and expires_before(lot, opening.reopens_on)
-    if is_last_chance and lot.packages + lot.set_aside > 0 and known.foods.has(lot.food_id) {
+    if is_last_chance and rules.packages_in(holding) > 0 and known.foods.has(lot.food_id) {
       any batch in shown {
         batch.food_id == lot.food_id
           and batch.use_by == lot.use_by
-          and batch.packages == lot.packages + lot.set_aside
+          and batch.packages == rules.packages_in(holding)
       }
     }
   }
@@ -105,25 +99,32 @@ proof fn free_food_is_listed(shown: [Batch], known: Situation, planned: [Shelf])
     prove is_sound(each, known, Group.all[at])
   }
 
-  prove every lot in known.stock {
+  prove every holding in known.holdings {
+    lot = holding.stock
     if not expires_before(lot, opening.day)
         and expires_before(lot, opening.reopens_on)
-        and lot.packages + lot.set_aside > 0
+        and rules.packages_in(holding) > 0
         and known.foods.has(lot.food_id) {
-      any portion in free { is_all_free(portion, lot, opening) }
+      any portion in free { is_all_free(portion, holding, opening) }
     }
   } by {
-    food = known.foods[lot.food_id]
+    food = known.foods[holding.stock.food_id]
     at = Int(food.group)
-    stock = in_group(known, food.group)
-    prove stock.has(lot)
+    here = in_group(known, food.group)
+    prove here.has(holding)
     prove is_sound(planned[at], known, food.group)
-    released = lot.at_hand(opening.reopens_on)
-    prove known.outlook.at_hand(stock) returns _
-    prove every each in stock { each.at_hand(opening.reopens_on) returns _ }
-    prove lot.at_hand(opening.reopens_on) returns _
+    released = holding.at_hand(opening.reopens_on)
+    prove holdings.at_hand(here, opening.reopens_on) returns _
+    prove every each in here { each.at_hand(opening.reopens_on) returns _ }
+    prove holding.at_hand(opening.reopens_on) returns _
+    prove rules.is_at_hand(released, holding, opening.reopens_on) and released.packages > 0
+    prove holdings.at_hand(here, opening.reopens_on).has(released)
+    prove usable(known, food.group).has(released)
     prove planned[at].portions.map(each => each.stock).has(released)
-    prove any portion in planned[at].portions { is_all_free(portion, lot, opening) }
+    prove any portion in planned[at].portions { is_all_free(portion, holding, opening) }
+    prove any portion in planned[at].portions.filter(each => each.free > 0) {
+      is_all_free(portion, holding, opening)
+    }
   }
 }
 

@@ -5,8 +5,8 @@ part of rules
 pub spec fn shows(plan: Plan, known: Situation, planned: [Shelf]) -> Bool {
   (sessions, opening) = (known.outlook.sessions, known.outlook.sessions[0])
   free = planned.flat_map(each => each.portions.filter(portion => portion.free > 0))
-  too_old = known.outlook.at_hand(known.stock).filter(lot => expires_before(lot, opening.day))
-  kept = known.set_aside.filter(lot => not (lot.use_by is some(last) and last < opening.reopens_on))
+  too_old = holdings.at_hand(known.holdings, opening.reopens_on)
+    .filter(lot => expires_before(lot, opening.day))
 
   plan.day == opening.day
     and plan.reopens_on == opening.reopens_on
@@ -26,7 +26,7 @@ pub spec fn shows(plan: Plan, known: Situation, planned: [Shelf]) -> Bool {
       too_old.filter(lot => not expires_before(lot, known.today)),
     )
     and shows_lots(plan.discard, known, too_old.filter(lot => expires_before(lot, known.today)))
-    and shows_kept(plan.set_aside, known, kept)
+    and shows_kept(plan.set_aside, known, opening.reopens_on)
 }
 
 pub spec fn shows_session(shown: Attendance, session: Session) -> Bool {
@@ -80,15 +80,22 @@ pub spec fn shows_lots(shown: [Batch], known: Situation, lots: [Stock]) -> Bool 
   }
 }
 
-pub spec fn shows_kept(shown: [KeptLot], known: Situation, lots: [SetAsideLot]) -> Bool {
+// In order of id, it has just the set-aside lots that last to that day, and aren't empty.
+pub spec fn shows_kept(shown: [KeptLot], known: Situation, reopens_on: Date) -> Bool {
   opaque
-  shown.size == lots.size and every at, lot in lots {
-    shown[at].lot_id == lot.id
-      and shown[at].food_id == lot.food_id
-      and known.is_named(lot.food_id, shown[at].name)
-      and shown[at].until == lot.until
-      and shown[at].packages == lot.remaining
-  }
+  kept = known.holdings.filter(each => not expires_before(each.stock, reopens_on))
+  is_permutation(
+    shown.map(lot => (lot.lot_id, lot.food_id, lot.until, lot.packages)),
+    kept.flat_map(each => lots_left(each)),
+  )
+    and (every lot in shown { known.is_named(lot.food_id, lot.name) })
+    and every at in 1..shown.size { shown[at - 1].lot_id <= shown[at].lot_id }
+}
+
+pub spec fn lots_left(holding: Holding) -> [(Int, Int, Date, Int)] {
+  holding.set_aside
+    .filter(lot => lot.remaining > 0)
+    .map(lot => (lot.id, holding.stock.food_id, lot.until, Int(lot.remaining)))
 }
 
 // What a family can rely on, said of the reply and the stock alone.
@@ -102,18 +109,21 @@ pub spec fn keeps_its_word(shown: ShelfPlan, known: Situation) -> Bool {
   // back.
   is_here_and_lasts = every food in shown.foods {
     food.put_out + food.held_back
-      <= known.stock.sum(
-        lot => if lot.food_id == food.food_id
-            and not expires_before(lot, opening.day)
-            and not expires_before(lot, opening.reopens_on) {
-          lot.packages
-        } else {
-          0
-        }
-      )
+      <= known.holdings.sum(each => lasting(each.stock, food.food_id, opening))
   }
 
   grows_with_size and is_enough and is_here_and_lasts
+}
+
+// The lot's packages, if it's of this food and lasts until the pantry opens again.
+pub spec fn lasting(lot: Stock, food_id: Int, opening: Session) -> Int {
+  if lot.food_id == food_id
+      and not expires_before(lot, opening.day)
+      and not expires_before(lot, opening.reopens_on) {
+    lot.packages
+  } else {
+    0
+  }
 }
 
 // ## Sections
