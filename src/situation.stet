@@ -4,7 +4,7 @@ import sql { Row }
 import time { Date }
 import server/db { Tx }
 import server/http
-import ./access { Visits }
+import ./access
 import ./amounts { Households, Spread }
 import ./attendance { Turnout }
 import ./calendar
@@ -72,10 +72,11 @@ pub spec fn Situation.is_named(self, food_id: Int, name: Str) -> Bool {
 
 const history_months = 3
 
-// The history that a plan for this day goes by, both for its crowds and for guessing its calendar.
-fn recent_visits(day: Date) -> sql.Rows<Visits> {
-  since = calendar.months_after(day, -history_months)
-  access.visits().where("day >= {since} and day < {day}").read_only()
+type History {}
+
+// The days whose visits a plan for `from` goes by, both for its crowds and to guess its calendar.
+fn is_in_history(from: Date) -> sql.Fragment<History> {
+  "day >= {calendar.months_after(from, -history_months)} and day < {from}"
 }
 
 fn load_outlook(edit tx: Tx, from: Date) -> Outlook {
@@ -87,7 +88,8 @@ fn load_outlook(edit tx: Tx, from: Date) -> Outlook {
   }
 
   history = tx.all<Turnout>("""
-    select day, household_size, count(*) as households from {recent_visits(from)}
+    select day, household_size, count(*) as households from {access.visits()}
+    where {is_in_history(from)}
     group by day, household_size order by day
     """)
 
@@ -113,7 +115,8 @@ pub fn load_reopening(edit tx: Tx, opening: Date) -> Date {
 
   past = tx.all<Date>("""
     select day from {access.openings()}
-    where exists (select from {recent_visits(opening)} where visit.day = opening.day)
+    where {is_in_history(opening)}
+      and exists (select from {access.visits()} where visit.day = opening.day)
     order by day
     """)
 
