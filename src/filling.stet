@@ -1,8 +1,9 @@
 // Puts out whole packages, within the pace, the caps and the ceiling of each lot.
 part of shelf
 
-// It first tries the pace alone. Whole packages can fall short of that, and so be under every
-// ceiling anyway, and a mix that aimed lower might then choose worse ones for no reason.
+// Fills the shelf at the pace alone, and starts again under the ceilings only if that passes one.
+// Whole packages can fall short of the pace, and a mix that aimed lower might then choose worse
+// ones for no reason.
 fn put_out(portions: [Portion], rationing: Rationing) -> List<Portion> {
   proved require is_ready(portions, rationing)
   claim has_same_food(portions, result)

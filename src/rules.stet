@@ -1,5 +1,5 @@
 // The rules that claims use, and here the words that they share. Nothing in this module runs. It
-// calls none of the planner's arithmetic, so that a slip there can't change both.
+// doesn't rely on the planner's arithmetic, so that one slip can't change both.
 part rules/pace, rules/caps, rules/shelf, rules/plans
 
 import time { Date }

@@ -7,9 +7,9 @@
 //   the month's later openings have enough (rule 9, allowance.stet).
 // - The caps save each of those openings its part of what lasts to it (rule 14, caps.stet).
 //
-// An urgent pace is one that uses up dated food in time. Neither the pace nor a dated lot's ceiling
-// is ever below it, so only a cap holds such food back. The mix bounds nothing, and just chooses
-// which packages are asked for first (mix.stet).
+// An urgent pace is one that uses up dated food in time. Neither the pace nor that food's ceilings
+// are ever below it, though the caps may be. The mix bounds nothing, and just chooses which
+// packages are asked for first (mix.stet).
 part filling, proofs/shelf
 
 import time { Date }
