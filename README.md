@@ -1,44 +1,63 @@
 # Fair Shelves All Month
 
-An HTTP service on Postgres that sets a church pantry's per-household limits from its stock and likely donations, so that families who come late in the month get a comparable choice. Volunteers record donations, purchases, spoiled goods and anonymous visits. The coordinator gets shelf signs for the next opening, the foods to offer freely before they spoil, and a shopping list for a small budget.
+A church food pantry tends to be generous after a food drive and bare two weeks later. This HTTP service sets how many packages each household may take, so that families who come late in the month get a comparable choice. Volunteers record donations, purchases, spoiled goods and anonymous visits. The coordinator gets signs for the next opening, the foods to offer freely before they spoil, and a shopping list for a small budget.
 
-## Running it
-Postgres 14 or later has to be installed. This starts the server on a development database:
+## Getting an opening's limits
+You need Stet and Postgres 14 or later, and the example uses curl and jq. This starts the server on a development database, which is empty the first time:
 
     export ADMIN_TOKEN=$(openssl rand -hex 16) TIME_ZONE=America/Chicago
     stet build
     kit/bin/with-database tmp/main &
 
+Once it's up, this schedules five Mondays for ten households, records 140 cans of beans, and asks for the protein shelf's plan. The year is far off so that the example always gives the same answer.
+
+    api() { curl -sS -H "Authorization: Bearer $ADMIN_TOKEN" "127.0.0.1:8080$@"; }
+
+    api /openings --json '{"expected_households": 10,
+      "days": ["2038-03-01", "2038-03-08", "2038-03-15", "2038-03-22", "2038-03-29"]}'
+    api /foods -o /dev/null --json '{"name": "Beans", "group": "protein", "price": 0.89,
+      "package": {"quantity": 14, "unit": "oz"}, "serving": {"quantity": 4, "unit": "oz"}}'
+    api /donations -o /dev/null --json '{"food_id": 1, "packages": 140}'
+    api /plan | jq -c '.shelves[1] | .foods[0], .limits'
+
+It prints:
+
+    {"food_id":1,"name":"Beans","put_out":28,"held_back":112}
+    [1,2,3,4,5,6,7,8]
+
+So 28 cans go on the shelf on 1 March, and 112 stay in the back for the other four Mondays. The limits are for households of 1, 2, and so on up to 8 or more. The ten households are expected to have 28 people, so someone who lives alone may take one can, and a family of four may take four. `api /signs > signs.html` saves the signs to print, and `api '/shopping-list?budget=40'` says what to buy with $40.
+
 To use a database of your own, set `DATABASE_URL`. The server listens on `HOST` and `PORT`, which are 127.0.0.1 and 8080 by default, and `HOSTS` lists any other names that it's called by. `ADMIN_TOKEN` is the first coordinator's token, and only changing it revokes it.
 
-Once it's up, this opens today, stocks a shelf, records a visit and asks for advice:
+## How a plan is made
+Each food group has a shelf, and each donation or purchase is a *lot*. The *month ahead* starts at the opening that's being planned, which is called *today* here. Food is *dated* if it expires within that time. A *likely donation* is a pledge, or what donors usually bring in some week of the month.
 
-    api() { curl -sS -H "Authorization: Bearer $ADMIN_TOKEN" "127.0.0.1:8080$@"; echo; }
-    today=$(TZ=$TIME_ZONE date +%F)
+- A *full share* is a week's servings for one person: 42 of grains, 14 of protein, 35 of vegetables, 28 of fruit, 21 of dairy and 7 of other foods.
+- Food is *free* if it won't last to the following opening, or would spoil even if everyone took a full share. It doesn't count toward the limits. It's *held over* if it was here at the previous opening and this is its last, and its shelf may then put out less.
+- The *pace* is how many servings a shelf should put out today. It makes the stock and the likely donations last the month ahead, up to a full share each. It rises to match the calendar month's best opening so far, per person, as far as it can and still reach that month's end. It also rises to use up dated food in time.
+- *Today's part* of some food is what today's people get if it's shared evenly with everyone who's expected through a later opening. In the example, that's a fifth.
+- The *caps* save food for each later opening of the calendar month. Of what would last to it, no more than today's part goes out, in servings or in packages of any size and smaller. The caps come before the pace.
 
-    api /openings --json '{"days": ["'$today'"], "expected_households": 20}'
-    api /foods --json '{"name": "Black beans, 15 oz", "group": "protein", "price": 0.89,
-      "package": {"quantity": 15, "unit": "oz"}, "serving": {"quantity": 130, "unit": "g"}}'
-    api /donations --json '{"food_id": 1, "packages": 240}'
-    api /plan
-    api /signs > signs.html
-    api /visits --json '{"household_size": 3, "items": [{"food_id": 1, "packages": 2}]}'
-    api '/shopping-list?budget=40'
+Besides its `shelves`, a plan lists the food to `offer_freely`, to `give_away_now` because it will expire before the opening, and to `discard`. It also has the expected `attendance`, and the following opening in `reopens_on`. A shelf's `servings_hoped_for` are likely to be here and good at the last opening of the month ahead. NOTES.md has the finer rules.
+
+**Splitting a shelf.** A limit counts packages of any size, so the front of the line can take all the largest. Giving a shelf a *spread* splits it into `sections`, each with its own limits and sign. With a spread of 3, no package in a section holds more than 3 times the servings of another. Sections with too little are `joined`, and the shelf's own limits are its sections' sums.
+
+**Setting food aside.** A whole lot can wait in the back room until any day to come, such as Easter. Until then the shelves and the shopping list go without it, and the plan lists what's left of it in `set_aside`. If it won't last to the following opening, it's listed as free, to give away or to discard instead.
 
 ## Routes
 Every route but `GET /healthz` needs a bearer token. Those marked * are for a coordinator, and fields marked ? are optional.
 
 | Route | What it does |
 |-|-|
-| `GET /plan` | The next opening's plan (below). Today's opening is the next until midnight, unless you add `?after_today=true`, which the next two routes also take |
-| `GET /signs` | Each section's limits and foods, and how many packages of each food are free, as a page to print |
+| `GET /plan` | The next opening's plan. Today's opening is the next until midnight, unless you add `?after_today=true`, which the next two routes also take |
+| `GET /signs` | The signs for each section and for the free food, as a page to print |
 | `GET /shopping-list?budget=` * | What to buy, and what it does for each food group |
 | `GET /stock` | Unexpired packages and servings, by food group |
-| `PUT /shelves/:group/split` *, `DELETE /shelves/:group/split` * | Gives a shelf a `spread` of 2 to 10 (below), or removes it |
-| `POST /foods`, `PUT /foods/:id` *, `GET /foods` | A product in one size: `name`, `group`, `package`, `serving`?, `keeps_days`?, `price`?. A `PUT` replaces them all, but one without `keeps_days` leaves that as it was |
+| `PUT /shelves/:group/split` *, `DELETE /shelves/:group/split` * | Gives a shelf a `spread` of 2 to 10, or removes it |
+| `POST /foods`, `PUT /foods/:id` *, `GET /foods` | A product in one size: `name`, `group`, `package`, `serving`?, `keeps_days`?, `price`?. A `PUT` replaces them all, but keeps a `keeps_days` that's missing or null |
 | `POST /donations`, `POST /purchases` | A lot of stock: `food_id`, `packages`, `use_by`?, `received_on`?, and a purchase's total `cost` |
 | `GET /lots`, `DELETE /lots/:id` | Lists lots, by `food_id`? and `include_empty`?, or undoes one |
-| `PUT /lots/:id/set-aside` *, `DELETE /lots/:id/set-aside` * | Keeps a lot in the back room `until` a day after today (below), or undoes that |
+| `PUT /lots/:id/set-aside` *, `DELETE /lots/:id/set-aside` * | Keeps a lot in the back room `until` a day after today, or undoes that |
 | `POST /spoilage`, `GET /spoilage`, `DELETE /spoilage/:id` | Food that was thrown away: `lot_id`, `packages` |
 | `POST /visits`, `GET /visits?day=`, `DELETE /visits/:id` | `household_size`, `items` of `food_id` and `packages`, `day`? |
 | `POST /openings` *, `GET /openings?from=`, `DELETE /openings/:day` * | The calendar: `days`, and `expected_households`? to override the projection. The first opening needs that |
@@ -47,41 +66,6 @@ Every route but `GET /healthz` needs a bearer token. Those marked * are for a co
 | `POST /accounts/:id/token` *, `DELETE /accounts/:id/token` * | Issues or revokes an account's token |
 
 The groups are `grains`, `protein`, `vegetables`, `fruit`, `dairy` and `other`. A package or a serving is a `quantity` of `g`, `kg`, `oz`, `lb`, `ml`, `l`, `fl_oz`, `cup`, `quart`, `gallon`, `piece` or `dozen`. A long list has a `next`, to send back as `?after=`. A write that's retried with the same `Idempotency-Key` header is done once.
-
-## Reading a plan
-- `shelves` has one entry for each food group. Its `foods` say how many of each to `put_out`, soonest date first, and how many are `held_back`. It has a `spread` if one is set.
-- A shelf's `sections` come with the largest packages first. Each has its `foods`, whether it was `joined`, and `limits`, which are the packages that a household of 1, 2, … 7, and 8 or more may choose from it. The shelf's own `limits` are their sums.
-- A shelf's `servings_hoped_for` are likely to have come, and still be good, by the last opening of the month ahead.
-- Of the food that would last to a later opening of the month, no more than today's part is put out, in servings or in small packages. So a shelf may put out less than its stock suggests.
-- `offer_freely` is food that would otherwise spoil. It doesn't count toward the limits. But if it was held over from the previous opening, its shelf may put out less, or nothing, to leave enough for the month's later openings.
-- `give_away_now` will expire before the opening, and `discard` already has.
-- `set_aside` lists the lots that stay in the back room, with the `packages` that are left of each. They aren't counted as `held_back`.
-- `reopens_on` is the following opening. `reopens_on_is_guess` is true if that isn't on the calendar, and otherwise false.
-- `attendance` is who is expected at each opening of the month ahead.
-
-NOTES.md has the rules behind these numbers.
-
-## Splitting a shelf
-A limit counts packages of any size, so on a shelf with both sacks of rice and ramen, the front of the line can take all the sacks. A spread splits the shelf into sections of like-sized packages, each with its own limits and sign:
-
-    api /shelves/protein/split -X PUT --json '{"spread": 3}'
-
-With a spread of 3, no package in a section holds more than 3 times the servings of another. So of two households of one size that take their limits, neither gets more than 3 times the other's servings. A smaller spread is more even, and makes more sections. No shelf starts with one, and it takes effect at once.
-
-The section with the largest packages is shared out first, and each later one makes up for what's uneven so far. With 7 jars of peanut butter and 56 cans of beans for ten households, someone who lives alone gets no jar, but as many cans as a couple. A spread never changes what's put out, held back or free, nor the shopping list.
-
-If a section would give no expected household a package, or some size of household would get nothing from the whole shelf, sections are joined until that's no longer so, or only one is left. The plan marks those as `joined`.
-
-## Setting food aside
-Food that was given for Easter, or for the lean summer weeks, can wait in the back room until a day that you choose:
-
-    api /lots/2/set-aside -X PUT --json '{"until": "2027-03-22"}'
-
-That sets the whole lot aside at once. The day has to be after today, and needn't be on the calendar. Another `PUT` changes it, and a `DELETE` undoes it. The lot shows the day as `set_aside_until`, even once that has passed.
-
-For an opening before that day, the shelves and the shopping list are worked out without the lot, and a visit takes from it only when the food's other lots have run out. From that day on it's ordinary stock. All along, `/stock` counts it, its spoilage is recorded as usual, and it counts in projecting donations.
-
-**Food isn't kept aside to spoil.** If a lot won't last to the following opening, the plan leaves it out of `set_aside`, and lists it to be offered freely, given away or discarded. It's never put out under the limits. If it's free, visits take from it like any other lot, and it can be held-over food.
 
 ## What it doesn't do
 ### Uneven months
@@ -95,6 +79,7 @@ For an opening before that day, the shelves and the shopping list are worked out
 ### Shelves
 - **With under a package for each household, the smaller ones get none,** since a sign never promises what isn't there. With 45 cans for five openings of ten households, people who live alone get none all month.
 - **A package that's more than the pace or today's part allows stays held back,** such as a large sack or a shelf's last few cans, until more food comes. The shopping list still counts it as supply, and may even buy one that the plan won't put out.
+- **The caps are counted by lot,** so a food with several dates may leave a little in the back that they'd have room for.
 - **A full share caps a shelf, however much it has.** If its packages are large, such as bags of sugar, only a few go out, and smaller households get none.
 - **A joined section can still favor early arrivals,** as a shelf with no spread can. Its packages differ by more than the spread, those who come first can choose the largest, and its sign gives no warning.
 - **A split shelf can have more left at closing,** since each section may leave almost a package for each household. Its sections can also differ from one opening to the next.
@@ -123,42 +108,30 @@ For an opening before that day, the shelves and the shopping list are worked out
 - **The log says who recorded a visit, and when.** It never has the household's size or food, but someone who can read both the log and the visits could match them up by their order. For a day, the record of an `Idempotency-Key` also has the caller, the time and a hash of the request.
 
 ## What's proved, and what's tested
-The proofs start from what has been read and projected, and end at the values of a reply. So they take these as given: the stock, which of it is set aside, which came by the previous opening, the catalog, the spreads, the openings and their crowds, the likely donations, and the month's best opening so far. On an opening's own day, the stock is as it was before that day's visits. The proofs don't promise that a request gets an answer. The rules' numbers are those in NOTES.md.
+The proofs are about one reply, and don't promise that a request gets one. They start from what has been read from the database and projected, so they take the stock, the calendar, the crowds, the likely donations and the month's best opening as given. The rules' numbers are those in NOTES.md.
 
-Proved of `/plan`:
-- **Limits (rule 1)** are whole packages, and a larger household never gets a lower one, in each section and on the whole shelf.
-- **Food that won't last (rule 2)** to the following opening is all offered freely, even if it's set aside, and none of it is held back. Food that has expired by the opening is never put out or offered, and is listed to be given away or discarded. The plan says whether the following opening's day is a guess.
-- **Only real stock goes out (rule 3).** A plan divides up exactly the unexpired packages that are here and aren't kept aside, and each food that's put out is in exactly one section. Every section has enough for every expected household to take its limit, with less than a package per household left over. If a package is put out for each household, every size gets at least one.
-- **No set-aside package is put out (rule 13).** Of each food, what's put out and held back is no more than the packages that aren't set aside. `set_aside` lists just those set-aside lots that last to the following opening. Finding which lots are set aside for an opening is only tested.
-- **A split shelf is even to within its spread (rule 10).** Of two households of one size that take their limits, neither gets more than the spread times the other's servings, unless a section is marked `joined`. That sections are joined only when they have to be is only tested.
-- **Splitting leaves nobody with nothing (rule 11)** who would have had something from the whole shelf. A shelf with no spread has at most one section, with the whole shelf's limits.
-- **A spread doesn't change what's put out, held back or free (rule 12).**
+These are proved of every plan:
+- **Limits are whole packages,** and a larger household never gets a lower one (rule 1).
+- **Food that won't last** to the following opening is all free, even if it's set aside. Expired food is never put out or offered, and is listed to give away or discard (rule 2). The plan says whether the following opening is a guess.
+- **Only real stock goes out** (rule 3). Each food that's put out is in one section. That has enough for every expected household, with less than a package each left over. If a shelf puts out a package for each household, every size gets one.
+- **No set-aside package is put out** (rule 13), and `set_aside` lists just the lots that are kept.
+- **A split shelf is even.** Of two households of one size that take their limits, neither gets more than the spread times the other's servings, unless a section is joined (rule 10). Splitting leaves nobody with nothing who would have had something (rule 11), and doesn't change what's put out, held back or free (rule 12).
 
-**That late families get a comparable choice (rule 4) is proved only in part.** The proofs below are about one plan, and not a whole month. They leave out the lots that are kept aside, and "dated" means food that expires within the month ahead. What's left for later openings is what's held back plus the likely donations that would still be good.
-- **Each later opening of the month is saved its part (rule 14).** Of the food that isn't free and would last to it, with the likely donations, no more than today's part goes out: in servings, and rounded up in packages of each size and smaller. With no donation to count on, the later families' part of that food is held back, and so is their part of its small packages, to within one. These caps can keep a shelf below the paces that follow.
-- **A shelf keeps to the month's pace in servings,** as NOTES.md gives it. That leaves the month's later openings at least as much per person, unless dated food calls for a faster pace. Other food may then go out at that pace too, within its caps.
-- **A shelf isn't stingy.** No package is held back that the pace, the caps and rule 9 have room for. So today matches the month's best opening, to within a package and up to a full share, if the supply can keep that up and the caps allow it.
-- **No package goes out at the cost of the month's later openings (rule 9).** Taken together, they're left the lower of two amounts per person: the month's best so far, up to a full share, and what's put out today plus the held-over food. The exception is dated food, at a pace no faster than would use it up in time. At the month's first opening there's no best so far, so this adds nothing to the caps.
-- **Dated food goes out in time,** at a pace that would use it up before it expires, to within its largest package, or else as far as the caps allow.
-- **Food that lasts to the following opening is free only if it would spoil** even at full shares. All such dated food is free, to within a package.
+That late families get a comparable choice (rule 4) is proved only in part, since a month can meet all of these and still be uneven. They leave out the lots that are kept aside.
+- **A shelf keeps within its pace and its caps** (rule 14). With no donation to count on, the later families' part of the food that lasts to them is held back. So is their part of its small packages, to within one.
+- **No package goes out at the cost of the month's later openings,** as rule 9 measures that, unless it's dated and needs to.
+- **No package is held back** that the pace, the caps and rule 9 have room for.
+- **Dated food goes out fast enough not to spoil,** to within its largest package, or else as far as the caps allow.
+- **Food that lasts to the following opening is free only if it would spoil** even at full shares. All such food is free, to within a package.
 
-A month can meet all of these and still be uneven, as "Uneven months" says above. Which packages go out within the caps is only tested.
+It's also proved that each section with a limit gets one sign, which names its foods and has one line for each size of household. Each line of the shopping list is at the catalog's price, and its totals add up.
 
-Proved of the other advice:
-- `/signs` is made from that same plan. Each section with a limit gets one sign, in order, which has its number and its foods' names, and on which every size of household has exactly one line, with its limit. Wording the signs and putting them on the page is only tested, and so is the sign for free food.
-- Each line of `/shopping-list` costs its packages at the catalog's price, and the total and what's unspent add up. That the list is a good one, or buys anything at all, is only tested, and so are its percentages and how it counts donations (rule 15).
+Two rules are checked on every call. Each candidate shopping list is checked against the budget, and from there it's proved that the reply is within it (rule 6). The database refuses any change after which a lot isn't exactly what remains, plus what was taken or spoiled (rule 5).
 
-Checked as it runs:
-- The shopping list is never over the budget (rule 6). Each candidate list is checked against it, and from there it's proved that the reply's total is within it.
-- The database refuses any change after which a lot isn't exactly what remains, plus what was taken or spoiled (rule 5).
-
-Only tested:
-- Reading the stock, pledges and earlier visits from the database, and writing the replies. For drawn pantries, src/replies.tests takes each step on the server and in a plain ledger, and holds the replies to rules 1 to 6 and 9 to 14, and the lots' dates to rule 8. It also plays drawn months of dated food. In other drawn months, of one food that keeps and with no spread, no household's limit may fall. It checks that pledges under 50% change no advice, that a spread doesn't change the shopping list, and that the shelves and the shopping list are as they would be without a set-aside lot.
-- That the shopping list counts a likely donation once, and only where it would be here and good (rule 15). src/shopping.tests compares its percentages and what it buys with a count of every choice of openings, for drawn stock and donations.
-- Which lots a visit takes from, and that setting a lot aside changes no count of packages (rule 5).
-- Converting to servings, projecting attendance and donations, that a shelf has a fair mix of its foods and sizes, even beside a dated package that stays in the back, and that limits are in proportion to a household's size.
-- Which foods share a section, when sections join, their order, and how a later one makes up for those before it. src/sections.tests compares these with a slow model, for drawn shelves.
-- Who may call what, that no request crashes the server, and that volunteers who record visits at once don't block each other.
-- That a visit's rows hold only a day, a size and food, and that the log shows neither the size nor the food (rule 7).
-
-The signs' markup is tested, but they haven't been seen in a browser.
+The rest is only tested:
+- Reading the database, which includes finding the lots that are set aside, and writing the replies. src/replies.tests runs random pantries on the server and in a plain ledger, and holds the replies to rules 1 to 6 and 8 to 14.
+- Converting to servings, projecting attendance and donations, and choosing the lots that a visit takes from.
+- That a shelf has a fair mix of its foods, that limits are in proportion to a household's size, and how sections are made and joined.
+- That the shopping list is a good one, or buys anything at all, and its percentages and how it counts donations (rule 15).
+- The signs' wording and markup, and the sign for free food. They haven't been seen in a browser.
+- Who may call what, that households stay anonymous (rule 7), that no request crashes the server, and that volunteers who record visits at once don't block each other.
