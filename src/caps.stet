@@ -175,7 +175,6 @@ fn packages_up_to(sizes: [PerPackage], smallest_first: [Stock]) -> List<Size> {
 
   var totals = List<Size>(), total: Size = 0, counted: Size = 0
   for at, size in sizes {
-    invariant total == smallest_first[..counted].sum(lot => lot.packages)
     invariant every lot in smallest_first[..counted] { at > 0 and lot.per_package <= sizes[at - 1] }
 
     while counted < smallest_first.size and smallest_first[counted].per_package <= size {
@@ -184,7 +183,6 @@ fn packages_up_to(sizes: [PerPackage], smallest_first: [Stock]) -> List<Size> {
     }
 
     prove rules.packages_up_to(smallest_first[..counted], size) == total
-    prove rules.packages_up_to(smallest_first[counted..], size) == 0
     totals.push(total)
   }
 

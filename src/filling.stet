@@ -54,7 +54,6 @@ fn Filling.new(portions: [Portion], rationing: Rationing, allowed: Allowance) ->
   claim result.portions == portions and result.rationing == rationing and result.allowed == allowed
 
   caps = Caps(rationing)
-  proof nothing_is_counted(caps, portions, rationing)
   Filling { portions, rationing, allowed, caps, most: allowed.pace }
 }
 
@@ -66,8 +65,6 @@ fn Filling.take_turns(edit self) {
   var mix = Mix(@rationing.outlook, @rationing.lots), first: Size = 0
   proof nothing_is_due(@portions, @rationing)
   while first < @portions.size {
-    invariant first <= @portions.size and @follows(old self) and @is_up_to(first)
-
     end = end_of_turn(@rationing.lots, first, @rationing.outlook)
     @follow_mix(edit mix, first, end)
     @catch_up_dated_food(first, end)
@@ -82,11 +79,7 @@ fn Filling.follow_mix(edit self, edit mix: Mix, first: Size, end: Size) {
   claim is_in_time_before(first, @portions, @rationing)
 
   mix.start_turn(first, @allowed.with_lot(first), @given, @caps)
-  for at in first..end {
-    invariant @follows(old self) and is_untouched(@portions, end)
-
-    @add(at, mix.packages_of(at, @given))
-  }
+  for at in first..end { @add(at, mix.packages_of(at, @given)) }
 
   proof stays_in_time(first, old @portions, @portions, @rationing)
 }
@@ -97,10 +90,7 @@ fn Filling.catch_up_dated_food(edit self, first: Size, end: Size) {
   proved require is_untouched(@portions, end) and is_in_time_before(first, @portions, @rationing)
   claim @follows(old self) and @is_up_to(end)
 
-  last = @rationing.outlook.last_chance(@rationing.lots[first]) else {
-    proof keeping_is_in_time(@portions, @rationing, first, end)
-    return
-  }
+  last = @rationing.outlook.last_chance(@rationing.lots[first]) else return
 
   urgent_pace = allowance.urgent_pace(last, @rationing)
   @add_until_near(urgent_pace, end)
@@ -115,11 +105,7 @@ fn Filling.fill_what_is_left(edit self) {
   claim @follows(old self) and dated_food_goes_out(@portions, @rationing)
   claim every at in 0..@portions.size { @is_done(at) }
 
-  for at in 0..@portions.size {
-    invariant @follows(old self) and every done in 0..at { @is_done(done) }
-
-    @add(at, @rationing.lots[at].packages)
-  }
+  for at in 0..@portions.size { @add(at, @rationing.lots[at].packages) }
 
   proof stays_in_time(@portions.size, old @portions, @portions, @rationing)
 }

@@ -11,7 +11,7 @@ import ./amounts { Spread }
 import ./groups { Group }
 import ./holdings { Holding }
 import ./limits { sizes }
-import ./outlook { Outlook, Session, Stock }
+import ./outlook { Session, Stock }
 import ./rationing { BestOpening }
 import ./rules {
   expires_before, is_divided_fairly, is_fair, is_no_worse, keeps_its_word, lasting, shows,
@@ -137,6 +137,15 @@ fn describe(known: Situation, planned: [Shelf]) -> Plan {
   free = planned.flat_map(each => each.portions.filter(portion => portion.free > 0))
   too_old = holdings.at_hand(known.holdings, opening.reopens_on)
     .filter(lot => not lot.is_good_on(opening.day))
+
+  // Without these, the proof takes a long search.
+  prove too_old == holdings.at_hand(known.holdings, opening.reopens_on)
+    .filter(lot => expires_before(lot, opening.day))
+  prove too_old.filter(lot => lot.is_good_on(known.today))
+    == too_old.filter(lot => not expires_before(lot, known.today))
+  prove too_old.filter(lot => not lot.is_good_on(known.today))
+    == too_old.filter(lot => expires_before(lot, known.today))
+
   Plan {
     day: opening.day,
     reopens_on: opening.reopens_on,
@@ -287,7 +296,6 @@ fn kept_lots(known: Situation, reopens_on: Date) -> List<KeptLot> {
 
   var kept = List<KeptLot>()
   for at, holding in known.holdings {
-    invariant every lot in kept { known.is_named(lot.food_id, lot.name) }
     invariant kept.map(lot => (lot.lot_id, lot.food_id, lot.until, lot.packages))
       == known.holdings[..at]
         .filter(each => not expires_before(each.stock, reopens_on))

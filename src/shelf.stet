@@ -14,7 +14,7 @@ part filling, proofs/shelf
 
 import time { Date }
 import ./allowance { Allowance }
-import ./caps { Caps, is_whole }
+import ./caps { Caps }
 import ./mix { Mix }
 import ./outlook { Hope, Outlook, Session, Stock }
 import ./rationing { BestOpening, Rationing }
@@ -116,7 +116,6 @@ fn take_out_free_food(outlook: Outlook, stock: [Stock], full_share: Size) -> Lis
   by_date = offer_surplus(outlook, soonest_first, full_share)
   portions = in_turn(by_date, outlook)
 
-  proof permutation_map(portions, by_date, portion => portion.stock)
   proof same_food_is_free(by_date, portions, outlook, full_share)
   portions
 }

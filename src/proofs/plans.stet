@@ -120,7 +120,6 @@ proof fn free_food_is_listed(shown: [Batch], known: Situation, planned: [Shelf])
     prove rules.is_at_hand(released, holding, opening.reopens_on) and released.packages > 0
     prove holdings.at_hand(here, opening.reopens_on).has(released)
     prove usable(known, food.group).has(released)
-    prove planned[at].portions.map(each => each.stock).has(released)
     prove any portion in planned[at].portions { is_all_free(portion, holding, opening) }
     prove any portion in planned[at].portions.filter(each => each.free > 0) {
       is_all_free(portion, holding, opening)

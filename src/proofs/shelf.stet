@@ -177,12 +177,6 @@ spec fn keeps_count(caps: Caps, portions: [Portion], rationing: Rationing) -> Bo
   }
 }
 
-proof fn nothing_is_counted(whole: Caps, portions: [Portion], rationing: Rationing) {
-  require whole.is_for(rationing), is_untouched(portions, 0)
-  require every cap in whole.each { is_whole(cap, rationing, whole.sizes) }
-  claim keeps_count(whole, portions, rationing)
-}
-
 proof fn count_is_kept(
   was: Caps,
   caps: Caps,
@@ -202,12 +196,6 @@ proof fn count_is_kept(
 
   claim keeps_count(caps, after, rationing)
   claim if caps.refuses(lot, 1) { is_capped(lot, after, rationing) }
-
-  prove every day: Date {
-    lasting_servings_out(after, day)
-      == lasting_servings_out(before, day)
-        + if expires_before(lot, day) { 0 } else { packages * lot.per_package }
-  }
 
   prove every day: Date {
     every size: Int {
@@ -288,15 +276,6 @@ spec fn is_in_time_before(next: Int, portions: [Portion], rationing: Rationing) 
 proof fn nothing_is_due(portions: [Portion], rationing: Rationing) {
   require is_in_turn(portions, rationing.outlook)
   claim is_in_time_before(0, portions, rationing)
-}
-
-proof fn keeping_is_in_time(portions: [Portion], rationing: Rationing, first: Int, end: Int) {
-  require 0 <= first < portions.size, is_in_time_before(first, portions, rationing)
-  require every session in rationing.outlook.sessions {
-    not expires_before(portions[first].stock, session.reopens_on)
-  }
-
-  claim is_in_time_before(end, portions, rationing)
 }
 
 proof fn stays_in_time(next: Int, before: [Portion], after: [Portion], rationing: Rationing) {
@@ -437,7 +416,6 @@ proof fn within_ceilings(portions: [Portion], allowed: Allowance, rationing: Rat
   claim keeps_pace(portions, rationing)
   claim spares_later_openings(portions, rationing)
 
-  prove rules.allows(servings_out(portions), rationing)
   prove every at, portion in portions {
     every total: Int {
       if total > 0 {
